@@ -1,0 +1,97 @@
+// The first rule: each mark gets exactly one kind of attachment, chosen from where it touches.
+import ./parts { Part }
+
+pub type Kind = skin | dangle | cord | bird | scenery
+
+// `at`, `from` and `to` say which of the mark's points are tied to the buffalo.
+pub type Attachment = skin | dangle(at: Int) | cord(from: Int, to: Int) | bird | scenery
+
+// How a mark meets the buffalo, on the frame where it's drawn.
+pub data Contact {
+  // The part under each of the mark's points, which are evenly spaced, or none for open air.
+  touches: List<Part?>,
+  // It's little, and its lowest point is at the top of the back.
+  stands_on_back: Bool = false,
+  // Its ends meet.
+  is_loop: Bool = false,
+  // It goes to and fro, as coloring does.
+  is_winding: Bool = false,
+}
+
+// Fewer points than this past the edge are only a slip of the hand.
+const shortest_loose_end = 5
+
+pub fn choose(contact: Contact) -> Attachment {
+  spec touched = contact.touches
+  claim (result is :scenery) == (every touch in touched { touch is none })
+  claim (result is :bird)
+    == (result is not :scenery and contact.stands_on_back and not contact.is_mostly_on())
+  claim if result is :cord(from, to) {
+    0 <= from < to < touched.size
+      and touched[from] is not none
+      and touched[to] is not none
+      and touched[from] != touched[to]
+  }
+
+  claim if result is :dangle(at) { 0 <= at < touched.size and touched[at] is not none }
+
+  // A picture that's drawn wholly on one part never comes loose.
+  claim if touched.size > 0
+      and (every touch in touched { touch is not none and touch == touched[0] }) {
+    result is :skin
+  }
+
+  // A line whose first point is on the buffalo, and whose second half is all in the air, dangles.
+  claim if touched.size >= 10
+      and not contact.stands_on_back
+      and touched[0] is not none
+      and (every i in touched.size / 2..touched.size { touched[i] is none }) {
+    result == :dangle(0)
+  }
+
+  // A line from one part to another, through open air, is a cord that's tied at its two ends.
+  claim if touched.has(none)
+      and not contact.stands_on_back
+      and not contact.is_loop
+      and not contact.is_winding
+      and touched[0] is some(start)
+      and touched[touched.size - 1] is some(end)
+      and start != end {
+    result == :cord(0, touched.size - 1)
+  }
+
+  touches = contact.touches
+  first = touches.find_where(touch => touch is not none) else return :scenery
+  last = touches.find_last_where(touch => touch is not none) else return :scenery
+  is_mostly_on = contact.is_mostly_on()
+  if contact.stands_on_back and not is_mostly_on { return :bird }
+
+  (before, after) = (first, touches.size - 1 - last)
+  if is_loose_end(after, before, touches.size) { return :dangle(first) }
+  if is_loose_end(before, after, touches.size) { return :dangle(last) }
+  if contact.is_loop and not is_mostly_on { return :dangle(first) }
+
+  is_coloring = contact.is_winding and is_mostly_on
+  spans_parts = touches[first] != touches[last] and leaves_skin(touches[first..last + 1])
+  if spans_parts and not is_coloring { :cord(first, last) } else { :skin }
+}
+
+fn Contact.is_mostly_on(self) -> Bool {
+  @touches.count(touch => touch is none) * 5 < @touches.size * 2
+}
+
+// An end hangs loose if it's a good share of the mark, and sticks out much more than the other.
+fn is_loose_end(overhang: Int, other_overhang: Int, total: Int) -> Bool {
+  overhang >= shortest_loose_end and overhang * 4 >= total and overhang > other_overhang * 2
+}
+
+fn leaves_skin(touches: [Part?]) -> Bool {
+  if touches.has(none) { return true }
+  for i in 1..touches.size {
+    if touches[i - 1] is some(from) and touches[i] is some(to) and not from.shares_skin_with(to) {
+      return true
+    }
+  }
+
+  false
+}

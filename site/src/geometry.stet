@@ -1,0 +1,80 @@
+// Points and curves. The scene is about 800 units wide, and y grows downward.
+import vectors
+
+pub type Point = vectors.Vec2<F64>
+
+pub fn point(x: F64, y: F64) -> Point { vectors.vec2(x, y) }
+
+// A rotation is kept as the unit vector that it turns the x axis to.
+pub const no_turn = point(1, 0)
+
+pub fn turn_by(angle: F64) -> Point { point(angle.cos(), angle.sin()) }
+
+pub fn unturn(offset: Point, turn: Point) -> Point { offset.rotate(point(turn.x, -turn.y)) }
+
+pub fn heading(from: Point, to: Point) -> Point { (to - from).normalize() else no_turn }
+
+pub fn distance(a: Point, b: Point) -> F64 { (b - a).length() }
+
+// An origin and a rotation, against which something can be measured and later put back.
+pub data Axes { origin: Point, turn: Point = no_turn }
+
+pub fn Axes.place(self, local: Point) -> Point { @origin + local.rotate(@turn) }
+
+pub fn Axes.measure(self, at: Point) -> Point { unturn(at - @origin, @turn) }
+
+pub fn mix(from: F64, to: F64, share: F64) -> F64 { from + (to - from) * share }
+
+// How far `value` has got from `from` to `to`, as a share from 0 to 1.
+pub fn progress(from: F64, to: F64, value: F64) -> F64 {
+  ((value - from) / (to - from)).clamp(0.0, 1.0)
+}
+
+// The same, but it starts and stops gently.
+pub fn ease(from: F64, to: F64, value: F64) -> F64 {
+  share = progress(from, to, value)
+  share * share * (3.0 - 2.0 * share)
+}
+
+// How far along a segment its nearest point to `target` is, from 0 to 1.
+pub fn nearest_share(from: Point, to: Point, target: Point) -> F64 {
+  span = to - from
+  if span.length_squared() == 0.0 { return 0.0 }
+  ((target - from).dot(span) / span.length_squared()).clamp(0.0, 1.0)
+}
+
+// A Catmull-Rom curve through all the keys, with `steps` segments from each to the next.
+pub fn curve_through(keys: [Point], steps: Int) -> List<Point> {
+  last = keys.last() else return []
+  var curve = List<Point>()
+  for i in 0..keys.size - 1 {
+    (from, to) = (keys[i], keys[i + 1])
+    leaving = (to - keys[max(i - 1, 0)]) / 2.0
+    arriving = (keys[min(i + 2, keys.size - 1)] - from) / 2.0
+    square = (to - from) * 3.0 - leaving * 2.0 - arriving
+    cube = (from - to) * 2.0 + leaving + arriving
+    for step in 0..steps {
+      t = F64(step) / F64(steps)
+      curve.push(from + (leaving + (square + cube * t) * t) * t)
+    }
+  }
+
+  curve.push(last)
+  curve
+}
+
+pub data Bounds { low: Point, high: Point }
+
+pub fn Bounds.around(points: [Point]) -> Bounds {
+  first = points.first() else point(0, 0)
+  var bounds = Bounds { low: first, high: first }
+  for at in points {
+    bounds = Bounds { low: bounds.low.min(at), high: bounds.high.max(at) }
+  }
+
+  bounds
+}
+
+pub fn Bounds.center(self) -> Point { @low.mix(@high, 0.5) }
+
+pub fn Bounds.longer_side(self) -> F64 { (@high - @low).max_abs_component() }
