@@ -1,0 +1,43 @@
+// The whole buffalo at one moment.
+import ./body
+import ./geometry { Point }
+import ./head
+import ./hide { Hide }
+import ./legs
+import ./parts { Part }
+import ./routine { Frame, Stance, stance_at, time_of }
+
+pub type Pose { pub readonly stance: Stance, hides: List<Hide> }
+
+pub fn Pose.at(time: F64) -> Pose {
+  stance = stance_at(time)
+  Pose { stance, hides: Part.all.map(part => shape(part, stance)) }
+}
+
+pub fn Pose.on(frame: Frame) -> Pose { Pose.at(time_of(frame)) }
+
+fn shape(part: Part, stance: Stance) -> Hide {
+  match part {
+    :far_hind_leg => legs.far_hind.hide(stance)
+    :far_front_leg => legs.far_front.hide(stance)
+    :tail => body.tail(stance)
+    :body => body.body(stance)
+    :near_hind_leg => legs.near_hind.hide(stance)
+    :near_front_leg => legs.near_front.hide(stance)
+    :left_ear => head.ear(:left, stance)
+    :right_ear => head.ear(:right, stance)
+    :left_horn => head.horn(:left, stance)
+    :right_horn => head.horn(:right, stance)
+    :head => head.face(stance)
+  }
+}
+
+pub fn Pose.hide(self, part: Part) -> read Hide { @hides[Int(part)] }
+
+// The part that's seen at `target`, or else the nearest one that's within `reach`.
+pub fn Pose.part_at(self, target: Point, reach: F64 = 0.0) -> Part? {
+  covering = Part.all.filter(part => @hide(part).spot_under(target) is not none)
+  if covering.max_by(part => part.depth) is some(seen) { return seen }
+  nearest = try Part.all.min_by(part => @hide(part).distance_to(target))
+  if @hide(nearest).distance_to(target) <= reach { nearest } else { none }
+}
