@@ -18,7 +18,7 @@ const hoof_height = 26.0
 pub data Leg { hip_x: F64, lead: F64, is_front: Bool, floor: F64 = ground }
 
 pub const near_hind = Leg { hip_x: 282, lead: 0, is_front: false }
-pub const far_hind = Leg { hip_x: 272, lead: 0.5, is_front: false, floor: ground - 8.0 }
+pub const far_hind = Leg { hip_x: 290, lead: 0.5, is_front: false, floor: ground - 8.0 }
 pub const near_front = Leg { hip_x: 560, lead: 0.62, is_front: true }
 pub const far_front = Leg { hip_x: 580, lead: 0.12, is_front: true, floor: ground - 8.0 }
 

@@ -1,0 +1,87 @@
+// Draws the buffalo's parts. Its own markings are placed on its hide, so they bend as paint does.
+import browser
+import ../geometry { Point, mix, point }
+import ../hide { Hide }
+import ../parts { Part }
+import ./pen { Pen, line, patch }
+
+pub const outline_color = "#3a3340"
+pub const coat = "#8b8797"
+
+const shaded_coat = "#7a7688"
+const far_coat = "#666274"
+const hair = "#4a4352"
+const outline_width = 7.0
+
+pub fn draw(pen: Pen, part: Part, hide: Hide) {
+  match part {
+    :far_hind_leg | :far_front_leg => leg(pen, hide, far_coat)
+    :near_hind_leg | :near_front_leg => leg(pen, hide, coat)
+    :tail => tail(pen, hide)
+    :body => body(pen, hide)
+    :left_ear | :right_ear => ear(pen, hide)
+    :left_horn | :right_horn => horn(pen, hide)
+    :head => solid(pen, hide.outline(), coat)
+  }
+}
+
+// The fill goes on last, to hide any crease where the outline folds over itself.
+fn solid(pen: Pen, outline: [Point], color: Str) {
+  line(pen, outline, outline_color, outline_width)
+  patch(pen, outline, color)
+}
+
+// A line along the hide, whose distance across it is given for each share of the way.
+fn lengthwise(hide: Hide, from: F64, to: F64, across: fn(F64) -> F64) -> List<Point> {
+  List.filled_by(25, i => hide.at(mix(from, to, F64(i) / 24.0), across(F64(i) / 24.0)))
+}
+
+// A line across the hide, which bows by `bow` ribs in the middle.
+fn crease(hide: Hide, along: F64, from: F64, to: F64, bow: F64) -> List<Point> {
+  List.filled_by(9, i => hide.at(along + bow * arch(F64(i) / 8.0), mix(from, to, F64(i) / 8.0)))
+}
+
+fn arch(share: F64) -> F64 { 4.0 * share * (1.0 - share) }
+
+// A shape that's pointed at both ends, and whose sides bulge to `across + low` and `across + high`.
+fn leaf(hide: Hide, from: F64, to: F64, across: F64, low: F64, high: F64) -> List<Point> {
+  lengthwise(hide, from, to, share => across + low * arch(share))
+    + lengthwise(hide, to, from, share => across + high * arch(share))
+}
+
+fn body(pen: Pen, hide: Hide) {
+  solid(pen, hide.outline(), coat)
+  patch(pen, leaf(hide, 3, 39, 1, 0, -0.2), shaded_coat)
+  patch(pen, leaf(hide, 6, 30, 0.07, -0.03, 0.05), "#9a96a6")
+  for along in [28.6, 30.2] {
+    line(pen, crease(hide, along, 0.25, 0.62, -0.6), shaded_coat, 4)
+  }
+}
+
+fn leg(pen: Pen, hide: Hide, color: Str) {
+  // The top of the leg has no outline, so that it melts into the body.
+  line(pen, hide.outline(from: 3), outline_color, outline_width)
+  patch(pen, hide.outline(), color)
+
+  // The shin is outlined again, so that it shows against the thigh when the leg is folded.
+  line(pen, hide.outline(from: 11), outline_color, outline_width)
+  patch(pen, hide.outline(from: 9), color)
+  patch(pen, hide.outline(from: 17), hair)
+}
+
+fn tail(pen: Pen, hide: Hide) {
+  solid(pen, hide.outline(), shaded_coat)
+  patch(pen, hide.outline(from: 16), hair)
+}
+
+fn ear(pen: Pen, hide: Hide) {
+  solid(pen, hide.outline(), coat)
+  patch(pen, leaf(hide, 2, 11, 0.5, -0.27, 0.27), "#dba9a6")
+}
+
+fn horn(pen: Pen, hide: Hide) {
+  solid(pen, hide.outline(), "#f3e6c8")
+  for along in [3.5, 5.5, 7.5, 9.5, 11.5] {
+    line(pen, crease(hide, along, 0.06, 0.94, 0.4), "#d6c39b", 3)
+  }
+}

@@ -1,0 +1,74 @@
+// The buffalo's face, which shows what it thinks of all this.
+import browser
+import math { pi }
+import ../geometry { Axes, Point, curve_through, heading, mix, point }
+import ../head { Side }
+import ../routine { Stance }
+import ./buffalo { outline_color }
+import ./pen { Pen, line, oval, patch, within }
+
+const eye_radius = 16.0
+
+const forelock = curve_through(
+  [
+    point(-40, -68), point(-26, -90), point(-10, -86), point(2, -100), point(14, -87),
+    point(30, -89), point(40, -66), point(24, -50), point(14, -57), point(0, -42), point(-12, -57),
+    point(-26, -50), point(-40, -68),
+  ],
+  4,
+)
+
+// `watching` is a point of the scene, and `gloom` runs from 0 to 1.
+pub fn draw(pen: Pen, stance: Stance, watching: Point?, gloom: F64) {
+  axes = head.axes(stance)
+  blink = max(stance.wave(6, lag: 2.0), 0.0).powi(80)
+  shut = max(blink, max(stance.dozing, stance.head_shaking))
+  within(pen, axes, () => {
+    patch(pen, forelock, outline_color)
+    muzzle(pen, stance, gloom)
+    for side in Side.all {
+      center = side.mirror(point(31, -6))
+      gaze = watching.map(at => heading(center, axes.measure(at))) else point(0, 0.3)
+      eye(pen, center, gaze, mix(0.36 + gloom * 0.16, 1, shut))
+      brow = [point(17, -30.0 + gloom * 5.0), point(45, -29.0 - gloom * 4.0)]
+      line(pen, brow.map(at => side.mirror(at)), outline_color, 4.5)
+    }
+  })
+}
+
+fn muzzle(pen: Pen, stance: Stance, gloom: F64) {
+  oval(pen, point(0, 77), point(58, 37), "#cbb5b3")
+  for side in Side.all {
+    oval(pen, side.mirror(point(24, 66)), point(10, 6.5), outline_color, tilt: -0.5 * side.sign)
+  }
+
+  chew = stance.wave(26) * 5.0
+  corners = 95.0 + gloom * 4.0
+  mouth = [
+    point(chew - 23.0, corners),
+    point(chew, 93.0 - gloom * 3.0),
+    point(chew + 23.0, corners),
+  ]
+  line(pen, curve_through(mouth, 4), outline_color, 4)
+}
+
+// `shut` is how much of the eye the lid covers.
+fn eye(pen: Pen, center: Point, gaze: Point, shut: F64) {
+  if shut > 0.88 {
+    lashes = [center + point(-16, 3), center + point(0, 11), center + point(16, 3)]
+    line(pen, curve_through(lashes, 4), outline_color, 5)
+    return
+  }
+
+  oval(pen, center, point(eye_radius + 2.5, eye_radius + 2.5), outline_color)
+  oval(pen, center, point(eye_radius - 0.5, eye_radius - 0.5), "#fffdf6")
+  oval(pen, center + point(gaze.x * 7.0, 3.0 + gaze.y * 4.5), point(7, 7), outline_color)
+
+  edge = (shut * 2.0 - 1.0).asin()
+  pen.begin_path()
+  pen.arc(center.x, center.y, eye_radius, pi - edge, 2.0 * pi + edge)
+  pen.fill_style = "#767284"
+  pen.fill()
+  corner = point(edge.cos(), edge.sin()) * eye_radius
+  line(pen, Side.all.map(side => center + side.mirror(corner)), outline_color, 3)
+}
