@@ -4,7 +4,7 @@
 
 :root {
   --paper: #fbf3e2;
-  --card: #fffcf4;
+  --tile: #fffcf4;
   --ink: #3a3340;
   --soft-ink: #6b6170;
   --edge: #e4d6b8;

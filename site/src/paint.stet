@@ -1,0 +1,70 @@
+// Marks on the skin, and the third rule: they return to their drawn positions on the frame where
+// they were made.
+import ./geometry { Axes, Point }
+import ./hide { Spot }
+import ./parts { Part }
+import ./pose { Pose }
+import ./routine { Frame }
+import ./stroke { Dot, from_tenths }
+
+// Holds a point to the buffalo. `offset` is how far it sticks out past the edge of the hide.
+pub data Pin { part: Part, spot: Spot, offset: Point }
+
+pub fn Pin.new(part: Part, at: Point, pose: Pose) -> Pin {
+  hide = pose.hide(part)
+  spot = hide.nearest_spot(at)
+  Pin { part, spot, offset: hide.axes_at(spot).measure(at) }
+}
+
+pub fn Pin.skin(self, pose: Pose) -> Axes { pose.hide(@part).axes_at(@spot) }
+
+pub fn Pin.at(self, pose: Pose) -> Point { @skin(pose).place(@offset) }
+
+// Finding the skin under a dot is never quite exact. So a dot isn't shown where its pin is. It's
+// shown where it was drawn, plus however far its pin has moved from home, in whole numbers.
+pub type Paint {
+  pub readonly frame: Frame,
+  pub readonly dots: List<Dot>,
+  pub readonly pins: List<Pin>,
+  homes: List<Dot>,
+}
+  claim @pins.size == @dots.size and @homes.size == @dots.size
+  claim every i in 0..@dots.size { @homes[i] == Dot.near(@pins[i].at(Pose.on(@frame))) }
+
+// `parts` has the part that each dot belongs to.
+pub fn Paint.new(frame: Frame, dots: [Dot], parts: [Part]) -> Paint {
+  require parts.size == dots.size
+  claim result.frame == frame and result.dots == dots
+  claim every i in 0..dots.size { result.pins[i].part == parts[i] }
+
+  pose = Pose.on(frame)
+  pins = List.filled_by(dots.size, i => Pin(parts[i], dots[i].point(), pose))
+  Paint { frame, dots, pins, homes: pins.map(pin => Dot.near(pin.at(pose))) }
+}
+
+pub fn Paint.points(self, pose: Pose) -> List<Point> {
+  claim result.size == @dots.size
+  claim if identical(pose, Pose.on(@frame)) {
+    every i in 0..@dots.size { identical(result[i], @dots[i].point()) }
+  }
+
+  List.filled_by(@dots.size, i => {
+    (drawn, home, now) = (@dots[i], @homes[i], Dot.near(@pins[i].at(pose)))
+    from_tenths(drawn.x + now.x - home.x, drawn.y + now.y - home.y)
+  })
+}
+
+// A dot that has slipped off the buffalo belongs to the part that the line touched last.
+pub fn owners(touches: [Part?]) -> List<Part> {
+  claim result.size == touches.size
+  claim every i in 0..touches.size { touches[i] is none or touches[i] == result[i] }
+
+  var owner = touches.filter_map(touch => touch).first() else panic("paint has to touch something")
+  var parts = List<Part>()
+  for touch in touches {
+    owner = touch else owner
+    parts.push(owner)
+  }
+
+  parts
+}

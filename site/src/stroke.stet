@@ -1,0 +1,75 @@
+// One line of crayon, as the child drew it.
+import json { Json }
+import ./geometry { Point, distance, heading, point }
+
+pub table Crayon | label: Str | color: Literal {
+  red            | "Red"      | "#f0412f"
+  orange         | "Orange"   | "#ff922b"
+  yellow         | "Yellow"   | "#ffd92e"
+  green          | "Green"    | "#37c45f"
+  teal           | "Teal"     | "#2fd6d0"
+  blue           | "Blue"     | "#2563eb"
+  purple         | "Purple"   | "#9333ea"
+  pink           | "Pink"     | "#ff7ac0"
+  white          | "White"    | "#ffffff"
+  black          | "Black"    | "#221d26"
+}
+
+pub table Tip | label: Str | width: F64 {
+  thin        | "Thin"     | 6.0
+  medium      | "Medium"   | 11.0
+  thick       | "Thick"    | 22.0
+}
+
+// Dots are whole tenths of a unit. So they're saved exactly, and adding to them never rounds.
+pub type Tenths = Int where -1_000_000 <= it <= 1_000_000
+pub data Dot { x: Tenths, y: Tenths }
+
+pub data Stroke { crayon: Crayon, tip: Tip, dots: List<Dot> } where dots.size >= 1
+
+pub Crayon is Json
+pub Tip is Json
+pub Dot is Json
+pub Stroke is Json
+
+// Dots are evenly spaced, so a mark is judged the same however fast it was drawn.
+pub const dot_spacing = 4.0
+
+fn tenths(units: F64) -> Tenths { (units * 10.0).round().to_int_clamped(-1_000_000, 1_000_000) }
+
+pub fn Dot.near(at: Point) -> Dot { Dot { x: tenths(at.x), y: tenths(at.y) } }
+
+pub fn from_tenths(x: Int, y: Int) -> Point { point(F64(x) / 10.0, F64(y) / 10.0) }
+
+pub fn Dot.point(self) -> Point { from_tenths(@x, @y) }
+
+pub fn Stroke.through(crayon: Crayon, tip: Tip, path: [Point]) -> Stroke {
+  require path.size >= 1
+
+  var stroke = Stroke { crayon, tip, dots: [Dot.near(path[0])] }
+  for at in path { stroke.extend_to(at) }
+  stroke
+}
+
+pub fn Stroke.end(self) -> Point { @dots[@dots.size - 1].point() }
+
+pub fn Stroke.extend_to(edit self, pointer: Point) {
+  target = Dot.near(pointer).point()
+  while distance(@end(), target) >= dot_spacing {
+    next = Dot.near(@end() + heading(@end(), target) * dot_spacing)
+    @dots.push(next)
+  }
+}
+
+pub fn Stroke.points(self) -> List<Point> { @dots.map(dot => dot.point()) }
+
+// How near the middle of the line has to come to something to touch it. It allows for a near miss.
+pub fn Stroke.reach(self) -> F64 { @tip.width / 2.0 + 6.0 }
+
+fn Stroke.length(self) -> F64 { F64(@dots.size - 1) * dot_spacing }
+
+fn Stroke.gap(self) -> F64 { distance(@dots[0].point(), @end()) }
+
+pub fn Stroke.is_loop(self) -> Bool { @gap() < 18.0 and @length() > @gap() * 4.0 + 20.0 }
+
+pub fn Stroke.is_winding(self) -> Bool { @length() > @gap() * 2.5 }
