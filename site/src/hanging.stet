@@ -1,0 +1,82 @@
+// Dangles and cords. A mark's dots are threaded on a hidden rope, each at its own distance from it,
+// so a star on a string swings and bends but is still a star.
+import ./geometry { Axes, Point, distance, nearest_share }
+import ./paint { Pin }
+import ./pose { Pose }
+import ./rope { Air, Rope }
+import ./stroke { Stroke, dot_spacing }
+
+const shortest_link = 20.0
+const most_links = 16
+
+// Even a cord that's drawn dead straight is this much longer than the gap that it spans.
+const cord_slack = 1.08
+
+data Bead { along: F64, offset: Point }
+
+pub type Hanging { pub readonly start: Pin, pub readonly end: Pin?, rope: Rope, beads: List<Bead> }
+
+fn thread(rope: Rope, along: F64, at: Point) -> Bead {
+  Bead { along, offset: rope.axes_at(along).measure(at) }
+}
+
+// The rope runs straight from the pin to the mark's farthest point. A ring swings in one piece.
+pub fn Hanging.dangle(stroke: Stroke, pin: Pin, pose: Pose) -> Hanging {
+  points = stroke.points()
+  root = pin.at(pose)
+  tip = points.max_by(at => distance(root, at)) else root
+  links = if stroke.is_loop() {
+    1
+  } else {
+    (distance(root, tip) / 36.0).to_int_clamped(1, most_links)
+  }
+
+  rope = Rope(List.filled_by(links + 1, i => root.mix(tip, F64(i) / F64(links))), 1)
+  beads = points.map(at => thread(rope, nearest_share(root, tip, at) * F64(links), at))
+  Hanging { start: pin, end: none, rope, beads }
+}
+
+// The rope follows the mark from dot `from` to dot `to`. Any dots beyond those stick out as stubs.
+pub fn Hanging.cord(stroke: Stroke, from: Int, start: Pin, to: Int, end: Pin) -> Hanging {
+  require 0 <= from < to < stroke.dots.size
+
+  points = stroke.points()
+  knots = knots_between(points, from, to)
+  rope = Rope(knots.map(i => points[i]), cord_slack)
+  beads = List.filled_by(points.size, i => thread(rope, links_before(knots, i), points[i]))
+  Hanging { start, end, rope, beads }
+}
+
+// Chooses the dots that get a knot. They're spaced as the crow flies, which keeps small curls
+// whole.
+fn knots_between(points: [Point], from: Int, to: Int) -> List<Int> {
+  link = max(shortest_link, F64(to - from) * dot_spacing / F64(most_links))
+  var knots: List<Int> = [from]
+  for i in from..to {
+    is_clear = distance(points[knots[knots.size - 1]], points[i]) >= link
+    if is_clear and distance(points[i], points[to]) >= link / 2.0 { knots.push(i) }
+  }
+
+  // A short cord still needs a middle to sag at.
+  if knots.size == 1 and to - from >= 2 { knots.push((from + to) / 2) }
+  knots.push(to)
+  knots
+}
+
+fn links_before(knots: [Int], dot: Int) -> F64 {
+  link = knots[..knots.size - 1].find_last_where(knot => knot <= dot) else return 0.0
+  F64(link) + min(F64(dot - knots[link]) / F64(knots[link + 1] - knots[link]), 1.0)
+}
+
+pub fn Hanging.swing(edit self, seconds: F64, pose: Pose, air: Air) {
+  @rope.swing(seconds, @start.at(pose), @end.map(pin => pin.at(pose)), air)
+}
+
+pub fn Hanging.axes_at(self, dot: Int) -> Axes {
+  axes = @rope.axes_at(@beads[dot].along)
+  Axes { ..axes, origin: axes.place(@beads[dot].offset) }
+}
+
+pub fn Hanging.points(self) -> List<Point> {
+  List.filled_by(@beads.size, dot => @axes_at(dot).origin)
+}
