@@ -47,7 +47,12 @@ pub fn Rope.swing(edit self, seconds: F64, start: Point, end: Point?, air: Air) 
   (old_start, old_end) = (@knots[0].at, @knots[@links.size].at)
   for step in 1..=steps {
     share = F64(step) / F64(steps)
-    @step(seconds / F64(steps), old_start.mix(start, share), end.map(at => old_end.mix(at, share)), air)
+    @step(
+      seconds / F64(steps),
+      old_start.mix(start, share),
+      end.map(at => old_end.mix(at, share)),
+      air,
+    )
   }
 }
 

@@ -73,3 +73,5 @@ fn Stroke.gap(self) -> F64 { distance(@dots[0].point(), @end()) }
 pub fn Stroke.is_loop(self) -> Bool { @gap() < 18.0 and @length() > @gap() * 4.0 + 20.0 }
 
 pub fn Stroke.is_winding(self) -> Bool { @length() > @gap() * 2.5 }
+
+pub fn Stroke.is_straight(self) -> Bool { @length() <= @gap() * 1.2 }

@@ -1,0 +1,37 @@
+// Measures how a stroke meets the buffalo, which is all that `attachment.choose` goes by.
+import ./attachment { Contact }
+import ./geometry { Bounds, Point }
+import ./pose { Pose }
+import ./stroke { Stroke }
+
+const largest_bird = 115.0
+const longest_bird_leg = 34.0
+
+pub fn measure(stroke: Stroke, pose: Pose) -> Contact {
+  claim result.touches.size == stroke.dots.size
+
+  points = stroke.points()
+  feet = lowest(stroke)
+  stands_on_back = could_be_bird(stroke) and is_top_of_back(feet, stroke.reach(), pose)
+
+  // A near miss counts where the child was aiming, which is at the ends and at a bird's feet.
+  touches = List.filled_by(points.size, i => {
+    is_aimed = i == 0 or i == points.size - 1 or (stands_on_back and points[i] == feet)
+    pose.part_at(points[i], reach: if is_aimed { stroke.reach() } else { stroke.tip.width / 2.0 })
+  })
+
+  Contact { touches, stands_on_back, is_loop: stroke.is_loop(), is_winding: stroke.is_winding() }
+}
+
+pub fn lowest(stroke: Stroke) -> Point { stroke.points().max_by(at => at.y) else stroke.end() }
+
+// A straight line is a string, unless it's short enough to be the leg of a bird that's just begun.
+fn could_be_bird(stroke: Stroke) -> Bool {
+  limit = if stroke.is_straight() { longest_bird_leg } else { largest_bird }
+  Bounds.around(stroke.points()).longer_side() <= limit
+}
+
+fn is_top_of_back(at: Point, reach: F64, pose: Pose) -> Bool {
+  spot = pose.hide(:body).nearest_spot(at)
+  pose.part_at(at, reach: reach) == :body and spot.across < 0.15 and spot.along > 5.0
+}
