@@ -6,6 +6,16 @@ pub type Kind = skin | dangle | cord | bird | scenery
 // `at`, `from` and `to` say which of the mark's points are tied to the buffalo.
 pub type Attachment = skin | dangle(at: Int) | cord(from: Int, to: Int) | bird | scenery
 
+pub fn Attachment.kind(self) -> Kind {
+  match self {
+    :skin => :skin
+    :dangle(_) => :dangle
+    :cord(_, _) => :cord
+    :bird => :bird
+    :scenery => :scenery
+  }
+}
+
 // How a mark meets the buffalo, on the frame where it's drawn.
 pub data Contact {
   // The part under each of the mark's points, which are evenly spaced, or none for open air.

@@ -75,3 +75,6 @@ pub fn Stroke.is_loop(self) -> Bool { @gap() < 18.0 and @length() > @gap() * 4.0
 pub fn Stroke.is_winding(self) -> Bool { @length() > @gap() * 2.5 }
 
 pub fn Stroke.is_straight(self) -> Bool { @length() <= @gap() * 1.2 }
+
+// A loop that's small enough is filled in, like a shape cut from paper, unless it's on the skin.
+pub fn Stroke.is_cutout(self) -> Bool { @is_loop() and @length() < 700.0 }

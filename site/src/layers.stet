@@ -1,0 +1,105 @@
+// Puts the buffalo and its marks in order from back to front, which keeps the second rule: paint on
+// a far leg always passes behind the near legs.
+import ./geometry { Point }
+import ./hanging { Hanging }
+import ./paint { Paint }
+import ./parts { Part }
+import ./pose { Pose }
+import ./stroke { Crayon, Stroke, Tip }
+import ./worn { Worn }
+
+pub type Layer = backdrop | on(Part) | foreground
+
+pub data Ink {
+  layer: Layer,
+  crayon: Crayon,
+  tip: Tip,
+  points: List<Point>,
+  is_filled: Bool = false,
+}
+
+pub type Piece = hide(Part) | ink(Ink)
+
+fn Piece.depth(self) -> Int {
+  match self {
+    :hide(part) => part.depth * 2
+    :ink(ink) => match ink.layer {
+      :backdrop => 0
+      :on(part) => part.depth * 2 + 1
+      :foreground => Int.max_value()
+    }
+  }
+}
+
+pub fn back_to_front(marks: [Worn], pose: Pose) -> List<Piece> {
+  claim every i, early in result {
+    every j, late in result {
+      if early is :hide(part) and late is :ink(ink) and ink.layer is :on(painted) {
+        // Far paint is never drawn after a near leg, and no part is drawn over its own paint.
+        (if part.is_near_leg() and painted.is_far_leg() { j < i })
+          and (if part == painted { i < j })
+      }
+    }
+  }
+
+  var pieces = Part.all.map(part => Piece.hide(part))
+  for worn in marks {
+    for ink in take inks(worn, pose) { pieces.push(:ink(ink)) }
+  }
+
+  pieces.sort_by(piece => piece.depth())
+  pieces
+}
+
+pub fn inks(worn: Worn, pose: Pose) -> List<Ink> {
+  (stroke, points) = (worn.mark.stroke, worn.points(pose))
+  if worn.hold is :skin(paint) { return split_by_part(stroke, paint, points) }
+  [Ink { ..ink_of(stroke, layer_at(worn, 0), points), is_filled: stroke.is_cutout() }]
+}
+
+fn ink_of(stroke: Stroke, layer: Layer, take points: List<Point>) -> Ink {
+  Ink { layer, crayon: stroke.crayon, tip: stroke.tip, points }
+}
+
+// Paint that crosses from one part to another is cut there, and each piece goes with its own part.
+fn split_by_part(stroke: Stroke, paint: Paint, points: [Point]) -> List<Ink> {
+  runs(paint.pins.map(pin => pin.part))
+    .map(run => ink_of(stroke, :on(run.part), points[run.from..run.to]))
+}
+
+data Run { part: Part, from: Int, to: Int }
+
+fn runs(parts: [Part]) -> List<Run> {
+  claim every run in result {
+    0 <= run.from < run.to <= parts.size and (every i in run.from..run.to { parts[i] == run.part })
+  }
+
+  claim result.sum(run => run.to - run.from) == parts.size
+
+  var found = List<Run>(), from = 0
+  for i, part in parts {
+    invariant found.sum(run => run.to - run.from) == from and (from == i or i < parts.size)
+
+    if parts.get(i + 1) != part {
+      found.push(Run { part, from, to: i + 1 })
+      from = i + 1
+    }
+  }
+
+  found
+}
+
+fn layer_at(worn: Worn, dot: Int) -> Layer {
+  match worn.hold {
+    :skin(paint) => :on(paint.pins[dot].part)
+    :dangle(hanging) | :cord(hanging) => hanging_layer(hanging)
+    :bird(_) => :foreground
+    :scenery => :backdrop
+  }
+}
+
+// Whatever is tied to a far leg stays on the far side.
+fn hanging_layer(hanging: Hanging) -> Layer {
+  if hanging.start.part.is_far_leg() { return :on(hanging.start.part) }
+  if hanging.end is some(pin) and pin.part.is_far_leg() { :on(pin.part) } else { :foreground }
+}
