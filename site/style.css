@@ -88,3 +88,43 @@ hgroup p { margin: 0; color: var(--soft-ink) }
 .acts .act-shake { background: #ffd98a }
 .acts .act-rest { background: #c9e2ee }
 .acts button[aria-current="true"] { border-color: var(--ink) }
+
+/* The crayon box */
+
+.tools { grid-area: tools; display: flex; flex-direction: column; gap: 0.75rem; width: 6rem }
+.crayons { flex: 1; display: grid; max-height: 34rem }
+.crayon { display: flex; align-items: center; min-height: 1.75rem; padding: 0; background: none }
+
+/* The shadows give the crayon's cut-out shape an outline, which the white one needs. */
+.crayon { filter: drop-shadow(0 0 0.6px var(--ink)) drop-shadow(0 2px 0 rgb(58 51 64 / 0.2)) }
+
+.crayon span {
+  width: 72%;
+  height: 1.6rem;
+  border-radius: 5px;
+  background-image: linear-gradient(
+    var(--toward-point, 90deg),
+    transparent 10%, #0004 0 14%, #fff6 0 58%, #0004 0 62%, transparent 0
+  );
+  clip-path: polygon(0 0, 72% 0, 100% 40%, 100% 60%, 72% 100%, 0 100%);
+  transition: width 0.15s, height 0.15s;
+}
+
+.crayon:hover span { width: 80% }
+.crayon[aria-pressed="true"] span { width: 100%; height: 2rem }
+
+.tips { display: flex; flex-wrap: wrap; justify-content: center; gap: 0.4rem }
+
+.tip {
+  display: grid;
+  place-content: center;
+  width: 2.75rem;
+  height: 2.75rem;
+  padding: 0;
+  border: 2px solid var(--edge);
+  border-radius: 50%;
+  background: var(--tile);
+}
+
+.tip span { aspect-ratio: 1; border-radius: 50%; box-shadow: 0 0 0 1px rgb(58 51 64 / 0.4) }
+.tip[aria-pressed="true"] { border: 3px solid var(--ink) }

@@ -1,3 +1,4 @@
+import ./crayon_box { CrayonBox }
 import ./stage { Stage }
 import ./timeline { Timeline }
 
@@ -10,6 +11,7 @@ view Page() {
       </hgroup>
     </header>
     <div class="stage"><Stage/></div>
+    <CrayonBox/>
     <Timeline/>
   </main>
 }

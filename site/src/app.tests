@@ -1,10 +1,7 @@
-import test_tabs { BrowserTab, css, open_blank_tab, open_tab, wait }
+import test_tabs { css, open_blank_tab, open_tab, wait }
+import ./child { frame }
 
 with test_tabs
-
-fn frame(tab: BrowserTab) -> Int {
-  tab.value("Frame").to_int() else panic("the slider has no number")
-}
 
 test "the buffalo walks at thirty frames a second until it's paused" {
   tab = open_tab("/")

@@ -2,11 +2,15 @@
 import ./legs { stride_length }
 import ./routine { Frame, nearest_frame, routine_seconds, stance_at, strides_a_walk, time_of }
 
+// How long it waits after a stroke, in seconds, in case another is coming.
+const patience = 1.6
+
 pub var time = 0.0
 pub var is_playing = not Window.matches_media("(prefers-reduced-motion: reduce)")
 
 // The routine starts over, but the landscape goes on.
 var laps = 0
+var seconds_to_wait = 0.0
 
 pub live frame: Frame = nearest_frame(@time)
 
@@ -14,8 +18,11 @@ pub fn walked() -> F64 {
   (F64(@laps) * strides_a_walk + stance_at(@time).strides) * stride_length
 }
 
+pub fn is_moving() -> Bool { @is_playing and @seconds_to_wait == 0.0 }
+
 pub fn advance(seconds: F64) {
-  if not @is_playing { return }
+  @seconds_to_wait = max(@seconds_to_wait - seconds, 0.0)
+  if not is_moving() { return }
   @time += seconds
   if @time >= routine_seconds {
     @time -= routine_seconds
@@ -23,7 +30,16 @@ pub fn advance(seconds: F64) {
   }
 }
 
-pub fn play() { @is_playing = true }
+pub fn play() {
+  @is_playing = true
+  @seconds_to_wait = 0.0
+}
+
+// Stops for a moment, without pausing.
+pub fn hold_still() {
+  settle_on_frame()
+  @seconds_to_wait = patience
+}
 
 pub fn pause() {
   settle_on_frame()

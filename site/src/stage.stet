@@ -1,15 +1,15 @@
 // The canvas, and the loop that keeps it moving.
 import browser
 import ./camera { Camera }
-import ./draw/buffalo
-import ./draw/face
 import ./draw/landscape
 import ./draw/pen { Pen }
-import ./geometry { point }
-import ./parts { Part }
+import ./draw/scene
+import ./geometry { Point, point }
+import ./hand
 import ./playback
 import ./pose { Pose }
 import ./routine { act_on }
+import ./wardrobe
 
 // A hidden tab gets no frames, and shouldn't leap ahead when it's shown again.
 const longest_frame_ms = 100.0
@@ -19,17 +19,39 @@ pub view Stage() {
     role="img"
     aria-label="A buffalo, {act_on(playback.frame).doing}"
     on.mount={await animate(element)}
+    on.pointerdown={if event.button == 0 { hand.press(event.id, in_scene(event)) }}
+    on.pointermove={hand.move(event.id, in_scene(event))}
+    on.pointerup={hand.lift(event.id)}
+    on.pointercancel={hand.lift(event.id)}
+    on.pointerleave={hand.leave()}
   ></canvas>
+}
+
+// A button that's let go in another window may never be reported.
+task finish_on_blur {
+  loop {
+    await Window.wait_for(["blur"])
+    hand.finish()
+  }
+}
+
+// A pointer that's dragged off the canvas draws along its edge.
+fn in_scene(event: PointerEvent) -> Point {
+  size = point(event.width, event.height)
+  Camera { size }.to_scene(point(event.x, event.y).max(point(0, 0)).min(size))
 }
 
 fn animate(canvas: HTMLCanvasElement) {
   pen = canvas.get_context("2d") else return
   var last_frame = await Window.next_frame()
   loop {
-    draw(pen, fit(canvas))
     now = await Window.next_frame()
-    playback.advance((now - last_frame).clamp(0.0, longest_frame_ms) / 1000.0)
+    seconds = (now - last_frame).clamp(0.0, longest_frame_ms) / 1000.0
     last_frame = now
+    if not hand.is_busy() { playback.advance(seconds) }
+    pose = Pose.at(playback.time)
+    if not hand.is_busy() { wardrobe.ride(seconds, pose) }
+    draw(pen, fit(canvas), pose)
   }
 }
 
@@ -42,13 +64,9 @@ fn fit(canvas: HTMLCanvasElement) -> Camera {
   Camera { size: point(F64(width), F64(height)) }
 }
 
-fn draw(pen: Pen, camera: Camera) {
-  origin = camera.to_pixel(point(0, 0))
-  pen.set_transform(camera.scale(), 0, 0, camera.scale(), origin.x, origin.y)
-  pen.line_cap = :round
-  pen.line_join = :round
+fn draw(pen: Pen, camera: Camera, pose: Pose) {
+  scene.aim(pen, camera)
   landscape.draw(pen, camera.in_view(), playback.walked())
-  pose = Pose.at(playback.time)
-  for part in Part.all { buffalo.draw(pen, part, pose.hide(part)) }
-  face.draw(pen, pose.stance, none, 0)
+  scene.draw_buffalo(pen, pose, wardrobe.outfit.worn, hand.hovering)
+  for stroke in hand.wet_strokes() { scene.draw_stroke(pen, stroke) }
 }

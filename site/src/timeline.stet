@@ -1,33 +1,38 @@
 import icons { Icon }
+import ./hand
 import ./playback
 import ./routine { Act, Frame, act_on, frame_count }
 
-pub view Timeline() {
-  live act = act_on(playback.frame)
+pub fn play_or_pause() {
+  hand.finish()
+  if playback.is_playing { playback.pause() } else { playback.play() }
+}
 
+fn pause_on(frame: Frame) {
+  hand.finish()
+  playback.pause_on(frame)
+}
+
+fn play_act(act: Act) {
+  pause_on(act.first_frame)
+  playback.play()
+}
+
+pub view Timeline() {
   <section class="timeline" aria-label="Timeline">
-    <button
-      class="play primary"
-      on.click={if playback.is_playing { playback.pause() } else { playback.play() }}
-    >
-      if playback.is_playing {
-        <Icon name={icons.pause}/>"Pause"
-      } else {
-        <Icon name={icons.play}/>"Play"
-      }
+    <button class="play primary" on.click={play_or_pause()}>
+      <Icon name={if playback.is_playing { icons.pause } else { icons.play }}/>
+      if playback.is_playing { "Pause" } else { "Play" }
     </button>
     <div class="track">
       <div class="acts">
-        for choice in Act.all {
+        for act in Act.all {
           <button
-            class="plain act-{choice.name}"
-            aria-current={choice == @act}
-            on.click={
-              playback.pause_on(choice.first_frame)
-              playback.play()
-            }
+            class="plain act-{act.name}"
+            aria-current={act == act_on(playback.frame)}
+            on.click={play_act(act)}
           >
-            {choice.label}
+            {act.label}
           </button>
         }
       </div>
@@ -38,7 +43,7 @@ pub view Timeline() {
         max={frame_count - 1}
         value={playback.frame}
         on.pointerdown={playback.pause()}
-        on.input={playback.pause_on(value)}
+        on.input={pause_on(value)}
       />
     </div>
     <p class="frame">"Frame " <b>"{playback.frame}"</b></p>

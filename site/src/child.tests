@@ -1,0 +1,53 @@
+// What a child does with the page, and sees on it, for the page tests to share.
+import test_tabs { BrowserTab, css, open_tab, wait }
+import ./camera { Camera }
+import ./geometry { Point, point }
+
+pub fn canvas() -> Text { css("canvas") }
+
+pub fn frame(tab: BrowserTab) -> Int {
+  tab.value("Frame").to_int() else panic("the slider has no number")
+}
+
+pub fn go_to(tab: BrowserTab, frame: Int) {
+  tab.type("Frame", "{frame}")
+  wait(200ms)
+}
+
+// A buffalo with nothing on, paused on its first frame.
+pub fn open_bare() -> BrowserTab {
+  tab = open_tab("/")
+  tab.set_frame_rate(10)
+  tab.type("Frame", "9")
+  go_to(tab, 0)
+  tab
+}
+
+pub fn pixel(tab: BrowserTab, at: Point) -> Point {
+  box = tab.bounding_box(canvas())
+  Camera { size: point(box.width, box.height) }.to_pixel(at)
+}
+
+pub fn move_to(tab: BrowserTab, at: Point) {
+  target = pixel(tab, at)
+  tab.point_at(canvas(), target.x, target.y)
+}
+
+pub fn begin_line(tab: BrowserTab, path: [Point]) {
+  move_to(tab, path[0])
+  tab.pointer_down()
+  for at in path[1..] { move_to(tab, at) }
+}
+
+pub fn draw_line(tab: BrowserTab, path: [Point]) {
+  begin_line(tab, path)
+  tab.pointer_up()
+  wait(200ms)
+}
+
+// The color that shows at a point of the scene, such as "#f0412f".
+pub fn seen_at(tab: BrowserTab, at: Point) -> Text {
+  target = pixel(tab, at)
+  color = tab.color_at(canvas(), target.x, target.y)
+  "#{color.r.hex(2)}{color.g.hex(2)}{color.b.hex(2)}"
+}

@@ -1,0 +1,44 @@
+// Draws one whole picture.
+import browser
+import ../camera { Camera }
+import ../geometry { Point, point, progress }
+import ../layers { Ink, back_to_front }
+import ../pose { Pose }
+import ../stroke { Stroke }
+import ../worn { Worn }
+import ./buffalo
+import ./face
+import ./pen { Pen, line, patch }
+
+pub fn aim(pen: Pen, camera: Camera) {
+  origin = camera.to_pixel(point(0, 0))
+  pen.set_transform(camera.scale(), 0, 0, camera.scale(), origin.x, origin.y)
+  pen.line_cap = :round
+  pen.line_join = :round
+}
+
+pub fn draw_buffalo(pen: Pen, pose: Pose, marks: [Worn], watching: Point?) {
+  gloom = progress(0, 12, F64(marks.count(worn => worn.kind() != :scenery)))
+  for piece in back_to_front(marks, pose) {
+    match piece {
+      :hide(part) => {
+        buffalo.draw(pen, part, pose.hide(part))
+        if part == :head { face.draw(pen, pose.stance, watching, gloom) }
+      }
+      :ink(ink) => draw_ink(pen, ink)
+    }
+  }
+}
+
+fn draw_ink(pen: Pen, ink: Ink) {
+  if ink.is_filled {
+    patch(pen, ink.points, ink.crayon.color)
+    patch(pen, ink.points, "rgb(255 255 255 / 0.45)")
+  }
+
+  line(pen, ink.points, ink.crayon.color, ink.tip.width)
+}
+
+pub fn draw_stroke(pen: Pen, stroke: Stroke) {
+  line(pen, stroke.points(), stroke.crayon.color, stroke.tip.width)
+}

@@ -1,0 +1,97 @@
+import test_tabs { wait }
+import ./child { begin_line, canvas, draw_line, frame, go_to, open_bare, pixel, seen_at }
+import ./draw/buffalo { coat }
+
+with test_tabs
+
+const red = "#f0412f"
+const blue = "#2563eb"
+
+test "paint goes down with the buffalo, and is back where it was drawn on its own frame" {
+  tab = open_bare()
+  tab.click("Blue")
+  draw_line(tab, [point(400, 260), point(480, 260)])
+  expect seen_at(tab, point(440, 260)) == blue
+  go_to(tab, 540)
+  expect seen_at(tab, point(440, 260)) != blue
+  expect seen_at(tab, point(440, 372)) == blue
+  go_to(tab, 0)
+  expect seen_at(tab, point(440, 260)) == blue
+}
+
+test "a thick tip covers what a thin one misses" {
+  tab = open_bare()
+  for (tip, beside) in [("Thin", coat), ("Thick", red)] {
+    tab.click(tip)
+    draw_line(tab, [point(400, 300)])
+    expect seen_at(tab, point(400, 300)) == red and seen_at(tab, point(408, 300)) == beside
+  }
+}
+
+test "paint on a far leg goes behind the near leg, and comes out again" {
+  tab = open_bare()
+  spot = Pose.on(0).hide(:far_front_leg).nearest_spot(point(608, 475))
+  draw_line(tab, [point(608, 475)])
+  var seen = List<Text>()
+  for frame in 0..50 by 2 {
+    pose = Pose.on(frame)
+    at = pose.hide(:far_front_leg).axes_at(spot).origin
+    near_leg = pose.hide(:near_front_leg)
+    is_covered =
+      near_leg.spot_under(at) is some(cover) and 0.1 < cover.across < 0.9 and cover.along < 16.5
+    if not is_covered and near_leg.distance_to(at) < 20.0 { continue }
+    go_to(tab, frame)
+    seen.push(seen_at(tab, at))
+    expect seen.last() == if is_covered { coat } else { red }
+  }
+
+  expect seen.first() == red and seen.has(coat) and seen.last() == red
+}
+
+test "a line from a horn drops, and one between the horns sags" {
+  tab = open_bare()
+  draw_line(tab, [point(892, 140), point(952, 50)])
+  tab.click("Blue")
+  draw_line(tab, [point(570, 100), point(886, 100)])
+  wait(3s)
+  expect seen_at(tab, point(932, 80)) != red and seen_at(tab, point(892, 240)) == red
+  expect seen_at(tab, point(728, 100)) != blue and seen_at(tab, point(728, 156)) == blue
+}
+
+test "the buffalo holds still for a stroke, and walks on a moment after it" {
+  tab = open_bare()
+  tab.click("Play")
+  wait(500ms)
+  begin_line(tab, [point(400, 300), point(440, 300)])
+  held_on = frame(tab)
+  wait(2s)
+  tab.pointer_up()
+  wait(1s)
+  expect frame(tab) == held_on
+  wait(1s)
+  expect frame(tab) > held_on
+}
+
+test "a stroke keeps its own frame if the timeline moves before it's done" {
+  tab = open_bare()
+  begin_line(tab, [point(400, 260), point(480, 260)])
+  go_to(tab, 540)
+  tab.pointer_up()
+  expect seen_at(tab, point(440, 372)) == red
+}
+
+test "a second finger doesn't draw, and an interrupted touch keeps its line" {
+  tab = open_bare()
+  (start, end, palm) =
+    (pixel(tab, point(360, 260)), pixel(tab, point(480, 260)), pixel(tab, point(400, 330)))
+  tab.finger_down(canvas(), start.x, start.y)
+  tab.finger_down(canvas(), palm.x, palm.y, finger: 2)
+  tab.finger_move(canvas(), palm.x + 20.0, palm.y, finger: 2)
+  tab.finger_up(finger: 2)
+  tab.finger_move(canvas(), end.x, end.y)
+  tab.cancel_touch()
+  wait(200ms)
+  expect seen_at(tab, point(440, 260)) == red and seen_at(tab, point(402, 330)) == coat
+  draw_line(tab, [point(402, 330)])
+  expect seen_at(tab, point(402, 330)) == red
+}
