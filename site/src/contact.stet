@@ -26,7 +26,7 @@ pub fn measure(stroke: Stroke, pose: Pose) -> Contact {
 pub fn lowest(stroke: Stroke) -> Point { stroke.points().max_by(at => at.y) else stroke.end() }
 
 // A straight line is a string, unless it's short enough to be the leg of a bird that's just begun.
-fn could_be_bird(stroke: Stroke) -> Bool {
+pub fn could_be_bird(stroke: Stroke) -> Bool {
   limit = if stroke.is_straight() { longest_bird_leg } else { largest_bird }
   Bounds.around(stroke.points()).longer_side() <= limit
 }

@@ -78,3 +78,19 @@ pub fn Bounds.around(points: [Point]) -> Bounds {
 pub fn Bounds.center(self) -> Point { @low.mix(@high, 0.5) }
 
 pub fn Bounds.longer_side(self) -> F64 { (@high - @low).max_abs_component() }
+
+pub fn Bounds.reaches(self, target: Point, reach: F64) -> Bool {
+  distance(target.max(@low).min(@high), target) <= reach
+}
+
+// A point is inside a closed line if a ray from it crosses that line an odd number of times.
+pub fn encloses(outline: [Point], target: Point) -> Bool {
+  var is_inside = false
+  for i, from in outline {
+    to = outline[(i + 1) % outline.size]
+    if (from.y > target.y) == (to.y > target.y) { continue }
+    if target.x < mix(from.x, to.x, progress(from.y, to.y, target.y)) { is_inside = not is_inside }
+  }
+
+  is_inside
+}

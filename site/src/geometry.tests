@@ -15,3 +15,8 @@ test "a curve goes through each of its keys" {
   expect curve.size == 9
   expect [curve[0], curve[4], curve[8]] == keys
 }
+
+test "a notch in a shape isn't inside it" {
+  arrow = [point(0, 0), point(10, 5), point(0, 10), point(4, 5)]
+  expect encloses(arrow, point(6, 5)) and not encloses(arrow, point(2, 5))
+}

@@ -1,6 +1,6 @@
 // Puts the buffalo and its marks in order from back to front, which keeps the second rule: paint on
 // a far leg always passes behind the near legs.
-import ./geometry { Point }
+import ./geometry { Bounds, Point, distance, encloses }
 import ./hanging { Hanging }
 import ./paint { Paint }
 import ./parts { Part }
@@ -53,8 +53,21 @@ pub fn back_to_front(marks: [Worn], pose: Pose) -> List<Piece> {
 
 pub fn inks(worn: Worn, pose: Pose) -> List<Ink> {
   (stroke, points) = (worn.mark.stroke, worn.points(pose))
-  if worn.hold is :skin(paint) { return split_by_part(stroke, paint, points) }
-  [Ink { ..ink_of(stroke, layer_at(worn, 0), points), is_filled: stroke.is_cutout() }]
+  var all: List<Ink> = match worn.hold {
+    :skin(paint) => split_by_part(stroke, paint, points)
+    else => [loose_ink(stroke, layer_at(worn, 0), points)]
+  }
+
+  for trimming in worn.mark.trimmings {
+    placed = worn.place(trimming, pose).points()
+    all.push(loose_ink(trimming.stroke, layer_at(worn, trimming.dot), placed))
+  }
+
+  all
+}
+
+fn loose_ink(stroke: Stroke, layer: Layer, take points: List<Point>) -> Ink {
+  Ink { ..ink_of(stroke, layer, points), is_filled: stroke.is_cutout() }
 }
 
 fn ink_of(stroke: Stroke, layer: Layer, take points: List<Point>) -> Ink {
@@ -102,4 +115,16 @@ fn layer_at(worn: Worn, dot: Int) -> Layer {
 fn hanging_layer(hanging: Hanging) -> Layer {
   if hanging.start.part.is_far_leg() { return :on(hanging.start.part) }
   if hanging.end is some(pin) and pin.part.is_far_leg() { :on(pin.part) } else { :foreground }
+}
+
+// Whether any of `targets` is within `reach` of some of the mark's ink.
+pub fn reaches(worn: Worn, targets: [Point], reach: F64, pose: Pose) -> Bool {
+  inks(worn, pose).any(ink => ink.reaches(targets, reach))
+}
+
+fn Ink.reaches(self, targets: [Point], reach: F64) -> Bool {
+  (bounds, gap) = (Bounds.around(@points), reach + @tip.width / 2.0)
+  targets.filter(target => bounds.reaches(target, gap)).any(target => {
+    @points.any(at => distance(at, target) <= gap) or (@is_filled and encloses(@points, target))
+  })
 }

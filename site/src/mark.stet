@@ -3,6 +3,12 @@ import json { Json }
 import ./routine { Frame }
 import ./stroke { Stroke }
 
-pub data Mark { frame: Frame, stroke: Stroke }
+// A later stroke that belongs to a mark, such as a bird's wing or a flag on a cord. Its dots are
+// measured from one dot of the mark's first stroke.
+pub data Trimming { dot: Int, stroke: Stroke }
 
+pub data Mark { frame: Frame, stroke: Stroke, trimmings: List<Trimming> = [] }
+  where trimmings.all(trimming => 0 <= trimming.dot < stroke.dots.size)
+
+pub Trimming is Json
 pub Mark is Json

@@ -1,11 +1,17 @@
 // Everything that the buffalo is wearing, oldest first.
 import ./attachment { Kind }
+import ./contact { could_be_bird }
+import ./geometry { Bounds }
+import ./layers { reaches }
 import ./mark { Mark }
 import ./pose { Pose }
 import ./rope { Air }
 import ./routine { Frame }
 import ./stroke { Stroke }
 import ./worn { Worn }
+
+const leg_spread = 18.0
+const largest_load = 200.0
 
 pub type Outfit { pub readonly worn: List<Worn> }
 
@@ -17,6 +23,57 @@ pub fn Outfit.ride(edit self, seconds: F64, pose: Pose, air: Air) {
   for edit worn in @worn { worn.ride(seconds, pose, air) }
 }
 
-pub fn Outfit.add(edit self, frame: Frame, stroke: Stroke) {
-  @worn.push(Worn(Mark { frame, stroke }))
+// What became of a stroke. It's either a mark of its own, or a trimming on a mark of that kind.
+pub type Outcome = made(Kind) | joined(Kind)
+
+pub fn Outfit.add(edit self, frame: Frame, stroke: Stroke) -> Outcome {
+  pose = Pose.on(frame)
+  var alone = Worn(Mark { frame, stroke })
+  if @host_for(alone, pose) is some(host) {
+    @worn[host].trim([stroke], pose)
+    return :joined(@worn[host].kind())
+  }
+
+  kind = alone.kind()
+  if kind != :scenery {
+    for picture in @take_scenery_at(stroke, pose) { alone.trim(picture, pose) }
+  }
+
+  @worn.push(alone)
+  :made(kind)
+}
+
+// A child draws one thing in several strokes. So a stroke that misses the buffalo joins the newest
+// mark that it touches, and a bird's legs join the bird, although they touch the back.
+fn Outfit.host_for(self, newcomer: Worn, pose: Pose) -> Int? {
+  stroke = newcomer.mark.stroke
+  points = stroke.points()
+  if newcomer.kind() == :scenery {
+    return @worn.find_last_where(worn => reaches(worn, points, stroke.reach(), pose))
+  }
+
+  is_leg =
+    could_be_bird(stroke) and not stroke.is_loop() and points.any(at => pose.part_at(at) is none)
+  if not is_leg { return none }
+  @worn.find_last_where(worn => worn.kind() == :bird and reaches(worn, points, leg_spread, pose))
+}
+
+// A star that's drawn before its string waits in the air, and the string then picks it up. This
+// removes each such picture, and returns its strokes.
+fn Outfit.take_scenery_at(edit self, stroke: Stroke, pose: Pose) -> List<List<Stroke>> {
+  in_air = stroke.points().filter(at => pose.part_at(at) is none)
+  var pictures = List<List<Stroke>>()
+  while @worn.find_where(worn => is_portable(worn) and reaches(worn, in_air, stroke.reach(), pose))
+      is some(i) {
+    picture = @worn.remove(i)
+    var strokes: List<Stroke> = [picture.mark.stroke]
+    for trimming in picture.mark.trimmings { strokes.push(picture.place(trimming, pose)) }
+    pictures.push(strokes)
+  }
+
+  pictures
+}
+
+fn is_portable(worn: Worn) -> Bool {
+  worn.kind() == :scenery and Bounds.around(worn.mark.stroke.points()).longer_side() <= largest_load
 }

@@ -63,6 +63,10 @@ pub fn Stroke.extend_to(edit self, pointer: Point) {
 
 pub fn Stroke.points(self) -> List<Point> { @dots.map(dot => dot.point()) }
 
+pub fn Stroke.moved(self, move: fn(Point) -> Point) -> Stroke {
+  Stroke { crayon: @crayon, tip: @tip, dots: @dots.map(dot => Dot.near(move(dot.point()))) }
+}
+
 // How near the middle of the line has to come to something to touch it. It allows for a near miss.
 pub fn Stroke.reach(self) -> F64 { @tip.width / 2.0 + 6.0 }
 

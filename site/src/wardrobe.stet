@@ -7,7 +7,7 @@ import ./stroke { Stroke }
 
 pub var outfit = Outfit()
 
-pub fn add(stroke: Stroke) { @outfit.add(playback.frame, stroke) }
+pub fn add(stroke: Stroke) { _ = @outfit.add(playback.frame, stroke) }
 
 pub fn ride(seconds: F64, pose: Pose) {
   // While the buffalo stands still, things settle quickly, so that they're easy to draw on.

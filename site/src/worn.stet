@@ -2,13 +2,14 @@
 import ./attachment { Attachment, Kind, choose }
 import ./bird { Bird }
 import ./contact { lowest, measure }
-import ./geometry { Point }
+import ./geometry { Axes, Bounds, Point, distance }
 import ./hanging { Hanging }
-import ./mark { Mark }
+import ./mark { Mark, Trimming }
 import ./paint { Paint, Pin, owners }
 import ./parts { Part }
 import ./pose { Pose }
 import ./rope { Air }
+import ./stroke { Stroke }
 
 pub type Hold = skin(Paint) | dangle(Hanging) | cord(Hanging) | bird(Bird) | scenery
 
@@ -82,4 +83,32 @@ pub fn Worn.points(self, pose: Pose) -> List<Point> {
     :bird(bird) => @mark.stroke.dots.map(dot => dot.point() + bird.shift())
     :scenery => @mark.stroke.points()
   }
+}
+
+// Where one dot is now, and how the mark is turned there.
+fn Worn.axes_at(self, dot: Int, pose: Pose) -> Axes {
+  drawn = @mark.stroke.dots[dot].point()
+  match @hold {
+    :skin(paint) => paint.pins[dot].skin(pose)
+    :dangle(hanging) | :cord(hanging) => hanging.axes_at(dot)
+    :bird(bird) => Axes { origin: drawn + bird.shift() }
+    :scenery => Axes { origin: drawn }
+  }
+}
+
+// Fixes some strokes, just where they are now, to the dot that's nearest to the middle of them.
+pub fn Worn.trim(edit self, strokes: [Stroke], pose: Pose) {
+  middle = Bounds.around(strokes.flat_map(stroke => stroke.points())).center()
+  points = @points(pose)
+  dot = List.filled_by(points.size, i => i).min_by(i => distance(points[i], middle)) else return
+  axes = @axes_at(dot, pose)
+  for stroke in strokes {
+    @mark.trimmings.push(Trimming { dot, stroke: stroke.moved(at => axes.measure(at)) })
+  }
+}
+
+// A trimming's stroke, where it is now.
+pub fn Worn.place(self, trimming: Trimming, pose: Pose) -> Stroke {
+  axes = @axes_at(trimming.dot, pose)
+  trimming.stroke.moved(at => axes.place(at))
 }

@@ -1,0 +1,80 @@
+import ./geometry { Point, distance, point }
+import ./layers { inks }
+import ./shapes { ring }
+
+fn Outfit.draw(edit self, path: [Point]) -> Outcome { @add(0, Stroke.through(:red, :thin, path)) }
+
+// The middle of each of the first mark's strokes, once everything has come to rest on a frame.
+fn Outfit.settle_on(edit self, frame: Frame) -> List<Point> {
+  pose = Pose.on(frame)
+  for _ in 0..60 { @ride(0.1, pose, Air { wind: 0, drag: 4 }) }
+  inks(@worn[0], pose).map(ink => Bounds.around(ink.points).center())
+}
+
+const string = [point(890, 140), point(970, 140)]
+const ball = ring(point(990, 140), 20)
+
+test "a ball hangs from its string, if the string is drawn first" {
+  var outfit = Outfit()
+  expect outfit.draw(string) == :made(:dangle)
+  expect outfit.draw(ball) == :joined(:dangle)
+  expect distance(outfit.settle_on(0)[1], point(890, 240)) < 2.0
+}
+
+test "a string picks up a ball that was drawn first, with the dot inside it" {
+  var outfit = Outfit()
+  expect outfit.draw(ball) == :made(:scenery)
+  expect outfit.draw([point(990, 140)]) == :joined(:scenery)
+  expect outfit.draw(string) == :made(:dangle)
+  expect outfit.worn.size == 1
+  expect distance(outfit.settle_on(0)[2], point(890, 240)) < 2.0
+}
+
+test "a string is joined where it hangs now, and not where it was drawn" {
+  var outfit = Outfit()
+  _ = outfit.draw(string)
+  _ = outfit.settle_on(0)
+  expect outfit.draw(ball) == :made(:scenery)
+  expect outfit.draw(ring(point(890, 240), 20)) == :joined(:dangle)
+}
+
+test "a string leaves a large picture where it is" {
+  var outfit = Outfit()
+  _ = outfit.draw([point(970, 20), point(970, 400)])
+  _ = outfit.draw(string)
+  expect outfit.count(:scenery) == 1 and outfit.count(:dangle) == 1
+}
+
+test "a body and two legs make one upright bird, in any order" {
+  strokes: List<List<Point>> = [
+    ring(point(380, 165), 20),
+    [point(372, 184), point(372, 208)],
+    [point(388, 184), point(388, 208)],
+  ]
+  var outfit = Outfit()
+  for i in each([0, 1, 2], [1, 0, 2], [1, 2, 0]) { _ = outfit.draw(strokes[i]) }
+  expect outfit.worn.size == 1 and outfit.count(:bird) == 1
+
+  // The back slopes steeply while the buffalo kneels.
+  standing = outfit.settle_on(0)
+  kneeling = outfit.settle_on(466)
+  expect kneeling[0].y > standing[0].y + 20.0
+  for i in 1..3 {
+    expect distance(kneeling[i] - kneeling[0], standing[i] - standing[0]) < 0.2
+  }
+}
+
+test "birds that stand side by side stay two, and paint below them stays paint" {
+  var outfit = Outfit()
+  expect outfit.draw(ring(point(360, 188), 20)) == :made(:bird)
+  expect outfit.draw(ring(point(404, 188), 20)) == :made(:bird)
+  expect outfit.draw([point(360, 214), point(360, 240)]) == :made(:skin)
+}
+
+test "a pompom goes with its hat" {
+  var outfit = Outfit()
+  expect outfit.draw([point(712, 198), point(728, 120), point(744, 198)]) == :made(:skin)
+  expect outfit.draw([point(728, 114)]) == :joined(:skin)
+  expect distance(outfit.settle_on(0)[1], point(728, 114)) < 0.2
+  expect outfit.settle_on(540)[1].y > 220.0
+}
