@@ -128,3 +128,56 @@ hgroup p { margin: 0; color: var(--soft-ink) }
 
 .tip span { aspect-ratio: 1; border-radius: 50%; box-shadow: 0 0 0 1px rgb(58 51 64 / 0.4) }
 .tip[aria-pressed="true"] { border: 3px solid var(--ink) }
+
+/* The kinds of mark */
+
+.kinds { grid-area: kinds; display: flex; flex-direction: column; gap: 0.5rem; width: 12.5rem }
+.kinds h2 { margin: 0.2rem 0 0 0.2rem; color: var(--soft-ink); font-size: 0.9rem }
+
+.kind {
+  flex: 1;
+  display: grid;
+  grid-template-columns: auto 1fr auto;
+  align-content: center;
+  align-items: center;
+  gap: 0.3rem 0.5rem;
+  max-height: 8.5rem;
+  padding: 0.4rem 0.7rem;
+  border: 2px solid var(--edge);
+  border-radius: 16px;
+  background: var(--tile);
+  text-align: start;
+  white-space: normal;
+}
+
+.kind:hover { border-color: var(--ink) }
+.kind strong { font-size: 1rem }
+.kind small { grid-column: 1 / -1; color: var(--soft-ink); font-size: 0.82rem; line-height: 1.25 }
+.count { font-size: 1.1rem; font-weight: 800 }
+.count.none { color: var(--soft-ink); font-weight: 400 }
+
+.kind-icon { display: grid; padding: 0.45rem; border-radius: 50%; background: var(--tint) }
+.kind-icon svg { width: 1.4rem; height: 1.4rem }
+.kind-skin { --tint: #ffe680 }
+.kind-dangle { --tint: #ffc9a1 }
+.kind-cord { --tint: #bfeab8 }
+.kind-cord svg { rotate: 225deg }
+.kind-bird { --tint: #bcd9ff }
+.kind-scenery { --tint: #f3cdf0 }
+
+/* What the buffalo says. It's over the grass, and a crayon goes straight through it. */
+
+.remark {
+  position: absolute;
+  inset: auto 0.5rem 0.6rem;
+  width: fit-content;
+  margin: 0 auto;
+  padding: 0.35rem 1rem;
+  border-radius: 1.2rem;
+  background: var(--tile);
+  box-shadow: 0 2px 0 rgb(58 51 64 / 0.25);
+  font-size: 1rem;
+  text-align: center;
+  pointer-events: none;
+  user-select: none;
+}

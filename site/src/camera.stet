@@ -3,7 +3,7 @@
 import ./geometry { Bounds, Point, point }
 
 const middle = point(530, 295)
-const least_view = point(860, 590)
+const least_view = point(900, 590)
 
 // `size` is the canvas's, in pixels.
 pub data Camera { size: Point }
@@ -21,4 +21,4 @@ pub fn Camera.in_view(self) -> Bounds {
 expect Camera { size: point(2000, 1180) }.in_view()
   == Bounds { low: point(30, 0), high: point(1030, 590) }
 
-expect Camera { size: point(430, 500) }.to_pixel(point(100, 295)) == point(0, 250)
+expect Camera { size: point(450, 500) }.to_pixel(point(80, 295)) == point(0, 250)

@@ -51,3 +51,8 @@ pub fn seen_at(tab: BrowserTab, at: Point) -> Text {
   color = tab.color_at(canvas(), target.x, target.y)
   "#{color.r.hex(2)}{color.g.hex(2)}{color.b.hex(2)}"
 }
+
+// How many marks the page says there are of each kind: paint, dangle, cord, bird and scenery.
+pub fn counts(tab: BrowserTab) -> Text { tab.texts(css(".count")).join(" ") }
+
+pub fn remark(tab: BrowserTab) -> Text { tab.texts(css(".remark")).join("") }

@@ -1,13 +1,21 @@
 // The crayon in the child's hand, and the line that it's drawing.
+import ./attachment { Kind }
+import ./examples { example }
 import ./geometry { Point }
 import ./playback
-import ./stroke { Crayon, Stroke, Tip }
+import ./pose { Pose }
+import ./stroke { Crayon, Stroke, Tip, partly_drawn }
 import ./wardrobe
 
 // A line that gets longer than this carries on as a new stroke, so no one stroke is slow to attach.
 const most_dots = 1500
 
-type Gesture = idle | drawing(pointer: Int, stroke: Stroke)
+const demonstration_seconds = 1.1
+
+type Gesture =
+  | idle
+  | drawing(pointer: Int, stroke: Stroke)
+  | demonstrating(strokes: List<Stroke>, share: F64)
 
 pub var crayon = Crayon.red
 pub var tip = Tip.medium
@@ -28,12 +36,26 @@ pub fn is_busy() -> Bool { @gesture is not :idle }
 pub fn wet_strokes() -> List<Stroke> {
   match @gesture {
     :drawing(_, stroke) => [stroke]
+    :demonstrating(strokes, share) => partly_drawn(strokes, share)
     :idle => []
   }
 }
 
+// Draws an example by itself, as if another hand held the crayon.
+pub fn demonstrate(kind: Kind) {
+  finish()
+  playback.hold_still()
+  @gesture = :demonstrating(example(kind, wardrobe.outfit.count(kind), Pose.on(playback.frame)), 0)
+}
+
+pub fn advance(seconds: F64) {
+  if edit @gesture is :demonstrating(_, share) { share += seconds / demonstration_seconds }
+  if @gesture is :demonstrating(_, share) and share >= 1.0 { finish() }
+}
+
 // Only one pointer draws at a time, so that a resting palm does no harm.
 pub fn press(pointer: Int, at: Point) {
+  if @gesture is :demonstrating(_, _) { finish() }
   if is_busy() { return }
   playback.hold_still()
   @hovering = at
@@ -64,6 +86,7 @@ fn is_held_by(pointer: Int) -> Bool { @gesture is :drawing(holder, _) and holder
 pub fn finish() {
   match replace(edit @gesture, :idle) {
     :drawing(_, stroke) => wardrobe.add(stroke)
+    :demonstrating(strokes, _) => wardrobe.add_whole(strokes)
     :idle => {}
   }
 }

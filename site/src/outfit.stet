@@ -43,6 +43,18 @@ pub fn Outfit.add(edit self, frame: Frame, stroke: Stroke) -> Outcome {
   :made(kind)
 }
 
+// Adds strokes that are already known to make one mark.
+pub fn Outfit.add_whole(edit self, frame: Frame, strokes: [Stroke]) -> Outcome {
+  require strokes.size >= 1
+
+  var worn = Worn(Mark { frame, stroke: strokes[0] })
+  pose = Pose.on(frame)
+  for stroke in strokes[1..] { worn.trim([stroke], pose) }
+  kind = worn.kind()
+  @worn.push(worn)
+  :made(kind)
+}
+
 // A child draws one thing in several strokes. So a stroke that misses the buffalo joins the newest
 // mark that it touches, and a bird's legs join the bird, although they touch the back.
 fn Outfit.host_for(self, newcomer: Worn, pose: Pose) -> Int? {

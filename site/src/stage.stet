@@ -48,6 +48,7 @@ fn animate(canvas: HTMLCanvasElement) {
     now = await Window.next_frame()
     seconds = (now - last_frame).clamp(0.0, longest_frame_ms) / 1000.0
     last_frame = now
+    hand.advance(seconds)
     if not hand.is_busy() { playback.advance(seconds) }
     pose = Pose.at(playback.time)
     if not hand.is_busy() { wardrobe.ride(seconds, pose) }
@@ -67,6 +68,8 @@ fn fit(canvas: HTMLCanvasElement) -> Camera {
 fn draw(pen: Pen, camera: Camera, pose: Pose) {
   scene.aim(pen, camera)
   landscape.draw(pen, camera.in_view(), playback.walked())
-  scene.draw_buffalo(pen, pose, wardrobe.outfit.worn, hand.hovering)
-  for stroke in hand.wet_strokes() { scene.draw_stroke(pen, stroke) }
+  wet = hand.wet_strokes()
+  watching = if wet.last() is some(stroke) { some(stroke.end()) } else { hand.hovering }
+  scene.draw_buffalo(pen, pose, wardrobe.outfit.worn, watching)
+  for stroke in wet { scene.draw_stroke(pen, stroke) }
 }

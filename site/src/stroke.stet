@@ -82,3 +82,16 @@ pub fn Stroke.is_straight(self) -> Bool { @length() <= @gap() * 1.2 }
 
 // A loop that's small enough is filled in, like a shape cut from paper, unless it's on the skin.
 pub fn Stroke.is_cutout(self) -> Bool { @is_loop() and @length() < 700.0 }
+
+// As much of the strokes as there is once `share` of all their dots have been drawn.
+pub fn partly_drawn(strokes: [Stroke], share: F64) -> List<Stroke> {
+  var left = (F64(strokes.sum(stroke => stroke.dots.size)) * share).to_int_clamped()
+  var drawn = List<Stroke>()
+  for stroke in strokes {
+    if left <= 0 { break }
+    drawn.push(Stroke { ..stroke, dots: stroke.dots[..min(left, stroke.dots.size)] })
+    left -= stroke.dots.size
+  }
+
+  drawn
+}

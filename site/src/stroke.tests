@@ -11,3 +11,9 @@ test "a loop has to come back to its start, and go somewhere first" {
   expect not red([point(0, 0), point(40, 0), point(20, 30)]).is_loop()
   expect not red([point(0, 0), point(9, 0)]).is_loop()
 }
+
+test "strokes are drawn one after another" {
+  line = red([point(0, 0), point(12, 0)])
+  expect partly_drawn([line, line], 0).is_empty()
+  expect partly_drawn([line, line], 0.75).map(stroke => stroke.dots.size) == [4, 2]
+}

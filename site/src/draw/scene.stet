@@ -6,6 +6,7 @@ import ../layers { Ink, back_to_front }
 import ../pose { Pose }
 import ../stroke { Stroke }
 import ../worn { Worn }
+import ./birds
 import ./buffalo
 import ./face
 import ./pen { Pen, line, patch }
@@ -28,6 +29,8 @@ pub fn draw_buffalo(pen: Pen, pose: Pose, marks: [Worn], watching: Point?) {
       :ink(ink) => draw_ink(pen, ink)
     }
   }
+
+  for worn in marks { birds.lend_features(pen, worn, pose) }
 }
 
 fn draw_ink(pen: Pen, ink: Ink) {

@@ -1,0 +1,41 @@
+// A bird that's drawn as a plain loop is lent a beak, an eye, a wing and a tail.
+import browser
+import ../geometry { Bounds, Point, distance, point }
+import ../pose { Pose }
+import ../worn { Worn }
+import ./buffalo { outline_color }
+import ./pen { Pen, line, oval, patch }
+
+pub fn lend_features(pen: Pen, worn: Worn, pose: Pose) {
+  :bird(bird) = worn.hold else return
+  if not worn.mark.stroke.is_loop() { return }
+
+  outline = worn.points(pose)
+  center = Bounds.around(outline).center()
+  front = outline.max_by(at => at.x - at.y * 0.25) else return
+  rear = outline.min_by(at => at.x) else return
+  (color, edge) = (worn.mark.stroke.crayon.color, point(worn.mark.stroke.tip.width / 2.0, 0))
+
+  // Each feature gives way if the child draws their own there.
+  added = worn.mark.trimmings.flat_map(trimming => worn.place(trimming, pose).points())
+  (eye, wing) = (center.mix(front, 0.45) - point(0, 4), center.mix(rear, 0.3) + point(0, 3))
+  if is_clear(rear, added) {
+    line(pen, [rear + point(-14, -13), rear, rear + point(-17, -2)], color, 6)
+  }
+
+  if is_clear(front, added) {
+    patch(pen, [point(-2, -6), point(13, 1), point(-1, 6)].map(at => front + edge + at), "#f59f00")
+  }
+
+  if is_clear(wing, added) {
+    flap = if bird.is_hopping() { 0.9 + (bird.shift().y * 0.25).sin() * 0.6 } else { -0.3 }
+    oval(pen, wing, point(0.42, 0.24) * distance(center, rear), color, tilt: flap)
+  }
+
+  if is_clear(eye, added) {
+    oval(pen, eye, point(5.5, 5.5), "white")
+    oval(pen, eye + point(1, 0), point(3.2, 3.2), outline_color)
+  }
+}
+
+fn is_clear(place: Point, added: [Point]) -> Bool { added.all(at => distance(at, place) > 12.0) }

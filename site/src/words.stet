@@ -1,0 +1,43 @@
+// What the page calls each kind of mark, and what the buffalo has to say about it.
+import ./attachment { Kind }
+import ./outfit { Outcome }
+
+pub table title(kind: Kind) -> Str {
+  :skin    => "Paint"
+  :dangle  => "Dangle"
+  :cord    => "Cord"
+  :bird    => "Bird"
+  :scenery => "Scenery"
+}
+
+pub table how_to_make(kind: Kind) -> Str {
+  :skin    => "Draw on the hide, and it stretches."
+  :dangle  => "Touch at one end, and it swings."
+  :cord    => "Join two parts, and it sags."
+  :bird    => "Sit a little circle on the back, and it hops."
+  :scenery => "Miss the buffalo, and it stays put."
+}
+
+table grumbles(kind: Kind) -> [Str; 3] {
+  :skin    => ["That had better wash off.", "I was fine being gray.", "That tickles. Stop it."]
+  :dangle  => ["I am not a coat hook.", "Must it swing like that?", "Something is following me."]
+  :cord    => ["Oh good. I'm a washing line.", "I hope that's not a knot.", "Is it somebody's birthday?"]
+  :bird    => ["No passengers, please.", "It has wings. It could fly.", "I am not a bus."]
+  :scenery => ["Missed me.", "Yes. Draw over there.", "That one I like."]
+}
+
+pub data Remark { label: Text = "", grumble: Text }
+
+// `count` is how many marks of that kind there are, so that the buffalo doesn't repeat itself.
+pub fn remark_on(outcome: Outcome, count: Int) -> Remark {
+  match outcome {
+    :made(kind) => Remark {
+      label: "{title(kind)}!",
+      grumble: grumbles(kind)[(count - 1).floor_mod(3)],
+    }
+    :joined(kind) => Remark {
+      label: "Added to the {title(kind).lower_ascii()}!",
+      grumble: "Oh. There's more.",
+    }
+  }
+}
