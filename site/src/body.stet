@@ -54,6 +54,11 @@ pub fn body(stance: Stance) -> Hide {
   Hide { ..standing_body.moved(at => carry(at, stance)), roll }
 }
 
+// The same as `carry`, but for the skin, which also slides over the body.
+pub fn skin_from(at: Point, trunk: Hide) -> Point {
+  trunk.axes_at(standing_body.nearest_spot(at)).origin
+}
+
 const tail_radii = [10.0, 8.0, 7.0, 6.5, 7.0, 14.0, 0.5]
 const tail_angles = [2.75, 2.1, 1.75, 1.62, 1.57, 1.57]
 const tail_link = 31.0

@@ -1,6 +1,6 @@
 // The buffalo's legs. The gait says where each hoof is, and the knee bends to reach it.
 import math { pi }
-import ./body { carry, ground }
+import ./body { carry, ground, skin_from }
 import ./geometry { Point, distance, ease, heading, mix, point, progress, turn_by }
 import ./hide { Hide, Rib, ribs_around }
 import ./routine { Stance }
@@ -37,7 +37,7 @@ fn knee_between(hip: Point, ankle: Point, bend: F64) -> Point {
   hip.mix(ankle, 0.5) - heading(hip, ankle).perpendicular() * (out * bend * 0.85)
 }
 
-pub fn Leg.hide(self, stance: Stance) -> Hide {
+pub fn Leg.hide(self, stance: Stance, trunk: Hide) -> Hide {
   (down, bend) = if @is_front { (stance.front_down, 1.0) } else { (stance.rear_down, -1.0) }
   (ahead, lift) = step(stance.strides + @lead)
   standing = point(@hip_x + ahead, @floor - hoof_height - lift * 24.0)
@@ -49,8 +49,8 @@ pub fn Leg.hide(self, stance: Stance) -> Hide {
 
   // The top of the leg is carried by the body, so that the two skins don't slide apart there.
   top = Rib {
-    start: carry(point(@hip_x - 56.0, 322), stance),
-    end: carry(point(@hip_x + 56.0, 322), stance),
+    start: skin_from(point(@hip_x - 56.0, 322), trunk),
+    end: skin_from(point(@hip_x + 56.0, 322), trunk),
   }
 
   joints = [

@@ -11,19 +11,20 @@ pub type Pose { pub readonly stance: Stance, hides: List<Hide> }
 
 pub fn Pose.at(time: F64) -> Pose {
   stance = stance_at(time)
-  Pose { stance, hides: Part.all.map(part => shape(part, stance)) }
+  trunk = body.body(stance)
+  Pose { stance, hides: Part.all.map(part => shape(part, stance, trunk)) }
 }
 
 pub fn Pose.on(frame: Frame) -> Pose { Pose.at(time_of(frame)) }
 
-fn shape(part: Part, stance: Stance) -> Hide {
+fn shape(part: Part, stance: Stance, trunk: Hide) -> Hide {
   match part {
-    :far_hind_leg => legs.far_hind.hide(stance)
-    :far_front_leg => legs.far_front.hide(stance)
+    :far_hind_leg => legs.far_hind.hide(stance, trunk)
+    :far_front_leg => legs.far_front.hide(stance, trunk)
     :tail => body.tail(stance)
-    :body => body.body(stance)
-    :near_hind_leg => legs.near_hind.hide(stance)
-    :near_front_leg => legs.near_front.hide(stance)
+    :body => trunk
+    :near_hind_leg => legs.near_hind.hide(stance, trunk)
+    :near_front_leg => legs.near_front.hide(stance, trunk)
     :left_ear => head.ear(:left, stance)
     :right_ear => head.ear(:right, stance)
     :left_horn => head.horn(:left, stance)

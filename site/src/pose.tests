@@ -45,3 +45,11 @@ test "at least two hooves are planted, and they keep pace with the ground" {
     expect all_legs.count(leg => distance(sole(before, leg) + slide, sole(after, leg)) < 0.01) >= 2
   }
 }
+
+test "the body's skin never slides under the top of a leg" {
+  spot = Pose.on(0).hide(:body).nearest_spot(point(each(282.0, 560.0), 316))
+  for frame in 0..frame_count {
+    pose = Pose.on(frame)
+    expect pose.part_at(pose.hide(:body).axes_at(spot).origin) == Part.body
+  }
+}

@@ -95,3 +95,10 @@ test "a second finger doesn't draw, and an interrupted touch keeps its line" {
   draw_line(tab, [point(402, 330)])
   expect seen_at(tab, point(402, 330)) == red
 }
+
+test "paint just above a leg isn't cut off by it" {
+  tab = open_bare()
+  tab.click("Thick")
+  draw_line(tab, [point(520, 319), point(600, 319)])
+  expect seen_at(tab, point(560, 327)) == red
+}

@@ -59,9 +59,9 @@ fn body(pen: Pen, hide: Hide) {
 }
 
 fn leg(pen: Pen, hide: Hide, color: Str) {
-  // The top of the leg has no outline, so that it melts into the body.
+  // The top of the leg isn't drawn, so that it melts into the body and cuts off no paint there.
   line(pen, hide.outline(from: 3), outline_color, outline_width)
-  patch(pen, hide.outline(), color)
+  patch(pen, hide.outline(from: 2), color)
 
   // The shin is outlined again, so that it shows against the thigh when the leg is folded.
   line(pen, hide.outline(from: 11), outline_color, outline_width)
