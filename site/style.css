@@ -43,6 +43,8 @@ body { background: var(--paper); color: var(--ink) }
 
 h1 { margin: 0; font-size: 1.7rem; font-weight: 800; letter-spacing: -0.02em }
 hgroup p { margin: 0; color: var(--soft-ink) }
+.commands { display: flex; gap: 0.15rem }
+.commands button { min-height: 2.75rem; font-weight: 700 }
 
 /* The stage */
 
@@ -62,6 +64,8 @@ hgroup p { margin: 0; color: var(--soft-ink) }
   touch-action: none;
   user-select: none;
 }
+
+.stage canvas.erasing { cursor: cell }
 
 /* The timeline */
 
@@ -126,6 +130,7 @@ hgroup p { margin: 0; color: var(--soft-ink) }
   background: var(--tile);
 }
 
+.tip svg { width: 1.35rem; height: 1.35rem }
 .tip span { aspect-ratio: 1; border-radius: 50%; box-shadow: 0 0 0 1px rgb(58 51 64 / 0.4) }
 .tip[aria-pressed="true"] { border: 3px solid var(--ink) }
 

@@ -1,3 +1,6 @@
+import widgets/shortcuts
+import widgets/tooltips { Tooltips }
+import ./commands { Commands }
 import ./crayon_box { CrayonBox }
 import ./kinds { Kinds }
 import ./stage { Stage }
@@ -5,12 +8,18 @@ import ./timeline { Timeline }
 import ./wardrobe
 
 view Page() {
-  <main class="studio light">
+  var keys = shortcuts.Listener()
+
+  <main
+    class="studio light"
+    on.keydown={if @keys.press(event, commands.keys) is some(command) { commands.run(command) }}
+  >
     <header>
       <hgroup>
         <h1>"Doodles That Hang On"</h1>
         <p>"Draw on the buffalo. It has to wear whatever you make."</p>
       </hgroup>
+      <Commands/>
     </header>
     <div class="stage">
       <Stage/>
@@ -22,5 +31,6 @@ view Page() {
     <CrayonBox/>
     <Timeline/>
     <Kinds/>
+    <Tooltips/>
   </main>
 }

@@ -1,3 +1,4 @@
+import icons { Icon }
 import ./hand
 import ./stroke { Crayon, Tip }
 
@@ -8,7 +9,7 @@ pub view CrayonBox() {
         <button
           class="plain crayon"
           aria-label={crayon.label}
-          aria-pressed={crayon == hand.crayon}
+          aria-pressed={crayon == hand.crayon and not hand.has_eraser}
           on.click={hand.pick_crayon(crayon)}
         >
           <span style.background-color={crayon.color}></span>
@@ -20,12 +21,23 @@ pub view CrayonBox() {
         <button
           class="plain tip"
           aria-label={tip.label}
-          aria-pressed={tip == hand.tip}
+          data-tip={tip.label}
+          aria-pressed={tip == hand.tip and not hand.has_eraser}
           on.click={hand.pick_tip(tip)}
         >
           <span style.width="{tip.width}px" style.background-color={hand.crayon.color}></span>
         </button>
       }
+      <button
+        class="plain tip"
+        aria-label="Eraser"
+        data-tip="Eraser"
+        data-tip-keys="E"
+        aria-pressed={hand.has_eraser}
+        on.click={hand.toggle_eraser()}
+      >
+        <Icon name={icons.eraser}/>
+      </button>
     </div>
   </section>
 }

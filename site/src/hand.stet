@@ -1,7 +1,7 @@
 // The crayon in the child's hand, and the line that it's drawing.
 import ./attachment { Kind }
 import ./examples { example }
-import ./geometry { Point }
+import ./geometry { Point, distance }
 import ./playback
 import ./pose { Pose }
 import ./stroke { Crayon, Stroke, Tip, partly_drawn }
@@ -10,24 +10,37 @@ import ./wardrobe
 // A line that gets longer than this carries on as a new stroke, so no one stroke is slow to attach.
 const most_dots = 1500
 
+// The eraser has to move this far between rubs, so that a shaky tap takes only the top mark.
+const rub_length = 14.0
+
 const demonstration_seconds = 1.1
 
 type Gesture =
   | idle
   | drawing(pointer: Int, stroke: Stroke)
+  | erasing(pointer: Int, last_rub: Point)
   | demonstrating(strokes: List<Stroke>, share: F64)
 
 pub var crayon = Crayon.red
 pub var tip = Tip.medium
+pub var has_eraser = false
 
 // Where the pointer is, while it's over the scene.
 pub var hovering: Point? = none
 
 var gesture: Gesture = :idle
 
-pub fn pick_crayon(crayon: Crayon) { @crayon = crayon }
+pub fn pick_crayon(crayon: Crayon) {
+  @crayon = crayon
+  @has_eraser = false
+}
 
-pub fn pick_tip(tip: Tip) { @tip = tip }
+pub fn pick_tip(tip: Tip) {
+  @tip = tip
+  @has_eraser = false
+}
+
+pub fn toggle_eraser() { @has_eraser = not @has_eraser }
 
 // While this is true the whole scene holds still, so that a stroke belongs to one frame.
 pub fn is_busy() -> Bool { @gesture is not :idle }
@@ -37,7 +50,7 @@ pub fn wet_strokes() -> List<Stroke> {
   match @gesture {
     :drawing(_, stroke) => [stroke]
     :demonstrating(strokes, share) => partly_drawn(strokes, share)
-    :idle => []
+    :idle | :erasing(_, _) => []
   }
 }
 
@@ -59,7 +72,16 @@ pub fn press(pointer: Int, at: Point) {
   if is_busy() { return }
   playback.hold_still()
   @hovering = at
-  @gesture = :drawing(pointer, Stroke.through(@crayon, @tip, [at]))
+  if @has_eraser {
+    rub(pointer, at)
+  } else {
+    @gesture = :drawing(pointer, Stroke.through(@crayon, @tip, [at]))
+  }
+}
+
+fn rub(pointer: Int, at: Point) {
+  @gesture = :erasing(pointer, at)
+  wardrobe.erase(at)
 }
 
 pub fn move(pointer: Int, at: Point) {
@@ -72,6 +94,7 @@ pub fn move(pointer: Int, at: Point) {
   }
 
   if edit @gesture is :drawing(_, stroke) { stroke.extend_to(at) }
+  if @gesture is :erasing(_, last_rub) and distance(last_rub, at) >= rub_length { rub(pointer, at) }
 }
 
 pub fn leave() { @hovering = none }
@@ -80,13 +103,18 @@ pub fn lift(pointer: Int) {
   if is_held_by(pointer) { finish() }
 }
 
-fn is_held_by(pointer: Int) -> Bool { @gesture is :drawing(holder, _) and holder == pointer }
+fn is_held_by(pointer: Int) -> Bool {
+  match @gesture {
+    :drawing(holder, _) | :erasing(holder, _) => holder == pointer
+    :idle | :demonstrating(_, _) => false
+  }
+}
 
 // Ends the gesture, and keeps what it drew. Call this before changing the frame or the outfit.
 pub fn finish() {
   match replace(edit @gesture, :idle) {
     :drawing(_, stroke) => wardrobe.add(stroke)
     :demonstrating(strokes, _) => wardrobe.add_whole(strokes)
-    :idle => {}
+    :idle | :erasing(_, _) => {}
   }
 }

@@ -20,14 +20,18 @@ pub data Ink {
 
 pub type Piece = hide(Part) | ink(Ink)
 
+fn Layer.depth(self) -> Int {
+  match self {
+    :backdrop => 0
+    :on(part) => part.depth * 2 + 1
+    :foreground => Int.max_value()
+  }
+}
+
 fn Piece.depth(self) -> Int {
   match self {
     :hide(part) => part.depth * 2
-    :ink(ink) => match ink.layer {
-      :backdrop => 0
-      :on(part) => part.depth * 2 + 1
-      :foreground => Int.max_value()
-    }
+    :ink(ink) => ink.layer.depth()
   }
 }
 
@@ -127,4 +131,20 @@ fn Ink.reaches(self, targets: [Point], reach: F64) -> Bool {
   targets.filter(target => bounds.reaches(target, gap)).any(target => {
     @points.any(at => distance(at, target) <= gap) or (@is_filled and encloses(@points, target))
   })
+}
+
+// Which of the marks is seen at `target`. One that the buffalo hides there doesn't count.
+pub fn mark_seen_at(marks: [Worn], target: Point, reach: F64, pose: Pose) -> Int? {
+  var nearest_depth = pose.part_at(target).map(part => Piece.hide(part).depth()) else 0
+  var seen: Int? = none
+  for i, worn in marks {
+    for ink in inks(worn, pose) {
+      if ink.layer.depth() >= nearest_depth and ink.reaches([target], reach) {
+        nearest_depth = ink.layer.depth()
+        seen = i
+      }
+    }
+  }
+
+  seen
 }

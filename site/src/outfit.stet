@@ -1,8 +1,8 @@
 // Everything that the buffalo is wearing, oldest first.
 import ./attachment { Kind }
 import ./contact { could_be_bird }
-import ./geometry { Bounds }
-import ./layers { reaches }
+import ./geometry { Bounds, Point }
+import ./layers { mark_seen_at, reaches }
 import ./mark { Mark }
 import ./pose { Pose }
 import ./rope { Air }
@@ -10,6 +10,7 @@ import ./routine { Frame }
 import ./stroke { Stroke }
 import ./worn { Worn }
 
+const eraser_reach = 12.0
 const leg_spread = 18.0
 const largest_load = 200.0
 
@@ -21,6 +22,27 @@ pub fn Outfit.count(self, kind: Kind) -> Int { @worn.count(worn => worn.kind() =
 
 pub fn Outfit.ride(edit self, seconds: F64, pose: Pose, air: Air) {
   for edit worn in @worn { worn.ride(seconds, pose, air) }
+}
+
+pub fn Outfit.marks(self) -> List<Mark> { @worn.map(worn => worn.mark) }
+
+// Changes into other marks. Any that are already being worn carry on swinging, undisturbed.
+pub fn Outfit.change_into(edit self, marks: [Mark]) {
+  claim @marks() == marks
+
+  before = replace(edit @worn, [])
+  @worn = marks.map(mark => {
+    same =
+      before.first_where(worn => worn.mark.frame == mark.frame and worn.mark.stroke == mark.stroke)
+    if same is some(worn) { worn.with_trimmings(mark.trimmings) } else { Worn(mark) }
+  })
+}
+
+// Removes the mark that's seen at a point, and returns whether there was one.
+pub fn Outfit.erase(edit self, at: Point, pose: Pose) -> Bool {
+  seen = mark_seen_at(@worn, at, eraser_reach, pose) else return false
+  _ = @worn.remove(seen)
+  true
 }
 
 // What became of a stroke. It's either a mark of its own, or a trimming on a mark of that kind.

@@ -1,4 +1,4 @@
-import ./geometry { Point, distance, point }
+import ./geometry { distance, point }
 import ./layers { inks }
 import ./shapes { ring }
 
@@ -77,4 +77,24 @@ test "a pompom goes with its hat" {
   expect outfit.draw([point(728, 114)]) == :joined(:skin)
   expect distance(outfit.settle_on(0)[1], point(728, 114)) < 0.2
   expect outfit.settle_on(540)[1].y > 220.0
+}
+
+test "the eraser can't reach scenery that the buffalo hides" {
+  var outfit = Outfit()
+  at = point(400, 250)
+  _ = outfit.add(540, Stroke.through(:red, :thin, [at]))
+  expect not outfit.erase(at, Pose.on(0))
+  expect outfit.erase(at, Pose.on(540))
+  expect outfit.worn.is_empty()
+}
+
+test "taking back a trimming leaves its string hanging where it was" {
+  var outfit = Outfit()
+  _ = outfit.draw(string)
+  bare = outfit.marks()
+  _ = outfit.draw(ball)
+  _ = outfit.settle_on(0)
+  outfit.change_into(bare)
+  shown = inks(outfit.worn[0], Pose.on(0))
+  expect shown.size == 1 and distance(shown[0].points[20], point(890, 220)) < 1.0
 }

@@ -17,6 +17,7 @@ const longest_frame_ms = 100.0
 pub view Stage() {
   <canvas
     role="img"
+    class.erasing={hand.has_eraser}
     aria-label="A buffalo, {act_on(playback.frame).doing}"
     on.mount={await animate(element)}
     on.pointerdown={if event.button == 0 { hand.press(event.id, in_scene(event)) }}

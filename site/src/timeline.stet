@@ -20,7 +20,12 @@ fn play_act(act: Act) {
 
 pub view Timeline() {
   <section class="timeline" aria-label="Timeline">
-    <button class="play primary" on.click={play_or_pause()}>
+    <button
+      class="play primary"
+      data-tip="Play or pause"
+      data-tip-keys="P"
+      on.click={play_or_pause()}
+    >
       <Icon name={if playback.is_playing { icons.pause } else { icons.play }}/>
       if playback.is_playing { "Pause" } else { "Play" }
     </button>

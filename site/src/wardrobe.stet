@@ -1,4 +1,7 @@
 // The outfit that's on the page, and the ways to change it.
+import extra/undo { History }
+import ./geometry { Point }
+import ./mark { Mark }
 import ./outfit { Outcome, Outfit }
 import ./playback
 import ./pose { Pose }
@@ -7,18 +10,60 @@ import ./stroke { Stroke }
 import ./words { Remark, remark_on }
 
 pub var outfit = Outfit()
+pub var history = History<List<Mark>>.new(max_steps: 100)
 pub var remark = Remark { grumble: "Please don't draw on me." }
 
-pub fn add(stroke: Stroke) { report(@outfit.add(playback.frame, stroke)) }
+pub fn add(stroke: Stroke) {
+  before = @outfit.marks()
+  record(before, describe(@outfit.add(playback.frame, stroke)))
+}
 
-pub fn add_whole(strokes: [Stroke]) { report(@outfit.add_whole(playback.frame, strokes)) }
+pub fn add_whole(strokes: [Stroke]) {
+  before = @outfit.marks()
+  record(before, describe(@outfit.add_whole(playback.frame, strokes)))
+}
 
-fn report(outcome: Outcome) {
-  kind = match outcome {
-    :made(kind) | :joined(kind) => kind
+fn describe(outcome: Outcome) -> Remark {
+  match outcome {
+    :made(kind) | :joined(kind) => remark_on(outcome, @outfit.count(kind))
   }
+}
 
-  @remark = remark_on(outcome, @outfit.count(kind))
+pub fn erase(at: Point) {
+  before = @outfit.marks()
+  if @outfit.erase(at, Pose.on(playback.frame)) {
+    record(before, Remark { label: "Rubbed out!", grumble: "Keep going." })
+  }
+}
+
+pub fn wash() {
+  before = @outfit.marks()
+  @outfit.change_into([])
+  record(before, Remark { label: "All clean!", grumble: "At last. Let's keep it that way." })
+}
+
+fn record(take before: List<Mark>, remark: Remark) {
+  @history.record(before)
+  @remark = remark
+}
+
+pub fn undo() {
+  var marks = @outfit.marks()
+  if @history.undo(edit marks) {
+    return_to(marks, Remark { label: "Undone!", grumble: "Make up your mind." })
+  }
+}
+
+pub fn redo() {
+  var marks = @outfit.marks()
+  if @history.redo(edit marks) {
+    return_to(marks, Remark { label: "Redone!", grumble: "Here we go again." })
+  }
+}
+
+fn return_to(marks: [Mark], remark: Remark) {
+  @outfit.change_into(marks)
+  @remark = remark
 }
 
 pub fn ride(seconds: F64, pose: Pose) {

@@ -107,6 +107,10 @@ pub fn Worn.trim(edit self, strokes: [Stroke], pose: Pose) {
   }
 }
 
+pub fn Worn.with_trimmings(self, trimmings: [Trimming]) -> Worn {
+  Worn { mark: Mark { ..@mark, trimmings }, hold: @hold }
+}
+
 // A trimming's stroke, where it is now.
 pub fn Worn.place(self, trimming: Trimming, pose: Pose) -> Stroke {
   axes = @axes_at(trimming.dot, pose)

@@ -1,0 +1,59 @@
+import test_tabs { wait }
+import ./child { begin_line, counts, draw_line, move_to, open_bare, seen_at }
+import ./geometry { point }
+
+with test_tabs
+
+const red = "#f0412f"
+
+test "a wash can be undone, and so can each stroke before it" {
+  tab = open_bare()
+  expect tab.is_disabled("Undo") and tab.is_disabled("Wash")
+  draw_line(tab, [point(400, 300), point(480, 300)])
+  draw_line(tab, [point(892, 140), point(900, 260)])
+  for (button, after) in [
+    ("Wash", "0 0 0 0 0"), ("Undo", "1 1 0 0 0"), ("Undo", "1 0 0 0 0"), ("Redo", "1 1 0 0 0"),
+  ] {
+    tab.click(button)
+    expect counts(tab) == after
+  }
+
+  draw_line(tab, [point(400, 250)])
+  expect tab.is_disabled("Redo") and seen_at(tab, point(440, 300)) == red
+}
+
+test "undo in the middle of a stroke takes back just that stroke" {
+  tab = open_bare()
+  draw_line(tab, [point(892, 140), point(900, 260)])
+  begin_line(tab, [point(400, 300), point(440, 300)])
+  tab.press("ctrl+z")
+  move_to(tab, point(480, 300))
+  tab.pointer_up()
+  expect counts(tab) == "0 1 0 0 0"
+}
+
+test "the eraser takes the top mark at a tap, and each one that it's rubbed over" {
+  tab = open_bare()
+  draw_line(tab, [point(360, 300), point(480, 300)])
+  draw_line(tab, [point(420, 360)])
+  tab.click("Blue")
+  draw_line(tab, [point(420, 270), point(420, 320)])
+  tab.click("Eraser")
+  draw_line(tab, [point(420, 300), point(423, 301)])
+  expect counts(tab) == "2 0 0 0 0" and seen_at(tab, point(420, 300)) == red
+  draw_line(tab, [point(420, 260), point(420, 300), point(420, 360)])
+  expect counts(tab) == "0 0 0 0 0"
+
+  tab.click("Red")
+  draw_line(tab, [point(420, 300)])
+  expect counts(tab) == "1 0 0 0 0"
+}
+
+test "P plays and pauses" {
+  tab = open_bare()
+  tab.press("p")
+  wait(100ms)
+  expect tab.is_visible("Pause")
+  tab.press("p")
+  expect tab.is_visible("Play")
+}
