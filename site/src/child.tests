@@ -1,5 +1,5 @@
 // What a child does with the page, and sees on it, for the page tests to share.
-import test_tabs { BrowserTab, css, open_tab, wait }
+import test_tabs { BrowserTab, css, open_blank_tab, wait }
 import ./camera { Camera }
 import ./geometry { Point, point }
 
@@ -16,7 +16,9 @@ pub fn go_to(tab: BrowserTab, frame: Int) {
 
 // A buffalo with nothing on, paused on its first frame.
 pub fn open_bare() -> BrowserTab {
-  tab = open_tab("/")
+  tab = open_blank_tab()
+  tab.store(:local, "marks", "[]")
+  tab.visit("/")
   tab.set_frame_rate(10)
   tab.type("Frame", "9")
   go_to(tab, 0)

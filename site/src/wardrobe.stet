@@ -1,5 +1,8 @@
 // The outfit that's on the page, and the ways to change it.
+import storage
 import extra/undo { History }
+import ./attachment { Kind }
+import ./examples { example }
 import ./geometry { Point }
 import ./mark { Mark }
 import ./outfit { Outcome, Outfit }
@@ -12,6 +15,25 @@ import ./words { Remark, remark_on }
 pub var outfit = Outfit()
 pub var history = History<List<Mark>>.new(max_steps: 100)
 pub var remark = Remark { grumble: "Please don't draw on me." }
+
+live saved = storage.slot("marks", List<Mark>(), on.outside_change: follow_other_tab())
+
+// On a first visit the buffalo already wears a few examples, to show what the page is for.
+task get_dressed {
+  if @saved.found is some(marks) {
+    @outfit.change_into(marks)
+  } else {
+    for kind in [Kind.skin, Kind.dangle, Kind.cord, Kind.bird] {
+      _ = @outfit.add_whole(0, example(kind, 0, Pose.on(0)))
+    }
+  }
+}
+
+// The history has to go, or Undo would throw away what was drawn in the other tab.
+fn follow_other_tab() {
+  @outfit.change_into(@saved.value)
+  @history.clear()
+}
 
 pub fn add(stroke: Stroke) {
   before = @outfit.marks()
@@ -44,6 +66,7 @@ pub fn wash() {
 
 fn record(take before: List<Mark>, remark: Remark) {
   @history.record(before)
+  @saved.set(@outfit.marks())
   @remark = remark
 }
 
@@ -63,6 +86,7 @@ pub fn redo() {
 
 fn return_to(marks: [Mark], remark: Remark) {
   @outfit.change_into(marks)
+  @saved.set(marks)
   @remark = remark
 }
 

@@ -1,0 +1,60 @@
+import test_tabs { open_blank_tab, open_tab, wait }
+import ./child { counts, draw_line, go_to, open_bare, seen_at }
+import ./geometry { point }
+
+with test_tabs
+
+test "the first visit's examples don't come back once they're washed off" {
+  tab = open_tab("/")
+  expect counts(tab) == "1 1 1 1 0"
+  tab.click("Wash")
+  tab.reload()
+  expect counts(tab) == "0 0 0 0 0"
+}
+
+test "after a reload, paint is back on its frame, and what was undone stays undone" {
+  tab = open_bare()
+  go_to(tab, 540)
+  draw_line(tab, [point(400, 400), point(460, 400)])
+  draw_line(tab, [point(300, 100)])
+  tab.click("Undo")
+  tab.reload()
+  go_to(tab, 540)
+  expect counts(tab) == "1 0 0 0 0" and seen_at(tab, point(430, 400)) == "#f0412f"
+}
+
+test "two tabs dress the same buffalo, and neither can undo the other's work" {
+  first = open_bare()
+  draw_line(first, [point(400, 300)])
+  second = open_tab("/")
+  draw_line(second, [point(300, 100)])
+  wait(200ms)
+  expect counts(first) == "1 0 0 0 1" and counts(second) == "1 0 0 0 1"
+  expect first.is_disabled("Undo")
+}
+
+test "a damaged save is set aside" {
+  stroke = `{"crayon":"red","tip":"thin","dots":[{"x":4000,"y":3000}]}`
+  (mark, expected) = each(
+    (`"frame":0,"stroke":` + stroke, "1 0 0 0 0"),
+    (`"frame":660,"stroke":` + stroke, "1 1 1 1 0"),
+    (`"frame":0,"stroke":` + `{"crayon":"red","tip":"thin","dots":[]}`, "1 1 1 1 0"),
+    (
+      `"frame":0,"stroke":` + stroke + `,"trimmings":[{"dot":1,"stroke":` + stroke + `}]`,
+      "1 1 1 1 0",
+    ),
+  )
+
+  tab = open_blank_tab()
+  tab.store(:local, "marks", `[{` + mark + `}]`)
+  tab.visit("/")
+  expect counts(tab) == expected
+}
+
+test "drawing goes on when there's no room to save" {
+  tab = open_bare()
+  tab.set_storage_full(true)
+  draw_line(tab, [point(400, 300)])
+  draw_line(tab, [point(440, 300)])
+  expect counts(tab) == "2 0 0 0 0"
+}
