@@ -186,3 +186,59 @@ hgroup p { margin: 0; color: var(--soft-ink) }
   pointer-events: none;
   user-select: none;
 }
+
+/* In a narrow or upright window, everything is in one column and the crayons stand up. */
+
+@media (max-width: 40rem), (max-width: 66rem) and (orientation: portrait) {
+  .studio {
+    grid-template:
+      "header" auto
+      "stage" minmax(74vw, 1fr)
+      "timeline" auto
+      "tools" auto
+      "kinds" auto
+      / minmax(0, 1fr);
+    gap: 0.6rem;
+    padding: 0.5rem 0.5rem 0.75rem;
+  }
+
+  .tools { flex-flow: row wrap; align-items: end; justify-content: center; gap: 0.5rem 1rem; width: auto }
+  .crayons { flex: 1 20rem; grid-auto-flow: column; grid-auto-columns: 1fr }
+  .crayon { --toward-point: 0deg; align-items: end; justify-content: center; min-width: 0; height: 3.75rem }
+
+  .crayon span, .crayon:hover span {
+    width: 1.5rem;
+    height: 72%;
+    clip-path: polygon(0 100%, 0 28%, 40% 0, 60% 0, 100% 28%, 100% 100%);
+  }
+
+  .crayon[aria-pressed="true"] span { width: 1.8rem; height: 100% }
+  .kinds { flex-flow: row wrap; width: auto }
+  .kinds h2 { width: 100% }
+  .kind { flex: 1 8.5rem; align-content: start }
+}
+
+@media (max-width: 40rem) {
+  h1 { font-size: 1.35rem }
+  hgroup p, .remark, .acts button { font-size: 0.8rem }
+  .commands { flex: 1; justify-content: space-between }
+  .commands button { padding-inline: 0.4rem }
+  .timeline { gap: 0.25rem }
+  .play { width: 5.5rem; padding: 0; font-size: 0.9rem }
+  .remark { bottom: 0.3rem; padding: 0.2rem 0.7rem }
+}
+
+/* In a low window, such as a phone on its side, the stage gets all the height that there is. */
+
+@media (max-height: 36rem) and (min-width: 40.01rem) {
+  .studio { grid-template-rows: auto minmax(11rem, 1fr) auto; gap: 0.25rem 0.6rem; padding: 0 0.6rem 0.25rem }
+  h1 { font-size: 1.2rem }
+  hgroup p, .kind small { display: none }
+  .crayons { grid-template-columns: 1fr 1fr; column-gap: 0.25rem }
+  .kinds { gap: 0.25rem; width: 10rem }
+  .remark { bottom: 0.2rem; padding: 0.1rem 0.7rem; font-size: 0.75rem }
+}
+
+@media (prefers-reduced-motion: reduce) {
+  .crayon span { transition: none }
+}

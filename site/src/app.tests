@@ -1,5 +1,6 @@
 import test_tabs { css, open_blank_tab, open_tab, wait }
-import ./child { frame }
+import ./child { counts, draw_line, frame, open_bare, seen_at }
+import ./geometry { point }
 
 with test_tabs
 
@@ -40,4 +41,20 @@ test "it starts paused for someone who wants less motion" {
   tab.visit("/")
   wait(200ms)
   expect tab.is_visible("Play") and frame(tab) == 0
+}
+
+test "it fits phones and tablets, and a line lands under the pointer on each" {
+  (width, height) = each((360, 740), (844, 390), (820, 1180))
+  tab = open_bare()
+  tab.resize(width, height, pixel_ratio: 2.0)
+  expect not tab.overflows_horizontally(css("html"))
+  draw_line(tab, [point(400, 300), point(480, 300)])
+  expect counts(tab) == "1 0 0 0 0" and seen_at(tab, point(440, 300)) == "#f0412f"
+}
+
+test "random play breaks nothing" {
+  set_time_limit(120s)
+  tab = open_tab("/")
+  tab.set_frame_rate(4)
+  tab.run_random_steps(40)
 }

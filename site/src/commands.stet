@@ -1,4 +1,5 @@
 // The buttons in the header, and the keyboard's shortcuts.
+import browser
 import icons { Icon }
 import widgets/shortcuts
 import ./hand
@@ -25,6 +26,14 @@ pub fn run(command: Command) {
   }
 }
 
+action save_photo() {
+  skip if running
+
+  canvas = document.element("canvas#scene")
+  picture = await canvas.blob("image/png") else panic("the browser couldn't make a picture")
+  Files.download(File([picture], "buffalo.png"))
+}
+
 pub view Commands() {
   <div class="commands">
     <button class="ghost" disabled={not wardrobe.history.can_undo()} on.click={run(:undo)}>
@@ -35,6 +44,9 @@ pub view Commands() {
     </button>
     <button class="ghost" disabled={wardrobe.outfit.worn.is_empty()} on.click={run(:wash)}>
       <Icon name={icons.shower_head}/>"Wash"
+    </button>
+    <button class="ghost" data-tip="Download a picture" on.click={save_photo()}>
+      <Icon name={icons.camera}/>"Photo"
     </button>
   </div>
 }

@@ -1,4 +1,4 @@
-import test_tabs { wait }
+import test_tabs { becomes_true, wait }
 import ./child { begin_line, counts, draw_line, move_to, open_bare, seen_at }
 import ./geometry { point }
 
@@ -56,4 +56,12 @@ test "P plays and pauses" {
   expect tab.is_visible("Pause")
   tab.press("p")
   expect tab.is_visible("Play")
+}
+
+test "Photo downloads a picture" {
+  tab = open_bare()
+  tab.click("Photo")
+  expect becomes_true(5s, () => tab.downloads().size == 1)
+  photo = tab.downloads()[0]
+  expect photo.name == "buffalo.png" and photo.body[1..4] == "PNG".bytes
 }

@@ -16,6 +16,7 @@ const longest_frame_ms = 100.0
 
 pub view Stage() {
   <canvas
+    id="scene"
     role="img"
     class.erasing={hand.has_eraser}
     aria-label="A buffalo, {act_on(playback.frame).doing}"
