@@ -59,18 +59,20 @@ pub fn inks(worn: Worn, pose: Pose) -> List<Ink> {
   (stroke, points) = (worn.mark.stroke, worn.points(pose))
   var all: List<Ink> = match worn.hold {
     :skin(paint) => split_by_part(stroke, paint, points)
-    else => [loose_ink(stroke, layer_at(worn, 0), points)]
+    // A ring that hangs from the nose or an ear is left open.
+    :dangle(_) | :cord(_) => [ink_of(stroke, layer_at(worn, 0), points)]
+    :bird(_) | :scenery => [fillable_ink(stroke, layer_at(worn, 0), points)]
   }
 
   for trimming in worn.mark.trimmings {
     placed = worn.place(trimming, pose).points()
-    all.push(loose_ink(trimming.stroke, layer_at(worn, trimming.dot), placed))
+    all.push(fillable_ink(trimming.stroke, layer_at(worn, trimming.dot), placed))
   }
 
   all
 }
 
-fn loose_ink(stroke: Stroke, layer: Layer, take points: List<Point>) -> Ink {
+fn fillable_ink(stroke: Stroke, layer: Layer, take points: List<Point>) -> Ink {
   Ink { ..ink_of(stroke, layer, points), is_filled: stroke.is_cutout() }
 }
 

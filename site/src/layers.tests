@@ -2,6 +2,7 @@ import ./geometry { point }
 import ./mark { Mark }
 import ./rope { Air }
 import ./routine { Frame }
+import ./shapes { ring }
 
 fn wear(path: [Point], frame: Frame = 0) -> Worn {
   Worn(Mark { frame, stroke: Stroke.through(:red, :thin, path) })
@@ -48,4 +49,10 @@ test "any scribble can be worn, and all of it is drawn" (
   worn.ride(0.1, Pose.on(later), Air { wind: -200, drag: 1 })
   shown = inks(worn, Pose.on(later)).flat_map(ink => ink.points)
   expect shown.size == worn.mark.stroke.dots.size and shown.all(at => at.is_finite())
+}
+
+test "a round bird is filled in, but a nose ring and a painted circle aren't" {
+  centers = [point(380, 178), point(728, 400), point(420, 300)]
+  expect centers.map(at => inks(wear(ring(at, 30)), Pose.on(0))[0].is_filled)
+    == [true, false, false]
 }

@@ -1,5 +1,5 @@
 import test_tabs { wait }
-import ./child { begin_line, canvas, draw_line, frame, go_to, open_bare, pixel, seen_at }
+import ./child { begin_line, canvas, counts, draw_line, frame, go_to, open_bare, pixel, seen_at }
 import ./draw/buffalo { coat }
 
 with test_tabs
@@ -101,4 +101,11 @@ test "paint just above a leg isn't cut off by it" {
   tab.click("Thick")
   draw_line(tab, [point(520, 319), point(600, 319)])
   expect seen_at(tab, point(560, 327)) == red
+}
+
+test "a very long scribble carries on as a second mark, with no gap" {
+  tab = open_bare()
+  scribble = List.filled_by(25, i => point(280.0 + F64(i % 2) * 260.0, 240.0 + F64(i) * 2.0))
+  draw_line(tab, scribble + [point(420, 380)])
+  expect counts(tab) == "2 0 0 0 0" and seen_at(tab, point(385, 357)) == red
 }

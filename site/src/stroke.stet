@@ -80,7 +80,7 @@ pub fn Stroke.is_winding(self) -> Bool { @length() > @gap() * 2.5 }
 
 pub fn Stroke.is_straight(self) -> Bool { @length() <= @gap() * 1.2 }
 
-// A loop that's small enough is filled in, like a shape cut from paper, unless it's on the skin.
+// A loop that's small enough can be filled in, like a shape cut from paper.
 pub fn Stroke.is_cutout(self) -> Bool { @is_loop() and @length() < 700.0 }
 
 // As much of the strokes as there is once `share` of all their dots have been drawn.
