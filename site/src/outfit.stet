@@ -28,14 +28,24 @@ pub fn Outfit.marks(self) -> List<Mark> { @worn.map(worn => worn.mark) }
 
 // Changes into other marks. Any that are already being worn carry on swinging, undisturbed.
 pub fn Outfit.change_into(edit self, marks: [Mark]) {
-  claim @marks() == marks
+  claim @worn.size == marks.size
+  claim every i, mark in marks { @worn[i].mark == mark }
 
-  before = replace(edit @worn, [])
-  @worn = marks.map(mark => {
-    same =
-      before.first_where(worn => worn.mark.frame == mark.frame and worn.mark.stroke == mark.stroke)
-    if same is some(worn) { worn.with_trimmings(mark.trimmings) } else { Worn(mark) }
-  })
+  var changed = List<Worn>()
+  for mark in marks { changed.push(keep_or_put_on(mark, @worn)) }
+  @worn = changed
+}
+
+fn keep_or_put_on(mark: Mark, wearing: [Worn]) -> Worn {
+  claim result.mark == mark
+
+  for worn in wearing {
+    if worn.mark.frame == mark.frame and worn.mark.stroke == mark.stroke {
+      return worn.with_trimmings(mark.trimmings)
+    }
+  }
+
+  Worn(mark)
 }
 
 // Removes the mark that's seen at a point, and returns whether there was one.
