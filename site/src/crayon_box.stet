@@ -1,6 +1,6 @@
 import icons { Icon }
 import ./hand
-import ./stroke { Crayon, Tip }
+import ./marks/stroke { Crayon, Tip }
 
 pub view CrayonBox() {
   <section class="tools" aria-label="Crayon box">

@@ -1,10 +1,10 @@
 // The crayon in the child's hand, and the line that it's drawing.
-import ./attachment { Kind }
-import ./examples { example }
+import ./animal/pose { Pose }
 import ./geometry { Point, distance }
+import ./marks/attachment { Kind }
+import ./marks/examples { example }
+import ./marks/stroke { Crayon, Stroke, Tip, partly_drawn }
 import ./playback
-import ./pose { Pose }
-import ./stroke { Crayon, Stroke, Tip, partly_drawn }
 import ./wardrobe
 
 // A line that gets longer than this carries on as a new stroke, so no one stroke is slow to attach.

@@ -1,7 +1,7 @@
 // The list of the kinds of mark, which counts each and can draw an example of it.
 import icons { Icon }
-import ./attachment { Kind }
 import ./hand
+import ./marks/attachment { Kind }
 import ./wardrobe
 import ./words { how_to_make, title }
 

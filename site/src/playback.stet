@@ -1,6 +1,8 @@
 // Where the buffalo has got to in its routine, and whether it's moving.
-import ./legs { stride_length }
-import ./routine { Frame, nearest_frame, routine_seconds, stance_at, strides_a_walk, time_of }
+import ./animal/legs { stride_length }
+import ./animal/routine {
+  Frame, nearest_frame, routine_seconds, stance_at, strides_a_walk, time_of,
+}
 
 // How long it waits after a stroke, in seconds, in case another is coming.
 const patience = 1.6

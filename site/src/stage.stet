@@ -1,5 +1,7 @@
 // The canvas, and the loop that keeps it moving.
 import browser
+import ./animal/pose { Pose }
+import ./animal/routine { act_on }
 import ./camera { Camera }
 import ./draw/landscape
 import ./draw/pen { Pen }
@@ -7,8 +9,6 @@ import ./draw/scene
 import ./geometry { Point, point }
 import ./hand
 import ./playback
-import ./pose { Pose }
-import ./routine { act_on }
 import ./wardrobe
 
 // A hidden tab gets no frames, and shouldn't leap ahead when it's shown again.

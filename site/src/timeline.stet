@@ -1,7 +1,7 @@
 import icons { Icon }
+import ./animal/routine { Act, Frame, act_on, frame_count }
 import ./hand
 import ./playback
-import ./routine { Act, Frame, act_on, frame_count }
 
 pub fn play_or_pause() {
   hand.finish()

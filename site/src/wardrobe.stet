@@ -1,15 +1,15 @@
 // The outfit that's on the page, and the ways to change it.
 import storage
 import extra/undo { History }
-import ./attachment { Kind }
-import ./examples { example }
+import ./animal/pose { Pose }
 import ./geometry { Point }
-import ./mark { Mark }
-import ./outfit { Outcome, Outfit }
+import ./marks/attachment { Kind }
+import ./marks/examples { example }
+import ./marks/mark { Mark }
+import ./marks/outfit { Outcome, Outfit }
+import ./marks/rope { Air }
+import ./marks/stroke { Stroke }
 import ./playback
-import ./pose { Pose }
-import ./rope { Air }
-import ./stroke { Stroke }
 import ./words { Remark, remark_on }
 
 pub var outfit = Outfit()

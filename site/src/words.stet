@@ -1,6 +1,6 @@
 // What the page calls each kind of mark, and what the buffalo has to say about it.
-import ./attachment { Kind }
-import ./outfit { Outcome }
+import ./marks/attachment { Kind }
+import ./marks/outfit { Outcome }
 
 pub table title(kind: Kind) -> Str {
   :skin    => "Paint"

@@ -1,8 +1,8 @@
 // A bird that's drawn as a plain loop is lent a beak, an eye, a wing and a tail.
 import browser
+import ../animal/pose { Pose }
 import ../geometry { Bounds, Point, distance, point }
-import ../pose { Pose }
-import ../worn { Worn }
+import ../marks/worn { Worn }
 import ./buffalo { outline_color }
 import ./pen { Pen, line, oval, patch }
 

@@ -1,8 +1,8 @@
 // Draws the buffalo's parts. Its own markings are placed on its hide, so they bend as paint does.
 import browser
+import ../animal/hide { Hide }
+import ../animal/parts { Part }
 import ../geometry { Point, mix, point }
-import ../hide { Hide }
-import ../parts { Part }
 import ./pen { Pen, line, patch }
 
 pub const outline_color = "#3a3340"

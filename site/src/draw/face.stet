@@ -1,9 +1,9 @@
 // The buffalo's face, which shows what it thinks of all this.
 import browser
 import math { pi }
+import ../animal/head { Side }
+import ../animal/routine { Stance }
 import ../geometry { Axes, Point, curve_through, heading, mix, point }
-import ../head { Side }
-import ../routine { Stance }
 import ./buffalo { outline_color }
 import ./pen { Pen, line, oval, patch, within }
 

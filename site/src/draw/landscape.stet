@@ -1,6 +1,6 @@
 // The country that the buffalo walks through. Nearer things slide past faster.
 import browser
-import ../body { ground }
+import ../animal/body { ground }
 import ../geometry { Bounds, Point, point }
 import ./pen { Pen, line, oval, patch }
 

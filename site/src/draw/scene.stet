@@ -1,11 +1,11 @@
 // Draws one whole picture.
 import browser
+import ../animal/pose { Pose }
 import ../camera { Camera }
 import ../geometry { Point, point, progress }
-import ../layers { Ink, back_to_front }
-import ../pose { Pose }
-import ../stroke { Stroke }
-import ../worn { Worn }
+import ../marks/layers { Ink, back_to_front }
+import ../marks/stroke { Stroke }
+import ../marks/worn { Worn }
 import ./birds
 import ./buffalo
 import ./face

@@ -1,6 +1,6 @@
 // A chain of knots that swings under gravity. Dangles and cords are both drawn around one.
-import ./body { ground }
-import ./geometry { Axes, Point, distance, heading, point }
+import ../animal/body { ground }
+import ../geometry { Axes, Point, distance, heading, point }
 
 pub const gravity = 1500.0
 

@@ -1,6 +1,6 @@
 // What the child has drawn. How it's attached isn't kept here, since that follows from the rest.
 import json { Json }
-import ./routine { Frame }
+import ../animal/routine { Frame }
 import ./stroke { Stroke }
 
 // A later stroke that belongs to a mark, such as a bird's wing or a flag on a cord. Its dots are

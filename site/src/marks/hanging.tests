@@ -1,6 +1,6 @@
 import math
-import ./geometry { Bounds, point }
-import ./routine { Frame, frame_count }
+import ../animal/routine { Frame, frame_count }
+import ../geometry { Bounds, point }
 
 const calm = Air { wind: 0, drag: 4 }
 const left_tip = point(570, 100)

@@ -1,5 +1,5 @@
 // The buffalo's trunk and tail. It faces right.
-import ./geometry { Point, ease, mix, point, progress, turn_by }
+import ../geometry { Point, ease, mix, point, progress, turn_by }
 import ./hide { Hide, Rib }
 import ./routine { Stance }
 

@@ -1,4 +1,4 @@
-import ./geometry { distance, point }
+import ../geometry { distance, point }
 import ./routine { frame_count, routine_seconds }
 
 fn sole(pose: Pose, leg: Part) -> Point { pose.hide(leg).at(pose.hide(leg).length(), 0.5) }

@@ -1,7 +1,7 @@
-import ./geometry { point }
+import ../animal/routine { Frame }
+import ../geometry { point }
 import ./mark { Mark }
 import ./rope { Air }
-import ./routine { Frame }
 import ./shapes { ring }
 
 fn wear(path: [Point], frame: Frame = 0) -> Worn {

@@ -1,5 +1,5 @@
 // The first rule: each mark gets exactly one kind of attachment, chosen from where it touches.
-import ./parts { Part }
+import ../animal/parts { Part }
 
 pub type Kind = skin | dangle | cord | bird | scenery
 

@@ -1,6 +1,6 @@
 // The skin of one part, as a ladder of ribs. A part has the same number of ribs in every pose, so a
 // place on the ladder names the same bit of skin however the part is bent.
-import ./geometry { Axes, Bounds, Point, curve_through, distance, heading, nearest_share }
+import ../geometry { Axes, Bounds, Point, curve_through, distance, heading, nearest_share }
 
 pub data Rib { start: Point, end: Point }
 

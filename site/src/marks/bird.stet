@@ -1,7 +1,7 @@
 // A little mark that stands on the back. It's moved about but never turned, so it stays upright.
-import ./geometry { Point, point }
+import ../animal/pose { Pose }
+import ../geometry { Point, point }
 import ./paint { Pin }
-import ./pose { Pose }
 import ./rope { gravity }
 
 // The back bobs more slowly than this in a walk, and faster in a shake or a flop.

@@ -1,4 +1,4 @@
-import ./geometry { distance, point }
+import ../geometry { distance, point }
 import ./layers { inks }
 import ./shapes { ring }
 

@@ -1,6 +1,6 @@
+import ../animal/routine { frame_count }
 import ./attachment { choose }
 import ./contact { measure }
-import ./routine { frame_count }
 
 test "each example is of its own kind, on every frame" {
   set_time_limit(120s)

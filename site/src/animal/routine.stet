@@ -1,7 +1,7 @@
 // What the buffalo does, and when. Everything here follows from the time alone, so any frame can be
 // visited again and looks just as it did.
 import math { tau }
-import ./geometry { ease, progress }
+import ../geometry { ease, progress }
 
 pub const frames_a_second = 30
 pub const frame_count = 660

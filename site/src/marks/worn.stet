@@ -1,13 +1,13 @@
 // A mark that the buffalo is wearing.
+import ../animal/parts { Part }
+import ../animal/pose { Pose }
+import ../geometry { Axes, Bounds, Point, distance }
 import ./attachment { Attachment, Kind, choose }
 import ./bird { Bird }
 import ./contact { lowest, measure }
-import ./geometry { Axes, Bounds, Point, distance }
 import ./hanging { Hanging }
 import ./mark { Mark, Trimming }
 import ./paint { Paint, Pin, owners }
-import ./parts { Part }
-import ./pose { Pose }
 import ./rope { Air }
 import ./stroke { Stroke }
 

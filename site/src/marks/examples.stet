@@ -1,9 +1,9 @@
 // Doodles that show each kind of mark. They're only strokes, placed to suit the buffalo's pose, and
 // they get their attachments by the same rule as a child's.
+import ../animal/head
+import ../animal/pose { Pose }
+import ../geometry { Point, curve_through, point }
 import ./attachment { Kind }
-import ./geometry { Point, curve_through, point }
-import ./head
-import ./pose { Pose }
 import ./shapes { bell, flag, flower, heart, ring, spiral, star }
 import ./stroke { Crayon, Stroke }
 

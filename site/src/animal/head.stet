@@ -1,6 +1,6 @@
 // The buffalo's head, which it keeps turned toward the child, with its horns and ears.
+import ../geometry { Axes, Point, point, turn_by }
 import ./body { carry }
-import ./geometry { Axes, Point, point, turn_by }
 import ./hide { Hide, Rib }
 import ./routine { Stance }
 

@@ -1,6 +1,6 @@
 // The whole buffalo at one moment.
+import ../geometry { Point }
 import ./body
-import ./geometry { Point }
 import ./head
 import ./hide { Hide }
 import ./legs

@@ -1,12 +1,12 @@
 // Everything that the buffalo is wearing, oldest first.
+import ../animal/pose { Pose }
+import ../animal/routine { Frame }
+import ../geometry { Bounds, Point }
 import ./attachment { Kind }
 import ./contact { could_be_bird }
-import ./geometry { Bounds, Point }
 import ./layers { mark_seen_at, reaches }
 import ./mark { Mark }
-import ./pose { Pose }
 import ./rope { Air }
-import ./routine { Frame }
 import ./stroke { Stroke }
 import ./worn { Worn }
 

@@ -1,10 +1,10 @@
 // Puts the buffalo and its marks in order from back to front, which keeps the second rule: paint on
 // a far leg always passes behind the near legs.
-import ./geometry { Bounds, Point, distance, encloses }
+import ../animal/parts { Part }
+import ../animal/pose { Pose }
+import ../geometry { Bounds, Point, distance, encloses }
 import ./hanging { Hanging }
 import ./paint { Paint }
-import ./parts { Part }
-import ./pose { Pose }
 import ./stroke { Crayon, Stroke, Tip }
 import ./worn { Worn }
 

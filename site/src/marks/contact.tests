@@ -1,6 +1,6 @@
+import ../animal/routine { Frame }
+import ../geometry { point }
 import ./attachment { Attachment, choose }
-import ./geometry { point }
-import ./routine { Frame }
 import ./shapes { ring }
 
 fn judge(path: [Point], frame: Frame = 0) -> Attachment {

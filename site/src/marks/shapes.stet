@@ -1,6 +1,6 @@
 // Paths for a crayon to follow. Those that are closed start and end at the top.
 import math { tau }
-import ./geometry { Point, curve_through, point }
+import ../geometry { Point, curve_through, point }
 
 fn polar(center: Point, turns: F64, radius: F64) -> Point {
   center + point((turns * tau).sin(), -(turns * tau).cos()) * radius

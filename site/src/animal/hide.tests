@@ -1,4 +1,4 @@
-import ./geometry { point }
+import ../geometry { point }
 
 // It's a strip 100 long, which widens from 40 to 80.
 fn wedge(roll: F64 = 0.0) -> Hide {

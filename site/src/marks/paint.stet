@@ -1,10 +1,10 @@
 // Marks on the skin, and the third rule: they return to their drawn positions on the frame where
 // they were made.
-import ./geometry { Axes, Point }
-import ./hide { Spot }
-import ./parts { Part }
-import ./pose { Pose }
-import ./routine { Frame }
+import ../animal/hide { Spot }
+import ../animal/parts { Part }
+import ../animal/pose { Pose }
+import ../animal/routine { Frame }
+import ../geometry { Axes, Point }
 import ./stroke { Dot, from_tenths }
 
 // Holds a point to the buffalo. `offset` is how far it sticks out past the edge of the hide.

@@ -1,8 +1,8 @@
 // Dangles and cords. A mark's dots are threaded on a hidden rope, each at its own distance from it,
 // so a star on a string swings and bends but is still a star.
-import ./geometry { Axes, Point, distance, nearest_share }
+import ../animal/pose { Pose }
+import ../geometry { Axes, Point, distance, nearest_share }
 import ./paint { Pin }
-import ./pose { Pose }
 import ./rope { Air, Rope }
 import ./stroke { Stroke, dot_spacing }
 

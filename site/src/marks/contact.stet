@@ -1,7 +1,7 @@
 // Measures how a stroke meets the buffalo, which is all that `attachment.choose` goes by.
+import ../animal/pose { Pose }
+import ../geometry { Bounds, Point }
 import ./attachment { Contact }
-import ./geometry { Bounds, Point }
-import ./pose { Pose }
 import ./stroke { Stroke }
 
 const largest_bird = 115.0

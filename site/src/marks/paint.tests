@@ -1,4 +1,4 @@
-import ./geometry { distance, point }
+import ../geometry { distance, point }
 
 expect owners([none, Part.tail, none, Part.body, none]) == [:tail, :tail, :tail, :body, :body]
 

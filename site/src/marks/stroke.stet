@@ -1,6 +1,6 @@
 // One line of crayon, as the child drew it.
 import json { Json }
-import ./geometry { Point, distance, heading, point }
+import ../geometry { Point, distance, heading, point }
 
 pub table Crayon | label: Str | color: Literal {
   red            | "Red"      | "#f0412f"

@@ -1,7 +1,7 @@
 // The buffalo's legs. The gait says where each hoof is, and the knee bends to reach it.
 import math { pi }
+import ../geometry { Point, distance, ease, heading, mix, point, progress, turn_by }
 import ./body { carry, ground, skin_from }
-import ./geometry { Point, distance, ease, heading, mix, point, progress, turn_by }
 import ./hide { Hide, Rib, ribs_around }
 import ./routine { Stance }
 
