@@ -48,3 +48,12 @@ test "a bird is seen to hop when the buffalo shakes" {
 
   expect seen.has("#f0412f")
 }
+
+test "an example finishes by itself, and a round bird is lent a beak" {
+  tab = open_bare()
+  tab.click(css(".kind-bird"))
+  wait(500ms)
+  expect counts(tab) == "0 0 0 0 0"
+  wait(1s)
+  expect counts(tab) == "0 0 0 1 0" and seen_at(tab, point(373, 175)) == "#f59f00"
+}

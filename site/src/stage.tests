@@ -1,4 +1,4 @@
-import test_tabs { wait }
+import test_tabs { BrowserTab, wait }
 import ./child { begin_line, canvas, counts, draw_line, frame, go_to, open_bare, pixel, seen_at }
 import ./draw/buffalo { coat }
 
@@ -108,4 +108,37 @@ test "a very long scribble carries on as a second mark, with no gap" {
   scribble = List.filled_by(25, i => point(280.0 + F64(i % 2) * 260.0, 240.0 + F64(i) * 2.0))
   draw_line(tab, scribble + [point(420, 380)])
   expect counts(tab) == "2 0 0 0 0" and seen_at(tab, point(385, 357)) == red
+}
+
+test "a falling string waits while the next stroke is drawn" {
+  tab = open_bare()
+  begin_line(tab, [point(892, 140), point(952, 50)])
+  tab.pointer_up()
+  tab.pointer_down()
+  wait(3s)
+  expect seen_at(tab, point(892, 240)) != red
+  tab.pointer_up()
+  wait(3s)
+  expect seen_at(tab, point(892, 240)) == red
+}
+
+// The colors down a line through the right horn, which moves quickly in a shake.
+fn slice_of_horn(tab: BrowserTab) -> List<Text> {
+  List.filled_by(30, i => seen_at(tab, point(850, 120.0 + F64(i) * 5.0)))
+}
+
+test "a pause shows exactly the frame that it names" {
+  tab = open_bare()
+  go_to(tab, 345)
+  tab.set_frame_rate(each(17, 23))
+  tab.click("Play")
+  wait(200ms)
+  tab.click("Pause")
+  tab.set_frame_rate(10)
+  wait(200ms)
+  (paused_on, paused) = (frame(tab), slice_of_horn(tab))
+  go_to(tab, 540)
+  expect slice_of_horn(tab) != paused
+  go_to(tab, paused_on)
+  expect slice_of_horn(tab) == paused
 }
