@@ -130,9 +130,11 @@ fn slice_of_horn(tab: BrowserTab) -> List<Text> {
 test "a pause shows exactly the frame that it names" {
   tab = open_bare()
   go_to(tab, 345)
-  tab.set_frame_rate(each(17, 23))
+  tab.set_frame_rate(60)
   tab.click("Play")
-  wait(200ms)
+
+  // One of these ends between two of the routine's frames.
+  wait(each(210ms, 226ms, 242ms))
   tab.click("Pause")
   tab.set_frame_rate(10)
   wait(200ms)
