@@ -14,6 +14,12 @@ test "spots, stripes and hats are skin" {
   expect judge([point(708, 198), point(728, 120), point(748, 198)]) == :skin
 }
 
+test "a closed hat is skin, from any corner and either way round" {
+  corners = [point(728, 100), point(766, 210), point(690, 210)]
+  (start, step) = (each(0..3), each(1, 2))
+  expect judge(List.filled_by(4, i => corners[(start + i * step) % 3])) == :skin
+}
+
 test "a line from a horn, the belly or the back dangles" {
   expect judge([point(890, 140), point(930, 260)]) == :dangle(0)
   expect judge([point(420, 480), point(420, 400)]) == :dangle(20)

@@ -1,0 +1,90 @@
+// Closed shapes that sit on the buffalo, as a child sees them on the page.
+import test_tabs { BrowserTab, wait }
+import ./animal/head
+import ./animal/routine { Frame, stance_at, time_of }
+import ./child { counts, draw_line, go_to, open_bare, remark, seen_at }
+import ./geometry { Point, point }
+import ./marks/shapes { ring }
+
+with test_tabs
+
+const red = "#f0412f"
+
+const spikes = [point(685, 140), point(728, 130), point(771, 140)]
+
+const crown = [
+  point(690, 210), spikes[0], point(708, 170), spikes[1], point(748, 170), spikes[2],
+  point(766, 210), point(690, 210),
+]
+
+fn is_red_at(tab: BrowserTab, places: [Point]) -> Bool { places.all(at => seen_at(tab, at) == red) }
+
+// Where something that's fixed to the head on one frame has got to on another.
+fn with_head(at: Point, from: Frame, to: Frame) -> Point {
+  head.axes(stance_at(time_of(to))).place(head.axes(stance_at(time_of(from))).measure(at))
+}
+
+test "a crown is paint, and stays up on the head" {
+  tab = open_bare()
+  draw_line(tab, crown)
+  expect counts(tab) == "1 0 0 0 0" and remark(tab).starts_with("Paint!")
+  wait(3s)
+  expect is_red_at(tab, crown)
+  for frame in [350, 540] {
+    go_to(tab, frame)
+    wait(1s)
+    expect is_red_at(tab, spikes.map(at => with_head(at, 0, frame)))
+  }
+
+  expect seen_at(tab, spikes[1]) != red
+  go_to(tab, 0)
+  expect is_red_at(tab, crown)
+}
+
+test "a closed wing is still up after a whole routine and a reload" {
+  set_time_limit(120s)
+  wing = [point(400, 230), point(300, 60), point(470, 110), point(440, 230), point(400, 230)]
+  tab = open_bare()
+  draw_line(tab, wing)
+  tab.set_frame_rate(4)
+  tab.click("Play")
+  wait(23s)
+  tab.reload()
+  tab.set_frame_rate(10)
+  go_to(tab, 9)
+  go_to(tab, 0)
+  expect counts(tab) == "1 0 0 0 0" and is_red_at(tab, wing)
+}
+
+test "a hat that's put on the sleeping buffalo gets up with it" {
+  hat = [point(700, 345), point(745, 235), point(776, 350), point(700, 345)]
+  tab = open_bare()
+  go_to(tab, 540)
+  draw_line(tab, hat)
+  expect counts(tab) == "1 0 0 0 0"
+  go_to(tab, 0)
+  wait(1s)
+  expect is_red_at(tab, hat.map(at => with_head(at, 540, 0)))
+  go_to(tab, 540)
+  expect is_red_at(tab, hat)
+}
+
+test "a nose ring, a round bird and a circle in the sky keep their kinds" {
+  (center, expected) = each(
+    (point(728, 400), "0 1 0 0 0"),
+    (point(380, 178), "0 0 0 1 0"),
+    (point(250, 80), "0 0 0 0 1"),
+  )
+
+  tab = open_bare()
+  draw_line(tab, ring(center, 30))
+  expect counts(tab) == expected
+}
+
+test "an open line that's drawn up from the back still falls" {
+  tab = open_bare()
+  draw_line(tab, [point(350, 208), point(340, 100)])
+  wait(3s)
+  expect counts(tab) == "0 1 0 0 0"
+  expect seen_at(tab, point(341, 110)) != red and seen_at(tab, point(350, 300)) == red
+}
