@@ -9,6 +9,7 @@ import ./hanging { Hanging }
 import ./mark { Mark, Trimming }
 import ./paint { Paint, Pin, owners }
 import ./rope { Air }
+import ./seat { seat_of }
 import ./stroke { Stroke }
 
 pub type Hold = skin(Paint) | dangle(Hanging) | cord(Hanging) | bird(Bird) | scenery
@@ -26,6 +27,8 @@ fn Hold.kind(self) -> Kind {
 pub type Worn { pub readonly mark: Mark, pub readonly hold: Hold }
   // For as long as it's worn, a mark has the one kind of attachment that its touches chose.
   claim @hold.kind() == choose(measure(@mark.stroke, Pose.on(@mark.frame))).kind()
+  // A closed shape that sits on the buffalo is paint, unless it's a bird.
+  claim if seat_of(@mark.stroke, Pose.on(@mark.frame)) is not none { @hold is :skin(_) | :bird(_) }
   claim if @hold is :skin(paint) {
     paint.frame == @mark.frame and paint.dots == @mark.stroke.dots
   }
@@ -56,6 +59,9 @@ fn pin(mark: Mark, touches: [Part?], dot: Int) -> Pin {
 pub fn Worn.kind(self) -> Kind { @hold.kind() }
 
 pub fn Worn.ride(edit self, seconds: F64, pose: Pose, air: Air) {
+  // Neither gravity nor the wind moves paint, so it can't topple.
+  claim if old @kind() == :skin { identical(self, old self) }
+
   match edit @hold {
     :dangle(hanging) | :cord(hanging) => hanging.swing(seconds, pose, air)
     :bird(bird) => bird.ride(seconds, pose)

@@ -1,0 +1,69 @@
+import ../animal/routine { Frame }
+import ../geometry { Point, point }
+import ./mark { Mark }
+import ./rope { Air }
+import ./shapes { ring }
+import ./stroke { Tip }
+import ./worn { Worn }
+
+// Every way to draw a closed shape, from each of its corners and in both directions.
+fn ways_round(corners: [Point]) -> List<List<Point>> {
+  paths = List.filled_by(corners.size, start => corners[start..] + corners[..start + 1])
+  paths + paths.map(path => path.reversed())
+}
+
+fn medium(path: [Point]) -> Stroke { Stroke.through(:red, :medium, path) }
+
+fn seat_for(corners: [Point]) -> Part? { seat_of(medium(each(ways_round(corners))), Pose.on(0)) }
+
+test "any closed shape that stands on any part is paint, and stays as it was drawn" (
+  frame: Frame,
+  part: Part,
+  along: u8,
+  tip: Tip,
+  has_brim: Bool,
+  lean: u8,
+  sides: List<(u8, u8)>,
+  way: u8,
+) {
+  // Its foot is in the middle of the part, and its peak is above the horns.
+  pose = Pose.on(frame)
+  foot = pose.hide(part).at(pose.hide(part).length() * F64(along) / 255.0, 0.5)
+  peak = point(foot.x + F64(lean) - 128.0, -60)
+  base: List<Point> = if has_brim { [foot - point(70, 0), foot + point(70, 0)] } else { [foot] }
+  between = sides[..min(sides.size, 3)].map(((x, y)) => {
+    point(foot.x + F64(x) - 128.0, foot.mix(peak, 0.1 + F64(y) / 320.0).y)
+  })
+
+  paths = ways_round(base + between + [peak])
+  stroke = Stroke.through(:red, tip, paths[Int(way) % paths.size])
+  var worn = Worn(Mark { frame, stroke })
+  expect worn.kind() == :skin
+  worn.ride(1, pose, Air { wind: -200, drag: 1 })
+  expect worn.points(pose) == stroke.points()
+}
+
+test "a level brim sits by its middle, but a tilted one whose low end is in the air doesn't" {
+  expect seat_for([point(300, 60), point(120, 230), point(330, 230)]) == :body
+  expect seat_for([point(300, 60), point(120, 240), point(330, 230)]) is none
+}
+
+test "one of two feet is enough to sit on" {
+  expect seat_for([point(200, 60), point(120, 230), point(220, 150), point(330, 230)]) == :body
+}
+
+test "one of two spikes that touches is enough not to sit" {
+  expect seat_for([point(480, 240), point(440, 130), point(500, 170), point(565, 130)]) is none
+  expect seat_for([point(480, 240), point(440, 120), point(500, 170), point(565, 130)]) == :body
+}
+
+test "a near miss counts at the foot, but not at the peak" {
+  expect seat_for([point(728, 100), point(766, 182), point(690, 182)]) == :head
+  expect seat_for([point(728, 100), point(766, 176), point(690, 176)]) is none
+  expect seat_for([point(542, 130), point(520, 240), point(440, 240)]) == :body
+}
+
+test "a ring doesn't sit by its side, and an open shape doesn't sit at all" {
+  expect seat_of(medium(ring(point(930, 130), 34)), Pose.on(0)) is none
+  expect seat_of(medium([point(690, 210), point(728, 100), point(766, 210)]), Pose.on(0)) is none
+}
