@@ -18,7 +18,7 @@ pub fn Part.is_far_leg(self) -> Bool { self is :far_hind_leg | :far_front_leg }
 pub fn Part.is_near_leg(self) -> Bool { self is :near_hind_leg | :near_front_leg }
 
 // The head hides the neck and swings in front of the body, so no skin is seen to join those two.
-table grows_from(part: Part) -> Part? {
+pub table grows_from(part: Part) -> Part? {
   :body or :head => none
   :left_ear or :right_ear or :left_horn or :right_horn => Part.head
   else           => Part.body

@@ -26,14 +26,17 @@ pub data Contact {
   is_loop: Bool = false,
   // It goes to and fro, as coloring does.
   is_winding: Bool = false,
-}
+  // The part that it sits on, if it's closed and touches at the bottom but not at the top.
+  seat: Part? = none,
+} where is_loop or seat is none
 
 // Fewer points than this past the edge are only a slip of the hand.
 const shortest_loose_end = 5
 
 pub fn choose(contact: Contact) -> Attachment {
   spec touched = contact.touches
-  claim (result is :scenery) == (every touch in touched { touch is none })
+  claim (result is :scenery)
+    == (contact.seat is none and (every touch in touched { touch is none }))
   claim (result is :bird)
     == (result is not :scenery and contact.stands_on_back and not contact.is_mostly_on())
   claim if result is :cord(from, to) {
@@ -45,6 +48,8 @@ pub fn choose(contact: Contact) -> Attachment {
 
   claim if result is :dangle(at) { 0 <= at < touched.size and touched[at] is not none }
 
+  claim if contact.seat is not none { result is :skin | :bird }
+
   // A picture that's drawn wholly on one part never comes loose.
   claim if touched.size > 0
       and (every touch in touched { touch is not none and touch == touched[0] }) {
@@ -54,6 +59,7 @@ pub fn choose(contact: Contact) -> Attachment {
   // A line whose first point is on the buffalo, and whose second half is all in the air, dangles.
   claim if touched.size >= 10
       and not contact.stands_on_back
+      and contact.seat is none
       and touched[0] is not none
       and (every i in touched.size / 2..touched.size { touched[i] is none }) {
     result == :dangle(0)
@@ -70,11 +76,16 @@ pub fn choose(contact: Contact) -> Attachment {
     result == :cord(0, touched.size - 1)
   }
 
+  is_mostly_on = contact.is_mostly_on()
+  is_bird = contact.stands_on_back and not is_mostly_on
+  if contact.seat is not none {
+    return if is_bird { :bird } else { :skin }
+  }
+
   touches = contact.touches
   first = touches.find_where(touch => touch is not none) else return :scenery
   last = touches.find_last_where(touch => touch is not none) else return :scenery
-  is_mostly_on = contact.is_mostly_on()
-  if contact.stands_on_back and not is_mostly_on { return :bird }
+  if is_bird { return :bird }
 
   (before, after) = (first, touches.size - 1 - last)
   if is_loose_end(after, before, touches.size) { return :dangle(first) }

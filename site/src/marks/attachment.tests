@@ -30,9 +30,11 @@ test "a mark dangles from the end that touches, whichever way it was drawn" {
   expect choose(along("..RR..HH........")) == :dangle(2)
 }
 
-test "a ring dangles, unless it lies on the hide" {
+test "a ring dangles, unless it lies on the hide or sits on it" {
   expect choose(Contact { ..along("R........R"), is_loop: true }) == :dangle(0)
   expect choose(Contact { ..along("BBBB..BBBB"), is_loop: true }) == :skin
+  expect choose(Contact { ..along(each("HH......", "........")), is_loop: true, seat: :head })
+    == :skin
 }
 
 test "a mark that spans two parts is a cord" {

@@ -2,6 +2,7 @@
 import ../animal/pose { Pose }
 import ../geometry { Bounds, Point }
 import ./attachment { Contact }
+import ./seat { seat_of }
 import ./stroke { Stroke }
 
 const largest_bird = 115.0
@@ -11,16 +12,25 @@ pub fn measure(stroke: Stroke, pose: Pose) -> Contact {
   claim result.touches.size == stroke.dots.size
 
   points = stroke.points()
+  seat = seat_of(stroke, pose)
   feet = lowest(stroke)
   stands_on_back = could_be_bird(stroke) and is_top_of_back(feet, stroke.reach(), pose)
 
-  // A near miss counts where the child was aiming, which is at the ends and at a bird's feet.
+  // A near miss counts where the child was aiming, which is at the ends and at a bird's feet. The
+  // ends of a shape that sits are only where it happened to begin.
   touches = List.filled_by(points.size, i => {
-    is_aimed = i == 0 or i == points.size - 1 or (stands_on_back and points[i] == feet)
+    is_aimed =
+      seat is none and (i == 0 or i == points.size - 1 or (stands_on_back and points[i] == feet))
     pose.part_at(points[i], reach: if is_aimed { stroke.reach() } else { stroke.tip.width / 2.0 })
   })
 
-  Contact { touches, stands_on_back, is_loop: stroke.is_loop(), is_winding: stroke.is_winding() }
+  Contact {
+    touches,
+    stands_on_back,
+    is_loop: stroke.is_loop(),
+    is_winding: stroke.is_winding(),
+    seat,
+  }
 }
 
 pub fn lowest(stroke: Stroke) -> Point { stroke.points().max_by(at => at.y) else stroke.end() }

@@ -41,7 +41,7 @@ test "a little shape is a bird only on the back" {
   expect judge(ring(point(380, 190), 20)) == :bird
   expect judge(ring(point(380, 180), 20)) == :bird
   expect judge([point(355, 175), point(380, 208), point(405, 175)]) == :bird
-  expect judge(ring(point(380, 130), 80)) is :dangle(_)
+  expect judge(ring(point(380, 130), 80)) == :skin
   expect judge(ring(point(420, 438), 20)) is :dangle(_)
 }
 

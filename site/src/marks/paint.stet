@@ -1,7 +1,7 @@
 // Marks on the skin, and the third rule: they return to their drawn positions on the frame where
 // they were made.
 import ../animal/hide { Spot }
-import ../animal/parts { Part }
+import ../animal/parts { Part, grows_from }
 import ../animal/pose { Pose }
 import ../animal/routine { Frame }
 import ../geometry { Axes, Point }
@@ -67,4 +67,14 @@ pub fn owners(touches: [Part?]) -> List<Part> {
   }
 
   parts
+}
+
+// All that a sitting shape has in the air belongs to its seat, whatever else the line brushes. But
+// a blanket that reaches down onto a leg is carried by the body, and doesn't kick with the leg.
+pub fn seated_owners(touches: [Part?], seat: Part) -> List<Part> {
+  claim result.size == touches.size
+  claim every i in 0..touches.size { touches[i] is none or touches[i] == result[i] }
+
+  carrier = if grows_from(seat) is some(root) and touches.has(root) { root } else { seat }
+  touches.map(touch => touch else carrier)
 }

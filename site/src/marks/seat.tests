@@ -1,6 +1,7 @@
 import ../animal/routine { Frame }
-import ../geometry { Point, point }
+import ../geometry { Point, distance, point }
 import ./mark { Mark }
+import ./paint { Pin }
 import ./rope { Air }
 import ./shapes { ring }
 import ./stroke { Tip }
@@ -66,4 +67,36 @@ test "a near miss counts at the foot, but not at the peak" {
 test "a ring doesn't sit by its side, and an open shape doesn't sit at all" {
   expect seat_of(medium(ring(point(930, 130), 34)), Pose.on(0)) is none
   expect seat_of(medium([point(690, 210), point(728, 100), point(766, 210)]), Pose.on(0)) is none
+}
+
+fn wear(corners: [Point]) -> Worn {
+  Worn(Mark { frame: 0, stroke: medium(each(ways_round(corners))) })
+}
+
+// Whether the dot that was drawn nearest to `drawn` keeps its place on a part, in a shake and a
+// nap.
+fn Worn.rides_with(self, part: Part, drawn: Point) -> Bool {
+  points = @points(Pose.on(0))
+  dot = List.filled_by(points.size, i => i).min_by(i => distance(points[i], drawn))
+    else panic("no dots")
+  pin = Pin(part, points[dot], Pose.on(0))
+  [Pose.on(350), Pose.on(540)].all(pose => distance(@points(pose)[dot], pin.at(pose)) < 0.25)
+}
+
+test "a hat that only nearly touches rides with the head" {
+  hat = wear([point(728, 100), point(766, 182), point(690, 182)])
+  expect hat.kind() == :skin and hat.rides_with(:head, point(728, 100))
+}
+
+test "a wing rides with the back, even if it crosses a horn or nearly touches one" {
+  for corner in [point(620, 120), point(542, 130)] {
+    wing = wear([point(440, 230), point(450, 60), corner, point(500, 230)])
+    expect wing.rides_with(:body, point(450, 60)) and wing.rides_with(:body, corner)
+  }
+}
+
+test "a blanket that hangs onto a leg is carried by the back, and its hem by the leg" {
+  blanket = wear([point(310, 440), point(280, 170), point(420, 170), point(420, 330)])
+  expect blanket.rides_with(:body, point(350, 170))
+  expect blanket.rides_with(:near_hind_leg, point(310, 440))
 }

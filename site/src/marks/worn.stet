@@ -7,7 +7,7 @@ import ./bird { Bird }
 import ./contact { lowest, measure }
 import ./hanging { Hanging }
 import ./mark { Mark, Trimming }
-import ./paint { Paint, Pin, owners }
+import ./paint { Paint, Pin, owners, seated_owners }
 import ./rope { Air }
 import ./seat { seat_of }
 import ./stroke { Stroke }
@@ -40,7 +40,15 @@ pub fn Worn.new(mark: Mark) -> Worn {
   contact = measure(stroke, pose)
   touches = contact.touches
   hold: Hold = match choose(contact) {
-    :skin => :skin(Paint(mark.frame, stroke.dots, owners(touches)))
+    :skin => {
+      parts = if contact.seat is some(seat) {
+        seated_owners(touches, seat)
+      } else {
+        owners(touches)
+      }
+
+      :skin(Paint(mark.frame, stroke.dots, parts))
+    }
     :dangle(at) => :dangle(Hanging.dangle(stroke, pin(mark, touches, at), pose))
     :cord(from, to) =>
       :cord(Hanging.cord(stroke, from, pin(mark, touches, from), to, pin(mark, touches, to)))
