@@ -100,3 +100,7 @@ test "a blanket that hangs onto a leg is carried by the back, and its hem by the
   expect blanket.rides_with(:body, point(350, 170))
   expect blanket.rides_with(:near_hind_leg, point(310, 440))
 }
+
+test "a little shape with one end of its base on the back is a bird, however it's drawn" {
+  expect wear([point(475, 130), point(510, 188), point(440, 188)]).kind() == :bird
+}
