@@ -104,3 +104,16 @@ test "a blanket that hangs onto a leg is carried by the back, and its hem by the
 test "a little shape with one end of its base on the back is a bird, however it's drawn" {
   expect wear([point(475, 130), point(510, 188), point(440, 188)]).kind() == :bird
 }
+
+test "any little shape with a corner of its base on the back is a bird" (
+  frame: Frame,
+  along: u8,
+  width: u8,
+  faces_left: Bool,
+  way: u8,
+) {
+  foot = Pose.on(frame).hide(:body).at(7.0 + F64(along) / 18.0, 0)
+  base = point((40.0 + F64(width) / 12.0) * (if faces_left { -1.0 } else { 1.0 }), 0)
+  paths = ways_round([foot, foot + base, foot + base / 2.0 - point(0, 100)])
+  expect Worn(Mark { frame, stroke: medium(paths[Int(way) % paths.size]) }).kind() == :bird
+}
