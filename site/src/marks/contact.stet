@@ -2,7 +2,7 @@
 import ../animal/pose { Pose }
 import ../geometry { Bounds, Point }
 import ./attachment { Contact }
-import ./seat { seat_of }
+import ./seat { base_of, seat_of }
 import ./stroke { Stroke }
 
 const largest_bird = 115.0
@@ -14,7 +14,9 @@ pub fn measure(stroke: Stroke, pose: Pose) -> Contact {
   points = stroke.points()
   seat = seat_of(stroke, pose)
   feet = lowest(stroke)
-  stands_on_back = could_be_bird(stroke) and is_top_of_back(feet, stroke.reach(), pose)
+  footing: List<Point> = if seat is none { [feet] } else { base_of(stroke) }
+  stands_on_back =
+    could_be_bird(stroke) and footing.any(at => is_top_of_back(at, stroke.reach(), pose))
 
   // A near miss counts where the child was aiming, which is at the ends and at a bird's feet. The
   // ends of a shape that sits are only where it happened to begin.

@@ -1,6 +1,7 @@
 // A closed shape sits on the buffalo if its lowest point touches it and its highest point doesn't.
 import ../animal/parts { Part }
 import ../animal/pose { Pose }
+import ../geometry { Point }
 import ./stroke { Dot, Stroke }
 
 // Both are in tenths of a unit. A line cuts a corner by as much as the space between two dots, and
@@ -49,6 +50,11 @@ pub fn seat_of(stroke: Stroke, pose: Pose) -> Part? {
   feet = farthest(stroke.dots, :down)
   beneath = feet.filter_map(foot => pose.part_at(foot.point(), reach: stroke.reach()))
   beneath.max_by(part => (beneath.count(other => other == part), part.depth))
+}
+
+// All the lowest points of a closed shape.
+pub fn base_of(stroke: Stroke) -> List<Point> {
+  farthest(stroke.dots, :down).map(dot => dot.point())
 }
 
 type Way = up | down

@@ -1,5 +1,5 @@
 import ../animal/routine { Frame }
-import ../geometry { Point, distance, point }
+import ../geometry { distance, point }
 import ./mark { Mark }
 import ./paint { Pin }
 import ./rope { Air }
