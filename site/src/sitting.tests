@@ -1,14 +1,17 @@
 // Closed shapes that sit on the buffalo, as a child sees them on the page.
+import json
 import test_tabs { BrowserTab, wait }
 import ./animal/head
 import ./animal/routine { Frame, stance_at, time_of }
 import ./child { counts, draw_line, go_to, open_bare, remark, seen_at }
 import ./geometry { Point, point }
 import ./marks/shapes { ring }
+import ./marks/stroke { Stroke }
 
 with test_tabs
 
 const red = "#f0412f"
+const blue = "#2563eb"
 
 const spikes = [point(685, 140), point(728, 130), point(771, 140)]
 
@@ -18,6 +21,14 @@ const crown = [
 ]
 
 fn is_red_at(tab: BrowserTab, places: [Point]) -> Bool { places.all(at => seen_at(tab, at) == red) }
+
+// Reloads the page, and pauses on the first frame.
+fn reopen(tab: BrowserTab) {
+  tab.reload()
+  tab.set_frame_rate(10)
+  go_to(tab, 9)
+  go_to(tab, 0)
+}
 
 // Where something that's fixed to the head on one frame has got to on another.
 fn with_head(at: Point, from: Frame, to: Frame) -> Point {
@@ -49,10 +60,7 @@ test "a closed wing is still up after a whole routine and a reload" {
   tab.set_frame_rate(4)
   tab.click("Play")
   wait(23s)
-  tab.reload()
-  tab.set_frame_rate(10)
-  go_to(tab, 9)
-  go_to(tab, 0)
+  reopen(tab)
   expect counts(tab) == "1 0 0 0 0" and is_red_at(tab, wing)
 }
 
@@ -87,4 +95,31 @@ test "an open line that's drawn up from the back still falls" {
   wait(3s)
   expect counts(tab) == "0 1 0 0 0"
   expect seen_at(tab, point(341, 110)) != red and seen_at(tab, point(350, 300)) == red
+}
+
+// What the page saved before shapes could sit, for the crown with a blue jewel at (728, 116).
+fn old_save() -> Text {
+  outline = json.encode(Stroke.through(:red, :medium, crown))
+  jewel = `{"dot":37,"stroke":{"crayon":"blue","tip":"medium","dots":[{"x":96,"y":-109}]}}`
+  `[{"frame":0,"stroke":` + outline + `,"trimmings":[` + jewel + `]}]`
+}
+
+test "a crown that was saved as a dangle stands up, with its jewel in place" {
+  set_time_limit(120s)
+  tab = open_bare()
+
+  // The page hears this as a save by another tab.
+  tab.store(:local, "marks", old_save())
+  wait(1s)
+  expect counts(tab) == "1 0 0 0 0" and is_red_at(tab, crown)
+  expect seen_at(tab, point(728, 116)) == blue
+
+  reopen(tab)
+  expect is_red_at(tab, crown) and seen_at(tab, point(728, 116)) == blue
+
+  // A second jewel has it saved afresh.
+  draw_line(tab, [point(771, 127)])
+  reopen(tab)
+  expect counts(tab) == "1 0 0 0 0"
+  expect seen_at(tab, point(728, 116)) == blue and seen_at(tab, point(771, 127)) == red
 }
