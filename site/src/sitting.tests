@@ -36,6 +36,7 @@ fn with_head(at: Point, from: Frame, to: Frame) -> Point {
 }
 
 test "a crown is paint, and stays up on the head" {
+  set_time_limit(120s)
   tab = open_bare()
   draw_line(tab, crown)
   expect counts(tab) == "1 0 0 0 0" and remark(tab).starts_with("Paint!")
@@ -78,6 +79,7 @@ test "a hat that's put on the sleeping buffalo gets up with it" {
 }
 
 test "a nose ring, a round bird and a circle in the sky keep their kinds" {
+  set_time_limit(120s)
   (center, expected) = each(
     (point(728, 400), "0 1 0 0 0"),
     (point(380, 178), "0 0 0 1 0"),

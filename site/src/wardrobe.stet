@@ -9,6 +9,7 @@ import ./marks/mark { Mark }
 import ./marks/outfit { Outcome, Outfit }
 import ./marks/rope { Air }
 import ./marks/stroke { Stroke }
+import ./marks/worn { brought_up_to_date }
 import ./playback
 import ./words { Remark, remark_on }
 
@@ -21,7 +22,7 @@ live saved = storage.slot("marks", List<Mark>(), on.outside_change: follow_other
 // On a first visit the buffalo already wears a few examples, to show what the page is for.
 task get_dressed {
   if @saved.found is some(marks) {
-    @outfit.change_into(marks)
+    @outfit.change_into(marks.map(brought_up_to_date))
   } else {
     for kind in [Kind.skin, Kind.dangle, Kind.cord, Kind.bird] {
       _ = @outfit.add_whole(0, example(kind, 0, Pose.on(0)))
@@ -31,7 +32,7 @@ task get_dressed {
 
 // The history has to go, or Undo would throw away what was drawn in the other tab.
 fn follow_other_tab() {
-  @outfit.change_into(@saved.value)
+  @outfit.change_into(@saved.value.map(brought_up_to_date))
   @history.clear()
 }
 

@@ -1,4 +1,5 @@
 // Measures how a stroke meets the buffalo, which is all that `attachment.choose` goes by.
+import ../animal/parts { Part }
 import ../animal/pose { Pose }
 import ../geometry { Bounds, Point }
 import ./attachment { Contact }
@@ -11,8 +12,11 @@ const longest_bird_leg = 34.0
 pub fn measure(stroke: Stroke, pose: Pose) -> Contact {
   claim result.touches.size == stroke.dots.size
 
+  measure_with_seat(stroke, pose, seat_of(stroke, pose))
+}
+
+pub fn measure_with_seat(stroke: Stroke, pose: Pose, seat: Part?) -> Contact {
   points = stroke.points()
-  seat = seat_of(stroke, pose)
   feet = lowest(stroke)
   footing: List<Point> = if seat is none { [feet] } else { base_of(stroke) }
   stands_on_back =

@@ -4,8 +4,9 @@ import ../animal/routine { Frame }
 import ./stroke { Stroke }
 
 // A later stroke that belongs to a mark, such as a bird's wing or a flag on a cord. Its dots are
-// measured from one dot of the mark's first stroke.
-pub data Trimming { dot: Int, stroke: Stroke }
+// measured from one dot of the mark's first stroke, as that's attached. `knows_seats` is false in
+// saves from before shapes could sit, when the same stroke may have been attached another way.
+pub data Trimming { dot: Int, stroke: Stroke, knows_seats: Bool = false }
 
 pub data Mark { frame: Frame, stroke: Stroke, trimmings: List<Trimming> = [] }
   where trimmings.all(trimming => 0 <= trimming.dot < stroke.dots.size)

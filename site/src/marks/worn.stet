@@ -2,9 +2,9 @@
 import ../animal/parts { Part }
 import ../animal/pose { Pose }
 import ../geometry { Axes, Bounds, Point, distance }
-import ./attachment { Attachment, Kind, choose }
+import ./attachment { Attachment, Contact, Kind, choose }
 import ./bird { Bird }
-import ./contact { lowest, measure }
+import ./contact { lowest, measure, measure_with_seat }
 import ./hanging { Hanging }
 import ./mark { Mark, Trimming }
 import ./paint { Paint, Pin, owners, seated_owners }
@@ -36,10 +36,13 @@ pub type Worn { pub readonly mark: Mark, pub readonly hold: Hold }
 pub fn Worn.new(mark: Mark) -> Worn {
   claim result.mark == mark
 
+  Worn { mark, hold: Hold(mark, measure(mark.stroke, Pose.on(mark.frame))) }
+}
+
+fn Hold.new(mark: Mark, contact: Contact) -> Hold {
   (stroke, pose) = (mark.stroke, Pose.on(mark.frame))
-  contact = measure(stroke, pose)
   touches = contact.touches
-  hold: Hold = match choose(contact) {
+  match choose(contact) {
     :skin => {
       parts = if contact.seat is some(seat) {
         seated_owners(touches, seat)
@@ -55,8 +58,6 @@ pub fn Worn.new(mark: Mark) -> Worn {
     :bird => :bird(Bird(lowest(stroke), pose))
     :scenery => :scenery
   }
-
-  Worn { mark, hold }
 }
 
 fn pin(mark: Mark, touches: [Part?], dot: Int) -> Pin {
@@ -100,9 +101,9 @@ pub fn Worn.points(self, pose: Pose) -> List<Point> {
 }
 
 // Where one dot is now, and how the mark is turned there.
-fn Worn.axes_at(self, dot: Int, pose: Pose) -> Axes {
-  drawn = @mark.stroke.dots[dot].point()
-  match @hold {
+fn Hold.axes_at(self, mark: Mark, dot: Int, pose: Pose) -> Axes {
+  drawn = mark.stroke.dots[dot].point()
+  match self {
     :skin(paint) => paint.pins[dot].skin(pose)
     :dangle(hanging) | :cord(hanging) => hanging.axes_at(dot)
     :bird(bird) => Axes { origin: drawn + bird.shift() }
@@ -115,9 +116,13 @@ pub fn Worn.trim(edit self, strokes: [Stroke], pose: Pose) {
   middle = Bounds.around(strokes.flat_map(stroke => stroke.points())).center()
   points = @points(pose)
   dot = List.filled_by(points.size, i => i).min_by(i => distance(points[i], middle)) else return
-  axes = @axes_at(dot, pose)
+  axes = @hold.axes_at(@mark, dot, pose)
   for stroke in strokes {
-    @mark.trimmings.push(Trimming { dot, stroke: stroke.moved(at => axes.measure(at)) })
+    @mark.trimmings.push(Trimming {
+      dot,
+      stroke: stroke.moved(at => axes.measure(at)),
+      knows_seats: true,
+    })
   }
 }
 
@@ -127,6 +132,26 @@ pub fn Worn.with_trimmings(self, trimmings: [Trimming]) -> Worn {
 
 // A trimming's stroke, where it is now.
 pub fn Worn.place(self, trimming: Trimming, pose: Pose) -> Stroke {
-  axes = @axes_at(trimming.dot, pose)
+  axes = @hold.axes_at(@mark, trimming.dot, pose)
   trimming.stroke.moved(at => axes.place(at))
+}
+
+// A shape that was saved before it could sit has a new hold, and its trimmings were measured from
+// the old one. This measures them again, so that they keep their places on the shape.
+pub fn brought_up_to_date(mark: Mark) -> Mark {
+  if mark.trimmings.all(trimming => trimming.knows_seats) { return mark }
+  pose = Pose.on(mark.frame)
+  seat = seat_of(mark.stroke, pose) else return mark
+  before = Hold(mark, measure_with_seat(mark.stroke, pose, none))
+  now = Hold(mark, measure_with_seat(mark.stroke, pose, seat))
+  trimmings = mark.trimmings.map(trimming => {
+    (from, to) = (before.axes_at(mark, trimming.dot, pose), now.axes_at(mark, trimming.dot, pose))
+    Trimming {
+      ..trimming,
+      stroke: trimming.stroke.moved(at => to.measure(from.place(at))),
+      knows_seats: true,
+    }
+  })
+
+  Mark { ..mark, trimmings }
 }

@@ -38,7 +38,7 @@ const old_saves: List<(List<Point>, Point, (Int, Int, Int))> = [
   ([point(200, 80), point(260, 80)], point(230, 68), (7, 20, -120)),
 ]
 
-fn open_saved(text: Str) -> Worn { Worn(json.decode<Mark>(text)) }
+fn open_saved(text: Str) -> Worn { Worn(brought_up_to_date(json.decode<Mark>(text))) }
 
 test "whatever was joined to a saved mark opens where it was drawn, and does so again" {
   (path, drawn_at, (dot, x, y)) = each(old_saves)
