@@ -42,14 +42,22 @@ pub fn seat_of(stroke: Stroke, pose: Pose) -> Part? {
   }
 
   if not stroke.is_loop() { return none }
-  for top in farthest(stroke.dots, :up) {
-    if pose.part_at(top.point(), reach: stroke.tip.width / 2.0) is not none { return none }
+  if part_under(farthest(stroke.dots, :up), stroke.tip.width / 2.0, pose) is not none {
+    return none
   }
 
-  // A base that lies across several parts sits on the one that has most of it.
-  feet = farthest(stroke.dots, :down)
-  beneath = feet.filter_map(foot => pose.part_at(foot.point(), reach: stroke.reach()))
-  beneath.max_by(part => (beneath.count(other => other == part), part.depth))
+  part_under(farthest(stroke.dots, :down), stroke.reach(), pose)
+}
+
+// The part that most of the dots touch, or none if they're all in the air.
+fn part_under(dots: [Dot], reach: F64, pose: Pose) -> Part? {
+  claim result is not none
+    or (every dot in dots { pose.part_at(dot.point(), reach: reach) is none })
+  claim result is none or (any dot in dots { pose.part_at(dot.point(), reach: reach) == result })
+
+  touches = dots.map(dot => pose.part_at(dot.point(), reach: reach))
+  touched = Part.all.filter(part => touches.has(part))
+  touched.max_by(part => (touches.count(touch => touch == part), part.depth))
 }
 
 // All the lowest points of a closed shape.
