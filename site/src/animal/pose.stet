@@ -35,8 +35,24 @@ fn shape(part: Part, stance: Stance, trunk: Hide) -> Hide {
 
 pub fn Pose.hide(self, part: Part) -> read Hide { @hides[Int(part)] }
 
+// Whether the child sees this part at `target`: it's there, and no nearer part is.
+pub spec fn Pose.shows(self, part: Part, target: Point) -> Bool {
+  @hide(part).spot_under(target) is not none
+    and (every other in Part.all {
+      other.depth <= part.depth or @hide(other).spot_under(target) is none
+    })
+}
+
 // The part that's seen at `target`, or else the nearest one that's within `reach`.
 pub fn Pose.part_at(self, target: Point, reach: F64 = 0.0) -> Part? {
+  claim every part: Part {
+    if @shows(part, target) { result == part }
+  }
+
+  claim if result is some(part) {
+    @shows(part, target) or @hide(part).distance_to(target) <= reach
+  }
+
   covering = Part.all.filter(part => @hide(part).spot_under(target) is not none)
   if covering.max_by(part => part.depth) is some(seen) { return seen }
   nearest = try Part.all.min_by(part => @hide(part).distance_to(target))

@@ -12,6 +12,19 @@ const longest_bird_leg = 34.0
 pub fn measure(stroke: Stroke, pose: Pose) -> Contact {
   claim result.touches.size == stroke.dots.size
 
+  // A dot touches the part that it's drawn on, and no part that's out of its reach.
+  claim every i, dot in stroke.dots {
+    every part: Part {
+      if pose.shows(part, dot.point()) { result.touches[i] == part }
+    }
+  }
+
+  claim every i, dot in stroke.dots {
+    if result.touches[i] is some(part) {
+      pose.shows(part, dot.point()) or pose.hide(part).distance_to(dot.point()) <= stroke.reach()
+    }
+  }
+
   measure_with_seat(stroke, pose, seat_of(stroke, pose))
 }
 

@@ -32,6 +32,14 @@ pub type Worn { pub readonly mark: Mark, pub readonly hold: Hold }
   claim if @hold is :skin(paint) {
     paint.frame == @mark.frame and paint.dots == @mark.stroke.dots
   }
+  // Each dot of paint is pinned to the part that it was drawn on.
+  claim if @hold is :skin(paint) {
+    every i, dot in paint.dots {
+      every part: Part {
+        if Pose.on(@mark.frame).shows(part, dot.point()) { paint.pins[i].part == part }
+      }
+    }
+  }
 
 pub fn Worn.new(mark: Mark) -> Worn {
   claim result.mark == mark
