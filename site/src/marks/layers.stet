@@ -4,6 +4,7 @@ import ../animal/parts { Part }
 import ../animal/pose { Pose }
 import ../geometry { Bounds, Point, distance, encloses }
 import ./hanging { Hanging }
+import ./mark { Trimming }
 import ./paint { Paint }
 import ./stroke { Crayon, Stroke, Tip }
 import ./worn { Worn }
@@ -46,9 +47,31 @@ pub fn back_to_front(marks: [Worn], pose: Pose) -> List<Piece> {
     }
   }
 
+  // The top of a near leg isn't drawn, so there it's the body that has to cover far paint.
+  claim every i, early in result {
+    every j, late in result {
+      if early is :hide(:body) and late is :ink(ink) and ink.layer is :on(painted) {
+        if painted.is_far_leg() { j < i }
+      }
+    }
+  }
+
+  // The list has every part and every ink, once each, and nothing else.
+  claim is_permutation(
+    result,
+    Part.all.map(part => Piece.hide(part))
+      + marks.flat_map(worn => inks(worn, pose).map(ink => Piece.ink(ink))),
+  )
+
   var pieces = Part.all.map(part => Piece.hide(part))
-  for worn in marks {
-    for ink in take inks(worn, pose) { pieces.push(:ink(ink)) }
+  for i, worn in marks {
+    invariant identical(
+      pieces,
+      Part.all.map(part => Piece.hide(part))
+        + marks[..i].flat_map(each => inks(each, pose).map(ink => Piece.ink(ink))),
+    )
+
+    pieces.append(inks(worn, pose).map(ink => Piece.ink(ink)))
   }
 
   pieces.sort_by(piece => piece.depth())
@@ -56,20 +79,50 @@ pub fn back_to_front(marks: [Worn], pose: Pose) -> List<Piece> {
 }
 
 pub fn inks(worn: Worn, pose: Pose) -> List<Ink> {
+  claim identical(
+    result,
+    first_inks(worn, pose) + worn.mark.trimmings.map(added => trimming_ink(worn, added, pose)),
+  )
+
+  var all = first_inks(worn, pose)
+  for trimming in worn.mark.trimmings { all.push(trimming_ink(worn, trimming, pose)) }
+  all
+}
+
+// Where each dot of the inks is drawn, and on which layer, in order.
+spec fn places_of(inks: [Ink]) -> [Point] { inks.flat_map(ink => ink.points) }
+
+spec fn layers_of(inks: [Ink]) -> [Layer] { inks.flat_map(ink => ink.points.map(_ => ink.layer)) }
+
+fn first_inks(worn: Worn, pose: Pose) -> List<Ink> {
+  // Each dot is drawn just once, where the mark has it.
+  claim identical(places_of(result), worn.points(pose))
+
+  // In any pose, a dot of paint is on the layer of the part that it was drawn on.
+  claim if worn.kind() == :skin {
+    every i, dot in worn.mark.stroke.dots {
+      every part: Part {
+        if Pose.on(worn.mark.frame).shows(part, dot.point()) { layers_of(result)[i] == :on(part) }
+      }
+    }
+  }
+
   (stroke, points) = (worn.mark.stroke, worn.points(pose))
-  var all: List<Ink> = match worn.hold {
+  match worn.hold {
     :skin(paint) => split_by_part(stroke, paint, points)
     // A ring that hangs from the nose or an ear is left open.
     :dangle(_) | :cord(_) => [ink_of(stroke, layer_at(worn, 0), points)]
     :bird(_) | :scenery => [fillable_ink(stroke, layer_at(worn, 0), points)]
   }
+}
 
-  for trimming in worn.mark.trimmings {
-    placed = worn.place(trimming, pose).points()
-    all.push(fillable_ink(trimming.stroke, layer_at(worn, trimming.dot), placed))
-  }
+fn trimming_ink(worn: Worn, trimming: Trimming, pose: Pose) -> Ink {
+  claim identical(result.points, worn.place(trimming, pose).points())
 
-  all
+  // A stroke that's joined to paint is on the layer of the dot that it's joined to.
+  claim if worn.hold is :skin(paint) { result.layer == :on(paint.pins[trimming.dot].part) }
+
+  fillable_ink(trimming.stroke, layer_at(worn, trimming.dot), worn.place(trimming, pose).points())
 }
 
 fn fillable_ink(stroke: Stroke, layer: Layer, take points: List<Point>) -> Ink {
@@ -82,8 +135,24 @@ fn ink_of(stroke: Stroke, layer: Layer, take points: List<Point>) -> Ink {
 
 // Paint that crosses from one part to another is cut there, and each piece goes with its own part.
 fn split_by_part(stroke: Stroke, paint: Paint, points: [Point]) -> List<Ink> {
-  runs(paint.pins.map(pin => pin.part))
-    .map(run => ink_of(stroke, :on(run.part), points[run.from..run.to]))
+  require points.size == paint.pins.size
+  claim identical(places_of(result), points)
+  claim layers_of(result) == paint.pins.map(pin => Layer.on(pin.part))
+
+  found = runs(paint.pins.map(pin => pin.part))
+  var all = List<Ink>()
+  spec var done = 0
+  for i, run in found {
+    invariant done == if i == 0 { 0 } else { found[i - 1].to }
+    invariant 0 <= done <= points.size
+    invariant identical(places_of(all), points[..done])
+    invariant layers_of(all) == paint.pins[..done].map(pin => Layer.on(pin.part))
+
+    all.push(ink_of(stroke, :on(run.part), points[run.from..run.to]))
+    spec done = run.to
+  }
+
+  all
 }
 
 data Run { part: Part, from: Int, to: Int }
@@ -94,6 +163,13 @@ fn runs(parts: [Part]) -> List<Run> {
   }
 
   claim result.sum(run => run.to - run.from) == parts.size
+
+  // Each run begins where the one before it ended.
+  claim every i, run in result {
+    run.from == if i == 0 { 0 } else { result[i - 1].to }
+  }
+
+  claim parts.size == if result.is_empty() { 0 } else { result[result.size - 1].to }
 
   var found = List<Run>(), from = 0
   for i, part in parts {
