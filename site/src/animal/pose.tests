@@ -1,4 +1,4 @@
-import ../geometry { distance, point }
+import ../geometry { Bounds, Point, distance, nearest_share, point }
 import ./routine { frame_count, routine_seconds }
 
 fn sole(pose: Pose, leg: Part) -> Point { pose.hide(leg).at(pose.hide(leg).length(), 0.5) }
@@ -52,4 +52,49 @@ test "the body's skin never slides under the top of a leg" {
     pose = Pose.on(frame)
     expect pose.part_at(pose.hide(:body).axes_at(spot).origin) == Part.body
   }
+}
+
+fn distance_to_edge(outline: [Point], at: Point) -> F64 {
+  var least = F64.infinity()
+  for i, from in outline {
+    to = outline[(i + 1) % outline.size]
+    least = min(least, distance(from.mix(to, nearest_share(from, to, at)), at))
+  }
+
+  least
+}
+
+// A canvas fills each point that the line winds round, even twice, as it does on a folded leg.
+fn is_filled(outline: [Point], at: Point) -> Bool {
+  var windings = 0
+  for i, from in outline {
+    to = outline[(i + 1) % outline.size]
+    side = (to - from).cross(at - from)
+    if from.y <= at.y < to.y and side > 0.0 { windings += 1 }
+    if to.y <= at.y < from.y and side < 0.0 { windings -= 1 }
+  }
+
+  windings != 0
+}
+
+// The claims about what's under a dot all rest on `spot_under`, and the canvas goes by the outline.
+test "a part is found under a point just where its outline is filled, give or take a unit" {
+  set_time_limit(120s)
+  part = each(Part.all)
+  var wrong = List<(Int, Point, Bool)>()
+  for frame in 0..frame_count by 7 {
+    hide = Pose.on(frame).hide(part)
+    outline = hide.outline()
+    bounds = Bounds.around(outline)
+    for i in 0..400 {
+      share = point(F64(i % 20), F64(i / 20)) / 17.0 - point(0.05, 0.05)
+      at = bounds.low + (bounds.high - bounds.low) * share
+      is_found = hide.spot_under(at) is not none
+      if is_found != is_filled(outline, at) and distance_to_edge(outline, at) > 1.0 {
+        wrong.push((frame, at, is_found))
+      }
+    }
+  }
+
+  expect wrong == []
 }
