@@ -65,6 +65,15 @@ pub fn choose(contact: Contact) -> Attachment {
     result == :dangle(0)
   }
 
+  // So does one that's drawn toward the buffalo, and it's tied where it ends.
+  claim if touched.size >= 10
+      and not contact.stands_on_back
+      and contact.seat is none
+      and touched[touched.size - 1] is not none
+      and (every i in 0..touched.size / 2 { touched[i] is none }) {
+    result == :dangle(touched.size - 1)
+  }
+
   // A line from one part to another, through open air, is a cord that's tied at its two ends.
   claim if touched.has(none)
       and not contact.stands_on_back
@@ -97,6 +106,35 @@ pub fn choose(contact: Contact) -> Attachment {
   if spans_parts and not is_coloring { :cord(first, last) } else { :skin }
 }
 
+// A child gets the same kind of mark from either end of the same touches.
+pub proof fn direction_is_ignored(forward: Contact, backward: Contact) {
+  require backward == Contact { ..forward, touches: forward.touches.reversed() }
+  claim choose(backward).kind() == choose(forward).kind()
+
+  (there, back) = (forward.touches, backward.touches)
+  end = there.size - 1
+  prove backward.is_mostly_on() == forward.is_mostly_on()
+  prove back.size == there.size and (every i in 0..there.size { back[end - i] == there[i] })
+  if there.find_where(touch => touch is not none) is some(first)
+      and there.find_last_where(touch => touch is not none) is some(last) {
+    prove back[end - last] == there[last] and back[end - first] == there[first]
+    prove back.find_where(touch => touch is not none) == end - last
+    prove back.find_last_where(touch => touch is not none) == end - first
+    skin_is_left_both_ways(there[first..last + 1], back[end - last..end - first + 1])
+    skin_is_left_both_ways(back[end - last..end - first + 1], there[first..last + 1])
+  }
+}
+
+proof fn skin_is_left_both_ways(there: [Part?], back: [Part?]) {
+  require back.size == there.size
+    and (every i in 0..there.size { back[there.size - 1 - i] == there[i] })
+  claim if leaves_skin(there) { leaves_skin(back) }
+
+  prove every i in 1..there.size {
+    is_break(there[i - 1], there[i]) == is_break(back[there.size - i - 1], back[there.size - i])
+  }
+}
+
 fn Contact.is_mostly_on(self) -> Bool {
   @touches.count(touch => touch is none) * 5 < @touches.size * 2
 }
@@ -106,7 +144,14 @@ fn is_loose_end(overhang: Int, other_overhang: Int, total: Int) -> Bool {
   overhang >= shortest_loose_end and overhang * 4 >= total and overhang > other_overhang * 2
 }
 
+spec fn is_break(from: Part?, to: Part?) -> Bool {
+  from is some(one) and to is some(other) and not one.shares_skin_with(other)
+}
+
 fn leaves_skin(touches: [Part?]) -> Bool {
+  claim result
+    == (touches.has(none) or (any i in 1..touches.size { is_break(touches[i - 1], touches[i]) }))
+
   if touches.has(none) { return true }
   for i in 1..touches.size {
     if touches[i - 1] is some(from) and touches[i] is some(to) and not from.shares_skin_with(to) {
