@@ -51,9 +51,12 @@ fn animate(canvas: HTMLCanvasElement) {
     seconds = (now - last_frame).clamp(0.0, longest_frame_ms) / 1000.0
     last_frame = now
     hand.advance(seconds)
-    if not hand.is_busy() { playback.advance(seconds) }
+
+    // No time passes during a stroke, but the marks still have to catch up with the pose.
+    passed = if hand.is_busy() { 0.0 } else { seconds }
+    playback.advance(passed)
     pose = Pose.at(playback.time)
-    if not hand.is_busy() { wardrobe.ride(seconds, pose) }
+    wardrobe.ride(passed, pose)
     draw(pen, fit(canvas), pose)
   }
 }

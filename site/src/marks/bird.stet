@@ -8,6 +8,7 @@ import ./rope { gravity }
 const jolt_speed = 95.0
 
 pub type Bird { perch: Pin, drawn_at: Point, perch_at: Point, height: F64 = 0.0, climb: F64 = 0.0 }
+  claim @height >= 0.0
 
 pub fn Bird.new(feet: Point, pose: Pose) -> Bird {
   Bird { perch: Pin(:body, feet, pose), drawn_at: feet, perch_at: feet }
@@ -20,6 +21,9 @@ pub fn Bird.ride(edit self, seconds: F64, pose: Pose) {
   perch_at = @perch.at(pose)
   drop = perch_at.y - @perch_at.y
   @perch_at = perch_at
+
+  // A move that takes no time carries the bird along, and doesn't jolt it.
+  if seconds == 0.0 { return }
   if @height == 0.0 {
     if drop.abs() <= jolt_speed * seconds + 0.01 { return }
 

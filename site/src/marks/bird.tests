@@ -26,3 +26,13 @@ test "a bird that's in the air comes down on its perch" {
   expect not bird.is_hopping()
   expect lying.hide(:body).distance_to(point(380, 209) + bird.shift()) < 0.1
 }
+
+test "a move that takes no time carries a bird along, and doesn't make it hop" {
+  var bird = Bird(point(380, 209), Pose.on(0))
+  lying = Pose.on(540)
+  for seconds in [0.0, 0.02] {
+    bird.ride(seconds, lying)
+    expect not bird.is_hopping()
+    expect lying.hide(:body).distance_to(point(380, 209) + bird.shift()) < 0.1
+  }
+}

@@ -66,3 +66,19 @@ test "a dangle survives any jumps in time, and stays above the ground" (jumps: L
     expect points.all(at => distance(at, points[0]) < 600.0 and at.y < 525.0)
   }
 }
+
+test "a move that takes no time carries a dangle along in one piece" {
+  var dangle = from_horn([right_tip, point(950, 60), point(990, 120)])
+  (drawn, lying) = (dangle.points(), Pose.on(540))
+  dangle.swing(0, lying, calm)
+  shift = dangle.start.at(lying) - right_tip
+  expect shift.y > 100.0
+  for i, at in dangle.points() { expect distance(at, drawn[i] + shift) < 0.01 }
+}
+
+test "a move that takes no time keeps a cord unbroken" {
+  var cord = between_horns()
+  cord.swing(0, Pose.on(each(351, 540)), calm)
+  points = cord.points()
+  for i in 1..points.size { expect distance(points[i - 1], points[i]).is_near(4, 0.1) }
+}

@@ -54,6 +54,22 @@ pub fn Rope.swing(edit self, seconds: F64, start: Point, end: Point?, air: Air) 
       air,
     )
   }
+
+  @carry_to(start, end)
+}
+
+// Moves the rope, just as it hangs, until its ends are in place. If time has passed then they're
+// already there, but for rounding.
+fn Rope.carry_to(edit self, start: Point, end: Point?) {
+  last = @links.size
+  start_shift = start - @knots[0].at
+  end_shift = end.map(at => at - @knots[last].at) else start_shift
+  for i in 1..=last {
+    @knots[i].at = above_floor(@knots[i].at + start_shift.mix(end_shift, F64(i) / F64(last)))
+  }
+
+  @knots[0].at = start
+  if end is some(at) { @knots[last].at = at }
 }
 
 // Each knot flies freely, the links pull it back, and its velocity is whatever move is left.
