@@ -14,16 +14,24 @@ const cord_slack = 1.08
 
 data Bead { along: F64, offset: Point }
 
-pub type Hanging { pub readonly start: Pin, pub readonly end: Pin?, rope: Rope, beads: List<Bead> }
+// One of the mark's dots, and the pin that holds it to the buffalo.
+pub data Tie { dot: Int, pin: Pin }
+
+pub type Hanging { pub readonly start: Tie, pub readonly end: Tie?, rope: Rope, beads: List<Bead> }
+  claim 0 <= @start.dot < @beads.size
+  claim if @end is some(tie) { @start.dot < tie.dot < @beads.size }
 
 fn thread(rope: Rope, along: F64, at: Point) -> Bead {
   Bead { along, offset: rope.axes_at(along).measure(at) }
 }
 
 // The rope runs straight from the pin to the mark's farthest point. A ring swings in one piece.
-pub fn Hanging.dangle(stroke: Stroke, pin: Pin, pose: Pose) -> Hanging {
+pub fn Hanging.dangle(stroke: Stroke, start: Tie, pose: Pose) -> Hanging {
+  require 0 <= start.dot < stroke.dots.size
+  claim identical(result.start, start) and result.end is none
+
   points = stroke.points()
-  root = pin.at(pose)
+  root = start.pin.at(pose)
   tip = points.max_by(at => distance(root, at)) else root
   links = if stroke.is_loop() {
     1
@@ -33,15 +41,16 @@ pub fn Hanging.dangle(stroke: Stroke, pin: Pin, pose: Pose) -> Hanging {
 
   rope = Rope(List.filled_by(links + 1, i => root.mix(tip, F64(i) / F64(links))), 1)
   beads = points.map(at => thread(rope, nearest_share(root, tip, at) * F64(links), at))
-  Hanging { start: pin, end: none, rope, beads }
+  Hanging { start, end: none, rope, beads }
 }
 
-// The rope follows the mark from dot `from` to dot `to`. Any dots beyond those stick out as stubs.
-pub fn Hanging.cord(stroke: Stroke, from: Int, start: Pin, to: Int, end: Pin) -> Hanging {
-  require 0 <= from < to < stroke.dots.size
+// The rope follows the mark from one tie to the other. Any dots beyond those stick out as stubs.
+pub fn Hanging.cord(stroke: Stroke, start: Tie, end: Tie) -> Hanging {
+  require 0 <= start.dot < end.dot < stroke.dots.size
+  claim identical(result.start, start) and identical(result.end, some(end))
 
   points = stroke.points()
-  knots = knots_between(points, from, to)
+  knots = knots_between(points, start.dot, end.dot)
   rope = Rope(knots.map(i => points[i]), cord_slack)
   beads = List.filled_by(points.size, i => thread(rope, links_before(knots, i), points[i]))
   Hanging { start, end, rope, beads }
@@ -69,10 +78,25 @@ fn links_before(knots: [Int], dot: Int) -> F64 {
 }
 
 pub fn Hanging.swing(edit self, seconds: F64, pose: Pose, air: Air) {
-  @rope.swing(seconds, @start.at(pose), @end.map(pin => pin.at(pose)), air)
+  claim identical(@start, old @start) and identical(@end, old @end)
+  claim @has_caught_up(pose)
+
+  @rope.swing(seconds, @start.pin.at(pose), @end.map(tie => tie.pin.at(pose)), air)
 }
 
+pub spec fn Hanging.has_caught_up(self, pose: Pose) -> Bool {
+  identical(@rope.start(), @start.pin.at(pose))
+    and (if @end is some(tie) { identical(@rope.end(), tie.pin.at(pose)) })
+}
+
+// A tied dot is the rope's own end. Its bead is there too, but only to within rounding.
 pub fn Hanging.axes_at(self, dot: Int) -> Axes {
+  axes = @bead_axes(dot)
+  if dot == @start.dot { return Axes { ..axes, origin: @rope.start() } }
+  if dot == @end?.dot { Axes { ..axes, origin: @rope.end() } } else { axes }
+}
+
+fn Hanging.bead_axes(self, dot: Int) -> Axes {
   axes = @rope.axes_at(@beads[dot].along)
   Axes { ..axes, origin: axes.place(@beads[dot].offset) }
 }

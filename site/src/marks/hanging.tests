@@ -8,12 +8,14 @@ const right_tip = point(886, 100)
 
 fn from_horn(path: [Point]) -> Hanging {
   pose = Pose.on(0)
-  Hanging.dangle(Stroke.through(:red, :thin, path), Pin(:right_horn, path[0], pose), pose)
+  start = Tie { dot: 0, pin: Pin(:right_horn, path[0], pose) }
+  Hanging.dangle(Stroke.through(:red, :thin, path), start, pose)
 }
 
 fn between_horns() -> Hanging {
   (pose, line) = (Pose.on(0), Stroke.through(:red, :thin, [left_tip, right_tip]))
-  Hanging.cord(line, 0, Pin(:left_horn, left_tip, pose), 79, Pin(:right_horn, right_tip, pose))
+  start = Tie { dot: 0, pin: Pin(:left_horn, left_tip, pose) }
+  Hanging.cord(line, start, Tie { dot: 79, pin: Pin(:right_horn, right_tip, pose) })
 }
 
 fn settled(take hanging: Hanging) -> List<Point> {
@@ -52,8 +54,14 @@ test "a cord stays tied to both horns, and slack, through the whole routine" {
     pose = Pose.on(frame)
     cord.swing(1.0 / 30.0, pose, calm)
     points = cord.points()
-    expect distance(points[0], cord.start.at(pose)) < 0.01
-    expect cord.end is some(pin) and distance(points[79], pin.at(pose)) < 0.01
+    expect distance(points[0], cord.start.pin.at(pose)) < 0.01
+    expect cord.end is some(tie) and distance(points[79], tie.pin.at(pose)) < 0.01
+
+    // The tied dots are in line with the rest, which are placed by their beads.
+    for dot in [0, 79] {
+      expect distance(points[dot], cord.bead_axes(dot).origin) < 0.01
+    }
+
     expect math.sum(List.filled_by(79, i => distance(points[i], points[i + 1]))) > 330.0
   }
 }
@@ -71,7 +79,7 @@ test "a move that takes no time carries a dangle along in one piece" {
   var dangle = from_horn([right_tip, point(950, 60), point(990, 120)])
   (drawn, lying) = (dangle.points(), Pose.on(540))
   dangle.swing(0, lying, calm)
-  shift = dangle.start.at(lying) - right_tip
+  shift = dangle.start.pin.at(lying) - right_tip
   expect shift.y > 100.0
   for i, at in dangle.points() { expect distance(at, drawn[i] + shift) < 0.01 }
 }

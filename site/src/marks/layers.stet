@@ -195,8 +195,8 @@ fn layer_at(worn: Worn, dot: Int) -> Layer {
 
 // Whatever is tied to a far leg stays on the far side.
 fn hanging_layer(hanging: Hanging) -> Layer {
-  if hanging.start.part.is_far_leg() { return :on(hanging.start.part) }
-  if hanging.end is some(pin) and pin.part.is_far_leg() { :on(pin.part) } else { :foreground }
+  if hanging.start.pin.part.is_far_leg() { return :on(hanging.start.pin.part) }
+  if hanging.end?.pin.part is some(part) and part.is_far_leg() { :on(part) } else { :foreground }
 }
 
 // Whether any of `targets` is within `reach` of some of the mark's ink.

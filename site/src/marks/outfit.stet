@@ -21,7 +21,22 @@ pub fn Outfit.new() -> Outfit { Outfit { worn: [] } }
 pub fn Outfit.count(self, kind: Kind) -> Int { @worn.count(worn => worn.kind() == kind) }
 
 pub fn Outfit.ride(edit self, seconds: F64, pose: Pose, air: Air) {
-  for edit worn in @worn { worn.ride(seconds, pose, air) }
+  claim @worn.size == (old @worn).size
+  claim every i, before in old @worn {
+    @worn[i].mark == before.mark and @worn[i].has_caught_up(pose)
+  }
+
+  for at in 0..@worn.size {
+    invariant @worn.size == (old @worn).size
+    invariant every i in 0..@worn.size { @worn[i].mark == (old @worn)[i].mark }
+    invariant every i in 0..at { @worn[i].has_caught_up(pose) }
+
+    spec before = @worn
+    @worn[at].ride(seconds, pose, air)
+    prove every i in 0..at { identical(@worn[i], before[i]) }
+    prove @worn[at].has_caught_up(pose)
+    prove every i in 0..at { @worn[i].has_caught_up(pose) }
+  }
 }
 
 pub fn Outfit.marks(self) -> List<Mark> { @worn.map(worn => worn.mark) }

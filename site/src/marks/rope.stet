@@ -27,6 +27,10 @@ pub fn Rope.new(path: [Point], slack: F64) -> Rope {
   Rope { knots, links: List.filled_by(path.size - 1, i => distance(path[i], path[i + 1]) * slack) }
 }
 
+pub fn Rope.start(self) -> Point { @knots[0].at }
+
+pub fn Rope.end(self) -> Point { @knots[@links.size].at }
+
 // Where the rope is, `along` links from its start, and which way it runs there.
 pub fn Rope.axes_at(self, along: F64) -> Axes {
   i = along.to_int_clamped(0, @links.size - 1)
@@ -43,8 +47,11 @@ fn Rope.way_at(self, i: Int) -> Point {
 
 // Lets time pass, while the rope's start moves to `start`, and its end to `end` if that's tied.
 pub fn Rope.swing(edit self, seconds: F64, start: Point, end: Point?, air: Air) {
+  claim identical(@start(), start)
+  claim if end is some(at) { identical(@end(), at) }
+
   steps = (seconds / longest_step).ceil().to_int_clamped(0, 240)
-  (old_start, old_end) = (@knots[0].at, @knots[@links.size].at)
+  (old_start, old_end) = (@start(), @end())
   for step in 1..=steps {
     share = F64(step) / F64(steps)
     @step(
@@ -62,8 +69,8 @@ pub fn Rope.swing(edit self, seconds: F64, start: Point, end: Point?, air: Air) 
 // already there, but for rounding.
 fn Rope.carry_to(edit self, start: Point, end: Point?) {
   last = @links.size
-  start_shift = start - @knots[0].at
-  end_shift = end.map(at => at - @knots[last].at) else start_shift
+  start_shift = start - @start()
+  end_shift = end.map(at => at - @end()) else start_shift
   for i in 1..=last {
     @knots[i].at = above_floor(@knots[i].at + start_shift.mix(end_shift, F64(i) / F64(last)))
   }

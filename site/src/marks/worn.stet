@@ -5,7 +5,7 @@ import ../geometry { Axes, Bounds, Point, distance }
 import ./attachment { Attachment, Contact, Kind, choose }
 import ./bird { Bird }
 import ./contact { lowest, measure, measure_with_seat }
-import ./hanging { Hanging }
+import ./hanging { Hanging, Tie }
 import ./mark { Mark, Trimming }
 import ./paint { Paint, Pin, owners, seated_owners }
 import ./rope { Air }
@@ -40,6 +40,30 @@ pub type Worn { pub readonly mark: Mark, pub readonly hold: Hold }
       }
     }
   }
+  // A dangle or a cord is tied by the dots that were chosen, to the skin that they were drawn on.
+  claim match @hold {
+    :dangle(hanging) => chosen_for(@mark) == :dangle(hanging.start.dot)
+      and hanging.end is none
+      and is_as_drawn(hanging.start, @mark)
+    :cord(hanging) => hanging.end is some(end)
+      and chosen_for(@mark) == :cord(hanging.start.dot, end.dot)
+      and is_as_drawn(hanging.start, @mark)
+      and is_as_drawn(end, @mark)
+    else => true
+  }
+
+spec fn chosen_for(mark: Mark) -> Attachment { choose(measure(mark.stroke, Pose.on(mark.frame))) }
+
+// The pin for the bit of skin that a dot was drawn on, or none if it was drawn in the air.
+spec fn skin_under(mark: Mark, dot: Int) -> Pin? {
+  pose = Pose.on(mark.frame)
+  part = try try measure(mark.stroke, pose).touches.get(dot)
+  Pin(part, mark.stroke.dots[dot].point(), pose)
+}
+
+spec fn is_as_drawn(tie: Tie, mark: Mark) -> Bool {
+  identical(some(tie.pin), skin_under(mark, tie.dot))
+}
 
 pub fn Worn.new(mark: Mark) -> Worn {
   claim result.mark == mark
@@ -60,22 +84,33 @@ fn Hold.new(mark: Mark, contact: Contact) -> Hold {
 
       :skin(Paint(mark.frame, stroke.dots, parts))
     }
-    :dangle(at) => :dangle(Hanging.dangle(stroke, pin(mark, touches, at), pose))
-    :cord(from, to) =>
-      :cord(Hanging.cord(stroke, from, pin(mark, touches, from), to, pin(mark, touches, to)))
+    :dangle(at) => :dangle(Hanging.dangle(stroke, tie(mark, touches, at), pose))
+    :cord(from, to) => :cord(Hanging.cord(stroke, tie(mark, touches, from), tie(mark, touches, to)))
     :bird => :bird(Bird(lowest(stroke), pose))
     :scenery => :scenery
   }
 }
 
-fn pin(mark: Mark, touches: [Part?], dot: Int) -> Pin {
+fn tie(mark: Mark, touches: [Part?], dot: Int) -> Tie {
   part = touches[dot] else panic("a mark is only tied where it touches")
-  Pin(part, mark.stroke.dots[dot].point(), Pose.on(mark.frame))
+  Tie { dot, pin: Pin(part, mark.stroke.dots[dot].point(), Pose.on(mark.frame)) }
 }
 
 pub fn Worn.kind(self) -> Kind { @hold.kind() }
 
+// Whether a mark that hangs has followed the buffalo into this pose. `points` says what that means.
+pub spec fn Worn.has_caught_up(self, pose: Pose) -> Bool {
+  opaque
+
+  if @hold is :dangle(hanging) | :cord(hanging) { hanging.has_caught_up(pose) }
+}
+
 pub fn Worn.ride(edit self, seconds: F64, pose: Pose, air: Air) {
+  claim @mark == old @mark
+
+  // However far the buffalo has moved, and in however little time, nothing comes untied.
+  claim @has_caught_up(pose)
+
   // Neither gravity nor the wind moves paint, so it can't topple.
   claim if old @kind() == :skin { identical(self, old self) }
 
@@ -95,6 +130,16 @@ pub fn Worn.points(self, pose: Pose) -> List<Point> {
     result.size == dots.size and (every i in 0..dots.size { identical(result[i], dots[i].point()) })
   }
 
+  // Each dot that a mark hangs by is on the very bit of skin that it was drawn on.
+  claim if @has_caught_up(pose) {
+    match chosen_for(@mark) {
+      :dangle(at) => is_on_its_skin(result, at, @mark, pose)
+      :cord(from, to) =>
+        is_on_its_skin(result, from, @mark, pose) and is_on_its_skin(result, to, @mark, pose)
+      :skin | :bird | :scenery => true
+    }
+  }
+
   // All of a bird's dots move by the same amount, so it can't tilt.
   claim if @hold is :bird(bird) {
     every i in 0..dots.size { identical(result[i], dots[i].point() + bird.shift()) }
@@ -106,6 +151,12 @@ pub fn Worn.points(self, pose: Pose) -> List<Point> {
     :bird(bird) => @mark.stroke.dots.map(dot => dot.point() + bird.shift())
     :scenery => @mark.stroke.points()
   }
+}
+
+spec fn is_on_its_skin(points: [Point], dot: Int, mark: Mark, pose: Pose) -> Bool {
+  skin_under(mark, dot) is some(pin)
+    and 0 <= dot < points.size
+    and identical(points[dot], pin.at(pose))
 }
 
 // Where one dot is now, and how the mark is turned there.

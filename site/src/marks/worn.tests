@@ -1,4 +1,5 @@
 import json
+import ../animal/routine { Frame, frame_count }
 import ../geometry { point }
 
 // A first stroke, where a dot was added to it on frame 0, and what the page saved for that dot
@@ -55,5 +56,31 @@ test "whatever was joined to a saved mark opens where it was drawn, and does so 
     worn = open_saved(saved)
     expect distance(worn.place(worn.mark.trimmings[0], Pose.on(0)).end(), drawn_at) < 0.2
     saved = json.encode(worn.mark)
+  }
+}
+
+test "a line to or from any part stays on that bit of skin, and in one piece" (
+  drawn_on: Frame,
+  part: Part,
+  along: u8,
+  is_drawn_toward: Bool,
+) {
+  // It runs between the middle of the part and a place that's far above the horns.
+  drawn = Pose.on(drawn_on)
+  aim = drawn.hide(part).at(1.0 + (drawn.hide(part).length() - 2.0) * F64(along) / 255.0, 0.5)
+  path = if is_drawn_toward { [point(aim.x, -700), aim] } else { [aim, point(aim.x, -700)] }
+  stroke = Stroke.through(:red, :thin, path)
+  (root, next) = if is_drawn_toward { (stroke.dots.size - 1, stroke.dots.size - 2) } else { (0, 1) }
+  var worn = Worn(Mark { frame: drawn_on, stroke })
+  expect worn.kind() == :dangle
+
+  at = stroke.dots[root].point()
+  skin = Pin(drawn.part_at(at, reach: stroke.reach()) else panic("it missed"), at, drawn)
+  for step in 1..=30 {
+    pose = Pose.on((drawn_on + step) % frame_count)
+    worn.ride(1.0 / 30.0, pose, Air { wind: -200, drag: 1 })
+    points = worn.points(pose)
+    expect points[root] == skin.at(pose)
+    expect distance(points[root], points[next]) < stroke.tip.width * 2.0
   }
 }
