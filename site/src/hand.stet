@@ -30,6 +30,9 @@ pub var hovering: Point? = none
 
 var gesture: Gesture = :idle
 
+// So a stroke is drawn over the pose of the frame that it will belong to.
+tested claim if @gesture is not :idle { not playback.playhead.is_moving() }
+
 pub fn pick_crayon(crayon: Crayon) {
   @crayon = crayon
   @has_eraser = false

@@ -8,7 +8,9 @@ import ./draw/pen { Pen }
 import ./draw/scene
 import ./geometry { Point, point }
 import ./hand
+import ./marks/outfit { Outfit }
 import ./playback
+import ./playhead { Playhead }
 import ./wardrobe
 
 // A hidden tab gets no frames, and shouldn't leap ahead when it's shown again.
@@ -50,15 +52,32 @@ fn animate(canvas: HTMLCanvasElement) {
     now = await Window.next_frame()
     seconds = (now - last_frame).clamp(0.0, longest_frame_ms) / 1000.0
     last_frame = now
-    hand.advance(seconds)
-
-    // No time passes during a stroke, but the marks still have to catch up with the pose.
-    passed = if hand.is_busy() { 0.0 } else { seconds }
-    playback.advance(passed)
-    pose = Pose.at(playback.time)
-    wardrobe.ride(passed, pose)
-    draw(pen, fit(canvas), pose)
+    show_next(pen, fit(canvas), seconds)
   }
+}
+
+fn show_next(pen: Pen, camera: Camera, seconds: F64) {
+  // What's drawn is the playhead's pose, and the marks have been brought to that same pose.
+  claim before scene.draw_buffalo(_, pose, _, _) {
+    last Playhead.pose returned shown and identical(shown, pose)
+  }
+
+  claim before scene.draw_buffalo(_, pose, _, _) {
+    last Outfit.ride(_, _, ridden, _) returned _ and identical(ridden, pose)
+  }
+
+  // The playhead doesn't move on between giving the pose and its being drawn.
+  claim before Playhead.advance(_, _) { Playhead.pose never called }
+  claim scene.draw_buffalo.calls.size == 1
+
+  hand.advance(seconds)
+
+  // No time passes during a stroke, but the marks still have to catch up with the pose.
+  passed = if hand.is_busy() { 0.0 } else { seconds }
+  playback.advance(passed)
+  pose = playback.playhead.pose()
+  wardrobe.ride(passed, pose)
+  draw(pen, camera, pose)
 }
 
 fn fit(canvas: HTMLCanvasElement) -> Camera {
@@ -72,7 +91,7 @@ fn fit(canvas: HTMLCanvasElement) -> Camera {
 
 fn draw(pen: Pen, camera: Camera, pose: Pose) {
   scene.aim(pen, camera)
-  landscape.draw(pen, camera.in_view(), playback.walked())
+  landscape.draw(pen, camera.in_view(), playback.playhead.walked())
   wet = hand.wet_strokes()
   watching = if wet.last() is some(stroke) { some(stroke.end()) } else { hand.hovering }
   scene.draw_buffalo(pen, pose, wardrobe.outfit.worn, watching)

@@ -80,6 +80,16 @@ test "a stroke keeps its own frame if the timeline moves before it's done" {
   expect seen_at(tab, point(440, 372)) == red
 }
 
+test "a stroke keeps its own frame if the buffalo is set going before it's done" {
+  tab = open_bare()
+  begin_line(tab, [point(400, 260), point(480, 260)])
+  if each(true, false) { tab.press("p") } else { tab.press_in("Lie down", "enter") }
+  wait(500ms)
+  tab.pointer_up()
+  expect frame(tab) > 0
+  expect tab.stored(:local, "marks") is some(saved) and saved.starts_with(`[{"frame":0,`)
+}
+
 test "a second finger doesn't draw, and an interrupted touch keeps its line" {
   tab = open_bare()
   (start, end, palm) =
