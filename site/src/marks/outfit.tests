@@ -1,6 +1,9 @@
+import json
+import ../animal/head
 import ../geometry { distance, point }
 import ./layers { inks }
 import ./shapes { ring }
+import ./worn { brought_up_to_date }
 
 fn Outfit.draw(edit self, path: [Point]) -> Outcome { @add(0, Stroke.through(:red, :thin, path)) }
 
@@ -97,4 +100,28 @@ test "taking back a trimming leaves its string hanging where it was" {
   outfit.change_into(bare)
   shown = inks(outfit.worn[0], Pose.on(0))
   expect shown.size == 1 and distance(shown[0].points[20], point(890, 220)) < 1.0
+}
+
+test "a stroke that joins paint is exactly where it was drawn on its own frame, after a reload too" (
+  hat_frame: Frame,
+  plume_frame: Frame,
+  later: Frame,
+  lean: u8,
+) {
+  var outfit = Outfit()
+  face = head.axes(Pose.on(hat_frame).stance)
+  hat = [point(-16, -70), point(0, -150), point(16, -70)].map(at => face.place(at))
+  expect outfit.add(hat_frame, Stroke.through(:red, :thin, hat)) == :made(:skin)
+
+  pose = Pose.on(plume_frame)
+  peak = outfit.worn[0].points(pose)[20]
+  plume = Stroke.through(:blue, :thin, [peak, peak + point(F64(lean) / 8.0 - 16.0, -90)])
+  expect outfit.add(plume_frame, plume) == :joined(:skin)
+  outfit.ride(0.1, Pose.on(later), Air { wind: -200, drag: 1 })
+
+  var reloaded = Outfit()
+  reloaded.change_into(json.decode<List<Mark>>(json.encode(outfit.marks())).map(brought_up_to_date))
+  for worn in [outfit.worn[0], reloaded.worn[0]] {
+    expect inks(worn, pose).last()?.points == plume.points()
+  }
 }

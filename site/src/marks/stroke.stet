@@ -63,8 +63,8 @@ pub fn Stroke.extend_to(edit self, pointer: Point) {
 
 pub fn Stroke.points(self) -> List<Point> { @dots.map(dot => dot.point()) }
 
-pub fn Stroke.moved(self, move: fn(Point) -> Point) -> Stroke {
-  Stroke { crayon: @crayon, tip: @tip, dots: @dots.map(dot => Dot.near(move(dot.point()))) }
+pub fn Stroke.moved(self, move: fn(Dot) -> Dot) -> Stroke {
+  Stroke { crayon: @crayon, tip: @tip, dots: @dots.map(move) }
 }
 
 // How near the middle of the line has to come to something to touch it. It allows for a near miss.

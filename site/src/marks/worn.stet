@@ -7,10 +7,11 @@ import ./bird { Bird }
 import ./contact { lowest, measure, measure_with_seat }
 import ./hanging { Hanging, Tie }
 import ./mark { Mark, Trimming }
+import ./mount { Mount }
 import ./paint { Paint, Pin, owners, seated_owners }
 import ./rope { Air }
 import ./seat { seat_of }
-import ./stroke { Stroke }
+import ./stroke { Dot, Stroke }
 
 pub type Hold = skin(Paint) | dangle(Hanging) | cord(Hanging) | bird(Bird) | scenery
 
@@ -175,11 +176,11 @@ pub fn Worn.trim(edit self, strokes: [Stroke], pose: Pose) {
   middle = Bounds.around(strokes.flat_map(stroke => stroke.points())).center()
   points = @points(pose)
   dot = List.filled_by(points.size, i => i).min_by(i => distance(points[i], middle)) else return
-  axes = @hold.axes_at(@mark, dot, pose)
+  mount = Mount(@hold.axes_at(@mark, dot, pose))
   for stroke in strokes {
     @mark.trimmings.push(Trimming {
       dot,
-      stroke: stroke.moved(at => axes.measure(at)),
+      stroke: stroke.moved(at => mount.measure(at)),
       knows_seats: true,
     })
   }
@@ -191,8 +192,8 @@ pub fn Worn.with_trimmings(self, trimmings: [Trimming]) -> Worn {
 
 // A trimming's stroke, where it is now.
 pub fn Worn.place(self, trimming: Trimming, pose: Pose) -> Stroke {
-  axes = @hold.axes_at(@mark, trimming.dot, pose)
-  trimming.stroke.moved(at => axes.place(at))
+  mount = Mount(@hold.axes_at(@mark, trimming.dot, pose))
+  trimming.stroke.moved(at => mount.place(at))
 }
 
 // A shape that was saved before it could sit has a new hold, and its trimmings were measured from
@@ -204,10 +205,11 @@ pub fn brought_up_to_date(mark: Mark) -> Mark {
   before = Hold(mark, measure_with_seat(mark.stroke, pose, none))
   now = Hold(mark, measure_with_seat(mark.stroke, pose, seat))
   trimmings = mark.trimmings.map(trimming => {
-    (from, to) = (before.axes_at(mark, trimming.dot, pose), now.axes_at(mark, trimming.dot, pose))
+    from = before.axes_at(mark, trimming.dot, pose)
+    to = Mount(now.axes_at(mark, trimming.dot, pose))
     Trimming {
       ..trimming,
-      stroke: trimming.stroke.moved(at => to.measure(from.place(at))),
+      stroke: trimming.stroke.moved(at => to.measure(Dot.near(from.place(at.point())))),
       knows_seats: true,
     }
   })
