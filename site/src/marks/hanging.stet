@@ -77,6 +77,8 @@ fn links_before(knots: [Int], dot: Int) -> F64 {
   F64(link) + min(F64(dot - knots[link]) / F64(knots[link + 1] - knots[link]), 1.0)
 }
 
+pub spec fn Hanging.size(self) -> Int { @beads.size }
+
 pub fn Hanging.swing(edit self, seconds: F64, pose: Pose, air: Air) {
   claim identical(@start, old @start) and identical(@end, old @end)
   claim @has_caught_up(pose)

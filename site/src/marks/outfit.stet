@@ -74,6 +74,23 @@ pub fn Outfit.erase(edit self, at: Point, pose: Pose) -> Bool {
 pub type Outcome = made(Kind) | joined(Kind)
 
 pub fn Outfit.add(edit self, frame: Frame, stroke: Stroke) -> Outcome {
+  // The stroke is either a new mark on this frame, or it's joined to one, just where it was drawn.
+  claim if result is :made(kind) {
+    @worn.last() is some(worn)
+      and worn.kind() == kind
+      and worn.mark.frame == frame
+      and worn.mark.stroke == stroke
+  }
+
+  claim if result is :joined(kind) {
+    @worn.size == (old @worn).size
+      and (any worn in @worn {
+        worn.kind() == kind
+          and worn.mark.trimmings.last() is some(added)
+          and worn.place(added, Pose.on(frame)) == stroke
+      })
+  }
+
   pose = Pose.on(frame)
   var alone = Worn(Mark { frame, stroke })
   if @host_for(alone, pose) is some(host) {

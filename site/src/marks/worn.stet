@@ -1,13 +1,14 @@
 // A mark that the buffalo is wearing.
 import ../animal/parts { Part }
 import ../animal/pose { Pose }
+import ../animal/routine { Frame }
 import ../geometry { Axes, Bounds, Point, distance }
 import ./attachment { Attachment, Contact, Kind, choose }
 import ./bird { Bird }
 import ./contact { lowest, measure, measure_with_seat }
 import ./hanging { Hanging, Tie }
 import ./mark { Mark, Trimming }
-import ./mount { Mount }
+import ./mount { Mount, is_shifted }
 import ./paint { Paint, Pin, owners, seated_owners }
 import ./rope { Air }
 import ./seat { seat_of }
@@ -33,6 +34,13 @@ pub type Worn { pub readonly mark: Mark, pub readonly hold: Hold }
   claim if @hold is :skin(paint) {
     paint.frame == @mark.frame and paint.dots == @mark.stroke.dots
   }
+  // Paint follows from the frame and the first stroke alone, so nothing later can change it.
+  claim if @hold is :skin(paint) {
+    identical(
+      paint,
+      paint_for(@mark.frame, @mark.stroke, measure(@mark.stroke, Pose.on(@mark.frame))),
+    )
+  }
   // Each dot of paint is pinned to the part that it was drawn on.
   claim if @hold is :skin(paint) {
     every i, dot in paint.dots {
@@ -41,6 +49,7 @@ pub type Worn { pub readonly mark: Mark, pub readonly hold: Hold }
       }
     }
   }
+  claim if @hold is :dangle(hanging) | :cord(hanging) { hanging.size() == @mark.stroke.dots.size }
   // A dangle or a cord is tied by the dots that were chosen, to the skin that they were drawn on.
   claim match @hold {
     :dangle(hanging) => chosen_for(@mark) == :dangle(hanging.start.dot)
@@ -76,20 +85,18 @@ fn Hold.new(mark: Mark, contact: Contact) -> Hold {
   (stroke, pose) = (mark.stroke, Pose.on(mark.frame))
   touches = contact.touches
   match choose(contact) {
-    :skin => {
-      parts = if contact.seat is some(seat) {
-        seated_owners(touches, seat)
-      } else {
-        owners(touches)
-      }
-
-      :skin(Paint(mark.frame, stroke.dots, parts))
-    }
+    :skin => :skin(paint_for(mark.frame, stroke, contact))
     :dangle(at) => :dangle(Hanging.dangle(stroke, tie(mark, touches, at), pose))
     :cord(from, to) => :cord(Hanging.cord(stroke, tie(mark, touches, from), tie(mark, touches, to)))
     :bird => :bird(Bird(lowest(stroke), pose))
     :scenery => :scenery
   }
+}
+
+fn paint_for(frame: Frame, stroke: Stroke, contact: Contact) -> Paint {
+  touches = contact.touches
+  parts = if contact.seat is some(seat) { seated_owners(touches, seat) } else { owners(touches) }
+  Paint(frame, stroke.dots, parts)
 }
 
 fn tie(mark: Mark, touches: [Part?], dot: Int) -> Tie {
@@ -125,6 +132,7 @@ pub fn Worn.ride(edit self, seconds: F64, pose: Pose, air: Air) {
 // Where each of the mark's dots is now.
 pub fn Worn.points(self, pose: Pose) -> List<Point> {
   spec dots = @mark.stroke.dots
+  claim result.size == dots.size
 
   // Whatever has happened since, a skin mark is just where it was drawn on its own frame.
   claim if @kind() == :skin and identical(pose, Pose.on(@mark.frame)) {
@@ -173,6 +181,14 @@ fn Hold.axes_at(self, mark: Mark, dot: Int, pose: Pose) -> Axes {
 
 // Fixes some strokes, just where they are now, to the dot that's nearest to the middle of them.
 pub fn Worn.trim(edit self, strokes: [Stroke], pose: Pose) {
+  spec earlier = old @mark.trimmings
+  claim identical(@hold, old @hold) and @mark == Mark { ..old @mark, trimmings: @mark.trimmings }
+  claim @mark.trimmings.size == earlier.size + strokes.size
+    and @mark.trimmings[..earlier.size] == earlier
+
+  // In this pose, each of them is put back exactly as it was drawn.
+  claim every i, stroke in strokes { @place(@mark.trimmings[earlier.size + i], pose) == stroke }
+
   middle = Bounds.around(strokes.flat_map(stroke => stroke.points())).center()
   points = @points(pose)
   dot = List.filled_by(points.size, i => i).min_by(i => distance(points[i], middle)) else return
@@ -192,13 +208,33 @@ pub fn Worn.with_trimmings(self, trimmings: [Trimming]) -> Worn {
 
 // A trimming's stroke, where it is now.
 pub fn Worn.place(self, trimming: Trimming, pose: Pose) -> Stroke {
+  spec dots = trimming.stroke.dots
+
+  // On a bird, all of its dots move by one amount, which is the bird's own to the nearest tenth.
+  claim if @hold is :bird(bird) {
+    shift = Dot.near(@mark.stroke.dots[trimming.dot].point() + bird.shift())
+    result.dots.size == dots.size
+      and (every i, dot in dots { is_shifted(dot, shift, result.dots[i]) })
+  }
+
   mount = Mount(@hold.axes_at(@mark, trimming.dot, pose))
   trimming.stroke.moved(at => mount.place(at))
+}
+
+// So a stroke that joined paint comes back to its place in the pose where it was drawn, whatever
+// has happened since, even if the mark has been taken off and put on again.
+pub proof fn paint_keeps_its_trimmings(first: Worn, later: Worn, trimming: Trimming, pose: Pose) {
+  require first.kind() == :skin and 0 <= trimming.dot < first.mark.stroke.dots.size
+  require later.mark.frame == first.mark.frame and later.mark.stroke == first.mark.stroke
+  claim later.place(trimming, pose) == first.place(trimming, pose)
 }
 
 // A shape that was saved before it could sit has a new hold, and its trimmings were measured from
 // the old one. This measures them again, so that they keep their places on the shape.
 pub fn brought_up_to_date(mark: Mark) -> Mark {
+  claim result.frame == mark.frame and result.stroke == mark.stroke
+  claim if every trimming in mark.trimmings { trimming.knows_seats } { result == mark }
+
   if mark.trimmings.all(trimming => trimming.knows_seats) { return mark }
   pose = Pose.on(mark.frame)
   seat = seat_of(mark.stroke, pose) else return mark
