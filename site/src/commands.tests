@@ -1,5 +1,5 @@
 import test_tabs { becomes_true, wait }
-import ./child { begin_line, counts, draw_line, move_to, open_bare, seen_at }
+import ./child { begin_line, counts, draw_line, go_to, move_to, open_bare, seen_at }
 import ./geometry { point }
 
 with test_tabs
@@ -47,6 +47,17 @@ test "the eraser takes the top mark at a tap, and each one that it's rubbed over
   tab.click("Red")
   draw_line(tab, [point(420, 300)])
   expect counts(tab) == "1 0 0 0 0"
+}
+
+test "the eraser finds paint where it is now, and not where it was drawn" {
+  tab = open_bare()
+  draw_line(tab, [point(400, 260), point(480, 260)])
+  go_to(tab, 540)
+  tab.click("Eraser")
+  draw_line(tab, [point(440, 260)])
+  expect counts(tab) == "1 0 0 0 0"
+  draw_line(tab, [point(440, 372)])
+  expect counts(tab) == "0 0 0 0 0"
 }
 
 test "P plays and pauses" {

@@ -1,4 +1,6 @@
 import test_tabs { css, wait }
+import ./animal/pose { Pose }
+import ./animal/routine { Frame }
 import ./child { counts, draw_line, go_to, open_bare, remark, seen_at }
 import ./geometry { point }
 
@@ -56,4 +58,18 @@ test "an example finishes by itself, and a round bird is lent a beak" {
   expect counts(tab) == "0 0 0 0 0"
   wait(1s)
   expect counts(tab) == "0 0 0 1 0" and seen_at(tab, point(373, 175)) == "#f59f00"
+}
+
+test "an example that's drawn on the sleeping buffalo belongs to that frame" {
+  tab = open_bare()
+  go_to(tab, 540)
+  tab.click(css(".kind-skin"))
+  wait(2s)
+  expect counts(tab) == "1 0 0 0 0"
+  for frame in [540, 0] {
+    go_to(tab, frame)
+
+    // That's where the yellow spiral begins.
+    expect seen_at(tab, Pose.on(Frame(frame)).hide(:body).at(18.2, 0.5)) == "#ffd92e"
+  }
 }

@@ -1,3 +1,5 @@
+import ../animal/routine { frame_count }
+
 // The highest that a bird gets above its perch, between two times.
 fn highest_hop(x: F64, from: F64, to: F64, rate: F64) -> F64 {
   var bird = Bird(point(x, 205), Pose.at(from)), highest = 0.0, time = from
@@ -34,5 +36,16 @@ test "a move that takes no time carries a bird along, and doesn't make it hop" {
     bird.ride(seconds, lying)
     expect not bird.is_hopping()
     expect lying.hide(:body).distance_to(point(380, 209) + bird.shift()) < 0.1
+  }
+}
+
+test "a bird is always right above its bit of the back, and on it unless it's hopping" {
+  feet = Pose.on(0).hide(:body).at(12, 0)
+  var bird = Bird(feet, Pose.on(0))
+  for frame in 0..frame_count {
+    pose = Pose.on(frame)
+    bird.ride(1.0 / 30.0, pose)
+    gap = feet + bird.shift() - pose.hide(:body).at(12, 0)
+    expect gap.x.abs() < 0.01 and gap.y < 0.01 and (bird.is_hopping() or gap.y > -0.01)
   }
 }

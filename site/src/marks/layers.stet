@@ -195,6 +195,10 @@ fn layer_at(worn: Worn, dot: Int) -> Layer {
 
 // Whatever is tied to a far leg stays on the far side.
 fn hanging_layer(hanging: Hanging) -> Layer {
+  claim (result is :on(part) and part.is_far_leg())
+    == (hanging.start.pin.part.is_far_leg()
+      or (hanging.end is some(tie) and tie.pin.part.is_far_leg()))
+
   if hanging.start.pin.part.is_far_leg() { return :on(hanging.start.pin.part) }
   if hanging.end?.pin.part is some(part) and part.is_far_leg() { :on(part) } else { :foreground }
 }

@@ -33,6 +33,10 @@ test "what's tied to a far leg stays behind the near legs" {
   }
 }
 
+test "a bird is in front of the buffalo" {
+  expect order(wear(ring(point(380, 178), 30))) == ["far front leg", "body", "front leg", "ink"]
+}
+
 test "any scribble can be worn, and all of it is drawn" (
   frame: Frame,
   later: Frame,

@@ -110,6 +110,7 @@ pub fn Outfit.add(edit self, frame: Frame, stroke: Stroke) -> Outcome {
 // Adds strokes that are already known to make one mark.
 pub fn Outfit.add_whole(edit self, frame: Frame, strokes: [Stroke]) -> Outcome {
   require strokes.size >= 1
+  claim @worn.last() is some(worn) and worn.mark.frame == frame and worn.mark.stroke == strokes[0]
 
   var worn = Worn(Mark { frame, stroke: strokes[0] })
   pose = Pose.on(frame)

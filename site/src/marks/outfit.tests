@@ -125,3 +125,48 @@ test "a stroke that joins paint is exactly where it was drawn on its own frame, 
     expect inks(worn, pose).last()?.points == plume.points()
   }
 }
+
+fn thin(path: [Point]) -> Stroke { Stroke.through(:red, :thin, path) }
+
+// A hat with no base, and a pompom that touches its peak.
+fn hat_and_pompom(frame: Frame) -> (Stroke, Stroke) {
+  face = head.axes(Pose.on(frame).stance)
+  (
+    thin([point(-16, -70), point(0, -150), point(16, -70)].map(at => face.place(at))),
+    thin(ring(face.place(point(0, -162)), 12)),
+  )
+}
+
+test "a pompom is just where it was drawn, whether it came first, second or with its hat" (
+  frame: Frame,
+) {
+  (hat, pompom) = hat_and_pompom(frame)
+  var outfit = Outfit()
+  if each(true, false) {
+    _ = outfit.add_whole(frame, [hat, pompom])
+  } else {
+    for stroke in each([hat, pompom], [pompom, hat]) { _ = outfit.add(frame, stroke) }
+  }
+
+  expect outfit.worn.size == 1
+  expect inks(outfit.worn[0], Pose.on(frame)).map(ink => ink.points)
+    == [hat.points(), pompom.points()]
+}
+
+test "a pompom turns with the head" (drawn_on: Frame, seen_on: Frame) {
+  (hat, pompom) = hat_and_pompom(drawn_on)
+  var outfit = Outfit()
+  _ = outfit.add_whole(drawn_on, [hat, pompom])
+  (before, after) = (head.axes(Pose.on(drawn_on).stance), head.axes(Pose.on(seen_on).stance))
+  shown = inks(outfit.worn[0], Pose.on(seen_on))[1].points
+  for i, at in pompom.points() {
+    expect distance(shown[i], after.place(before.measure(at))) < 0.4
+  }
+}
+
+test "a bead that's joined to the middle of a cord sags with it" {
+  var outfit = Outfit()
+  expect outfit.draw([point(570, 100), point(886, 100)]) == :made(:cord)
+  expect outfit.draw([point(728, 100)]) == :joined(:cord)
+  expect distance(outfit.settle_on(0)[1], point(728, 156)) < 4.0
+}
