@@ -111,6 +111,7 @@ pub proof fn direction_is_ignored(forward: Contact, backward: Contact) {
   require backward == Contact { ..forward, touches: forward.touches.reversed() }
   claim choose(backward).kind() == choose(forward).kind()
 
+  // The first touch one way is the last the other way, and the same stretch lies between them.
   (there, back) = (forward.touches, backward.touches)
   end = there.size - 1
   prove backward.is_mostly_on() == forward.is_mostly_on()
@@ -129,10 +130,6 @@ proof fn skin_is_left_both_ways(there: [Part?], back: [Part?]) {
   require back.size == there.size
     and (every i in 0..there.size { back[there.size - 1 - i] == there[i] })
   claim if leaves_skin(there) { leaves_skin(back) }
-
-  prove every i in 1..there.size {
-    is_break(there[i - 1], there[i]) == is_break(back[there.size - i - 1], back[there.size - i])
-  }
 }
 
 fn Contact.is_mostly_on(self) -> Bool {

@@ -144,7 +144,6 @@ fn split_by_part(stroke: Stroke, paint: Paint, points: [Point]) -> List<Ink> {
   spec var done = 0
   for i, run in found {
     invariant done == if i == 0 { 0 } else { found[i - 1].to }
-    invariant 0 <= done <= points.size
     invariant identical(places_of(all), points[..done])
     invariant layers_of(all) == paint.pins[..done].map(pin => Layer.on(pin.part))
 
