@@ -74,6 +74,24 @@ test "birds that stand side by side stay two, and paint below them stays paint" 
   expect outfit.draw([point(360, 214), point(360, 240)]) == :made(:skin)
 }
 
+test "coloring that slips over the edge of the back is paint, even beside a bird" {
+  var coloring = List.filled_by(8, i => point(330.0 + F64(i) * 14.0, 220.0 + F64(i % 2) * 70.0))
+  coloring[2].y = 204.0
+  var outfit = Outfit()
+  expect outfit.draw(ring(point(380, 188), 20)) == :made(:bird)
+  expect outfit.draw(coloring) == :made(:skin)
+}
+
+test "paint on a far leg stays behind the near legs, even beside a bird's long tail" {
+  var outfit = Outfit()
+  expect outfit.draw(ring(point(290, 184), 20)) == :made(:bird)
+  expect outfit.draw([point(268, 180), point(110, 200), point(110, 470), point(232, 470)])
+    == :joined(:bird)
+  _ = outfit.draw([point(244, 470), point(270, 470)])
+  pose = Pose.on(0)
+  expect outfit.worn.flat_map(worn => inks(worn, pose)).last()?.layer == :on(:far_hind_leg)
+}
+
 test "a pompom goes with its hat" {
   var outfit = Outfit()
   expect outfit.draw([point(712, 198), point(728, 120), point(744, 198)]) == :made(:skin)
