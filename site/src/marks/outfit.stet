@@ -2,8 +2,8 @@
 import ../animal/pose { Pose }
 import ../animal/routine { Frame }
 import ../geometry { Bounds, Point }
-import ./attachment { Kind }
-import ./contact { could_be_bird }
+import ./attachment { Kind, choose }
+import ./contact { could_be_bird, measure }
 import ./layers { mark_seen_at, reaches }
 import ./mark { Mark }
 import ./rope { Air }
@@ -89,6 +89,19 @@ pub fn Outfit.add(edit self, frame: Frame, stroke: Stroke) -> Outcome {
           and worn.mark.trimmings.last() is some(added)
           and worn.place(added, Pose.on(frame)) == stroke
       })
+  }
+
+  // A stroke that touches the buffalo gets the kind that its touches choose, whatever else is being
+  // worn. The exception is a bird's part, which stands on the back: it's either a bird by itself,
+  // or no bigger than a leg.
+  spec contact = measure(stroke, Pose.on(frame))
+  spec own_kind = choose(contact).kind()
+  claim match result {
+    :made(kind) => kind == own_kind
+    :joined(kind) => own_kind == :scenery
+      or (kind == :bird
+        and contact.stands_on_back
+        and (own_kind == :bird or Bounds.around(stroke.points()).longer_side() <= 34.0))
   }
 
   pose = Pose.on(frame)

@@ -1,5 +1,6 @@
 import json
 import ../animal/head
+import ../animal/parts { Part }
 import ../geometry { distance, point }
 import ./layers { inks }
 import ./shapes { ring }
@@ -90,6 +91,29 @@ test "paint on a far leg stays behind the near legs, even beside a bird's long t
   _ = outfit.draw([point(244, 470), point(270, 470)])
   pose = Pose.on(0)
   expect outfit.worn.flat_map(worn => inks(worn, pose)).last()?.layer == :on(:far_hind_leg)
+}
+
+test "a line over any edge that's well away from the back is never taken by a bird" (
+  frame: Frame,
+  part: Part,
+  along: u8,
+  x: u8,
+  y: u8,
+) {
+  pose = Pose.on(frame)
+  hide = pose.hide(part)
+  edge = hide.at(hide.length() * F64(along) / 255.0, 1)
+  step = point(F64(x) - 128.0, F64(y) - 128.0) / 10.0
+  line = thin([edge - step, edge + step])
+  if distance(edge, pose.hide(:body).at(pose.hide(:body).nearest_spot(edge).along, 0)) < 60.0 {
+    return
+  }
+
+  // The bird has a stroke that reaches right up to the line.
+  var outfit = Outfit()
+  bird = thin(ring(pose.hide(:body).at(14, 0) - point(0, 22), 20))
+  expect outfit.add_whole(frame, [bird, thin([edge])]) == :made(:bird)
+  if choose(measure(line, pose)) is not :scenery { expect outfit.add(frame, line) is :made(_) }
 }
 
 test "a pompom goes with its hat" {
