@@ -55,9 +55,13 @@ pub fn measure_with_seat(stroke: Stroke, pose: Pose, seat: Part?) -> Contact {
 pub fn lowest(stroke: Stroke) -> Point { stroke.points().max_by(at => at.y) else stroke.end() }
 
 // A straight line is a string, unless it's short enough to be the leg of a bird that's just begun.
-pub fn could_be_bird(stroke: Stroke) -> Bool {
+fn could_be_bird(stroke: Stroke) -> Bool {
   limit = if stroke.is_straight() { longest_bird_leg } else { largest_bird }
   Bounds.around(stroke.points()).longer_side() <= limit
+}
+
+pub fn is_leg_sized(stroke: Stroke) -> Bool {
+  Bounds.around(stroke.points()).longer_side() <= longest_bird_leg
 }
 
 fn is_top_of_back(at: Point, reach: F64, pose: Pose) -> Bool {

@@ -3,7 +3,7 @@ import ../animal/pose { Pose }
 import ../animal/routine { Frame }
 import ../geometry { Bounds, Point }
 import ./attachment { Kind, choose }
-import ./contact { could_be_bird, measure }
+import ./contact { is_leg_sized, measure }
 import ./layers { mark_seen_at, reaches }
 import ./mark { Mark }
 import ./rope { Air }
@@ -142,8 +142,11 @@ fn Outfit.host_for(self, newcomer: Worn, pose: Pose) -> Int? {
     return @worn.find_last_where(worn => reaches(worn, points, stroke.reach(), pose))
   }
 
-  is_leg =
-    could_be_bird(stroke) and not stroke.is_loop() and points.any(at => pose.part_at(at) is none)
+  // A short leg can be mostly on the hide, and so not be a bird by itself.
+  is_short_leg = is_leg_sized(stroke) and measure(stroke, pose).stands_on_back
+  is_leg = (newcomer.kind() == :bird or is_short_leg)
+    and not stroke.is_loop()
+    and points.any(at => pose.part_at(at) is none)
   if not is_leg { return none }
   @worn.find_last_where(worn => worn.kind() == :bird and reaches(worn, points, leg_spread, pose))
 }

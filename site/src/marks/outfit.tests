@@ -68,6 +68,14 @@ test "a body and two legs make one upright bird, in any order" {
   }
 }
 
+test "a leg that's mostly on the hide, or that has a long foot, still joins its bird" {
+  leg: List<Point> =
+    each([point(380, 204), point(380, 232)], [point(384, 184), point(384, 206), point(430, 202)])
+  var outfit = Outfit()
+  expect outfit.draw(ring(point(380, 188), 20)) == :made(:bird)
+  expect outfit.draw(leg) == :joined(:bird)
+}
+
 test "birds that stand side by side stay two, and paint below them stays paint" {
   var outfit = Outfit()
   expect outfit.draw(ring(point(360, 188), 20)) == :made(:bird)
