@@ -49,6 +49,14 @@ test "a string leaves a large picture where it is" {
   expect outfit.count(:scenery) == 1 and outfit.count(:dangle) == 1
 }
 
+test "a string leaves a large picture where it is, even if that began with a little stroke" {
+  var outfit = Outfit()
+  expect outfit.draw([point(975, 140), point(990, 140)]) == :made(:scenery)
+  expect outfit.draw([point(990, 140), point(990, 560), point(700, 560)]) == :joined(:scenery)
+  expect outfit.draw(string) == :made(:dangle)
+  expect outfit.count(:scenery) == 1
+}
+
 test "a body and two legs make one upright bird, in any order" {
   strokes: List<List<Point>> = [
     ring(point(380, 165), 20),
