@@ -57,6 +57,22 @@ test "a string leaves a large picture where it is, even if that began with a lit
   expect outfit.count(:scenery) == 1
 }
 
+test "a picture is picked up just if all of it is small, however many strokes it's in" (
+  steps: List<(u8, u8)>,
+) {
+  // Each stroke begins where the one before it ended, and they all keep to the right of the horn.
+  var outfit = Outfit(), drawn = List<Point>(), from = point(975, 140)
+  for (x, y) in [(u8(64), u8(128))] + steps[..min(steps.size, 6)] {
+    stroke = thin([from, from + point(F64(x) / 4.0, F64(y) - 128.0)])
+    _ = outfit.add(0, stroke)
+    drawn.extend(stroke.points())
+    from = stroke.end()
+  }
+
+  expect outfit.worn.size == 1 and outfit.draw(string) == :made(:dangle)
+  expect (outfit.count(:scenery) == 0) == (Bounds.around(drawn).longer_side() <= 200.0)
+}
+
 test "a body and two legs make one upright bird, in any order" {
   strokes: List<List<Point>> = [
     ring(point(380, 165), 20),
