@@ -4,7 +4,7 @@ import ../animal/routine { Frame }
 import ../geometry { Bounds, Point }
 import ./attachment { Kind, choose }
 import ./contact { is_leg_sized, measure }
-import ./layers { mark_seen_at, reaches }
+import ./layers { inks, mark_seen_at, reaches }
 import ./mark { Mark }
 import ./rope { Air }
 import ./stroke { Stroke }
@@ -156,8 +156,9 @@ fn Outfit.host_for(self, newcomer: Worn, pose: Pose) -> Int? {
 fn Outfit.take_scenery_at(edit self, stroke: Stroke, pose: Pose) -> List<List<Stroke>> {
   in_air = stroke.points().filter(at => pose.part_at(at) is none)
   var pictures = List<List<Stroke>>()
-  while @worn.find_where(worn => is_portable(worn) and reaches(worn, in_air, stroke.reach(), pose))
-      is some(i) {
+  while @worn.find_where(
+    worn => is_portable(worn, pose) and reaches(worn, in_air, stroke.reach(), pose)
+  ) is some(i) {
     picture = @worn.remove(i)
     var strokes: List<Stroke> = [picture.mark.stroke]
     for trimming in picture.mark.trimmings { strokes.push(picture.place(trimming, pose)) }
@@ -167,6 +168,7 @@ fn Outfit.take_scenery_at(edit self, stroke: Stroke, pose: Pose) -> List<List<St
   pictures
 }
 
-fn is_portable(worn: Worn) -> Bool {
-  worn.kind() == :scenery and Bounds.around(worn.mark.stroke.points()).longer_side() <= largest_load
+fn is_portable(worn: Worn, pose: Pose) -> Bool {
+  worn.kind() == :scenery
+    and Bounds.around(inks(worn, pose).flat_map(ink => ink.points)).longer_side() <= largest_load
 }
