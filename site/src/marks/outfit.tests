@@ -4,6 +4,7 @@ import ../animal/parts { Part }
 import ../geometry { distance, point }
 import ./layers { inks }
 import ./shapes { ring }
+import ./stroke { Dot }
 import ./worn { brought_up_to_date }
 
 fn Outfit.draw(edit self, path: [Point]) -> Outcome { @add(0, Stroke.through(:red, :thin, path)) }
@@ -243,4 +244,27 @@ test "a bead that's joined to the middle of a cord sags with it" {
   expect outfit.draw([point(570, 100), point(886, 100)]) == :made(:cord)
   expect outfit.draw([point(728, 100)]) == :joined(:cord)
   expect distance(outfit.settle_on(0)[1], point(728, 156)) < 4.0
+}
+
+fn in_order(points: [Point]) -> List<Dot> { points.map(Dot.near).sorted_by(dot => (dot.x, dot.y)) }
+
+// The claims of `Outfit.add` are about the new stroke, and say nothing of the earlier ones.
+test "a new stroke never loses or moves an earlier one, whatever it joins or picks up" (
+  frame: Frame,
+  lines: List<(u8, u8, u8, u8)>,
+) {
+  var outfit = Outfit(), drawn = List<Point>()
+  pose = Pose.on(frame)
+
+  // They're crowded round the back and the left horn, where there can be marks of every kind.
+  corner = pose.hide(:body).at(22, 0) - point(60, 110)
+  for (x, y, across, down) in lines[..min(lines.size, 8)] {
+    from = corner + point(F64(x), F64(y)) / 2.0
+    stroke = thin([from, from + point(F64(across), F64(down)) / 3.0])
+    _ = outfit.add(frame, stroke)
+    drawn.extend(stroke.points())
+  }
+
+  shown = outfit.worn.flat_map(worn => inks(worn, pose).flat_map(ink => ink.points))
+  expect in_order(shown) == in_order(drawn)
 }
