@@ -9,11 +9,12 @@ import ./pen { Pen, line, oval, patch, within }
 
 const eye_radius = 16.0
 
+// It keeps within the head's outline, since a crayon can only touch the hide.
 const forelock = curve_through(
   [
-    point(-40, -68), point(-26, -90), point(-10, -86), point(2, -100), point(14, -87),
-    point(30, -89), point(40, -66), point(24, -50), point(14, -57), point(0, -42), point(-12, -57),
-    point(-26, -50), point(-40, -68),
+    point(-46, -64), point(-35, -73), point(-18, -78), point(0, -81), point(18, -78),
+    point(35, -73), point(46, -64), point(28, -48), point(15, -56), point(0, -40), point(-13, -56),
+    point(-29, -48), point(-46, -64),
   ],
   4,
 )
