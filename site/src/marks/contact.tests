@@ -31,6 +31,13 @@ test "a line that just misses a horn still catches it" {
   expect judge([point(925, 140), point(990, 140)]) == :scenery
 }
 
+test "a line or a wheel that begins on the outline of a sole hangs from the hoof" {
+  leg = Pose.on(0).hide(:near_hind_leg)
+  sole = leg.at(leg.length(), 0.5) + point(0, 2)
+  expect judge([sole, sole + point(0, 50)]) == :dangle(0)
+  expect judge(ring(sole + point(0, 14), 14)) == :dangle(0)
+}
+
 test "a line between horns, between legs, or from the face to the back is a cord" {
   expect judge([point(570, 100), point(886, 100)]) == :cord(0, 79)
   expect judge([point(310, 480), point(530, 480)]) == :cord(0, 55)
