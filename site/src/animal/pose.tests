@@ -98,3 +98,19 @@ test "a part is found under a point just where its outline is filled, give or ta
 
   expect wrong == []
 }
+
+// The claims about a near miss all rest on `distance_to`.
+test "a point outside a part is as far from it as from its outline, all the way round" (
+  frame: Frame,
+  part: Part,
+  place: u16,
+  x: u8,
+  y: u8,
+) {
+  hide = Pose.on(frame).hide(part)
+  outline = hide.outline()
+  at = outline[Int(place) % outline.size] + point(F64(x) - 128.0, F64(y) - 128.0) / 4.0
+  if hide.spot_under(at) is none {
+    expect hide.distance_to(at).is_near(distance_to_edge(outline, at), 0.001)
+  }
+}
