@@ -56,5 +56,5 @@ test "nothing of the buffalo is drawn where a crayon would miss it" {
   tab.store(:local, "marks", json.encode([red_backdrop()]))
   go_to(tab, frame)
   around = just_outside(Pose.on(frame))
-  expect around.size > 300 and around.filter(at => seen_at(tab, at) != red) == []
+  expect around.size > 250 and around.filter(at => seen_at(tab, at) != red) == []
 }

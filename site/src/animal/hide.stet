@@ -88,7 +88,7 @@ fn Hide.crossing_after(self, i: Int, target: Point) -> F64 {
   low
 }
 
-// The spot under `target`, or else the nearest one on the hide's edge.
+// The spot under `target`, or else the nearest one on either of the hide's long edges.
 pub fn Hide.nearest_spot(self, target: Point) -> Spot {
   if @spot_under(target) is some(spot) { return spot }
   var nearest = Spot { along: 0, across: 0 }, least = F64.infinity()
@@ -108,8 +108,14 @@ pub fn Hide.nearest_spot(self, target: Point) -> Spot {
   nearest
 }
 
+// The first and last ribs are edges too, such as the sole of a hoof.
 pub fn Hide.distance_to(self, target: Point) -> F64 {
-  distance(@axes_at(@nearest_spot(target)).origin, target)
+  to_ends = min(@ribs[0].distance_to(target), @ribs[@ribs.size - 1].distance_to(target))
+  min(distance(@axes_at(@nearest_spot(target)).origin, target), to_ends)
+}
+
+fn Rib.distance_to(self, target: Point) -> F64 {
+  distance(@start.mix(@end, nearest_share(@start, @end, target)), target)
 }
 
 // The edge of the hide, leaving out the ribs before `from`.
