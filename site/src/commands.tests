@@ -49,6 +49,14 @@ test "the eraser takes the top mark at a tap, and each one that it's rubbed over
   expect counts(tab) == "1 0 0 0 0"
 }
 
+test "a quick swipe of the eraser takes a stripe that it crosses" {
+  tab = open_bare()
+  draw_line(tab, [point(420, 270), point(420, 330)])
+  tab.click("Eraser")
+  draw_line(tab, [point(380, 300), point(460, 300)])
+  expect counts(tab) == "0 0 0 0 0"
+}
+
 test "the eraser finds paint where it is now, and not where it was drawn" {
   tab = open_bare()
   draw_line(tab, [point(400, 260), point(480, 260)])
