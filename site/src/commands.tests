@@ -1,6 +1,9 @@
+import json
 import test_tabs { becomes_true, wait }
 import ./child { begin_line, counts, draw_line, go_to, move_to, open_bare, seen_at }
 import ./geometry { point }
+import ./marks/mark { Mark }
+import ./marks/stroke { Stroke }
 
 with test_tabs
 
@@ -55,6 +58,22 @@ test "a quick swipe of the eraser takes a stripe that it crosses" {
   tab.click("Eraser")
   draw_line(tab, [point(380, 300), point(460, 300)])
   expect counts(tab) == "0 0 0 0 0"
+}
+
+test "the eraser takes the marks along its way and no others, at any speed and either way" {
+  set_time_limit(120s)
+  (from, to) = each((point(290, 250), point(560, 340)), (point(560, 340), point(290, 250)))
+  moves = each(1, 3, 40)
+  on_the_way = [0.1, 0.28, 0.45, 0.6, 0.83, 1.0].map(share => from.mix(to, share))
+  beside = on_the_way.map(at => at - point(0, 22))
+  dabs =
+    (on_the_way + beside).map(at => Mark { frame: 0, stroke: Stroke.through(:red, :thin, [at]) })
+
+  tab = open_bare()
+  tab.store(:local, "marks", json.encode(dabs))
+  tab.click("Eraser")
+  draw_line(tab, List.filled_by(moves + 1, i => from.mix(to, F64(i) / F64(moves))))
+  expect counts(tab) == "6 0 0 0 0" and beside.all(at => seen_at(tab, at) == red)
 }
 
 test "the eraser finds paint where it is now, and not where it was drawn" {
