@@ -1,6 +1,6 @@
 // The crayon in the child's hand, and the line that it's drawing.
 import ./animal/pose { Pose }
-import ./geometry { Point, distance }
+import ./geometry { Point, distance, heading }
 import ./marks/attachment { Kind }
 import ./marks/examples { example }
 import ./marks/stroke { Crayon, Stroke, Tip, partly_drawn }
@@ -97,7 +97,11 @@ pub fn move(pointer: Int, at: Point) {
   }
 
   if edit @gesture is :drawing(_, stroke) { stroke.extend_to(at) }
-  if @gesture is :erasing(_, last_rub) and distance(last_rub, at) >= rub_length { rub(pointer, at) }
+
+  // A quick hand goes far in one move, and rubs all the way there.
+  while @gesture is :erasing(_, last_rub) and distance(last_rub, at) >= rub_length {
+    rub(pointer, last_rub + heading(last_rub, at) * rub_length)
+  }
 }
 
 pub fn leave() { @hovering = none }
