@@ -166,6 +166,13 @@ test "the eraser can't reach scenery that the buffalo hides" {
   expect outfit.worn.is_empty()
 }
 
+test "the eraser takes the stripe that's tapped, and not a newer one beside it" {
+  var outfit = Outfit()
+  for x in [420.0, 434.0] { _ = outfit.draw([point(x, 270), point(x, 330)]) }
+  expect outfit.erase(point(420, 298), Pose.on(0))
+  expect outfit.worn.map(worn => worn.mark.stroke.end().x) == [434.0]
+}
+
 test "taking back a trimming leaves its string hanging where it was" {
   var outfit = Outfit()
   _ = outfit.draw(string)
