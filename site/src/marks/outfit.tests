@@ -4,7 +4,7 @@ import ../animal/parts { Part }
 import ../geometry { distance, point }
 import ./layers { inks }
 import ./shapes { ring }
-import ./stroke { Dot }
+import ./stroke { Dot, Tip }
 import ./worn { brought_up_to_date }
 
 fn Outfit.draw(edit self, path: [Point]) -> Outcome { @add(0, Stroke.through(:red, :thin, path)) }
@@ -171,6 +171,27 @@ test "the eraser takes the stripe that's tapped, and not a newer one beside it" 
   for x in [420.0, 434.0] { _ = outfit.draw([point(x, 270), point(x, 330)]) }
   expect outfit.erase(point(420, 298), Pose.on(0))
   expect outfit.worn.map(worn => worn.mark.stroke.end().x) == [434.0]
+}
+
+test "the eraser takes the nearest ink that's in reach, and the top one of any that it's on" (
+  dabs: List<(Tip, u8, u8)>,
+) {
+  var outfit = Outfit()
+  for (tip, x, y) in dabs {
+    at = point(390.0 + F64(x) / 4.0, 270.0 + F64(y) / 4.0)
+    _ = outfit.add(0, Stroke.through(:red, tip, [at]))
+  }
+
+  tapped = point(410, 290)
+  var left = outfit.marks()
+  gaps =
+    left.map(mark => max(distance(mark.stroke.end(), tapped) - mark.stroke.tip.width / 2.0, 0.0))
+  if gaps.find_last_where(gap => gap <= 12.0 and gap == gaps.min()) is some(i) {
+    _ = left.remove(i)
+  }
+
+  _ = outfit.erase(tapped, Pose.on(0))
+  expect outfit.marks() == left
 }
 
 test "taking back a trimming leaves its string hanging where it was" {
