@@ -214,15 +214,27 @@ fn Ink.reaches(self, targets: [Point], reach: F64) -> Bool {
   })
 }
 
-// Which of the marks is seen at `target`. One that the buffalo hides there doesn't count.
+// How far a point is from the edge of the ink, or 0 if it's on it.
+fn Ink.gap_to(self, target: Point) -> F64 {
+  if @is_filled and encloses(@points, target) { return 0.0 }
+  nearest = @points.map(at => distance(at, target)).min() else panic("an ink has no dots")
+  max(nearest - @tip.width / 2.0, 0.0)
+}
+
+// Which of the marks is seen at `target`, or else the nearest that's within `reach`. One that the
+// buffalo hides there doesn't count.
 pub fn mark_seen_at(marks: [Worn], target: Point, reach: F64, pose: Pose) -> Int? {
-  var nearest_depth = pose.part_at(target).map(part => Piece.hide(part).depth()) else 0
-  var seen: Int? = none
+  hidden_below = pose.part_at(target).map(part => Piece.hide(part).depth()) else 0
+  var seen: Int? = none, least_gap = F64.infinity(), seen_depth = 0
   for i, worn in marks {
     for ink in inks(worn, pose) {
-      if ink.layer.depth() >= nearest_depth and ink.reaches([target], reach) {
-        nearest_depth = ink.layer.depth()
+      depth = ink.layer.depth()
+      if depth < hidden_below or not ink.reaches([target], reach) { continue }
+      gap = ink.gap_to(target)
+      if gap < least_gap or (gap == least_gap and depth >= seen_depth) {
         seen = i
+        least_gap = gap
+        seen_depth = depth
       }
     }
   }

@@ -194,6 +194,13 @@ test "the eraser takes the nearest ink that's in reach, and the top one of any t
   expect outfit.marks() == left
 }
 
+test "where a string lies over newer paint, the eraser takes the string" {
+  var outfit = Outfit()
+  expect outfit.draw([point(420, 380), point(420, 490)]) == :made(:dangle)
+  expect outfit.draw([point(400, 396), point(440, 396)]) == :made(:skin)
+  expect outfit.erase(point(420, 396), Pose.on(0)) and outfit.count(:dangle) == 0
+}
+
 test "taking back a trimming leaves its string hanging where it was" {
   var outfit = Outfit()
   _ = outfit.draw(string)
