@@ -1,6 +1,8 @@
-import test_tabs { open_blank_tab, open_tab, wait }
+import json
+import test_tabs { BrowserTab, open_blank_tab, open_tab, wait }
 import ./child { counts, draw_line, go_to, open_bare, seen_at }
 import ./geometry { point }
+import ./marks/stroke { Stroke }
 
 with test_tabs
 
@@ -31,6 +33,23 @@ test "two tabs dress the same buffalo, and neither can undo the other's work" {
   wait(200ms)
   expect counts(first) == "1 0 0 0 1" and counts(second) == "1 0 0 0 1"
   expect first.is_disabled("Undo")
+}
+
+// Another tab draws a dab in the sky, while this one is frozen in the background and doesn't hear.
+fn miss_a_save(tab: BrowserTab) {
+  var marks = json.decode<List<Mark>>(tab.stored(:local, "marks") else panic("nothing is saved"))
+  marks.push(Mark { frame: 0, stroke: Stroke.through(:blue, :thin, [point(300, 100)]) })
+  tab.hide()
+  tab.store(:local, "marks", json.encode(marks), is_heard: false)
+  tab.show()
+}
+
+test "a stroke in a tab that was frozen keeps what another tab drew meanwhile" {
+  tab = open_bare()
+  miss_a_save(tab)
+  draw_line(tab, [point(400, 300)])
+  tab.reload()
+  expect counts(tab) == "1 0 0 0 1"
 }
 
 test "a damaged save is set aside" {
