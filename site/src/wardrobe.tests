@@ -1,5 +1,5 @@
 import json
-import test_tabs { BrowserTab, open_blank_tab, open_tab, wait }
+import test_tabs { BrowserTab, css, open_blank_tab, open_tab, wait }
 import ./child { counts, draw_line, go_to, open_bare, seen_at }
 import ./geometry { point }
 import ./marks/stroke { Stroke }
@@ -50,6 +50,36 @@ test "a stroke in a tab that was frozen keeps what another tab drew meanwhile" {
   draw_line(tab, [point(400, 300)])
   tab.reload()
   expect counts(tab) == "1 0 0 0 1"
+}
+
+type Change = stroke | example | erase | undo | redo | wash
+
+test "no change in a tab that was frozen loses what another tab drew meanwhile" {
+  set_time_limit(120s)
+  tab = open_bare()
+  for x in [400.0, 480.0] { draw_line(tab, [point(x, 300)]) }
+  tab.click("Undo")
+  miss_a_save(tab)
+  match each(Change.all) {
+    :stroke => draw_line(tab, [point(440, 300)])
+    :example => {
+      tab.click(css(".kind-bird"))
+      wait(2s)
+    }
+    :erase => {
+      tab.click("Eraser")
+      draw_line(tab, [point(400, 300)])
+    }
+    :undo => tab.click("Undo")
+    :redo => tab.click("Redo")
+    :wash => {
+      tab.click("Wash")
+      tab.click("Undo")
+    }
+  }
+
+  expect tab.texts(css(".kind-scenery .count")) == ["1"]
+  expect tab.stored(:local, "marks") is some(saved) and saved.contains(`{"x":3000,"y":1000}`)
 }
 
 test "a damaged save is set aside" {
