@@ -36,13 +36,19 @@ fn follow_other_tab() {
   @history.clear()
 }
 
+// Every change starts here, since a tab that was frozen hasn't heard what the others have saved.
+fn newest_marks() -> List<Mark> {
+  @saved.read_again()
+  @outfit.marks()
+}
+
 pub fn add(stroke: Stroke) {
-  before = @outfit.marks()
+  before = newest_marks()
   record(before, describe(@outfit.add(playback.frame, stroke)))
 }
 
 pub fn add_whole(strokes: [Stroke]) {
-  before = @outfit.marks()
+  before = newest_marks()
   record(before, describe(@outfit.add_whole(playback.frame, strokes)))
 }
 
@@ -53,14 +59,14 @@ fn describe(outcome: Outcome) -> Remark {
 }
 
 pub fn erase(at: Point) {
-  before = @outfit.marks()
+  before = newest_marks()
   if @outfit.erase(at, Pose.on(playback.frame)) {
     record(before, Remark { label: "Rubbed out!", grumble: "Keep going." })
   }
 }
 
 pub fn wash() {
-  before = @outfit.marks()
+  before = newest_marks()
   @outfit.change_into([])
   record(before, Remark { label: "All clean!", grumble: "At last. Let's keep it that way." })
 }
@@ -72,14 +78,14 @@ fn record(take before: List<Mark>, remark: Remark) {
 }
 
 pub fn undo() {
-  var marks = @outfit.marks()
+  var marks = newest_marks()
   if @history.undo(edit marks) {
     return_to(marks, Remark { label: "Undone!", grumble: "Make up your mind." })
   }
 }
 
 pub fn redo() {
-  var marks = @outfit.marks()
+  var marks = newest_marks()
   if @history.redo(edit marks) {
     return_to(marks, Remark { label: "Redone!", grumble: "Here we go again." })
   }

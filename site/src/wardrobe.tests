@@ -107,3 +107,16 @@ test "drawing goes on when there's no room to save" {
   draw_line(tab, [point(440, 300)])
   expect counts(tab) == "2 0 0 0 0"
 }
+
+test "with no save to read, strokes add to the examples and can be undone, room or no room" {
+  set_time_limit(120s)
+  tab = open_blank_tab()
+  tab.store(:local, "marks", each(none, some("[oops")))
+  tab.visit("/")
+  tab.set_frame_rate(10)
+  tab.set_storage_full(each(true, false))
+  for x in [200.0, 300.0] { draw_line(tab, [point(x, 60)]) }
+  expect counts(tab) == "1 1 1 1 2"
+  for _ in 0..2 { tab.click("Undo") }
+  expect counts(tab) == "1 1 1 1 0"
+}
