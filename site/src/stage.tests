@@ -1,5 +1,7 @@
 import test_tabs { BrowserTab, wait }
-import ./child { begin_line, canvas, counts, draw_line, frame, go_to, open_bare, pixel, seen_at }
+import ./child {
+  begin_line, canvas, counts, draw_line, frame, go_to, move_to, open_bare, pixel, seen_at,
+}
 import ./draw/buffalo { coat }
 
 with test_tabs
@@ -118,6 +120,22 @@ test "a very long scribble carries on as a second mark, with no gap" {
   scribble = List.filled_by(25, i => point(280.0 + F64(i % 2) * 260.0, 240.0 + F64(i) * 2.0))
   draw_line(tab, scribble + [point(420, 380)])
   expect counts(tab) == "2 0 0 0 0" and seen_at(tab, point(385, 357)) == red
+}
+
+// Draws more than one stroke can hold, and presses a button from the keyboard soon after starting.
+fn scribble_and_press(tab: BrowserTab, button: Str) {
+  scribble = List.filled_by(25, i => point(280.0 + F64(i % 2) * 260.0, 240.0 + F64(i) * 2.0))
+  begin_line(tab, scribble[..3])
+  tab.press_in(button, "enter")
+  for at in scribble[3..] + [point(420, 380)] { move_to(tab, at) }
+  tab.pointer_up()
+  wait(200ms)
+}
+
+test "a very long scribble doesn't rub itself out if the eraser is picked meanwhile" {
+  tab = open_bare()
+  scribble_and_press(tab, "Eraser")
+  expect counts(tab) == "2 0 0 0 0"
 }
 
 test "a falling string waits while the next stroke is drawn" {
