@@ -1,8 +1,10 @@
+import json
 import test_tabs { BrowserTab, wait }
 import ./child {
   begin_line, canvas, counts, draw_line, frame, go_to, move_to, open_bare, pixel, seen_at,
 }
 import ./draw/buffalo { coat }
+import ./marks/mark { Mark }
 
 with test_tabs
 
@@ -136,6 +138,15 @@ test "a very long scribble doesn't rub itself out if the eraser is picked meanwh
   tab = open_bare()
   scribble_and_press(tab, "Eraser")
   expect counts(tab) == "2 0 0 0 0"
+}
+
+test "a line keeps its own crayon and tip to the end, whatever is picked meanwhile" {
+  set_time_limit(120s)
+  tab = open_bare()
+  scribble_and_press(tab, each("Blue", "Thin", "Thick", "Eraser"))
+  marks = json.decode<List<Mark>>(tab.stored(:local, "marks") else panic("nothing is saved"))
+  expect marks.size == 2
+    and marks.all(mark => mark.stroke.crayon == :red and mark.stroke.tip == :medium)
 }
 
 test "a falling string waits while the next stroke is drawn" {
