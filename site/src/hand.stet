@@ -91,9 +91,9 @@ pub fn move(pointer: Int, at: Point) {
   if is_busy() and not is_held_by(pointer) { return }
   @hovering = at
   if @gesture is :drawing(_, stroke) and stroke.dots.size >= most_dots {
-    end = stroke.end()
+    rest = Stroke.through(stroke.crayon, stroke.tip, [stroke.end()])
     finish()
-    press(pointer, end)
+    @gesture = :drawing(pointer, rest)
   }
 
   if edit @gesture is :drawing(_, stroke) { stroke.extend_to(at) }
