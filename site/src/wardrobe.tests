@@ -1,6 +1,6 @@
 import json
 import test_tabs { BrowserTab, css, open_blank_tab, open_tab, wait }
-import ./child { counts, draw_line, go_to, open_bare, seen_at }
+import ./child { begin_line, counts, draw_line, go_to, open_bare, seen_at }
 import ./geometry { point }
 import ./marks/stroke { Stroke }
 
@@ -119,4 +119,16 @@ test "with no save to read, strokes add to the examples and can be undone, room 
   expect counts(tab) == "1 1 1 1 2"
   for _ in 0..2 { tab.click("Undo") }
   expect counts(tab) == "1 1 1 1 0"
+}
+
+test "a line or an example that's still being drawn is kept when the page is reloaded" {
+  tab = open_bare()
+  if each(true, false) {
+    begin_line(tab, [point(400, 300), point(480, 300)])
+  } else {
+    tab.click(css(".kind-skin"))
+  }
+
+  tab.reload()
+  expect counts(tab) == "1 0 0 0 0"
 }
