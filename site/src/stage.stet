@@ -31,10 +31,10 @@ pub view Stage() {
   ></canvas>
 }
 
-// A button that's let go in another window may never be reported.
-task finish_on_blur {
+// A button that's let go in another window, or after the page has gone, may never be reported.
+task finish_on_leaving {
   loop {
-    await Window.wait_for(["blur"])
+    await Window.wait_for(["blur", "pagehide"])
     hand.finish()
   }
 }
