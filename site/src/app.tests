@@ -58,3 +58,9 @@ test "random play breaks nothing" {
   tab.set_frame_rate(4)
   tab.run_random_steps(40)
 }
+
+test "the frame's number is clear of the buttons on a small phone that's on its side" {
+  tab = open_bare()
+  tab.resize(667, 375)
+  expect not tab.bounding_box("Lie down").overlaps(tab.bounding_box(css(".frame")))
+}
