@@ -64,3 +64,15 @@ test "the frame's number is clear of the buttons on a small phone that's on its 
   tab.resize(667, 375)
   expect not tab.bounding_box("Lie down").overlaps(tab.bounding_box(css(".frame")))
 }
+
+test "nothing on the timeline overlaps or sticks out, in a window of any width" {
+  set_time_limit(120s)
+  height = each(375, 600, 900)
+  tab = open_bare()
+  for width in 320..=1100 by 30 {
+    tab.resize(width, height)
+    boxes = tab.bounding_boxes(css(".timeline :is(button, input, p)"))
+    for i, box in boxes { expect boxes[..i].all(other => not other.overlaps(box)) }
+    expect boxes.size == 6 and not tab.overflows_horizontally(css(".timeline"))
+  }
+}
