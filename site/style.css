@@ -69,11 +69,11 @@ hgroup p { margin: 0; color: var(--soft-ink) }
 
 /* The timeline */
 
-.timeline { grid-area: timeline; display: flex; align-items: center; gap: 1rem }
+.timeline { grid-area: timeline; display: flex; flex-wrap: wrap; align-items: center; gap: 0.25rem min(1vw, 1rem) }
 .play { width: 7rem; height: 3.25rem; border-radius: 2rem; font-size: 1.05rem; font-weight: 700 }
-.track { flex: 1; display: grid; gap: 0.25rem; min-width: 0 }
+.track { flex: 1; display: grid; gap: 0.25rem }
 .track input { width: 100%; height: 1.75rem; margin: 0; cursor: grab }
-.frame { width: 3rem; margin: 0; color: var(--soft-ink); font-size: 0.8rem; text-align: center }
+.frame { width: 3rem; margin: 0 0 0 auto; color: var(--soft-ink); font-size: 0.8rem; text-align: center }
 .frame b { display: block; color: var(--ink); font-size: 1.2rem; font-variant-numeric: tabular-nums }
 
 /* Each act is as wide as its share of the slider, which is 10, 4 and 8 seconds. */
@@ -85,7 +85,7 @@ hgroup p { margin: 0; color: var(--soft-ink) }
   border-radius: 10px;
   font-weight: 700;
   text-align: center;
-  white-space: nowrap;
+  white-space: normal;
 }
 
 .acts .act-walk { background: #d5e6a8 }
@@ -223,7 +223,6 @@ hgroup p { margin: 0; color: var(--soft-ink) }
   hgroup p, .remark, .acts button { font-size: 0.8rem }
   .commands { flex: 1; justify-content: space-between }
   .commands button { padding-inline: 0.4rem }
-  .timeline { gap: 0.25rem }
   .play { width: 5.5rem; padding: 0; font-size: 0.9rem }
   .remark { bottom: 0.3rem; padding: 0.2rem 0.7rem }
 }
