@@ -52,6 +52,7 @@ fn animate(canvas: HTMLCanvasElement) {
     now = await Window.next_frame()
     seconds = (now - last_frame).clamp(0.0, longest_frame_ms) / 1000.0
     last_frame = now
+    hand.advance(seconds)
     show_next(pen, fit(canvas), seconds)
   }
 }
@@ -69,8 +70,6 @@ fn show_next(pen: Pen, camera: Camera, seconds: F64) {
   // The playhead doesn't move on between giving the pose and its being drawn.
   claim before Playhead.advance(_, _) { Playhead.pose never called }
   claim scene.draw_buffalo.calls.size == 1
-
-  hand.advance(seconds)
 
   // No time passes during a stroke, but the marks still have to catch up with the pose.
   passed = if hand.is_busy() { 0.0 } else { seconds }
