@@ -49,6 +49,11 @@ test "a level brim sits by its middle, but a tilted one whose low end is in the 
   expect seat_for([point(300, 60), point(120, 240), point(330, 230)]) is none
 }
 
+test "a cap with a thin peak sits by the middle of its level base, wherever it's begun" {
+  corners = [point(748.2, 202), point(888.2, 202), point(690.2, 175.8), point(690.2, -60)]
+  expect seat_for(corners) is not none
+}
+
 test "one of two feet is enough to sit on" {
   expect seat_for([point(200, 60), point(120, 230), point(220, 150), point(330, 230)]) == :body
 }
