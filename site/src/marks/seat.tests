@@ -54,6 +54,19 @@ test "a cap with a thin peak sits by the middle of its level base, wherever it's
   expect seat_for(corners) is not none
 }
 
+test "a level base sits by its middle, however gently the line leaves its ends" (
+  left: (u8, u8),
+  right: (u8, u8),
+  way: u8,
+) {
+  // Only the middle of the base is on the right horn. The line leaves each end inward or outward.
+  (start, end) = (point(816, 100), point(956, 100))
+  after_end = end + point(F64(right.0) - 128.0, -1.0 - F64(right.1) / 8.0)
+  before_start = start + point(F64(left.0) - 128.0, -1.0 - F64(left.1) / 8.0)
+  paths = ways_round([start, end, after_end, point(886, -60), before_start])
+  expect seat_of(medium(paths[Int(way) % paths.size]), Pose.on(0)) is not none
+}
+
 test "one of two feet is enough to sit on" {
   expect seat_for([point(200, 60), point(120, 230), point(220, 150), point(330, 230)]) == :body
 }
