@@ -87,7 +87,8 @@ fn farthest(dots: [Dot], way: Way) -> List<Dot> {
   var found = List<Dot>()
   for i, dot in dots {
     if shortfalls[i] > corner_cut { continue }
-    if shortfalls[i] == 0 or (turns_back(shortfalls, i, 1) and turns_back(shortfalls, i, -1)) {
+    if shortfalls[i] <= level_step
+        or (turns_back(shortfalls, i, 1) and turns_back(shortfalls, i, -1)) {
       found.push(dot)
     }
   }
@@ -96,13 +97,15 @@ fn farthest(dots: [Dot], way: Way) -> List<Dot> {
 }
 
 // Follows the line from a dot for as long as it's level, and says whether it then turns back. It
-// does at a corner or along a level base, but not on a tilted brim or at the side of a ring.
+// does at a corner or along a level base, but not on a tilted brim or at the side of a ring. A line
+// that gets as far as the shape goes has to turn back, however gently.
 fn turns_back(shortfalls: [Int], from: Int, step: Int) -> Bool {
   var here = shortfalls[from]
   for count in 1..shortfalls.size {
     next = shortfalls[(from + count * step).floor_mod(shortfalls.size)]
     if (next - here).abs() > level_step { return next > here }
     if next > corner_cut { return false }
+    if next <= level_step { return true }
     here = next
   }
 
