@@ -125,3 +125,41 @@ test "a crown that was saved as a dangle stands up, with its jewel in place" {
   expect counts(tab) == "1 0 0 0 0"
   expect seen_at(tab, point(728, 116)) == blue and seen_at(tab, point(771, 127)) == red
 }
+
+// The crayon runs on past its start, by about 30 units.
+const overshot_hat = [
+  point(700, 177), point(728, 100), point(766, 205), point(690, 205), point(710, 149),
+]
+
+test "a hat whose line runs on past its start is paint, and stays up on the head" {
+  set_time_limit(120s)
+  hat: List<Point> = each(overshot_hat, overshot_hat.reversed(), [
+    point(690, 205), point(728, 100), point(766, 205), point(690, 205), point(700, 177),
+  ])
+
+  tab = open_bare()
+  draw_line(tab, hat)
+  expect counts(tab) == "1 0 0 0 0"
+  go_to(tab, 350)
+  wait(1s)
+  expect is_red_at(tab, hat.map(at => with_head(at, 0, 350)))
+  go_to(tab, 0)
+  expect is_red_at(tab, hat)
+}
+
+test "a bell and a balloon that are drawn in one line with their strings still dangle" {
+  path: List<Point> = each(
+    [
+      point(430, 400), point(430, 440), point(455, 465), point(430, 490), point(405, 465),
+      point(430, 440),
+    ],
+    [
+      point(350, 208), point(350, 110), point(380, 80), point(350, 50), point(320, 80),
+      point(350, 110),
+    ],
+  )
+
+  tab = open_bare()
+  draw_line(tab, path)
+  expect counts(tab) == "0 1 0 0 0"
+}
