@@ -135,3 +135,44 @@ test "any little shape with a corner of its base on the back is a bird" (
   paths = ways_round([foot, foot + base, foot + base / 2.0 - point(0, 100)])
   expect Worn(Mark { frame, stroke: medium(paths[Int(way) % paths.size]) }).kind() == :bird
 }
+
+// Goes once round a shape from any place on its edge, and then on for up to 40 units more.
+fn overshot(corners: [Point], start: u8, extra: u8) -> List<Point> {
+  once = corners + [corners[0]]
+  var laps = List<Point>()
+  for i in 1..once.size {
+    steps = distance(once[i - 1], once[i]).ceil().to_int_clamped()
+    laps.extend(List.filled_by(steps, step => once[i - 1].mix(once[i], F64(step) / F64(steps))))
+  }
+
+  from = laps.size * Int(start) / 256
+  (laps + laps + laps)[from..from + laps.size + 1 + Int(extra) % 41]
+}
+
+test "any shape that stands on any part is paint, however far up to 40 units its line runs on" (
+  frame: Frame,
+  part: Part,
+  along: u8,
+  tip: Tip,
+  brim: u8,
+  lean: u8,
+  is_backward: Bool,
+  start: u8,
+  extra: u8,
+) {
+  pose = Pose.on(frame)
+  foot = pose.hide(part).at(pose.hide(part).length() * F64(along) / 255.0, 0.5)
+  half = point(10.0 + F64(brim) / 4.0, 0)
+  corners: List<Point> = [foot - half, foot + half, point(foot.x + F64(lean) - 128.0, -60)]
+  path = overshot(if is_backward { corners.reversed() } else { corners }, start, extra)
+  stroke = Stroke.through(:red, tip, path)
+  expect seat_of(stroke, pose) is not none
+  expect Worn(Mark { frame, stroke }).kind() == :skin
+}
+
+test "a party hat rides with the head from each of 64 starting points, with 24 or 40 units too many" {
+  corners = [point(728, 100), point(766, 205), point(690, 205)]
+  path = overshot(each(corners, corners.reversed()), u8(each(0..64) * 4), each(24, 40))
+  hat = Worn(Mark { frame: 0, stroke: medium(path) })
+  expect hat.kind() == :skin and hat.rides_with(:head, corners[0])
+}
