@@ -22,7 +22,7 @@ pub data Contact {
   touches: List<Part?>,
   // It's little, and its lowest point is at the top of the back.
   stands_on_back: Bool = false,
-  // Its ends meet.
+  // It's closed, though its ends may run on a little.
   is_loop: Bool = false,
   // It goes to and fro, as coloring does.
   is_winding: Bool = false,

@@ -16,7 +16,8 @@ pub data Ink {
   crayon: Crayon,
   tip: Tip,
   points: List<Point>,
-  is_filled: Bool = false,
+  // The edge of what's filled in, if anything is.
+  fill: List<Point> = [],
 }
 
 pub type Piece = hide(Part) | ink(Ink)
@@ -126,7 +127,7 @@ fn trimming_ink(worn: Worn, trimming: Trimming, pose: Pose) -> Ink {
 }
 
 fn fillable_ink(stroke: Stroke, layer: Layer, take points: List<Point>) -> Ink {
-  Ink { ..ink_of(stroke, layer, points), is_filled: stroke.is_cutout() }
+  Ink { ..ink_of(stroke, layer, points), fill: stroke.cutout(points) }
 }
 
 fn ink_of(stroke: Stroke, layer: Layer, take points: List<Point>) -> Ink {
@@ -210,13 +211,13 @@ pub fn reaches(worn: Worn, targets: [Point], reach: F64, pose: Pose) -> Bool {
 fn Ink.reaches(self, targets: [Point], reach: F64) -> Bool {
   (bounds, gap) = (Bounds.around(@points), reach + @tip.width / 2.0)
   targets.filter(target => bounds.reaches(target, gap)).any(target => {
-    @points.any(at => distance(at, target) <= gap) or (@is_filled and encloses(@points, target))
+    @points.any(at => distance(at, target) <= gap) or encloses(@fill, target)
   })
 }
 
 // How far a point is from the edge of the ink, or 0 if it's on it.
 fn Ink.gap_to(self, target: Point) -> F64 {
-  if @is_filled and encloses(@points, target) { return 0.0 }
+  if encloses(@fill, target) { return 0.0 }
   nearest = @points.map(at => distance(at, target)).min() else panic("an ink has no dots")
   max(nearest - @tip.width / 2.0, 0.0)
 }

@@ -57,6 +57,13 @@ test "any scribble can be worn, and all of it is drawn" (
 
 test "a round bird is filled in, but a nose ring and a painted circle aren't" {
   centers = [point(380, 178), point(728, 400), point(420, 300)]
-  expect centers.map(at => inks(wear(ring(at, 30)), Pose.on(0))[0].is_filled)
+  expect centers.map(at => not inks(wear(ring(at, 30)), Pose.on(0))[0].fill.is_empty())
     == [true, false, false]
+}
+
+test "a loop whose ends cross is filled in, but not between its ends, and all its ink is kept" {
+  worn = wear([point(230, 150), point(300, 80), point(260, 40), point(220, 80), point(290, 150)])
+  ink = inks(worn, Pose.on(0))[0]
+  expect encloses(ink.fill, point(260, 80)) and not encloses(ink.fill, point(260, 142))
+  expect ink.points == worn.mark.stroke.points()
 }

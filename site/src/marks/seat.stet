@@ -42,11 +42,9 @@ pub fn seat_of(stroke: Stroke, pose: Pose) -> Part? {
   }
 
   if not stroke.is_loop() { return none }
-  if part_under(farthest(stroke.dots, :up), stroke.tip.width / 2.0, pose) is not none {
-    return none
-  }
+  if part_under(farthest(stroke, :up), stroke.tip.width / 2.0, pose) is not none { return none }
 
-  part_under(farthest(stroke.dots, :down), stroke.reach(), pose)
+  part_under(farthest(stroke, :down), stroke.reach(), pose)
 }
 
 // The part that most of the dots touch, or none if they're all in the air.
@@ -61,9 +59,7 @@ fn part_under(dots: [Dot], reach: F64, pose: Pose) -> Part? {
 }
 
 // All the lowest points of a closed shape.
-pub fn base_of(stroke: Stroke) -> List<Point> {
-  farthest(stroke.dots, :down).map(dot => dot.point())
-}
+pub fn base_of(stroke: Stroke) -> List<Point> { farthest(stroke, :down).map(dot => dot.point()) }
 
 type Way = up | down
 
@@ -72,28 +68,36 @@ fn Way.distance(self, dot: Dot) -> Int {
 }
 
 // The dots of a closed line that are equally high, or equally low.
-fn farthest(dots: [Dot], way: Way) -> List<Dot> {
-  claim every dot in dots {
-    result.has(dot) or (any other in dots { way.distance(other) > way.distance(dot) })
+fn farthest(stroke: Stroke, way: Way) -> List<Dot> {
+  claim every dot in stroke.dots {
+    result.has(dot) or (any other in stroke.dots { way.distance(other) > way.distance(dot) })
   }
 
   claim every dot in result {
-    dots.has(dot)
-      and (every other in dots { way.distance(other) <= way.distance(dot) + corner_cut })
+    stroke.dots.has(dot)
+      and (every other in stroke.dots { way.distance(other) <= way.distance(dot) + corner_cut })
   }
 
+  dots = stroke.dots
   limit = dots.map(dot => way.distance(dot)).max() else return []
   shortfalls = dots.map(dot => limit - way.distance(dot))
   var found = List<Dot>()
   for i, dot in dots {
     if shortfalls[i] > corner_cut { continue }
     if shortfalls[i] <= level_step
-        or (turns_back(shortfalls, i, 1) and turns_back(shortfalls, i, -1)) {
+        or (turns_back(shortfalls, i, 1) and turns_back(shortfalls, i, -1))
+        or (not stroke.ends_meet() and is_tip(shortfalls, i)) {
       found.push(dot)
     }
   }
 
   found
+}
+
+// An end that has run on, and points outward, is as good as a corner.
+fn is_tip(shortfalls: [Int], dot: Int) -> Bool {
+  (dot == 0 and shortfalls[1] > shortfalls[dot] + level_step)
+    or (dot == shortfalls.size - 1 and shortfalls[dot - 1] > shortfalls[dot] + level_step)
 }
 
 // Follows the line from a dot for as long as it's level, and says whether it then turns back. It

@@ -176,3 +176,27 @@ test "a party hat rides with the head from each of 64 starting points, with 24 o
   hat = Worn(Mark { frame: 0, stroke: medium(path) })
   expect hat.kind() == :skin and hat.rides_with(:head, corners[0])
 }
+
+test "a shape whose ends cross stands on either of them, if they're level" (height: u8) {
+  // Only the right one is on the back, and the loop itself is well above it.
+  top = point(205, 20.0 + F64(height) / 8.0)
+  path: List<Point> = [point(175, 232), point(265, 150), top, point(145, 150), point(235, 232)]
+  expect seat_of(medium(each(path, path.reversed())), Pose.on(0)) is not none
+}
+
+test "a tilted brim whose low end is in the air doesn't sit, wherever its line runs on" (
+  start: u8,
+  extra: u8,
+) {
+  corners = [point(300, 60), point(120, 240), point(330, 230)]
+  path = overshot(each(corners, corners.reversed()), start, extra)
+  expect seat_of(medium(path), Pose.on(0)) is none
+}
+
+test "a little ring on the back is a bird, however far up to 40 units its line runs on" (
+  start: u8,
+  extra: u8,
+) {
+  stroke = medium(overshot(ring(point(380, 178), 30)[1..], start, extra))
+  expect stroke.is_loop() and Worn(Mark { frame: 0, stroke }).kind() == :bird
+}

@@ -74,14 +74,47 @@ fn Stroke.length(self) -> F64 { F64(@dots.size - 1) * dot_spacing }
 
 fn Stroke.gap(self) -> F64 { distance(@dots[0].point(), @end()) }
 
-pub fn Stroke.is_loop(self) -> Bool { @gap() < 18.0 and @length() > @gap() * 4.0 + 20.0 }
+// Whether the line from one dot to another comes back to its start, and goes somewhere first.
+fn Stroke.closes(self, first: Int, last: Int) -> Bool {
+  gap = distance(@dots[first].point(), @dots[last].point())
+  gap < 18.0 and F64(last - first) * dot_spacing > gap * 4.0 + 20.0
+}
+
+pub fn Stroke.ends_meet(self) -> Bool { @closes(0, @dots.size - 1) }
+
+// A crayon often runs on past its start, so 40 units at each end needn't be part of a loop.
+const longest_overrun = 10
+
+// The first and last dots of the loop, with as few as possible left off, or none if it's open.
+fn Stroke.loop_ends(self) -> (Int, Int)? {
+  for left_off in 0..=min(longest_overrun * 2, @dots.size - 1) {
+    for first in max(left_off - longest_overrun, 0)..=min(left_off, longest_overrun) {
+      last = @dots.size - 1 - (left_off - first)
+      if @closes(first, last) { return (first, last) }
+    }
+  }
+
+  none
+}
+
+pub fn Stroke.is_loop(self) -> Bool { @loop_ends() is not none }
 
 pub fn Stroke.is_winding(self) -> Bool { @length() > @gap() * 2.5 }
 
 pub fn Stroke.is_straight(self) -> Bool { @length() <= @gap() * 1.2 }
 
-// A loop that's small enough can be filled in, like a shape cut from paper.
-pub fn Stroke.is_cutout(self) -> Bool { @is_loop() and @length() < 700.0 }
+// A loop that's small enough can be filled in, like a shape cut from paper. This is the edge of
+// that fill when the dots are at `points`, which leaves out any overrun. It's empty if there's
+// none.
+pub fn Stroke.cutout(self, points: [Point]) -> List<Point> {
+  require points.size == @dots.size
+
+  if @length() < 700.0 and @loop_ends() is some((first, last)) {
+    points[first..last + 1]
+  } else {
+    []
+  }
+}
 
 // As much of the strokes as there is once `share` of all their dots have been drawn.
 pub fn partly_drawn(strokes: [Stroke], share: F64) -> List<Stroke> {
