@@ -25,6 +25,14 @@ pub fn open_bare() -> BrowserTab {
   tab
 }
 
+// Reloads the page, and pauses on the first frame.
+pub fn reopen(tab: BrowserTab) {
+  tab.reload()
+  tab.set_frame_rate(10)
+  go_to(tab, 9)
+  go_to(tab, 0)
+}
+
 pub fn pixel(tab: BrowserTab, at: Point) -> Point {
   box = tab.bounding_box(canvas())
   Camera { size: point(box.width, box.height) }.to_pixel(at)

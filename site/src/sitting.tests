@@ -3,7 +3,7 @@ import json
 import test_tabs { BrowserTab, wait }
 import ./animal/head
 import ./animal/routine { Frame, stance_at, time_of }
-import ./child { counts, draw_line, go_to, open_bare, remark, seen_at }
+import ./child { counts, draw_line, go_to, open_bare, remark, reopen, seen_at }
 import ./geometry { Point, point }
 import ./marks/shapes { ring }
 import ./marks/stroke { Stroke }
@@ -21,14 +21,6 @@ const crown = [
 ]
 
 fn is_red_at(tab: BrowserTab, places: [Point]) -> Bool { places.all(at => seen_at(tab, at) == red) }
-
-// Reloads the page, and pauses on the first frame.
-fn reopen(tab: BrowserTab) {
-  tab.reload()
-  tab.set_frame_rate(10)
-  go_to(tab, 9)
-  go_to(tab, 0)
-}
 
 // Where something that's fixed to the head on one frame has got to on another.
 fn with_head(at: Point, from: Frame, to: Frame) -> Point {
