@@ -1,5 +1,6 @@
+import math { pi }
 import ../animal/routine { Frame }
-import ../geometry { point }
+import ../geometry { nearest_share, point }
 import ./mark { Mark }
 import ./rope { Air }
 import ./shapes { ring }
@@ -66,4 +67,101 @@ test "a loop whose ends cross is filled in, but not between its ends, and all it
   ink = inks(worn, Pose.on(0))[0]
   expect encloses(ink.fill, point(260, 80)) and not encloses(ink.fill, point(260, 142))
   expect ink.points == worn.mark.stroke.points()
+}
+
+// The canvas fills wherever the edge goes round a point, however many times. This adds up the
+// angles that it turns through, and leaves out a point that's on the edge itself.
+fn is_painted_over(edge: [Point], at: Point) -> Bool {
+  var angle = 0.0
+  for i, from in edge {
+    to = edge[(i + 1) % edge.size]
+    if distance(from.mix(to, nearest_share(from, to, at)), at) < 0.001 { return false }
+    angle += (from - at).cross(to - at).atan2((from - at).dot(to - at))
+  }
+
+  angle.abs() > pi
+}
+
+type Doodle = dab | dash | ring | ring_twice
+
+fn Doodle.path(self, at: Point, size: F64) -> List<Point> {
+  match self {
+    :dab => [at]
+    :dash => [at, at + point(size, size)]
+    :ring => ring(at, size)
+    :ring_twice => ring(at, size) + ring(at, size)
+  }
+}
+
+// A first stroke of each kind, and the place where more are crowded round it. The paint lies on a
+// far leg, the body and a near leg, so what's joined to it can be on any of three layers.
+const hosts: List<(List<Point>, Point)> = [
+  ([point(260, 85)], point(260, 85)),
+  (ring(point(380, 190), 18), point(380, 180)),
+  ([point(890, 140), point(990, 140)], point(960, 140)),
+  ([point(570, 100), point(886, 100)], point(728, 100)),
+  (
+    [point(612, 460), point(612, 360), point(640, 300), point(560, 300), point(555, 420)],
+    point(585, 400),
+  ),
+]
+
+// The black first stroke has others joined to it, each in a crayon of its own.
+fn crowded(host: Int, doodles: [(Doodle, u8, u8, u8)], pose: Pose) -> Worn {
+  (path, middle) = hosts[host]
+  var worn = Worn(Mark { frame: 0, stroke: Stroke.through(:black, :thin, path) })
+  for i, (doodle, x, y, size) in doodles[..min(doodles.size, 8)] {
+    at = middle + point(F64(x % 41) - 20.0, F64(y % 41) - 20.0)
+    added = Stroke.through(Crayon.all[i], :thin, doodle.path(at, 6.0 + F64(size % 48)))
+    worn.trim([added], Pose.on(0))
+  }
+
+  worn.ride(0.1, pose, Air { wind: -200, drag: 1 })
+  worn
+}
+
+fn shown(worn: Worn, pose: Pose) -> List<Ink> {
+  back_to_front([worn], pose).filter_map(piece => if piece is :ink(ink) { some(ink) } else { none })
+}
+
+fn would_cover(cover: Ink, ink: Ink) -> Bool {
+  ink.points.all(at => is_painted_over(cover.fill, at))
+}
+
+test "no fill is drawn over a stroke of its own mark that's wholly inside it, in any pose" (
+  doodles: List<(Doodle, u8, u8, u8)>,
+  frame: Frame,
+) {
+  pose = Pose.on(each(0, frame))
+  drawn = shown(crowded(each(0..hosts.size), doodles, pose), pose)
+  for i, ink in drawn {
+    expect not drawn[i + 1..].any(later => would_cover(later, ink))
+  }
+}
+
+test "what's on a far leg stays behind the body, whatever it's inside or round" (
+  doodles: List<(Doodle, u8, u8, u8)>,
+  frame: Frame,
+) {
+  pose = Pose.on(each(0, frame))
+  worn = crowded(hosts.size - 1, doodles, pose)
+  pieces = back_to_front([worn], pose)
+  body = pieces.find_where(piece => piece is :hide(:body)) else panic("there's no body")
+  for far in inks(worn, pose).filter(ink => ink.layer == :on(:far_front_leg)) {
+    expect pieces[..body].any(
+      piece => piece is :ink(ink) and ink.crayon == far.crayon and ink.points == far.points
+    )
+  }
+}
+
+test "a stroke that's inside no fill keeps its turn, and all are still drawn" (
+  doodles: List<(Doodle, u8, u8, u8)>,
+) {
+  pose = Pose.on(0)
+  worn = crowded(each(0..hosts.size - 1), doodles, pose)
+  (oldest_first, drawn) = (inks(worn, pose), shown(worn, pose))
+  free =
+    oldest_first.filter(ink => not oldest_first.any(other => encloses(other.fill, ink.points[0])))
+  expect drawn.filter(ink => free.has(ink)) == free
+  expect drawn.sorted_by(ink => Int(ink.crayon)) == oldest_first.sorted_by(ink => Int(ink.crayon))
 }
