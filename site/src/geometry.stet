@@ -83,14 +83,17 @@ pub fn Bounds.reaches(self, target: Point, reach: F64) -> Bool {
   distance(target.max(@low).min(@high), target) <= reach
 }
 
-// A point is inside a closed line if a ray from it crosses that line an odd number of times.
+// A point is inside a closed line that goes round it, however many times, as the canvas fills it.
+// Then the line crosses a ray from the point more often one way than the other.
 pub fn encloses(outline: [Point], target: Point) -> Bool {
-  var is_inside = false
+  var turns = 0
   for i, from in outline {
     to = outline[(i + 1) % outline.size]
     if (from.y > target.y) == (to.y > target.y) { continue }
-    if target.x < mix(from.x, to.x, progress(from.y, to.y, target.y)) { is_inside = not is_inside }
+    if target.x < mix(from.x, to.x, progress(from.y, to.y, target.y)) {
+      turns += if to.y > from.y { 1 } else { -1 }
+    }
   }
 
-  is_inside
+  turns != 0
 }

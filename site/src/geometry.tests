@@ -20,3 +20,9 @@ test "a notch in a shape isn't inside it" {
   arrow = [point(0, 0), point(10, 5), point(0, 10), point(4, 5)]
   expect encloses(arrow, point(6, 5)) and not encloses(arrow, point(2, 5))
 }
+
+test "a line that goes round twice, either way, encloses what it did the first time" {
+  square: List<Point> = [point(0, 0), point(10, 0), point(10, 10), point(0, 10)]
+  twice = each(square + square, (square + square).reversed())
+  expect encloses(twice, point(5, 5)) and not encloses(twice, point(-5, 5))
+}
