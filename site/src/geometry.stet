@@ -97,3 +97,20 @@ pub fn encloses(outline: [Point], target: Point) -> Bool {
 
   turns != 0
 }
+
+// The inside of a closed line. Its bounds rule out most points quickly.
+pub type Area { pub readonly edge: List<Point>, bounds: Bounds }
+
+pub fn Area.new(take edge: List<Point>) -> Area {
+  bounds = Bounds.around(edge)
+  Area { edge, bounds }
+}
+
+// Its bounds themselves are outside it, so an area only holds what's narrower, and never itself.
+pub fn Area.covers(self, target: Point) -> Bool {
+  @bounds.low.x < target.x < @bounds.high.x
+    and @bounds.low.y < target.y < @bounds.high.y
+    and encloses(@edge, target)
+}
+
+pub fn Area.holds(self, points: [Point]) -> Bool { points.all(at => @covers(at)) }

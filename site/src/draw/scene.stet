@@ -34,9 +34,9 @@ pub fn draw_buffalo(pen: Pen, pose: Pose, marks: [Worn], watching: Point?) {
 }
 
 fn draw_ink(pen: Pen, ink: Ink) {
-  if not ink.fill.is_empty() {
-    patch(pen, ink.fill, ink.crayon.color)
-    patch(pen, ink.fill, "rgb(255 255 255 / 0.45)")
+  if ink.fill is some(fill) {
+    patch(pen, fill.edge, ink.crayon.color)
+    patch(pen, fill.edge, "rgb(255 255 255 / 0.45)")
   }
 
   line(pen, ink.points, ink.crayon.color, ink.tip.width)

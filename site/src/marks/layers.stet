@@ -2,7 +2,8 @@
 // a far leg always passes behind the near legs.
 import ../animal/parts { Part }
 import ../animal/pose { Pose }
-import ../geometry { Bounds, Point, distance, encloses }
+import ../geometry { Area, Bounds, Point, distance }
+import ./fills { with_fills_behind, with_layers_shared }
 import ./hanging { Hanging }
 import ./mark { Trimming }
 import ./paint { Paint }
@@ -11,18 +12,13 @@ import ./worn { Worn }
 
 pub type Layer = backdrop | on(Part) | foreground
 
-pub data Ink {
-  layer: Layer,
-  crayon: Crayon,
-  tip: Tip,
-  points: List<Point>,
-  // The edge of what's filled in, if anything is.
-  fill: List<Point> = [],
-}
+pub data Ink { layer: Layer, crayon: Crayon, tip: Tip, points: List<Point>, fill: Area? = none }
 
 pub type Piece = hide(Part) | ink(Ink)
 
-fn Layer.depth(self) -> Int {
+pub fn Layer.is_far_leg(self) -> Bool { self is :on(part) and part.is_far_leg() }
+
+pub fn Layer.depth(self) -> Int {
   match self {
     :backdrop => 0
     :on(part) => part.depth * 2 + 1
@@ -61,7 +57,7 @@ pub fn back_to_front(marks: [Worn], pose: Pose) -> List<Piece> {
   claim is_permutation(
     result,
     Part.all.map(part => Piece.hide(part))
-      + marks.flat_map(worn => inks(worn, pose).map(ink => Piece.ink(ink))),
+      + marks.flat_map(worn => stacked_inks(worn, pose).map(ink => Piece.ink(ink))),
   )
 
   var pieces = Part.all.map(part => Piece.hide(part))
@@ -69,14 +65,19 @@ pub fn back_to_front(marks: [Worn], pose: Pose) -> List<Piece> {
     invariant identical(
       pieces,
       Part.all.map(part => Piece.hide(part))
-        + marks[..i].flat_map(each => inks(each, pose).map(ink => Piece.ink(ink))),
+        + marks[..i].flat_map(each => stacked_inks(each, pose).map(ink => Piece.ink(ink))),
     )
 
-    pieces.append(inks(worn, pose).map(ink => Piece.ink(ink)))
+    pieces.append(stacked_inks(worn, pose).map(ink => Piece.ink(ink)))
   }
 
   pieces.sort_by(piece => piece.depth())
   pieces
+}
+
+// A mark's inks as they're drawn, which is oldest first unless a fill would hide one.
+fn stacked_inks(worn: Worn, pose: Pose) -> List<Ink> {
+  with_fills_behind(with_layers_shared(inks(worn, pose)))
 }
 
 pub fn inks(worn: Worn, pose: Pose) -> List<Ink> {
@@ -211,13 +212,18 @@ pub fn reaches(worn: Worn, targets: [Point], reach: F64, pose: Pose) -> Bool {
 fn Ink.reaches(self, targets: [Point], reach: F64) -> Bool {
   (bounds, gap) = (Bounds.around(@points), reach + @tip.width / 2.0)
   targets.filter(target => bounds.reaches(target, gap)).any(target => {
-    @points.any(at => distance(at, target) <= gap) or encloses(@fill, target)
+    @points.any(at => distance(at, target) <= gap) or @is_filled_at(target)
   })
 }
 
+fn Ink.is_filled_at(self, target: Point) -> Bool { @fill is some(fill) and fill.covers(target) }
+
+// Whether `other` lies wholly inside this ink's fill.
+pub fn Ink.holds(self, other: Ink) -> Bool { @fill is some(fill) and fill.holds(other.points) }
+
 // How far a point is from the edge of the ink, or 0 if it's on it.
 fn Ink.gap_to(self, target: Point) -> F64 {
-  if encloses(@fill, target) { return 0.0 }
+  if @is_filled_at(target) { return 0.0 }
   nearest = @points.map(at => distance(at, target)).min() else panic("an ink has no dots")
   max(nearest - @tip.width / 2.0, 0.0)
 }
@@ -228,7 +234,7 @@ pub fn mark_seen_at(marks: [Worn], target: Point, reach: F64, pose: Pose) -> Int
   hidden_below = pose.part_at(target).map(part => Piece.hide(part).depth()) else 0
   var seen: Int? = none, least_gap = F64.infinity(), seen_depth = 0
   for i, worn in marks {
-    for ink in inks(worn, pose) {
+    for ink in with_layers_shared(inks(worn, pose)) {
       depth = ink.layer.depth()
       if depth < hidden_below or not ink.reaches([target], reach) { continue }
       gap = ink.gap_to(target)

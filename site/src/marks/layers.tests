@@ -58,14 +58,14 @@ test "any scribble can be worn, and all of it is drawn" (
 
 test "a round bird is filled in, but a nose ring and a painted circle aren't" {
   centers = [point(380, 178), point(728, 400), point(420, 300)]
-  expect centers.map(at => not inks(wear(ring(at, 30)), Pose.on(0))[0].fill.is_empty())
+  expect centers.map(at => inks(wear(ring(at, 30)), Pose.on(0))[0].fill is not none)
     == [true, false, false]
 }
 
 test "a loop whose ends cross is filled in, but not between its ends, and all its ink is kept" {
   worn = wear([point(230, 150), point(300, 80), point(260, 40), point(220, 80), point(290, 150)])
   ink = inks(worn, Pose.on(0))[0]
-  expect encloses(ink.fill, point(260, 80)) and not encloses(ink.fill, point(260, 142))
+  expect ink.is_filled_at(point(260, 80)) and not ink.is_filled_at(point(260, 142))
   expect ink.points == worn.mark.stroke.points()
 }
 
@@ -125,7 +125,7 @@ fn shown(worn: Worn, pose: Pose) -> List<Ink> {
 }
 
 fn would_cover(cover: Ink, ink: Ink) -> Bool {
-  ink.points.all(at => is_painted_over(cover.fill, at))
+  cover.fill is some(fill) and ink.points.all(at => is_painted_over(fill.edge, at))
 }
 
 test "no fill is drawn over a stroke of its own mark that's wholly inside it, in any pose" (
@@ -161,7 +161,24 @@ test "a stroke that's inside no fill keeps its turn, and all are still drawn" (
   worn = crowded(each(0..hosts.size - 1), doodles, pose)
   (oldest_first, drawn) = (inks(worn, pose), shown(worn, pose))
   free =
-    oldest_first.filter(ink => not oldest_first.any(other => encloses(other.fill, ink.points[0])))
+    oldest_first.filter(ink => not oldest_first.any(other => other.is_filled_at(ink.points[0])))
   expect drawn.filter(ink => free.has(ink)) == free
   expect drawn.sorted_by(ink => Int(ink.crayon)) == oldest_first.sorted_by(ink => Int(ink.crayon))
+}
+
+test "an eye comes forward to its face's layer, but the face goes back for an eye on a far leg" {
+  // The face is joined to the near leg. The eye is nearer to the paint on the body or the far leg.
+  (face, eye, layer) = each(
+    (point(565, 350), point(592, 302), Layer.on(:near_front_leg)),
+    (point(575, 430), point(600, 450), Layer.on(:far_front_leg)),
+  )
+
+  pose = Pose.on(0)
+  var worn = crowded(hosts.size - 1, [], pose)
+  worn.trim([Stroke.through(:blue, :thin, [eye])], pose)
+  worn.trim([Stroke.through(:yellow, :thin, ring(face, 60))], pose)
+  joined_to = inks(worn, pose).last_items(2).map(ink => ink.layer)
+  expect joined_to[0] != joined_to[1] and joined_to[1] == :on(:near_front_leg)
+  expect shown(worn, pose).filter(ink => ink.crayon != :black).map(ink => (ink.crayon, ink.layer))
+    == [(:yellow, layer), (:blue, layer)]
 }

@@ -1,6 +1,6 @@
 // One line of crayon, as the child drew it.
 import json { Json }
-import ../geometry { Point, distance, heading, point }
+import ../geometry { Area, Point, distance, heading, point }
 
 pub table Crayon | label: Str | color: Literal {
   red            | "Red"      | "#f0412f"
@@ -103,17 +103,14 @@ pub fn Stroke.is_winding(self) -> Bool { @length() > @gap() * 2.5 }
 
 pub fn Stroke.is_straight(self) -> Bool { @length() <= @gap() * 1.2 }
 
-// A loop that's small enough can be filled in, like a shape cut from paper. This is the edge of
-// that fill when the dots are at `points`, which leaves out any overrun. It's empty if there's
-// none.
-pub fn Stroke.cutout(self, points: [Point]) -> List<Point> {
+// A loop that's small enough can be filled in, like a shape cut from paper. This is what's filled
+// when the dots are at `points`, which leaves out any overrun.
+pub fn Stroke.cutout(self, points: [Point]) -> Area? {
   require points.size == @dots.size
 
-  if @length() < 700.0 and @loop_ends() is some((first, last)) {
-    points[first..last + 1]
-  } else {
-    []
-  }
+  if @length() >= 700.0 { return none }
+  (first, last) = try @loop_ends()
+  Area(points[first..last + 1])
 }
 
 // As much of the strokes as there is once `share` of all their dots have been drawn.
