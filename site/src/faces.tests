@@ -1,13 +1,17 @@
 // Shapes that are filled in, and what's drawn inside them, as a child sees them on the page.
-import test_tabs { BrowserTab }
-import ./child { counts, draw_line, open_bare, reopen, seen_at }
+import test_tabs { BrowserTab, wait }
+import ./animal/pose { Pose }
+import ./child { counts, draw_line, go_to, open_bare, reopen, seen_at }
 import ./geometry { Point, point }
+import ./marks/paint { Pin }
 import ./marks/shapes { ring }
 
 with test_tabs
 
 const black = "#221d26"
+const pale_yellow = "#ffea8c"
 
+const eyes = [point(240, 75), point(280, 75)]
 const face = ring(point(260, 85), 55)
 
 fn is_black_at(tab: BrowserTab, places: [Point]) -> Bool {
@@ -26,4 +30,60 @@ test "a mouth shows on a face that's drawn round it and joins it, once round or 
   expect counts(tab) == "0 0 0 0 1" and is_black_at(tab, mouth)
   reopen(tab)
   expect counts(tab) == "0 0 0 0 1" and is_black_at(tab, mouth)
+}
+
+fn draw_eyes_then_face(tab: BrowserTab) {
+  tab.click("Black")
+  for eye in eyes { draw_line(tab, [eye]) }
+  tab.click("Yellow")
+  draw_line(tab, face)
+}
+
+test "a face takes in the eyes that it's drawn round, and one Undo gives them back" {
+  set_time_limit(120s)
+  tab = open_bare()
+  draw_eyes_then_face(tab)
+  expect counts(tab) == "0 0 0 0 1" and is_black_at(tab, eyes)
+  expect seen_at(tab, point(260, 110)) == pale_yellow
+
+  tab.click("Undo")
+  wait(200ms)
+  expect counts(tab) == "0 0 0 0 2" and is_black_at(tab, eyes)
+  expect seen_at(tab, point(260, 110)) != pale_yellow
+
+  tab.click("Redo")
+  reopen(tab)
+  expect counts(tab) == "0 0 0 0 1" and is_black_at(tab, eyes)
+  expect seen_at(tab, point(260, 110)) == pale_yellow
+}
+
+test "both eyes swing with a face that a string picks up" {
+  set_time_limit(120s)
+  tab = open_bare()
+  draw_eyes_then_face(tab)
+  tab.click("Thin")
+  draw_line(tab, [point(260, 215), point(260, 140)])
+  expect counts(tab) == "0 1 0 0 0"
+
+  // It falls, and ends up hanging upside down from where it's tied.
+  wait(8s)
+  expect is_black_at(tab, eyes.map(eye => point(260, 215) * 2.0 - eye))
+  expect seen_at(tab, point(260, 330)) == pale_yellow
+  expect eyes.all(eye => seen_at(tab, eye) != black)
+}
+
+test "a bird takes in the dab that it's drawn round, and carries it" {
+  set_time_limit(120s)
+  dab = point(400, 180)
+  tab = open_bare()
+  tab.click("Black")
+  draw_line(tab, [dab])
+  tab.click("Blue")
+  draw_line(tab, ring(dab, 32))
+  expect counts(tab) == "0 0 0 1 0" and is_black_at(tab, [dab])
+
+  go_to(tab, 540)
+  wait(2s)
+  perch = Pin(:body, point(400, 212), Pose.on(0)).at(Pose.on(540))
+  expect is_black_at(tab, [perch - point(0, 32)]) and seen_at(tab, dab) != black
 }
