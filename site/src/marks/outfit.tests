@@ -303,3 +303,98 @@ test "a new stroke never loses or moves an earlier one, whatever it joins or pic
   shown = outfit.worn.flat_map(worn => inks(worn, pose).flat_map(ink => ink.points))
   expect in_order(shown) == in_order(drawn)
 }
+
+// How a ring comes to be filled in, and where its middle is.
+table Role       | x: F64 | y: F64 {
+  in_sky         | 260.0  | 85.0
+  on_back        | 400.0  | 160.0
+  on_string      | 1020.0 | 140.0
+  on_scenery     | 260.0  | 85.0
+  example        | 260.0  | 85.0
+  example_string | 1020.0 | 140.0
+}
+
+test "a shape that's filled in takes in just the scenery that's wholly inside it, where it is" (
+  dashes: List<(u8, u8, u8)>,
+  turn: u8,
+) {
+  role = each(Role.all)
+  center = point(role.x, role.y)
+
+  // Each dash is a piece of scenery, which is either well inside the ring or clear of it.
+  var marks = List<Mark>(), strokes = List<Stroke>(), clear = List<Mark>()
+  for (x, y, length) in dashes {
+    from = center + point(F64(x % 111) - 35.0, F64(y % 101) - 70.0)
+    dash = Mark { frame: 0, stroke: thin([from, from + point(F64(length % 20), 0)]) }
+    gaps = dash.stroke.points().map(at => distance(at, center))
+    if gaps.all(gap => gap < 36.0) { strokes.push(dash.stroke) }
+    if gaps.all(gap => gap > 64.0) { clear.push(dash) }
+    if strokes.has(dash.stroke) or clear.has(dash) { marks.push(dash) }
+  }
+
+  host = thin(if role == :on_scenery { [point(210, 85), point(100, 85)] } else { string })
+  if role is :on_string | :on_scenery | :example_string { strokes.push(host) }
+  if role is :on_string | :on_scenery {
+    marks.insert(Int(turn) % (marks.size + 1), Mark { frame: 0, stroke: host })
+  }
+
+  var outfit = Outfit()
+  outfit.change_into(marks)
+  outline = thin(ring(center, 50))
+  _ = match role {
+    :example => outfit.add_whole(0, [outline])
+    :example_string => outfit.add_whole(0, [host, outline])
+    else => outfit.add(0, outline)
+  }
+
+  expect outfit.worn.size == clear.size + 1
+  expect outfit.marks().filter(mark => clear.has(mark)) == clear
+  whole = outfit.worn.filter(worn => not clear.has(worn.mark))[0]
+  expect in_order(inks(whole, Pose.on(0)).flat_map(ink => ink.points))
+    == in_order((strokes + [outline]).flat_map(stroke => stroke.points()))
+}
+
+test "a face that joins one eye by touching it takes in the other, but not a hair that sticks out" {
+  var outfit = Outfit()
+  _ = outfit.draw([point(260, 60), point(260, 10)])
+  for x in [212.0, 308.0] { _ = outfit.draw([point(x, 85)]) }
+  expect outfit.draw(ring(point(260, 85), 50)) == :joined(:scenery)
+  expect outfit.marks().map(mark => mark.trimmings.size) == [0, 2]
+}
+
+test "a picture is left where it is if any of its strokes is outside the shape" {
+  var outfit = Outfit()
+  _ = outfit.add_whole(0, [thin([point(260, 85)]), thin([point(360, 85)])])
+  expect outfit.draw(ring(point(260, 85), 50)) == :made(:scenery) and outfit.worn.size == 2
+}
+
+test "scenery is left in the notch of a shape, and in a ring that isn't filled in" {
+  arrow: List<Point> = [
+    point(200, 20), point(330, 90), point(200, 160), point(270, 90), point(200, 20),
+  ]
+  (dab, shape, kind) = each(
+    (point(215, 90), arrow, Kind.scenery),
+    (point(260, 60), ring(point(260, 60), 120), Kind.scenery),
+    (point(728, 430), ring(point(728, 420), 50), Kind.dangle),
+    (point(380, 130), ring(point(380, 130), 80), Kind.skin),
+  )
+
+  var outfit = Outfit()
+  expect outfit.draw([dab]) == :made(:scenery)
+  expect outfit.draw(shape) == :made(kind) and outfit.worn.size == 2
+}
+
+test "an eye that a face takes in goes with it, as it swings on a string or hops as a bird" {
+  center = each(point(1020, 140), point(400, 160))
+  eye = center + point(20, -15)
+  var outfit = Outfit()
+  _ = outfit.draw([eye])
+  if center.x > 1000.0 { _ = outfit.draw(string) }
+  _ = outfit.draw(ring(center, 50))
+  expect outfit.worn.size == 1
+  for frame in 1..400 {
+    outfit.ride(1.0 / 30.0, Pose.on(frame), Air { wind: -200, drag: 1 })
+    [face, dab] = inks(outfit.worn[0], Pose.on(frame)).last_items(2) else panic("one is missing")
+    expect (distance(Bounds.around(face.points).center(), dab.points[0]) - 25.0).abs() < 1.0
+  }
+}
