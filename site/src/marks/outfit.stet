@@ -1,7 +1,7 @@
 // Everything that the buffalo is wearing, oldest first.
 import ../animal/pose { Pose }
 import ../animal/routine { Frame }
-import ../geometry { Bounds, Point }
+import ../geometry { Area, Bounds, Point }
 import ./attachment { Kind, choose }
 import ./contact { is_leg_sized, measure }
 import ./layers { inks, mark_seen_at, reaches }
@@ -83,12 +83,21 @@ pub fn Outfit.add(edit self, frame: Frame, stroke: Stroke) -> Outcome {
   }
 
   claim if result is :joined(kind) {
-    @worn.size == (old @worn).size
-      and (any worn in @worn {
+    any host in old @worn {
+      any worn in @worn {
         worn.kind() == kind
-          and worn.mark.trimmings.last() is some(added)
+          and worn.mark.stroke == host.mark.stroke
+          and worn.mark.trimmings.get(host.mark.trimmings.size) is some(added)
           and worn.place(added, Pose.on(frame)) == stroke
-      })
+      }
+    }
+  }
+
+  // Joining makes no new mark, and does away with none but scenery that the stroke is filled over.
+  claim if result is :joined(_) {
+    0
+      <= (old @worn).size - @worn.size
+      <= (old @worn).count(worn => is_scenery_in(stroke.fill(), worn, Pose.on(frame)))
   }
 
   // A stroke that touches the buffalo gets the kind that its touches choose, whatever else is being
@@ -106,18 +115,34 @@ pub fn Outfit.add(edit self, frame: Frame, stroke: Stroke) -> Outcome {
 
   pose = Pose.on(frame)
   var alone = Worn(Mark { frame, stroke })
-  if @host_for(alone, pose) is some(host) {
-    @worn[host].trim([stroke], pose)
-    return :joined(@worn[host].kind())
-  }
+  if @host_for(alone, pose) is some(host) { return :joined(@join(host, stroke, pose)) }
 
   kind = alone.kind()
   if kind != :scenery {
     for picture in @take_scenery_at(stroke, pose) { alone.trim(picture, pose) }
   }
 
+  @fill_in(edit alone, pose)
   @worn.push(alone)
   :made(kind)
+}
+
+// What the stroke takes in is fixed to the same dot as it is, so that they move as one.
+fn Outfit.join(edit self, at: Int, stroke: Stroke, pose: Pose) -> Kind {
+  var newer = @worn.split_off(at + 1), host = @worn.remove(at)
+  inside = take_scenery_in(edit @worn, stroke, pose) + take_scenery_in(edit newer, stroke, pose)
+  host.trim([stroke] + inside, pose)
+  kind = host.kind()
+  @worn.push(host)
+  @worn.append(newer)
+  kind
+}
+
+// A new mark's first stroke is only filled in if it's a bird or scenery.
+fn Outfit.fill_in(edit self, edit newcomer: Worn, pose: Pose) {
+  if newcomer.kind() is :bird | :scenery {
+    newcomer.trim(take_scenery_in(edit @worn, newcomer.mark.stroke, pose), pose)
+  }
 }
 
 // Adds strokes that are already known to make one mark.
@@ -127,7 +152,11 @@ pub fn Outfit.add_whole(edit self, frame: Frame, strokes: [Stroke]) -> Outcome {
 
   var worn = Worn(Mark { frame, stroke: strokes[0] })
   pose = Pose.on(frame)
-  for stroke in strokes[1..] { worn.trim([stroke], pose) }
+  @fill_in(edit worn, pose)
+  for stroke in strokes[1..] {
+    worn.trim([stroke] + take_scenery_in(edit @worn, stroke, pose), pose)
+  }
+
   kind = worn.kind()
   @worn.push(worn)
   :made(kind)
@@ -159,10 +188,7 @@ fn Outfit.take_scenery_at(edit self, stroke: Stroke, pose: Pose) -> List<List<St
   while @worn.find_where(
     worn => is_portable(worn, pose) and reaches(worn, in_air, stroke.reach(), pose)
   ) is some(i) {
-    picture = @worn.remove(i)
-    var strokes: List<Stroke> = [picture.mark.stroke]
-    for trimming in picture.mark.trimmings { strokes.push(picture.place(trimming, pose)) }
-    pictures.push(strokes)
+    pictures.push(strokes_of(@worn.remove(i), pose))
   }
 
   pictures
@@ -171,4 +197,24 @@ fn Outfit.take_scenery_at(edit self, stroke: Stroke, pose: Pose) -> List<List<St
 fn is_portable(worn: Worn, pose: Pose) -> Bool {
   worn.kind() == :scenery
     and Bounds.around(inks(worn, pose).flat_map(ink => ink.points)).longer_side() <= largest_load
+}
+
+// A face that's drawn round its eyes would hide them, so it takes them in. This removes the scenery
+// that's wholly inside a stroke's fill, and returns its strokes.
+fn take_scenery_in(edit marks: List<Worn>, stroke: Stroke, pose: Pose) -> List<Stroke> {
+  fill = stroke.fill()
+  inside = marks.filter(worn => is_scenery_in(fill, worn, pose))
+  marks.retain(worn => not is_scenery_in(fill, worn, pose))
+  inside.flat_map(picture => strokes_of(picture, pose))
+}
+
+fn is_scenery_in(fill: Area?, worn: Worn, pose: Pose) -> Bool {
+  worn.kind() == :scenery
+    and fill is some(area)
+    and strokes_of(worn, pose).all(stroke => area.holds(stroke.points()))
+}
+
+// The strokes of a piece of scenery, where they lie.
+fn strokes_of(picture: Worn, pose: Pose) -> List<Stroke> {
+  [picture.mark.stroke] + picture.mark.trimmings.map(trimming => picture.place(trimming, pose))
 }

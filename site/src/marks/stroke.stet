@@ -113,6 +113,8 @@ pub fn Stroke.cutout(self, points: [Point]) -> Area? {
   Area(points[first..last + 1])
 }
 
+pub fn Stroke.fill(self) -> Area? { @cutout(@points()) }
+
 // As much of the strokes as there is once `share` of all their dots have been drawn.
 pub fn partly_drawn(strokes: [Stroke], share: F64) -> List<Stroke> {
   var left = (F64(strokes.sum(stroke => stroke.dots.size)) * share).to_int_clamped()
