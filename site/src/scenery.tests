@@ -1,0 +1,38 @@
+// Large pictures that brush what the buffalo is wearing, as a child sees them on the page.
+import test_tabs { BrowserTab, wait }
+import ./child { counts, draw_line, go_to, open_bare, remark, seen_at }
+import ./geometry { point }
+import ./marks/shapes { ring }
+
+with test_tabs
+
+const green = "#37c45f"
+
+// A bell hangs from the belly, and a thick green crayon is in hand.
+fn open_with_bell() -> BrowserTab {
+  tab = open_bare()
+  tab.click("Thin")
+  draw_line(tab, [point(430, 400), point(430, 480)])
+  draw_line(tab, ring(point(430, 500), 20))
+  expect counts(tab) == "0 1 0 0 0"
+  tab.click("Green")
+  tab.click("Thick")
+  tab
+}
+
+test "grass that brushes a bell is scenery, and lies where it was drawn" {
+  set_time_limit(120s)
+  tab = open_with_bell()
+  draw_line(tab, [point(100, 535), point(960, 535)])
+  expect counts(tab) == "0 1 0 0 1"
+  go_to(tab, 540)
+  wait(2s)
+  expect [100.0, 160.0, 900.0, 955.0].all(x => seen_at(tab, point(x, 535)) == green)
+}
+
+test "a short line in place of the grass joins the bell" {
+  set_time_limit(120s)
+  tab = open_with_bell()
+  draw_line(tab, [point(380, 535), point(480, 535)])
+  expect counts(tab) == "0 1 0 0 0" and remark(tab).starts_with("Added to the dangle!")
+}
