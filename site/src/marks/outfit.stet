@@ -113,6 +113,13 @@ pub fn Outfit.add(edit self, frame: Frame, stroke: Stroke) -> Outcome {
         and (own_kind == :bird or Bounds.around(stroke.points()).longer_side() <= 34.0))
   }
 
+  // Nothing that's joined to what the buffalo wears is more than 400 units wide or high.
+  claim if result is :joined(kind) and kind != :scenery and own_kind == :scenery {
+    every dot in stroke.dots {
+      every other in stroke.dots { dot.x - other.x <= 4000 and dot.y - other.y <= 4000 }
+    }
+  }
+
   pose = Pose.on(frame)
   var alone = Worn(Mark { frame, stroke })
   if @host_for(alone, pose) is some(host) { return :joined(@join(host, stroke, pose)) }

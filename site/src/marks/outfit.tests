@@ -398,3 +398,38 @@ test "an eye that a face takes in goes with it, as it swings on a string or hops
     expect (distance(Bounds.around(face.points).center(), dab.points[0]) - 25.0).abs() < 1.0
   }
 }
+
+// A mark of each kind, and a place that touches it, from which a line can go up or left in the air.
+const hosts: List<(Kind, List<Point>, Point)> = [
+  (:skin, [point(712, 198), point(728, 20), point(744, 198)], point(728.3, 14.3)),
+  (:dangle, [point(380, 210), point(380, 20)], point(380.1, 16.1)),
+  (:cord, [point(570, 100), point(728, 20), point(886, 100)], point(728.3, 14.3)),
+  (:bird, ring(point(380, 160), 50), point(380.1, 104.1)),
+  (:scenery, [point(260, 85)], point(260.1, 80.1)),
+]
+
+test "a stroke joins what it touches, unless it's over 400 units wide or high and that isn't scenery" (
+  steps: u8,
+) {
+  (kind, path, from) = each(hosts)
+  length = 4.0 * F64(each(100, 101, Int(steps)))
+  (up, left) = (point(0, -length), point(-length, 0))
+  stroke = thin([from] + each([from + up], [from + left]))
+  var outfit = Outfit()
+  expect outfit.draw(path) == :made(kind)
+  expect outfit.add(0, stroke)
+    == if length > 400.0 and kind != :scenery { :made(:scenery) } else { :joined(kind) }
+}
+
+test "a stroke that's long, but no more than 400 units wide and high, still joins a dangle" {
+  var outfit = Outfit()
+  _ = outfit.draw(string)
+  expect outfit.draw([point(975, 140), point(1370, 140), point(1370, 535)]) == :joined(:dangle)
+}
+
+test "grass that brushes a newer bell still joins the scenery that it touches" {
+  var outfit = Outfit()
+  expect outfit.draw([point(120, 535), point(120, 480)]) == :made(:scenery)
+  expect outfit.draw([point(430, 400), point(430, 530)]) == :made(:dangle)
+  expect outfit.draw([point(100, 535), point(960, 535)]) == :joined(:scenery)
+}
