@@ -14,6 +14,9 @@ const eraser_reach = 12.0
 const leg_spread = 18.0
 const largest_load = 200.0
 
+// In tenths of a unit, as dots are, so that a line of just this size is never rounded past it.
+const largest_trimming = 4000
+
 pub type Outfit { pub readonly worn: List<Worn> }
 
 pub fn Outfit.new() -> Outfit { Outfit { worn: [] } }
@@ -170,12 +173,16 @@ pub fn Outfit.add_whole(edit self, frame: Frame, strokes: [Stroke]) -> Outcome {
 }
 
 // A child draws one thing in several strokes. So a stroke that misses the buffalo joins the newest
-// mark that it touches, and a bird's legs join the bird, although they touch the back.
+// mark that it touches, and a bird's legs join the bird, although they touch the back. But
+// something as large as grass or a horizon only joins scenery.
 fn Outfit.host_for(self, newcomer: Worn, pose: Pose) -> Int? {
   stroke = newcomer.mark.stroke
   points = stroke.points()
   if newcomer.kind() == :scenery {
-    return @worn.find_last_where(worn => reaches(worn, points, stroke.reach(), pose))
+    is_landscape = stroke.is_larger_than(largest_trimming)
+    return @worn.find_last_where(worn => {
+      (worn.kind() == :scenery or not is_landscape) and reaches(worn, points, stroke.reach(), pose)
+    })
   }
 
   // A short leg can be mostly on the hide, and so not be a bird by itself.

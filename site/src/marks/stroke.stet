@@ -70,6 +70,13 @@ pub fn Stroke.moved(self, move: fn(Dot) -> Dot) -> Stroke {
 // How near the middle of the line has to come to something to touch it. It allows for a near miss.
 pub fn Stroke.reach(self) -> F64 { @tip.width / 2.0 + 6.0 }
 
+// Whether it's wider or higher than `size`.
+pub fn Stroke.is_larger_than(self, size: Tenths) -> Bool {
+  spread(@dots.map(dot => dot.x)) > size or spread(@dots.map(dot => dot.y)) > size
+}
+
+fn spread(places: [Tenths]) -> Int { (places.max() else 0) - (places.min() else 0) }
+
 fn Stroke.length(self) -> F64 { F64(@dots.size - 1) * dot_spacing }
 
 fn Stroke.gap(self) -> F64 { distance(@dots[0].point(), @end()) }
