@@ -1,10 +1,12 @@
-// Closed shapes that sit on the buffalo, as a child sees them on the page.
+// Hats, crowns and wings that stand on the buffalo, as a child sees them on the page.
 import json
 import test_tabs { BrowserTab, wait }
 import ./animal/head
+import ./animal/pose { Pose }
 import ./animal/routine { Frame, stance_at, time_of }
 import ./child { counts, draw_line, go_to, open_bare, remark, reopen, seen_at }
 import ./geometry { Point, point }
+import ./marks/paint { Pin }
 import ./marks/shapes { ring }
 import ./marks/stroke { Stroke }
 
@@ -154,4 +156,21 @@ test "a bell and a balloon that are drawn in one line with their strings still d
   tab = open_bare()
   draw_line(tab, path)
   expect counts(tab) == "0 1 0 0 0"
+}
+
+test "an open wing that crosses a horn stays on the back when the head moves" {
+  set_time_limit(120s)
+  wing: List<Point> = [
+    point(500, 230), point(600, 150), point(520, 60), point(400, 80), point(450, 230),
+  ]
+  tab = open_bare()
+  draw_line(tab, each(wing, wing.reversed()))
+  expect counts(tab) == "1 0 0 0 0"
+
+  // Its top, and then its rear edge all the way down into the back.
+  places = [wing[2]] + List.filled_by(7, i => wing[3].mix(wing[4], F64(i) / 6.0))
+  for frame in [350, 540] {
+    go_to(tab, frame)
+    expect is_red_at(tab, places.map(at => Pin(:body, at, Pose.on(0)).at(Pose.on(frame))))
+  }
 }
