@@ -49,6 +49,10 @@ pub type Worn { pub readonly mark: Mark, pub readonly hold: Hold }
       }
     }
   }
+  // A wing rides with the part that both its ends are on, whatever else it crosses.
+  claim if @hold is :skin(paint) {
+    keeps_its_wing(paint, measure(@mark.stroke, Pose.on(@mark.frame)))
+  }
   claim if @hold is :dangle(hanging) | :cord(hanging) { hanging.size() == @mark.stroke.dots.size }
   // A dangle or a cord is tied by the dots that were chosen, to the skin that they were drawn on.
   claim match @hold {
@@ -63,6 +67,18 @@ pub type Worn { pub readonly mark: Mark, pub readonly hold: Hold }
   }
 
 spec fn chosen_for(mark: Mark) -> Attachment { choose(measure(mark.stroke, Pose.on(mark.frame))) }
+
+// If a line that doesn't sit is more than half in the air, and both its ends are on one part, then
+// all that's in the air is pinned to that part.
+spec fn keeps_its_wing(paint: Paint, contact: Contact) -> Bool {
+  touches = contact.touches
+  if contact.seat is none
+      and touches.count(touch => touch is none) * 2 > touches.size
+      and touches[0] is some(part)
+      and touches[touches.size - 1] == part {
+    every i, touch in touches { touch is not none or paint.pins[i].part == part }
+  }
+}
 
 // The pin for the bit of skin that a dot was drawn on, or none if it was drawn in the air.
 spec fn skin_under(mark: Mark, dot: Int) -> Pin? {
