@@ -54,12 +54,18 @@ pub fn Paint.points(self, pose: Pose) -> List<Point> {
   })
 }
 
-// A dot that has slipped off the buffalo belongs to the part that the line touched last.
+// A dot that has slipped off the buffalo belongs to the part that the line touched last. But a line
+// that's mostly in the air and has both ends on one part is a wing, which that part carries.
 pub fn owners(touches: [Part?]) -> List<Part> {
   claim result.size == touches.size
   claim every i in 0..touches.size { touches[i] is none or touches[i] == result[i] }
 
   var owner = touches.filter_map(touch => touch).first() else panic("paint has to touch something")
+  is_mostly_in_air = touches.count(touch => touch is none) * 2 > touches.size
+  if is_mostly_in_air and touches[0] is some(root) and touches[touches.size - 1] == root {
+    return touches.map(touch => touch else root)
+  }
+
   var parts = List<Part>()
   for touch in touches {
     owner = touch else owner

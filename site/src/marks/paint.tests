@@ -2,6 +2,13 @@ import ../geometry { distance, point }
 
 expect owners([none, Part.tail, none, Part.body, none]) == [:tail, :tail, :tail, :body, :body]
 
+test "what's in the air goes with both ends' part only if it's more than half of the line" {
+  (body, horn) = (some(Part.body), some(Part.left_horn))
+  expect owners([body, none, horn, none, none, none, body])[3] == :body
+  expect owners([body, none, horn, none, none, body])[3] == :left_horn
+  expect owners([body, none, horn, none, none, none, some(Part.tail)])[3] == :left_horn
+}
+
 fn on_body(frame: Frame, points: [Point]) -> Paint {
   Paint(frame, points.map(Dot.near), points.map(_ => Part.body))
 }
