@@ -98,19 +98,27 @@ pub fn encloses(outline: [Point], target: Point) -> Bool {
   turns != 0
 }
 
-// The inside of a closed line. Its bounds rule out most points quickly.
-pub type Area { pub readonly edge: List<Point>, bounds: Bounds }
+// The inside of a closed line. Most points are settled without following the line, since they're
+// either beyond its bounds, or nearer to their center than `room`, within which all is inside.
+pub type Area { pub readonly edge: List<Point>, bounds: Bounds, room: F64 }
 
 pub fn Area.new(take edge: List<Point>) -> Area {
   bounds = Bounds.around(edge)
-  Area { edge, bounds }
+  center = bounds.center()
+  var room = if encloses(edge, center) { F64.infinity() } else { 0.0 }
+  for i, from in edge {
+    to = edge[(i + 1) % edge.size]
+    room = min(room, distance(from.mix(to, nearest_share(from, to, center)), center))
+  }
+
+  Area { edge, bounds, room }
 }
 
 // Its bounds themselves are outside it, so an area only holds what's narrower, and never itself.
 pub fn Area.covers(self, target: Point) -> Bool {
   @bounds.low.x < target.x < @bounds.high.x
     and @bounds.low.y < target.y < @bounds.high.y
-    and encloses(@edge, target)
+    and (distance(@bounds.center(), target) < @room or encloses(@edge, target))
 }
 
 pub fn Area.holds(self, points: [Point]) -> Bool { points.all(at => @covers(at)) }

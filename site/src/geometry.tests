@@ -26,3 +26,17 @@ test "a line that goes round twice, either way, encloses what it did the first t
   twice = each(square + square, (square + square).reversed())
   expect encloses(twice, point(5, 5)) and not encloses(twice, point(-5, 5))
 }
+
+test "an area covers just what its edge encloses" (corners: List<(u8, u8)>, x: u8, y: u8) {
+  // The target is never level with a corner, or on an edge.
+  edge = corners.map(((across, down)) => point(F64(across % 32), F64(down % 32)))
+  target = point(F64(x % 32) + 0.5003, F64(y % 32) + 0.37)
+  expect Area(edge).covers(target) == encloses(edge, target)
+}
+
+test "an area holds what's inside it, but not its own edge" {
+  square = [point(0, 0), point(10, 0), point(10, 10), point(0, 10)]
+  area = Area(square)
+  expect area.holds([point(5, 5), point(9.9, 0.1)]) and not area.holds([point(5, 5), point(11, 5)])
+  expect not area.holds(square)
+}

@@ -18,9 +18,10 @@ pub fn with_layers_shared(take inks: List<Ink>) -> List<Ink> {
 
 // A fill, and an ink inside it that's on a farther layer.
 fn find_sunken(inks: [Ink]) -> (Int, Int)? {
+  farthest = try inks.map(ink => ink.layer.depth()).min()
   for outer, ink in inks {
-    if ink.fill is none { continue }
     depth = ink.layer.depth()
+    if ink.fill is none or depth == farthest { continue }
     if inks.find_where(other => other.layer.depth() < depth and ink.holds(other)) is some(inner) {
       return (outer, inner)
     }
