@@ -5,6 +5,14 @@ import ./layers { Ink }
 // Paint can be on several layers, and an ink that's on a farther one than its fill comes forward.
 // But what's on a far leg has to stay behind the near legs, so there it's the fill that goes back.
 pub fn with_layers_shared(take inks: List<Ink>) -> List<Ink> {
+  claim result.size == (old inks).size
+  claim every i, before in old inks { is_moved_fairly(before, result[i]) }
+  claim every outer in result {
+    every inner in result {
+      not outer.holds(inner) or outer.layer.depth() <= inner.layer.depth()
+    }
+  }
+
   while find_sunken(inks) is some((outer, inner)) {
     if inks[inner].layer.is_far_leg() {
       inks[outer].layer = inks[inner].layer
@@ -14,6 +22,16 @@ pub fn with_layers_shared(take inks: List<Ink>) -> List<Ink> {
   }
 
   inks
+}
+
+// Only its layer changes. It never leaves the far legs, and it only goes back if it's filled in.
+spec fn is_moved_fairly(before: Ink, after: Ink) -> Bool {
+  identical(after, Ink { ..before, layer: after.layer })
+    and (if before.layer.is_far_leg() { after.layer.is_far_leg() })
+    and (if before.fill is none {
+      after.layer.depth() >= before.layer.depth()
+        and (if before.layer.is_far_leg() { after.layer == before.layer })
+    })
 }
 
 // A fill, and an ink inside it that's on a farther layer.
@@ -32,11 +50,19 @@ fn find_sunken(inks: [Ink]) -> (Int, Int)? {
 
 // Lays the inks down in turn. Whatever a fill would hide is picked up, and laid again on top of it.
 pub fn with_fills_behind(take inks: List<Ink>) -> List<Ink> {
+  claim is_permutation(result, old inks)
+  claim hides_nothing(result)
+
   var laid = List<Ink>()
   inks.reverse()
   while inks.pop() is some(ink) {
+    invariant is_permutation(laid + inks, old inks) and hides_nothing(laid)
+
     if ink.fill is not none {
       for i in reverse 0..laid.size {
+        invariant is_permutation(laid + inks + [ink], old inks) and hides_nothing(laid)
+        invariant i <= laid.size and (every j in i..laid.size { not ink.holds(laid[j]) })
+
         if ink.holds(laid[i]) { inks.push(laid.remove(i)) }
       }
     }
@@ -45,4 +71,11 @@ pub fn with_fills_behind(take inks: List<Ink>) -> List<Ink> {
   }
 
   laid
+}
+
+// No ink comes after one that's wholly inside its fill.
+spec fn hides_nothing(inks: [Ink]) -> Bool {
+  every later in 0..inks.size {
+    every earlier in 0..later { not inks[later].holds(inks[earlier]) }
+  }
 }

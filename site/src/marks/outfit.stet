@@ -98,9 +98,12 @@ pub fn Outfit.add(edit self, frame: Frame, stroke: Stroke) -> Outcome {
 
   // Joining makes no new mark, and does away with none but scenery that the stroke is filled over.
   claim if result is :joined(_) {
-    0
-      <= (old @worn).size - @worn.size
-      <= (old @worn).count(worn => is_scenery_in(stroke.fill(), worn, Pose.on(frame)))
+    0 <= (old @worn).size - @worn.size <= count_in(stroke, old @worn, Pose.on(frame))
+  }
+
+  // If it's filled in, no scenery is left wholly inside it, apart from its own mark.
+  claim if result is :joined(_) | :made(:bird) | :made(:scenery) {
+    count_in(stroke, @worn, Pose.on(frame)) <= 1
   }
 
   // A stroke that touches the buffalo gets the kind that its touches choose, whatever else is being
@@ -139,12 +142,28 @@ pub fn Outfit.add(edit self, frame: Frame, stroke: Stroke) -> Outcome {
 
 // What the stroke takes in is fixed to the same dot as it is, so that they move as one.
 fn Outfit.join(edit self, at: Int, stroke: Stroke, pose: Pose) -> Kind {
+  spec before = old @worn[at]
+  claim result == before.kind()
+  claim any worn in @worn {
+    worn.kind() == result
+      and worn.mark.stroke == before.mark.stroke
+      and worn.mark.trimmings.get(before.mark.trimmings.size) is some(added)
+      and worn.place(added, pose) == stroke
+  }
+
+  claim 0 <= (old @worn).size - @worn.size <= count_in(stroke, old @worn, pose)
+  claim count_in(stroke, @worn, pose) <= 1
+
   var newer = @worn.split_off(at + 1), host = @worn.remove(at)
   inside = take_scenery_in(edit @worn, stroke, pose) + take_scenery_in(edit newer, stroke, pose)
   host.trim([stroke] + inside, pose)
+  prove host.place(host.mark.trimmings[before.mark.trimmings.size], pose) == stroke
   kind = host.kind()
+  spec place = @worn.size
+  spec after = host
   @worn.push(host)
   @worn.append(newer)
+  prove identical(@worn[place], after)
   kind
 }
 
@@ -216,6 +235,9 @@ fn is_portable(worn: Worn, pose: Pose) -> Bool {
 // A face that's drawn round its eyes would hide them, so it takes them in. This removes the scenery
 // that's wholly inside a stroke's fill, and returns its strokes.
 fn take_scenery_in(edit marks: List<Worn>, stroke: Stroke, pose: Pose) -> List<Stroke> {
+  claim count_in(stroke, marks, pose) == 0
+  claim marks.size == (old marks).size - count_in(stroke, old marks, pose)
+
   fill = stroke.fill()
   inside = marks.filter(worn => is_scenery_in(fill, worn, pose))
   marks.retain(worn => not is_scenery_in(fill, worn, pose))
@@ -226,6 +248,10 @@ fn is_scenery_in(fill: Area?, worn: Worn, pose: Pose) -> Bool {
   worn.kind() == :scenery
     and fill is some(area)
     and strokes_of(worn, pose).all(stroke => area.holds(stroke.points()))
+}
+
+spec fn count_in(stroke: Stroke, marks: [Worn], pose: Pose) -> Int {
+  marks.count(worn => is_scenery_in(stroke.fill(), worn, pose))
 }
 
 // The strokes of a piece of scenery, where they lie.

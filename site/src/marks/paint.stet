@@ -59,6 +59,11 @@ pub fn Paint.points(self, pose: Pose) -> List<Point> {
 pub fn owners(touches: [Part?]) -> List<Part> {
   claim result.size == touches.size
   claim every i in 0..touches.size { touches[i] is none or touches[i] == result[i] }
+  claim if touches.count(touch => touch is none) * 2 > touches.size
+      and touches[0] is some(root)
+      and touches[touches.size - 1] == root {
+    every i in 0..touches.size { touches[i] is not none or result[i] == root }
+  }
 
   var owner = touches.filter_map(touch => touch).first() else panic("paint has to touch something")
   is_mostly_in_air = touches.count(touch => touch is none) * 2 > touches.size
