@@ -25,7 +25,7 @@ pub fn with_layers_shared(take inks: List<Ink>) -> List<Ink> {
 }
 
 // Only its layer changes. It never leaves the far legs, and it only goes back if it's filled in.
-spec fn is_moved_fairly(before: Ink, after: Ink) -> Bool {
+pub spec fn is_moved_fairly(before: Ink, after: Ink) -> Bool {
   identical(after, Ink { ..before, layer: after.layer })
     and (if before.layer.is_far_leg() { after.layer.is_far_leg() })
     and (if before.fill is none {

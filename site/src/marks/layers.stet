@@ -3,7 +3,7 @@
 import ../animal/parts { Part }
 import ../animal/pose { Pose }
 import ../geometry { Area, Bounds, Point, distance }
-import ./fills { with_fills_behind, with_layers_shared }
+import ./fills { is_moved_fairly, with_fills_behind, with_layers_shared }
 import ./hanging { Hanging }
 import ./mark { Trimming }
 import ./paint { Paint }
@@ -77,6 +77,19 @@ pub fn back_to_front(marks: [Worn], pose: Pose) -> List<Piece> {
 
 // A mark's inks as they're drawn, which is oldest first unless a fill would hide one.
 fn stacked_inks(worn: Worn, pose: Pose) -> List<Ink> {
+  // What's inside a fill comes after it, and isn't on a farther layer.
+  claim every i, outer in result {
+    every j, inner in result {
+      if outer.holds(inner) { i <= j and outer.layer.depth() <= inner.layer.depth() }
+    }
+  }
+
+  // No ink is lost, and none leaves the far legs.
+  claim result.size == inks(worn, pose).size
+  claim every ink in inks(worn, pose) {
+    any shown in result { is_moved_fairly(ink, shown) }
+  }
+
   with_fills_behind(with_layers_shared(inks(worn, pose)))
 }
 

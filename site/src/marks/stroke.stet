@@ -94,6 +94,17 @@ const longest_overrun = 10
 
 // The first and last dots of the loop, with as few as possible left off, or none if it's open.
 fn Stroke.loop_ends(self) -> (Int, Int)? {
+  spec end = @dots.size - 1
+  claim if result is some((first, last)) {
+    0 <= first <= 10 and end - 10 <= last <= end and @closes(first, last)
+  }
+
+  claim if result is none {
+    every first in 0..=10 {
+      every last in end - 10..=end { last < first or not @closes(first, last) }
+    }
+  }
+
   for left_off in 0..=min(longest_overrun * 2, @dots.size - 1) {
     for first in max(left_off - longest_overrun, 0)..=min(left_off, longest_overrun) {
       last = @dots.size - 1 - (left_off - first)
