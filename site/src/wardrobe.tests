@@ -1,8 +1,11 @@
 import json
 import test_tabs { BrowserTab, css, open_blank_tab, open_tab, wait }
-import ./child { begin_line, counts, draw_line, go_to, open_bare, seen_at }
-import ./geometry { point }
-import ./marks/stroke { Stroke }
+import ./child { begin_line, counts, draw_line, go_to, open_bare, reopen, seen_at }
+import ./geometry { Point, point }
+import ./marks/mark { Trimming }
+import ./marks/paint { Pin }
+import ./marks/shapes { ring }
+import ./marks/stroke { Crayon, Stroke }
 
 with test_tabs
 
@@ -131,4 +134,43 @@ test "a line or an example that's still being drawn is kept when the page is rel
 
   tab.reload()
   expect counts(tab) == "1 0 0 0 0"
+}
+
+fn line(crayon: Crayon, path: [Point]) -> Stroke { Stroke.through(crayon, :medium, path) }
+
+// A mark with one stroke that's measured from its first dot.
+fn saved_mark(stroke: Stroke, added: Stroke) -> Mark {
+  Mark { frame: 0, stroke, trimmings: [Trimming { dot: 0, stroke: added, knows_seats: true }] }
+}
+
+test "an earlier outfit opens with all its strokes, by today's rules, and isn't joined or parted" {
+  set_time_limit(120s)
+  hat = [point(700, 177), point(728, 100), point(766, 205), point(690, 205), point(710, 149)]
+  marks = [
+    // A hat that was a dangle, with a dab on its first dot.
+    saved_mark(line(:red, hat), line(:blue, [point(0, 0)])),
+    // A face that hid the eye that it had joined, and one that's round an eye that it hadn't.
+    saved_mark(line(:black, [point(260, 85)]), line(:yellow, ring(point(0, 0), 40))),
+    Mark { frame: 0, stroke: line(:black, [point(400, 85)]) },
+    Mark { frame: 0, stroke: line(:yellow, ring(point(400, 85), 40)) },
+    // A string with a line of 500 units on it.
+    saved_mark(
+      line(:red, [point(430, 400), point(430, 480)]),
+      line(:green, [point(0, 0), point(0, 500)]),
+    ),
+  ]
+
+  tab = open_bare()
+  tab.store(:local, "marks", json.encode(marks))
+  reopen(tab)
+  expect counts(tab) == "1 1 0 0 3"
+  expect seen_at(tab, hat[1]) == "#f0412f" and seen_at(tab, point(260, 85)) == "#221d26"
+
+  // Paint measures what's joined to it from the skin, so the dab has shifted there.
+  expect seen_at(tab, Pin(:head, hat[0], Pose.on(0)).skin(Pose.on(0)).origin) == "#2563eb"
+
+  // The next stroke has it all saved afresh.
+  draw_line(tab, [point(330, 300)])
+  kept = json.decode<List<Mark>>(tab.stored(:local, "marks") else panic("nothing is saved"))
+  expect kept.size == 6 and kept[..5] == marks
 }
