@@ -87,3 +87,16 @@ test "a bird takes in the dab that it's drawn round, and carries it" {
   perch = Pin(:body, point(400, 212), Pose.on(0)).at(Pose.on(540))
   expect is_black_at(tab, [perch - point(0, 32)]) and seen_at(tab, dab) != black
 }
+
+test "a large bird shows the dab that it's drawn round, in spite of the wing that it's lent" {
+  set_time_limit(120s)
+  (radius, toward_tail) = each((42.0, 0.0), (56.0, 0.0), (56.0, 34.0))
+  center = point(400, 212.0 - radius)
+  dab = center - point(toward_tail, 0)
+  tab = open_bare()
+  tab.click("Black")
+  draw_line(tab, [dab])
+  tab.click("Blue")
+  draw_line(tab, ring(center, radius))
+  expect counts(tab) == "0 0 0 1 0" and is_black_at(tab, [dab])
+}
