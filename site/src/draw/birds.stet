@@ -27,9 +27,10 @@ pub fn lend_features(pen: Pen, worn: Worn, pose: Pose) {
     patch(pen, [point(-2, -6), point(13, 1), point(-1, 6)].map(at => front + edge + at), "#f59f00")
   }
 
-  if is_clear(wing, added) {
+  wing_radii = point(0.42, 0.24) * distance(center, rear)
+  if is_clear(wing, added, reach: wing_radii.x) {
     flap = if bird.is_hopping() { 0.9 + (bird.shift().y * 0.25).sin() * 0.6 } else { -0.3 }
-    oval(pen, wing, point(0.42, 0.24) * distance(center, rear), color, tilt: flap)
+    oval(pen, wing, wing_radii, color, tilt: flap)
   }
 
   if is_clear(eye, added) {
@@ -38,4 +39,7 @@ pub fn lend_features(pen: Pen, worn: Worn, pose: Pose) {
   }
 }
 
-fn is_clear(place: Point, added: [Point]) -> Bool { added.all(at => distance(at, place) > 12.0) }
+// A feature needs 12 units of room, or as much as it can `reach` if that's more.
+fn is_clear(place: Point, added: [Point], reach: F64 = 0.0) -> Bool {
+  added.all(at => distance(at, place) > max(reach, 12.0))
+}
