@@ -241,6 +241,8 @@ fn take_scenery_in(edit marks: List<Worn>, stroke: Stroke, pose: Pose) -> List<S
   fill = stroke.fill()
   inside = marks.filter(worn => is_scenery_in(fill, worn, pose))
   marks.retain(worn => not is_scenery_in(fill, worn, pose))
+  prove inside.size == count_in(stroke, old marks, pose)
+  prove inside.size + marks.size == (old marks).size
   inside.flat_map(picture => strokes_of(picture, pose))
 }
 

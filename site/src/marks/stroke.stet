@@ -89,7 +89,7 @@ fn Stroke.closes(self, first: Int, last: Int) -> Bool {
 
 pub fn Stroke.ends_meet(self) -> Bool { @closes(0, @dots.size - 1) }
 
-// A crayon often runs on past its start, so 40 units at each end needn't be part of a loop.
+// A crayon often runs on past its start, so this many dots at each end, or 40 units, can be spare.
 const longest_overrun = 10
 
 // The first and last dots of the loop, with as few as possible left off, or none if it's open.
