@@ -66,6 +66,7 @@ hgroup p { margin: 0; color: var(--soft-ink) }
 }
 
 .stage canvas.erasing { cursor: cell }
+.stage canvas.pouring { cursor: pointer }
 
 /* The timeline */
 
@@ -119,6 +120,8 @@ hgroup p { margin: 0; color: var(--soft-ink) }
 
 .tips { display: flex; flex-wrap: wrap; justify-content: center; gap: 0.4rem }
 
+.pair { display: flex; gap: inherit }
+
 .tip {
   display: grid;
   place-content: center;
@@ -131,6 +134,7 @@ hgroup p { margin: 0; color: var(--soft-ink) }
 }
 
 .tip svg { width: 1.35rem; height: 1.35rem }
+.bucket svg { fill: inherit }
 .tip span { aspect-ratio: 1; border-radius: 50%; box-shadow: 0 0 0 1px rgb(58 51 64 / 0.4) }
 .tip[aria-pressed="true"] { border: 3px solid var(--ink) }
 

@@ -66,3 +66,10 @@ pub fn seen_at(tab: BrowserTab, at: Point) -> Text {
 pub fn counts(tab: BrowserTab) -> Text { tab.texts(css(".count")).join(" ") }
 
 pub fn remark(tab: BrowserTab) -> Text { tab.texts(css(".remark")).join("") }
+
+// Picks up the bucket, and presses with a color such as "Pink".
+pub fn pour(tab: BrowserTab, color: Str, at: Point) {
+  tab.click("Bucket")
+  tab.click(color)
+  draw_line(tab, [at])
+}

@@ -6,13 +6,14 @@ import ./hand
 import ./timeline
 import ./wardrobe
 
-pub type Command = undo | redo | wash | play_or_pause | eraser
+pub type Command = undo | redo | wash | play_or_pause | eraser | bucket
 
 pub const keys: List<shortcuts.Command<Command>> = [
   shortcuts.Command { id: Command.undo, label: "Undo", keys: "mod+z" },
   shortcuts.Command { id: Command.redo, label: "Redo", keys: "mod+shift+z" },
   shortcuts.Command { id: Command.play_or_pause, label: "Play or pause", keys: "p" },
   shortcuts.Command { id: Command.eraser, label: "Eraser", keys: "e" },
+  shortcuts.Command { id: Command.bucket, label: "Bucket", keys: "b" },
 ]
 
 pub fn run(command: Command) {
@@ -23,6 +24,7 @@ pub fn run(command: Command) {
     :wash => wardrobe.wash()
     :play_or_pause => timeline.play_or_pause()
     :eraser => hand.toggle_eraser()
+    :bucket => hand.pick_bucket()
   }
 }
 
@@ -42,7 +44,7 @@ pub view Commands() {
     <button class="ghost" disabled={not wardrobe.history.can_redo()} on.click={run(:redo)}>
       <Icon name={icons.redo_2}/>"Redo"
     </button>
-    <button class="ghost" disabled={wardrobe.outfit.worn.is_empty()} on.click={run(:wash)}>
+    <button class="ghost" disabled={wardrobe.outfit.is_bare()} on.click={run(:wash)}>
       <Icon name={icons.shower_head}/>"Wash"
     </button>
     <button class="ghost" data-tip="Download a picture" on.click={save_photo()}>

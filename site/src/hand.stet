@@ -15,15 +15,18 @@ const rub_length = 14.0
 
 const demonstration_seconds = 1.1
 
+pub type Tool = crayon | eraser | bucket
+
 type Gesture =
   | idle
   | drawing(pointer: Int, stroke: Stroke)
   | erasing(pointer: Int, last_rub: Point)
+  | pouring(pointer: Int)
   | demonstrating(strokes: List<Stroke>, share: F64)
 
 pub var crayon = Crayon.red
 pub var tip = Tip.medium
-pub var has_eraser = false
+pub var tool = Tool.crayon
 
 // Where the pointer is, while it's over the scene.
 pub var hovering: Point? = none
@@ -35,15 +38,19 @@ tested claim if @gesture is not :idle { not playback.playhead.is_moving() }
 
 pub fn pick_crayon(crayon: Crayon) {
   @crayon = crayon
-  @has_eraser = false
+  if @tool == :eraser { @tool = :crayon }
 }
 
 pub fn pick_tip(tip: Tip) {
   @tip = tip
-  @has_eraser = false
+  @tool = :crayon
 }
 
-pub fn toggle_eraser() { @has_eraser = not @has_eraser }
+pub fn toggle_eraser() {
+  @tool = if @tool == :eraser { :crayon } else { :eraser }
+}
+
+pub fn pick_bucket() { @tool = :bucket }
 
 // While this is true the whole scene holds still, so that a stroke belongs to one frame.
 pub fn is_busy() -> Bool { @gesture is not :idle }
@@ -53,7 +60,7 @@ pub fn wet_strokes() -> List<Stroke> {
   match @gesture {
     :drawing(_, stroke) => [stroke]
     :demonstrating(strokes, share) => partly_drawn(strokes, share)
-    :idle | :erasing(_, _) => []
+    :idle | :erasing(_, _) | :pouring(_) => []
   }
 }
 
@@ -75,10 +82,13 @@ pub fn press(pointer: Int, at: Point) {
   if is_busy() { return }
   playback.hold_still()
   @hovering = at
-  if @has_eraser {
-    rub(pointer, at)
-  } else {
-    @gesture = :drawing(pointer, Stroke.through(@crayon, @tip, [at]))
+  match @tool {
+    :crayon => @gesture = :drawing(pointer, Stroke.through(@crayon, @tip, [at]))
+    :eraser => rub(pointer, at)
+    :bucket => {
+      @gesture = :pouring(pointer)
+      wardrobe.pour(@crayon, at)
+    }
   }
 }
 
@@ -112,7 +122,7 @@ pub fn lift(pointer: Int) {
 
 fn is_held_by(pointer: Int) -> Bool {
   match @gesture {
-    :drawing(holder, _) | :erasing(holder, _) => holder == pointer
+    :drawing(holder, _) | :erasing(holder, _) | :pouring(holder) => holder == pointer
     :idle | :demonstrating(_, _) => false
   }
 }
@@ -122,6 +132,6 @@ pub fn finish() {
   match replace(edit @gesture, :idle) {
     :drawing(_, stroke) => wardrobe.add(stroke)
     :demonstrating(strokes, _) => wardrobe.add_whole(strokes)
-    :idle | :erasing(_, _) => {}
+    :idle | :erasing(_, _) | :pouring(_) => {}
   }
 }

@@ -20,7 +20,8 @@ pub view Stage() {
   <canvas
     id="scene"
     role="img"
-    class.erasing={hand.has_eraser}
+    class.erasing={hand.tool == :eraser}
+    class.pouring={hand.tool == :bucket}
     aria-label="A buffalo, {act_on(playback.frame).doing}"
     on.mount={await animate(element)}
     on.pointerdown={if event.button == 0 { hand.press(event.id, in_scene(event)) }}
@@ -93,6 +94,6 @@ fn draw(pen: Pen, camera: Camera, pose: Pose) {
   landscape.draw(pen, camera.in_view(), playback.playhead.walked())
   wet = hand.wet_strokes()
   watching = if wet.last() is some(stroke) { some(stroke.end()) } else { hand.hovering }
-  scene.draw_buffalo(pen, pose, wardrobe.outfit.worn, watching)
+  scene.draw_buffalo(pen, pose, wardrobe.outfit, watching)
   for stroke in wet { scene.draw_stroke(pen, stroke) }
 }

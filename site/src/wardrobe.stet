@@ -4,23 +4,29 @@ import extra/undo { History }
 import ./animal/pose { Pose }
 import ./geometry { Point }
 import ./marks/attachment { Kind }
+import ./marks/coats { Coats }
 import ./marks/examples { example }
 import ./marks/mark { Mark }
 import ./marks/outfit { Outcome, Outfit }
 import ./marks/rope { Air }
-import ./marks/stroke { Stroke }
+import ./marks/stroke { Crayon, Stroke }
 import ./marks/worn { brought_up_to_date }
 import ./playback
-import ./words { Remark, remark_on }
+import ./words { Remark, remark_on, remark_on_pour }
+
+// All that's saved of an outfit, and that Undo brings back.
+pub data Look { marks: List<Mark>, coats: Coats }
 
 pub var outfit = Outfit()
-pub var history = History<List<Mark>>.new(max_steps: 100)
+pub var history = History<Look>.new(max_steps: 100)
 pub var remark = Remark { grumble: "Please don't draw on me." }
 
 live saved = storage.slot("marks", List<Mark>(), on.outside_change: follow_other_tab())
+live saved_coats = storage.slot("coats", Coats(), on.outside_change: follow_other_coats())
 
 // On a first visit the buffalo already wears a few examples, to show what the page is for.
 task get_dressed {
+  @outfit.coats = @saved_coats.value
   if @saved.found is some(marks) {
     @outfit.change_into(marks.map(brought_up_to_date))
   } else {
@@ -36,19 +42,25 @@ fn follow_other_tab() {
   @history.clear()
 }
 
+fn follow_other_coats() {
+  @outfit.coats = @saved_coats.value
+  @history.clear()
+}
+
 // Every change starts here, since a tab that was frozen hasn't heard what the others have saved.
-fn newest_marks() -> List<Mark> {
+fn newest_look() -> Look {
   @saved.read_again()
-  @outfit.marks()
+  @saved_coats.read_again()
+  Look { marks: @outfit.marks(), coats: @outfit.coats }
 }
 
 pub fn add(stroke: Stroke) {
-  before = newest_marks()
+  before = newest_look()
   record(before, describe(@outfit.add(playback.frame, stroke)))
 }
 
 pub fn add_whole(strokes: [Stroke]) {
-  before = newest_marks()
+  before = newest_look()
   record(before, describe(@outfit.add_whole(playback.frame, strokes)))
 }
 
@@ -58,43 +70,55 @@ fn describe(outcome: Outcome) -> Remark {
   }
 }
 
+pub fn pour(crayon: Crayon, at: Point) {
+  before = newest_look()
+  if @outfit.pour(crayon, at, Pose.on(playback.frame)) is some(poured) {
+    record(before, remark_on_pour(poured, crayon))
+  }
+}
+
 pub fn erase(at: Point) {
-  before = newest_marks()
+  before = newest_look()
   if @outfit.erase(at, Pose.on(playback.frame)) {
     record(before, Remark { label: "Rubbed out!", grumble: "Keep going." })
   }
 }
 
 pub fn wash() {
-  before = newest_marks()
-  @outfit.change_into([])
+  before = newest_look()
+  @outfit = Outfit()
   record(before, Remark { label: "All clean!", grumble: "At last. Let's keep it that way." })
 }
 
-fn record(take before: List<Mark>, remark: Remark) {
+fn record(take before: Look, remark: Remark) {
   @history.record(before)
+  save(remark)
+}
+
+fn save(remark: Remark) {
   @saved.set(@outfit.marks())
+  @saved_coats.set(@outfit.coats)
   @remark = remark
 }
 
 pub fn undo() {
-  var marks = newest_marks()
-  if @history.undo(edit marks) {
-    return_to(marks, Remark { label: "Undone!", grumble: "Make up your mind." })
+  var look = newest_look()
+  if @history.undo(edit look) {
+    return_to(look, Remark { label: "Undone!", grumble: "Make up your mind." })
   }
 }
 
 pub fn redo() {
-  var marks = newest_marks()
-  if @history.redo(edit marks) {
-    return_to(marks, Remark { label: "Redone!", grumble: "Here we go again." })
+  var look = newest_look()
+  if @history.redo(edit look) {
+    return_to(look, Remark { label: "Redone!", grumble: "Here we go again." })
   }
 }
 
-fn return_to(marks: [Mark], remark: Remark) {
-  @outfit.change_into(marks)
-  @saved.set(marks)
-  @remark = remark
+fn return_to(look: Look, remark: Remark) {
+  @outfit.change_into(look.marks)
+  @outfit.coats = look.coats
+  save(remark)
 }
 
 pub fn ride(seconds: F64, pose: Pose) {

@@ -1,6 +1,8 @@
 // What the page calls each kind of mark, and what the buffalo has to say about it.
+import ./animal/parts { Part }
 import ./marks/attachment { Kind }
 import ./marks/outfit { Outcome }
+import ./marks/stroke { Crayon }
 
 pub table title(kind: Kind) -> Str {
   :skin    => "Paint"
@@ -39,5 +41,18 @@ pub fn remark_on(outcome: Outcome, count: Int) -> Remark {
       label: "Added to the {title(kind).lower_ascii()}!",
       grumble: "Oh. There's more.",
     }
+  }
+}
+
+const coat_grumbles = [
+  "Gray went with everything.",
+  "I already had a coat.",
+  "That's cold. And wet.",
+]
+
+pub fn remark_on_pour(part: Part, crayon: Crayon) -> Remark {
+  Remark {
+    label: "{crayon.label} {part.label}!",
+    grumble: coat_grumbles[(Int(part) + Int(crayon)) % 3],
   }
 }

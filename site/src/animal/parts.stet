@@ -1,4 +1,6 @@
 // The parts of the buffalo. One with a greater depth is nearer to the child, and covers the others.
+import json { Json }
+
 pub table Part   | label: Str      | depth: Int {
   far_hind_leg   | "far back leg"  | 1
   far_front_leg  | "far front leg" | 2
@@ -12,6 +14,8 @@ pub table Part   | label: Str      | depth: Int {
   right_horn     | "right horn"    | 10
   head           | "head"          | 11
 }
+
+pub Part is Json
 
 pub fn Part.is_far_leg(self) -> Bool { self is :far_hind_leg | :far_front_leg }
 

@@ -3,25 +3,36 @@ import browser
 import ../animal/hide { Hide }
 import ../animal/parts { Part }
 import ../geometry { Point, mix, point }
+import ../marks/stroke { Crayon }
 import ./pen { Pen, line, patch }
+import ./shades { Shades, shades_of }
 
 pub const outline_color = "#3a3340"
-pub const coat = "#8b8797"
+pub const coat = gray.plain
 
-const shaded_coat = "#7a7688"
-const far_coat = "#666274"
+const gray = Shades { plain: "#8b8797", light: "#9a96a6", dark: "#7a7688", far: "#666274" }
+const ivory = Shades { ..gray, plain: "#f3e6c8", dark: "#d6c39b" }
 const hair = "#4a4352"
 const outline_width = 7.0
 
-pub fn draw(pen: Pen, part: Part, hide: Hide) {
+pub fn draw(pen: Pen, part: Part, hide: Hide, poured: Crayon?) {
+  shades = poured.map(shades_of) else bare(part)
   match part {
-    :far_hind_leg | :far_front_leg => leg(pen, hide, far_coat)
-    :near_hind_leg | :near_front_leg => leg(pen, hide, coat)
-    :tail => tail(pen, hide)
-    :body => body(pen, hide)
-    :left_ear | :right_ear => ear(pen, hide)
-    :left_horn | :right_horn => horn(pen, hide)
-    :head => solid(pen, hide.outline(), coat)
+    :far_hind_leg | :far_front_leg => leg(pen, hide, shades.far)
+    :near_hind_leg | :near_front_leg => leg(pen, hide, shades.plain)
+    :tail => tail(pen, hide, shades.plain)
+    :body => body(pen, hide, shades)
+    :left_ear | :right_ear => ear(pen, hide, shades.plain)
+    :left_horn | :right_horn => horn(pen, hide, shades)
+    :head => solid(pen, hide.outline(), shades.plain)
+  }
+}
+
+fn bare(part: Part) -> Shades {
+  match part {
+    :left_horn | :right_horn => ivory
+    :tail => Shades { ..gray, plain: gray.dark }
+    else => gray
   }
 }
 
@@ -49,12 +60,12 @@ fn leaf(hide: Hide, from: F64, to: F64, across: F64, low: F64, high: F64) -> Lis
     + lengthwise(hide, to, from, share => across + high * arch(share))
 }
 
-fn body(pen: Pen, hide: Hide) {
-  solid(pen, hide.outline(), coat)
-  patch(pen, leaf(hide, 3, 39, 1, 0, -0.2), shaded_coat)
-  patch(pen, leaf(hide, 6, 30, 0.07, -0.03, 0.05), "#9a96a6")
+fn body(pen: Pen, hide: Hide, shades: Shades) {
+  solid(pen, hide.outline(), shades.plain)
+  patch(pen, leaf(hide, 3, 39, 1, 0, -0.2), shades.dark)
+  patch(pen, leaf(hide, 6, 30, 0.07, -0.03, 0.05), shades.light)
   for along in [28.6, 30.2] {
-    line(pen, crease(hide, along, 0.25, 0.62, -0.6), shaded_coat, 4)
+    line(pen, crease(hide, along, 0.25, 0.62, -0.6), shades.dark, 4)
   }
 }
 
@@ -69,19 +80,19 @@ fn leg(pen: Pen, hide: Hide, color: Str) {
   patch(pen, hide.outline(from: 17), hair)
 }
 
-fn tail(pen: Pen, hide: Hide) {
-  solid(pen, hide.outline(), shaded_coat)
+fn tail(pen: Pen, hide: Hide, color: Str) {
+  solid(pen, hide.outline(), color)
   patch(pen, hide.outline(from: 16), hair)
 }
 
-fn ear(pen: Pen, hide: Hide) {
-  solid(pen, hide.outline(), coat)
+fn ear(pen: Pen, hide: Hide, color: Str) {
+  solid(pen, hide.outline(), color)
   patch(pen, leaf(hide, 2, 11, 0.5, -0.27, 0.27), "#dba9a6")
 }
 
-fn horn(pen: Pen, hide: Hide) {
-  solid(pen, hide.outline(), "#f3e6c8")
+fn horn(pen: Pen, hide: Hide, shades: Shades) {
+  solid(pen, hide.outline(), shades.plain)
   for along in [3.5, 5.5, 7.5, 9.5, 11.5] {
-    line(pen, crease(hide, along, 0.06, 0.94, 0.4), "#d6c39b", 3)
+    line(pen, crease(hide, along, 0.06, 0.94, 0.4), shades.dark, 3)
   }
 }

@@ -4,8 +4,8 @@ import ../animal/pose { Pose }
 import ../camera { Camera }
 import ../geometry { Point, point, progress }
 import ../marks/layers { Ink, back_to_front }
+import ../marks/outfit { Outfit }
 import ../marks/stroke { Stroke }
-import ../marks/worn { Worn }
 import ./birds
 import ./buffalo
 import ./face
@@ -18,12 +18,13 @@ pub fn aim(pen: Pen, camera: Camera) {
   pen.line_join = :round
 }
 
-pub fn draw_buffalo(pen: Pen, pose: Pose, marks: [Worn], watching: Point?) {
+pub fn draw_buffalo(pen: Pen, pose: Pose, outfit: Outfit, watching: Point?) {
+  (marks, coats) = (outfit.worn, outfit.coats)
   gloom = progress(0, 12, F64(marks.count(worn => worn.kind() != :scenery)))
   for piece in back_to_front(marks, pose) {
     match piece {
       :hide(part) => {
-        buffalo.draw(pen, part, pose.hide(part))
+        buffalo.draw(pen, part, pose.hide(part), coats.get(part))
         if part == :head { face.draw(pen, pose.stance, watching, gloom) }
       }
       :ink(ink) => draw_ink(pen, ink)

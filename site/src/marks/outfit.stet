@@ -1,13 +1,15 @@
 // Everything that the buffalo is wearing, oldest first.
+import ../animal/parts { Part }
 import ../animal/pose { Pose }
 import ../animal/routine { Frame }
 import ../geometry { Area, Bounds, Point }
 import ./attachment { Kind, choose }
+import ./coats { Coats }
 import ./contact { is_leg_sized, measure }
 import ./layers { inks, mark_seen_at, reaches }
 import ./mark { Mark }
 import ./rope { Air }
-import ./stroke { Stroke }
+import ./stroke { Crayon, Stroke }
 import ./worn { Worn }
 
 const eraser_reach = 12.0
@@ -17,9 +19,11 @@ const largest_load = 200.0
 // In tenths of a unit, as dots are, so that a line of just this size is never rounded past it.
 const largest_trimming = 4000
 
-pub type Outfit { pub readonly worn: List<Worn> }
+pub type Outfit { pub readonly worn: List<Worn>, pub coats: Coats = Map() }
 
 pub fn Outfit.new() -> Outfit { Outfit { worn: [] } }
+
+pub fn Outfit.is_bare(self) -> Bool { @worn.is_empty() and @coats.is_empty() }
 
 pub fn Outfit.count(self, kind: Kind) -> Int { @worn.count(worn => worn.kind() == kind) }
 
@@ -71,6 +75,14 @@ pub fn Outfit.erase(edit self, at: Point, pose: Pose) -> Bool {
   seen = mark_seen_at(@worn, at, eraser_reach, pose) else return false
   _ = @worn.remove(seen)
   true
+}
+
+// Pours a color at a point, and returns where it went, or none if nothing changed.
+pub fn Outfit.pour(edit self, crayon: Crayon, at: Point, pose: Pose) -> Part? {
+  part = try pose.part_at(at)
+  if @coats.get(part) == crayon { return none }
+  @coats[part] = crayon
+  part
 }
 
 // What became of a stroke. It's either a mark of its own, or a trimming on a mark of that kind.
