@@ -10,6 +10,7 @@ import ./geometry { Point, point }
 
 with test_tabs
 
+const red = "#f0412f"
 const pink = "#ff7ac0"
 const blue = "#2563eb"
 
@@ -126,4 +127,38 @@ test "Wash takes coats even when there are no marks, and can be undone" {
   tab.click("Undo")
   wait(200ms)
   expect seen_at(tab, flank) == pink
+}
+
+test "the eraser takes a coat only if it takes no mark, and each is one step" {
+  set_time_limit(120s)
+  (on_line, above) = (point(440, 300), point(440, 250))
+  tab = open_bare()
+  draw_line(tab, [point(400, 300), point(480, 300)])
+  pour(tab, "Blue", on_line)
+  expect seen_at(tab, on_line) == red and seen_at(tab, above) == blue
+
+  tab.click("Eraser")
+  draw_line(tab, each([above, on_line], [on_line, above]))
+  expect counts(tab) == "0 0 0 0 0" and seen_at(tab, on_line) == blue
+  for _ in 0..2 { draw_line(tab, [on_line]) }
+  expect seen_at(tab, on_line) == coat
+  for color in [blue, red] {
+    tab.click("Undo")
+    wait(200ms)
+    expect seen_at(tab, on_line) == color and seen_at(tab, above) == blue
+  }
+}
+
+test "the eraser takes the coat where it was pressed, when it's lifted, and no other" {
+  set_time_limit(120s)
+  tab = open_bare()
+  for at in [flank, cheek] { pour(tab, "Pink", at) }
+  tab.click("Eraser")
+  draw_line(tab, [point(430, 100), flank])
+  begin_line(tab, [cheek, flank])
+  wait(200ms)
+  expect seen_at(tab, cheek) == pink and seen_at(tab, flank) == pink
+  tab.pointer_up()
+  wait(200ms)
+  expect seen_at(tab, cheek) == coat and seen_at(tab, flank) == pink
 }

@@ -1,4 +1,5 @@
 // The crayon in the child's hand, and the line that it's drawing.
+import ./animal/parts { Part }
 import ./animal/pose { Pose }
 import ./geometry { Point, distance, heading }
 import ./marks/attachment { Kind }
@@ -20,7 +21,8 @@ pub type Tool = crayon | eraser | bucket
 type Gesture =
   | idle
   | drawing(pointer: Int, stroke: Stroke)
-  | erasing(pointer: Int, last_rub: Point)
+  // `to_strip` is the part that was pressed, until a mark is taken in place of its coat.
+  | erasing(pointer: Int, last_rub: Point, to_strip: Part?)
   | pouring(pointer: Int)
   | demonstrating(strokes: List<Stroke>, share: F64)
 
@@ -60,7 +62,7 @@ pub fn wet_strokes() -> List<Stroke> {
   match @gesture {
     :drawing(_, stroke) => [stroke]
     :demonstrating(strokes, share) => partly_drawn(strokes, share)
-    :idle | :erasing(_, _) | :pouring(_) => []
+    :idle | :erasing(_, _, _) | :pouring(_) => []
   }
 }
 
@@ -84,7 +86,7 @@ pub fn press(pointer: Int, at: Point) {
   @hovering = at
   match @tool {
     :crayon => @gesture = :drawing(pointer, Stroke.through(@crayon, @tip, [at]))
-    :eraser => rub(pointer, at)
+    :eraser => rub(pointer, at, Pose.on(playback.frame).part_at(at))
     :bucket => {
       @gesture = :pouring(pointer)
       wardrobe.pour(@crayon, at)
@@ -92,9 +94,9 @@ pub fn press(pointer: Int, at: Point) {
   }
 }
 
-fn rub(pointer: Int, at: Point) {
-  @gesture = :erasing(pointer, at)
-  wardrobe.erase(at)
+fn rub(pointer: Int, at: Point, to_strip: Part?) {
+  took_mark = wardrobe.erase(at)
+  @gesture = :erasing(pointer, at, if took_mark { none } else { to_strip })
 }
 
 pub fn move(pointer: Int, at: Point) {
@@ -109,8 +111,8 @@ pub fn move(pointer: Int, at: Point) {
   if edit @gesture is :drawing(_, stroke) { stroke.extend_to(at) }
 
   // A quick hand goes far in one move, and rubs all the way there.
-  while @gesture is :erasing(_, last_rub) and distance(last_rub, at) >= rub_length {
-    rub(pointer, last_rub + heading(last_rub, at) * rub_length)
+  while @gesture is :erasing(_, last_rub, to_strip) and distance(last_rub, at) >= rub_length {
+    rub(pointer, last_rub + heading(last_rub, at) * rub_length, to_strip)
   }
 }
 
@@ -122,7 +124,7 @@ pub fn lift(pointer: Int) {
 
 fn is_held_by(pointer: Int) -> Bool {
   match @gesture {
-    :drawing(holder, _) | :erasing(holder, _) | :pouring(holder) => holder == pointer
+    :drawing(holder, _) | :erasing(holder, _, _) | :pouring(holder) => holder == pointer
     :idle | :demonstrating(_, _) => false
   }
 }
@@ -132,6 +134,7 @@ pub fn finish() {
   match replace(edit @gesture, :idle) {
     :drawing(_, stroke) => wardrobe.add(stroke)
     :demonstrating(strokes, _) => wardrobe.add_whole(strokes)
-    :idle | :erasing(_, _) | :pouring(_) => {}
+    :erasing(_, _, some(part)) => wardrobe.strip(part)
+    :idle | :erasing(_, _, none) | :pouring(_) => {}
   }
 }

@@ -1,6 +1,7 @@
 // The outfit that's on the page, and the ways to change it.
 import storage
 import extra/undo { History }
+import ./animal/parts { Part }
 import ./animal/pose { Pose }
 import ./geometry { Point }
 import ./marks/attachment { Kind }
@@ -77,10 +78,19 @@ pub fn pour(crayon: Crayon, at: Point) {
   }
 }
 
-pub fn erase(at: Point) {
+// Returns whether there was a mark to take.
+pub fn erase(at: Point) -> Bool {
   before = newest_look()
-  if @outfit.erase(at, Pose.on(playback.frame)) {
-    record(before, Remark { label: "Rubbed out!", grumble: "Keep going." })
+  if not @outfit.erase(at, Pose.on(playback.frame)) { return false }
+  record(before, Remark { label: "Rubbed out!", grumble: "Keep going." })
+  true
+}
+
+// Takes the coat off a part, if it has one.
+pub fn strip(part: Part) {
+  before = newest_look()
+  if @outfit.coats.swap_remove(part) is not none {
+    record(before, Remark { label: "Rubbed out!", grumble: "It wasn't my color." })
   }
 }
 
