@@ -2,9 +2,9 @@
 import browser
 import ../animal/hide { Hide }
 import ../animal/parts { Part }
-import ../geometry { Point, mix, point }
+import ../geometry { Point, curve_through, mix, point }
 import ../marks/stroke { Crayon }
-import ./pen { Pen, line, patch }
+import ./pen { Pen, inside, line, patch }
 import ./shades { Shades, shades_of }
 
 pub const outline_color = "#3a3340"
@@ -78,6 +78,15 @@ fn leg(pen: Pen, hide: Hide, color: Str) {
   line(pen, hide.outline(from: 11), outline_color, outline_width)
   patch(pen, hide.outline(from: 9), color)
   patch(pen, hide.outline(from: 17), hair)
+}
+
+// The top of a near leg, for when it can't melt into the body. It's drawn with the body, and only
+// on it, so that it too cuts off no paint.
+pub fn draw_leg_top(pen: Pen, hide: Hide, trunk: Hide, poured: Crayon?) {
+  side: List<Point> = [point(4, 0), point(3, 0), point(2, 0), point(0.8, 0.04), point(0.15, 0.2)]
+  around = side + [point(0, 0.5)] + side.reversed().map(at => point(at.x, 1.0 - at.y))
+  edge = curve_through(around, 4).map(at => hide.at(at.x, at.y))
+  inside(pen, trunk.outline(), () => solid(pen, edge, poured?.color else gray.plain))
 }
 
 fn tail(pen: Pen, hide: Hide, color: Str) {

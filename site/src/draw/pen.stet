@@ -40,3 +40,12 @@ pub fn within(pen: Pen, axes: Axes, draw: fn()) {
   draw()
   pen.restore()
 }
+
+// Draws only what falls inside an outline.
+pub fn inside(pen: Pen, outline: [Point], draw: fn()) {
+  pen.save()
+  follow(pen, outline)
+  pen.clip()
+  draw()
+  pen.restore()
+}

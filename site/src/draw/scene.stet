@@ -1,8 +1,10 @@
 // Draws one whole picture.
 import browser
+import ../animal/parts { Part }
 import ../animal/pose { Pose }
 import ../camera { Camera }
 import ../geometry { Point, point, progress }
+import ../marks/coats { Coats }
 import ../marks/layers { Ink, back_to_front }
 import ../marks/outfit { Outfit }
 import ../marks/stroke { Stroke }
@@ -25,13 +27,24 @@ pub fn draw_buffalo(pen: Pen, pose: Pose, outfit: Outfit, watching: Point?) {
     match piece {
       :hide(part) => {
         buffalo.draw(pen, part, pose.hide(part), coats.get(part))
-        if part == :head { face.draw(pen, pose.stance, watching, gloom) }
+        if part == :body { draw_leg_tops(pen, pose, coats) }
+        if part == :head {
+          face.draw(pen, pose.stance, watching, gloom, coats.get(part))
+        }
       }
       :ink(ink) => draw_ink(pen, ink)
     }
   }
 
   for worn in marks { birds.lend_features(pen, worn, pose) }
+}
+
+fn draw_leg_tops(pen: Pen, pose: Pose, coats: Coats) {
+  for leg in Part.all {
+    if leg.is_near_leg() and coats.get(leg) != coats.get(:body) {
+      buffalo.draw_leg_top(pen, pose.hide(leg), pose.hide(:body), coats.get(leg))
+    }
+  }
 }
 
 fn draw_ink(pen: Pen, ink: Ink) {
