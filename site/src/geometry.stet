@@ -122,3 +122,33 @@ pub fn Area.covers(self, target: Point) -> Bool {
 }
 
 pub fn Area.holds(self, points: [Point]) -> Bool { points.all(at => @covers(at)) }
+
+// How much it covers, as the canvas fills it, so a line that crosses itself or goes round twice
+// counts each place once. It's added up in rows that are 1 high, which is exact for a simple shape
+// whose corners are on whole numbers.
+pub fn Area.size(self) -> F64 {
+  var rows = List.filled(@row_at(@bounds.high.y), List<(F64, Int)>())
+  for i, from in @edge {
+    to = @edge[(i + 1) % @edge.size]
+    for row in @row_at(min(from.y, to.y))..@row_at(max(from.y, to.y)) {
+      x = mix(from.x, to.x, progress(from.y, to.y, @bounds.low.y + F64(row) + 0.5))
+      rows[row].push((x, if to.y > from.y { 1 } else { -1 }))
+    }
+  }
+
+  rows.sum(crossings => width_inside(crossings.sorted_by(((x, _)) => x)))
+}
+
+fn Area.row_at(self, y: F64) -> Int { (y - @bounds.low.y).round().to_int_clamped() }
+
+// Each crossing is where the edge cuts a row, from left to right, and 1 or -1 for which way it
+// goes.
+fn width_inside(crossings: [(F64, Int)]) -> F64 {
+  var width = 0.0, turns = 0
+  for i, (x, way) in crossings {
+    if turns != 0 { width += x - crossings[i - 1].0 }
+    turns += way
+  }
+
+  width
+}

@@ -1,7 +1,6 @@
 // What the page calls each kind of mark, and what the buffalo has to say about it.
-import ./animal/parts { Part }
 import ./marks/attachment { Kind }
-import ./marks/outfit { Outcome }
+import ./marks/outfit { Outcome, Poured }
 import ./marks/stroke { Crayon }
 
 pub table title(kind: Kind) -> Str {
@@ -50,9 +49,17 @@ const coat_grumbles = [
   "That's cold. And wet.",
 ]
 
-pub fn remark_on_pour(part: Part, crayon: Crayon) -> Remark {
-  Remark {
-    label: "{crayon.label} {part.label}!",
-    grumble: coat_grumbles[(Int(part) + Int(crayon)) % 3],
+const shape_grumbles = ["At least it's inside the lines.", "Now it's heavier.", "Mind the drips."]
+
+pub fn remark_on_pour(poured: Poured, crayon: Crayon) -> Remark {
+  match poured {
+    :shape(kind) => Remark {
+      label: "{crayon.label} {title(kind).lower_ascii()}!",
+      grumble: shape_grumbles[(Int(kind) + Int(crayon)) % 3],
+    }
+    :coat(part) => Remark {
+      label: "{crayon.label} {part.label}!",
+      grumble: coat_grumbles[(Int(part) + Int(crayon)) % 3],
+    }
   }
 }

@@ -49,8 +49,8 @@ fn draw_leg_tops(pen: Pen, pose: Pose, coats: Coats) {
 
 fn draw_ink(pen: Pen, ink: Ink) {
   if ink.fill is some(fill) {
-    patch(pen, fill.edge, ink.crayon.color)
-    patch(pen, fill.edge, "rgb(255 255 255 / 0.45)")
+    patch(pen, fill.edge, (ink.poured else ink.crayon).color)
+    if ink.poured is none { patch(pen, fill.edge, "rgb(255 255 255 / 0.45)") }
   }
 
   line(pen, ink.points, ink.crayon.color, ink.tip.width)

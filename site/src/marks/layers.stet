@@ -12,7 +12,15 @@ import ./worn { Worn }
 
 pub type Layer = backdrop | on(Part) | foreground
 
-pub data Ink { layer: Layer, crayon: Crayon, tip: Tip, points: List<Point>, fill: Area? = none }
+pub data Ink {
+  layer: Layer,
+  crayon: Crayon,
+  tip: Tip,
+  points: List<Point>,
+  fill: Area? = none,
+  // The fill's color, if it's not just a pale shade of the line's.
+  poured: Crayon? = none,
+}
 
 pub type Piece = hide(Part) | ink(Ink)
 
@@ -125,9 +133,9 @@ fn first_inks(worn: Worn, pose: Pose) -> List<Ink> {
   (stroke, points) = (worn.mark.stroke, worn.points(pose))
   match worn.hold {
     :skin(paint) => split_by_part(stroke, paint, points)
-    // A ring that hangs from the nose or an ear is left open.
-    :dangle(_) | :cord(_) => [ink_of(stroke, layer_at(worn, 0), points)]
-    :bird(_) | :scenery => [fillable_ink(stroke, layer_at(worn, 0), points)]
+    // A ring that hangs from the nose or an ear is left open, until it's poured into.
+    :dangle(_) | :cord(_) if stroke.poured is none => [ink_of(stroke, layer_at(worn, 0), points)]
+    else => [fillable_ink(stroke, layer_at(worn, 0), points)]
   }
 }
 
@@ -141,7 +149,7 @@ fn trimming_ink(worn: Worn, trimming: Trimming, pose: Pose) -> Ink {
 }
 
 fn fillable_ink(stroke: Stroke, layer: Layer, take points: List<Point>) -> Ink {
-  Ink { ..ink_of(stroke, layer, points), fill: stroke.cutout(points) }
+  Ink { ..ink_of(stroke, layer, points), fill: stroke.cutout(points), poured: stroke.poured }
 }
 
 fn ink_of(stroke: Stroke, layer: Layer, take points: List<Point>) -> Ink {
@@ -241,10 +249,21 @@ fn Ink.gap_to(self, target: Point) -> F64 {
   max(nearest - @tip.width / 2.0, 0.0)
 }
 
+// The depth of the part that's seen at `target`. It hides any ink that's farther away than that.
+pub fn depth_of_buffalo(target: Point, pose: Pose) -> Int {
+  pose.part_at(target).map(part => Piece.hide(part).depth()) else 0
+}
+
+// The layer on which each of a mark's strokes has its fill, or would if it were poured into.
+pub fn fill_layers(worn: Worn, pose: Pose) -> List<Layer> {
+  layers = with_layers_shared(inks(worn, pose)).map(ink => ink.layer)
+  layers[..1] + layers.last_items(worn.mark.trimmings.size)
+}
+
 // Which of the marks is seen at `target`, or else the nearest that's within `reach`. One that the
 // buffalo hides there doesn't count.
 pub fn mark_seen_at(marks: [Worn], target: Point, reach: F64, pose: Pose) -> Int? {
-  hidden_below = pose.part_at(target).map(part => Piece.hide(part).depth()) else 0
+  hidden_below = depth_of_buffalo(target, pose)
   var seen: Int? = none, least_gap = F64.infinity(), seen_depth = 0
   for i, worn in marks {
     for ink in with_layers_shared(inks(worn, pose)) {

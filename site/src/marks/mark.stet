@@ -11,5 +11,10 @@ pub data Trimming { dot: Int, stroke: Stroke, knows_seats: Bool = false }
 pub data Mark { frame: Frame, stroke: Stroke, trimmings: List<Trimming> = [] }
   where trimmings.all(trimming => 0 <= trimming.dot < stroke.dots.size)
 
+// The strokes of a mark are numbered from 0, which is its first, on through its trimmings.
+pub fn Mark.stroke_at(self, number: Int) -> read Stroke {
+  if number == 0 { @stroke } else { @trimmings[number - 1].stroke }
+}
+
 pub Trimming is Json
 pub Mark is Json

@@ -4,6 +4,7 @@ import ../animal/pose { Pose }
 import ../animal/routine { Frame }
 import ../geometry { Area, Bounds, Point }
 import ./attachment { Kind, choose }
+import ./bucket { shape_at }
 import ./coats { Coats }
 import ./contact { is_leg_sized, measure }
 import ./layers { inks, mark_seen_at, reaches }
@@ -62,8 +63,8 @@ fn keep_or_put_on(mark: Mark, wearing: [Worn]) -> Worn {
   claim result.mark == mark
 
   for worn in wearing {
-    if worn.mark.frame == mark.frame and worn.mark.stroke == mark.stroke {
-      return worn.with_trimmings(mark.trimmings)
+    if worn.mark.frame == mark.frame and worn.mark.stroke.is_same_line(mark.stroke) {
+      return worn.changed_to(mark)
     }
   }
 
@@ -77,12 +78,22 @@ pub fn Outfit.erase(edit self, at: Point, pose: Pose) -> Bool {
   true
 }
 
+// What a color went into, which is a shape in a mark of that kind, or the coat of that part.
+pub type Poured = shape(Kind) | coat(Part)
+
 // Pours a color at a point, and returns where it went, or none if nothing changed.
-pub fn Outfit.pour(edit self, crayon: Crayon, at: Point, pose: Pose) -> Part? {
+pub fn Outfit.pour(edit self, crayon: Crayon, at: Point, pose: Pose) -> Poured? {
+  if shape_at(@worn, at, pose) is some(shape) {
+    edit worn = @worn[shape.mark]
+    if worn.mark.stroke_at(shape.stroke).poured == crayon { return none }
+    worn.pour(shape.stroke, crayon)
+    return :shape(worn.kind())
+  }
+
   part = try pose.part_at(at)
   if @coats.get(part) == crayon { return none }
   @coats[part] = crayon
-  part
+  :coat(part)
 }
 
 // What became of a stroke. It's either a mark of its own, or a trimming on a mark of that kind.

@@ -25,7 +25,9 @@ pub table Tip | label: Str | width: F64 {
 pub type Tenths = Int where -1_000_000 <= it <= 1_000_000
 pub data Dot { x: Tenths, y: Tenths }
 
-pub data Stroke { crayon: Crayon, tip: Tip, dots: List<Dot> } where dots.size >= 1
+// `poured` is the color that the bucket has filled it with.
+pub data Stroke { crayon: Crayon, tip: Tip, dots: List<Dot>, poured: Crayon? = none }
+  where dots.size >= 1
 
 pub Crayon is Json
 pub Tip is Json
@@ -64,7 +66,7 @@ pub fn Stroke.extend_to(edit self, pointer: Point) {
 pub fn Stroke.points(self) -> List<Point> { @dots.map(dot => dot.point()) }
 
 pub fn Stroke.moved(self, move: fn(Dot) -> Dot) -> Stroke {
-  Stroke { crayon: @crayon, tip: @tip, dots: @dots.map(move) }
+  Stroke { crayon: @crayon, tip: @tip, dots: @dots.map(move), poured: @poured }
 }
 
 // How near the middle of the line has to come to something to touch it. It allows for a near miss.
@@ -121,14 +123,32 @@ pub fn Stroke.is_winding(self) -> Bool { @length() > @gap() * 2.5 }
 
 pub fn Stroke.is_straight(self) -> Bool { @length() <= @gap() * 1.2 }
 
-// A loop that's small enough can be filled in, like a shape cut from paper. This is what's filled
-// when the dots are at `points`, which leaves out any overrun.
-pub fn Stroke.cutout(self, points: [Point]) -> Area? {
+// Whether two strokes are the same but for what's been poured into them.
+pub fn Stroke.is_same_line(self, other: Stroke) -> Bool {
+  @crayon == other.crayon and @tip == other.tip and @dots == other.dots
+}
+
+// What's inside its loop when the dots are at `points`, which leaves out any overrun.
+pub fn Stroke.inside(self, points: [Point]) -> Area? {
   require points.size == @dots.size
 
-  if @length() >= 700.0 { return none }
-  (first, last) = try @loop_ends()
-  Area(points[first..last + 1])
+  if @loop_ends() is some((first, last)) { return Area(points[first..last + 1]) }
+
+  // Rounding can part ends that only just met, as a shape is picked up. It keeps its color.
+  if @poured is none { none } else { Area(points) }
+}
+
+// What's filled in, like a shape cut from paper. A long loop is hollow until it's poured into.
+pub fn Stroke.cutout(self, points: [Point]) -> Area? {
+  if @poured is none and @length() >= 700.0 { none } else { @inside(points) }
+}
+
+// How much its loop covers as it was drawn, in halves of a square tenth. That's a whole number, so
+// two shapes that are alike come out equal, wherever they lie.
+pub fn Stroke.area(self) -> Int {
+  tenths = @dots.map(dot => point(F64(dot.x - @dots[0].x), F64(dot.y - @dots[0].y)))
+  area = @inside(tenths) else return 0
+  (area.size() * 2.0).round().to_int_clamped()
 }
 
 pub fn Stroke.fill(self) -> Area? { @cutout(@points()) }

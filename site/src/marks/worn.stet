@@ -12,7 +12,7 @@ import ./mount { Mount, is_shifted }
 import ./paint { Paint, Pin, owners, seated_owners }
 import ./rope { Air }
 import ./seat { seat_of }
-import ./stroke { Dot, Stroke }
+import ./stroke { Crayon, Dot, Stroke }
 
 pub type Hold = skin(Paint) | dangle(Hanging) | cord(Hanging) | bird(Bird) | scenery
 
@@ -218,8 +218,26 @@ pub fn Worn.trim(edit self, strokes: [Stroke], pose: Pose) {
   }
 }
 
-pub fn Worn.with_trimmings(self, trimmings: [Trimming]) -> Worn {
-  Worn { mark: Mark { ..@mark, trimmings }, hold: @hold }
+// The same hold, for a mark that differs only in its trimmings and in what's poured into it.
+pub fn Worn.changed_to(self, mark: Mark) -> Worn {
+  require mark.frame == @mark.frame and mark.stroke.is_same_line(@mark.stroke)
+  claim result.mark == mark and identical(result.hold, @hold)
+
+  Worn { mark, hold: @hold }
+}
+
+// Pours a color into one of the mark's strokes.
+pub fn Worn.pour(edit self, number: Int, crayon: Crayon) {
+  if number == 0 {
+    @mark.stroke.poured = crayon
+  } else {
+    @mark.trimmings[number - 1].stroke.poured = crayon
+  }
+}
+
+// One of the mark's strokes, where it is now.
+pub fn Worn.points_of(self, number: Int, pose: Pose) -> List<Point> {
+  if number == 0 { @points(pose) } else { @place(@mark.trimmings[number - 1], pose).points() }
 }
 
 // A trimming's stroke, where it is now.

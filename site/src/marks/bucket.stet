@@ -1,0 +1,34 @@
+// Finds the shape that the bucket pours into.
+import ../animal/pose { Pose }
+import ../geometry { Point }
+import ./layers { depth_of_buffalo, fill_layers }
+import ./worn { Worn }
+
+// One of the outfit's marks, and one of that mark's strokes, by their numbers.
+pub data Shape { mark: Int, stroke: Int }
+
+// Of the closed strokes that are seen round `target`, the smallest as drawn, and then the newest.
+pub fn shape_at(marks: [Worn], target: Point, pose: Pose) -> Shape? {
+  shapes_round(marks, target, pose).min_by(shape => {
+    (marks[shape.mark].mark.stroke_at(shape.stroke).area(), -shape.mark, -shape.stroke)
+  })
+}
+
+fn shapes_round(marks: [Worn], target: Point, pose: Pose) -> List<Shape> {
+  hidden_below = depth_of_buffalo(target, pose)
+  var found = List<Shape>()
+  for mark, worn in marks {
+    for stroke, layer in fill_layers(worn, pose) {
+      if layer.depth() >= hidden_below and is_round(worn, stroke, target, pose) {
+        found.push(Shape { mark, stroke })
+      }
+    }
+  }
+
+  found
+}
+
+fn is_round(worn: Worn, stroke: Int, target: Point, pose: Pose) -> Bool {
+  worn.mark.stroke_at(stroke).inside(worn.points_of(stroke, pose)) is some(area)
+    and area.covers(target)
+}

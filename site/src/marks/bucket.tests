@@ -1,0 +1,130 @@
+import json
+import math { pi }
+import ../animal/routine { Frame }
+import ../geometry { point }
+import ./attachment { Kind }
+import ./layers { Ink, inks }
+import ./mark { Mark }
+import ./outfit { Outfit }
+import ./rope { Air }
+import ./shapes { ring }
+import ./stroke { Crayon, Stroke }
+
+const breeze = Air { wind: -200, drag: 1 }
+const in_sky = point(260, 85)
+
+fn thin(path: [Point]) -> Stroke { Stroke.through(:red, :thin, path) }
+
+// Each path is a mark of its own, on the first frame.
+fn wearing(paths: [List<Point>]) -> Outfit {
+  var outfit = Outfit()
+  outfit.change_into(paths.map(path => Mark { frame: 0, stroke: thin(path) }))
+  outfit
+}
+
+fn chosen(paths: [List<Point>], at: Point) -> Int? {
+  shape_at(wearing(paths).worn, at, Pose.on(0))?.mark
+}
+
+fn box(corner: Point, width: F64, height: F64) -> List<Point> {
+  [point(0, 0), point(width, 0), point(width, height), point(0, height), point(0, 0)].map(
+    at => corner + at
+  )
+}
+
+test "of the rings round a point, the smallest is chosen, and then the newest" (
+  rings: List<(u8, u8)>,
+) {
+  var paths = List<List<Point>>(), expected: Int? = none, least = 1000.0
+  for (size, shift) in rings[..min(rings.size, 8)] {
+    (radius, aside) = (15.0 + F64(size % 4) * 20.0, F64(shift % 5) * 10.0)
+    if aside < radius and radius <= least {
+      expected = paths.size
+      least = radius
+    }
+
+    paths.push(ring(in_sky + point(aside, 0), radius))
+  }
+
+  expect chosen(paths, in_sky) == expected
+}
+
+test "a stroke's area is what the color would cover" {
+  expect thin(box(in_sky, 80, 40)).area() == 80 * 40 * 200
+  expect thin(box(in_sky, 80, 40).reversed()).area() == 80 * 40 * 200
+
+  // The loops of a bow go opposite ways round. It's large, since the dots cut its corners a little.
+  bow: List<Point> = [point(0, 0), point(800, 600), point(800, 0), point(0, 600), point(0, 0)]
+  (path, area) = each((bow, 240_000.0), (ring(in_sky, 60) + ring(in_sky, 60), pi * 3600.0))
+  expect (F64(thin(path).area()) / 200.0 / area - 1.0).abs() < 0.02
+}
+
+test "a long thin shape is chosen over a rounder one that has a shorter line" {
+  paths: List<List<Point>> = [box(in_sky - point(150, 12), 300, 24), ring(in_sky, 60)]
+  expect chosen(paths, in_sky) == 0 and chosen(paths.reversed(), in_sky) == 1
+}
+
+test "open lines are ignored, even if they make a shape together" {
+  square = box(point(200, 40), 100, 100)
+  var outfit = Outfit()
+  for side in [square[..3], square[2..]] { _ = outfit.add(0, thin(side)) }
+  before = outfit.marks()
+  expect outfit.pour(:blue, in_sky, Pose.on(0)) is none and outfit.marks() == before
+}
+
+test "a shape that the buffalo hides is passed over, until it's seen again" {
+  at = point(400, 250)
+  var outfit = Outfit()
+  expect outfit.add(540, thin(ring(at, 25))) == :made(:scenery)
+  expect outfit.pour(:blue, at, Pose.on(0)) == :coat(:body)
+  expect outfit.pour(:blue, at, Pose.on(540)) == :shape(:scenery)
+  expect outfit.pour(:blue, at, Pose.on(540)) is none
+  expect outfit.pour(:pink, at, Pose.on(540)) == :shape(:scenery)
+}
+
+test "a ball on a string is poured into where it hangs now, and the string is left alone" {
+  var outfit = wearing([[point(890, 140), point(970, 140)]])
+  _ = outfit.add(0, thin(ring(point(990, 140), 20)))
+  for _ in 0..60 { outfit.ride(0.1, Pose.on(0), Air { wind: 0, drag: 4 }) }
+  expect outfit.pour(:blue, point(990, 140), Pose.on(0)) is none
+  expect outfit.pour(:blue, point(890, 240), Pose.on(0)) == :shape(:dangle)
+  expect inks(outfit.worn[0], Pose.on(0)).map(ink => ink.poured) == [none, some(Crayon.blue)]
+}
+
+test "a shape keeps its color when a string picks it up, and after a reload" {
+  var outfit = wearing([ring(point(990, 140), 20)])
+  expect outfit.pour(:blue, point(990, 140), Pose.on(0)) == :shape(:scenery)
+  expect outfit.add(0, thin([point(890, 140), point(970, 140)])) == :made(:dangle)
+  var reloaded = Outfit()
+  reloaded.change_into(json.decode<List<Mark>>(json.encode(outfit.marks())))
+  expect reloaded.worn.size == 1
+  expect inks(reloaded.worn[0], Pose.on(0))[1] is Ink { poured: some(:blue), fill: some(_), .. }
+}
+
+// From the body to the face, with a loop on the way.
+const curl = [point(620, 318)][..] + ring(point(655, 330), 12) + [point(692, 318)]
+
+// A closed first stroke of each kind, and a point inside it.
+const closed_shapes: List<(Kind, List<Point>, Point)> = [
+  (:skin, ring(point(430, 300), 40), point(430, 300)),
+  (:dangle, ring(point(728, 400), 30), point(728, 410)),
+  (:cord, curl, point(655, 330)),
+  (:bird, ring(point(400, 180), 32), point(400, 180)),
+  (:scenery, ring(in_sky, 40), in_sky),
+]
+
+test "a mark of any kind moves just as it would have without the color, or without its Undo" (
+  later: List<Frame>,
+) {
+  (kind, path, middle) = each(closed_shapes)
+  var plain = wearing([path]), poured = wearing([path])
+  expect poured.pour(:blue, middle, Pose.on(0)) == :shape(kind)
+  looks = [poured.marks(), plain.marks()]
+  for i, frame in later[..min(later.size, 10)] {
+    pose = Pose.on(frame)
+    plain.ride(0.05, pose, breeze)
+    poured.ride(0.05, pose, breeze)
+    poured.change_into(looks[i % 2])
+    expect poured.count(kind) == 1 and poured.worn[0].points(pose) == plain.worn[0].points(pose)
+  }
+}
