@@ -1,14 +1,19 @@
 // Shapes that the bucket has filled, as a child sees them on the page.
 import test_tabs { BrowserTab, open_tab, wait }
+import ./animal/parts { Part }
+import ./animal/pose { Pose }
 import ./child { counts, draw_line, go_to, open_bare, pour, remark, reopen, seen_at }
 import ./draw/buffalo { coat, outline_color }
+import ./draw/shades { shades_of }
 import ./geometry { Point, point }
+import ./marks/paint { Pin }
 import ./marks/shapes { ring }
 
 with test_tabs
 
 const red = "#f0412f"
 const orange = "#ff922b"
+const yellow = "#ffd92e"
 const green = "#37c45f"
 const blue = "#2563eb"
 
@@ -50,4 +55,84 @@ test "a frame is poured behind the buffalo, and an open saddle is ignored" {
   second = open_tab("/")
   wait(200ms)
   expect seen_at(tab, beside) == blue and seen_at(second, beside) == blue
+}
+
+// Where a bit of skin that's at `at` on the first frame has got to.
+fn carried(part: Part, at: Point, pose: Pose) -> Point { Pin(part, at, Pose.on(0)).at(pose) }
+
+// Whether a part is seen all round a point, so that no pixel there is on its edge.
+fn is_well_on(pose: Pose, part: Part, at: Point) -> Bool {
+  [point(-5, -5), point(5, -5), point(-5, 5), point(5, 5)].all(
+    step => pose.part_at(at + step) == part
+  )
+}
+
+test "a ring on a far leg is solid on a coat, and all of it passes behind the near leg" {
+  set_time_limit(120s)
+  middle = point(612, 465)
+  tab = open_bare()
+  pour(tab, "Teal", point(612, 470))
+  tab.click("Medium")
+  tab.click("Red")
+  draw_line(tab, ring(middle, 14))
+  pour(tab, "Yellow", middle)
+  expect seen_at(tab, middle) == yellow and seen_at(tab, middle - point(0, 14)) == red
+  expect seen_at(tab, middle - point(0, 30)) == shades_of(:teal).far
+
+  var times_hidden = 0
+  for frame in 15..70 {
+    pose = Pose.on(frame)
+    places = [middle, middle - point(0, 14), middle - point(0, 30)].map(
+      at => carried(:far_front_leg, at, pose)
+    )
+    hidden = places.filter(
+      at => is_well_on(pose, :near_front_leg, at)
+        and 12.0 < pose.hide(:near_front_leg).nearest_spot(at).along < 16.5
+    )
+    if hidden.is_empty() { continue }
+    go_to(tab, frame)
+    expect hidden.all(at => seen_at(tab, at) == coat)
+    if hidden.has(places[0]) { times_hidden += 1 }
+  }
+
+  expect times_hidden > 0
+}
+
+test "a ring across the body and a near leg is poured over both, inside a line of its full width" {
+  set_time_limit(120s)
+  center = point(530, 320)
+  (on_body, on_leg) = (point(500, 295), point(550, 355))
+  tab = open_bare()
+  tab.click("Thick")
+  draw_line(tab, ring(center, 65))
+  pour(tab, "Yellow", each(on_body, on_leg))
+  for frame in [0, 45, 540] {
+    pose = Pose.on(frame)
+    go_to(tab, frame)
+    expect seen_at(tab, carried(:body, on_body, pose)) == yellow
+    expect seen_at(tab, carried(:near_front_leg, on_leg, pose)) == yellow
+    for radius in [58.0, 64.0, 65.0, 66.0, 72.0] {
+      expect seen_at(tab, carried(:body, center - point(0, radius), pose)) == red
+    }
+  }
+}
+
+test "a shape that's partly on a far leg is poured on the body, but behind all of a near leg" {
+  set_time_limit(120s)
+  shape = [point(480, 270), point(615, 270), point(615, 450), point(480, 450), point(480, 270)]
+  tab = open_bare()
+  draw_line(tab, shape)
+  expect counts(tab) == "1 0 0 0 0"
+  pour(tab, "Yellow", point(540, 295))
+  expect [point(540, 295), point(600, 430), point(500, 430)].all(at => seen_at(tab, at) == yellow)
+  for frame in [0, 20, 45, 350, 540] {
+    leg = Pose.on(frame).hide(:near_front_leg)
+    go_to(tab, frame)
+    for along in [0.7, 1.5, 3.0, 6.0] { expect seen_at(tab, leg.at(along, 0.5)) == coat }
+  }
+
+  // The leg hides the shape, so a pour there is a coat.
+  go_to(tab, 0)
+  pour(tab, "Blue", point(560, 380))
+  expect seen_at(tab, point(560, 380)) == blue and seen_at(tab, point(540, 295)) == yellow
 }

@@ -83,10 +83,14 @@ fn leg(pen: Pen, hide: Hide, color: Str) {
 // The top of a near leg, for when it can't melt into the body. It's drawn with the body, and only
 // on it, so that it too cuts off no paint.
 pub fn draw_leg_top(pen: Pen, hide: Hide, trunk: Hide, poured: Crayon?) {
+  inside(pen, trunk.outline(), () => solid(pen, leg_top(hide), poured?.color else gray.plain))
+}
+
+// Its corners are rounded off.
+pub fn leg_top(hide: Hide) -> List<Point> {
   side: List<Point> = [point(4, 0), point(3, 0), point(2, 0), point(0.8, 0.04), point(0.15, 0.2)]
   around = side + [point(0, 0.5)] + side.reversed().map(at => point(at.x, 1.0 - at.y))
-  edge = curve_through(around, 4).map(at => hide.at(at.x, at.y))
-  inside(pen, trunk.outline(), () => solid(pen, edge, poured?.color else gray.plain))
+  curve_through(around, 4).map(at => hide.at(at.x, at.y))
 }
 
 fn tail(pen: Pen, hide: Hide, color: Str) {

@@ -5,8 +5,15 @@ import ../geometry { Axes, Point }
 
 pub type Pen = CanvasRenderingContext2D
 
+// No canvas shows the scene this far out.
+const far_off = 20_000.0
+
 pub fn follow(pen: Pen, points: [Point]) {
   pen.begin_path()
+  add_to_path(pen, points)
+}
+
+fn add_to_path(pen: Pen, points: [Point]) {
   first = points.first() else return
 
   // A browser may skip a line that has no length, and a single point has to show as a dot.
@@ -46,6 +53,17 @@ pub fn inside(pen: Pen, outline: [Point], draw: fn()) {
   pen.save()
   follow(pen, outline)
   pen.clip()
+  draw()
+  pen.restore()
+}
+
+// Draws only what falls outside some outlines, which mustn't overlap.
+pub fn outside(pen: Pen, outlines: [List<Point>], draw: fn()) {
+  pen.save()
+  pen.begin_path()
+  pen.rect(-far_off, -far_off, far_off * 2.0, far_off * 2.0)
+  for outline in outlines { add_to_path(pen, outline) }
+  pen.clip(:evenodd)
   draw()
   pen.restore()
 }

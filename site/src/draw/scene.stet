@@ -5,13 +5,13 @@ import ../animal/pose { Pose }
 import ../camera { Camera }
 import ../geometry { Point, point, progress }
 import ../marks/coats { Coats }
-import ../marks/layers { Ink, back_to_front }
+import ../marks/layers { Ink, Layer, back_to_front }
 import ../marks/outfit { Outfit }
 import ../marks/stroke { Stroke }
 import ./birds
 import ./buffalo
 import ./face
-import ./pen { Pen, line, patch }
+import ./pen { Pen, line, outside, patch }
 
 pub fn aim(pen: Pen, camera: Camera) {
   origin = camera.to_pixel(point(0, 0))
@@ -32,7 +32,7 @@ pub fn draw_buffalo(pen: Pen, pose: Pose, outfit: Outfit, watching: Point?) {
           face.draw(pen, pose.stance, watching, gloom, coats.get(part))
         }
       }
-      :ink(ink) => draw_ink(pen, ink)
+      :ink(ink) => draw_ink(pen, ink, pose)
     }
   }
 
@@ -47,13 +47,28 @@ fn draw_leg_tops(pen: Pen, pose: Pose, coats: Coats) {
   }
 }
 
-fn draw_ink(pen: Pen, ink: Ink) {
+fn draw_ink(pen: Pen, ink: Ink, pose: Pose) {
+  if ink.layer is not :tucked(_) { return fill_and_line(pen, ink) }
+
+  // The tops of the near legs aren't drawn in their turn, so they have to be left out of this.
+  near_legs = Part.all.filter(part => part.is_near_leg())
+  outside(pen, near_legs.map(leg => buffalo.leg_top(pose.hide(leg))), () => fill_and_line(pen, ink))
+}
+
+fn fill_and_line(pen: Pen, ink: Ink) {
   if ink.fill is some(fill) {
     patch(pen, fill.edge, (ink.poured else ink.crayon).color)
     if ink.poured is none { patch(pen, fill.edge, "rgb(255 255 255 / 0.45)") }
   }
 
-  line(pen, ink.points, ink.crayon.color, ink.tip.width)
+  if ink.runs.is_empty() { line(pen, ink.points, ink.crayon.color, ink.tip.width) }
+
+  // Where paint's line is on a farther part than its color, it's been half covered.
+  for run in ink.runs {
+    if Layer.on(run.part).depth() < ink.layer.depth() {
+      line(pen, ink.points[run.from..run.to], ink.crayon.color, ink.tip.width)
+    }
+  }
 }
 
 pub fn draw_stroke(pen: Pen, stroke: Stroke) {

@@ -14,7 +14,7 @@ pub fn with_layers_shared(take inks: List<Ink>) -> List<Ink> {
   }
 
   while find_sunken(inks) is some((outer, inner)) {
-    if inks[inner].layer.is_far_leg() {
+    if inks[inner].layer.stays_behind() {
       inks[outer].layer = inks[inner].layer
     } else {
       inks[inner].layer = inks[outer].layer
@@ -28,6 +28,7 @@ pub fn with_layers_shared(take inks: List<Ink>) -> List<Ink> {
 pub spec fn is_moved_fairly(before: Ink, after: Ink) -> Bool {
   identical(after, Ink { ..before, layer: after.layer })
     and (if before.layer.is_far_leg() { after.layer.is_far_leg() })
+    and (if before.layer.stays_behind() { after.layer.stays_behind() })
     and (if before.fill is none {
       after.layer.depth() >= before.layer.depth()
         and (if before.layer.is_far_leg() { after.layer == before.layer })

@@ -10,7 +10,8 @@ import ./paint { Paint }
 import ./stroke { Crayon, Stroke, Tip }
 import ./worn { Worn }
 
-pub type Layer = backdrop | on(Part) | foreground
+// What's `tucked` is as near to being on that part as it can be, while it's behind the near legs.
+pub type Layer = backdrop | on(Part) | tucked(Part) | foreground
 
 pub data Ink {
   layer: Layer,
@@ -20,16 +21,21 @@ pub data Ink {
   fill: Area? = none,
   // The fill's color, if it's not just a pale shade of the line's.
   poured: Crayon? = none,
+  // Paint's color is an ink of its own, since its line is cut into these runs, each with its ink.
+  runs: List<Run> = [],
 }
 
 pub type Piece = hide(Part) | ink(Ink)
 
-pub fn Layer.is_far_leg(self) -> Bool { self is :on(part) and part.is_far_leg() }
+pub fn Layer.is_far_leg(self) -> Bool { self is :on(part) | :tucked(part) and part.is_far_leg() }
+
+pub fn Layer.stays_behind(self) -> Bool { @is_far_leg() or self is :tucked(_) }
 
 pub fn Layer.depth(self) -> Int {
   match self {
     :backdrop => 0
     :on(part) => part.depth * 2 + 1
+    :tucked(part) => min(part.depth, Part.body.depth) * 2 + 1
     :foreground => Int.max_value()
   }
 }
@@ -104,12 +110,30 @@ fn stacked_inks(worn: Worn, pose: Pose) -> List<Ink> {
 pub fn inks(worn: Worn, pose: Pose) -> List<Ink> {
   claim identical(
     result,
-    first_inks(worn, pose) + worn.mark.trimmings.map(added => trimming_ink(worn, added, pose)),
+    color_inks(worn, pose)
+      + first_inks(worn, pose)
+      + worn.mark.trimmings.map(added => trimming_ink(worn, added, pose)),
   )
 
-  var all = first_inks(worn, pose)
+  var all = color_inks(worn, pose) + first_inks(worn, pose)
   for trimming in worn.mark.trimmings { all.push(trimming_ink(worn, trimming, pose)) }
   all
+}
+
+// The color that's been poured into paint's first stroke, if there is any.
+fn color_inks(worn: Worn, pose: Pose) -> List<Ink> {
+  :skin(paint) = worn.hold else return []
+  if worn.mark.stroke.poured is none { return [] }
+  color = fillable_ink(worn.mark.stroke, color_layer(paint), worn.points(pose))
+  [Ink { ..color, runs: runs(paint.pins.map(pin => pin.part)) }]
+}
+
+// It lies on the nearest of the line's parts. But if any is a far leg, it's behind the near legs.
+fn color_layer(paint: Paint) -> Layer {
+  parts = paint.pins.map(pin => pin.part)
+  nearest = parts.max_by(part => part.depth) else panic("paint has no dots")
+  is_tucked = parts.any(part => part.is_far_leg()) and not nearest.is_far_leg()
+  if is_tucked { :tucked(nearest) } else { :on(nearest) }
 }
 
 // Where each dot of the inks is drawn, and on which layer, in order.
@@ -177,7 +201,7 @@ fn split_by_part(stroke: Stroke, paint: Paint, points: [Point]) -> List<Ink> {
   all
 }
 
-data Run { part: Part, from: Int, to: Int }
+pub data Run { part: Part, from: Int, to: Int }
 
 fn runs(parts: [Part]) -> List<Run> {
   claim every run in result {
@@ -239,8 +263,12 @@ fn Ink.reaches(self, targets: [Point], reach: F64) -> Bool {
 
 fn Ink.is_filled_at(self, target: Point) -> Bool { @fill is some(fill) and fill.covers(target) }
 
-// Whether `other` lies wholly inside this ink's fill.
-pub fn Ink.holds(self, other: Ink) -> Bool { @fill is some(fill) and fill.holds(other.points) }
+// Whether `other` lies wholly inside this ink's fill. A run of its own line doesn't.
+pub fn Ink.holds(self, other: Ink) -> Bool {
+  @fill is some(fill)
+    and fill.holds(other.points)
+    and not @runs.any(run => @points[run.from..run.to] == other.points)
+}
 
 // How far a point is from the edge of the ink, or 0 if it's on it.
 fn Ink.gap_to(self, target: Point) -> F64 {
@@ -257,7 +285,12 @@ pub fn depth_of_buffalo(target: Point, pose: Pose) -> Int {
 // The layer on which each of a mark's strokes has its fill, or would if it were poured into.
 pub fn fill_layers(worn: Worn, pose: Pose) -> List<Layer> {
   layers = with_layers_shared(inks(worn, pose)).map(ink => ink.layer)
-  layers[..1] + layers.last_items(worn.mark.trimmings.size)
+  first = match worn.hold {
+    :skin(paint) if worn.mark.stroke.poured is none => color_layer(paint)
+    else => layers[0]
+  }
+
+  [first][..] + layers.last_items(worn.mark.trimmings.size)
 }
 
 // Which of the marks is seen at `target`, or else the nearest that's within `reach`. One that the
