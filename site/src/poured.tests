@@ -16,6 +16,7 @@ const orange = "#ff922b"
 const yellow = "#ffd92e"
 const green = "#37c45f"
 const blue = "#2563eb"
+const black = "#221d26"
 
 test "a nose ring and a bird are solid inside their own lines, and the eraser takes the color too" {
   set_time_limit(120s)
@@ -135,4 +136,26 @@ test "a shape that's partly on a far leg is poured on the body, but behind all o
   go_to(tab, 0)
   pour(tab, "Blue", point(560, 380))
   expect seen_at(tab, point(560, 380)) == blue and seen_at(tab, point(540, 295)) == yellow
+}
+
+test "a poured hat takes in the dot that's inside it, and they ride on the head" {
+  set_time_limit(120s)
+  (dot, felt, peak) = (point(728, 160), point(728, 180), point(728, 102))
+  tab = open_bare()
+  tab.click("Purple")
+  draw_line(tab, [point(690, 205), point(728, 100), point(766, 205), point(690, 205)])
+  tab.click("Black")
+  draw_line(tab, [dot])
+  expect counts(tab) == "1 0 0 0 1"
+  pour(tab, "Yellow", felt)
+  expect counts(tab) == "1 0 0 0 0"
+  for frame in [0, 330, 350, 372, 0] {
+    go_to(tab, frame)
+    expect [dot, felt, peak].map(at => seen_at(tab, carried(:head, at, Pose.on(frame))))
+      == [black, yellow, "#9333ea"]
+  }
+
+  tab.click("Undo")
+  wait(200ms)
+  expect counts(tab) == "1 0 0 0 1" and seen_at(tab, dot) == black and seen_at(tab, felt) != yellow
 }

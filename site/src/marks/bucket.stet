@@ -19,16 +19,13 @@ fn shapes_round(marks: [Worn], target: Point, pose: Pose) -> List<Shape> {
   var found = List<Shape>()
   for mark, worn in marks {
     for stroke, layer in fill_layers(worn, pose) {
-      if layer.depth() >= hidden_below and is_round(worn, stroke, target, pose) {
+      if layer.depth() >= hidden_below
+          and worn.inside(stroke, pose) is some(area)
+          and area.covers(target) {
         found.push(Shape { mark, stroke })
       }
     }
   }
 
   found
-}
-
-fn is_round(worn: Worn, stroke: Int, target: Point, pose: Pose) -> Bool {
-  worn.mark.stroke_at(stroke).inside(worn.points_of(stroke, pose)) is some(area)
-    and area.covers(target)
 }

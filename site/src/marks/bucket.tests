@@ -1,7 +1,7 @@
 import json
 import math { pi }
 import ../animal/routine { Frame }
-import ../geometry { point }
+import ../geometry { distance, point }
 import ./attachment { Kind }
 import ./layers { Ink, inks }
 import ./mark { Mark }
@@ -126,5 +126,95 @@ test "a mark of any kind moves just as it would have without the color, or witho
     poured.ride(0.05, pose, breeze)
     poured.change_into(looks[i % 2])
     expect poured.count(kind) == 1 and poured.worn[0].points(pose) == plain.worn[0].points(pose)
+  }
+}
+
+// A large shape of each kind that can have one, which is round the sky at the left.
+const large_shapes: List<(Kind, List<Point>)> = [
+  (:scenery, box(point(-100, -100), 600, 250)),
+  (
+    :skin,
+    [
+      point(400, 215), point(-100, 150), point(-100, -100), point(500, -100), point(500, 150),
+      point(400, 215),
+    ],
+  ),
+]
+
+test "a poured shape takes in the scenery that's wholly inside it, within the limit of 400 units" {
+  (kind, path) = each(large_shapes)
+  length = each(400.0, 404.0)
+  (grass, star, poking_out) =
+    ([point(0, 20), point(length, 20)], ring(in_sky, 20), [point(50, 60), point(50, 400)])
+  var outfit = wearing([grass, path, star, poking_out])
+  expect outfit.worn[1].kind() == kind
+  expect outfit.pour(:blue, point(100, 100), Pose.on(0)) == :shape(kind)
+
+  (taken, left): (List<List<Point>>, List<List<Point>>) = if length == 400.0 or kind == :scenery {
+    ([grass, star], [path, poking_out])
+  } else {
+    ([star], [grass, path, poking_out])
+  }
+
+  expect outfit.marks().map(mark => mark.stroke.dots) == left.map(line => thin(line).dots)
+  host = outfit.worn[left.size - 2]
+  expect host.mark.trimmings.map(added => host.place(added, Pose.on(0)))
+    == taken.map(line => thin(line))
+}
+
+test "what a long loop on a cord takes in goes with it, and not with the nearest bit of the cord" {
+  var outfit = wearing([[point(570, 100), point(886, 100)]])
+  _ = outfit.add(0, thin([point(630, 60)]))
+  expect outfit.add(0, thin(box(point(610, -40), 230, 135))) == :joined(:cord)
+  expect outfit.pour(:blue, point(728, 40), Pose.on(0)) == :shape(:cord) and outfit.worn.size == 1
+  for _ in 0..30 { outfit.ride(0.1, Pose.on(350), breeze) }
+  [_, outline, dab] = inks(outfit.worn[0], Pose.on(350)) else panic("one is missing")
+  expect (
+    distance(outline.points[0], dab.points[0]) - distance(point(610, -40), point(630, 60))
+  ).abs() < 0.3
+}
+
+test "a later stroke joins a ring by its color, which it didn't while that was hollow" {
+  var outfit = wearing([ring(point(728, 420), 50)])
+  is_poured = each(true, false)
+  if is_poured { _ = outfit.pour(:blue, point(728, 430), Pose.on(0)) }
+  expect outfit.add(0, thin([point(728, 430)]))
+    == if is_poured { :joined(:dangle) } else { :made(:scenery) }
+}
+
+// Where all the outfit's lines are, leaving out paint's color, which repeats its line.
+fn dots_of(outfit: Outfit, pose: Pose) -> List<(F64, F64)> {
+  lines = outfit.worn.flat_map(worn => inks(worn, pose).filter(ink => ink.runs.is_empty()))
+  lines.flat_map(ink => ink.points.map(at => (at.x, at.y))).sorted_by(at => at)
+}
+
+test "no pour loses or moves a line, or changes a mark that isn't scenery" (
+  frame: Frame,
+  later: Frame,
+  rings: List<(u8, u8, u8)>,
+) {
+  // They're crowded round the back and the left horn, where there can be marks of every kind.
+  pose = Pose.on(frame)
+  corner = pose.hide(:body).at(22, 0) - point(60, 110)
+  circles = rings[..min(rings.size, 6)].map(((x, y, size)) => {
+    (corner + point(F64(x), F64(y)) / 2.0, 5.0 + F64(size) / 2.0)
+  })
+
+  var outfit = Outfit()
+  for (center, radius) in circles { _ = outfit.add(frame, thin(ring(center, radius))) }
+  before = copy outfit
+  for (center, _) in circles { _ = outfit.pour(:blue, center, pose) }
+  expect dots_of(outfit, pose) == dots_of(before, pose)
+
+  [was, now] = [before, outfit].map(
+    each_one => each_one.worn.filter(worn => worn.kind() != :scenery)
+  ) else panic("there are two")
+  expect now.map(worn => worn.kind()) == was.map(worn => worn.kind())
+  for i, worn in was {
+    expect now[i].points(Pose.on(later)) == worn.points(Pose.on(later))
+    for j, added in worn.mark.trimmings {
+      expect now[i].place(now[i].mark.trimmings[j], Pose.on(later)).dots
+        == worn.place(added, Pose.on(later)).dots
+    }
   }
 }

@@ -4,7 +4,7 @@ import ../animal/pose { Pose }
 import ../animal/routine { Frame }
 import ../geometry { Area, Bounds, Point }
 import ./attachment { Kind, choose }
-import ./bucket { shape_at }
+import ./bucket { Shape, shape_at }
 import ./coats { Coats }
 import ./contact { is_leg_sized, measure }
 import ./layers { inks, mark_seen_at, reaches }
@@ -83,17 +83,43 @@ pub type Poured = shape(Kind) | coat(Part)
 
 // Pours a color at a point, and returns where it went, or none if nothing changed.
 pub fn Outfit.pour(edit self, crayon: Crayon, at: Point, pose: Pose) -> Poured? {
-  if shape_at(@worn, at, pose) is some(shape) {
-    edit worn = @worn[shape.mark]
-    if worn.mark.stroke_at(shape.stroke).poured == crayon { return none }
-    worn.pour(shape.stroke, crayon)
-    return :shape(worn.kind())
-  }
-
+  if shape_at(@worn, at, pose) is some(shape) { return @pour_into(shape, crayon, pose) }
   part = try pose.part_at(at)
   if @coats.get(part) == crayon { return none }
   @coats[part] = crayon
   :coat(part)
+}
+
+fn Outfit.pour_into(edit self, shape: Shape, crayon: Crayon, pose: Pose) -> Poured? {
+  var newer = @worn.split_off(shape.mark + 1), host = @worn.remove(shape.mark)
+  (kind, fill) = (host.kind(), host.inside(shape.stroke, pose))
+  pictures =
+    take_pictures_in(edit @worn, fill, kind, pose) + take_pictures_in(edit newer, fill, kind, pose)
+  is_as_before = pictures.is_empty() and host.mark.stroke_at(shape.stroke).poured == crayon
+  host.pour(shape.stroke, crayon)
+  for picture in pictures { host.take_in(shape.stroke, picture, pose) }
+  @worn.push(host)
+  @worn.append(newer)
+  if is_as_before { none } else { :shape(kind) }
+}
+
+// Removes the scenery that a poured shape of this kind takes in, and returns each piece's strokes.
+fn take_pictures_in(
+  edit marks: List<Worn>,
+  fill: Area?,
+  kind: Kind,
+  pose: Pose,
+) -> List<List<Stroke>> {
+  inside = marks.filter(worn => is_taken_in(fill, kind, worn, pose))
+  marks.retain(worn => not is_taken_in(fill, kind, worn, pose))
+  inside.map(picture => strokes_of(picture, pose))
+}
+
+// A poured shape can be large enough to hold grass, which only joins scenery.
+fn is_taken_in(fill: Area?, kind: Kind, worn: Worn, pose: Pose) -> Bool {
+  is_scenery_in(fill, worn, pose)
+    and (kind == :scenery
+      or not strokes_of(worn, pose).any(stroke => stroke.is_larger_than(largest_trimming)))
 }
 
 // What became of a stroke. It's either a mark of its own, or a trimming on a mark of that kind.

@@ -2,7 +2,7 @@
 import ../animal/parts { Part }
 import ../animal/pose { Pose }
 import ../animal/routine { Frame }
-import ../geometry { Axes, Bounds, Point, distance }
+import ../geometry { Area, Axes, Bounds, Point, distance }
 import ./attachment { Attachment, Contact, Kind, choose }
 import ./bird { Bird }
 import ./contact { lowest, measure, measure_with_seat }
@@ -208,6 +208,19 @@ pub fn Worn.trim(edit self, strokes: [Stroke], pose: Pose) {
   middle = Bounds.around(strokes.flat_map(stroke => stroke.points())).center()
   points = @points(pose)
   dot = List.filled_by(points.size, i => i).min_by(i => distance(points[i], middle)) else return
+  @trim_at(dot, strokes, pose)
+}
+
+// Fixes a picture that's inside one of the mark's strokes. A trimming and its picture move as one.
+pub fn Worn.take_in(edit self, number: Int, picture: [Stroke], pose: Pose) {
+  if number == 0 {
+    @trim(picture, pose)
+  } else {
+    @trim_at(@mark.trimmings[number - 1].dot, picture, pose)
+  }
+}
+
+fn Worn.trim_at(edit self, dot: Int, strokes: [Stroke], pose: Pose) {
   mount = Mount(@hold.axes_at(@mark, dot, pose))
   for stroke in strokes {
     @mark.trimmings.push(Trimming {
@@ -235,9 +248,15 @@ pub fn Worn.pour(edit self, number: Int, crayon: Crayon) {
   }
 }
 
-// One of the mark's strokes, where it is now.
-pub fn Worn.points_of(self, number: Int, pose: Pose) -> List<Point> {
-  if number == 0 { @points(pose) } else { @place(@mark.trimmings[number - 1], pose).points() }
+// What's now inside the loop of one of the mark's strokes, or none if that's open.
+pub fn Worn.inside(self, number: Int, pose: Pose) -> Area? {
+  points = if number == 0 {
+    @points(pose)
+  } else {
+    @place(@mark.trimmings[number - 1], pose).points()
+  }
+
+  @mark.stroke_at(number).inside(points)
 }
 
 // A trimming's stroke, where it is now.
