@@ -1,4 +1,5 @@
 // Shapes that the bucket has filled, as a child sees them on the page.
+import json
 import test_tabs { BrowserTab, open_tab, wait }
 import ./animal/parts { Part }
 import ./animal/pose { Pose }
@@ -6,8 +7,11 @@ import ./child { counts, draw_line, go_to, open_bare, pour, remark, reopen, seen
 import ./draw/buffalo { coat, outline_color }
 import ./draw/shades { shades_of }
 import ./geometry { Point, point }
+import ./marks/mark { Mark }
 import ./marks/paint { Pin }
 import ./marks/shapes { ring }
+import ./marks/stroke { Stroke }
+import ./marks/worn { Worn }
 
 with test_tabs
 
@@ -16,6 +20,7 @@ const orange = "#ff922b"
 const yellow = "#ffd92e"
 const green = "#37c45f"
 const blue = "#2563eb"
+const white = "#ffffff"
 const black = "#221d26"
 
 test "a nose ring and a bird are solid inside their own lines, and the eraser takes the color too" {
@@ -158,4 +163,75 @@ test "a poured hat takes in the dot that's inside it, and they ride on the head"
   tab.click("Undo")
   wait(200ms)
   expect counts(tab) == "1 0 0 0 1" and seen_at(tab, dot) == black and seen_at(tab, felt) != yellow
+}
+
+fn draw_target(tab: BrowserTab) {
+  tab.click("White")
+  draw_line(tab, [point(430, 300)])
+  tab.click("Black")
+  for radius in [30.0, 70.0] { draw_line(tab, ring(point(430, 300), radius)) }
+}
+
+test "rings round a dab make a target, whichever is poured first" {
+  set_time_limit(120s)
+  tab = open_bare()
+  draw_target(tab)
+  pours = [("Green", point(430, 315)), ("Red", point(430, 350))]
+  for i in each([0, 1], [1, 0]) { pour(tab, pours[i].0, pours[i].1) }
+  expect [300.0, 315.0, 330.0, 350.0, 370.0].map(y => seen_at(tab, point(430, y)))
+    == [white, green, black, red, black]
+  expect seen_at(tab, point(300, 280)) == coat and counts(tab) == "3 0 0 0 0"
+}
+
+test "a spot on the body shows on a blanket that lies over a leg too, whichever came first" {
+  set_time_limit(120s)
+  spot = point(490, 360)
+  lines: List<(Text, List<Point>)> = [("Black", [spot]), ("Red", ring(point(510, 335), 65))]
+  tab = open_bare()
+  for i in each([0, 1], [1, 0]) {
+    tab.click(lines[i].0)
+    draw_line(tab, lines[i].1)
+  }
+
+  pour(tab, "Yellow", point(500, 300))
+  expect counts(tab) == "2 0 0 0 0" and seen_at(tab, point(500, 300)) == yellow
+  for frame in [0, 10, 20, 30, 350, 540] {
+    go_to(tab, frame)
+    expect seen_at(tab, carried(:body, spot, Pose.on(frame))) == black
+  }
+}
+
+// A mark of paint on one part, with a poured ring joined to it.
+fn poured_ring(on: Point, center: Point, radius: F64) -> Mark {
+  var worn = Worn(Mark { frame: 0, stroke: Stroke.through(:red, :thin, [on]) })
+  worn.trim([Stroke.through(:red, :thin, ring(center, radius))], Pose.on(0))
+  worn.pour(1, :yellow)
+  worn.mark
+}
+
+test "a spot on a far leg shows inside a color on a near one, but still passes behind that leg" {
+  set_time_limit(120s)
+  (spot, shin) = (point(612, 465), point(540, 450))
+  marks = [
+    Mark { frame: 0, stroke: Stroke.through(:black, :medium, [spot]) },
+    poured_ring(shin, shin, 150),
+  ]
+  tab = open_bare()
+  tab.store(:local, "marks", json.encode(marks))
+  var times_hidden = 0, times_shown = 0
+  for frame in 0..60 by 3 {
+    pose = Pose.on(frame)
+    at = carried(:far_front_leg, spot, pose)
+    go_to(tab, frame)
+    expect seen_at(tab, carried(:near_front_leg, point(552, 400), pose)) == yellow
+    if is_well_on(pose, :near_front_leg, at) {
+      expect seen_at(tab, at) == yellow
+      times_hidden += 1
+    } else if pose.hide(:near_front_leg).distance_to(at) > 6.0 {
+      expect seen_at(tab, at) == black
+      times_shown += 1
+    }
+  }
+
+  expect times_hidden > 0 and times_shown > 0
 }

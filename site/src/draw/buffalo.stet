@@ -28,6 +28,13 @@ pub fn draw(pen: Pen, part: Part, hide: Hide, poured: Crayon?) {
   }
 }
 
+// Draws the shape of a part in one flat color.
+pub fn cover(pen: Pen, part: Part, hide: Hide, color: Str) {
+  outline = hide.outline(from: if part.is_near_leg() { 2 } else { 0 })
+  line(pen, outline, color, outline_width)
+  patch(pen, outline, color)
+}
+
 fn bare(part: Part) -> Shades {
   match part {
     :left_horn | :right_horn => ivory

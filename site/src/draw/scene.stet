@@ -5,13 +5,14 @@ import ../animal/pose { Pose }
 import ../camera { Camera }
 import ../geometry { Point, point, progress }
 import ../marks/coats { Coats }
-import ../marks/layers { Ink, Layer, back_to_front }
+import ../marks/layers { Ink, Layer, Piece, back_to_front }
 import ../marks/outfit { Outfit }
 import ../marks/stroke { Stroke }
+import ../marks/through { seen_through }
 import ./birds
 import ./buffalo
 import ./face
-import ./pen { Pen, line, outside, patch }
+import ./pen { Pen, inside, line, outside, patch }
 
 pub fn aim(pen: Pen, camera: Camera) {
   origin = camera.to_pixel(point(0, 0))
@@ -23,7 +24,8 @@ pub fn aim(pen: Pen, camera: Camera) {
 pub fn draw_buffalo(pen: Pen, pose: Pose, outfit: Outfit, watching: Point?) {
   (marks, coats) = (outfit.worn, outfit.coats)
   gloom = progress(0, 12, F64(marks.count(worn => worn.kind() != :scenery)))
-  for piece in back_to_front(marks, pose) {
+  pieces = back_to_front(marks, pose)
+  for i, piece in pieces {
     match piece {
       :hide(part) => {
         buffalo.draw(pen, part, pose.hide(part), coats.get(part))
@@ -32,7 +34,7 @@ pub fn draw_buffalo(pen: Pen, pose: Pose, outfit: Outfit, watching: Point?) {
           face.draw(pen, pose.stance, watching, gloom, coats.get(part))
         }
       }
-      :ink(ink) => draw_ink(pen, ink, pose)
+      :ink(ink) => draw_ink(pen, ink, pieces[..i], pose)
     }
   }
 
@@ -47,18 +49,27 @@ fn draw_leg_tops(pen: Pen, pose: Pose, coats: Coats) {
   }
 }
 
-fn draw_ink(pen: Pen, ink: Ink, pose: Pose) {
-  if ink.layer is not :tucked(_) { return fill_and_line(pen, ink) }
+fn draw_ink(pen: Pen, ink: Ink, earlier: [Piece], pose: Pose) {
+  if ink.layer is not :tucked(_) { return fill_and_line(pen, ink, earlier, pose) }
 
   // The tops of the near legs aren't drawn in their turn, so they have to be left out of this.
   near_legs = Part.all.filter(part => part.is_near_leg())
-  outside(pen, near_legs.map(leg => buffalo.leg_top(pose.hide(leg))), () => fill_and_line(pen, ink))
+  outside(
+    pen,
+    near_legs.map(leg => buffalo.leg_top(pose.hide(leg))),
+    () => fill_and_line(pen, ink, earlier, pose),
+  )
 }
 
-fn fill_and_line(pen: Pen, ink: Ink) {
+fn fill_and_line(pen: Pen, ink: Ink, earlier: [Piece], pose: Pose) {
   if ink.fill is some(fill) {
-    patch(pen, fill.edge, (ink.poured else ink.crayon).color)
+    color = (ink.poured else ink.crayon).color
+    patch(pen, fill.edge, color)
     if ink.poured is none { patch(pen, fill.edge, "rgb(255 255 255 / 0.45)") }
+    behind = seen_through(ink, earlier)
+    if not behind.is_empty() {
+      inside(pen, fill.edge, () => draw_again(pen, behind, color, pose))
+    }
   }
 
   if ink.runs.is_empty() { line(pen, ink.points, ink.crayon.color, ink.tip.width) }
@@ -67,6 +78,15 @@ fn fill_and_line(pen: Pen, ink: Ink) {
   for run in ink.runs {
     if Layer.on(run.part).depth() < ink.layer.depth() {
       line(pen, ink.points[run.from..run.to], ink.crayon.color, ink.tip.width)
+    }
+  }
+}
+
+fn draw_again(pen: Pen, pieces: [Piece], color: Str, pose: Pose) {
+  for i, piece in pieces {
+    match piece {
+      :hide(part) => buffalo.cover(pen, part, pose.hide(part), color)
+      :ink(ink) => draw_ink(pen, ink, pieces[..i], pose)
     }
   }
 }

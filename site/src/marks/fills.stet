@@ -74,6 +74,11 @@ pub fn with_fills_behind(take inks: List<Ink>) -> List<Ink> {
   laid
 }
 
+// Arranges the inks of all the marks. Only poured paint gives way to another mark than its own.
+pub fn with_paint_uncovered(take inks: List<Ink>) -> List<Ink> {
+  if inks.any(ink => ink.is_poured_paint()) { with_fills_behind(inks) } else { inks }
+}
+
 // No ink comes after one that's wholly inside its fill.
 spec fn hides_nothing(inks: [Ink]) -> Bool {
   every later in 0..inks.size {

@@ -3,7 +3,8 @@
 import ../animal/parts { Part }
 import ../animal/pose { Pose }
 import ../geometry { Area, Bounds, Point, distance }
-import ./fills { is_moved_fairly, with_fills_behind, with_layers_shared }
+import ./attachment { Kind }
+import ./fills { is_moved_fairly, with_fills_behind, with_layers_shared, with_paint_uncovered }
 import ./hanging { Hanging }
 import ./mark { Trimming }
 import ./paint { Paint }
@@ -23,6 +24,9 @@ pub data Ink {
   poured: Crayon? = none,
   // Paint's color is an ink of its own, since its line is cut into these runs, each with its ink.
   runs: List<Run> = [],
+  // These tell marks apart, once the inks of several are put together.
+  mark: Int = 0,
+  is_paint: Bool = false,
 }
 
 pub type Piece = hide(Part) | ink(Ink)
@@ -40,7 +44,7 @@ pub fn Layer.depth(self) -> Int {
   }
 }
 
-fn Piece.depth(self) -> Int {
+pub fn Piece.depth(self) -> Int {
   match self {
     :hide(part) => part.depth * 2
     :ink(ink) => ink.layer.depth()
@@ -70,23 +74,32 @@ pub fn back_to_front(marks: [Worn], pose: Pose) -> List<Piece> {
   // The list has every part and every ink, once each, and nothing else.
   claim is_permutation(
     result,
-    Part.all.map(part => Piece.hide(part))
-      + marks.flat_map(worn => stacked_inks(worn, pose).map(ink => Piece.ink(ink))),
+    Part.all.map(part => Piece.hide(part)) + all_inks(marks, pose).map(ink => Piece.ink(ink)),
   )
 
   var pieces = Part.all.map(part => Piece.hide(part))
-  for i, worn in marks {
-    invariant identical(
-      pieces,
-      Part.all.map(part => Piece.hide(part))
-        + marks[..i].flat_map(each => stacked_inks(each, pose).map(ink => Piece.ink(ink))),
-    )
-
-    pieces.append(stacked_inks(worn, pose).map(ink => Piece.ink(ink)))
-  }
-
+  pieces.append(with_paint_uncovered(all_inks(marks, pose)).map(ink => Piece.ink(ink)))
   pieces.sort_by(piece => piece.depth())
   pieces
+}
+
+// The inks of each mark in turn.
+fn all_inks(marks: [Worn], pose: Pose) -> List<Ink> {
+  var all = List<Ink>()
+  for i, worn in marks {
+    all.append(labeled(stacked_inks(worn, pose), i, worn.kind()))
+  }
+
+  all
+}
+
+fn labeled(take inks: List<Ink>, mark: Int, kind: Kind) -> List<Ink> {
+  for edit ink in inks {
+    ink.mark = mark
+    ink.is_paint = kind == :skin
+  }
+
+  inks
 }
 
 // A mark's inks as they're drawn, which is oldest first unless a fill would hide one.
@@ -264,10 +277,20 @@ fn Ink.reaches(self, targets: [Point], reach: F64) -> Bool {
 fn Ink.is_filled_at(self, target: Point) -> Bool { @fill is some(fill) and fill.covers(target) }
 
 // Whether `other` lies wholly inside this ink's fill. A run of its own line doesn't.
-pub fn Ink.holds(self, other: Ink) -> Bool {
+pub fn Ink.surrounds(self, other: Ink) -> Bool {
   @fill is some(fill)
     and fill.holds(other.points)
     and not @runs.any(run => @points[run.from..run.to] == other.points)
+}
+
+pub fn Ink.is_poured_paint(self) -> Bool { @is_paint and @poured is not none }
+
+// Whether `other` has to be drawn after this ink. A fill gives way to its own mark, and poured
+// paint also does to other paint on its layer. What's on a farther one shows through it instead.
+pub fn Ink.holds(self, other: Ink) -> Bool {
+  (@mark == other.mark
+      or (@is_poured_paint() and other.is_paint and @layer.depth() == other.layer.depth()))
+    and @surrounds(other)
 }
 
 // How far a point is from the edge of the ink, or 0 if it's on it.
