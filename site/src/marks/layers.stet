@@ -9,6 +9,7 @@ import ./hanging { Hanging }
 import ./mark { Trimming }
 import ./paint { Paint }
 import ./stroke { Crayon, Stroke, Tip }
+import ./through { is_on_sheet, shows_through }
 import ./worn { Worn }
 
 // What's `tucked` is as near to being on that part as it can be, while it's behind the near legs.
@@ -320,19 +321,21 @@ pub fn fill_layers(worn: Worn, pose: Pose) -> List<Layer> {
 // buffalo hides there doesn't count.
 pub fn mark_seen_at(marks: [Worn], target: Point, reach: F64, pose: Pose) -> Int? {
   hidden_below = depth_of_buffalo(target, pose)
-  var seen: Int? = none, least_gap = F64.infinity(), seen_depth = 0
+  var near = List<Ink>()
   for i, worn in marks {
-    for ink in with_layers_shared(inks(worn, pose)) {
-      depth = ink.layer.depth()
-      if depth < hidden_below or not ink.reaches([target], reach) { continue }
-      gap = ink.gap_to(target)
-      if gap < least_gap or (gap == least_gap and depth >= seen_depth) {
-        seen = i
-        least_gap = gap
-        seen_depth = depth
-      }
-    }
+    shared = labeled(with_layers_shared(inks(worn, pose)), i, worn.kind())
+    near.append(shared.filter(ink => ink.reaches([target], reach)))
   }
 
-  seen
+  least_gap =
+    try near.filter(ink => ink.layer.depth() >= hidden_below).map(ink => ink.gap_to(target)).min()
+  near.retain(ink => ink.gap_to(target) == least_gap)
+  stack = with_paint_uncovered(near).sorted_by(ink => ink.layer.depth())
+  var top = stack.size - 1
+  for i in reverse 0..top {
+    is_seen = stack[i].layer.depth() >= hidden_below or is_on_sheet(stack[top], stack[i])
+    if is_seen and shows_through(stack[top], stack[i]) { top = i }
+  }
+
+  stack[top].mark
 }
