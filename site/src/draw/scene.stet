@@ -25,6 +25,7 @@ pub fn draw_buffalo(pen: Pen, pose: Pose, outfit: Outfit, watching: Point?) {
   (marks, coats) = (outfit.worn, outfit.coats)
   gloom = progress(0, 12, F64(marks.count(worn => worn.kind() != :scenery)))
   pieces = back_to_front(marks, pose)
+  through = seen_through(pieces)
   for i, piece in pieces {
     match piece {
       :hide(part) => {
@@ -34,7 +35,7 @@ pub fn draw_buffalo(pen: Pen, pose: Pose, outfit: Outfit, watching: Point?) {
           face.draw(pen, pose.stance, watching, gloom, coats.get(part))
         }
       }
-      :ink(ink) => draw_ink(pen, ink, pieces[..i], pose)
+      :ink(ink) => draw_ink(pen, ink, through[i], pose)
     }
   }
 
@@ -49,26 +50,25 @@ fn draw_leg_tops(pen: Pen, pose: Pose, coats: Coats) {
   }
 }
 
-fn draw_ink(pen: Pen, ink: Ink, earlier: [Piece], pose: Pose) {
-  if ink.layer is not :tucked(_) { return fill_and_line(pen, ink, earlier, pose) }
+fn draw_ink(pen: Pen, ink: Ink, through: [Piece], pose: Pose) {
+  if ink.layer is not :tucked(_) { return fill_and_line(pen, ink, through, pose) }
 
   // The tops of the near legs aren't drawn in their turn, so they have to be left out of this.
   near_legs = Part.all.filter(part => part.is_near_leg())
   outside(
     pen,
     near_legs.map(leg => buffalo.leg_top(pose.hide(leg))),
-    () => fill_and_line(pen, ink, earlier, pose),
+    () => fill_and_line(pen, ink, through, pose),
   )
 }
 
-fn fill_and_line(pen: Pen, ink: Ink, earlier: [Piece], pose: Pose) {
+fn fill_and_line(pen: Pen, ink: Ink, through: [Piece], pose: Pose) {
   if ink.fill is some(fill) {
     color = (ink.poured else ink.crayon).color
     patch(pen, fill.edge, color)
     if ink.poured is none { patch(pen, fill.edge, "rgb(255 255 255 / 0.45)") }
-    behind = seen_through(ink, earlier)
-    if not behind.is_empty() {
-      inside(pen, fill.edge, () => draw_again(pen, behind, color, pose))
+    if not through.is_empty() {
+      inside(pen, fill.edge, () => draw_again(pen, through, color, pose))
     }
   }
 
@@ -83,10 +83,11 @@ fn fill_and_line(pen: Pen, ink: Ink, earlier: [Piece], pose: Pose) {
 }
 
 fn draw_again(pen: Pen, pieces: [Piece], color: Str, pose: Pose) {
+  through = seen_through(pieces)
   for i, piece in pieces {
     match piece {
       :hide(part) => buffalo.cover(pen, part, pose.hide(part), color)
-      :ink(ink) => draw_ink(pen, ink, pieces[..i], pose)
+      :ink(ink) => draw_ink(pen, ink, through[i], pose)
     }
   }
 }

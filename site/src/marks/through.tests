@@ -1,7 +1,7 @@
 import ../animal/pose { Pose }
 import ../animal/routine { Frame }
-import ../geometry { point }
-import ./layers { back_to_front }
+import ../geometry { Area, point }
+import ./layers { Layer, Run, back_to_front }
 import ./mark { Mark }
 import ./shapes { ring }
 import ./stroke { Crayon, Stroke }
@@ -19,40 +19,87 @@ fn crowded(rings: [(u8, u8, u8)]) -> List<Worn> {
   })
 }
 
-test "paint that's wholly inside a poured shape is drawn after it, or else again inside it" (
+// All that's drawn, in order, with what's drawn again inside a color just after it.
+fn as_drawn(pieces: [Piece]) -> List<Piece> {
+  through = seen_through(pieces)
+  var drawn = List<Piece>()
+  for i, piece in pieces {
+    drawn.push(piece)
+    if not through[i].is_empty() { drawn.append(as_drawn(through[i])) }
+  }
+
+  drawn
+}
+
+test "paint that's wholly inside a poured shape is drawn after it" (
   rings: List<(u8, u8, u8)>,
   frame: Frame,
 ) {
   marks = crowded(rings).filter(worn => worn.kind() == :skin)
-  pieces = back_to_front(marks, Pose.on(each(0, frame)))
-  for i, piece in pieces {
+  drawn = as_drawn(back_to_front(marks, Pose.on(each(0, frame))))
+  for i, piece in drawn {
     :ink(color) = piece else continue
     fill = color.fill else continue
-    again = seen_through(color, pieces[..i])
-    for earlier in pieces[..i] {
+    for earlier in drawn[..i] {
       :ink(ink) = earlier else continue
 
       // What lies along the very edge, as the shape's own line does, is neither in nor out.
-      if color.points.has(ink.points[0]) { continue }
-      expect again.has(earlier) == fill.holds(ink.points)
+      if color.points.has(ink.points[0]) or not fill.holds(ink.points) { continue }
+      expect drawn[i..].any(
+        later => later is :ink(again) and again == Ink { ..ink, layer: again.layer }
+      )
     }
   }
 }
 
-test "far paint that's drawn again has each near leg after it that the color is in front of" (
+fn is_far_paint_behind(drawn: [Piece]) -> Bool {
+  last_far =
+    drawn.find_last_where(piece => piece is :ink(ink) and ink.layer.stays_behind()) else return true
+  drawn[last_far..].has(Piece.hide(:near_hind_leg))
+    and drawn[last_far..].has(Piece.hide(:near_front_leg))
+}
+
+test "far paint is drawn before both near legs, even when it's drawn again in a color" (
   rings: List<(u8, u8, u8)>,
   frame: Frame,
 ) {
-  pieces = back_to_front(crowded(rings), Pose.on(each(0, frame)))
-  for i, piece in pieces {
-    :ink(color) = piece else continue
-    again = seen_through(color, pieces[..i])
-    last_far =
-      again.find_last_where(shown => shown is :ink(ink) and ink.layer.stays_behind()) else continue
-    for leg in [Piece.hide(:near_hind_leg), Piece.hide(:near_front_leg)] {
-      expect again[last_far..].has(leg) == pieces[..i].has(leg)
-    }
+  expect is_far_paint_behind(as_drawn(back_to_front(crowded(rings), Pose.on(each(0, frame)))))
+}
+
+test "far paint is behind the near legs in a color on the body, that's on a blanket over a leg" {
+  inks = [
+    Ink { ..round_shin(:on(:far_front_leg), 5), fill: none, poured: none },
+    round_shin(:on(:body), 20),
+    Ink {
+      ..round_shin(:on(:near_front_leg), 40),
+      runs: [Run { part: :body, from: 0, to: 10 }, Run { part: :near_front_leg, from: 10, to: 25 }],
+    },
+  ]
+  pieces = Part.all.map(part => Piece.hide(part)) + inks.map(ink => Piece.ink(ink))
+  expect is_far_paint_behind(as_drawn(pieces.sorted_by(piece => piece.depth())))
+}
+
+fn round_shin(layer: Layer, radius: F64) -> Ink {
+  points = ring(point(612, 465), radius)
+  Ink {
+    layer,
+    crayon: :red,
+    tip: :thin,
+    points,
+    fill: Area(points),
+    poured: :white,
+    is_paint: true,
   }
+}
+
+test "rings that are nested across several layers are each drawn only a few times" {
+  marks = List.filled_by(40, i => {
+    stroke = Stroke.through(:red, :thin, ring(point(560, 290), 10.0 + F64(i) * 3.0))
+    Worn(Mark { frame: 0, stroke: Stroke { ..stroke, poured: :white } })
+  })
+
+  pieces = back_to_front(marks, Pose.on(0))
+  expect pieces.size < as_drawn(pieces).size < pieces.size * 5
 }
 
 test "a color whose line is on a far leg comes before both near legs, whatever else is worn" (
