@@ -9,9 +9,24 @@ pub data Shape { mark: Int, stroke: Int }
 
 // Of the closed strokes that are seen round `target`, the smallest as drawn, and then the newest.
 pub fn shape_at(marks: [Worn], target: Point, pose: Pose) -> Shape? {
-  shapes_round(marks, target, pose).min_by(shape => {
-    (marks[shape.mark].mark.stroke_at(shape.stroke).area(), -shape.mark, -shape.stroke)
-  })
+  spec round = shapes_round(marks, target, pose)
+  claim (result is none) == round.is_empty()
+  claim if result is some(shape) {
+    round.has(shape)
+      and (every other in round {
+        area_of(shape, marks) < area_of(other, marks)
+          or (area_of(shape, marks) == area_of(other, marks)
+            and (other.mark < shape.mark
+              or (other.mark == shape.mark and other.stroke <= shape.stroke)))
+      })
+  }
+
+  shapes_round(marks, target, pose)
+    .min_by(shape => (area_of(shape, marks), -shape.mark, -shape.stroke))
+}
+
+fn area_of(shape: Shape, marks: [Worn]) -> Int {
+  marks[shape.mark].mark.stroke_at(shape.stroke).area()
 }
 
 fn shapes_round(marks: [Worn], target: Point, pose: Pose) -> List<Shape> {

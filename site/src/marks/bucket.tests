@@ -243,3 +243,28 @@ test "the eraser takes a color, and not the paint that a near leg hides behind i
   expect outfit.erase(outfit.worn[0].points(pose)[0], pose)
   expect outfit.marks().map(mark => mark.trimmings.size) == [trimmings_left]
 }
+
+test "of two rings that are alike in one mark, the later is poured into" {
+  var outfit = Outfit()
+  for _ in 0..2 { _ = outfit.add(0, thin(ring(in_sky, 30))) }
+  expect shape_at(outfit.worn, in_sky, Pose.on(0)) == Shape { mark: 0, stroke: 1 }
+}
+
+test "poured paint is back where it was drawn on its own frame, after a reload too" (
+  frame: Frame,
+  later: Frame,
+) {
+  pose = Pose.on(frame)
+  middle = pose.hide(:body).at(18, 0.4)
+  stroke = thin(ring(middle, 40))
+  var outfit = Outfit()
+  _ = outfit.add(frame, stroke)
+  expect outfit.pour(:blue, middle, pose) == :shape(:skin)
+  outfit.ride(0.1, Pose.on(later), breeze)
+
+  var reloaded = Outfit()
+  reloaded.change_into(json.decode<List<Mark>>(json.encode(outfit.marks())))
+  for worn in [outfit.worn[0], reloaded.worn[0]] {
+    expect stroke.fill() is some(fill) and inks(worn, pose)[0].fill?.edge == fill.edge
+  }
+}

@@ -76,6 +76,13 @@ pub fn with_fills_behind(take inks: List<Ink>) -> List<Ink> {
 
 // Arranges the inks of all the marks. Only poured paint gives way to another mark than its own.
 pub fn with_paint_uncovered(take inks: List<Ink>) -> List<Ink> {
+  claim is_permutation(result, old inks)
+  claim if any ink in old inks { ink.is_poured_paint() } {
+    hides_nothing(result)
+  } else {
+    identical(result, old inks)
+  }
+
   if inks.any(ink => ink.is_poured_paint()) { with_fills_behind(inks) } else { inks }
 }
 

@@ -28,7 +28,7 @@ pub data Ink {
   // These tell marks apart, once the inks of several are put together.
   mark: Int = 0,
   is_paint: Bool = false,
-}
+} where runs.all(run => 0 <= run.from <= run.to <= points.size)
 
 pub type Piece = hide(Part) | ink(Ink)
 
@@ -72,6 +72,15 @@ pub fn back_to_front(marks: [Worn], pose: Pose) -> List<Piece> {
     }
   }
 
+  // A color whose line is partly on a far leg comes before the near legs too.
+  claim every i, early in result {
+    every j, late in result {
+      if early is :hide(part) and late is :ink(ink) {
+        if part.is_near_leg() and ink.layer.stays_behind() { j < i }
+      }
+    }
+  }
+
   // The list has every part and every ink, once each, and nothing else.
   claim is_permutation(
     result,
@@ -79,15 +88,27 @@ pub fn back_to_front(marks: [Worn], pose: Pose) -> List<Piece> {
   )
 
   var pieces = Part.all.map(part => Piece.hide(part))
-  pieces.append(with_paint_uncovered(all_inks(marks, pose)).map(ink => Piece.ink(ink)))
+  arranged = with_paint_uncovered(all_inks(marks, pose)).map(ink => Piece.ink(ink))
+  prove is_permutation(arranged, all_inks(marks, pose).map(ink => Piece.ink(ink)))
+  pieces.append(arranged)
   pieces.sort_by(piece => piece.depth())
   pieces
 }
 
 // The inks of each mark in turn.
 fn all_inks(marks: [Worn], pose: Pose) -> List<Ink> {
+  claim identical(
+    result.map(unlabeled),
+    marks.flat_map(worn => stacked_inks(worn, pose).map(unlabeled)),
+  )
+
   var all = List<Ink>()
   for i, worn in marks {
+    invariant identical(
+      all.map(unlabeled),
+      marks[..i].flat_map(each => stacked_inks(each, pose).map(unlabeled)),
+    )
+
     all.append(labeled(stacked_inks(worn, pose), i, worn.kind()))
   }
 
@@ -95,6 +116,9 @@ fn all_inks(marks: [Worn], pose: Pose) -> List<Ink> {
 }
 
 fn labeled(take inks: List<Ink>, mark: Int, kind: Kind) -> List<Ink> {
+  claim identical(result.map(unlabeled), (old inks).map(unlabeled))
+  claim every ink in result { ink.mark == mark and ink.is_paint == (kind == :skin) }
+
   for edit ink in inks {
     ink.mark = mark
     ink.is_paint = kind == :skin
@@ -103,12 +127,14 @@ fn labeled(take inks: List<Ink>, mark: Int, kind: Kind) -> List<Ink> {
   inks
 }
 
+spec fn unlabeled(ink: Ink) -> Ink { Ink { ..ink, mark: 0, is_paint: false } }
+
 // A mark's inks as they're drawn, which is oldest first unless a fill would hide one.
 fn stacked_inks(worn: Worn, pose: Pose) -> List<Ink> {
   // What's inside a fill comes after it, and isn't on a farther layer.
   claim every i, outer in result {
     every j, inner in result {
-      if outer.holds(inner) { i <= j and outer.layer.depth() <= inner.layer.depth() }
+      if outer.surrounds(inner) { i <= j and outer.layer.depth() <= inner.layer.depth() }
     }
   }
 
@@ -129,6 +155,8 @@ pub fn inks(worn: Worn, pose: Pose) -> List<Ink> {
       + worn.mark.trimmings.map(added => trimming_ink(worn, added, pose)),
   )
 
+  claim every ink in result { ink.mark == 0 }
+
   var all = color_inks(worn, pose) + first_inks(worn, pose)
   for trimming in worn.mark.trimmings { all.push(trimming_ink(worn, trimming, pose)) }
   all
@@ -136,6 +164,27 @@ pub fn inks(worn: Worn, pose: Pose) -> List<Ink> {
 
 // The color that's been poured into paint's first stroke, if there is any.
 fn color_inks(worn: Worn, pose: Pose) -> List<Ink> {
+  claim result.size
+    == if worn.kind() == :skin and worn.mark.stroke.poured is not none { 1 } else { 0 }
+
+  // It follows the line, so on the mark's own frame it's back where it was drawn.
+  claim every ink in result {
+    identical(ink.points, worn.points(pose))
+      and ink.poured == worn.mark.stroke.poured
+      and ink.mark == 0
+  }
+
+  // If any dot was drawn on a far leg, it stays behind the near legs in every pose.
+  claim every ink in result {
+    every dot in worn.mark.stroke.dots {
+      every part: Part {
+        if part.is_far_leg() and Pose.on(worn.mark.frame).shows(part, dot.point()) {
+          ink.layer.stays_behind()
+        }
+      }
+    }
+  }
+
   :skin(paint) = worn.hold else return []
   if worn.mark.stroke.poured is none { return [] }
   color = fillable_ink(worn.mark.stroke, color_layer(paint), worn.points(pose))
@@ -144,6 +193,11 @@ fn color_inks(worn: Worn, pose: Pose) -> List<Ink> {
 
 // It lies on the nearest of the line's parts. But if any is a far leg, it's behind the near legs.
 fn color_layer(paint: Paint) -> Layer {
+  claim result.stays_behind() == (any pin in paint.pins { pin.part.is_far_leg() })
+  claim result is :on(part) | :tucked(part)
+    and (any pin in paint.pins { pin.part == part })
+    and (every pin in paint.pins { pin.part.depth <= part.depth })
+
   parts = paint.pins.map(pin => pin.part)
   nearest = parts.max_by(part => part.depth) else panic("paint has no dots")
   is_tucked = parts.any(part => part.is_far_leg()) and not nearest.is_far_leg()
@@ -158,6 +212,7 @@ spec fn layers_of(inks: [Ink]) -> [Layer] { inks.flat_map(ink => ink.points.map(
 fn first_inks(worn: Worn, pose: Pose) -> List<Ink> {
   // Each dot is drawn just once, where the mark has it.
   claim identical(places_of(result), worn.points(pose))
+  claim every ink in result { ink.mark == 0 }
 
   // In any pose, a dot of paint is on the layer of the part that it was drawn on.
   claim if worn.kind() == :skin {
@@ -178,7 +233,7 @@ fn first_inks(worn: Worn, pose: Pose) -> List<Ink> {
 }
 
 fn trimming_ink(worn: Worn, trimming: Trimming, pose: Pose) -> Ink {
-  claim identical(result.points, worn.place(trimming, pose).points())
+  claim identical(result.points, worn.place(trimming, pose).points()) and result.mark == 0
 
   // A stroke that's joined to paint is on the layer of the dot that it's joined to.
   claim if worn.hold is :skin(paint) { result.layer == :on(paint.pins[trimming.dot].part) }
@@ -199,12 +254,14 @@ fn split_by_part(stroke: Stroke, paint: Paint, points: [Point]) -> List<Ink> {
   require points.size == paint.pins.size
   claim identical(places_of(result), points)
   claim layers_of(result) == paint.pins.map(pin => Layer.on(pin.part))
+  claim every ink in result { ink.mark == 0 }
 
   found = runs(paint.pins.map(pin => pin.part))
   var all = List<Ink>()
   spec var done = 0
   for i, run in found {
     invariant done == if i == 0 { 0 } else { found[i - 1].to }
+    invariant every ink in all { ink.mark == 0 }
     invariant identical(places_of(all), points[..done])
     invariant layers_of(all) == paint.pins[..done].map(pin => Layer.on(pin.part))
 

@@ -83,6 +83,21 @@ pub type Poured = shape(Kind) | coat(Part)
 
 // Pours a color at a point, and returns where it went, or none if nothing changed.
 pub fn Outfit.pour(edit self, crayon: Crayon, at: Point, pose: Pose) -> Poured? {
+  // Every mark but scenery is still worn, and is held just as it was.
+  claim every before in old @worn {
+    before.kind() == :scenery or (any worn in @worn { worn.keeps_lines_of(before) })
+  }
+
+  // With no shape there, it goes on the part that's seen, and changes no mark and no other coat.
+  spec is_in_shape = shape_at(old @worn, at, pose) is not none
+  claim if is_in_shape { identical(@coats, old @coats) } else { identical(@worn, old @worn) }
+  claim if not is_in_shape {
+    every part: Part {
+      @coats.get(part)
+        == if pose.part_at(at) == part { some(crayon) } else { (old @coats).get(part) }
+    }
+  }
+
   if shape_at(@worn, at, pose) is some(shape) { return @pour_into(shape, crayon, pose) }
   part = try pose.part_at(at)
   if @coats.get(part) == crayon { return none }
@@ -91,13 +106,23 @@ pub fn Outfit.pour(edit self, crayon: Crayon, at: Point, pose: Pose) -> Poured? 
 }
 
 fn Outfit.pour_into(edit self, shape: Shape, crayon: Crayon, pose: Pose) -> Poured? {
+  claim identical(@coats, old @coats)
+  claim every before in old @worn {
+    before.kind() == :scenery or (any worn in @worn { worn.keeps_lines_of(before) })
+  }
+
   var newer = @worn.split_off(shape.mark + 1), host = @worn.remove(shape.mark)
   (kind, fill) = (host.kind(), host.inside(shape.stroke, pose))
   pictures =
     take_pictures_in(edit @worn, fill, kind, pose) + take_pictures_in(edit newer, fill, kind, pose)
   is_as_before = pictures.is_empty() and host.mark.stroke_at(shape.stroke).poured == crayon
   host.pour(shape.stroke, crayon)
-  for picture in pictures { host.take_in(shape.stroke, picture, pose) }
+  for picture in pictures {
+    invariant host.keeps_lines_of((old @worn)[shape.mark])
+
+    host.take_in(shape.stroke, picture, pose)
+  }
+
   @worn.push(host)
   @worn.append(newer)
   if is_as_before { none } else { :shape(kind) }
@@ -110,6 +135,8 @@ fn take_pictures_in(
   kind: Kind,
   pose: Pose,
 ) -> List<List<Stroke>> {
+  claim identical(marks, (old marks).filter(worn => not is_taken_in(fill, kind, worn, pose)))
+
   inside = marks.filter(worn => is_taken_in(fill, kind, worn, pose))
   marks.retain(worn => not is_taken_in(fill, kind, worn, pose))
   inside.map(picture => strokes_of(picture, pose))
@@ -117,6 +144,15 @@ fn take_pictures_in(
 
 // A poured shape can be large enough to hold grass, which only joins scenery.
 fn is_taken_in(fill: Area?, kind: Kind, worn: Worn, pose: Pose) -> Bool {
+  claim if result { worn.kind() == :scenery }
+  claim if result and kind != :scenery {
+    every stroke in strokes_of(worn, pose) {
+      every dot in stroke.dots {
+        every other in stroke.dots { dot.x - other.x <= 4000 and dot.y - other.y <= 4000 }
+      }
+    }
+  }
+
   is_scenery_in(fill, worn, pose)
     and (kind == :scenery
       or not strokes_of(worn, pose).any(stroke => stroke.is_larger_than(largest_trimming)))
@@ -126,6 +162,8 @@ fn is_taken_in(fill: Area?, kind: Kind, worn: Worn, pose: Pose) -> Bool {
 pub type Outcome = made(Kind) | joined(Kind)
 
 pub fn Outfit.add(edit self, frame: Frame, stroke: Stroke) -> Outcome {
+  require stroke.poured is none
+
   // The stroke is either a new mark on this frame, or it's joined to one, just where it was drawn.
   claim if result is :made(kind) {
     @worn.last() is some(worn)

@@ -123,6 +123,9 @@ pub fn Stroke.is_winding(self) -> Bool { @length() > @gap() * 2.5 }
 
 pub fn Stroke.is_straight(self) -> Bool { @length() <= @gap() * 1.2 }
 
+// The stroke as it was drawn, before anything was poured into it.
+pub fn Stroke.line(self) -> Stroke { Stroke { ..self, poured: none } }
+
 // Whether two strokes are the same but for what's been poured into them.
 pub fn Stroke.is_same_line(self, other: Stroke) -> Bool {
   @crayon == other.crayon and @tip == other.tip and @dots == other.dots

@@ -28,9 +28,11 @@ fn Hold.kind(self) -> Kind {
 
 pub type Worn { pub readonly mark: Mark, pub readonly hold: Hold }
   // For as long as it's worn, a mark has the one kind of attachment that its touches chose.
-  claim @hold.kind() == choose(measure(@mark.stroke, Pose.on(@mark.frame))).kind()
+  claim @hold.kind() == choose(measure(@mark.stroke.line(), Pose.on(@mark.frame))).kind()
   // A closed shape that sits on the buffalo is paint, unless it's a bird.
-  claim if seat_of(@mark.stroke, Pose.on(@mark.frame)) is not none { @hold is :skin(_) | :bird(_) }
+  claim if seat_of(@mark.stroke.line(), Pose.on(@mark.frame)) is not none {
+    @hold is :skin(_) | :bird(_)
+  }
   claim if @hold is :skin(paint) {
     paint.frame == @mark.frame and paint.dots == @mark.stroke.dots
   }
@@ -38,7 +40,7 @@ pub type Worn { pub readonly mark: Mark, pub readonly hold: Hold }
   claim if @hold is :skin(paint) {
     identical(
       paint,
-      paint_for(@mark.frame, @mark.stroke, measure(@mark.stroke, Pose.on(@mark.frame))),
+      paint_for(@mark.frame, @mark.stroke, measure(@mark.stroke.line(), Pose.on(@mark.frame))),
     )
   }
   // Each dot of paint is pinned to the part that it was drawn on.
@@ -51,7 +53,7 @@ pub type Worn { pub readonly mark: Mark, pub readonly hold: Hold }
   }
   // A wing rides with the part that both its ends are on, whatever else it crosses.
   claim if @hold is :skin(paint) {
-    keeps_its_wing(paint, measure(@mark.stroke, Pose.on(@mark.frame)))
+    keeps_its_wing(paint, measure(@mark.stroke.line(), Pose.on(@mark.frame)))
   }
   claim if @hold is :dangle(hanging) | :cord(hanging) { hanging.size() == @mark.stroke.dots.size }
   // A dangle or a cord is tied by the dots that were chosen, to the skin that they were drawn on.
@@ -66,7 +68,9 @@ pub type Worn { pub readonly mark: Mark, pub readonly hold: Hold }
     else => true
   }
 
-spec fn chosen_for(mark: Mark) -> Attachment { choose(measure(mark.stroke, Pose.on(mark.frame))) }
+spec fn chosen_for(mark: Mark) -> Attachment {
+  choose(measure(mark.stroke.line(), Pose.on(mark.frame)))
+}
 
 // If a line that doesn't sit is more than half in the air, and both its ends are on one part, then
 // all that's in the air is pinned to that part.
@@ -83,7 +87,7 @@ spec fn keeps_its_wing(paint: Paint, contact: Contact) -> Bool {
 // The pin for the bit of skin that a dot was drawn on, or none if it was drawn in the air.
 spec fn skin_under(mark: Mark, dot: Int) -> Pin? {
   pose = Pose.on(mark.frame)
-  part = try try measure(mark.stroke, pose).touches.get(dot)
+  part = try try measure(mark.stroke.line(), pose).touches.get(dot)
   Pin(part, mark.stroke.dots[dot].point(), pose)
 }
 
@@ -94,7 +98,7 @@ spec fn is_as_drawn(tie: Tie, mark: Mark) -> Bool {
 pub fn Worn.new(mark: Mark) -> Worn {
   claim result.mark == mark
 
-  Worn { mark, hold: Hold(mark, measure(mark.stroke, Pose.on(mark.frame))) }
+  Worn { mark, hold: Hold(mark, measure(mark.stroke.line(), Pose.on(mark.frame))) }
 }
 
 fn Hold.new(mark: Mark, contact: Contact) -> Hold {
@@ -213,6 +217,11 @@ pub fn Worn.trim(edit self, strokes: [Stroke], pose: Pose) {
 
 // Fixes a picture that's inside one of the mark's strokes. A trimming and its picture move as one.
 pub fn Worn.take_in(edit self, number: Int, picture: [Stroke], pose: Pose) {
+  spec earlier = old @mark.trimmings
+  claim identical(@hold, old @hold) and @mark == Mark { ..old @mark, trimmings: @mark.trimmings }
+  claim @mark.trimmings.size == earlier.size + picture.size
+    and @mark.trimmings[..earlier.size] == earlier
+
   if number == 0 {
     @trim(picture, pose)
   } else {
@@ -236,11 +245,46 @@ pub fn Worn.changed_to(self, mark: Mark) -> Worn {
   require mark.frame == @mark.frame and mark.stroke.is_same_line(@mark.stroke)
   claim result.mark == mark and identical(result.hold, @hold)
 
-  Worn { mark, hold: @hold }
+  prove mark.stroke.line() == @mark.stroke.line()
+  Worn {
+    mark: Mark {
+      ..@mark,
+      stroke: Stroke { ..@mark.stroke, poured: mark.stroke.poured },
+      trimmings: mark.trimmings,
+    },
+    hold: @hold,
+  }
+}
+
+// Whether this is an earlier mark, held just as it was, with all the lines that it had.
+pub spec fn Worn.keeps_lines_of(self, before: Worn) -> Bool {
+  identical(@hold, before.hold)
+    and @mark.frame == before.mark.frame
+    and @mark.stroke.is_same_line(before.mark.stroke)
+    and @mark.trimmings.size >= before.mark.trimmings.size
+    and (every i, trimming in before.mark.trimmings {
+      @mark.trimmings[i].dot == trimming.dot
+        and @mark.trimmings[i].stroke.is_same_line(trimming.stroke)
+    })
+}
+
+// Then it's of the same kind, and those lines are where they would have been, in any pose.
+pub proof fn lines_stay_put(before: Worn, after: Worn, pose: Pose) {
+  require after.keeps_lines_of(before)
+  claim after.kind() == before.kind() and identical(after.points(pose), before.points(pose))
+  claim every i, trimming in before.mark.trimmings {
+    if before.place(trimming, pose) returns was
+        and after.place(after.mark.trimmings[i], pose) returns now {
+      now.dots == was.dots
+    }
+  }
 }
 
 // Pours a color into one of the mark's strokes.
 pub fn Worn.pour(edit self, number: Int, crayon: Crayon) {
+  claim @mark.stroke_at(number).poured == crayon
+  claim @keeps_lines_of(old self) and @mark.trimmings.size == (old @mark.trimmings).size
+
   if number == 0 {
     @mark.stroke.poured = crayon
   } else {
