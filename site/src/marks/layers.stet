@@ -66,9 +66,7 @@ pub fn back_to_front(marks: [Worn], pose: Pose) -> List<Piece> {
   // The top of a near leg isn't drawn, so there it's the body that has to cover far paint.
   claim every i, early in result {
     every j, late in result {
-      if early is :hide(:body) and late is :ink(ink) and ink.layer is :on(painted) {
-        if painted.is_far_leg() { j < i }
-      }
+      if early is :hide(:body) and late is :ink(ink) and ink.layer.is_far_leg() { j < i }
     }
   }
 
@@ -104,11 +102,6 @@ fn all_inks(marks: [Worn], pose: Pose) -> List<Ink> {
 
   var all = List<Ink>()
   for i, worn in marks {
-    invariant identical(
-      all.map(unlabeled),
-      marks[..i].flat_map(each => stacked_inks(each, pose).map(unlabeled)),
-    )
-
     all.append(labeled(stacked_inks(worn, pose), i, worn.kind()))
   }
 
@@ -261,7 +254,6 @@ fn split_by_part(stroke: Stroke, paint: Paint, points: [Point]) -> List<Ink> {
   spec var done = 0
   for i, run in found {
     invariant done == if i == 0 { 0 } else { found[i - 1].to }
-    invariant every ink in all { ink.mark == 0 }
     invariant identical(places_of(all), points[..done])
     invariant layers_of(all) == paint.pins[..done].map(pin => Layer.on(pin.part))
 

@@ -129,7 +129,15 @@ test "a pale fill still hides another mark's paint, whatever is poured elsewhere
 test "paint that's behind the head stays behind it, inside a shape that's poured on the face" {
   pose = Pose.on(0)
   face = Stroke { ..Stroke.through(:red, :thin, ring(point(728, 290), 45)), poured: :white }
-  neck = Ink { layer: :on(:body), crayon: :blue, tip: :thin, points: [point(700, 290)], mark: 1, is_paint: true }
+  neck = Ink {
+    layer: :on(:body),
+    crayon: :blue,
+    tip: :thin,
+    points: [point(700, 290)],
+    mark: 1,
+    is_paint: true,
+  }
+
   pieces = back_to_front([Worn(Mark { frame: 0, stroke: face })], pose) + [Piece.ink(neck)]
   drawn = as_drawn(pieces.sorted_by(piece => piece.depth()))
   last = drawn.find_last_where(piece => piece == :ink(neck)) else panic("it isn't drawn")

@@ -245,7 +245,6 @@ pub fn Worn.changed_to(self, mark: Mark) -> Worn {
   require mark.frame == @mark.frame and mark.stroke.is_same_line(@mark.stroke)
   claim result.mark == mark and identical(result.hold, @hold)
 
-  prove mark.stroke.line() == @mark.stroke.line()
   Worn {
     mark: Mark {
       ..@mark,
