@@ -167,6 +167,10 @@ fn color_inks(worn: Worn, pose: Pose) -> List<Ink> {
       and ink.mark == 0
   }
 
+  claim if worn.hold is :skin(paint) {
+    every ink in result { ink.layer == color_layer(paint) }
+  }
+
   // If any dot was drawn on a far leg, it stays behind the near legs in every pose.
   claim every ink in result {
     every dot in worn.mark.stroke.dots {
