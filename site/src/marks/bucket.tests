@@ -268,3 +268,86 @@ test "poured paint is back where it was drawn on its own frame, after a reload t
     expect stroke.fill() is some(fill) and inks(worn, pose)[0].fill?.edge == fill.edge
   }
 }
+
+const frame_round_scene = box(point(110, 30), 850, 530)
+
+// A mark of each kind, and a place in the air that touches it.
+const touched_in_air: List<(Kind, List<Point>, Point)> = [
+  (:skin, [point(690, 205), point(728, 100), point(766, 205), point(690, 205)], point(728, 92)),
+  (:dangle, [point(430, 400), point(430, 480)], point(430, 484)),
+  (:cord, [point(570, 100), point(886, 100)], point(728, 100)),
+  (:bird, ring(point(400, 180), 32), point(400, 144)),
+  (:scenery, [point(260, 85), point(260, -50)], point(260, 90)),
+]
+
+test "inside a poured frame, a stroke joins the other mark that it touches, whichever is newer" {
+  (kind, path, at) = each(touched_in_air)
+  (paths, host): (List<List<Point>>, Int) =
+    each(([path, frame_round_scene], 0), ([frame_round_scene, path], 1))
+  var outfit = wearing(paths)
+  expect outfit.pour(:blue, point(150, 300), Pose.on(0)) == :shape(:scenery)
+  expect outfit.add(0, thin([at])) == :joined(kind)
+  expect outfit.worn[host].mark.trimmings.size == 1
+  expect outfit.add(0, thin([point(150, 300)])) == :joined(:scenery)
+  expect outfit.marks().map(mark => mark.trimmings.size) == [1, 1]
+}
+
+// How a mark lies at `in_sky`. Those that aren't scenery stand on the back, far below.
+table Neighbor    | is_touched: Bool | is_only_color: Bool | is_scenery: Bool {
+  line            | true             | false               | true
+  pale            | true             | false               | true
+  hollow          | false            | false               | true
+  color           | true             | true                | true
+  color_and_edge  | true             | false               | true
+  color_and_dab   | true             | false               | true
+  color_and_pale  | true             | false               | true
+  joined_color    | true             | true                | true
+  color_elsewhere | false            | false               | true
+  paint           | true             | false               | false
+  color_of_paint  | true             | false               | false
+}
+
+fn poured(path: [Point]) -> Stroke { Stroke { ..thin(path), poured: :blue } }
+
+fn Neighbor.strokes(self) -> List<Stroke> {
+  (round, back) = (ring(in_sky, 40), point(300, 260))
+  match self {
+    :line => [thin([in_sky])]
+    :pale => [thin(round)]
+    :hollow => [thin(ring(in_sky - point(0, 50), 120))]
+    :color => [poured(round)]
+    :color_and_edge => [poured(ring(in_sky + point(35, 0), 40))]
+    :color_and_dab => [poured(round), thin([in_sky])]
+    :color_and_pale => [poured(round), thin(ring(in_sky, 25))]
+    :joined_color => [thin([in_sky + point(40, 0)]), poured(round)]
+    :color_elsewhere => [poured(ring(in_sky + point(100, 0), 40))]
+    :paint => [thin([back]), thin([in_sky])]
+    :color_of_paint => [thin([back]), poured(round)]
+  }
+}
+
+test "a stroke joins the newest mark that it touches, but scenery's poured color comes last" (
+  drawn: List<Neighbor>,
+) {
+  neighbors = drawn[..min(drawn.size, 5)]
+  var marks = List<Mark>()
+  for neighbor in neighbors {
+    var alone = Outfit()
+    expect alone.add_whole(0, neighbor.strokes())
+      == :made(if neighbor.is_scenery { :scenery } else { :skin })
+    marks.append(alone.marks())
+  }
+
+  var outfit = Outfit()
+  outfit.change_into(marks)
+  _ = outfit.add(0, thin([in_sky]))
+  all = List.filled_by(marks.size, i => i)
+  ranked = all.filter(i => neighbors[i].is_touched).sorted_by(i => not neighbors[i].is_only_color)
+  expect all.filter(i => outfit.worn[i].mark != marks[i]) == ranked[max(ranked.size - 1, 0)..]
+}
+
+test "grass that brushes a bell still joins a poured frame, since it can't join the bell" {
+  var outfit = wearing([[point(430, 400), point(430, 530)], frame_round_scene])
+  expect outfit.pour(:blue, point(150, 300), Pose.on(0)) == :shape(:scenery)
+  expect outfit.add(0, thin([point(150, 535), point(900, 535)])) == :joined(:scenery)
+}

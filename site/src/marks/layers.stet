@@ -321,6 +321,15 @@ pub fn reaches(worn: Worn, targets: [Point], reach: F64, pose: Pose) -> Bool {
   inks(worn, pose).any(ink => ink.reaches(targets, reach))
 }
 
+// The same for just its lines and its pale fills, leaving out any color that's been poured.
+pub fn reaches_without_color(worn: Worn, targets: [Point], reach: F64, pose: Pose) -> Bool {
+  inks(worn, pose).any(ink => ink.without_color().reaches(targets, reach))
+}
+
+fn Ink.without_color(self) -> Ink {
+  if @poured is none { self } else { Ink { ..self, fill: none, poured: none } }
+}
+
 fn Ink.reaches(self, targets: [Point], reach: F64) -> Bool {
   (bounds, gap) = (Bounds.around(@points), reach + @tip.width / 2.0)
   targets.filter(target => bounds.reaches(target, gap)).any(target => {

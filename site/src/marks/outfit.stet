@@ -7,7 +7,7 @@ import ./attachment { Kind, choose }
 import ./bucket { Shape, shape_at }
 import ./coats { Coats }
 import ./contact { is_leg_sized, measure }
-import ./layers { inks, mark_seen_at, reaches }
+import ./layers { inks, mark_seen_at, reaches, reaches_without_color }
 import ./mark { Mark }
 import ./rope { Air }
 import ./stroke { Crayon, Stroke }
@@ -278,18 +278,12 @@ pub fn Outfit.add_whole(edit self, frame: Frame, strokes: [Stroke]) -> Outcome {
   :made(kind)
 }
 
-// A child draws one thing in several strokes. So a stroke that misses the buffalo joins the newest
-// mark that it touches, and a bird's legs join the bird, although they touch the back. But
-// something as large as grass or a horizon only joins scenery.
+// A child draws one thing in several strokes. So a stroke that misses the buffalo joins a mark that
+// it touches, and a bird's legs join the bird, although they touch the back.
 fn Outfit.host_for(self, newcomer: Worn, pose: Pose) -> Int? {
   stroke = newcomer.mark.stroke
   points = stroke.points()
-  if newcomer.kind() == :scenery {
-    is_landscape = stroke.is_larger_than(largest_trimming)
-    return @worn.find_last_where(worn => {
-      (worn.kind() == :scenery or not is_landscape) and reaches(worn, points, stroke.reach(), pose)
-    })
-  }
+  if newcomer.kind() == :scenery { return host_in_air(@worn, stroke, pose) }
 
   // A short leg can be mostly on the hide, and so not be a bird by itself.
   is_short_leg = is_leg_sized(stroke) and measure(stroke, pose).stands_on_back
@@ -298,6 +292,23 @@ fn Outfit.host_for(self, newcomer: Worn, pose: Pose) -> Int? {
     and points.any(at => pose.part_at(at) is none)
   if not is_leg { return none }
   @worn.find_last_where(worn => worn.kind() == :bird and reaches(worn, points, leg_spread, pose))
+}
+
+// The newest mark that the stroke touches, though something as large as grass or a horizon only
+// joins scenery. A poured sky is behind everything, so scenery's color alone is the last resort.
+fn host_in_air(marks: [Worn], stroke: Stroke, pose: Pose) -> Int? {
+  (points, reach) = (stroke.points(), stroke.reach())
+  is_landscape = stroke.is_larger_than(largest_trimming)
+  var last_resort: Int? = none
+  for i, worn in reverse marks {
+    is_scenery = worn.kind() == :scenery
+    if (is_scenery or not is_landscape) and reaches(worn, points, reach, pose) {
+      if not is_scenery or reaches_without_color(worn, points, reach, pose) { return i }
+      if last_resort is none { last_resort = i }
+    }
+  }
+
+  last_resort
 }
 
 // A star that's drawn before its string waits in the air, and the string then picks it up. This
