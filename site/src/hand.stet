@@ -5,6 +5,7 @@ import ./geometry { Point, distance, heading }
 import ./marks/attachment { Kind }
 import ./marks/examples { example }
 import ./marks/stroke { Crayon, Stroke, Tip, partly_drawn }
+import ./marks/worn { Worn }
 import ./playback
 import ./wardrobe
 
@@ -64,6 +65,12 @@ pub fn wet_strokes() -> List<Stroke> {
     :demonstrating(strokes, share) => partly_drawn(strokes, share)
     :idle | :erasing(_, _, _) | :pouring(_) => []
   }
+}
+
+// The mark that a press would take.
+pub fn about_to_take(at: Point, pose: Pose) -> Worn? {
+  if @tool != :eraser or is_busy() { return none }
+  wardrobe.outfit.under_eraser(at, pose)
 }
 
 // Draws an example by itself, as if another hand held the crayon.

@@ -3,6 +3,7 @@ import browser
 import ./animal/pose { Pose }
 import ./animal/routine { act_on }
 import ./camera { Camera }
+import ./draw/halo
 import ./draw/landscape
 import ./draw/pen { Pen }
 import ./draw/scene
@@ -11,10 +12,13 @@ import ./hand
 import ./marks/outfit { Outfit }
 import ./playback
 import ./playhead { Playhead }
+import ./pointers { Pointer, Pointers }
 import ./wardrobe
 
 // A hidden tab gets no frames, and shouldn't leap ahead when it's shown again.
 const longest_frame_ms = 100.0
+
+var pointers = Pointers()
 
 pub view Stage() {
   <canvas
@@ -24,11 +28,24 @@ pub view Stage() {
     class.pouring={hand.tool == :bucket}
     aria-label="A buffalo, {act_on(playback.frame).doing}"
     on.mount={await animate(element)}
-    on.pointerdown={if event.button == 0 { hand.press(event.id, in_scene(event)) }}
-    on.pointermove={hand.move(event.id, in_scene(event))}
-    on.pointerup={hand.lift(event.id)}
+    on.pointerenter={follow(event)}
+    on.pointerdown={
+      follow(event)
+      if event.button == 0 { hand.press(event.id, in_scene(event)) }
+    }
+    on.pointermove={
+      follow(event)
+      hand.move(event.id, in_scene(event))
+    }
+    on.pointerup={
+      follow(event)
+      hand.lift(event.id)
+    }
     on.pointercancel={hand.lift(event.id)}
-    on.pointerleave={hand.leave()}
+    on.pointerleave={
+      @pointers.forget(event.id)
+      hand.leave()
+    }
   ></canvas>
 }
 
@@ -46,6 +63,25 @@ fn in_scene(event: PointerEvent) -> Point {
   Camera { size }.to_scene(point(event.x, event.y).max(point(0, 0)).min(size))
 }
 
+// A press can outlast its gesture, as when a key ends a stroke, so this goes by the buttons.
+fn follow(event: PointerEvent) {
+  buttons = browser.event_of(event.handle)?.as<MouseEvent>()?.buttons else panic("it isn't a pointer's event")
+  @pointers.follow(Pointer {
+    id: event.id,
+    at: point(event.client_x, event.client_y),
+    is_finger: event.touch,
+    is_pressing: buttons != 0,
+  })
+}
+
+// The point of the scene that a mouse or a pen is now pointing at.
+fn pointed_at(canvas: HTMLCanvasElement) -> Point? {
+  aim = try @pointers.aim()
+  box = canvas.get_bounding_client_rect()
+  (pixel, size) = (aim - point(box.x, box.y), point(box.width, box.height))
+  if pixel.max(point(0, 0)).min(size) == pixel { Camera { size }.to_scene(pixel) } else { none }
+}
+
 fn animate(canvas: HTMLCanvasElement) {
   pen = canvas.get_context("2d") else return
   var last_frame = await Window.next_frame()
@@ -54,11 +90,11 @@ fn animate(canvas: HTMLCanvasElement) {
     seconds = (now - last_frame).clamp(0.0, longest_frame_ms) / 1000.0
     last_frame = now
     hand.advance(seconds)
-    show_next(pen, fit(canvas), seconds)
+    show_next(pen, fit(canvas), seconds, pointed_at(canvas))
   }
 }
 
-fn show_next(pen: Pen, camera: Camera, seconds: F64) {
+fn show_next(pen: Pen, camera: Camera, seconds: F64, pointing: Point?) {
   // What's drawn is the playhead's pose, and the marks have been brought to that same pose.
   claim before scene.draw_buffalo(_, pose, _, _) {
     last Playhead.pose returned shown and identical(shown, pose)
@@ -78,6 +114,7 @@ fn show_next(pen: Pen, camera: Camera, seconds: F64) {
   pose = playback.playhead.pose()
   wardrobe.ride(passed, pose)
   draw(pen, camera, pose)
+  if pointing is some(at) and hand.about_to_take(at, pose) is some(worn) { halo.light(pen, worn, pose) }
 }
 
 fn fit(canvas: HTMLCanvasElement) -> Camera {

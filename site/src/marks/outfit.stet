@@ -71,6 +71,11 @@ fn keep_or_put_on(mark: Mark, wearing: [Worn]) -> Worn {
   Worn(mark)
 }
 
+// The mark that `erase` would remove.
+pub fn Outfit.under_eraser(self, at: Point, pose: Pose) -> Worn? {
+  @worn[try mark_seen_at(@worn, at, eraser_reach, pose)]
+}
+
 // Removes the mark that's seen at a point, and returns whether there was one.
 pub fn Outfit.erase(edit self, at: Point, pose: Pose) -> Bool {
   seen = mark_seen_at(@worn, at, eraser_reach, pose) else return false

@@ -1,0 +1,12 @@
+// The lines that come to the front when a mark is lit.
+import ../animal/pose { Pose }
+import ./fills { with_fills_behind }
+import ./layers { Ink, inks }
+import ./worn { Worn }
+
+// All of a mark's lines, from back to front. Paint's color only repeats its line, and is left out.
+pub fn lit_lines(worn: Worn, pose: Pose) -> List<Ink> {
+  with_fills_behind(inks(worn, pose))
+    .filter(ink => ink.runs.is_empty())
+    .sorted_by(ink => ink.layer.depth())
+}
