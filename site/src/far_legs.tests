@@ -1,10 +1,16 @@
 // Paint on the far legs, as it's seen in the canvas's pixels.
-import test_tabs
+import json
+import test_tabs { wait }
 import ./animal/hide { Spot }
 import ./animal/parts { Part }
 import ./animal/pose { Pose }
-import ./child { counts, draw_line, go_to, open_bare, seen_at }
-import ./geometry { Point, point }
+import ./child { counts, draw_line, go_to, move_to, open_bare, seen_at }
+import ./geometry { Point, distance, point }
+import ./marks/layers { inks }
+import ./marks/mark { Mark }
+import ./marks/paint { Pin }
+import ./marks/stroke { Stroke }
+import ./marks/worn { Worn }
 
 with test_tabs
 
@@ -52,4 +58,43 @@ test "spots all down either far leg go behind the near leg, in a walk, a shake a
   }
 
   expect times_hidden.all(times => times > 0) and times_shown.all(times => times > 0)
+}
+
+test "lit paint on a far leg shows through the body, but it and its halo stay behind the near leg" {
+  set_time_limit(120s)
+  (shin, flank) = (point(612, 480), point(480, 270))
+  path = [shin, point(612, 360), point(640, 300), point(560, 300), flank]
+  var paint = Worn(Mark { frame: 0, stroke: Stroke.through(:red, :medium, path) })
+  paint.trim([Stroke.through(:red, :medium, [shin, point(440, 360)])], Pose.on(0))
+  tab = open_bare()
+  tab.store(:local, "marks", json.encode([paint.mark]))
+  tab.click("Eraser")
+  expect counts(tab) == "1 0 0 0 0"
+  var times_hidden = 0, times_shown = 0
+  for frame in [20, 45, 55, 465, 540] {
+    pose = Pose.on(frame)
+    [on_leg, on_body, joined] = inks(paint, pose) else panic("it isn't on just two parts")
+    expect on_leg.layer == :on(:far_front_leg) and joined.layer == on_leg.layer
+    far = on_leg.points + joined.points
+    dots = List.filled_by(far.size / 3, i => far[i * 3])
+
+    // The rest of the line is on the body, so its halo does come in front of the near leg.
+    covered = dots
+      .flat_map(at => [at, at + point(8, 0), at - point(8, 0)])
+      .filter(at => is_well_inside(pose, :near_front_leg, at))
+      .filter(at => on_body.points.all(dot => distance(dot, at) > 14.0))
+    tab.hover("Red")
+    go_to(tab, frame)
+    unlit = covered.map(at => seen_at(tab, at))
+
+    move_to(tab, Pin(:body, flank, Pose.on(0)).at(pose))
+    wait(200ms)
+    expect covered.map(at => seen_at(tab, at)) == unlit and not unlit.has(red)
+    clear = dots.filter(at => pose.hide(:near_front_leg).distance_to(at) > 6.0)
+    expect clear.all(at => seen_at(tab, at) == red)
+    times_hidden += covered.size
+    times_shown += clear.count(at => is_well_inside(pose, :body, at))
+  }
+
+  expect times_hidden > 0 and times_shown > 0
 }

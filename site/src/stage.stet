@@ -114,7 +114,7 @@ fn show_next(pen: Pen, camera: Camera, seconds: F64, pointing: Point?) {
   pose = playback.playhead.pose()
   wardrobe.ride(passed, pose)
   draw(pen, camera, pose)
-  if pointing is some(at) and hand.about_to_take(at, pose) is some(worn) { halo.light(pen, worn, pose) }
+  if pointing is some(at) and hand.about_to_take(at, pose) is some(worn) { halo.light(pen, camera, worn, pose) }
 }
 
 fn fit(canvas: HTMLCanvasElement) -> Camera {

@@ -44,7 +44,7 @@ fn bare(part: Part) -> Shades {
 }
 
 // The fill goes on last, to hide any crease where the outline folds over itself.
-fn solid(pen: Pen, outline: [Point], color: Str) {
+pub fn solid(pen: Pen, outline: [Point], color: Str) {
   line(pen, outline, outline_color, outline_width)
   patch(pen, outline, color)
 }

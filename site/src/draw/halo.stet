@@ -1,12 +1,16 @@
-// Lights up a mark, in front of everything else.
+// Lights up a mark, in front of the picture.
 import browser
+import ../animal/parts { Part }
 import ../animal/pose { Pose }
+import ../camera { Camera }
 import ../marks/layers { Ink }
-import ../marks/lit { lit_lines }
+import ../marks/lit { lit_lines, over_near_legs }
 import ../marks/stroke { Crayon }
 import ../marks/worn { Worn }
 import ./birds
+import ./buffalo
 import ./pen { Pen, line }
+import ./scene
 
 // The halo is a band of each, so one of them shows on any color. Neither is a crayon's.
 pub const glow = "#fffbc8"
@@ -16,9 +20,38 @@ pub const shadow = "#1b1145"
 const inner_reach = 4.0
 const outer_reach = 7.0
 
-pub fn light(pen: Pen, worn: Worn, pose: Pose) {
-  draw_lit(pen, lit_lines(worn, pose))
+// A spare canvas, which is made when it's first needed.
+var sheet: HTMLCanvasElement? = none
+
+pub fn light(pen: Pen, camera: Camera, worn: Worn, pose: Pose) {
+  lines = lit_lines(worn, pose)
+  in_front = over_near_legs(worn, lines)
+  draw_lit(pen, in_front)
+  if in_front.size < lines.size { draw_round_near_legs(pen, camera, lines, pose) }
   birds.lend_features(pen, worn, pose)
+}
+
+// The lines go on a sheet, from which the near legs are rubbed out. A clip wouldn't do, since a
+// folded leg overlaps itself, and its dark line is outside its outline.
+fn draw_round_near_legs(pen: Pen, camera: Camera, lines: [Ink], pose: Pose) {
+  canvas = @sheet else document.create_element("canvas")
+  @sheet = canvas
+
+  // Setting the size also wipes it.
+  canvas.width = pen.canvas.width
+  canvas.height = pen.canvas.height
+  spare = canvas.get_context("2d") else panic("the browser couldn't make a second canvas")
+  scene.aim(spare, camera)
+  draw_lit(spare, lines)
+  spare.global_composite_operation = :destination_out
+  for leg in Part.all {
+    if leg.is_near_leg() { buffalo.solid(spare, pose.hide(leg).outline(), "black") }
+  }
+
+  pen.save()
+  pen.reset_transform()
+  pen.draw_image(canvas, 0, 0)
+  pen.restore()
 }
 
 // Each band goes round all the lines before the next, so that no halo cuts across a line.

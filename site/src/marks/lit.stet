@@ -10,3 +10,9 @@ pub fn lit_lines(worn: Worn, pose: Pose) -> List<Ink> {
     .filter(ink => ink.runs.is_empty())
     .sorted_by(ink => ink.layer.depth())
 }
+
+// The lines of a lit mark that come in front of the near legs too. That's all of them but paint on
+// a far leg, which always passes behind those.
+pub fn over_near_legs(worn: Worn, lines: [Ink]) -> List<Ink> {
+  lines.filter(ink => not (worn.kind() == :skin and ink.layer.is_far_leg()))
+}
