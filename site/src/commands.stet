@@ -3,6 +3,7 @@ import browser
 import icons { Icon }
 import widgets/shortcuts
 import ./hand
+import ./stage
 import ./timeline
 import ./wardrobe
 
@@ -32,6 +33,7 @@ action save_photo() {
   skip if running
 
   canvas = document.element("canvas#scene")
+  stage.show_unlit(canvas)
   picture = await canvas.blob("image/png") else panic("the browser couldn't make a picture")
   Files.download(File([picture], "buffalo.png"))
 }

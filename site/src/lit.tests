@@ -1,5 +1,5 @@
 // The mark that the eraser is about to take, as a child sees it on the page.
-import test_tabs { BrowserTab, wait }
+import test_tabs { BrowserTab, becomes_true, wait }
 import ./animal/pose { Pose }
 import ./child { counts, draw_line, frame, go_to, move_to, open_bare, pour, remark, seen_at }
 import ./draw/buffalo { coat }
@@ -132,6 +132,26 @@ test "only the eraser lights a mark, as soon as it's picked, and a coat is never
 
   point_at(tab, point(440, 250))
   expect not has_halo(tab, on_stripe, up) and seen_at(tab, point(440, 250)) == "#ff7ac0"
+}
+
+fn take_photo(tab: BrowserTab) -> List<u8> {
+  taken = tab.downloads().size
+  tab.press_in("Photo", "enter")
+  expect becomes_true(5s, () => tab.downloads().size > taken)
+  wait(200ms)
+  tab.downloads()[taken].body
+}
+
+test "a photo of a lit mark is just the same as one with nothing lit" {
+  set_time_limit(120s)
+  tab = open_with_stripe_on_coat()
+  point_at(tab, on_stripe)
+  unlit = take_photo(tab)
+  press_key(tab, "e")
+  expect has_halo(tab, on_stripe, up)
+  expect take_photo(tab) == unlit and has_halo(tab, on_stripe, up)
+  draw_line(tab, [on_stripe])
+  expect take_photo(tab) != unlit
 }
 
 test "the buffalo walks on past a lit ring and says nothing, and Undo takes the halo too" {

@@ -94,6 +94,12 @@ fn animate(canvas: HTMLCanvasElement) {
   }
 }
 
+// Draws the picture again with nothing lit, which lasts until the next frame.
+pub fn show_unlit(canvas: HTMLCanvasElement) {
+  pen = canvas.get_context("2d") else return
+  show_next(pen, fit(canvas), 0.0, none)
+}
+
 fn show_next(pen: Pen, camera: Camera, seconds: F64, pointing: Point?) {
   // What's drawn is the playhead's pose, and the marks have been brought to that same pose.
   claim before scene.draw_buffalo(_, pose, _, _) {
