@@ -69,8 +69,17 @@ pub fn wet_strokes() -> List<Stroke> {
 
 // The mark that a press would take.
 pub fn about_to_take(at: Point, pose: Pose) -> Worn? {
-  if @tool != :eraser or is_busy() { return none }
-  wardrobe.outfit.under_eraser(at, pose)
+  if @tool != :eraser { return none }
+  match @gesture {
+    :idle => wardrobe.outfit.under_eraser(at, pose)
+    // A press would finish the example first.
+    :demonstrating(strokes, _) => {
+      var finished = copy wardrobe.outfit
+      _ = finished.add_whole(playback.frame, strokes)
+      finished.under_eraser(at, pose)
+    }
+    :drawing(_, _) | :erasing(_, _, _) | :pouring(_) => none
+  }
 }
 
 // Draws an example by itself, as if another hand held the crayon.

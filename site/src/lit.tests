@@ -1,10 +1,11 @@
 // The mark that the eraser is about to take, as a child sees it on the page.
-import test_tabs { BrowserTab, becomes_true, wait }
+import test_tabs { BrowserTab, becomes_true, css, wait }
 import ./animal/pose { Pose }
 import ./child { counts, draw_line, frame, go_to, move_to, open_bare, pour, remark, seen_at }
 import ./draw/buffalo { coat }
 import ./draw/halo { glow, shadow }
 import ./geometry { Point, point }
+import ./marks/examples { example }
 import ./marks/paint { Pin }
 import ./marks/shapes { ring }
 
@@ -197,4 +198,21 @@ test "in a poured frame a pompom joins its hat, and the frame is lit with only i
   expect has_halo(tab, point(110, 300), left) and has_halo(tab, star, up)
   expect not has_halo(tab, pompom, up) and not has_halo(tab, point(728, 205), down)
   expect seen_at(tab, point(430, 300)) == coat and seen_at(tab, sky) == blue
+}
+
+test "while a card draws an example, what's lit is still what a press takes" {
+  set_time_limit(120s)
+
+  // The example crosses the line at its very end, which isn't drawn until last.
+  crossing = example(:skin, 1, Pose.on(0))[0].end()
+  far_end = crossing + point(0, 100)
+  (pointed, is_line_lit) = each((crossing, false), (far_end, true))
+  tab = open_bare()
+  draw_line(tab, [far_end, crossing])
+  tab.click("Eraser")
+  tab.click(css(".kind-skin"))
+  point_at(tab, pointed)
+  expect counts(tab) == "1 0 0 0 0" and has_halo(tab, far_end, left) == is_line_lit
+  draw_line(tab, [pointed])
+  expect counts(tab) == "1 0 0 0 0" and (seen_at(tab, far_end) == red) != is_line_lit
 }
