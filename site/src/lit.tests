@@ -1,13 +1,19 @@
 // The mark that the eraser is about to take, as a child sees it on the page.
+import json
 import test_tabs { BrowserTab, becomes_true, css, wait }
 import ./animal/pose { Pose }
-import ./child { counts, draw_line, frame, go_to, move_to, open_bare, pour, remark, seen_at }
+import ./child {
+  begin_line, canvas, counts, draw_line, frame, go_to, move_to, open_bare, pixel, pour, remark,
+  seen_at,
+}
 import ./draw/buffalo { coat }
 import ./draw/halo { glow, shadow }
 import ./geometry { Point, point }
 import ./marks/examples { example }
+import ./marks/mark { Mark }
 import ./marks/paint { Pin }
 import ./marks/shapes { ring }
+import ./marks/stroke { Crayon, Stroke, Tip }
 
 with test_tabs
 
@@ -215,4 +221,128 @@ test "while a card draws an example, what's lit is still what a press takes" {
   expect counts(tab) == "1 0 0 0 0" and has_halo(tab, far_end, left) == is_line_lit
   draw_line(tab, [pointed])
   expect counts(tab) == "1 0 0 0 0" and (seen_at(tab, far_end) == red) != is_line_lit
+}
+
+// The pointer is on a red stripe, which is lit.
+fn open_with_lit_stripe() -> BrowserTab {
+  tab = open_bare()
+  draw_line(tab, stripe)
+  tab.click("Eraser")
+  point_at(tab, on_stripe)
+  expect has_halo(tab, on_stripe, up)
+  tab
+}
+
+test "nothing is lit until a press is lifted, even if a key has ended its stroke" {
+  set_time_limit(120s)
+  tab = open_bare()
+  begin_line(tab, [stripe[0], stripe[1], on_stripe])
+  press_key(tab, "e")
+  expect counts(tab) == "1 0 0 0 0" and not has_halo(tab, on_stripe, up)
+  point_at(tab, stripe[0])
+  expect not has_halo(tab, on_stripe, up)
+  tab.pointer_up()
+  wait(200ms)
+  expect counts(tab) == "1 0 0 0 0" and has_halo(tab, on_stripe, up)
+}
+
+test "the mark under the one that's pressed is only lit once the press is lifted" {
+  set_time_limit(120s)
+  tab = open_bare()
+  for _ in 0..2 { draw_line(tab, stripe) }
+  tab.click("Eraser")
+  begin_line(tab, [on_stripe])
+  wait(200ms)
+  expect counts(tab) == "1 0 0 0 0" and not has_halo(tab, on_stripe, up)
+  tab.pointer_up()
+  wait(200ms)
+  expect has_halo(tab, on_stripe, up)
+}
+
+test "a press that's lifted off the scene lights nothing at its edge" {
+  set_time_limit(120s)
+  (edge, beyond, in_view) = (point(80, 200), point(70, 200), point(140, 200))
+  tab = open_bare()
+  begin_line(tab, [point(160, 200), edge, beyond])
+  press_key(tab, "e")
+  tab.pointer_up()
+  wait(200ms)
+  expect counts(tab) == "0 0 0 0 1" and not has_halo(tab, in_view, up)
+  point_at(tab, point(82, 200))
+  expect has_halo(tab, in_view, up)
+}
+
+test "a finger erases and lights nothing, and the mouse's mark is lit again once it's lifted" {
+  set_time_limit(120s)
+  dab = point(330, 260)
+  tab = open_with_lit_stripe()
+  dabs = List.filled(2, Mark { frame: 0, stroke: Stroke.through(:red, :medium, [dab]) })
+  tab.store(:local, "marks", json.encode(saved_marks(tab) + dabs))
+  touched = pixel(tab, dab)
+  tab.finger_down(canvas(), touched.x, touched.y)
+  wait(200ms)
+  expect counts(tab) == "2 0 0 0 0"
+    and not has_halo(tab, dab, up)
+    and not has_halo(tab, on_stripe, up)
+  tab.finger_up()
+  wait(200ms)
+  expect counts(tab) == "2 0 0 0 0" and not has_halo(tab, dab, up) and has_halo(tab, on_stripe, up)
+}
+
+fn saved_marks(tab: BrowserTab) -> List<Mark> {
+  json.decode<List<Mark>>(tab.stored(:local, "marks") else panic("nothing is saved"))
+}
+
+test "under a still pointer, the light moves on when the pose or the window changes" {
+  set_time_limit(120s)
+  above = on_stripe + up * 50.0
+  tab = open_bare()
+  for height in [0.0, 50.0] { draw_line(tab, stripe.map(at => at + up * height)) }
+  tab.click("Eraser")
+  point_at(tab, on_stripe)
+  go_to(tab, 540)
+  carried = Pin(:body, on_stripe, Pose.on(0)).at(Pose.on(540))
+  expect seen_at(tab, carried) == red and not has_halo(tab, carried, up)
+  go_to(tab, 0)
+  expect has_halo(tab, on_stripe, up) and not has_halo(tab, above, up)
+
+  tab.resize(1280, 900)
+  wait(200ms)
+  expect has_halo(tab, above, up) and not has_halo(tab, on_stripe, up)
+  tab.pointer_down()
+  tab.pointer_up()
+  wait(200ms)
+  expect seen_at(tab, on_stripe) == red and seen_at(tab, above) == coat
+}
+
+test "a lit line keeps its color and width, and has its halo on a coat of that color" {
+  set_time_limit(120s)
+  (crayon, tip) = each((Crayon.white, Tip.thin), (Crayon.black, Tip.thick))
+  tab = open_bare()
+  pour(tab, crayon.label, on_stripe)
+  tab.click(tip.label)
+  draw_line(tab, stripe)
+  tab.click("Eraser")
+  point_at(tab, on_stripe)
+  (edge, band) = (on_stripe + up * tip.width / 2.0, if crayon == :white { shadow } else { glow })
+  expect seen_at(tab, edge + down * 1.5) == crayon.color and seen_at(tab, edge + up * 1.5) == band
+  expect has_halo(tab, edge + down * 5.0, up)
+}
+
+test "a lit ring's fill stays behind the line that covers it, and a lit bird keeps its beak" {
+  set_time_limit(120s)
+  (center, beak) = (point(400, 300), point(440, 172))
+  tab = open_bare()
+  draw_line(tab, ring(point(400, 180), 32))
+  draw_line(tab, ring(center, 50))
+  pour(tab, "Yellow", center)
+  tab.click("Medium")
+  tab.click("Blue")
+  draw_line(tab, [center, point(500, 300)])
+  tab.click("Eraser")
+  point_at(tab, center + up * 25.0)
+  expect seen_at(tab, point(450, 300)) == red and seen_at(tab, point(420, 300)) == blue
+  expect seen_at(tab, center + up * 25.0) == "#ffd92e"
+  point_at(tab, point(400, 180))
+  expect has_halo(tab, point(400, 148), up) and seen_at(tab, beak) == "#f59f00"
 }
