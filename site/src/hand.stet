@@ -82,6 +82,16 @@ pub fn about_to_take(at: Point, pose: Pose) -> Worn? {
   }
 }
 
+// A press catches up with other tabs, so without this it could take a mark that hadn't been shown.
+task catch_up_for_eraser {
+  run while @tool == :eraser
+
+  loop {
+    wardrobe.catch_up()
+    await Window.wait_for(["visibilitychange", "pageshow"])
+  }
+}
+
 // Draws an example by itself, as if another hand held the crayon.
 pub fn demonstrate(kind: Kind) {
   finish()

@@ -346,3 +346,19 @@ test "a lit ring's fill stays behind the line that covers it, and a lit bird kee
   point_at(tab, point(400, 180))
   expect has_halo(tab, point(400, 148), up) and seen_at(tab, beak) == "#f59f00"
 }
+
+test "in a tab that was frozen, what's lit is the mark that another tab has drawn on top" {
+  set_time_limit(120s)
+  (top, picks_eraser_later) = (point(440, 260), each(true, false))
+  tab = open_with_lit_stripe()
+  if picks_eraser_later { press_key(tab, "e") }
+  across = Mark { frame: 0, stroke: Stroke.through(:blue, :medium, [top, point(440, 340)]) }
+  tab.hide()
+  tab.store(:local, "marks", json.encode(saved_marks(tab) + [across]), is_heard: false)
+  tab.show()
+  if picks_eraser_later { press_key(tab, "e") }
+  point_at(tab, on_stripe)
+  expect has_halo(tab, top, left) and not has_halo(tab, stripe[0], up)
+  draw_line(tab, [on_stripe])
+  expect counts(tab) == "1 0 0 0 0" and seen_at(tab, on_stripe) == red
+}

@@ -48,10 +48,15 @@ fn follow_other_coats() {
   @history.clear()
 }
 
-// Every change starts here, since a tab that was frozen hasn't heard what the others have saved.
-fn newest_look() -> Look {
+// A tab that was frozen hasn't heard what the others have saved.
+pub fn catch_up() {
   @saved.read_again()
   @saved_coats.read_again()
+}
+
+// Every change starts here.
+fn newest_look() -> Look {
+  catch_up()
   Look { marks: @outfit.marks(), coats: @outfit.coats }
 }
 

@@ -38,12 +38,16 @@ test "two tabs dress the same buffalo, and neither can undo the other's work" {
   expect first.is_disabled("Undo")
 }
 
-// Another tab draws a dab in the sky, while this one is frozen in the background and doesn't hear.
-fn miss_a_save(tab: BrowserTab) {
+fn with_dab_in_sky(tab: BrowserTab) -> Text {
   var marks = json.decode<List<Mark>>(tab.stored(:local, "marks") else panic("nothing is saved"))
   marks.push(Mark { frame: 0, stroke: Stroke.through(:blue, :thin, [point(300, 100)]) })
+  json.encode(marks)
+}
+
+// Another tab draws a dab in the sky, while this one is frozen in the background and doesn't hear.
+fn miss_a_save(tab: BrowserTab) {
   tab.hide()
-  tab.store(:local, "marks", json.encode(marks), is_heard: false)
+  tab.store(:local, "marks", with_dab_in_sky(tab), is_heard: false)
   tab.show()
 }
 
@@ -83,6 +87,16 @@ test "no change in a tab that was frozen loses what another tab drew meanwhile" 
 
   expect tab.texts(css(".kind-scenery .count")) == ["1"]
   expect tab.stored(:local, "marks") is some(saved) and saved.contains(`{"x":3000,"y":1000}`)
+}
+
+test "the eraser keeps what another tab drew, even if this one is never told that it was frozen" {
+  tab = open_bare()
+  draw_line(tab, [point(400, 300)])
+  tab.click("Eraser")
+  tab.store(:local, "marks", with_dab_in_sky(tab), is_heard: false)
+  draw_line(tab, [point(400, 300)])
+  tab.reload()
+  expect counts(tab) == "0 0 0 0 1"
 }
 
 test "a damaged save is set aside" {
