@@ -166,7 +166,7 @@ test "the buffalo walks on past a lit ring and says nothing, and Undo takes the 
   top = point(200, 70)
   tab = open_bare()
   draw_line(tab, ring(point(200, 100), 30))
-  said = remark(tab)
+  (said, saved) = (remark(tab), saved_marks(tab))
   tab.click("Eraser")
   point_at(tab, top)
   press_key(tab, "p")
@@ -176,6 +176,7 @@ test "the buffalo walks on past a lit ring and says nothing, and Undo takes the 
     expect frame(tab) > before and has_halo(tab, top, up) and remark(tab) == said
   }
 
+  expect saved_marks(tab) == saved
   press_key(tab, "ctrl+z")
   expect counts(tab) == "0 0 0 0 0" and seen_at(tab, top) != red and not has_halo(tab, top, up)
 }

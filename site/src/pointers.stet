@@ -18,6 +18,13 @@ pub fn Pointers.forget(edit self, id: Int) { @over.retain(pointer => pointer.id 
 
 // Where a mouse or a pen is pointing, while nothing is pressed.
 pub fn Pointers.aim(self) -> Point? {
+  claim (result is not none)
+    == ((every pointer in @over { not pointer.is_pressing })
+      and (any pointer in @over { not pointer.is_finger }))
+  claim if result is some(at) {
+    any pointer in @over { not pointer.is_finger and identical(pointer.at, at) }
+  }
+
   if @over.any(pointer => pointer.is_pressing) { return none }
   @over.last_where(pointer => not pointer.is_finger)?.at
 }

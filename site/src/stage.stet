@@ -65,7 +65,8 @@ fn in_scene(event: PointerEvent) -> Point {
 
 // A press can outlast its gesture, as when a key ends a stroke, so this goes by the buttons.
 fn follow(event: PointerEvent) {
-  buttons = browser.event_of(event.handle)?.as<MouseEvent>()?.buttons else panic("it isn't a pointer's event")
+  buttons = browser.event_of(event.handle)?.as<MouseEvent>()?.buttons
+    else panic("it isn't a pointer's event")
   @pointers.follow(Pointer {
     id: event.id,
     at: point(event.client_x, event.client_y),
@@ -114,13 +115,22 @@ fn show_next(pen: Pen, camera: Camera, seconds: F64, pointing: Point?) {
   claim before Playhead.advance(_, _) { Playhead.pose never called }
   claim scene.draw_buffalo.calls.size == 1
 
+  // What's lit is chosen in the pose that's drawn, and nothing is lit unless it's pointed at.
+  claim before hand.about_to_take(_, pose) {
+    last Playhead.pose returned shown and identical(shown, pose)
+  }
+
+  claim if pointing is none { halo.light never called }
+
   // No time passes during a stroke, but the marks still have to catch up with the pose.
   passed = if hand.is_busy() { 0.0 } else { seconds }
   playback.advance(passed)
   pose = playback.playhead.pose()
   wardrobe.ride(passed, pose)
   draw(pen, camera, pose)
-  if pointing is some(at) and hand.about_to_take(at, pose) is some(worn) { halo.light(pen, camera, worn, pose) }
+  if pointing is some(at) and hand.about_to_take(at, pose) is some(worn) {
+    halo.light(pen, camera, worn, pose)
+  }
 }
 
 fn fit(canvas: HTMLCanvasElement) -> Camera {

@@ -78,6 +78,18 @@ pub fn Outfit.under_eraser(self, at: Point, pose: Pose) -> Worn? {
 
 // Removes the mark that's seen at a point, and returns whether there was one.
 pub fn Outfit.erase(edit self, at: Point, pose: Pose) -> Bool {
+  // It takes the very mark that was under the eraser, and nothing else.
+  spec before = old @worn
+  claim identical(@coats, old @coats)
+  claim if (old self).under_eraser(at, pose) is some(lit) {
+    result
+      and (any i in 0..before.size {
+        identical(before[i], lit) and identical(@worn, before[..i] + before[i + 1..])
+      })
+  } else {
+    not result and identical(@worn, before)
+  }
+
   seen = mark_seen_at(@worn, at, eraser_reach, pose) else return false
   _ = @worn.remove(seen)
   true
@@ -302,10 +314,32 @@ fn Outfit.host_for(self, newcomer: Worn, pose: Pose) -> Int? {
 // The newest mark that the stroke touches, though something as large as grass or a horizon only
 // joins scenery. A poured sky is behind everything, so scenery's color alone is the last resort.
 fn host_in_air(marks: [Worn], stroke: Stroke, pose: Pose) -> Int? {
+  // No other mark has a better claim to the stroke, and no newer one has as good a claim.
+  claim match result {
+    some(host) => 0 <= host < marks.size
+      and rank(marks[host], stroke, pose) > 0
+      and (every i, worn in marks {
+        if i > host {
+          rank(worn, stroke, pose) < rank(marks[host], stroke, pose)
+        } else {
+          rank(worn, stroke, pose) <= rank(marks[host], stroke, pose)
+        }
+      })
+    none => every worn in marks { rank(worn, stroke, pose) == 0 }
+  }
+
   (points, reach) = (stroke.points(), stroke.reach())
   is_landscape = stroke.is_larger_than(largest_trimming)
   var last_resort: Int? = none
   for i, worn in reverse marks {
+    invariant every j in i..marks.size {
+      rank(marks[j], stroke, pose) <= if last_resort is some(found) and j <= found { 1 } else { 0 }
+    }
+
+    invariant if last_resort is some(found) {
+      i <= found < marks.size and rank(marks[found], stroke, pose) == 1
+    }
+
     is_scenery = worn.kind() == :scenery
     if (is_scenery or not is_landscape) and reaches(worn, points, reach, pose) {
       if not is_scenery or reaches_without_color(worn, points, reach, pose) { return i }
@@ -314,6 +348,17 @@ fn host_in_air(marks: [Worn], stroke: Stroke, pose: Pose) -> Int? {
   }
 
   last_resort
+}
+
+// This is 0 for a mark that the stroke can't join, 1 for scenery that it touches only by poured
+// color, and 2 for any other.
+spec fn rank(worn: Worn, stroke: Stroke, pose: Pose) -> Int {
+  if not reaches(worn, stroke.points(), stroke.reach(), pose) { return 0 }
+  if worn.kind() != :scenery {
+    return if stroke.is_larger_than(4000) { 0 } else { 2 }
+  }
+
+  if reaches_without_color(worn, stroke.points(), stroke.reach(), pose) { 2 } else { 1 }
 }
 
 // A star that's drawn before its string waits in the air, and the string then picks it up. This
