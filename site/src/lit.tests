@@ -363,3 +363,21 @@ test "in a tab that was frozen, what's lit is the mark that another tab has draw
   draw_line(tab, [on_stripe])
   expect counts(tab) == "1 0 0 0 0" and seen_at(tab, on_stripe) == red
 }
+
+test "the light follows a page that's scrolled under the pointer, and stays off during a press" {
+  set_time_limit(120s)
+  is_pressing = each(false, true)
+  tab = open_bare()
+  tab.resize(600, 600)
+  draw_line(tab, stripe)
+  start = pixel(tab, on_stripe) - point(0, 40)
+  tab.point_at(canvas(), start.x, start.y)
+  if is_pressing { tab.pointer_down() }
+  press_key(tab, "e")
+  expect not has_halo(tab, on_stripe, up)
+  top = tab.bounding_box(canvas()).y
+  press_key(tab, "down")
+  wait(1s)
+  expect tab.bounding_box(canvas()).y == top - 40.0
+  expect has_halo(tab, on_stripe, up) != is_pressing
+}
