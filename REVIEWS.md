@@ -64,3 +64,70 @@ README.md gives or implies each of these. I saw them all, and each could upset a
 - **Some things fall that were meant to stay.** A ground line from (100, 515) to (960, 515) is a dangle on
   a hoof. A hat on the rump, (170, 250), (230, 120), (290, 215), (170, 250), topples.
 - **Thin dabs on a part's dark line are hidden.** That was about one in a hundred, on a grid over the scene.
+
+## 2027-01-09, of f669664
+
+The code is as it was in the review above, and I looked where that didn't. Cases begin as they do there.
+All input was simulated, in headless Chromium. I didn't try a real phone, a real context menu, another
+browser, or two tabs that save in the same instant.
+
+These held up:
+
+- two fingers, a canceled touch, and turning the screen during a stroke;
+- saves that were made by four earlier builds, blocked storage, going Back to the page, and another
+  tab's change during a stroke;
+- the kind of all 17 examples on every third frame;
+- far paint behind the near legs, in 420 pictures of 30 random outfits with poured shapes.
+
+I also tried 550 random strokes on five frames, seven small windows, and a save that was cut short,
+which is set aside in storage while the page starts afresh.
+
+### Bugs, worst first
+
+**1. A collar vanishes if it ends on a far leg.**
+
+- Input: draw a red line down the neck, from (600, 225) to (600, 395).
+- Right answer: it can be seen where it was drawn over the neck, as the same line is if it stops at
+  (600, 380). README.md puts a cord that's tied to a far leg behind the near legs. It doesn't put it
+  behind the body, or behind the horn that its other end is tied to.
+- What it did: it said "Cord!" and counted one, but of 1,808 red pixels, 9 were left when the crayon was
+  lifted. It's as good as gone on frames 30, 68, 345 and 540 too. The eraser at (600, 300) leaves it, and
+  takes the body's coat if there is one. Of 18 lines down the neck, with x from 600 to 650, 11 lost over
+  85% of their ink. On frame 540, a stripe from (230, 490) to (640, 490) vanishes in the same way.
+
+**2. The eraser goes through paint that was drawn on a folded leg.**
+
+- Input: on frame 540, draw a red line from (560, 440) to (560, 515). Go to frame 0, where it runs down
+  the front leg. Point the eraser at (528, 420), where the picture is red, and press.
+- Right answer: the line is lit, and then goes. README.md says that the eraser takes the nearest mark, or
+  the top one.
+- What it did: nothing was lit or taken, and presses missed from (532, 402) to (524, 444). With the
+  frame and teal sky of the first review's bug 3, the press took the whole sky and left the line. On the
+  back leg, (300, 450) to (300, 510) can't be erased from (326, 390) to (335, 462). This is halfway down
+  the leg, and not at its top as in the first review's bug 2.
+
+**3. On a small phone on its side, the picture doesn't fit, and swiping to the controls draws on it.**
+
+- Input: open the page in a touch window of 640 by 360 pixels.
+- Right answer: the whole buffalo and Play can be seen, as they can at 667 by 360. The style sheet says
+  that it provides for "a phone on its side".
+- What it did: the canvas is 468 pixels high, and Play and the crayons are below it, over 600 pixels down.
+  Scrolled down by 170, the canvas fills the window but for 11 pixels on each side. Swiping up or down on
+  it then draws a mark and doesn't scroll. The canvas is too high at 568 by 320 as well.
+
+### For the owner to decide
+
+- **A hand that lands before the pen shuts the pen out.** Rest a finger at (800, 540), and draw with a
+  pen or another finger from (400, 300) to (480, 300). The line is ignored, and the resting finger leaves
+  a dab of scenery. A comment in hand.stet says that "a resting palm does no harm".
+- **If the buttons' release is lost, the eraser goes on erasing.** Hold the left button with the eraser,
+  and press the right one too, which asks for the browser's menu. I then sent no release, as an open menu
+  may not, and moving with no button down took all four stripes in its way. With the releases it took
+  none. Try this with a real menu before calling it a bug.
+- **A skirt tears, and its hem swings up over the back.** Draw (240, 330), (620, 330), (650, 450),
+  (210, 450), (240, 330). On frame 35 the hem is in pieces, and on frame 540 one of them stands up across
+  the body, past the top of the back. README.md gives the rule: such paint rides with the part that it
+  touched last.
+- **A bird that's drawn legs first can be two birds.** Draw (385, 208) to (385, 180), then (415, 208) to
+  (415, 180), and then a ring of radius 30 round (400, 155). The card counts two, one leg hops by itself,
+  and the bird is lent no beak or eye.
