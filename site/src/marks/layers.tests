@@ -1,6 +1,7 @@
 import math { pi }
 import ../animal/routine { Frame }
 import ../geometry { nearest_share, point }
+import ./contact { measure }
 import ./mark { Mark }
 import ./rope { Air }
 import ./shapes { ring }
@@ -181,4 +182,56 @@ test "an eye comes forward to its face's layer, but the face goes back for an ey
   expect joined_to[0] != joined_to[1] and joined_to[1] == :on(:near_front_leg)
   expect shown(worn, pose).filter(ink => ink.crayon != :black).map(ink => (ink.crayon, ink.layer))
     == [(:yellow, layer), (:blue, layer)]
+}
+
+// The nearest layer on which a crayon is drawn at a point.
+fn layer_of(crayon: Crayon, at: Point, drawn: [Ink]) -> Layer? {
+  drawn.last_where(ink => ink.crayon == crayon and ink.points.has(at))?.layer
+}
+
+// Follows a cord from its end on a far leg, and counts the dots until it's over another part.
+fn dots_behind(touches: [Part?], leg: Part) -> Int {
+  var count = 0
+  while touches[count] is none or touches[count] == leg { count += 1 }
+  count
+}
+
+test "a cord from a far leg is in front from where it first crosses another part, with its beads" (
+  frame: Frame,
+  later: Frame,
+  part: Part,
+  spots: (u8, u8, u8),
+) {
+  pose = Pose.on(frame)
+  (leg, other) = (pose.hide(each(Part.far_front_leg, Part.far_hind_leg)), pose.hide(part))
+  from = leg.at(10.0 + F64(spots.0 % 10), 0.5)
+  to = other.at(other.length() * F64(spots.1 % 10 + 1) / 11.0, 0.5)
+  path = [from, from.mix(to, 0.5) + point(F64(spots.2 % 100), 0), to]
+  var worn = wear(each(path[..], path.reversed()), frame: frame)
+  :cord(cord) = copy worn.hold else return
+  (start, end) = (cord.start.pin.part, cord.end?.pin.part else panic("a cord has two ends"))
+
+  touches = measure(worn.mark.stroke, pose).touches
+  count = touches.size
+  bead = Int(spots.2) % count
+  worn.trim([Stroke.through(:blue, :thin, [worn.points(pose)[bead]])], pose)
+  now = Pose.on(later)
+  worn.ride(0.1, now, Air { wind: -200, drag: 1 })
+  (drawn, points) = (shown(worn, now), worn.points(now))
+  for i, at in points {
+    expected: Layer = match (start.is_far_leg(), end.is_far_leg()) {
+      (true, true) => :on(start)
+      (true, false) if i < dots_behind(touches, start) => :on(start)
+      (false, true) if count - 1 - i < dots_behind(touches.reversed(), end) => :on(end)
+      else => :foreground
+    }
+
+    expect layer_of(:red, at, drawn) == expected
+    if i == worn.mark.trimmings[0].dot {
+      expect drawn.filter(ink => ink.crayon == :blue).map(ink => ink.layer) == [expected]
+    }
+
+    // However far it's stretched, the line is unbroken.
+    expect i == 0 or drawn.any(ink => ink.points.has(at) and ink.points.has(points[i - 1]))
+  }
 }
