@@ -3,7 +3,7 @@ import math { pi }
 import ../animal/routine { Frame }
 import ../geometry { distance, point }
 import ./attachment { Kind }
-import ./layers { Ink, inks }
+import ./layers { Ink, Layer, inks }
 import ./mark { Mark }
 import ./outfit { Outfit }
 import ./paint { Pin }
@@ -104,6 +104,18 @@ test "a shape keeps its color when a string picks it up, and after a reload" {
 
 // From the body to the face, with a loop on the way.
 const curl = [point(620, 318)][..] + ring(point(655, 330), 12) + [point(692, 318)]
+
+test "a curl in a cord from a far leg is poured where it's seen, in front or behind" {
+  (from, middle, to, layer) = each(
+    (point(615, 410), point(573, 422), point(532, 410), Layer.foreground),
+    (point(640, 440), point(603, 452), point(560, 440), Layer.on(:far_front_leg)),
+  )
+
+  path = [from][..] + ring(middle, 11) + [to]
+  var outfit = wearing([each(path[..], path.reversed())])
+  expect outfit.pour(:blue, middle, Pose.on(0)) == :shape(:cord)
+  expect inks(outfit.worn[0], Pose.on(0)).last_where(ink => ink.poured == :blue)?.layer == layer
+}
 
 // A closed first stroke of each kind, and a point inside it.
 const closed_shapes: List<(Kind, List<Point>, Point)> = [

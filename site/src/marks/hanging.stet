@@ -1,5 +1,6 @@
 // Dangles and cords. A mark's dots are threaded on a hidden rope, each at its own distance from it,
 // so a star on a string swings and bends but is still a star.
+import ../animal/parts { Part }
 import ../animal/pose { Pose }
 import ../geometry { Axes, Point, distance, nearest_share }
 import ./paint { Pin }
@@ -17,7 +18,17 @@ data Bead { along: F64, offset: Point }
 // One of the mark's dots, and the pin that holds it to the buffalo.
 pub data Tie { dot: Int, pin: Pin }
 
-pub type Hanging { pub readonly start: Tie, pub readonly end: Tie?, rope: Rope, beads: List<Bead> }
+// The dots from `first` to `last`.
+pub data Stretch { first: Int, last: Int }
+
+// A cord has a `front` if just one of its ends is on a far leg.
+pub type Hanging {
+  pub readonly start: Tie,
+  pub readonly end: Tie?,
+  pub readonly front: Stretch? = none,
+  rope: Rope,
+  beads: List<Bead>,
+}
   claim 0 <= @start.dot < @beads.size
   claim if @end is some(tie) { @start.dot < tie.dot < @beads.size }
 
@@ -45,7 +56,7 @@ pub fn Hanging.dangle(stroke: Stroke, start: Tie, pose: Pose) -> Hanging {
 }
 
 // The rope follows the mark from one tie to the other. Any dots beyond those stick out as stubs.
-pub fn Hanging.cord(stroke: Stroke, start: Tie, end: Tie) -> Hanging {
+pub fn Hanging.cord(stroke: Stroke, start: Tie, end: Tie, front: Stretch? = none) -> Hanging {
   require 0 <= start.dot < end.dot < stroke.dots.size
   claim identical(result.start, start) and identical(result.end, some(end))
 
@@ -53,7 +64,21 @@ pub fn Hanging.cord(stroke: Stroke, start: Tie, end: Tie) -> Hanging {
   knots = knots_between(points, start.dot, end.dot)
   rope = Rope(knots.map(i => points[i]), cord_slack)
   beads = List.filled_by(points.size, i => thread(rope, links_before(knots, i), points[i]))
-  Hanging { start, end, rope, beads }
+  Hanging { start, end, front, rope, beads }
+}
+
+// A cord that has one end on a far leg comes to the front where it was first drawn over another
+// part. `from` and `to` are its tied dots.
+pub fn front_of_cord(touches: [Part?], from: Int, to: Int) -> Stretch? {
+  (start, end) = (try touches[from], try touches[to])
+  if start.is_far_leg() == end.is_far_leg() { return none }
+  if start.is_far_leg() {
+    first = try touches.find_where(touch => touch is some(part) and part != start)
+    Stretch { first, last: touches.size - 1 }
+  } else {
+    last = try touches.find_last_where(touch => touch is some(part) and part != end)
+    Stretch { first: 0, last }
+  }
 }
 
 // Chooses the dots that get a knot. They're spaced as the crow flies, which keeps small curls

@@ -145,12 +145,13 @@ pub fn inks(worn: Worn, pose: Pose) -> List<Ink> {
     result,
     color_inks(worn, pose)
       + first_inks(worn, pose)
+      + front_inks(worn, pose)
       + worn.mark.trimmings.map(added => trimming_ink(worn, added, pose)),
   )
 
   claim every ink in result { ink.mark == 0 }
 
-  var all = color_inks(worn, pose) + first_inks(worn, pose)
+  var all = color_inks(worn, pose) + first_inks(worn, pose) + front_inks(worn, pose)
   for trimming in worn.mark.trimmings { all.push(trimming_ink(worn, trimming, pose)) }
   all
 }
@@ -223,10 +224,40 @@ fn first_inks(worn: Worn, pose: Pose) -> List<Ink> {
   (stroke, points) = (worn.mark.stroke, worn.points(pose))
   match worn.hold {
     :skin(paint) => split_by_part(stroke, paint, points)
-    // A ring that hangs from the nose or an ear is left open, until it's poured into.
-    :dangle(_) | :cord(_) if stroke.poured is none => [ink_of(stroke, layer_at(worn, 0), points)]
-    else => [fillable_ink(stroke, layer_at(worn, 0), points)]
+    :dangle(hanging) | :cord(hanging) => {
+      // A ring that hangs from the nose or an ear is left open, until it's poured into.
+      layer = hanging_layer(hanging)
+      [
+        if stroke.poured is none {
+          ink_of(stroke, layer, points)
+        } else {
+          fillable_ink(stroke, layer, points)
+        },
+      ]
+    }
+    :bird(_) | :scenery => [fillable_ink(stroke, layer_at(worn, 0), points)]
   }
+}
+
+// All of a cord from a far leg is drawn there, so that it's one unbroken line. What doesn't belong
+// behind is then drawn again in front.
+fn front_inks(worn: Worn, pose: Pose) -> List<Ink> {
+  claim every ink in result { ink.mark == 0 }
+
+  :cord(hanging) = worn.hold else return []
+  front = hanging.front else return []
+  (stroke, points) = (worn.mark.stroke, worn.points(pose))
+  line = ink_of(stroke, :foreground, points[front.first..front.last + 1])
+  if stroke.poured is none or not is_loop_in_front(stroke, hanging) { return [line] }
+  [Ink { ..line, fill: stroke.cutout(points), poured: stroke.poured }]
+}
+
+// A cord's color comes to the front if any of its loop does.
+fn is_loop_in_front(stroke: Stroke, hanging: Hanging) -> Bool {
+  hanging.front is some(front)
+    and stroke.loop_ends() is some((first, last))
+    and first <= front.last
+    and front.first <= last
 }
 
 fn trimming_ink(worn: Worn, trimming: Trimming, pose: Pose) -> Ink {
@@ -300,13 +331,15 @@ fn runs(parts: [Part]) -> List<Run> {
 fn layer_at(worn: Worn, dot: Int) -> Layer {
   match worn.hold {
     :skin(paint) => :on(paint.pins[dot].part)
+    :cord(hanging) if hanging.front is some(front) and front.first <= dot <= front.last =>
+      :foreground
     :dangle(hanging) | :cord(hanging) => hanging_layer(hanging)
     :bird(_) => :foreground
     :scenery => :backdrop
   }
 }
 
-// Whatever is tied to a far leg stays on the far side.
+// Whatever is tied to a far leg is on the far side, though a cord can have a stretch in front too.
 fn hanging_layer(hanging: Hanging) -> Layer {
   claim (result is :on(part) and part.is_far_leg())
     == (hanging.start.pin.part.is_far_leg()
@@ -373,6 +406,7 @@ pub fn fill_layers(worn: Worn, pose: Pose) -> List<Layer> {
   layers = with_layers_shared(inks(worn, pose)).map(ink => ink.layer)
   first = match worn.hold {
     :skin(paint) if worn.mark.stroke.poured is none => color_layer(paint)
+    :cord(hanging) if is_loop_in_front(worn.mark.stroke, hanging) => layers[1]
     else => layers[0]
   }
 

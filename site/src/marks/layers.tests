@@ -28,10 +28,17 @@ test "scenery is behind the buffalo, and a dangle from its belly is in front" {
     == ["far front leg", "body", "front leg", "ink"]
 }
 
-test "what's tied to a far leg stays behind the near legs" {
-  (far, near) = (point(612, 480), point(535, 480))
-  for path in [[far, point(720, 480)], [far, near], [near, far]] {
+test "a dangle on a far leg, and a cord between both, stay behind the near legs" {
+  (far, far_hind) = (point(612, 480), point(250, 480))
+  for path in [[far, point(720, 480)], [far, far_hind]] {
     expect order(wear(path)) == ["far front leg", "ink", "body", "front leg"]
+  }
+}
+
+test "a cord from a far leg to a near one starts behind the near legs, and ends in front" {
+  (far, near) = (point(612, 480), point(535, 480))
+  for path in [[far, near], [near, far]] {
+    expect order(wear(path)) == ["far front leg", "ink", "body", "front leg", "ink"]
   }
 }
 
@@ -54,7 +61,8 @@ test "any scribble can be worn, and all of it is drawn" (
 
   worn.ride(0.1, Pose.on(later), Air { wind: -200, drag: 1 })
   shown = inks(worn, Pose.on(later)).flat_map(ink => ink.points)
-  expect shown.size == worn.mark.stroke.dots.size and shown.all(at => at.is_finite())
+  again = front_inks(worn, Pose.on(later)).sum(ink => ink.points.size)
+  expect shown.size == worn.mark.stroke.dots.size + again and shown.all(at => at.is_finite())
 }
 
 test "a round bird is filled in, but a nose ring and a painted circle aren't" {

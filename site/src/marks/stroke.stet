@@ -95,7 +95,7 @@ pub fn Stroke.ends_meet(self) -> Bool { @closes(0, @dots.size - 1) }
 const longest_overrun = 10
 
 // The first and last dots of the loop, with as few as possible left off, or none if it's open.
-fn Stroke.loop_ends(self) -> (Int, Int)? {
+pub fn Stroke.loop_ends(self) -> (Int, Int)? {
   spec end = @dots.size - 1
   claim if result is some((first, last)) {
     0 <= first <= 10 and end - 10 <= last <= end and @closes(first, last)

@@ -6,7 +6,7 @@ import ../geometry { Area, Axes, Bounds, Point, distance }
 import ./attachment { Attachment, Contact, Kind, choose }
 import ./bird { Bird }
 import ./contact { lowest, measure, measure_with_seat }
-import ./hanging { Hanging, Tie }
+import ./hanging { Hanging, Tie, front_of_cord }
 import ./mark { Mark, Trimming }
 import ./mount { Mount, is_shifted }
 import ./paint { Paint, Pin, owners, seated_owners }
@@ -107,7 +107,10 @@ fn Hold.new(mark: Mark, contact: Contact) -> Hold {
   match choose(contact) {
     :skin => :skin(paint_for(mark.frame, stroke, contact))
     :dangle(at) => :dangle(Hanging.dangle(stroke, tie(mark, touches, at), pose))
-    :cord(from, to) => :cord(Hanging.cord(stroke, tie(mark, touches, from), tie(mark, touches, to)))
+    :cord(from, to) => {
+      (start, end) = (tie(mark, touches, from), tie(mark, touches, to))
+      :cord(Hanging.cord(stroke, start, end, front: front_of_cord(touches, from, to)))
+    }
     :bird => :bird(Bird(lowest(stroke), pose))
     :scenery => :scenery
   }
