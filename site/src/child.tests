@@ -33,10 +33,12 @@ pub fn reopen(tab: BrowserTab) {
   go_to(tab, 0)
 }
 
-pub fn pixel(tab: BrowserTab, at: Point) -> Point {
+pub fn camera_of(tab: BrowserTab) -> Camera {
   box = tab.bounding_box(canvas())
-  Camera { size: point(box.width, box.height) }.to_pixel(at)
+  Camera { size: point(box.width, box.height) }
 }
+
+pub fn pixel(tab: BrowserTab, at: Point) -> Point { camera_of(tab).to_pixel(at) }
 
 pub fn move_to(tab: BrowserTab, at: Point) {
   target = pixel(tab, at)
@@ -56,8 +58,9 @@ pub fn draw_line(tab: BrowserTab, path: [Point]) {
 }
 
 // The color that shows at a point of the scene, such as "#f0412f".
-pub fn seen_at(tab: BrowserTab, at: Point) -> Text {
-  target = pixel(tab, at)
+pub fn seen_at(tab: BrowserTab, at: Point) -> Text { color_of(tab, pixel(tab, at)) }
+
+pub fn color_of(tab: BrowserTab, target: Point) -> Text {
   color = tab.color_at(canvas(), target.x, target.y)
   "#{color.r.hex(2)}{color.g.hex(2)}{color.b.hex(2)}"
 }

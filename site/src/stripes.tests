@@ -1,9 +1,15 @@
 // Paint that's drawn across a poured shape, as a child sees it on the page.
 import test_tabs { BrowserTab, wait }
 import ./animal/pose { Pose }
-import ./child { counts, draw_line, go_to, open_bare, pour, reopen, seen_at }
+import ./child {
+  camera_of, canvas, color_of, counts, draw_line, go_to, open_bare, pour, remark, reopen, seen_at,
+}
 import ./geometry { Point, point }
+import ./marks/mark { Mark }
 import ./marks/paint { Pin }
+import ./marks/shapes { ring }
+import ./marks/stroke { Stroke }
+import ./marks/worn { Worn }
 
 with test_tabs
 
@@ -58,4 +64,78 @@ test "a stripe that's older than the blanket is covered by it" {
   draw_in(tab, "Red", blanket)
   pour(tab, "Yellow", point(500, 300))
   expect seen_at(tab, point(370, 280)) == green and seen_at(tab, point(420, 280)) == yellow
+}
+
+// Whether a pixel is blue, allowing for the soft edge of a line that's drawn over it.
+fn is_blue(tab: BrowserTab, pixel: Point) -> Bool {
+  color = tab.color_at(canvas(), pixel.x, pixel.y)
+  color.r < 100 and color.b > 170
+}
+
+// Shapes on the body and a near leg, a far leg too, both back legs and the tail, and the head. Each
+// has a place to pour, and stripes that run in over its line.
+const striped_shapes: List<(List<Point>, Point, List<List<Point>>)> = [
+  (blanket, point(500, 250), [green_stripe, [point(500, 270), point(560, 420)]]),
+  (
+    [point(480, 270), point(615, 300), point(615, 450), point(480, 450), point(480, 270)],
+    point(500, 290),
+    [[point(590, 420), point(615, 490)], [point(440, 310), point(560, 310)]],
+  ),
+  (
+    [point(200, 260), point(330, 260), point(330, 440), point(200, 440), point(200, 260)],
+    point(310, 275),
+    [[point(262, 400), point(245, 490)], [point(380, 300), point(240, 300)]],
+  ),
+  (
+    ring(point(630, 310), 75),
+    point(610, 320),
+    [[point(500, 290), point(650, 330)], [point(550, 440), point(590, 340)]],
+  ),
+]
+
+test "a pour hides none of the newer paint that was seen before it, in any pose" {
+  set_time_limit(120s)
+  (shape, inside, stripes) = striped_shapes[each(0..striped_shapes.size)]
+  tab = open_bare()
+  draw_line(tab, shape)
+  for stripe in stripes { draw_in(tab, "Blue", stripe) }
+  expect counts(tab) == "3 0 0 0 0"
+  camera = camera_of(tab)
+  worn = stripes.map(path => Worn(Mark { frame: 0, stroke: Stroke.through(:blue, :medium, path) }))
+  var seen = List<(Int, List<Point>)>()
+  for frame in [36, 350, 540, 0] {
+    go_to(tab, frame)
+    pixels = worn.flat_map(stripe => stripe.points(Pose.on(frame))).map(at => camera.to_pixel(at))
+    seen.push((frame, pixels.filter(at => color_of(tab, at) == blue)))
+  }
+
+  pour(tab, "Yellow", inside)
+  expect remark(tab).starts_with("Yellow paint!")
+  for (frame, pixels) in seen {
+    go_to(tab, frame)
+    expect pixels.size > 20 and pixels.filter(at => not is_blue(tab, at)) == []
+  }
+}
+
+// It joins a flag on the back while the buffalo is lying down, and pokes into the hat when it
+// stands.
+fn draw_plume(tab: BrowserTab) {
+  go_to(tab, 540)
+  draw_in(tab, "Blue", [point(459, 242), point(500, 188)])
+  go_to(tab, 0)
+}
+
+test "a stroke that joins older paint is as new as when it was drawn, after a reload too" {
+  set_time_limit(120s)
+  hat = [point(728, 205), point(485, 90), point(485, 20), point(728, 20), point(728, 205)]
+  is_plume_newer = each(true, false)
+  tab = open_bare()
+  draw_in(tab, "Green", [point(440, 250), point(460, 120), point(480, 250)])
+  if not is_plume_newer { draw_plume(tab) }
+  draw_in(tab, "Red", hat)
+  if is_plume_newer { draw_plume(tab) }
+  pour(tab, "Yellow", point(680, 60))
+  reopen(tab)
+  expect counts(tab) == "2 0 0 0 0"
+  expect seen_at(tab, point(497, 74)) == if is_plume_newer { blue } else { yellow }
 }
