@@ -49,6 +49,17 @@ pub fn Outfit.ride(edit self, seconds: F64, pose: Pose, air: Air) {
 
 pub fn Outfit.marks(self) -> List<Mark> { @worn.map(worn => worn.mark) }
 
+// The stroke, as newer than all that are being worn.
+pub fn Outfit.in_turn(self, stroke: Stroke) -> Stroke {
+  var newest = 0
+  for worn in @worn {
+    newest = max(newest, worn.mark.stroke.turn)
+    for trimming in worn.mark.trimmings { newest = max(newest, trimming.stroke.turn) }
+  }
+
+  Stroke { ..stroke, turn: newest + 1 }
+}
+
 // Changes into other marks. Any that are already being worn carry on swinging, undisturbed.
 pub fn Outfit.change_into(edit self, marks: [Mark]) {
   claim @worn.size == marks.size

@@ -304,6 +304,17 @@ test "a new stroke never loses or moves an earlier one, whatever it joins or pic
   expect in_order(shown) == in_order(drawn)
 }
 
+test "each stroke keeps its turn, whatever it joins or is picked up by" {
+  var outfit = Outfit()
+  paths: List<List<Point>> = [ball, [point(400, 300)], string, [point(990, 140)]]
+  for path in paths { _ = outfit.add(0, outfit.in_turn(thin(path))) }
+
+  expect outfit.marks()
+      .map(mark => [mark.stroke.turn] + mark.trimmings.map(added => added.stroke.turn))
+    == [[2], [3, 1, 4]]
+  expect outfit.in_turn(thin(string)).turn == 5
+}
+
 // How a ring comes to be filled in, and where its middle is.
 table Role       | x: F64 | y: F64 {
   in_sky         | 260.0  | 85.0

@@ -25,8 +25,9 @@ pub table Tip | label: Str | width: F64 {
 pub type Tenths = Int where -1_000_000 <= it <= 1_000_000
 pub data Dot { x: Tenths, y: Tenths }
 
-// `poured` is the color that the bucket has filled it with.
-pub data Stroke { crayon: Crayon, tip: Tip, dots: List<Dot>, poured: Crayon? = none }
+// `poured` is the color that the bucket has filled it with. A newer stroke has a greater `turn`,
+// whichever mark it's in. That's 0 in saves from before it was kept.
+pub data Stroke { crayon: Crayon, tip: Tip, dots: List<Dot>, poured: Crayon? = none, turn: Int = 0 }
   where dots.size >= 1
 
 pub Crayon is Json
@@ -66,7 +67,7 @@ pub fn Stroke.extend_to(edit self, pointer: Point) {
 pub fn Stroke.points(self) -> List<Point> { @dots.map(dot => dot.point()) }
 
 pub fn Stroke.moved(self, move: fn(Dot) -> Dot) -> Stroke {
-  Stroke { crayon: @crayon, tip: @tip, dots: @dots.map(move), poured: @poured }
+  Stroke { crayon: @crayon, tip: @tip, dots: @dots.map(move), poured: @poured, turn: @turn }
 }
 
 // How near the middle of the line has to come to something to touch it. It allows for a near miss.
@@ -128,7 +129,7 @@ pub fn Stroke.line(self) -> Stroke { Stroke { ..self, poured: none } }
 
 // Whether two strokes are the same but for what's been poured into them.
 pub fn Stroke.is_same_line(self, other: Stroke) -> Bool {
-  @crayon == other.crayon and @tip == other.tip and @dots == other.dots
+  @crayon == other.crayon and @tip == other.tip and @dots == other.dots and @turn == other.turn
 }
 
 // What's inside its loop when the dots are at `points`, which leaves out any overrun.
