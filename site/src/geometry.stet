@@ -83,6 +83,15 @@ pub fn Bounds.reaches(self, target: Point, reach: F64) -> Bool {
   distance(target.max(@low).min(@high), target) <= reach
 }
 
+pub fn Bounds.grown(self, reach: F64) -> Bounds {
+  margin = point(reach, reach)
+  Bounds { low: @low - margin, high: @high + margin }
+}
+
+pub fn Bounds.overlaps(self, other: Bounds) -> Bool {
+  @low.x <= other.high.x and other.low.x <= @high.x and @low.y <= other.high.y and other.low.y <= @high.y
+}
+
 // A point is inside a closed line that goes round it, however many times, as the canvas fills it.
 // Then the line crosses a ray from the point more often one way than the other.
 pub fn encloses(outline: [Point], target: Point) -> Bool {

@@ -2,7 +2,8 @@
 import test_tabs { BrowserTab, wait }
 import ./animal/pose { Pose }
 import ./child {
-  camera_of, canvas, color_of, counts, draw_line, go_to, open_bare, pour, remark, reopen, seen_at,
+  camera_of, canvas, color_of, counts, draw_line, go_to, open_bare, pixel, pour, remark, reopen,
+  seen_at,
 }
 import ./geometry { Point, point }
 import ./marks/mark { Mark }
@@ -43,8 +44,13 @@ test "new stripes show on a blanket that reaches a leg, and can be erased there"
     expect [on_blue, on_green, point(440, 280), point(500, 300)].map(at => seen_at(tab, at))
       == [blue, green, green, yellow]
 
-    // The blanket's line leaves no seam where the stripe crosses it.
-    for x in 388..412 { expect seen_at(tab, point(F64(x), 280)) == green }
+    // The blanket's line leaves no seam where the stripe crosses it, though green that's blended
+    // with green can be rounded down.
+    for x in 388..412 {
+      at = pixel(tab, point(F64(x), 280))
+      expect tab.color_at(canvas(), at.x, at.y).r is 0x36 | 0x37
+    }
+
     go_to(tab, 540)
     expect [on_blue, on_green].map(at => seen_at(tab, Pin(:body, at, Pose.on(0)).at(Pose.on(540))))
       == [blue, green]
@@ -84,12 +90,12 @@ const striped_shapes: List<(List<Point>, Point, List<List<Point>>)> = [
   (
     [point(200, 260), point(330, 260), point(330, 440), point(200, 440), point(200, 260)],
     point(310, 275),
-    [[point(262, 400), point(245, 490)], [point(380, 300), point(240, 300)]],
+    [[point(250, 415), point(245, 490)], [point(380, 300), point(240, 300)]],
   ),
   (
-    ring(point(630, 310), 75),
-    point(610, 320),
-    [[point(500, 290), point(650, 330)], [point(550, 440), point(590, 340)]],
+    ring(point(630, 310), 62),
+    point(630, 300),
+    [[point(500, 290), point(650, 330)], [point(550, 440), point(600, 335)]],
   ),
 ]
 

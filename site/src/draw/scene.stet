@@ -5,14 +5,14 @@ import ../animal/pose { Pose }
 import ../camera { Camera }
 import ../geometry { Point, point, progress }
 import ../marks/coats { Coats }
-import ../marks/layers { Ink, Layer, Piece, back_to_front }
+import ../marks/layers { Ink, Piece, back_to_front }
 import ../marks/outfit { Outfit }
 import ../marks/stroke { Stroke }
-import ../marks/through { seen_through }
+import ../marks/through { over_lines, seen_through }
 import ./birds
 import ./buffalo
 import ./face
-import ./pen { Pen, inside, line, outside, patch }
+import ./pen { Pen, along, inside, line, outside, patch }
 
 pub fn aim(pen: Pen, camera: Camera) {
   origin = camera.to_pixel(point(0, 0))
@@ -72,13 +72,13 @@ fn fill_and_line(pen: Pen, ink: Ink, through: [Piece], pose: Pose) {
     }
   }
 
-  if ink.runs.is_empty() { line(pen, ink.points, ink.crayon.color, ink.tip.width) }
+  if ink.runs.is_empty() { return line(pen, ink.points, ink.crayon.color, ink.tip.width) }
 
-  // Where paint's line is on a farther part than its color, it's been half covered.
-  for run in ink.runs {
-    if Layer.on(run.part).depth() < ink.layer.depth() {
-      line(pen, ink.points[run.from..run.to], ink.crayon.color, ink.tip.width)
-    }
+  lines = ink.covered_lines()
+  for points in lines { line(pen, points, ink.crayon.color, ink.tip.width) }
+  (newer, width) = over_lines(ink, through)
+  if not lines.is_empty() and not newer.is_empty() {
+    along(pen, lines, width, () => draw_again(pen, newer, ink.crayon.color, pose))
   }
 }
 

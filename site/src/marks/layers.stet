@@ -25,6 +25,9 @@ pub data Ink {
   poured: Crayon? = none,
   // Paint's color is an ink of its own, since its line is cut into these runs, each with its ink.
   runs: List<Run> = [],
+  // Its stroke's turn, and that stroke's number in its mark.
+  turn: Int = 0,
+  number: Int = 0,
   // These tell marks apart, once the inks of several are put together.
   mark: Int = 0,
   is_paint: Bool = false,
@@ -146,14 +149,15 @@ pub fn inks(worn: Worn, pose: Pose) -> List<Ink> {
     color_inks(worn, pose)
       + first_inks(worn, pose)
       + front_inks(worn, pose)
-      + worn.mark.trimmings.map(added => trimming_ink(worn, added, pose)),
+      + List.filled_by(worn.mark.trimmings.size, i => trimming_ink(worn, i, pose)),
   )
 
   claim every ink in result { ink.mark == 0 }
 
-  var all = color_inks(worn, pose) + first_inks(worn, pose) + front_inks(worn, pose)
-  for trimming in worn.mark.trimmings { all.push(trimming_ink(worn, trimming, pose)) }
-  all
+  color_inks(worn, pose)
+    + first_inks(worn, pose)
+    + front_inks(worn, pose)
+    + List.filled_by(worn.mark.trimmings.size, i => trimming_ink(worn, i, pose))
 }
 
 // The color that's been poured into paint's first stroke, if there is any.
@@ -260,13 +264,17 @@ fn is_loop_in_front(stroke: Stroke, hanging: Hanging) -> Bool {
     and front.first <= last
 }
 
-fn trimming_ink(worn: Worn, trimming: Trimming, pose: Pose) -> Ink {
-  claim identical(result.points, worn.place(trimming, pose).points()) and result.mark == 0
+fn trimming_ink(worn: Worn, index: Int, pose: Pose) -> Ink {
+  require 0 <= index < worn.mark.trimmings.size
+  spec added = worn.mark.trimmings[index]
+  claim identical(result.points, worn.place(added, pose).points()) and result.mark == 0
 
   // A stroke that's joined to paint is on the layer of the dot that it's joined to.
-  claim if worn.hold is :skin(paint) { result.layer == :on(paint.pins[trimming.dot].part) }
+  claim if worn.hold is :skin(paint) { result.layer == :on(paint.pins[added.dot].part) }
 
-  fillable_ink(trimming.stroke, layer_at(worn, trimming.dot), worn.place(trimming, pose).points())
+  trimming = worn.mark.trimmings[index]
+  points = worn.place(trimming, pose).points()
+  Ink { ..fillable_ink(trimming.stroke, layer_at(worn, trimming.dot), points), number: index + 1 }
 }
 
 fn fillable_ink(stroke: Stroke, layer: Layer, take points: List<Point>) -> Ink {
@@ -274,7 +282,7 @@ fn fillable_ink(stroke: Stroke, layer: Layer, take points: List<Point>) -> Ink {
 }
 
 fn ink_of(stroke: Stroke, layer: Layer, take points: List<Point>) -> Ink {
-  Ink { layer, crayon: stroke.crayon, tip: stroke.tip, points }
+  Ink { layer, crayon: stroke.crayon, tip: stroke.tip, points, turn: stroke.turn }
 }
 
 // Paint that crosses from one part to another is cut there, and each piece goes with its own part.
@@ -380,6 +388,17 @@ pub fn Ink.surrounds(self, other: Ink) -> Bool {
 }
 
 pub fn Ink.is_poured_paint(self) -> Bool { @is_paint and @poured is not none }
+
+// Strokes from an older save all have one turn, and go by the order that they're kept in.
+pub fn Ink.is_newer_than(self, other: Ink) -> Bool {
+  (@turn, @mark, @number) > (other.turn, other.mark, other.number)
+}
+
+// Where paint's line is on a farther part than its color, it's half covered, and is drawn again.
+pub fn Ink.covered_lines(self) -> List<List<Point>> {
+  covered = @runs.filter(run => Layer.on(run.part).depth() < @layer.depth())
+  covered.map(run => @points[run.from..run.to])
+}
 
 // Whether `other` has to be drawn after this ink. A fill gives way to its own mark, and poured
 // paint also does to other paint on its layer. What's on a farther one shows through it instead.

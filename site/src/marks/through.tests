@@ -1,6 +1,6 @@
 import ../animal/pose { Pose }
 import ../animal/routine { Frame }
-import ../geometry { Area, point }
+import ../geometry { Area, Point, point }
 import ./layers { Layer, Run, back_to_front }
 import ./mark { Mark }
 import ./shapes { ring }
@@ -142,4 +142,44 @@ test "paint that's behind the head stays behind it, inside a shape that's poured
   drawn = as_drawn(pieces.sorted_by(piece => piece.depth()))
   last = drawn.find_last_where(piece => piece == :ink(neck)) else panic("it isn't drawn")
   expect drawn[last..].has(Piece.hide(:head))
+}
+
+fn paint(crayon: Crayon, path: [Point], poured: Crayon? = none) -> Worn {
+  Worn(Mark { frame: 0, stroke: Stroke { ..Stroke.through(crayon, :thin, path), poured } })
+}
+
+// The crayons of what's drawn again in the color that has a red line.
+fn seen_in_red(marks: [Worn]) -> List<Crayon> {
+  pieces = back_to_front(marks, Pose.on(0))
+  red = pieces.find_where(
+    piece => piece is :ink(ink) and ink.is_poured_paint() and ink.crayon == :red
+  ) else panic("it isn't there")
+  seen_through(pieces)[red]
+    .filter_map(piece => if piece is :ink(ink) { some(ink.crayon) } else { none })
+}
+
+test "a stripe that a newer color covers doesn't come back in an older one that's inside that" {
+  (spot, stripe) = (ring(point(400, 300), 20), [point(300, 300), point(500, 300)])
+  marks = [
+    paint(:red, spot, poured: :white),
+    paint(:blue, stripe),
+    paint(:green, ring(point(400, 300), 50), poured: :pink),
+  ]
+  expect seen_in_red(marks) == []
+}
+
+test "a newer shape that's poured over a blanket's edge keeps the older eye that's inside it" {
+  (blanket, eye) = (ring(point(510, 335), 65), [point(440, 320), point(456, 320)])
+  marks = [
+    paint(:blue, eye),
+    paint(:red, blanket, poured: :white),
+    paint(:green, ring(point(448, 320), 25), poured: :pink),
+  ]
+  expect seen_in_red(marks) == [:green, :blue, :green] and seen_in_red(marks[..2]) == []
+}
+
+test "a new stroke shows on its own mark's color, even in a save that has no turns" {
+  var blanket = paint(:red, ring(point(510, 335), 65), poured: :white)
+  blanket.trim([Stroke.through(:blue, :thin, [point(420, 320), point(470, 320)])], Pose.on(0))
+  expect seen_in_red([blanket]) == [:blue]
 }
