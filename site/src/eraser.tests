@@ -1,20 +1,31 @@
 // The eraser takes the mark that's seen, as a child tries it on the page.
+import json
+import random
 import test_tabs { BrowserTab, wait }
-import ./child { counts, draw_line, go_to, move_to, open_bare, pour, seen_at }
+import ./animal/pose { Pose }
+import ./animal/routine { Frame }
+import ./child { camera_of, color_of, counts, draw_line, go_to, move_to, open_bare, pour, seen_at }
 import ./draw/halo { glow }
 import ./geometry { Point, point }
+import ./marks/layers { inks }
+import ./marks/mark { Mark }
+import ./marks/outfit { Outfit }
+import ./marks/rope { Air }
 import ./marks/shapes { ring }
+import ./marks/stroke { Crayon, Stroke, Tip }
+import ./marks/worn { Worn }
 
 with test_tabs
 
 const red = "#f0412f"
 const teal = "#2fd6d0"
 
+const sky = [point(110, 30), point(960, 30), point(960, 560), point(110, 560), point(110, 30)]
 const in_sky = point(150, 300)
 
 fn open_with_sky() -> BrowserTab {
   tab = open_bare()
-  draw_line(tab, [point(110, 30), point(960, 30), point(960, 560), point(110, 560), point(110, 30)])
+  draw_line(tab, sky)
   pour(tab, "Teal", in_sky)
   tab.click("Medium")
   tab.click("Red")
@@ -51,4 +62,73 @@ test "paint is taken where it's seen at the top of a near leg, and a bird by its
     draw_line(tab, [at])
     expect counts(tab) == left and seen_at(tab, at) != red and seen_at(tab, dab) == red
   }
+}
+
+// A sky, a bird, and lines and poured rings that are crowded round the front legs, standing or
+// lying down. Each has a crayon of its own. None hangs, since the page's ropes would settle
+// differently.
+fn crowded_outfit(seed: u64) -> Outfit {
+  var rng = random.new(seed), outfit = Outfit()
+  _ = outfit.add(0, Stroke.through(:teal, :thin, sky))
+  _ = outfit.pour(:teal, in_sky, Pose.on(0))
+  _ = outfit.add(0, Stroke.through(:blue, :thin, ring(point(480, 180), 26)))
+  var crayons = Crayon.all.filter(crayon => crayon is not :teal | :blue | :white)
+  while crayons.last() is some(crayon) {
+    frame: Frame = if rng.below(2) == 0 { 0 } else { 540 }
+    from = Pose.on(frame).hide(:near_front_leg).at(4, 0.5)
+      + point(rng.float() - 0.5, rng.float() - 0.5) * 160.0
+    is_ring = rng.below(2) == 0
+    path = if is_ring {
+      ring(from, 15.0 + rng.float() * 70.0)
+    } else {
+      [from, from + point(rng.float() - 0.5, rng.float() - 0.5) * 200.0]
+    }
+
+    stroke = Stroke.through(crayon, Tip.all[rng.below(3)], path)
+    stroke_in_turn = outfit.in_turn(stroke)
+    mark = Mark {
+      frame,
+      stroke: Stroke { ..stroke_in_turn, poured: if is_ring { some(crayon) } else { none } },
+    }
+
+    if Worn(mark).kind() == :skin {
+      outfit.change_into(outfit.marks() + [mark])
+      _ = crayons.pop()
+    }
+  }
+
+  outfit
+}
+
+test "wherever the canvas shows a mark's crayon, the eraser would take that mark" {
+  set_time_limit(120s)
+  seed = each(u64(1), u64(2), u64(3))
+  var outfit = crowded_outfit(seed), rng = random.new(seed), times_seen = 0
+  tab = open_bare()
+  tab.store(:local, "marks", json.encode(outfit.marks()))
+  camera = camera_of(tab)
+  for frame in [0, 36, 540] {
+    pose = Pose.on(frame)
+    go_to(tab, frame)
+
+    // The bird has to land.
+    wait(2s)
+    for _ in 0..20 { outfit.ride(0.1, pose, Air { wind: 0, drag: 4 }) }
+    for worn in outfit.worn[1..] {
+      dots = inks(worn, pose).flat_map(ink => ink.points)
+      for _ in 0..25 {
+        i = rng.below(dots.size - 1)
+        near =
+          dots[i].mix(dots[i + 1], rng.float()) + point(rng.float() - 0.5, rng.float() - 0.5) * 30.0
+        pixel = camera.to_pixel(near).map(place => place.floor() + 0.5)
+        color = color_of(tab, pixel)
+        crayon =
+          Crayon.all.first_where(crayon => crayon != :white and crayon.color == color) else continue
+        expect outfit.under_eraser(camera.to_scene(pixel), pose)?.mark.stroke.crayon == crayon
+        times_seen += 1
+      }
+    }
+  }
+
+  expect times_seen > 300
 }
