@@ -1,45 +1,23 @@
-// A bird that's drawn as a plain loop is lent a beak, an eye, a wing and a tail.
+// Draws what a bird is lent.
 import browser
 import ../animal/pose { Pose }
-import ../geometry { Bounds, Point, distance, point }
+import ../geometry { point }
+import ../marks/features { eye_radius, lent_features, tail_width }
 import ../marks/worn { Worn }
 import ./buffalo { outline_color }
 import ./pen { Pen, line, oval, patch }
 
 pub fn lend_features(pen: Pen, worn: Worn, pose: Pose) {
-  :bird(bird) = worn.hold else return
-  if not worn.mark.stroke.is_loop() { return }
-
-  outline = worn.points(pose)
-  center = Bounds.around(outline).center()
-  front = outline.max_by(at => at.x - at.y * 0.25) else return
-  rear = outline.min_by(at => at.x) else return
-  (color, edge) = (worn.mark.stroke.crayon.color, point(worn.mark.stroke.tip.width / 2.0, 0))
-
-  // Each feature gives way if the child draws their own there.
-  added = worn.mark.trimmings.flat_map(trimming => worn.place(trimming, pose).points())
-  (eye, wing) = (center.mix(front, 0.45) - point(0, 4), center.mix(rear, 0.3) + point(0, 3))
-  if is_clear(rear, added) {
-    line(pen, [rear + point(-14, -13), rear, rear + point(-17, -2)], color, 6)
+  color = worn.mark.stroke.crayon.color
+  for feature in lent_features(worn, pose) {
+    match feature {
+      :tail(points) => line(pen, points, color, tail_width)
+      :beak(corners) => patch(pen, corners, "#f59f00")
+      :wing(center, radii, tilt) => oval(pen, center, radii, color, tilt: tilt)
+      :eye(center) => {
+        oval(pen, center, point(eye_radius, eye_radius), "white")
+        oval(pen, center + point(1, 0), point(3.2, 3.2), outline_color)
+      }
+    }
   }
-
-  if is_clear(front, added) {
-    patch(pen, [point(-2, -6), point(13, 1), point(-1, 6)].map(at => front + edge + at), "#f59f00")
-  }
-
-  wing_radii = point(0.42, 0.24) * distance(center, rear)
-  if is_clear(wing, added, reach: wing_radii.x) {
-    flap = if bird.is_hopping() { 0.9 + (bird.shift().y * 0.25).sin() * 0.6 } else { -0.3 }
-    oval(pen, wing, wing_radii, color, tilt: flap)
-  }
-
-  if is_clear(eye, added) {
-    oval(pen, eye, point(5.5, 5.5), "white")
-    oval(pen, eye + point(1, 0), point(3.2, 3.2), outline_color)
-  }
-}
-
-// A feature needs 12 units of room, or as much as it can `reach` if that's more.
-fn is_clear(place: Point, added: [Point], reach: F64 = 0.0) -> Bool {
-  added.all(at => distance(at, place) > max(reach, 12.0))
 }

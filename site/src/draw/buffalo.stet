@@ -2,7 +2,8 @@
 import browser
 import ../animal/hide { Hide }
 import ../animal/parts { Part }
-import ../geometry { Point, curve_through, mix, point }
+import ../animal/silhouette { Silhouette, leg_top, outline_width }
+import ../geometry { Point, mix }
 import ../marks/stroke { Crayon }
 import ./pen { Pen, inside, line, patch }
 import ./shades { Shades, shades_of }
@@ -13,13 +14,12 @@ pub const coat = gray.plain
 const gray = Shades { plain: "#8b8797", light: "#9a96a6", dark: "#7a7688", far: "#666274" }
 const ivory = Shades { ..gray, plain: "#f3e6c8", dark: "#d6c39b" }
 const hair = "#4a4352"
-const outline_width = 7.0
 
 pub fn draw(pen: Pen, part: Part, hide: Hide, poured: Crayon?) {
   shades = poured.map(shades_of) else bare(part)
   match part {
-    :far_hind_leg | :far_front_leg => leg(pen, hide, shades.far)
-    :near_hind_leg | :near_front_leg => leg(pen, hide, shades.plain)
+    :far_hind_leg | :far_front_leg => leg(pen, part, hide, shades.far)
+    :near_hind_leg | :near_front_leg => leg(pen, part, hide, shades.plain)
     :tail => tail(pen, hide, shades.plain)
     :body => body(pen, hide, shades)
     :left_ear | :right_ear => ear(pen, hide, shades.plain)
@@ -30,9 +30,9 @@ pub fn draw(pen: Pen, part: Part, hide: Hide, poured: Crayon?) {
 
 // Draws the shape of a part in one flat color.
 pub fn cover(pen: Pen, part: Part, hide: Hide, color: Str) {
-  outline = hide.outline(from: if part.is_near_leg() { 2 } else { 0 })
-  line(pen, outline, color, outline_width)
-  patch(pen, outline, color)
+  shape = Silhouette(part, hide)
+  line(pen, shape.line, color, outline_width)
+  patch(pen, shape.patch, color)
 }
 
 fn bare(part: Part) -> Shades {
@@ -76,10 +76,10 @@ fn body(pen: Pen, hide: Hide, shades: Shades) {
   }
 }
 
-fn leg(pen: Pen, hide: Hide, color: Str) {
-  // The top of the leg isn't drawn, so that it melts into the body and cuts off no paint there.
-  line(pen, hide.outline(from: 3), outline_color, outline_width)
-  patch(pen, hide.outline(from: 2), color)
+fn leg(pen: Pen, part: Part, hide: Hide, color: Str) {
+  shape = Silhouette(part, hide)
+  line(pen, shape.line, outline_color, outline_width)
+  patch(pen, shape.patch, color)
 
   // The shin is outlined again, so that it shows against the thigh when the leg is folded.
   line(pen, hide.outline(from: 11), outline_color, outline_width)
@@ -91,13 +91,6 @@ fn leg(pen: Pen, hide: Hide, color: Str) {
 // on it, so that it too cuts off no paint.
 pub fn draw_leg_top(pen: Pen, hide: Hide, trunk: Hide, poured: Crayon?) {
   inside(pen, trunk.outline(), () => solid(pen, leg_top(hide), poured?.color else gray.plain))
-}
-
-// Its corners are rounded off.
-pub fn leg_top(hide: Hide) -> List<Point> {
-  side: List<Point> = [point(4, 0), point(3, 0), point(2, 0), point(0.8, 0.04), point(0.15, 0.2)]
-  around = side + [point(0, 0.5)] + side.reversed().map(at => point(at.x, 1.0 - at.y))
-  curve_through(around, 4).map(at => hide.at(at.x, at.y))
 }
 
 fn tail(pen: Pen, hide: Hide, color: Str) {

@@ -2,6 +2,7 @@
 import browser
 import ../animal/parts { Part }
 import ../animal/pose { Pose }
+import ../animal/silhouette { near_leg_tops }
 import ../camera { Camera }
 import ../geometry { Point, point, progress }
 import ../marks/coats { Coats }
@@ -54,12 +55,7 @@ fn draw_ink(pen: Pen, ink: Ink, through: [Piece], pose: Pose) {
   if ink.layer is not :tucked(_) { return fill_and_line(pen, ink, through, pose) }
 
   // The tops of the near legs aren't drawn in their turn, so they have to be left out of this.
-  near_legs = Part.all.filter(part => part.is_near_leg())
-  outside(
-    pen,
-    near_legs.map(leg => buffalo.leg_top(pose.hide(leg))),
-    () => fill_and_line(pen, ink, through, pose),
-  )
+  outside(pen, near_leg_tops(pose), () => fill_and_line(pen, ink, through, pose))
 }
 
 fn fill_and_line(pen: Pen, ink: Ink, through: [Piece], pose: Pose) {
