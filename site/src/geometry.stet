@@ -43,6 +43,17 @@ pub fn nearest_share(from: Point, to: Point, target: Point) -> F64 {
   ((target - from).dot(span) / span.length_squared()).clamp(0.0, 1.0)
 }
 
+// How far `target` is from a line that's drawn through the points.
+pub fn distance_to_line(points: [Point], target: Point) -> F64 {
+  var least = F64.infinity()
+  for i, to in points {
+    from = points[max(i - 1, 0)]
+    least = min(least, distance(from.mix(to, nearest_share(from, to, target)), target))
+  }
+
+  least
+}
+
 // A Catmull-Rom curve through all the keys, with `steps` segments from each to the next.
 pub fn curve_through(keys: [Point], steps: Int) -> List<Point> {
   last = keys.last() else return []
@@ -81,15 +92,6 @@ pub fn Bounds.longer_side(self) -> F64 { (@high - @low).max_abs_component() }
 
 pub fn Bounds.reaches(self, target: Point, reach: F64) -> Bool {
   distance(target.max(@low).min(@high), target) <= reach
-}
-
-pub fn Bounds.grown(self, reach: F64) -> Bounds {
-  margin = point(reach, reach)
-  Bounds { low: @low - margin, high: @high + margin }
-}
-
-pub fn Bounds.overlaps(self, other: Bounds) -> Bool {
-  @low.x <= other.high.x and other.low.x <= @high.x and @low.y <= other.high.y and other.low.y <= @high.y
 }
 
 // A point is inside a closed line that goes round it, however many times, as the canvas fills it.

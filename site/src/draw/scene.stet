@@ -1,4 +1,4 @@
-// Draws one whole picture.
+// Draws one whole picture. marks/seen.stet has to agree with it about what ends up on top.
 import browser
 import ../animal/parts { Part }
 import ../animal/pose { Pose }

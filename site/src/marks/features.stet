@@ -1,6 +1,6 @@
 // A bird that's drawn as a plain loop is lent a beak, an eye, a wing and a tail.
 import ../animal/pose { Pose }
-import ../geometry { Bounds, Point, distance, point }
+import ../geometry { Bounds, Point, distance, distance_to_line, encloses, point, turn_by, unturn }
 import ./worn { Worn }
 
 pub const tail_width = 6.0
@@ -11,6 +11,18 @@ pub type Feature =
   | beak(List<Point>)
   | wing(center: Point, radii: Point, tilt: F64)
   | eye(Point)
+
+pub fn Feature.covers(self, target: Point) -> Bool {
+  match self {
+    :tail(points) => distance_to_line(points, target) <= tail_width / 2.0
+    :beak(corners) => encloses(corners, target)
+    :wing(center, radii, tilt) => {
+      offset = unturn(target - center, turn_by(tilt))
+      point(offset.x / radii.x, offset.y / radii.y).length() <= 1.0
+    }
+    :eye(center) => distance(center, target) <= eye_radius
+  }
+}
 
 // What a mark is lent, from back to front.
 pub fn lent_features(worn: Worn, pose: Pose) -> List<Feature> {

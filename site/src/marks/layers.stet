@@ -9,7 +9,6 @@ import ./hanging { Hanging }
 import ./mark { Trimming }
 import ./paint { Paint }
 import ./stroke { Crayon, Stroke, Tip }
-import ./through { is_on_sheet, shows_through }
 import ./worn { Worn }
 
 // What's `tucked` is as near to being on that part as it can be, while it's behind the near legs.
@@ -371,14 +370,14 @@ fn Ink.without_color(self) -> Ink {
   if @poured is none { self } else { Ink { ..self, fill: none, poured: none } }
 }
 
-fn Ink.reaches(self, targets: [Point], reach: F64) -> Bool {
+pub fn Ink.reaches(self, targets: [Point], reach: F64) -> Bool {
   (bounds, gap) = (Bounds.around(@points), reach + @tip.width / 2.0)
   targets.filter(target => bounds.reaches(target, gap)).any(target => {
     @points.any(at => distance(at, target) <= gap) or @is_filled_at(target)
   })
 }
 
-fn Ink.is_filled_at(self, target: Point) -> Bool { @fill is some(fill) and fill.covers(target) }
+pub fn Ink.is_filled_at(self, target: Point) -> Bool { @fill is some(fill) and fill.covers(target) }
 
 // Whether `other` lies wholly inside this ink's fill. A run of its own line doesn't.
 pub fn Ink.surrounds(self, other: Ink) -> Bool {
@@ -408,13 +407,6 @@ pub fn Ink.holds(self, other: Ink) -> Bool {
     and @surrounds(other)
 }
 
-// How far a point is from the edge of the ink, or 0 if it's on it.
-fn Ink.gap_to(self, target: Point) -> F64 {
-  if @is_filled_at(target) { return 0.0 }
-  nearest = @points.map(at => distance(at, target)).min() else panic("an ink has no dots")
-  max(nearest - @tip.width / 2.0, 0.0)
-}
-
 // The depth of the part that's seen at `target`. It hides any ink that's farther away than that.
 pub fn depth_of_buffalo(target: Point, pose: Pose) -> Int {
   pose.part_at(target).map(part => Piece.hide(part).depth()) else 0
@@ -430,27 +422,4 @@ pub fn fill_layers(worn: Worn, pose: Pose) -> List<Layer> {
   }
 
   [first][..] + layers.last_items(worn.mark.trimmings.size)
-}
-
-// Which of the marks is seen at `target`, or else the nearest that's within `reach`. One that the
-// buffalo hides there doesn't count.
-pub fn mark_seen_at(marks: [Worn], target: Point, reach: F64, pose: Pose) -> Int? {
-  hidden_below = depth_of_buffalo(target, pose)
-  var near = List<Ink>()
-  for i, worn in marks {
-    shared = labeled(with_layers_shared(inks(worn, pose)), i, worn.kind())
-    near.append(shared.filter(ink => ink.reaches([target], reach)))
-  }
-
-  least_gap =
-    try near.filter(ink => ink.layer.depth() >= hidden_below).map(ink => ink.gap_to(target)).min()
-  near.retain(ink => ink.gap_to(target) == least_gap)
-  stack = with_paint_uncovered(near).sorted_by(ink => ink.layer.depth())
-  var top = stack.size - 1
-  for i in reverse 0..top {
-    is_seen = stack[i].layer.depth() >= hidden_below or is_on_sheet(stack[top], stack[i])
-    if is_seen and shows_through(stack[top], stack[i]) { top = i }
-  }
-
-  stack[top].mark
 }

@@ -7,9 +7,10 @@ import ./attachment { Kind, choose }
 import ./bucket { Shape, shape_at }
 import ./coats { Coats }
 import ./contact { is_leg_sized, measure }
-import ./layers { inks, mark_seen_at, reaches, reaches_without_color }
+import ./layers { inks, reaches, reaches_without_color }
 import ./mark { Mark }
 import ./rope { Air }
+import ./seen { mark_seen_at }
 import ./stroke { Crayon, Stroke }
 import ./worn { Worn }
 

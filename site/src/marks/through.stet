@@ -3,8 +3,7 @@
 // one as it passed behind. So the paint is drawn again on the color, wherever the buffalo lets it
 // be seen.
 import ../animal/parts { Part }
-import ../geometry { Bounds }
-import ./fills { with_paint_uncovered }
+import ../geometry { Bounds, Point, distance, distance_to_line }
 import ./layers { Ink, Piece }
 
 // A clip has a soft edge. So it's made this much wider than a line, or it would leave a seam.
@@ -12,11 +11,7 @@ const seam_allowance = 3.0
 
 // Whether an ink is seen on a color that's drawn after it.
 pub fn shows_through(color: Ink, ink: Ink) -> Bool {
-  color.is_poured_paint() and ink.is_paint and (is_sunk_in(color, ink) or goes_over(ink, color))
-}
-
-fn is_sunk_in(color: Ink, ink: Ink) -> Bool {
-  ink.layer.depth() < color.layer.depth() and color.surrounds(ink)
+  color.is_poured_paint() and ink.is_paint and (color.surrounds(ink) or goes_over(ink, color))
 }
 
 // A blanket over the body and a leg is one sheet, so the leg doesn't hide a spot that's on it.
@@ -26,21 +21,34 @@ pub fn is_on_sheet(color: Ink, ink: Ink) -> Bool {
 
 // Poured paint, and its place among the pieces. `within` is that of the last earlier color which
 // it's wholly inside.
-data Color { at: Int, ink: Ink, bounds: Bounds, within: Int? }
+data Color { at: Int, ink: Ink, disc: Disc, within: Int? }
 
 fn colors_in(pieces: [Piece]) -> List<Color> {
   var colors = List<Color>()
   for at, piece in pieces {
     if piece is :ink(ink) and ink.is_poured_paint() {
       within = colors.last_where(color => color.ink.surrounds(ink))?.at
-      colors.push(Color { at, ink, bounds: bounds_of(ink), within })
+      colors.push(Color { at, ink, disc: Disc.around(ink), within })
     }
   }
 
   colors
 }
 
-fn bounds_of(ink: Ink) -> Bounds { Bounds.around(ink.points).grown(ink.tip.width / 2.0) }
+// A circle that all of an ink lies in.
+data Disc { center: Point, radius: F64 }
+
+fn Disc.around(ink: Ink) -> Disc {
+  center = Bounds.around(ink.points).center()
+  farthest = ink.points.map(at => distance(at, center)).max() else panic("an ink has no dots")
+  Disc { center, radius: farthest + ink.tip.width / 2.0 }
+}
+
+// This only saves work, so it can say yes to an ink that just comes near. `disc` is that ink's.
+fn Disc.may_touch(self, ink: Ink, disc: Disc) -> Bool {
+  distance(@center, disc.center) <= @radius + disc.radius
+    and (ink.fill is not none or distance_to_line(ink.points, @center) <= @radius + ink.tip.width / 2.0)
+}
 
 // The places of the colors that paint is drawn again in, when its own place is `at`.
 fn shown_in(colors: [Color], ink: Ink, at: Int) -> List<Int> {
@@ -49,9 +57,9 @@ fn shown_in(colors: [Color], ink: Ink, at: Int) -> List<Int> {
 
   // The last color that the paint is wholly inside covers the others there, unless its line is too
   // thin to cover the paint's edge.
-  holder = later.find_last_where(color => is_sunk_in(color.ink, ink))
+  holder = later.find_last_where(color => color.ink.surrounds(ink))
   first = if holder is some(i) and later[i].ink.tip.width >= ink.tip.width { i } else { 0 }
-  bounds = bounds_of(ink)
+  disc = Disc.around(ink)
   var places = List<Int>()
   for i in first..later.size {
     color = later[i]
@@ -59,7 +67,7 @@ fn shown_in(colors: [Color], ink: Ink, at: Int) -> List<Int> {
     // What an outer color has covered doesn't come back in an inner one.
     is_covered = color.within is some(outer) and outer > (places.last() else at)
     if i == holder
-        or (not is_covered and bounds.overlaps(color.bounds) and goes_over(ink, color.ink)) {
+        or (not is_covered and goes_over(ink, color.ink) and color.disc.may_touch(ink, disc)) {
       places.push(color.at)
     }
   }
@@ -110,12 +118,11 @@ fn with_carried(pieces: [Piece], is_chosen: fn(Int) -> Bool) -> List<Piece> {
 // paint. Those are drawn in the color itself.
 fn among_parts(color: Ink, paint: [Piece]) -> List<Piece> {
   parts = Part.all.map(part => Piece.hide(part)).filter(part => part.depth() < color.layer.depth())
-  lifted = paint.filter_map(piece => {
-    :ink(ink) = piece else return none
-    if is_on_sheet(color, ink) { Ink { ..ink, layer: color.layer } } else { ink }
+  lifted = paint.map(piece => {
+    if piece is :ink(ink) and is_on_sheet(color, ink) { Piece.ink(Ink { ..ink, layer: color.layer }) } else { piece }
   })
 
-  var pieces = parts + with_paint_uncovered(lifted).map(ink => Piece.ink(ink))
+  var pieces = parts + lifted
   pieces.sort_by(piece => piece.depth())
   from_first_ink(pieces)
 }

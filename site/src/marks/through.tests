@@ -1,6 +1,6 @@
 import ../animal/pose { Pose }
 import ../animal/routine { Frame }
-import ../geometry { Area, Point, point }
+import ../geometry { Area, point }
 import ./layers { Layer, Run, back_to_front }
 import ./mark { Mark }
 import ./shapes { ring }
