@@ -94,6 +94,21 @@ pub fn Bounds.reaches(self, target: Point, reach: F64) -> Bool {
   distance(target.max(@low).min(@high), target) <= reach
 }
 
+pub fn Bounds.grown(self, reach: F64) -> Bounds {
+  Bounds { low: @low - point(reach, reach), high: @high + point(reach, reach) }
+}
+
+pub fn Bounds.union(self, other: Bounds) -> Bounds {
+  Bounds { low: @low.min(other.low), high: @high.max(other.high) }
+}
+
+pub fn Bounds.overlaps(self, other: Bounds) -> Bool {
+  @low.x <= other.high.x
+    and other.low.x <= @high.x
+    and @low.y <= other.high.y
+    and other.low.y <= @high.y
+}
+
 // A point is inside a closed line that goes round it, however many times, as the canvas fills it.
 // Then the line crosses a ray from the point more often one way than the other.
 pub fn encloses(outline: [Point], target: Point) -> Bool {
@@ -111,7 +126,7 @@ pub fn encloses(outline: [Point], target: Point) -> Bool {
 
 // The inside of a closed line. Most points are settled without following the line, since they're
 // either beyond its bounds, or nearer to their center than `room`, within which all is inside.
-pub type Area { pub readonly edge: List<Point>, bounds: Bounds, room: F64 }
+pub type Area { pub readonly edge: List<Point>, pub readonly bounds: Bounds, room: F64 }
 
 pub fn Area.new(take edge: List<Point>) -> Area {
   bounds = Bounds.around(edge)

@@ -1,5 +1,5 @@
 // What each part covers in the picture. That's not quite its hide, which is what a crayon touches.
-import ../geometry { Point, curve_through, distance_to_line, encloses, point }
+import ../geometry { Bounds, Point, curve_through, distance_to_line, encloses, point }
 import ./hide { Hide }
 import ./parts { Part }
 import ./pose { Pose }
@@ -17,6 +17,8 @@ pub fn Silhouette.new(part: Part, hide: Hide) -> Silhouette {
     Silhouette { line: hide.outline(), patch: hide.outline() }
   }
 }
+
+pub fn Silhouette.bounds(self) -> Bounds { Bounds.around(@patch).grown(outline_width / 2.0) }
 
 pub fn Silhouette.covers(self, target: Point) -> Bool {
   encloses(@patch, target) or distance_to_line(@line, target) <= outline_width / 2.0

@@ -10,7 +10,7 @@ import ../marks/worn { Worn }
 import ./birds
 import ./buffalo
 import ./pen { Pen, line }
-import ./scene
+import ./stencil { draw_cut }
 
 // The halo is a band of each, so one of them shows on any color. Neither is a crayon's.
 pub const glow = "#fffbc8"
@@ -20,9 +20,6 @@ pub const shadow = "#1b1145"
 const inner_reach = 4.0
 const outer_reach = 7.0
 
-// A spare canvas, which is made when it's first needed.
-var sheet: HTMLCanvasElement? = none
-
 pub fn light(pen: Pen, camera: Camera, worn: Worn, pose: Pose) {
   lines = lit_lines(worn, pose)
   in_front = over_near_legs(worn, lines)
@@ -31,27 +28,17 @@ pub fn light(pen: Pen, camera: Camera, worn: Worn, pose: Pose) {
   birds.lend_features(pen, worn, pose)
 }
 
-// The lines go on a sheet, from which the near legs are rubbed out. A clip wouldn't do, since a
-// folded leg overlaps itself, and its dark line is outside its outline.
 fn draw_round_near_legs(pen: Pen, camera: Camera, lines: [Ink], pose: Pose) {
-  canvas = @sheet else document.create_element("canvas")
-  @sheet = canvas
-
-  // Setting the size also wipes it.
-  canvas.width = pen.canvas.width
-  canvas.height = pen.canvas.height
-  spare = canvas.get_context("2d") else panic("the browser couldn't make a second canvas")
-  scene.aim(spare, camera)
-  draw_lit(spare, lines)
-  spare.global_composite_operation = :destination_out
-  for leg in Part.all {
-    if leg.is_near_leg() { buffalo.solid(spare, pose.hide(leg).outline(), "black") }
-  }
-
-  pen.save()
-  pen.reset_transform()
-  pen.draw_image(canvas, 0, 0)
-  pen.restore()
+  draw_cut(
+    pen,
+    camera.in_view(),
+    spare => draw_lit(spare, lines),
+    spare => {
+      for leg in Part.all {
+        if leg.is_near_leg() { buffalo.solid(spare, pose.hide(leg).outline(), "black") }
+      }
+    },
+  )
 }
 
 // Each band goes round all the lines before the next, so that no halo cuts across a line.

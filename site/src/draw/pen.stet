@@ -1,7 +1,7 @@
 // The few shapes that everything else is drawn with.
 import browser
 import math { tau }
-import ../geometry { Axes, Point, turn_by }
+import ../geometry { Area, Axes, Point }
 
 pub type Pen = CanvasRenderingContext2D
 
@@ -57,23 +57,14 @@ pub fn inside(pen: Pen, outline: [Point], draw: fn()) {
   pen.restore()
 }
 
-// Draws only what falls on some lines.
-pub fn along(pen: Pen, lines: [List<Point>], width: F64, draw: fn()) {
+// Draws only what falls inside every one of some areas.
+pub fn inside_all(pen: Pen, areas: [Area], draw: fn()) {
   pen.save()
-  pen.begin_path()
-  for points in lines {
-    for i, to in points {
-      // Each step is a shape with two round ends. They all go the same way round, and so add up.
-      from = points[max(i - 1, 0)]
-      side = (to.y - from.y).atan2(to.x - from.x) + tau / 4.0
-      start = from + turn_by(side) * (width / 2.0)
-      pen.move_to(start.x, start.y)
-      pen.arc(from.x, from.y, width / 2.0, side, side + tau / 2.0)
-      pen.arc(to.x, to.y, width / 2.0, side - tau / 2.0, side)
-    }
+  for area in areas {
+    follow(pen, area.edge)
+    pen.clip()
   }
 
-  pen.clip()
   draw()
   pen.restore()
 }

@@ -6,14 +6,15 @@ import ../animal/silhouette { near_leg_tops }
 import ../camera { Camera }
 import ../geometry { Point, point, progress }
 import ../marks/coats { Coats }
-import ../marks/layers { Ink, Piece, back_to_front }
+import ../marks/layers { Ink, back_to_front }
 import ../marks/outfit { Outfit }
 import ../marks/stroke { Stroke }
-import ../marks/through { over_lines, seen_through }
+import ../marks/through { Batch, steps_for }
 import ./birds
 import ./buffalo
 import ./face
-import ./pen { Pen, along, inside, line, outside, patch }
+import ./pen { Pen, inside_all, line, outside, patch }
+import ./stencil { draw_cut }
 
 pub fn aim(pen: Pen, camera: Camera) {
   origin = camera.to_pixel(point(0, 0))
@@ -25,10 +26,8 @@ pub fn aim(pen: Pen, camera: Camera) {
 pub fn draw_buffalo(pen: Pen, pose: Pose, outfit: Outfit, watching: Point?) {
   (marks, coats) = (outfit.worn, outfit.coats)
   gloom = progress(0, 12, F64(marks.count(worn => worn.kind() != :scenery)))
-  pieces = back_to_front(marks, pose)
-  through = seen_through(pieces)
-  for i, piece in pieces {
-    match piece {
+  for step in steps_for(back_to_front(marks, pose), pose) {
+    match step {
       :hide(part) => {
         buffalo.draw(pen, part, pose.hide(part), coats.get(part))
         if part == :body { draw_leg_tops(pen, pose, coats) }
@@ -36,7 +35,7 @@ pub fn draw_buffalo(pen: Pen, pose: Pose, outfit: Outfit, watching: Point?) {
           face.draw(pen, pose.stance, watching, gloom, coats.get(part))
         }
       }
-      :ink(ink) => draw_ink(pen, ink, through[i], pose)
+      :inks(batch) => inside_all(pen, batch.within, () => draw_behind_parts(pen, batch, pose))
     }
   }
 
@@ -51,41 +50,36 @@ fn draw_leg_tops(pen: Pen, pose: Pose, coats: Coats) {
   }
 }
 
-fn draw_ink(pen: Pen, ink: Ink, through: [Piece], pose: Pose) {
-  if ink.layer is not :tucked(_) { return fill_and_line(pen, ink, through, pose) }
-
-  // The tops of the near legs aren't drawn in their turn, so they have to be left out of this.
-  outside(pen, near_leg_tops(pose), () => fill_and_line(pen, ink, through, pose))
+fn draw_behind_parts(pen: Pen, batch: Batch, pose: Pose) {
+  if batch.behind.is_empty() { return draw_inks(pen, batch.inks, pose) }
+  draw_cut(
+    pen,
+    batch.bounds,
+    spare => draw_inks(spare, batch.inks, pose),
+    spare => {
+      for part in batch.behind { buffalo.cover(spare, part, pose.hide(part), "black") }
+    },
+  )
 }
 
-fn fill_and_line(pen: Pen, ink: Ink, through: [Piece], pose: Pose) {
+fn draw_inks(pen: Pen, inks: [Ink], pose: Pose) {
+  for ink in inks {
+    // The tops of the near legs aren't drawn in their turn, so they have to be left out of this.
+    if ink.layer is :tucked(_) {
+      outside(pen, near_leg_tops(pose), () => fill_and_line(pen, ink))
+    } else {
+      fill_and_line(pen, ink)
+    }
+  }
+}
+
+fn fill_and_line(pen: Pen, ink: Ink) {
   if ink.fill is some(fill) {
-    color = (ink.poured else ink.crayon).color
-    patch(pen, fill.edge, color)
+    patch(pen, fill.edge, (ink.poured else ink.crayon).color)
     if ink.poured is none { patch(pen, fill.edge, "rgb(255 255 255 / 0.45)") }
-    if not through.is_empty() {
-      inside(pen, fill.edge, () => draw_again(pen, through, color, pose))
-    }
   }
 
-  if ink.runs.is_empty() { return line(pen, ink.points, ink.crayon.color, ink.tip.width) }
-
-  lines = ink.covered_lines()
-  for points in lines { line(pen, points, ink.crayon.color, ink.tip.width) }
-  (newer, width) = over_lines(ink, through)
-  if not lines.is_empty() and not newer.is_empty() {
-    along(pen, lines, width, () => draw_again(pen, newer, ink.crayon.color, pose))
-  }
-}
-
-fn draw_again(pen: Pen, pieces: [Piece], color: Str, pose: Pose) {
-  through = seen_through(pieces)
-  for i, piece in pieces {
-    match piece {
-      :hide(part) => buffalo.cover(pen, part, pose.hide(part), color)
-      :ink(ink) => draw_ink(pen, ink, through[i], pose)
-    }
-  }
+  if ink.runs.is_empty() { line(pen, ink.points, ink.crayon.color, ink.tip.width) }
 }
 
 pub fn draw_stroke(pen: Pen, stroke: Stroke) {

@@ -393,10 +393,9 @@ pub fn Ink.is_newer_than(self, other: Ink) -> Bool {
   (@turn, @mark, @number) > (other.turn, other.mark, other.number)
 }
 
-// Where paint's line is on a farther part than its color, it's half covered, and is drawn again.
-pub fn Ink.covered_lines(self) -> List<List<Point>> {
-  covered = @runs.filter(run => Layer.on(run.part).depth() < @layer.depth())
-  covered.map(run => @points[run.from..run.to])
+// Whether this is paint's color, and `other` is a run of its line.
+pub fn Ink.has_line(self, other: Ink) -> Bool {
+  not @runs.is_empty() and other.runs.is_empty() and other.mark == @mark and other.number == 0
 }
 
 // Whether `other` has to be drawn after this ink. A fill gives way to its own mark, and poured

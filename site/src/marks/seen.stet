@@ -1,11 +1,12 @@
 // Finds the mark that the child sees at a point. It reads the list that draw/scene.stet draws, from
 // front to back, so a change to how that's drawn has to be made here too.
+import ../animal/parts { Part }
 import ../animal/pose { Pose }
 import ../animal/silhouette { Silhouette, near_leg_tops }
 import ../geometry { Point, distance, distance_to_line, encloses }
 import ./features { lent_features }
 import ./layers { Ink, Piece, back_to_front, depth_of_buffalo }
-import ./through { is_on_sheet, over_lines, seen_through, shows_through }
+import ./through { Batch, Step, is_on_sheet, shows_through, steps_for }
 import ./worn { Worn }
 
 // Which of the marks the picture shows at `target`, or else the nearest that's within `reach`.
@@ -14,39 +15,38 @@ pub fn mark_seen_at(marks: [Worn], target: Point, reach: F64, pose: Pose) -> Int
   if lender is not none { return lender }
 
   pieces = back_to_front(marks, pose)
-  if shown_at(pieces, target, pose) is some(mark) { return mark }
+  if shown_at(steps_for(pieces, pose), target, pose) is some(mark) { return mark }
   nearest_to(pieces, target, reach, pose)
 }
 
 // The mark that's on top at `target`, or none if there's a part of the buffalo there, or nothing.
-fn shown_at(pieces: [Piece], target: Point, pose: Pose) -> Int? {
-  through = seen_through(pieces)
-  for i, piece in reverse pieces {
-    match piece {
-      :hide(part) => if Silhouette(part, pose.hide(part)).covers(target) { return none }
-      :ink(ink) => if shown_by(ink, through[i], target, pose) is some(mark) { return mark }
+fn shown_at(steps: [Step], target: Point, pose: Pose) -> Int? {
+  for step in reverse steps {
+    match step {
+      :hide(part) => if is_on_part(part, target, pose) { return none }
+      :inks(batch) => if batch.inks.last_where(ink => is_on_ink(ink, target, pose)) is some(ink)
+          and not is_cut_out(batch, target, pose) {
+        return ink.mark
+      }
     }
   }
 
   none
 }
 
-// The mark that one ink puts at `target`, which is its own unless another is seen through it.
-fn shown_by(ink: Ink, through: [Piece], target: Point, pose: Pose) -> Int? {
-  if ink.layer is :tucked(_) and near_leg_tops(pose).any(top => encloses(top, target)) {
-    return none
-  }
+fn is_on_part(part: Part, target: Point, pose: Pose) -> Bool {
+  Silhouette(part, pose.hide(part)).covers(target)
+}
 
-  lines = if ink.runs.is_empty() { [ink.points] } else { ink.covered_lines() }
-  gap = lines.map(points => distance_to_line(points, target)).min() else F64.infinity()
-  if not ink.runs.is_empty() {
-    (newer, width) = over_lines(ink, through)
-    if gap <= width / 2.0 and shown_at(newer, target, pose) is some(mark) { return mark }
-  }
+fn is_on_ink(ink: Ink, target: Point, pose: Pose) -> Bool {
+  is_on_line = ink.runs.is_empty() and distance_to_line(ink.points, target) <= ink.tip.width / 2.0
+  (is_on_line or ink.is_filled_at(target))
+    and not (ink.layer is :tucked(_) and near_leg_tops(pose).any(top => encloses(top, target)))
+}
 
-  if gap <= ink.tip.width / 2.0 { return ink.mark }
-  if not ink.is_filled_at(target) { return none }
-  shown_at(through, target, pose) else ink.mark
+fn is_cut_out(batch: Batch, target: Point, pose: Pose) -> Bool {
+  batch.within.any(area => not area.covers(target))
+    or batch.behind.any(part => is_on_part(part, target, pose))
 }
 
 // The mark with the nearest dot, or the top one of several. One that the buffalo would hide at

@@ -1,17 +1,29 @@
 // Poured paint hides no paint that's newer than its line, or that's wholly inside it, even on a
 // farther layer. Neither can change layers, or a spot on a far leg would pull the color off a near
-// one as it passed behind. So the paint is drawn again on the color, wherever the buffalo lets it
-// be seen.
+// one as it passed behind. So the paint waits until the color has been drawn, and the parts that it
+// has waited for are cut out of it.
 import ../animal/parts { Part }
-import ../geometry { Bounds, Point, distance, distance_to_line }
+import ../animal/pose { Pose }
+import ../animal/silhouette { Silhouette, near_leg_tops }
+import ../geometry { Area, Bounds }
 import ./layers { Ink, Piece }
 
-// A clip has a soft edge. So it's made this much wider than a line, or it would leave a seam.
-const seam_allowance = 3.0
+// Inks that are drawn together, but not on the parts that they're `behind`, and only where they're
+// `within` all of some areas.
+pub data Batch { inks: List<Ink>, bounds: Bounds, behind: List<Part>, within: List<Area> }
 
-// Whether an ink is seen on a color that's drawn after it.
+pub type Step = hide(Part) | inks(Batch)
+
+// Whether an ink has to be seen on a color that comes after it.
 pub fn shows_through(color: Ink, ink: Ink) -> Bool {
-  color.is_poured_paint() and ink.is_paint and (color.surrounds(ink) or goes_over(ink, color))
+  color.is_poured_paint()
+    and ink.is_paint
+    and ((ink.is_newer_than(color) and not carries(ink, color)) or color.surrounds(ink))
+}
+
+// Whether `ink` is a fill that mustn't hide `other`, whatever their layers.
+fn carries(ink: Ink, other: Ink) -> Bool {
+  (ink.mark == other.mark or (ink.is_poured_paint() and other.is_paint)) and ink.surrounds(other)
 }
 
 // A blanket over the body and a leg is one sheet, so the leg doesn't hide a spot that's on it.
@@ -19,127 +31,173 @@ pub fn is_on_sheet(color: Ink, ink: Ink) -> Bool {
   not ink.layer.stays_behind() and color.runs.any(run => ink.layer == :on(run.part))
 }
 
-// Poured paint, and its place among the pieces. `within` is that of the last earlier color which
-// it's wholly inside.
-data Color { at: Int, ink: Ink, disc: Disc, within: Int? }
+// A color, by its place among the picture's pieces, and its depth.
+data Sheet { place: Int, depth: Int }
 
-fn colors_in(pieces: [Piece]) -> List<Color> {
-  var colors = List<Color>()
-  for at, piece in pieces {
-    if piece is :ink(ink) and ink.is_poured_paint() {
-      within = colors.last_where(color => color.ink.surrounds(ink))?.at
-      colors.push(Color { at, ink, disc: Disc.around(ink), within })
+// Parts that are nearer than `depth` hide an ink, except on the `sheets` that lie over them. A copy
+// of one is only seen `within` some areas.
+data Showing { depth: Int, sheets: List<Sheet> = [], within: List<Area> = [] }
+
+data Laid { piece: Piece, place: Int, bounds: Bounds, showing: Showing }
+
+fn Laid.ink(self) -> read Ink {
+  :ink(ink) = @piece else panic("it's a part")
+  ink
+}
+
+fn Laid.is_color(self) -> Bool { @piece is :ink(ink) and ink.is_poured_paint() }
+
+fn Laid.is_paint_near(self, bounds: Bounds) -> Bool {
+  @piece is :ink(ink) and ink.is_paint and @bounds.overlaps(bounds)
+}
+
+// How to draw a picture's pieces, from back to front.
+pub fn steps_for(pieces: [Piece], pose: Pose) -> List<Step> {
+  var laid = List<Laid>()
+  for place, piece in pieces {
+    bounds = match piece {
+      :hide(part) => Silhouette(part, pose.hide(part)).bounds()
+      :ink(ink) => Bounds.around(ink.points).grown(ink.tip.width / 2.0)
     }
+
+    next = Laid { piece, place, bounds, showing: Showing { depth: piece.depth() } }
+    lifted: List<Laid> = if next.is_color() { lift_for(edit laid, next) } else { [] }
+    laid.push(next)
+    laid.append(lifted)
   }
 
-  colors
-}
-
-// A circle that all of an ink lies in.
-data Disc { center: Point, radius: F64 }
-
-fn Disc.around(ink: Ink) -> Disc {
-  center = Bounds.around(ink.points).center()
-  farthest = ink.points.map(at => distance(at, center)).max() else panic("an ink has no dots")
-  Disc { center, radius: farthest + ink.tip.width / 2.0 }
-}
-
-// This only saves work, so it can say yes to an ink that just comes near. `disc` is that ink's.
-fn Disc.may_touch(self, ink: Ink, disc: Disc) -> Bool {
-  distance(@center, disc.center) <= @radius + disc.radius
-    and (ink.fill is not none or distance_to_line(ink.points, @center) <= @radius + ink.tip.width / 2.0)
-}
-
-// The places of the colors that paint is drawn again in, when its own place is `at`.
-fn shown_in(colors: [Color], ink: Ink, at: Int) -> List<Int> {
-  later = colors[colors.partition_point(color => color.at <= at)..]
-  if later.is_empty() { return [] }
-
-  // The last color that the paint is wholly inside covers the others there, unless its line is too
-  // thin to cover the paint's edge.
-  holder = later.find_last_where(color => color.ink.surrounds(ink))
-  first = if holder is some(i) and later[i].ink.tip.width >= ink.tip.width { i } else { 0 }
-  disc = Disc.around(ink)
-  var places = List<Int>()
-  for i in first..later.size {
-    color = later[i]
-
-    // What an outer color has covered doesn't come back in an inner one.
-    is_covered = color.within is some(outer) and outer > (places.last() else at)
-    if i == holder
-        or (not is_covered and goes_over(ink, color.ink) and color.disc.may_touch(ink, disc)) {
-      places.push(color.at)
-    }
+  holes = near_leg_tops(pose).map(top => Area(top))
+  var all = List<Laid>()
+  for i, next in laid {
+    all.push(next)
+    if next.is_color() { all.append(left_under(next, laid[..i], holes)) }
   }
 
-  places
+  in_batches(all, pieces)
 }
 
-fn goes_over(ink: Ink, color: Ink) -> Bool { ink.is_newer_than(color) and not carries(ink, color) }
+// Takes up what has to be laid again on top of a color. That's the older paint that's inside it,
+// then its own line, which it would half cover, and then the newer paint.
+fn lift_for(edit laid: List<Laid>, next: Laid) -> List<Laid> {
+  color = next.ink()
 
-// Whether `ink` is a fill that mustn't hide `other`, whatever their layers.
-fn carries(ink: Ink, other: Ink) -> Bool {
-  (ink.mark == other.mark or (ink.is_poured_paint() and other.is_paint)) and ink.surrounds(other)
-}
-
-// For each piece, what to draw again inside its color.
-pub fn seen_through(pieces: [Piece]) -> List<List<Piece>> {
-  colors = colors_in(pieces)
-  var shown = pieces.map(_ => Set<Int>())
-  for at, piece in pieces {
-    if piece is :ink(ink) and ink.is_paint {
-      for place in shown_in(colors, ink, at) { shown[place].add(at) }
+  // This color has to stay on top of any that it's wholly inside.
+  outer = laid.find_last_where(earlier => earlier.is_color() and earlier.ink().surrounds(color))
+  var older = List<Laid>(), line = List<Laid>(), newer = List<Laid>()
+  var fills = List<Ink>(), reach = next.bounds
+  for earlier in laid.split_off(outer.map(i => i + 1) else 0) {
+    if not earlier.is_paint_near(reach) {
+      laid.push(earlier)
+      continue
     }
-  }
 
-  List.filled_by(pieces.size, i => {
-    if pieces[i] is :ink(color) and not shown[i].is_empty() {
-      among_parts(color, with_carried(pieces[..i], at => shown[i].has(at)))
+    ink = earlier.ink()
+    is_newer = ink.is_newer_than(color) and not carries(ink, color)
+    if color.has_line(ink) {
+      piece = Piece.ink(Ink { ..ink, layer: color.layer })
+      line.push(Laid { ..earlier, piece, showing: next.showing })
+      if fills.any(fill => carries(fill, ink)) { newer.push(earlier) }
+    } else if is_newer or fills.any(fill => carries(fill, ink)) {
+      // What's on top of this paint has to come with it, even away from the color.
+      reach = reach.union(earlier.bounds)
+      if ink.fill is not none { fills.push(ink) }
+      newer.push(earlier.lifted_on(next))
+    } else if color.surrounds(ink) {
+      older.push(earlier.lifted_on(next))
     } else {
-      []
+      laid.push(earlier)
     }
-  })
+  }
+
+  older + line + newer
 }
 
-// The pieces that are chosen, by their places, and any others that their fills would hide.
-fn with_carried(pieces: [Piece], is_chosen: fn(Int) -> Bool) -> List<Piece> {
-  places = List.filled_by(pieces.size, at => at)
-  fills = places.filter(at => is_chosen(at) and pieces[at] is :ink(ink) and ink.fill is not none)
-  kept = places.filter(at => {
-    is_chosen(at)
-      or (pieces[at] is :ink(ink)
-        and fills.any(i => pieces[i] is :ink(fill) and carries(fill, ink)))
-  })
-
-  kept.map(at => pieces[at])
+fn Laid.lifted_on(self, next: Laid) -> Laid {
+  (ink, color) = (@ink(), next.ink())
+  if not is_on_sheet(color, ink) or not @bounds.overlaps(next.bounds) { return self }
+  if color.surrounds(ink) { return Laid { ..self, showing: next.showing } }
+  sheet = Sheet { place: next.place, depth: next.showing.depth }
+  Laid { ..self, showing: Showing { ..@showing, sheets: @showing.sheets + [sheet] } }
 }
 
-// Puts the paint in order with the parts that are behind the color, but could be in front of the
-// paint. Those are drawn in the color itself.
-fn among_parts(color: Ink, paint: [Piece]) -> List<Piece> {
-  parts = Part.all.map(part => Piece.hide(part)).filter(part => part.depth() < color.layer.depth())
-  lifted = paint.map(piece => {
-    if piece is :ink(ink) and is_on_sheet(color, ink) { Piece.ink(Ink { ..ink, layer: color.layer }) } else { piece }
-  })
+// A color that's wholly inside a newer one is on top of that, and so can be left over newer paint.
+// This gives copies of such paint to draw in it, unless an outer color covers that paint anyway.
+// One that's tucked has `holes` for the tops of the near legs.
+fn left_under(next: Laid, laid: [Laid], holes: [Area]) -> List<Laid> {
+  color = next.ink()
+  var copies = List<Laid>(), covered_to = 0, tucked_to = 0
+  for earlier in reverse laid {
+    if not earlier.is_paint_near(next.bounds) or not earlier.ink().is_newer_than(color) { continue }
+    (ink, showing) = (earlier.ink(), earlier.showing)
+    depth = showing.sheets.last()?.depth else showing.depth
+    if depth <= covered_to { continue }
+    if carries(ink, color) {
+      edit limit = if ink.layer is :tucked(_) { tucked_to } else { covered_to }
+      limit = max(limit, showing.depth)
+      continue
+    }
 
-  var pieces = parts + lifted
-  pieces.sort_by(piece => piece.depth())
-  from_first_ink(pieces)
+    fill = fill_of(next.piece)
+    if depth > tucked_to {
+      copies.push(earlier.copied_in([fill]))
+    } else if not ink.layer.stays_behind() {
+      for hole in holes {
+        if hole.bounds.overlaps(next.bounds) and hole.bounds.overlaps(earlier.bounds) {
+          copies.push(earlier.copied_in([fill, hole]))
+        }
+      }
+    }
+  }
+
+  copies.reversed()
 }
 
-fn from_first_ink(pieces: [Piece]) -> List<Piece> {
-  first = pieces.find_where(piece => piece is :ink(_)) else return []
-  pieces[first..]
+fn Laid.copied_in(self, take within: List<Area>) -> Laid {
+  Laid { ..self, showing: Showing { ..@showing, within } }
 }
 
-// Newer paint also goes over the lines that a color draws again. Of what's seen through the color,
-// this gives the pieces to draw along those, and in how wide a band.
-pub fn over_lines(color: Ink, through: [Piece]) -> (List<Piece>, F64) {
-  pieces = from_first_ink(
-    with_carried(through, at => through[at] is not :ink(ink) or ink.is_newer_than(color))
-  )
+fn in_batches(laid: [Laid], pieces: [Piece]) -> List<Step> {
+  var steps = List<Step>(), parts = List<Laid>(), from = 0
+  for i, next in laid {
+    if laid.get(i + 1)?.showing == next.showing { continue }
+    (alike, showing) = (laid[from..i + 1], next.showing)
+    from = i + 1
+    if next.piece is :hide(part) {
+      steps.push(:hide(part))
+      parts.push(next)
+      continue
+    }
 
-  // A part is drawn in the line's color, and would make it look wider.
-  has_parts = pieces.any(piece => piece is :hide(_))
-  (pieces, color.tip.width + if has_parts { 0.0 } else { seam_allowance })
+    bounds = Bounds.around(alike.flat_map(one => [one.bounds.low, one.bounds.high]))
+    batch = Batch {
+      inks: alike.map(one => one.ink()),
+      bounds,
+      behind: parts_over(parts, showing.depth, bounds),
+      within: showing.within,
+    }
+
+    steps.push(:inks(batch))
+    for sheet in showing.sheets {
+      behind = parts_over(parts, sheet.depth, bounds)
+      if behind != batch.behind {
+        steps.push(:inks(Batch {
+          ..batch,
+          behind,
+          within: batch.within + [fill_of(pieces[sheet.place])],
+        }))
+      }
+    }
+  }
+
+  steps
+}
+
+fn fill_of(color: Piece) -> Area {
+  :ink(Ink { fill: some(area), .. }) = color else panic("a color has a fill")
+  area
+}
+
+fn parts_over(parts: [Laid], depth: Int, bounds: Bounds) -> List<Part> {
+  over = parts.filter(laid => laid.showing.depth > depth and laid.bounds.overlaps(bounds))
+  over.filter_map(laid => if laid.piece is :hide(part) { some(part) } else { none })
 }

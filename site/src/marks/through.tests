@@ -1,6 +1,5 @@
-import ../animal/pose { Pose }
 import ../animal/routine { Frame }
-import ../geometry { Area, point }
+import ../geometry { Point, distance_to_line, encloses, point }
 import ./layers { Layer, Run, back_to_front }
 import ./mark { Mark }
 import ./shapes { ring }
@@ -19,16 +18,15 @@ fn crowded(rings: [(u8, u8, u8)]) -> List<Worn> {
   })
 }
 
-// All that's drawn, in order, with what's drawn again inside a color just after it.
-fn as_drawn(pieces: [Piece]) -> List<Piece> {
-  through = seen_through(pieces)
-  var drawn = List<Piece>()
-  for i, piece in pieces {
-    drawn.push(piece)
-    if not through[i].is_empty() { drawn.append(as_drawn(through[i])) }
-  }
-
-  drawn
+// All that's drawn, in order, with the parts that are cut out of some inks just after them. A copy
+// that's drawn only inside a color is left out, unless `has_copies`.
+fn as_drawn(pieces: [Piece], pose: Pose = Pose.on(0), has_copies: Bool = true) -> List<Piece> {
+  steps_for(pieces, pose).flat_map(step => match step {
+    :hide(part) => [Piece.hide(part)]
+    :inks(batch) if not has_copies and not batch.within.is_empty() => []
+    :inks(batch) =>
+      batch.inks.map(ink => Piece.ink(ink)) + batch.behind.map(part => Piece.hide(part))
+  })
 }
 
 test "paint that's wholly inside a poured shape is drawn after it" (
@@ -36,7 +34,8 @@ test "paint that's wholly inside a poured shape is drawn after it" (
   frame: Frame,
 ) {
   marks = crowded(rings).filter(worn => worn.kind() == :skin)
-  drawn = as_drawn(back_to_front(marks, Pose.on(each(0, frame))))
+  pose = Pose.on(each(0, frame))
+  drawn = as_drawn(back_to_front(marks, pose), pose: pose, has_copies: false)
   for i, piece in drawn {
     :ink(color) = piece else continue
     fill = color.fill else continue
@@ -44,26 +43,42 @@ test "paint that's wholly inside a poured shape is drawn after it" (
       :ink(ink) = earlier else continue
 
       // What lies along the very edge, as the shape's own line does, is neither in nor out.
-      if color.points.has(ink.points[0]) or not fill.holds(ink.points) { continue }
-      expect drawn[i..].any(
-        later => later is :ink(again) and again == Ink { ..ink, layer: again.layer }
-      )
+      is_inside = not color.points.has(ink.points[0]) and fill.holds(ink.points)
+      expect not is_inside
+        or drawn[i..].any(
+          later => later is :ink(again) and again == Ink { ..ink, layer: again.layer }
+        )
     }
   }
 }
 
-fn is_far_paint_behind(drawn: [Piece]) -> Bool {
-  last_far =
-    drawn.find_last_where(piece => piece is :ink(ink) and ink.layer.stays_behind()) else return true
-  drawn[last_far..].has(Piece.hide(:near_hind_leg))
-    and drawn[last_far..].has(Piece.hide(:near_front_leg))
+// Far paint that's drawn after a near leg has that leg cut out of it, unless it's clear of the leg.
+fn is_far_paint_behind(pieces: [Piece], pose: Pose) -> Bool {
+  var legs = List<Part>()
+  for step in steps_for(pieces, pose) {
+    if step is :hide(part) and part.is_near_leg() { legs.push(part) }
+    :inks(batch) = step else continue
+    for ink in batch.inks.filter(ink => ink.layer.stays_behind()) {
+      for leg in legs.filter(leg => not batch.behind.has(leg)) {
+        edge = pose.hide(leg).outline(from: 2)
+        if ink.points.any(
+          at => encloses(edge, at) or distance_to_line(edge, at) < ink.tip.width / 2.0
+        ) or edge.any(at => ink.is_filled_at(at)) {
+          return false
+        }
+      }
+    }
+  }
+
+  true
 }
 
-test "far paint is drawn before both near legs, even when it's drawn again in a color" (
+test "far paint is behind both near legs, even when it's drawn after a color that's on them" (
   rings: List<(u8, u8, u8)>,
   frame: Frame,
 ) {
-  expect is_far_paint_behind(as_drawn(back_to_front(crowded(rings), Pose.on(each(0, frame)))))
+  pose = Pose.on(each(0, frame))
+  expect is_far_paint_behind(back_to_front(crowded(rings), pose), pose)
 }
 
 test "far paint is behind the near legs in a color on the body, that's on a blanket over a leg" {
@@ -76,7 +91,7 @@ test "far paint is behind the near legs in a color on the body, that's on a blan
     },
   ]
   pieces = Part.all.map(part => Piece.hide(part)) + inks.map(ink => Piece.ink(ink))
-  expect is_far_paint_behind(as_drawn(pieces.sorted_by(piece => piece.depth())))
+  expect is_far_paint_behind(pieces.sorted_by(piece => piece.depth()), Pose.on(each(0, 36)))
 }
 
 fn round_shin(layer: Layer, radius: F64) -> Ink {
@@ -92,14 +107,18 @@ fn round_shin(layer: Layer, radius: F64) -> Ink {
   }
 }
 
-test "rings that are nested across several layers are each drawn only a few times" {
+test "rings that are nested or piled across several layers are each drawn only once or twice" {
+  (growth, spread) = each((3.0, 0.0), (-3.0, 0.0), (0.0, 100.0))
   marks = List.filled_by(40, i => {
-    stroke = Stroke.through(:red, :thin, ring(point(560, 290), 10.0 + F64(i) * 3.0))
+    center = point(560, 290) + point(F64(i * 7).sin(), F64(i * 3).cos() / 2.0) * spread
+    stroke = Stroke.through(:red, :thin, ring(center, 70.0 + F64(i - 20) * growth))
     Worn(Mark { frame: 0, stroke: Stroke { ..stroke, poured: :white } })
   })
 
   pieces = back_to_front(marks, Pose.on(0))
-  expect pieces.size < as_drawn(pieces).size < pieces.size * 5
+  expect pieces.size
+    <= as_drawn(pieces).count(piece => piece is :ink(_)) + Part.all.size
+    < pieces.size * 2
 }
 
 test "a color whose line is on a far leg comes before both near legs, whatever else is worn" (
@@ -148,14 +167,13 @@ fn paint(crayon: Crayon, path: [Point], poured: Crayon? = none) -> Worn {
   Worn(Mark { frame: 0, stroke: Stroke { ..Stroke.through(crayon, :thin, path), poured } })
 }
 
-// The crayons of what's drawn again in the color that has a red line.
+// The other crayons that are drawn after the color which has a red line.
 fn seen_in_red(marks: [Worn]) -> List<Crayon> {
-  pieces = back_to_front(marks, Pose.on(0))
-  red = pieces.find_where(
-    piece => piece is :ink(ink) and ink.is_poured_paint() and ink.crayon == :red
-  ) else panic("it isn't there")
-  seen_through(pieces)[red]
-    .filter_map(piece => if piece is :ink(ink) { some(ink.crayon) } else { none })
+  inks = as_drawn(back_to_front(marks, Pose.on(0)))
+    .filter_map(piece => if piece is :ink(ink) { some(ink) } else { none })
+  red = inks.find_where(ink => ink.is_poured_paint() and ink.crayon == :red)
+    else panic("it isn't there")
+  Set.of(inks[red..].map(ink => ink.crayon).filter(crayon => crayon != :red)).into_list()
 }
 
 test "a stripe that a newer color covers doesn't come back in an older one that's inside that" {
@@ -165,7 +183,7 @@ test "a stripe that a newer color covers doesn't come back in an older one that'
     paint(:blue, stripe),
     paint(:green, ring(point(400, 300), 50), poured: :pink),
   ]
-  expect seen_in_red(marks) == []
+  expect seen_in_red(marks) == [:green]
 }
 
 test "a newer shape that's poured over a blanket's edge keeps the older eye that's inside it" {
@@ -175,7 +193,7 @@ test "a newer shape that's poured over a blanket's edge keeps the older eye that
     paint(:red, blanket, poured: :white),
     paint(:green, ring(point(448, 320), 25), poured: :pink),
   ]
-  expect seen_in_red(marks) == [:green, :blue, :green] and seen_in_red(marks[..2]) == []
+  expect seen_in_red(marks) == [:green, :blue] and seen_in_red(marks[..2]) == []
 }
 
 test "a new stroke shows on its own mark's color, even in a save that has no turns" {
