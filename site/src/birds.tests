@@ -1,0 +1,59 @@
+// What's drawn on a bird, as a child sees it on the page.
+import test_tabs { BrowserTab, wait }
+import ./child { begin_line, counts, draw_line, go_to, open_bare, remark, seen_at }
+import ./geometry { point }
+import ./marks/shapes { ring }
+
+with test_tabs
+
+const red = "#f0412f"
+const green = "#37c45f"
+const blue = "#2563eb"
+const black = "#221d26"
+
+fn open_with_bird() -> BrowserTab {
+  tab = open_bare()
+  tab.click("Blue")
+  draw_line(tab, ring(point(400, 195), 36))
+  tab
+}
+
+test "a wing, an eye and a ring that are drawn on a bird join it, though the hide is behind them" {
+  set_time_limit(120s)
+  (wing, eye, on_ring) = (point(398, 215), point(415, 212), point(390, 190))
+  tab = open_with_bird()
+  tab.click("Red")
+  draw_line(tab, [point(385, 215), point(410, 215)])
+  expect remark(tab).starts_with("Added to the bird!")
+  tab.click("Black")
+  draw_line(tab, [eye])
+  expect counts(tab) == "0 0 0 1 0" and seen_at(tab, wing) == red and seen_at(tab, eye) == black
+
+  tab.click("Thin")
+  tab.click("Red")
+  draw_line(tab, ring(point(390, 200), 10))
+  expect counts(tab) == "0 0 0 1 0" and seen_at(tab, on_ring) == red
+  tab.click("Undo")
+  wait(200ms)
+  expect counts(tab) == "0 0 0 1 0" and seen_at(tab, on_ring) != red
+  expect seen_at(tab, wing) == red and seen_at(tab, eye) == black
+
+  // The back drops away, and the bird is left in the air for a moment, with its wing and eye.
+  go_to(tab, 540)
+  begin_line(tab, [point(200, 60)])
+  top = List
+      .filled_by(100, i => point(400, 100.0 + F64(i) * 2.0))
+      .first_where(at => seen_at(tab, at) == blue)
+    else panic("there's no bird")
+  shift = point(0, top.y + 4.5 - 159.0)
+  expect 5.0 < shift.y < 100.0
+  expect seen_at(tab, wing + shift) == red and seen_at(tab, eye + shift) == black
+}
+
+test "a line that runs out of a bird is paint" {
+  set_time_limit(120s)
+  tab = open_with_bird()
+  tab.click("Green")
+  draw_line(tab, [point(400, 215), point(400, 300)])
+  expect counts(tab) == "1 0 0 1 0" and seen_at(tab, point(400, 280)) == green
+}
