@@ -222,6 +222,10 @@ pub fn Outfit.add(edit self, frame: Frame, stroke: Stroke) -> Outcome {
     count_in(stroke, @worn, Pose.on(frame)) <= 1
   }
 
+  // What's drawn on a bird never becomes another mark, which the bird could hide.
+  spec is_on_bird = any worn in old @worn { is_bird_round(worn, stroke, Pose.on(frame)) }
+  claim if is_on_bird { result == :joined(:bird) }
+
   // A stroke that touches the buffalo gets the kind that its touches choose, whatever else is being
   // worn. The exception is a bird's part, which stands on the back: it's either a bird by itself,
   // or no bigger than a leg.
@@ -321,6 +325,12 @@ fn Outfit.host_for(self, newcomer: Worn, pose: Pose) -> Int? {
     and points.any(at => pose.part_at(at) is none)
   if not is_leg { return none }
   @worn.find_last_where(worn => worn.kind() == :bird and reaches(worn, points, leg_spread, pose))
+}
+
+// Whether a mark is a bird, and the stroke is wholly inside one of its fills.
+fn is_bird_round(worn: Worn, stroke: Stroke, pose: Pose) -> Bool {
+  worn.kind() == :bird
+    and inks(worn, pose).any(ink => ink.fill is some(fill) and fill.holds(stroke.points()))
 }
 
 // The newest mark that the stroke touches, though something as large as grass or a horizon only

@@ -2,7 +2,7 @@ import json
 import ../animal/head
 import ../animal/parts { Part }
 import ../geometry { distance, point }
-import ./layers { inks }
+import ./layers { back_to_front, inks }
 import ./shapes { ring }
 import ./stroke { Dot, Tip }
 import ./worn { brought_up_to_date }
@@ -147,6 +147,46 @@ test "a line over any edge that's well away from the back is never taken by a bi
   bird = thin(ring(pose.hide(:body).at(14, 0) - point(0, 22), 20))
   expect outfit.add_whole(frame, [bird, thin([edge])]) == :made(:bird)
   if choose(measure(line, pose)) is not :scenery { expect outfit.add(frame, line) is :made(_) }
+}
+
+test "a stroke that's wholly inside birds joins the newest, and is seen where it was drawn" (
+  frame: Frame,
+  place: (u8, u8),
+  size: u8,
+) {
+  pose = Pose.on(frame)
+  perch = pose.hide(:body).at(14, 0) - point(0, 22)
+  at = perch + point(F64(place.0 % 29) - 14.0, F64(place.1 % 29) - 14.0)
+  reach = 4.0 + F64(size % 8)
+  stroke = thin(each([at][..], [at - point(reach, 0), at + point(reach, 0)], ring(at, reach)))
+
+  // The third bird stands clear, and a newer string hangs in front of the others.
+  var outfit = Outfit()
+  paths: List<List<Point>> = [
+    ring(perch, 36),
+    ring(perch + point(2, 0), 36),
+    ring(pose.hide(:body).at(20, 0) - point(0, 20), 18),
+    [perch + point(0, 40), perch - point(0, 150)],
+  ]
+  outfit.change_into(paths.map(path => Mark { frame, stroke: thin(path) }))
+  expect outfit.count(:bird) == 3 and outfit.count(:dangle) == 1
+  expect outfit.add(frame, stroke) == :joined(:bird)
+  expect outfit.marks().map(mark => mark.trimmings.size) == [0, 1, 0, 0]
+  expect stacked_on_top(outfit.worn[1], pose) == stroke.points()
+}
+
+fn stacked_on_top(worn: Worn, pose: Pose) -> List<Point> {
+  :ink(ink) = back_to_front([worn], pose).last() else panic("the buffalo is in front")
+  ink.points
+}
+
+test "a stroke joins a bird by the fill of its body, when its legs were drawn first" {
+  var outfit = Outfit()
+  _ = outfit.add_whole(0, [
+    thin([point(400, 208), point(400, 180)]),
+    thin(ring(point(400, 195), 36)),
+  ])
+  expect outfit.draw([point(390, 220), point(410, 220)]) == :joined(:bird)
 }
 
 test "a pompom goes with its hat" {
