@@ -1,7 +1,10 @@
 // What's drawn on a bird, as a child sees it on the page.
 import test_tabs { BrowserTab, wait }
-import ./child { begin_line, counts, draw_line, go_to, open_bare, remark, seen_at }
+import ./animal/pose { Pose }
+import ./animal/routine { Frame }
+import ./child { begin_line, counts, draw_line, frame, go_to, open_bare, remark, seen_at }
 import ./geometry { point }
+import ./marks/paint { Pin }
 import ./marks/shapes { ring }
 
 with test_tabs
@@ -38,15 +41,20 @@ test "a wing, an eye and a ring that are drawn on a bird join it, though the hid
   expect counts(tab) == "0 0 0 1 0" and seen_at(tab, on_ring) != red
   expect seen_at(tab, wing) == red and seen_at(tab, eye) == black
 
-  // The back drops away, and the bird is left in the air for a moment, with its wing and eye.
-  go_to(tab, 540)
+  // A stroke in the sky stops the bird in the middle of a hop, straight above its perch.
+  go_to(tab, 340)
+  tab.click("Play")
+  wait(300ms)
   begin_line(tab, [point(200, 60)])
+  wait(200ms)
+  feet = point(400, 231)
+  perch = Pin(:body, feet, Pose.on(0)).at(Pose.on(Frame(frame(tab))))
   top = List
-      .filled_by(100, i => point(400, 100.0 + F64(i) * 2.0))
+      .filled_by(90, i => point(perch.x, 30.0 + F64(i) * 2.0))
       .first_where(at => seen_at(tab, at) == blue)
     else panic("there's no bird")
-  shift = point(0, top.y + 4.5 - 159.0)
-  expect 5.0 < shift.y < 100.0
+  shift = top + point(0, 76.5) - feet
+  expect (feet + shift).y < perch.y - 8.0
   expect seen_at(tab, wing + shift) == red and seen_at(tab, eye + shift) == black
 }
 

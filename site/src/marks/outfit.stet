@@ -226,21 +226,25 @@ pub fn Outfit.add(edit self, frame: Frame, stroke: Stroke) -> Outcome {
   spec is_on_bird = any worn in old @worn { is_bird_round(worn, stroke, Pose.on(frame)) }
   claim if is_on_bird { result == :joined(:bird) }
 
-  // A stroke that touches the buffalo gets the kind that its touches choose, whatever else is being
-  // worn. The exception is a bird's part, which stands on the back: it's either a bird by itself,
-  // or no bigger than a leg.
+  // Any other that touches the buffalo gets the kind that its touches choose, whatever else is
+  // being worn. The exception is a bird's part, which stands on the back: it's either a bird by
+  // itself, or no bigger than a leg.
   spec contact = measure(stroke, Pose.on(frame))
   spec own_kind = choose(contact).kind()
   claim match result {
     :made(kind) => kind == own_kind
-    :joined(kind) => own_kind == :scenery
+    :joined(kind) => is_on_bird
+      or own_kind == :scenery
       or (kind == :bird
         and contact.stands_on_back
         and (own_kind == :bird or Bounds.around(stroke.points()).longer_side() <= 34.0))
   }
 
-  // Nothing that's joined to what the buffalo wears is more than 400 units wide or high.
-  claim if result is :joined(kind) and kind != :scenery and own_kind == :scenery {
+  // Nothing else that's joined to what the buffalo wears is more than 400 units wide or high.
+  claim if result is :joined(kind)
+      and kind != :scenery
+      and own_kind == :scenery
+      and not is_on_bird {
     every dot in stroke.dots {
       every other in stroke.dots { dot.x - other.x <= 4000 and dot.y - other.y <= 4000 }
     }
@@ -312,9 +316,11 @@ pub fn Outfit.add_whole(edit self, frame: Frame, strokes: [Stroke]) -> Outcome {
 }
 
 // A child draws one thing in several strokes. So a stroke that misses the buffalo joins a mark that
-// it touches, and a bird's legs join the bird, although they touch the back.
+// it touches. A bird's legs join the bird although they touch the back, and so does what's on it.
 fn Outfit.host_for(self, newcomer: Worn, pose: Pose) -> Int? {
   stroke = newcomer.mark.stroke
+  if @worn.find_last_where(worn => is_bird_round(worn, stroke, pose)) is some(bird) { return bird }
+
   points = stroke.points()
   if newcomer.kind() == :scenery { return host_in_air(@worn, stroke, pose) }
 
