@@ -1,0 +1,43 @@
+// What's in the window without scrolling.
+import test_tabs { BrowserTab, css, open_blank_tab, wait }
+import ./child { canvas, counts, pixel, seen_at }
+import ./geometry { point }
+
+with test_tabs
+
+fn open_on_phone(width: Int, height: Int) -> BrowserTab {
+  tab = open_blank_tab()
+  tab.add_touch_screen()
+  tab.resize(width, height)
+  tab.store(:local, "marks", "[]")
+  tab.set_reduced_motion(true)
+  tab.visit("/")
+  tab.set_frame_rate(10)
+  wait(200ms)
+  tab
+}
+
+// Whether the window has the scene, which always has the whole buffalo, and Play and the crayons.
+fn fits(tab: BrowserTab, width: Int, height: Int) -> Bool {
+  boxes = tab.bounding_boxes(css("canvas, .play, .crayon"))
+  boxes.size == 12
+    and boxes.all(
+      box => box.x >= 0.0
+        and box.y >= 0.0
+        and box.x + box.width <= F64(width)
+        and box.y + box.height <= F64(height)
+    )
+    and not tab.overflows_horizontally(css("html"))
+}
+
+test "a small phone on its side shows the buffalo, Play and the crayons, and a finger draws on it" {
+  (width, height) = each((640, 360), (568, 320))
+  tab = open_on_phone(width, height)
+  expect fits(tab, width, height)
+  (from, to) = (pixel(tab, point(400, 300)), pixel(tab, point(480, 300)))
+  tab.finger_down(canvas(), from.x, from.y)
+  tab.finger_move(canvas(), to.x, to.y)
+  tab.finger_up()
+  wait(200ms)
+  expect counts(tab) == "1 0 0 0 0" and seen_at(tab, point(440, 300)) == "#f0412f"
+}
