@@ -41,3 +41,34 @@ test "a small phone on its side shows the buffalo, Play and the crayons, and a f
   wait(200ms)
   expect counts(tab) == "1 0 0 0 0" and seen_at(tab, point(440, 300)) == "#f0412f"
 }
+
+test "any window that's wider than it's high, from 568 by 320 up, shows them without scrolling" {
+  set_time_limit(120s)
+  tab = open_on_phone(568, 320)
+  tab.set_frame_rate(1)
+  var too_small = List<(Int, Int)>()
+  for height in [320, 352, 353, 375, 480, 567, 576, 577, 620, 639, 800] {
+    for width in [568, 600, 640, 641, 667, 736, 737, 844, 1057, 1920] {
+      if width <= height { continue }
+      tab.resize(width, height)
+
+      // The scene is big enough to draw on, and the crayons' column is beside it to scroll by.
+      (scene, tools) = (tab.bounding_box(canvas()), tab.bounding_box(css(".tools")))
+      if not fits(tab, width, height) or scene.height < 150.0 or scene.x < tools.x + tools.width {
+        too_small.push((width, height))
+      }
+    }
+  }
+
+  expect too_small == []
+}
+
+test "on a phone on its side, no control covers another, and all can be scrolled to from the crayons" {
+  (width, height) = each((568, 320), (640, 360), (667, 320), (844, 340), (620, 600))
+  tab = open_on_phone(width, height)
+  boxes = tab.bounding_boxes(css("button, input, canvas"))
+  for i, box in boxes { expect boxes[..i].all(other => not other.overlaps(box)) }
+  tab.scroll_by(css(".tools"), 0, 2000)
+  wait(1s)
+  expect tab.bounding_boxes(css("button")).all(box => box.y + box.height <= F64(height) + 1.0)
+}
