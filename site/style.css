@@ -15,17 +15,20 @@
 
 body { background: var(--paper); color: var(--ink) }
 
+/* It's just as high as the window, and the stage gets what's left. A column at the side that needs
+   more runs on below, and so can't push Play out of sight. */
+
 .studio {
   display: grid;
   grid-template:
     "header header header" auto
-    "tools stage kinds" minmax(24rem, 1fr)
+    "tools stage kinds" minmax(8rem, 1fr)
     "tools timeline kinds" auto
     / auto minmax(0, 1fr) auto;
   gap: 0.75rem 1rem;
   box-sizing: border-box;
   max-width: 110rem;
-  min-height: 100dvh;
+  height: 100dvh;
   margin: 0 auto;
   padding: 0.75rem 1.25rem 1rem;
   background: var(--paper);
@@ -150,6 +153,7 @@ hgroup p { margin: 0; color: var(--soft-ink) }
   align-content: center;
   align-items: center;
   gap: 0.3rem 0.5rem;
+  min-height: min-content;
   max-height: 8.5rem;
   padding: 0.4rem 0.7rem;
   border: 2px solid var(--edge);
@@ -191,9 +195,9 @@ hgroup p { margin: 0; color: var(--soft-ink) }
   user-select: none;
 }
 
-/* In a narrow or upright window, everything is in one column and the crayons stand up. */
+/* In a tiny or upright window, everything is in one column and the crayons stand up. */
 
-@media (max-width: 40rem), (max-width: 66rem) and (orientation: portrait) {
+@media (max-width: 35.49rem), (max-width: 66rem) and (orientation: portrait) {
   .studio {
     grid-template:
       "header" auto
@@ -203,6 +207,8 @@ hgroup p { margin: 0; color: var(--soft-ink) }
       "kinds" auto
       / minmax(0, 1fr);
     gap: 0.6rem;
+    height: auto;
+    min-height: 100dvh;
     padding: 0.5rem 0.5rem 0.75rem;
   }
 
@@ -233,13 +239,33 @@ hgroup p { margin: 0; color: var(--soft-ink) }
 
 /* In a low window, such as a phone on its side, the stage gets all the height that there is. */
 
-@media (max-height: 36rem) and (min-width: 40.01rem) {
+@media (max-height: 36rem) and (min-width: 35.5rem) and (orientation: landscape) {
   .studio { grid-template-rows: auto minmax(11rem, 1fr) auto; gap: 0.25rem 0.6rem; padding: 0 0.6rem 0.25rem }
   h1 { font-size: 1.2rem }
   hgroup p, .kind small { display: none }
   .crayons { grid-template-columns: 1fr 1fr; column-gap: 0.25rem }
   .kinds { gap: 0.25rem; width: 10rem }
-  .remark { bottom: 0.2rem; padding: 0.1rem 0.7rem; font-size: 0.75rem }
+  .remark { bottom: 0.1rem; padding: 0.1rem 0.7rem; font-size: 0.75rem; line-height: 1.2 }
+}
+
+/* If there's no room for the kinds at the side either, they're below the bottom of the window. */
+
+@media (min-width: 35.5rem) and (max-width: 40rem) and (orientation: landscape),
+  (min-width: 35.5rem) and (max-width: 46rem) and (max-height: 22rem) {
+  .studio {
+    grid-template:
+      "header header" auto
+      "tools stage" minmax(8rem, 1fr)
+      "tools timeline" auto
+      "tools kinds" 0
+      / auto minmax(0, 1fr);
+  }
+
+  h1 { font-size: 1rem }
+  .commands button { padding-inline: 0.3rem; font-size: 0.8rem }
+  .kinds { flex-flow: row wrap; align-self: start; width: auto; padding-block: 0.25rem 0.5rem }
+  .kinds h2 { width: 100% }
+  .kind { flex: 1 8.5rem }
 }
 
 @media (prefers-reduced-motion: reduce) {

@@ -6,7 +6,6 @@ import ../geometry { Area, Bounds, Point, distance }
 import ./attachment { Kind }
 import ./fills { is_moved_fairly, with_fills_behind, with_layers_shared, with_paint_uncovered }
 import ./hanging { Hanging }
-import ./mark { Trimming }
 import ./paint { Paint }
 import ./stroke { Crayon, Stroke, Tip }
 import ./worn { Worn }
