@@ -70,6 +70,20 @@ pub fn Hanging.cord(stroke: Stroke, start: Tie, end: Tie, front: Stretch? = none
 // A cord that has one end on a far leg comes to the front where it was first drawn over another
 // part. `from` and `to` are its tied dots.
 pub fn front_of_cord(touches: [Part?], from: Int, to: Int) -> Stretch? {
+  require 0 <= from < to < touches.size
+
+  // Nothing that was drawn over another part is left behind with the far leg.
+  claim if touches[from] is some(one) and touches[to] is some(other) {
+    leg = if one.is_far_leg() { one } else { other }
+    match result {
+      some(front) => one.is_far_leg() != other.is_far_leg()
+        and (every i, touch in touches {
+          touch is none or touch == leg or front.first <= i <= front.last
+        })
+      none => one.is_far_leg() == other.is_far_leg()
+    }
+  }
+
   (start, end) = (try touches[from], try touches[to])
   if start.is_far_leg() == end.is_far_leg() { return none }
   if start.is_far_leg() {

@@ -6,6 +6,7 @@ import ../geometry { Area, Bounds, Point, distance }
 import ./attachment { Kind }
 import ./fills { is_moved_fairly, with_fills_behind, with_layers_shared, with_paint_uncovered }
 import ./hanging { Hanging }
+import ./mark { Trimming }
 import ./paint { Paint }
 import ./stroke { Crayon, Stroke, Tip }
 import ./worn { Worn }
@@ -143,20 +144,29 @@ fn stacked_inks(worn: Worn, pose: Pose) -> List<Ink> {
 
 pub fn inks(worn: Worn, pose: Pose) -> List<Ink> {
   claim identical(
-    result,
-    color_inks(worn, pose)
-      + first_inks(worn, pose)
-      + front_inks(worn, pose)
-      + List.filled_by(worn.mark.trimmings.size, i => trimming_ink(worn, i, pose)),
+    result.map(unnumbered),
+    (color_inks(worn, pose) + first_inks(worn, pose) + front_inks(worn, pose)).map(unnumbered)
+      + worn.mark.trimmings.map(added => unnumbered(trimming_ink(worn, added, pose))),
   )
 
   claim every ink in result { ink.mark == 0 }
 
-  color_inks(worn, pose)
-    + first_inks(worn, pose)
-    + front_inks(worn, pose)
-    + List.filled_by(worn.mark.trimmings.size, i => trimming_ink(worn, i, pose))
+  var all = color_inks(worn, pose) + first_inks(worn, pose) + front_inks(worn, pose)
+  spec first = all
+  for i, trimming in worn.mark.trimmings {
+    invariant identical(
+      all.map(unnumbered),
+      first.map(unnumbered)
+        + worn.mark.trimmings[..i].map(added => unnumbered(trimming_ink(worn, added, pose))),
+    )
+
+    all.push(Ink { ..trimming_ink(worn, trimming, pose), number: i + 1 })
+  }
+
+  all
 }
+
+spec fn unnumbered(ink: Ink) -> Ink { Ink { ..ink, number: 0 } }
 
 // The color that's been poured into paint's first stroke, if there is any.
 fn color_inks(worn: Worn, pose: Pose) -> List<Ink> {
@@ -262,17 +272,13 @@ fn is_loop_in_front(stroke: Stroke, hanging: Hanging) -> Bool {
     and front.first <= last
 }
 
-fn trimming_ink(worn: Worn, index: Int, pose: Pose) -> Ink {
-  require 0 <= index < worn.mark.trimmings.size
-  spec added = worn.mark.trimmings[index]
-  claim identical(result.points, worn.place(added, pose).points()) and result.mark == 0
+fn trimming_ink(worn: Worn, trimming: Trimming, pose: Pose) -> Ink {
+  claim identical(result.points, worn.place(trimming, pose).points()) and result.mark == 0
 
   // A stroke that's joined to paint is on the layer of the dot that it's joined to.
-  claim if worn.hold is :skin(paint) { result.layer == :on(paint.pins[added.dot].part) }
+  claim if worn.hold is :skin(paint) { result.layer == :on(paint.pins[trimming.dot].part) }
 
-  trimming = worn.mark.trimmings[index]
-  points = worn.place(trimming, pose).points()
-  Ink { ..fillable_ink(trimming.stroke, layer_at(worn, trimming.dot), points), number: index + 1 }
+  fillable_ink(trimming.stroke, layer_at(worn, trimming.dot), worn.place(trimming, pose).points())
 }
 
 fn fillable_ink(stroke: Stroke, layer: Layer, take points: List<Point>) -> Ink {
