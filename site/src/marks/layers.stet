@@ -236,17 +236,11 @@ fn first_inks(worn: Worn, pose: Pose) -> List<Ink> {
   (stroke, points) = (worn.mark.stroke, worn.points(pose))
   match worn.hold {
     :skin(paint) => split_by_part(stroke, paint, points)
-    :dangle(hanging) | :cord(hanging) => {
-      // A ring that hangs from the nose or an ear is left open, until it's poured into.
-      layer = hanging_layer(hanging)
-      [
-        if stroke.poured is none {
-          ink_of(stroke, layer, points)
-        } else {
-          fillable_ink(stroke, layer, points)
-        },
-      ]
-    }
+    // A ring that hangs from the nose or an ear is left open, until it's poured into.
+    :dangle(hanging) | :cord(hanging) if stroke.poured is none => [
+      ink_of(stroke, hanging_layer(hanging), points),
+    ]
+    :dangle(hanging) | :cord(hanging) => [fillable_ink(stroke, hanging_layer(hanging), points)]
     :bird(_) | :scenery => [fillable_ink(stroke, layer_at(worn, 0), points)]
   }
 }

@@ -96,6 +96,8 @@ fn lift_for(edit laid: List<Laid>, next: Laid) -> List<Laid> {
     if color.has_line(ink) {
       piece = Piece.ink(Ink { ..ink, layer: color.layer })
       line.push(Laid { ..earlier, piece, showing: next.showing })
+
+      // A newer fill mustn't hide the stretch that's inside it, so that's drawn on top too.
       if fills.any(fill => carries(fill, ink)) { newer.push(earlier) }
     } else if is_newer or fills.any(fill => carries(fill, ink)) {
       // What's on top of this paint has to come with it, even away from the color.
@@ -156,6 +158,7 @@ fn Laid.copied_in(self, take within: List<Area>) -> Laid {
   Laid { ..self, showing: Showing { ..@showing, within } }
 }
 
+// Puts neighbors together if they show alike, since cutting parts out of a batch is slow.
 fn in_batches(laid: [Laid], pieces: [Piece]) -> List<Step> {
   var steps = List<Step>(), parts = List<Laid>(), from = 0
   for i, next in laid {
