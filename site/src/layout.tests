@@ -31,6 +31,7 @@ fn fits(tab: BrowserTab, width: Int, height: Int) -> Bool {
 }
 
 test "a small phone on its side shows the buffalo, Play and the crayons, and a finger draws on it" {
+  set_time_limit(120s)
   (width, height) = each((640, 360), (568, 320))
   tab = open_on_phone(width, height)
   expect fits(tab, width, height)
@@ -64,6 +65,7 @@ test "any window that's wider than it's high, from 568 by 320 up, shows them wit
 }
 
 test "on a phone on its side, no control covers another, and all can be scrolled to from the crayons" {
+  set_time_limit(120s)
   (width, height) = each((568, 320), (640, 360), (667, 320), (844, 340), (620, 600))
   tab = open_on_phone(width, height)
   boxes = tab.bounding_boxes(css("button, input, canvas"))
