@@ -1,6 +1,7 @@
 import test_tabs { css, open_blank_tab, open_tab, wait }
-import ./child { counts, draw_line, frame, open_bare, seen_at }
 import ./geometry { point }
+import ./testing/child { counts, draw_line, frame, open_bare, seen_at }
+import ./testing/colors { red }
 
 with test_tabs
 
@@ -49,7 +50,7 @@ test "it fits phones and tablets, and a line lands under the pointer on each" {
   tab.resize(width, height, pixel_ratio: 2.0)
   expect not tab.overflows_horizontally(css("html"))
   draw_line(tab, [point(400, 300), point(480, 300)])
-  expect counts(tab) == "1 0 0 0 0" and seen_at(tab, point(440, 300)) == "#f0412f"
+  expect counts(tab) == "1 0 0 0 0" and seen_at(tab, point(440, 300)) == red
 }
 
 test "random play breaks nothing" {

@@ -2,17 +2,13 @@
 import test_tabs { BrowserTab, wait }
 import ./animal/pose { Pose }
 import ./animal/routine { Frame }
-import ./child { begin_line, counts, draw_line, frame, go_to, open_bare, remark, seen_at }
 import ./geometry { point }
 import ./marks/paint { Pin }
 import ./marks/shapes { ring }
+import ./testing/child { begin_line, counts, draw_line, frame, go_to, open_bare, remark, seen_at }
+import ./testing/colors { black, blue, green, red }
 
 with test_tabs
-
-const red = "#f0412f"
-const green = "#37c45f"
-const blue = "#2563eb"
-const black = "#221d26"
 
 fn open_with_bird() -> BrowserTab {
   tab = open_bare()

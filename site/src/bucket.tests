@@ -1,18 +1,12 @@
 // The bucket as a tool, and the coats that it pours, as a child sees them on the page.
 import test_tabs { BrowserTab, css, open_tab, wait }
-import ./animal/parts { Part }
-import ./animal/pose { Pose }
-import ./child {
-  begin_line, counts, draw_line, frame, go_to, open_bare, pour, remark, reopen, seen_at,
+import ./geometry { point }
+import ./testing/child {
+  begin_line, counts, draw_line, frame, open_bare, pour, remark, reopen, seen_at,
 }
-import ./draw/buffalo { coat }
-import ./geometry { Point, point }
+import ./testing/colors { blue, gray, pink, red }
 
 with test_tabs
-
-const red = "#f0412f"
-const pink = "#ff7ac0"
-const blue = "#2563eb"
 
 const flank = point(430, 300)
 const cheek = point(728, 295)
@@ -61,11 +55,11 @@ test "a press pours once, and the buffalo remarks on it and holds still until a 
   begin_line(tab, [flank, cheek])
   held_on = frame(tab)
   wait(2s)
-  expect seen_at(tab, flank) == pink and seen_at(tab, cheek) == coat
+  expect seen_at(tab, flank) == pink and seen_at(tab, cheek) == gray
   expect remark(tab).starts_with("Pink body!")
   tab.pointer_up()
   wait(1s)
-  expect frame(tab) == held_on and seen_at(tab, cheek) == coat and counts(tab) == "0 0 0 0 0"
+  expect frame(tab) == held_on and seen_at(tab, cheek) == gray and counts(tab) == "0 0 0 0 0"
   wait(1s)
   expect frame(tab) > held_on
 }
@@ -75,14 +69,14 @@ test "a coat is one step, isn't a mark, and is kept for a reload and a second ta
   tab = open_bare()
   pour(tab, "Pink", flank)
   expect seen_at(tab, flank) == pink and seen_at(tab, point(300, 280)) == pink
-  expect seen_at(tab, cheek) == coat and seen_at(tab, shin) == coat
+  expect seen_at(tab, cheek) == gray and seen_at(tab, shin) == gray
   expect counts(tab) == "0 0 0 0 0" and tab.is_enabled("Wash")
 
   pour(tab, "Pink", flank)
   pour(tab, "Pink", point(150, 150))
   tab.click("Undo")
   wait(200ms)
-  expect seen_at(tab, flank) == coat and tab.is_disabled("Undo")
+  expect seen_at(tab, flank) == gray and tab.is_disabled("Undo")
 
   tab.click("Redo")
   reopen(tab)
@@ -114,7 +108,7 @@ test "damaged coats are set aside, and the marks still open" {
   draw_line(tab, [flank])
   tab.store(:local, "coats", `[["wing","blue"]]`)
   reopen(tab)
-  expect counts(tab) == "1 0 0 0 0" and seen_at(tab, point(300, 280)) == coat
+  expect counts(tab) == "1 0 0 0 0" and seen_at(tab, point(300, 280)) == gray
 }
 
 test "Wash takes coats even when there are no marks, and can be undone" {
@@ -123,7 +117,7 @@ test "Wash takes coats even when there are no marks, and can be undone" {
   pour(tab, "Pink", flank)
   tab.click("Wash")
   wait(200ms)
-  expect seen_at(tab, flank) == coat and tab.is_disabled("Wash")
+  expect seen_at(tab, flank) == gray and tab.is_disabled("Wash")
   tab.click("Undo")
   wait(200ms)
   expect seen_at(tab, flank) == pink
@@ -141,7 +135,7 @@ test "the eraser takes a coat only if it takes no mark, and each is one step" {
   draw_line(tab, each([above, on_line], [on_line, above]))
   expect counts(tab) == "0 0 0 0 0" and seen_at(tab, on_line) == blue
   for _ in 0..2 { draw_line(tab, [on_line]) }
-  expect seen_at(tab, on_line) == coat
+  expect seen_at(tab, on_line) == gray
   for color in [blue, red] {
     tab.click("Undo")
     wait(200ms)
@@ -160,5 +154,5 @@ test "the eraser takes the coat where it was pressed, when it's lifted, and no o
   expect seen_at(tab, cheek) == pink and seen_at(tab, flank) == pink
   tab.pointer_up()
   wait(200ms)
-  expect seen_at(tab, cheek) == coat and seen_at(tab, flank) == pink
+  expect seen_at(tab, cheek) == gray and seen_at(tab, flank) == pink
 }

@@ -5,19 +5,15 @@ import ./animal/head
 import ./animal/parts { Part }
 import ./animal/pose { Pose }
 import ./animal/routine { Frame }
-import ./child { draw_line, go_to, open_bare, pour, seen_at }
-import ./draw/buffalo { coat, outline_color }
+import ./draw/buffalo { outline_color }
 import ./draw/shades { shades_of }
 import ./geometry { Point, point }
 import ./marks/coats { Coats }
 import ./marks/stroke { Crayon }
+import ./testing/child { draw_line, go_to, open_bare, pour, seen_at }
+import ./testing/colors { gray, hair_gray, pink, red, yellow }
 
 with test_tabs
-
-const red = "#f0412f"
-const yellow = "#ffd92e"
-const pink = "#ff7ac0"
-const hair = "#4a4352"
 
 fn wear(tab: BrowserTab, parts: [Part], crayon: Crayon, frame: Frame) {
   coats: Coats = Map.of(parts, part => (part, crayon))
@@ -154,13 +150,13 @@ test "a near leg is whole and outlined on a body of another color, and melts int
   (top, hoof) = (leg.at(0, 0.5), leg.at(19, 0.5))
   down_from_body = List.filled_by(20, i => top + point(0, F64(i) * 2.0 - 10.0))
   tab = open_bare()
-  for (part, above, below) in [(Part.near_front_leg, coat, yellow), (Part.body, yellow, coat)] {
+  for (part, above, below) in [(Part.near_front_leg, gray, yellow), (Part.body, yellow, gray)] {
     wear(tab, [part], :yellow, frame)
     seen = all_seen_at(tab, down_from_body)
     expect seen[0] == above
       and seen.has(outline_color)
       and seen[7..].all(color => is_like(color, below))
-    expect seen_at(tab, leg.at(12, 0.5)) == below and seen_at(tab, hoof) == hair
+    expect seen_at(tab, leg.at(12, 0.5)) == below and seen_at(tab, hoof) == hair_gray
   }
 
   wear(tab, [:near_front_leg, :body], :yellow, frame)

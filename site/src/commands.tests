@@ -1,13 +1,12 @@
 import json
 import test_tabs { becomes_true, wait }
-import ./child { begin_line, counts, draw_line, go_to, move_to, open_bare, seen_at }
 import ./geometry { point }
 import ./marks/mark { Mark }
 import ./marks/stroke { Stroke }
+import ./testing/child { begin_line, counts, draw_line, go_to, move_to, open_bare, seen_at }
+import ./testing/colors { red }
 
 with test_tabs
-
-const red = "#f0412f"
 
 test "a wash can be undone, and so can each stroke before it" {
   tab = open_bare()

@@ -1,15 +1,13 @@
 // Cords with one end on a far leg, as a child sees them on the page.
 import test_tabs { wait }
 import ./animal/pose { Pose }
-import ./child { counts, draw_line, go_to, move_to, open_bare, seen_at }
-import ./draw/buffalo { coat }
 import ./draw/halo { glow }
 import ./geometry { point }
 import ./marks/paint { Pin }
+import ./testing/child { counts, draw_line, go_to, move_to, open_bare, seen_at }
+import ./testing/colors { gray, red }
 
 with test_tabs
-
-const red = "#f0412f"
 
 test "a collar that ends on a far leg shows over the neck, and is erased there" {
   set_time_limit(120s)
@@ -47,5 +45,5 @@ test "a rein from a far leg shows on the muzzle, and passes behind the near leg"
   expect counts(tab) == "0 0 1 0 0" and seen_at(tab, muzzle) == red
   go_to(tab, 36)
   wait(2s)
-  expect seen_at(tab, point(660, 410)) == red and seen_at(tab, point(575, 454)) == coat
+  expect seen_at(tab, point(660, 410)) == red and seen_at(tab, point(575, 454)) == gray
 }

@@ -4,9 +4,8 @@ import random
 import test_tabs { BrowserTab, wait }
 import ./animal/pose { Pose }
 import ./animal/routine { Frame }
-import ./child { camera_of, color_of, counts, draw_line, go_to, move_to, open_bare, pour, seen_at }
 import ./draw/halo { glow }
-import ./geometry { Point, point }
+import ./geometry { point }
 import ./marks/layers { inks }
 import ./marks/mark { Mark }
 import ./marks/outfit { Outfit }
@@ -14,11 +13,12 @@ import ./marks/rope { Air }
 import ./marks/shapes { ring }
 import ./marks/stroke { Crayon, Stroke, Tip }
 import ./marks/worn { Worn }
+import ./testing/child {
+  camera_of, color_of, counts, draw_line, go_to, move_to, open_bare, pour, seen_at,
+}
+import ./testing/colors { red, teal }
 
 with test_tabs
-
-const red = "#f0412f"
-const teal = "#2fd6d0"
 
 const sky = [point(110, 30), point(960, 30), point(960, 560), point(110, 560), point(110, 30)]
 const in_sky = point(150, 300)

@@ -1,15 +1,13 @@
 // Shapes that are filled in, and what's drawn inside them, as a child sees them on the page.
 import test_tabs { BrowserTab, wait }
 import ./animal/pose { Pose }
-import ./child { counts, draw_line, go_to, open_bare, reopen, seen_at }
 import ./geometry { Point, point }
 import ./marks/paint { Pin }
 import ./marks/shapes { ring }
+import ./testing/child { counts, draw_line, go_to, open_bare, reopen, seen_at }
+import ./testing/colors { black, pale_yellow }
 
 with test_tabs
-
-const black = "#221d26"
-const pale_yellow = "#ffea8c"
 
 const eyes = [point(240, 75), point(280, 75)]
 const face = ring(point(260, 85), 55)

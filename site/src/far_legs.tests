@@ -4,17 +4,16 @@ import test_tabs { wait }
 import ./animal/hide { Spot }
 import ./animal/parts { Part }
 import ./animal/pose { Pose }
-import ./child { counts, draw_line, go_to, move_to, open_bare, seen_at }
 import ./geometry { Point, distance, point }
 import ./marks/layers { inks }
 import ./marks/mark { Mark }
 import ./marks/paint { Pin }
 import ./marks/stroke { Stroke }
 import ./marks/worn { Worn }
+import ./testing/child { counts, draw_line, go_to, move_to, open_bare, seen_at }
+import ./testing/colors { red }
 
 with test_tabs
-
-const red = "#f0412f"
 
 // Whether a point is so far inside a part that no pixel there is on its edge.
 fn is_well_inside(pose: Pose, part: Part, at: Point) -> Bool {

@@ -1,8 +1,9 @@
 import test_tabs { css, wait }
 import ./animal/pose { Pose }
 import ./animal/routine { Frame }
-import ./child { counts, draw_line, go_to, open_bare, remark, seen_at }
 import ./geometry { point }
+import ./testing/child { counts, draw_line, go_to, open_bare, remark, seen_at }
+import ./testing/colors { beak_orange, red, yellow }
 
 with test_tabs
 
@@ -41,14 +42,14 @@ test "a bird is seen to hop when the buffalo shakes" {
   above = point(380, 145)
   sky = seen_at(tab, above)
   tab.click("Shake")
-  expect sky != "#f0412f"
+  expect sky != red
   var seen = List<Text>()
   for _ in 0..35 {
     wait(100ms)
     seen.push(seen_at(tab, above))
   }
 
-  expect seen.has("#f0412f")
+  expect seen.has(red)
 }
 
 test "an example finishes by itself, and a round bird is lent a beak" {
@@ -57,7 +58,7 @@ test "an example finishes by itself, and a round bird is lent a beak" {
   wait(500ms)
   expect counts(tab) == "0 0 0 0 0"
   wait(1s)
-  expect counts(tab) == "0 0 0 1 0" and seen_at(tab, point(373, 175)) == "#f59f00"
+  expect counts(tab) == "0 0 0 1 0" and seen_at(tab, point(373, 175)) == beak_orange
 }
 
 test "an example that's drawn on the sleeping buffalo belongs to that frame" {
@@ -70,6 +71,6 @@ test "an example that's drawn on the sleeping buffalo belongs to that frame" {
     go_to(tab, frame)
 
     // That's where the yellow spiral begins.
-    expect seen_at(tab, Pose.on(Frame(frame)).hide(:body).at(18.2, 0.5)) == "#ffd92e"
+    expect seen_at(tab, Pose.on(Frame(frame)).hide(:body).at(18.2, 0.5)) == yellow
   }
 }

@@ -1,7 +1,8 @@
 // What's in the window without scrolling.
 import test_tabs { BrowserTab, css, open_blank_tab, wait }
-import ./child { canvas, counts, pixel, seen_at }
 import ./geometry { point }
+import ./testing/child { canvas, counts, pixel, seen_at }
+import ./testing/colors { red }
 
 with test_tabs
 
@@ -40,7 +41,7 @@ test "a small phone on its side shows the buffalo, Play and the crayons, and a f
   tab.finger_move(canvas(), to.x, to.y)
   tab.finger_up()
   wait(200ms)
-  expect counts(tab) == "1 0 0 0 0" and seen_at(tab, point(440, 300)) == "#f0412f"
+  expect counts(tab) == "1 0 0 0 0" and seen_at(tab, point(440, 300)) == red
 }
 
 test "any window that's wider than it's high, from 568 by 320 up, shows them without scrolling" {

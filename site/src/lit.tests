@@ -2,11 +2,6 @@
 import json
 import test_tabs { BrowserTab, becomes_true, css, wait }
 import ./animal/pose { Pose }
-import ./child {
-  begin_line, canvas, counts, draw_line, frame, go_to, move_to, open_bare, pixel, pour, remark,
-  seen_at,
-}
-import ./draw/buffalo { coat }
 import ./draw/halo { glow, shadow }
 import ./geometry { Point, point }
 import ./marks/examples { example }
@@ -14,12 +9,13 @@ import ./marks/mark { Mark }
 import ./marks/paint { Pin }
 import ./marks/shapes { ring }
 import ./marks/stroke { Crayon, Stroke, Tip }
+import ./testing/child {
+  begin_line, canvas, counts, draw_line, frame, go_to, move_to, open_bare, pixel, pour, remark,
+  seen_at,
+}
+import ./testing/colors { beak_orange, blue, gray, pink, purple, red, yellow }
 
 with test_tabs
-
-const red = "#f0412f"
-const blue = "#2563eb"
-const purple = "#9333ea"
 
 const hat = [point(690, 205), point(728, 100), point(766, 205), point(690, 205)]
 const pompom = point(728, 92)
@@ -110,12 +106,12 @@ test "lit scenery shows through the buffalo, but can't be pointed at there" {
   go_to(tab, 540)
   draw_line(tab, [point(150, 250), point(450, 250)])
   go_to(tab, 0)
-  expect counts(tab) == "0 0 0 0 1" and seen_at(tab, hidden) == coat
+  expect counts(tab) == "0 0 0 0 1" and seen_at(tab, hidden) == gray
   tab.click("Eraser")
   point_at(tab, in_sky)
   expect seen_at(tab, hidden) == red and has_halo(tab, in_sky, up)
   point_at(tab, hidden)
-  expect seen_at(tab, hidden) == coat and not has_halo(tab, in_sky, up)
+  expect seen_at(tab, hidden) == gray and not has_halo(tab, in_sky, up)
 }
 
 fn open_with_stripe_on_coat() -> BrowserTab {
@@ -138,7 +134,7 @@ test "only the eraser lights a mark, as soon as it's picked, and a coat is never
   }
 
   point_at(tab, point(440, 250))
-  expect not has_halo(tab, on_stripe, up) and seen_at(tab, point(440, 250)) == "#ff7ac0"
+  expect not has_halo(tab, on_stripe, up) and seen_at(tab, point(440, 250)) == pink
 }
 
 fn take_photo(tab: BrowserTab) -> List<u8> {
@@ -204,7 +200,7 @@ test "in a poured frame a pompom joins its hat, and the frame is lit with only i
   point_at(tab, sky)
   expect has_halo(tab, point(110, 300), left) and has_halo(tab, star, up)
   expect not has_halo(tab, pompom, up) and not has_halo(tab, point(728, 205), down)
-  expect seen_at(tab, point(430, 300)) == coat and seen_at(tab, sky) == blue
+  expect seen_at(tab, point(430, 300)) == gray and seen_at(tab, sky) == blue
 }
 
 test "while a card draws an example, what's lit is still what a press takes" {
@@ -313,7 +309,7 @@ test "under a still pointer, the light moves on when the pose or the window chan
   tab.pointer_down()
   tab.pointer_up()
   wait(200ms)
-  expect seen_at(tab, on_stripe) == red and seen_at(tab, above) == coat
+  expect seen_at(tab, on_stripe) == red and seen_at(tab, above) == gray
 }
 
 test "a lit line keeps its color and width, and has its halo on a coat of that color" {
@@ -343,9 +339,9 @@ test "a lit ring's fill stays behind the line that covers it, and a lit bird kee
   tab.click("Eraser")
   point_at(tab, center + up * 25.0)
   expect seen_at(tab, point(450, 300)) == red and seen_at(tab, point(420, 300)) == blue
-  expect seen_at(tab, center + up * 25.0) == "#ffd92e"
+  expect seen_at(tab, center + up * 25.0) == yellow
   point_at(tab, point(400, 180))
-  expect has_halo(tab, point(400, 148), up) and seen_at(tab, beak) == "#f59f00"
+  expect has_halo(tab, point(400, 148), up) and seen_at(tab, beak) == beak_orange
 }
 
 test "in a tab that was frozen, what's lit is the mark that another tab has drawn on top" {

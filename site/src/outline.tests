@@ -4,15 +4,14 @@ import test_tabs
 import ./animal/parts { Part }
 import ./animal/pose { Pose }
 import ./animal/routine { Frame }
-import ./child { counts, draw_line, go_to, open_bare, seen_at }
 import ./draw/buffalo { outline_color }
 import ./geometry { Point, heading, point }
 import ./marks/mark { Mark, Trimming }
 import ./marks/stroke { Stroke }
+import ./testing/child { counts, draw_line, go_to, open_bare, seen_at }
+import ./testing/colors { red }
 
 with test_tabs
-
-const red = "#f0412f"
 
 test "a dab on the very top of the hair is paint, and can be seen" {
   tab = open_bare()

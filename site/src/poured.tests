@@ -3,8 +3,7 @@ import json
 import test_tabs { BrowserTab, open_tab, wait }
 import ./animal/parts { Part }
 import ./animal/pose { Pose }
-import ./child { counts, draw_line, go_to, open_bare, pour, remark, reopen, seen_at }
-import ./draw/buffalo { coat, outline_color }
+import ./draw/buffalo { outline_color }
 import ./draw/shades { shades_of }
 import ./geometry { Point, point }
 import ./marks/mark { Mark }
@@ -12,16 +11,12 @@ import ./marks/paint { Pin }
 import ./marks/shapes { ring }
 import ./marks/stroke { Stroke }
 import ./marks/worn { Worn }
+import ./testing/child { counts, draw_line, go_to, open_bare, pour, remark, reopen, seen_at }
+import ./testing/colors {
+  beak_orange, black, blue, gray, green, orange, purple, red, white, yellow,
+}
 
 with test_tabs
-
-const red = "#f0412f"
-const orange = "#ff922b"
-const yellow = "#ffd92e"
-const green = "#37c45f"
-const blue = "#2563eb"
-const white = "#ffffff"
-const black = "#221d26"
 
 test "a nose ring and a bird are solid inside their own lines, and the eraser takes the color too" {
   set_time_limit(120s)
@@ -37,7 +32,7 @@ test "a nose ring and a bird are solid inside their own lines, and the eraser ta
   expect counts(tab) == "0 1 0 1 0" and remark(tab).starts_with("Orange bird!")
   expect seen_at(tab, nose_ring) == orange and seen_at(tab, point(728, 430)) == red
   expect seen_at(tab, bird) == orange and seen_at(tab, point(400, 148)) == blue
-  for color in [outline_color, "#f59f00"] {
+  for color in [outline_color, beak_orange] {
     expect seen_at(tab, features[pale.find(color) else panic("there's no eye or beak")]) == color
   }
 
@@ -53,7 +48,7 @@ test "a frame is poured behind the buffalo, and an open saddle is ignored" {
   draw_line(tab, [point(110, 30), point(960, 30), point(960, 560), point(110, 560), point(110, 30)])
   draw_line(tab, [point(380, 205), point(380, 300), point(480, 300), point(480, 205)])
   pour(tab, "Blue", beside)
-  expect seen_at(tab, beside) == blue and seen_at(tab, saddle) == coat
+  expect seen_at(tab, beside) == blue and seen_at(tab, saddle) == gray
   pour(tab, "Green", saddle)
   reopen(tab)
   expect seen_at(tab, saddle) == green and seen_at(tab, point(300, 280)) == green
@@ -97,7 +92,7 @@ test "a ring on a far leg is solid on a coat, and all of it passes behind the ne
     )
     if hidden.is_empty() { continue }
     go_to(tab, frame)
-    expect hidden.all(at => seen_at(tab, at) == coat)
+    expect hidden.all(at => seen_at(tab, at) == gray)
     if hidden.has(places[0]) { times_hidden += 1 }
   }
 
@@ -134,7 +129,7 @@ test "a shape that's partly on a far leg is poured on the body, but behind all o
   for frame in [0, 20, 45, 350, 540] {
     leg = Pose.on(frame).hide(:near_front_leg)
     go_to(tab, frame)
-    for along in [0.7, 1.5, 3.0, 6.0] { expect seen_at(tab, leg.at(along, 0.5)) == coat }
+    for along in [0.7, 1.5, 3.0, 6.0] { expect seen_at(tab, leg.at(along, 0.5)) == gray }
   }
 
   // The leg hides the shape, so a pour there is a coat.
@@ -157,7 +152,7 @@ test "a poured hat takes in the dot that's inside it, and they ride on the head"
   for frame in [0, 330, 350, 372, 0] {
     go_to(tab, frame)
     expect [dot, felt, peak].map(at => seen_at(tab, carried(:head, at, Pose.on(frame))))
-      == [black, yellow, "#9333ea"]
+      == [black, yellow, purple]
   }
 
   tab.click("Undo")
@@ -180,7 +175,7 @@ test "rings round a dab make a target, whichever is poured first" {
   for i in each([0, 1], [1, 0]) { pour(tab, pours[i].0, pours[i].1) }
   expect [300.0, 315.0, 330.0, 350.0, 370.0].map(y => seen_at(tab, point(430, y)))
     == [white, green, black, red, black]
-  expect seen_at(tab, point(300, 280)) == coat and counts(tab) == "3 0 0 0 0"
+  expect seen_at(tab, point(300, 280)) == gray and counts(tab) == "3 0 0 0 0"
 }
 
 test "a spot on the body shows on a blanket that lies over a leg too, whichever came first" {

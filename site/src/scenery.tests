@@ -1,12 +1,11 @@
 // Large pictures that brush what the buffalo is wearing, as a child sees them on the page.
 import test_tabs { BrowserTab, wait }
-import ./child { counts, draw_line, go_to, open_bare, remark, seen_at }
 import ./geometry { point }
 import ./marks/shapes { ring }
+import ./testing/child { counts, draw_line, go_to, open_bare, remark, seen_at }
+import ./testing/colors { green }
 
 with test_tabs
-
-const green = "#37c45f"
 
 // A bell hangs from the belly, and a thick green crayon is in hand.
 fn open_with_bell() -> BrowserTab {

@@ -4,16 +4,14 @@ import test_tabs { BrowserTab, wait }
 import ./animal/head
 import ./animal/pose { Pose }
 import ./animal/routine { Frame, stance_at, time_of }
-import ./child { counts, draw_line, go_to, open_bare, remark, reopen, seen_at }
 import ./geometry { Point, point }
 import ./marks/paint { Pin }
 import ./marks/shapes { ring }
 import ./marks/stroke { Stroke }
+import ./testing/child { counts, draw_line, go_to, open_bare, remark, reopen, seen_at }
+import ./testing/colors { blue, red }
 
 with test_tabs
-
-const red = "#f0412f"
-const blue = "#2563eb"
 
 const spikes = [point(685, 140), point(728, 130), point(771, 140)]
 

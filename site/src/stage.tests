@@ -1,15 +1,12 @@
 import json
 import test_tabs { BrowserTab, wait }
-import ./child {
+import ./marks/mark { Mark }
+import ./testing/child {
   begin_line, canvas, counts, draw_line, frame, go_to, move_to, open_bare, pixel, seen_at,
 }
-import ./draw/buffalo { coat }
-import ./marks/mark { Mark }
+import ./testing/colors { blue, gray, red }
 
 with test_tabs
-
-const red = "#f0412f"
-const blue = "#2563eb"
 
 test "paint goes down with the buffalo, and is back where it was drawn on its own frame" {
   tab = open_bare()
@@ -25,7 +22,7 @@ test "paint goes down with the buffalo, and is back where it was drawn on its ow
 
 test "a thick tip covers what a thin one misses" {
   tab = open_bare()
-  for (tip, beside) in [("Thin", coat), ("Thick", red)] {
+  for (tip, beside) in [("Thin", gray), ("Thick", red)] {
     tab.click(tip)
     draw_line(tab, [point(400, 300)])
     expect seen_at(tab, point(400, 300)) == red and seen_at(tab, point(408, 300)) == beside
@@ -46,10 +43,10 @@ test "paint on a far leg goes behind the near leg, and comes out again" {
     if not is_covered and near_leg.distance_to(at) < 20.0 { continue }
     go_to(tab, frame)
     seen.push(seen_at(tab, at))
-    expect seen.last() == if is_covered { coat } else { red }
+    expect seen.last() == if is_covered { gray } else { red }
   }
 
-  expect seen.first() == red and seen.has(coat) and seen.last() == red
+  expect seen.first() == red and seen.has(gray) and seen.last() == red
 }
 
 test "a line from a horn drops, and one between the horns sags" {
@@ -105,7 +102,7 @@ test "a second finger doesn't draw, and an interrupted touch keeps its line" {
   tab.finger_move(canvas(), end.x, end.y)
   tab.cancel_touch()
   wait(200ms)
-  expect seen_at(tab, point(440, 260)) == red and seen_at(tab, point(402, 330)) == coat
+  expect seen_at(tab, point(440, 260)) == red and seen_at(tab, point(402, 330)) == gray
   draw_line(tab, [point(402, 330)])
   expect seen_at(tab, point(402, 330)) == red
 }

@@ -1,22 +1,19 @@
 // Paint that's drawn across a poured shape, as a child sees it on the page.
-import test_tabs { BrowserTab, wait }
+import test_tabs { BrowserTab }
 import ./animal/pose { Pose }
-import ./child {
-  camera_of, canvas, color_of, counts, draw_line, go_to, open_bare, pixel, pour, remark, reopen,
-  seen_at,
-}
 import ./geometry { Point, point }
 import ./marks/mark { Mark }
 import ./marks/paint { Pin }
 import ./marks/shapes { ring }
 import ./marks/stroke { Stroke }
 import ./marks/worn { Worn }
+import ./testing/child {
+  camera_of, canvas, color_of, counts, draw_line, go_to, open_bare, pixel, pour, remark, reopen,
+  seen_at,
+}
+import ./testing/colors { blue, green, yellow }
 
 with test_tabs
-
-const yellow = "#ffd92e"
-const green = "#37c45f"
-const blue = "#2563eb"
 
 const blanket = [
   point(400, 230), point(540, 230), point(540, 360), point(400, 360), point(400, 230),

@@ -2,13 +2,13 @@
 import test_tabs { BrowserTab, open_tab, wait }
 import ./animal/pose { Pose }
 import ./animal/routine { Frame }
-import ./child { begin_line, draw_line, frame, go_to, open_bare, seen_at }
 import ./geometry { Point, point }
 import ./marks/paint { Pin }
+import ./testing/child { begin_line, draw_line, frame, go_to, open_bare, seen_at }
+import ./testing/colors { red }
 
 with test_tabs
 
-const red = "#f0412f"
 const left_tip = point(570, 100)
 const right_tip = point(886, 100)
 const in_the_sky = point(250, 60)

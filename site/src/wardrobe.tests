@@ -1,11 +1,12 @@
 import json
 import test_tabs { BrowserTab, css, open_blank_tab, open_tab, wait }
-import ./child { begin_line, counts, draw_line, go_to, open_bare, reopen, seen_at }
 import ./geometry { Point, point }
 import ./marks/mark { Trimming }
 import ./marks/paint { Pin }
 import ./marks/shapes { ring }
 import ./marks/stroke { Crayon, Stroke }
+import ./testing/child { begin_line, counts, draw_line, go_to, open_bare, reopen, seen_at }
+import ./testing/colors { black, blue, red }
 
 with test_tabs
 
@@ -25,7 +26,7 @@ test "after a reload, paint is back on its frame, and what was undone stays undo
   tab.click("Undo")
   tab.reload()
   go_to(tab, 540)
-  expect counts(tab) == "1 0 0 0 0" and seen_at(tab, point(430, 400)) == "#f0412f"
+  expect counts(tab) == "1 0 0 0 0" and seen_at(tab, point(430, 400)) == red
 }
 
 test "two tabs dress the same buffalo, and neither can undo the other's work" {
@@ -178,10 +179,10 @@ test "an earlier outfit opens with all its strokes, by today's rules, and isn't 
   tab.store(:local, "marks", json.encode(marks))
   reopen(tab)
   expect counts(tab) == "1 1 0 0 3"
-  expect seen_at(tab, hat[1]) == "#f0412f" and seen_at(tab, point(260, 85)) == "#221d26"
+  expect seen_at(tab, hat[1]) == red and seen_at(tab, point(260, 85)) == black
 
   // Paint measures what's joined to it from the skin, so the dab has shifted there.
-  expect seen_at(tab, Pin(:head, hat[0], Pose.on(0)).skin(Pose.on(0)).origin) == "#2563eb"
+  expect seen_at(tab, Pin(:head, hat[0], Pose.on(0)).skin(Pose.on(0)).origin) == blue
 
   // The next stroke has it all saved afresh.
   draw_line(tab, [point(330, 300)])

@@ -9,7 +9,6 @@ import ./pen { Pen, inside, line, patch }
 import ./shades { Shades, shades_of }
 
 pub const outline_color = "#3a3340"
-pub const coat = gray.plain
 
 const gray = Shades { plain: "#8b8797", light: "#9a96a6", dark: "#7a7688", far: "#666274" }
 const ivory = Shades { ..gray, plain: "#f3e6c8", dark: "#d6c39b" }

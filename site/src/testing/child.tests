@@ -1,7 +1,7 @@
 // What a child does with the page, and sees on it, for the page tests to share.
 import test_tabs { BrowserTab, css, open_blank_tab, wait }
-import ./camera { Camera }
-import ./geometry { Point, point }
+import ../camera { Camera }
+import ../geometry { Point, point }
 
 pub fn canvas() -> Text { css("canvas") }
 
