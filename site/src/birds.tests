@@ -3,17 +3,16 @@ import test_tabs { BrowserTab, wait }
 import ./animal/pose { Pose }
 import ./animal/routine { Frame }
 import ./geometry { point }
-import ./marks/paint { Pin }
 import ./marks/shapes { ring }
-import ./testing/child { begin_line, counts, draw_line, frame, go_to, open_bare, remark, seen_at }
+import ./testing/child { begin_line, counts, draw_in, frame, go_to, open_bare, remark, seen_at }
 import ./testing/colors { black, blue, green, red }
+import ./testing/places { carried }
 
 with test_tabs
 
 fn open_with_bird() -> BrowserTab {
   tab = open_bare()
-  tab.click("Blue")
-  draw_line(tab, ring(point(400, 195), 36))
+  draw_in(tab, "Blue", ring(point(400, 195), 36))
   tab
 }
 
@@ -21,16 +20,12 @@ test "a wing, an eye and a ring that are drawn on a bird join it, though the hid
   set_time_limit(120s)
   (wing, eye, on_ring) = (point(398, 215), point(415, 212), point(390, 190))
   tab = open_with_bird()
-  tab.click("Red")
-  draw_line(tab, [point(385, 215), point(410, 215)])
+  draw_in(tab, "Red", [point(385, 215), point(410, 215)])
   expect remark(tab).starts_with("Added to the bird!")
-  tab.click("Black")
-  draw_line(tab, [eye])
+  draw_in(tab, "Black", [eye])
   expect counts(tab) == "0 0 0 1 0" and seen_at(tab, wing) == red and seen_at(tab, eye) == black
 
-  tab.click("Thin")
-  tab.click("Red")
-  draw_line(tab, ring(point(390, 200), 10))
+  draw_in(tab, "Red", ring(point(390, 200), 10), tip: "Thin")
   expect counts(tab) == "0 0 0 1 0" and seen_at(tab, on_ring) == red
   tab.click("Undo")
   wait(200ms)
@@ -44,7 +39,7 @@ test "a wing, an eye and a ring that are drawn on a bird join it, though the hid
   begin_line(tab, [point(200, 60)])
   wait(200ms)
   feet = point(400, 231)
-  perch = Pin(:body, feet, Pose.on(0)).at(Pose.on(Frame(frame(tab))))
+  perch = carried(:body, feet, Pose.on(Frame(frame(tab))))
   top = List
       .filled_by(90, i => point(perch.x, 30.0 + F64(i) * 2.0))
       .first_where(at => seen_at(tab, at) == blue)
@@ -57,7 +52,6 @@ test "a wing, an eye and a ring that are drawn on a bird join it, though the hid
 test "a line that runs out of a bird is paint" {
   set_time_limit(120s)
   tab = open_with_bird()
-  tab.click("Green")
-  draw_line(tab, [point(400, 215), point(400, 300)])
+  draw_in(tab, "Green", [point(400, 215), point(400, 300)])
   expect counts(tab) == "1 0 0 1 0" and seen_at(tab, point(400, 280)) == green
 }

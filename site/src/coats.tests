@@ -10,19 +10,16 @@ import ./draw/shades { shades_of }
 import ./geometry { Point, point }
 import ./marks/coats { Coats }
 import ./marks/stroke { Crayon }
-import ./testing/child { draw_line, go_to, open_bare, pour, seen_at }
+import ./testing/child { all_seen_at, draw_in, go_to, open_bare, pour, seen_at }
 import ./testing/colors { gray, hair_gray, pink, red, yellow }
+import ./testing/places { is_clear_of }
 
 with test_tabs
 
-fn wear(tab: BrowserTab, parts: [Part], crayon: Crayon, frame: Frame) {
+fn give_coats(tab: BrowserTab, parts: [Part], crayon: Crayon, frame: Frame) {
   coats: Coats = Map.of(parts, part => (part, crayon))
   tab.store(:local, "coats", json.encode(coats))
   go_to(tab, frame)
-}
-
-fn all_seen_at(tab: BrowserTab, places: [Point]) -> List<Text> {
-  places.map(at => seen_at(tab, at))
 }
 
 fn channel(color: Str, at: Int) -> Int {
@@ -47,16 +44,6 @@ fn beside_edge(pose: Pose, part: Part) -> List<Point> {
   List.filled_by(edge.size, i => edge[i] + steps[i % 4])
 }
 
-// Whether a point is clear of a part and its dark line, or well behind a nearer part.
-fn is_clear_of(pose: Pose, part: Part, at: Point) -> Bool {
-  pose.hide(part).distance_to(at) > 5.5
-    or [point(-3, -3), point(3, -3), point(-3, 3), point(3, 3)].all(
-      step => pose.part_at(at + step) is some(seen)
-        and seen.depth > part.depth
-        and pose.hide(seen).nearest_spot(at).along > 2.0
-    )
-}
-
 test "the picture outside a coated part is as for a bare buffalo" {
   set_time_limit(120s)
   frame: Frame = each(0, 350, 540)
@@ -64,9 +51,9 @@ test "the picture outside a coated part is as for a bare buffalo" {
   tab = open_bare()
   for part in Part.all {
     outside = beside_edge(pose, part).filter(at => is_clear_of(pose, part, at))
-    wear(tab, [], :pink, frame)
+    give_coats(tab, [], :pink, frame)
     bare = all_seen_at(tab, outside)
-    wear(tab, [part], :pink, frame)
+    give_coats(tab, [part], :pink, frame)
     expect outside.size > 5 and all_seen_at(tab, outside) == bare
   }
 }
@@ -86,7 +73,7 @@ test "hide is the crayon's color, or a shade of it, and hooves, tuft and ears st
   features = kept.map(((part, along, across)) => pose.hide(part).at(along, across))
   bare = all_seen_at(tab, features)
   for crayon in Crayon.all {
-    wear(tab, Part.all, crayon, 0)
+    give_coats(tab, Part.all, crayon, 0)
     shades = shades_of(crayon)
     for (part, along, across) in plain {
       expect seen_at(tab, pose.hide(part).at(along, across)) == crayon.color
@@ -134,7 +121,7 @@ test "the expression stands out on every coat, with the eyes open or shut" {
     (point(0, -65), point(0, -20)),
   ]
   for crayon in Crayon.all {
-    wear(tab, [:head], crayon, frame)
+    give_coats(tab, [:head], crayon, frame)
     for (feature, beside) in pairs {
       contrast =
         lightness(seen_at(tab, axes.place(feature))) - lightness(seen_at(tab, axes.place(beside)))
@@ -151,7 +138,7 @@ test "a near leg is whole and outlined on a body of another color, and melts int
   down_from_body = List.filled_by(20, i => top + point(0, F64(i) * 2.0 - 10.0))
   tab = open_bare()
   for (part, above, below) in [(Part.near_front_leg, gray, yellow), (Part.body, yellow, gray)] {
-    wear(tab, [part], :yellow, frame)
+    give_coats(tab, [part], :yellow, frame)
     seen = all_seen_at(tab, down_from_body)
     expect seen[0] == above
       and seen.has(outline_color)
@@ -159,15 +146,14 @@ test "a near leg is whole and outlined on a body of another color, and melts int
     expect seen_at(tab, leg.at(12, 0.5)) == below and seen_at(tab, hoof) == hair_gray
   }
 
-  wear(tab, [:near_front_leg, :body], :yellow, frame)
+  give_coats(tab, [:near_front_leg, :body], :yellow, frame)
   expect all_seen_at(tab, down_from_body).all(color => is_like(color, yellow))
 }
 
 test "a coat on a leg or the body cuts off no paint just above the leg" {
   set_time_limit(120s)
   tab = open_bare()
-  tab.click("Thick")
-  draw_line(tab, [point(490, 319), point(630, 319)])
+  draw_in(tab, "Red", [point(490, 319), point(630, 319)], tip: "Thick")
   pour(tab, "Yellow", each(point(535, 470), point(430, 300)))
   for x in [505.0, 515.0, 560.0, 615.0] {
     expect [314.0, 320.0, 327.0].all(y => seen_at(tab, point(x, y)) == red)

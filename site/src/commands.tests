@@ -1,9 +1,10 @@
-import json
 import test_tabs { becomes_true, wait }
 import ./geometry { point }
 import ./marks/mark { Mark }
 import ./marks/stroke { Stroke }
-import ./testing/child { begin_line, counts, draw_line, go_to, move_to, open_bare, seen_at }
+import ./testing/child {
+  begin_line, counts, draw_in, draw_line, go_to, move_to, open_bare, save_marks, seen_at,
+}
 import ./testing/colors { red }
 
 with test_tabs
@@ -38,14 +39,14 @@ test "the eraser takes the top mark at a tap, and each one that it's rubbed over
   tab = open_bare()
   draw_line(tab, [point(360, 300), point(480, 300)])
   draw_line(tab, [point(420, 360)])
-  tab.click("Blue")
-  draw_line(tab, [point(420, 270), point(420, 320)])
+  draw_in(tab, "Blue", [point(420, 270), point(420, 320)])
   tab.click("Eraser")
   draw_line(tab, [point(420, 300), point(423, 301)])
   expect counts(tab) == "2 0 0 0 0" and seen_at(tab, point(420, 300)) == red
   draw_line(tab, [point(420, 260), point(420, 300), point(420, 360)])
   expect counts(tab) == "0 0 0 0 0"
 
+  // Picking a color puts the eraser down.
   tab.click("Red")
   draw_line(tab, [point(420, 300)])
   expect counts(tab) == "1 0 0 0 0"
@@ -69,7 +70,7 @@ test "the eraser takes the marks along its way and no others, at any speed and e
     (on_the_way + beside).map(at => Mark { frame: 0, stroke: Stroke.through(:red, :thin, [at]) })
 
   tab = open_bare()
-  tab.store(:local, "marks", json.encode(dabs))
+  save_marks(tab, dabs)
   tab.click("Eraser")
   draw_line(tab, List.filled_by(moves + 1, i => from.mix(to, F64(i) / F64(moves))))
   expect counts(tab) == "6 0 0 0 0" and beside.all(at => seen_at(tab, at) == red)

@@ -3,9 +3,9 @@ import test_tabs { wait }
 import ./animal/pose { Pose }
 import ./draw/halo { glow }
 import ./geometry { point }
-import ./marks/paint { Pin }
-import ./testing/child { counts, draw_line, go_to, move_to, open_bare, seen_at }
+import ./testing/child { counts, draw_line, go_to, open_bare, point_at, seen_at }
 import ./testing/colors { gray, red }
+import ./testing/places { carried }
 
 with test_tabs
 
@@ -21,7 +21,7 @@ test "a collar that ends on a far leg shows over the neck, and is erased there" 
   for frame in [30, 540] {
     go_to(tab, frame)
     wait(2s)
-    middle = Pin(:body, point(600, 300), Pose.on(0)).at(Pose.on(frame))
+    middle = carried(:body, point(600, 300), Pose.on(frame))
     expect List
       .filled_by(20, i => middle + point(F64(i) * 5.0 - 50.0, 0))
       .any(at => seen_at(tab, at) == red)
@@ -30,8 +30,7 @@ test "a collar that ends on a far leg shows over the neck, and is erased there" 
   go_to(tab, 0)
   wait(3s)
   tab.click("Eraser")
-  move_to(tab, neck)
-  wait(200ms)
+  point_at(tab, neck)
   expect List.filled_by(16, i => seen_at(tab, neck - point(F64(i), 0))).has(glow)
   draw_line(tab, [neck])
   expect counts(tab) == "0 0 0 0 0"

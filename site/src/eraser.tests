@@ -1,5 +1,4 @@
 // The eraser takes the mark that's seen, as a child tries it on the page.
-import json
 import random
 import test_tabs { BrowserTab, wait }
 import ./animal/pose { Pose }
@@ -14,7 +13,8 @@ import ./marks/shapes { ring }
 import ./marks/stroke { Crayon, Stroke, Tip }
 import ./marks/worn { Worn }
 import ./testing/child {
-  camera_of, color_of, counts, draw_line, go_to, move_to, open_bare, pour, seen_at,
+  camera_of, color_of, counts, draw_in, draw_line, go_to, open_bare, point_at, pour, save_marks,
+  seen_at,
 }
 import ./testing/colors { red, teal }
 
@@ -41,8 +41,7 @@ test "a line that was drawn on a folded leg is lit and taken in its middle, and 
   go_to(tab, 0)
   expect counts(tab) == "1 0 0 0 1" and seen_at(tab, middle) == red
   tab.click("Eraser")
-  move_to(tab, middle)
-  wait(200ms)
+  point_at(tab, middle)
   expect List.filled_by(16, i => seen_at(tab, middle + point(F64(i), 0))).has(glow)
   draw_line(tab, [middle])
   expect counts(tab) == "0 0 0 0 1" and seen_at(tab, in_sky) == teal
@@ -54,8 +53,7 @@ test "paint is taken where it's seen at the top of a near leg, and a bird by its
   tab = open_with_sky()
   draw_line(tab, ring(point(400, 180), 26))
   draw_line(tab, [dab])
-  tab.click("Thick")
-  draw_line(tab, [point(520, 319), point(600, 319)])
+  draw_in(tab, "Red", [point(520, 319), point(600, 319)], tip: "Thick")
   tab.click("Eraser")
   for (at, left) in [(on_tail, "2 0 0 0 1"), (on_line, "1 0 0 0 1")] {
     expect seen_at(tab, at) == red
@@ -105,7 +103,7 @@ test "wherever the canvas shows a mark's crayon, the eraser would take that mark
   seed = each(u64(1), u64(2), u64(3))
   var outfit = crowded_outfit(seed), rng = random.new(seed), times_seen = 0
   tab = open_bare()
-  tab.store(:local, "marks", json.encode(outfit.marks()))
+  save_marks(tab, outfit.marks())
   camera = camera_of(tab)
   for frame in [0, 36, 540] {
     pose = Pose.on(frame)

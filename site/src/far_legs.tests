@@ -1,30 +1,18 @@
 // Paint on the far legs, as it's seen in the canvas's pixels.
-import json
-import test_tabs { wait }
+import test_tabs
 import ./animal/hide { Spot }
 import ./animal/parts { Part }
 import ./animal/pose { Pose }
-import ./geometry { Point, distance, point }
+import ./geometry { distance, point }
 import ./marks/layers { inks }
 import ./marks/mark { Mark }
-import ./marks/paint { Pin }
 import ./marks/stroke { Stroke }
 import ./marks/worn { Worn }
-import ./testing/child { counts, draw_line, go_to, move_to, open_bare, seen_at }
+import ./testing/child { counts, draw_line, go_to, open_bare, point_at, save_marks, seen_at }
 import ./testing/colors { red }
+import ./testing/places { carried, is_clear_of_others, is_well_inside }
 
 with test_tabs
-
-// Whether a point is so far inside a part that no pixel there is on its edge.
-fn is_well_inside(pose: Pose, part: Part, at: Point) -> Bool {
-  [point(-3, -3), point(3, -3), point(-3, 3), point(3, 3)].all(
-    step => pose.hide(part).spot_under(at + step) is not none
-  )
-}
-
-fn is_well_clear(pose: Pose, leg: Part, at: Point) -> Bool {
-  Part.all.all(part => part == leg or pose.hide(part).distance_to(at) > 8.0)
-}
 
 test "spots all down either far leg go behind the near leg, in a walk, a shake and a nap" {
   set_time_limit(120s)
@@ -35,7 +23,7 @@ test "spots all down either far leg go behind the near leg, in a walk, a shake a
   spots = List.filled_by(6, i => Spot { along: 9.0 + F64(i) * 2.0, across: 0.4 + F64(i % 2) * 0.2 })
   for spot in spots {
     at = Pose.on(0).hide(far).axes_at(spot).origin
-    expect is_well_clear(Pose.on(0), far, at)
+    expect is_clear_of_others(Pose.on(0), far, at)
     draw_line(tab, [at])
   }
 
@@ -49,7 +37,7 @@ test "spots all down either far leg go behind the near leg, in a walk, a shake a
       if is_well_inside(pose, near, at) or is_well_inside(pose, :body, at) {
         expect seen_at(tab, at) != red
         if not is_well_inside(pose, :body, at) { times_hidden[i] += 1 }
-      } else if is_well_clear(pose, far, at) {
+      } else if is_clear_of_others(pose, far, at) {
         expect seen_at(tab, at) == red
         times_shown[i] += 1
       }
@@ -66,7 +54,7 @@ test "lit paint on a far leg shows through the body, but it and its halo stay be
   var paint = Worn(Mark { frame: 0, stroke: Stroke.through(:red, :medium, path) })
   paint.trim([Stroke.through(:red, :medium, [shin, point(440, 360)])], Pose.on(0))
   tab = open_bare()
-  tab.store(:local, "marks", json.encode([paint.mark]))
+  save_marks(tab, [paint.mark])
   tab.click("Eraser")
   expect counts(tab) == "1 0 0 0 0"
   var times_hidden = 0, times_shown = 0
@@ -86,8 +74,7 @@ test "lit paint on a far leg shows through the body, but it and its halo stay be
     go_to(tab, frame)
     unlit = covered.map(at => seen_at(tab, at))
 
-    move_to(tab, Pin(:body, flank, Pose.on(0)).at(pose))
-    wait(200ms)
+    point_at(tab, carried(:body, flank, pose))
     expect covered.map(at => seen_at(tab, at)) == unlit and not unlit.has(red)
     clear = dots.filter(at => pose.hide(:near_front_leg).distance_to(at) > 6.0)
     expect clear.all(at => seen_at(tab, at) == red)

@@ -1,19 +1,18 @@
 // The mark that the eraser is about to take, as a child sees it on the page.
-import json
 import test_tabs { BrowserTab, becomes_true, css, wait }
 import ./animal/pose { Pose }
 import ./draw/halo { glow, shadow }
 import ./geometry { Point, point }
 import ./marks/examples { example }
 import ./marks/mark { Mark }
-import ./marks/paint { Pin }
 import ./marks/shapes { ring }
 import ./marks/stroke { Crayon, Stroke, Tip }
 import ./testing/child {
-  begin_line, canvas, counts, draw_line, frame, go_to, move_to, open_bare, pixel, pour, remark,
-  seen_at,
+  begin_line, canvas, counts, draw_in, draw_line, frame, go_to, open_bare, pixel, point_at,
+  point_away, pour, press_key, remark, save_marks, saved_marks, seen_at,
 }
 import ./testing/colors { beak_orange, blue, gray, pink, purple, red, yellow }
+import ./testing/places { carried }
 
 with test_tabs
 
@@ -26,21 +25,6 @@ const up = point(0, -1)
 const down = point(0, 1)
 const left = point(-1, 0)
 
-fn point_at(tab: BrowserTab, at: Point) {
-  move_to(tab, at)
-  wait(200ms)
-}
-
-fn point_away(tab: BrowserTab) {
-  tab.hover("Red")
-  wait(200ms)
-}
-
-fn press_key(tab: BrowserTab, key: Str) {
-  tab.press(key)
-  wait(200ms)
-}
-
 // Whether both bands of a halo are found, going `way` from a point on a line.
 fn has_halo(tab: BrowserTab, at: Point, way: Point) -> Bool {
   beside = List.filled_by(14, i => seen_at(tab, at + way * F64(i + 5)))
@@ -49,8 +33,7 @@ fn has_halo(tab: BrowserTab, at: Point, way: Point) -> Bool {
 }
 
 fn draw_hat(tab: BrowserTab) {
-  tab.click("Purple")
-  draw_line(tab, hat)
+  draw_in(tab, "Purple", hat)
   tab.click("Red")
 }
 
@@ -81,9 +64,7 @@ test "a lit line comes to the front, but the next is chosen as if it hadn't" {
   (on_red, on_blue) = (point(405, 300), point(440, 260))
   tab = open_bare()
   draw_line(tab, stripe)
-  tab.click("Blue")
-  tab.click("Thick")
-  draw_line(tab, [point(440, 250), point(440, 350)])
+  draw_in(tab, "Blue", [point(440, 250), point(440, 350)], tip: "Thick")
   tab.click("Eraser")
   point_at(tab, on_red)
   expect seen_at(tab, on_stripe) == red
@@ -117,9 +98,7 @@ test "lit scenery shows through the buffalo, but can't be pointed at there" {
 fn open_with_stripe_on_coat() -> BrowserTab {
   tab = open_bare()
   pour(tab, "Pink", point(430, 300))
-  tab.click("Medium")
-  tab.click("Blue")
-  draw_line(tab, stripe)
+  draw_in(tab, "Blue", stripe)
   tab
 }
 
@@ -184,17 +163,14 @@ test "in a poured frame a pompom joins its hat, and the frame is lit with only i
   draw_hat(tab)
   draw_line(tab, [point(110, 30), point(960, 30), point(960, 560), point(110, 560), point(110, 30)])
   pour(tab, "Blue", sky)
-  tab.click("Medium")
-  tab.click("Red")
-  draw_line(tab, [pompom])
+  draw_in(tab, "Red", [pompom])
   expect remark(tab).starts_with("Added to the paint!")
   go_to(tab, 540)
   expect seen_at(tab, pompom) == blue
-  expect seen_at(tab, Pin(:head, pompom, Pose.on(0)).at(Pose.on(540))) == red
+  expect seen_at(tab, carried(:head, pompom, Pose.on(540))) == red
 
   go_to(tab, 0)
-  tab.click("Yellow")
-  draw_line(tab, [star])
+  draw_in(tab, "Yellow", [star])
   expect counts(tab) == "1 0 0 0 1"
   tab.click("Eraser")
   point_at(tab, sky)
@@ -274,7 +250,7 @@ test "a finger erases and lights nothing, and the mouse's mark is lit again once
   dab = point(330, 260)
   tab = open_with_lit_stripe()
   dabs = List.filled(2, Mark { frame: 0, stroke: Stroke.through(:red, :medium, [dab]) })
-  tab.store(:local, "marks", json.encode(saved_marks(tab) + dabs))
+  save_marks(tab, saved_marks(tab) + dabs)
   touched = pixel(tab, dab)
   tab.finger_down(canvas(), touched.x, touched.y)
   wait(200ms)
@@ -286,10 +262,6 @@ test "a finger erases and lights nothing, and the mouse's mark is lit again once
   expect counts(tab) == "2 0 0 0 0" and not has_halo(tab, dab, up) and has_halo(tab, on_stripe, up)
 }
 
-fn saved_marks(tab: BrowserTab) -> List<Mark> {
-  json.decode<List<Mark>>(tab.stored(:local, "marks") else panic("nothing is saved"))
-}
-
 test "under a still pointer, the light moves on when the pose or the window changes" {
   set_time_limit(120s)
   above = on_stripe + up * 50.0
@@ -298,8 +270,8 @@ test "under a still pointer, the light moves on when the pose or the window chan
   tab.click("Eraser")
   point_at(tab, on_stripe)
   go_to(tab, 540)
-  carried = Pin(:body, on_stripe, Pose.on(0)).at(Pose.on(540))
-  expect seen_at(tab, carried) == red and not has_halo(tab, carried, up)
+  lying = carried(:body, on_stripe, Pose.on(540))
+  expect seen_at(tab, lying) == red and not has_halo(tab, lying, up)
   go_to(tab, 0)
   expect has_halo(tab, on_stripe, up) and not has_halo(tab, above, up)
 
@@ -317,8 +289,7 @@ test "a lit line keeps its color and width, and has its halo on a coat of that c
   (crayon, tip) = each((Crayon.white, Tip.thin), (Crayon.black, Tip.thick))
   tab = open_bare()
   pour(tab, crayon.label, on_stripe)
-  tab.click(tip.label)
-  draw_line(tab, stripe)
+  draw_in(tab, crayon.label, stripe, tip: tip.label)
   tab.click("Eraser")
   point_at(tab, on_stripe)
   (edge, band) = (on_stripe + up * tip.width / 2.0, if crayon == :white { shadow } else { glow })
@@ -333,9 +304,7 @@ test "a lit ring's fill stays behind the line that covers it, and a lit bird kee
   draw_line(tab, ring(point(400, 180), 32))
   draw_line(tab, ring(center, 50))
   pour(tab, "Yellow", center)
-  tab.click("Medium")
-  tab.click("Blue")
-  draw_line(tab, [center, point(500, 300)])
+  draw_in(tab, "Blue", [center, point(500, 300)])
   tab.click("Eraser")
   point_at(tab, center + up * 25.0)
   expect seen_at(tab, point(450, 300)) == red and seen_at(tab, point(420, 300)) == blue
@@ -351,7 +320,7 @@ test "in a tab that was frozen, what's lit is the mark that another tab has draw
   if picks_eraser_later { press_key(tab, "e") }
   across = Mark { frame: 0, stroke: Stroke.through(:blue, :medium, [top, point(440, 340)]) }
   tab.hide()
-  tab.store(:local, "marks", json.encode(saved_marks(tab) + [across]), is_heard: false)
+  save_marks(tab, saved_marks(tab) + [across], is_heard: false)
   tab.show()
   if picks_eraser_later { press_key(tab, "e") }
   point_at(tab, on_stripe)

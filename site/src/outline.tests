@@ -1,5 +1,4 @@
 // The buffalo that's seen has to be the buffalo that a crayon can touch.
-import json
 import test_tabs
 import ./animal/parts { Part }
 import ./animal/pose { Pose }
@@ -8,7 +7,7 @@ import ./draw/buffalo { outline_color }
 import ./geometry { Point, heading, point }
 import ./marks/mark { Mark, Trimming }
 import ./marks/stroke { Stroke }
-import ./testing/child { counts, draw_line, go_to, open_bare, seen_at }
+import ./testing/child { counts, draw_line, go_to, open_bare, save_marks, seen_at }
 import ./testing/colors { red }
 
 with test_tabs
@@ -52,7 +51,7 @@ test "nothing of the buffalo is drawn where a crayon would miss it" {
   set_time_limit(120s)
   frame: Frame = each(40, 350, 540)
   tab = open_bare()
-  tab.store(:local, "marks", json.encode([red_backdrop()]))
+  save_marks(tab, [red_backdrop()])
   go_to(tab, frame)
   around = just_outside(Pose.on(frame))
   expect around.size > 250 and around.filter(at => seen_at(tab, at) != red) == []

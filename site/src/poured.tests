@@ -1,20 +1,20 @@
 // Shapes that the bucket has filled, as a child sees them on the page.
-import json
 import test_tabs { BrowserTab, open_tab, wait }
-import ./animal/parts { Part }
 import ./animal/pose { Pose }
 import ./draw/buffalo { outline_color }
 import ./draw/shades { shades_of }
 import ./geometry { Point, point }
 import ./marks/mark { Mark }
-import ./marks/paint { Pin }
 import ./marks/shapes { ring }
 import ./marks/stroke { Stroke }
 import ./marks/worn { Worn }
-import ./testing/child { counts, draw_line, go_to, open_bare, pour, remark, reopen, seen_at }
+import ./testing/child {
+  counts, draw_in, draw_line, go_to, open_bare, pour, remark, reopen, save_marks, seen_at,
+}
 import ./testing/colors {
   beak_orange, black, blue, gray, green, orange, purple, red, white, yellow,
 }
+import ./testing/places { carried, is_well_on }
 
 with test_tabs
 
@@ -23,8 +23,7 @@ test "a nose ring and a bird are solid inside their own lines, and the eraser ta
   (nose_ring, bird) = (point(728, 410), point(405, 198))
   tab = open_bare()
   draw_line(tab, ring(point(728, 400), 30))
-  tab.click("Blue")
-  draw_line(tab, ring(point(400, 180), 32))
+  draw_in(tab, "Blue", ring(point(400, 180), 32))
   wait(3s)
   features = List.filled_by(50, i => point(400.0 + F64(i), 172.0 + F64(i / 30) * 2.0))
   pale = features.map(at => seen_at(tab, at))
@@ -58,24 +57,12 @@ test "a frame is poured behind the buffalo, and an open saddle is ignored" {
   expect seen_at(tab, beside) == blue and seen_at(second, beside) == blue
 }
 
-// Where a bit of skin that's at `at` on the first frame has got to.
-fn carried(part: Part, at: Point, pose: Pose) -> Point { Pin(part, at, Pose.on(0)).at(pose) }
-
-// Whether a part is seen all round a point, so that no pixel there is on its edge.
-fn is_well_on(pose: Pose, part: Part, at: Point) -> Bool {
-  [point(-5, -5), point(5, -5), point(-5, 5), point(5, 5)].all(
-    step => pose.part_at(at + step) == part
-  )
-}
-
 test "a ring on a far leg is solid on a coat, and all of it passes behind the near leg" {
   set_time_limit(120s)
   middle = point(612, 465)
   tab = open_bare()
   pour(tab, "Teal", point(612, 470))
-  tab.click("Medium")
-  tab.click("Red")
-  draw_line(tab, ring(middle, 14))
+  draw_in(tab, "Red", ring(middle, 14))
   pour(tab, "Yellow", middle)
   expect seen_at(tab, middle) == yellow and seen_at(tab, middle - point(0, 14)) == red
   expect seen_at(tab, middle - point(0, 30)) == shades_of(:teal).far
@@ -104,8 +91,7 @@ test "a ring across the body and a near leg is poured over both, inside a line o
   center = point(530, 320)
   (on_body, on_leg) = (point(500, 295), point(550, 355))
   tab = open_bare()
-  tab.click("Thick")
-  draw_line(tab, ring(center, 65))
+  draw_in(tab, "Red", ring(center, 65), tip: "Thick")
   pour(tab, "Yellow", each(on_body, on_leg))
   for frame in [0, 45, 540] {
     pose = Pose.on(frame)
@@ -142,10 +128,8 @@ test "a poured hat takes in the dot that's inside it, and they ride on the head"
   set_time_limit(120s)
   (dot, felt, peak) = (point(728, 160), point(728, 180), point(728, 102))
   tab = open_bare()
-  tab.click("Purple")
-  draw_line(tab, [point(690, 205), point(728, 100), point(766, 205), point(690, 205)])
-  tab.click("Black")
-  draw_line(tab, [dot])
+  draw_in(tab, "Purple", [point(690, 205), point(728, 100), point(766, 205), point(690, 205)])
+  draw_in(tab, "Black", [dot])
   expect counts(tab) == "1 0 0 0 1"
   pour(tab, "Yellow", felt)
   expect counts(tab) == "1 0 0 0 0"
@@ -161,10 +145,8 @@ test "a poured hat takes in the dot that's inside it, and they ride on the head"
 }
 
 fn draw_target(tab: BrowserTab) {
-  tab.click("White")
-  draw_line(tab, [point(430, 300)])
-  tab.click("Black")
-  for radius in [30.0, 70.0] { draw_line(tab, ring(point(430, 300), radius)) }
+  draw_in(tab, "White", [point(430, 300)])
+  for radius in [30.0, 70.0] { draw_in(tab, "Black", ring(point(430, 300), radius)) }
 }
 
 test "rings round a dab make a target, whichever is poured first" {
@@ -183,10 +165,7 @@ test "a spot on the body shows on a blanket that lies over a leg too, whichever 
   spot = point(490, 360)
   lines: List<(Text, List<Point>)> = [("Black", [spot]), ("Red", ring(point(510, 335), 65))]
   tab = open_bare()
-  for i in each([0, 1], [1, 0]) {
-    tab.click(lines[i].0)
-    draw_line(tab, lines[i].1)
-  }
+  for i in each([0, 1], [1, 0]) { draw_in(tab, lines[i].0, lines[i].1) }
 
   pour(tab, "Yellow", point(500, 300))
   expect counts(tab) == "2 0 0 0 0" and seen_at(tab, point(500, 300)) == yellow
@@ -212,7 +191,7 @@ test "a spot on a far leg shows inside a color on a near one, but still passes b
     poured_ring(shin, shin, 150),
   ]
   tab = open_bare()
-  tab.store(:local, "marks", json.encode(marks))
+  save_marks(tab, marks)
   var times_hidden = 0, times_shown = 0
   for frame in 0..60 by 3 {
     pose = Pose.on(frame)

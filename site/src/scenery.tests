@@ -2,7 +2,7 @@
 import test_tabs { BrowserTab, wait }
 import ./geometry { point }
 import ./marks/shapes { ring }
-import ./testing/child { counts, draw_line, go_to, open_bare, remark, seen_at }
+import ./testing/child { counts, draw_in, draw_line, go_to, open_bare, remark, seen_at }
 import ./testing/colors { green }
 
 with test_tabs
@@ -10,8 +10,7 @@ with test_tabs
 // A bell hangs from the belly, and a thick green crayon is in hand.
 fn open_with_bell() -> BrowserTab {
   tab = open_bare()
-  tab.click("Thin")
-  draw_line(tab, [point(430, 400), point(430, 480)])
+  draw_in(tab, "Red", [point(430, 400), point(430, 480)], tip: "Thin")
   draw_line(tab, ring(point(430, 500), 20))
   expect counts(tab) == "0 1 0 0 0"
   tab.click("Green")

@@ -1,15 +1,15 @@
 // Hats, crowns and wings that stand on the buffalo, as a child sees them on the page.
 import json
-import test_tabs { BrowserTab, wait }
+import test_tabs { wait }
 import ./animal/head
 import ./animal/pose { Pose }
 import ./animal/routine { Frame, stance_at, time_of }
 import ./geometry { Point, point }
-import ./marks/paint { Pin }
 import ./marks/shapes { ring }
 import ./marks/stroke { Stroke }
-import ./testing/child { counts, draw_line, go_to, open_bare, remark, reopen, seen_at }
+import ./testing/child { counts, draw_line, go_to, is_seen_at, open_bare, remark, reopen, seen_at }
 import ./testing/colors { blue, red }
+import ./testing/places { carried }
 
 with test_tabs
 
@@ -19,8 +19,6 @@ const crown = [
   point(690, 210), spikes[0], point(708, 170), spikes[1], point(748, 170), spikes[2],
   point(766, 210), point(690, 210),
 ]
-
-fn is_red_at(tab: BrowserTab, places: [Point]) -> Bool { places.all(at => seen_at(tab, at) == red) }
 
 // Where something that's fixed to the head on one frame has got to on another.
 fn with_head(at: Point, from: Frame, to: Frame) -> Point {
@@ -33,16 +31,16 @@ test "a crown is paint, and stays up on the head" {
   draw_line(tab, crown)
   expect counts(tab) == "1 0 0 0 0" and remark(tab).starts_with("Paint!")
   wait(3s)
-  expect is_red_at(tab, crown)
+  expect is_seen_at(tab, red, crown)
   for frame in [350, 540] {
     go_to(tab, frame)
     wait(1s)
-    expect is_red_at(tab, spikes.map(at => with_head(at, 0, frame)))
+    expect is_seen_at(tab, red, spikes.map(at => with_head(at, 0, frame)))
   }
 
   expect seen_at(tab, spikes[1]) != red
   go_to(tab, 0)
-  expect is_red_at(tab, crown)
+  expect is_seen_at(tab, red, crown)
 }
 
 test "a closed wing is still up after a whole routine and a reload" {
@@ -54,7 +52,7 @@ test "a closed wing is still up after a whole routine and a reload" {
   tab.click("Play")
   wait(23s)
   reopen(tab)
-  expect counts(tab) == "1 0 0 0 0" and is_red_at(tab, wing)
+  expect counts(tab) == "1 0 0 0 0" and is_seen_at(tab, red, wing)
 }
 
 test "a hat that's put on the sleeping buffalo gets up with it" {
@@ -65,9 +63,9 @@ test "a hat that's put on the sleeping buffalo gets up with it" {
   expect counts(tab) == "1 0 0 0 0"
   go_to(tab, 0)
   wait(1s)
-  expect is_red_at(tab, hat.map(at => with_head(at, 540, 0)))
+  expect is_seen_at(tab, red, hat.map(at => with_head(at, 540, 0)))
   go_to(tab, 540)
-  expect is_red_at(tab, hat)
+  expect is_seen_at(tab, red, hat)
 }
 
 test "a nose ring, a round bird and a circle in the sky keep their kinds" {
@@ -105,11 +103,11 @@ test "a crown that was saved as a dangle stands up, with its jewel in place" {
   // The page hears this as a save by another tab.
   tab.store(:local, "marks", old_save())
   wait(1s)
-  expect counts(tab) == "1 0 0 0 0" and is_red_at(tab, crown)
+  expect counts(tab) == "1 0 0 0 0" and is_seen_at(tab, red, crown)
   expect seen_at(tab, point(728, 116)) == blue
 
   reopen(tab)
-  expect is_red_at(tab, crown) and seen_at(tab, point(728, 116)) == blue
+  expect is_seen_at(tab, red, crown) and seen_at(tab, point(728, 116)) == blue
 
   // A second jewel has it saved afresh.
   draw_line(tab, [point(771, 127)])
@@ -134,9 +132,9 @@ test "a hat whose line runs on past its start is paint, and stays up on the head
   expect counts(tab) == "1 0 0 0 0"
   go_to(tab, 350)
   wait(1s)
-  expect is_red_at(tab, hat.map(at => with_head(at, 0, 350)))
+  expect is_seen_at(tab, red, hat.map(at => with_head(at, 0, 350)))
   go_to(tab, 0)
-  expect is_red_at(tab, hat)
+  expect is_seen_at(tab, red, hat)
 }
 
 test "a bell and a balloon that are drawn in one line with their strings still dangle" {
@@ -169,6 +167,6 @@ test "an open wing that crosses a horn stays on the back when the head moves" {
   places = [wing[2]] + List.filled_by(7, i => wing[3].mix(wing[4], F64(i) / 6.0))
   for frame in [350, 540] {
     go_to(tab, frame)
-    expect is_red_at(tab, places.map(at => Pin(:body, at, Pose.on(0)).at(Pose.on(frame))))
+    expect is_seen_at(tab, red, places.map(at => carried(:body, at, Pose.on(frame))))
   }
 }

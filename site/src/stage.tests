@@ -1,8 +1,7 @@
-import json
 import test_tabs { BrowserTab, wait }
-import ./marks/mark { Mark }
 import ./testing/child {
-  begin_line, canvas, counts, draw_line, frame, go_to, move_to, open_bare, pixel, seen_at,
+  begin_line, canvas, counts, draw_in, draw_line, frame, go_to, move_to, open_bare, pixel,
+  saved_marks, seen_at,
 }
 import ./testing/colors { blue, gray, red }
 
@@ -10,8 +9,7 @@ with test_tabs
 
 test "paint goes down with the buffalo, and is back where it was drawn on its own frame" {
   tab = open_bare()
-  tab.click("Blue")
-  draw_line(tab, [point(400, 260), point(480, 260)])
+  draw_in(tab, "Blue", [point(400, 260), point(480, 260)])
   expect seen_at(tab, point(440, 260)) == blue
   go_to(tab, 540)
   expect seen_at(tab, point(440, 260)) != blue
@@ -23,8 +21,7 @@ test "paint goes down with the buffalo, and is back where it was drawn on its ow
 test "a thick tip covers what a thin one misses" {
   tab = open_bare()
   for (tip, beside) in [("Thin", gray), ("Thick", red)] {
-    tab.click(tip)
-    draw_line(tab, [point(400, 300)])
+    draw_in(tab, "Red", [point(400, 300)], tip: tip)
     expect seen_at(tab, point(400, 300)) == red and seen_at(tab, point(408, 300)) == beside
   }
 }
@@ -52,8 +49,7 @@ test "paint on a far leg goes behind the near leg, and comes out again" {
 test "a line from a horn drops, and one between the horns sags" {
   tab = open_bare()
   draw_line(tab, [point(892, 140), point(952, 50)])
-  tab.click("Blue")
-  draw_line(tab, [point(570, 100), point(886, 100)])
+  draw_in(tab, "Blue", [point(570, 100), point(886, 100)])
   wait(3s)
   expect seen_at(tab, point(932, 80)) != red and seen_at(tab, point(892, 240)) == red
   expect seen_at(tab, point(728, 100)) != blue and seen_at(tab, point(728, 156)) == blue
@@ -109,8 +105,7 @@ test "a second finger doesn't draw, and an interrupted touch keeps its line" {
 
 test "paint just above a leg isn't cut off by it" {
   tab = open_bare()
-  tab.click("Thick")
-  draw_line(tab, [point(520, 319), point(600, 319)])
+  draw_in(tab, "Red", [point(520, 319), point(600, 319)], tip: "Thick")
   expect seen_at(tab, point(560, 327)) == red
 }
 
@@ -141,7 +136,7 @@ test "a line keeps its own crayon and tip to the end, whatever is picked meanwhi
   set_time_limit(120s)
   tab = open_bare()
   scribble_and_press(tab, each("Blue", "Thin", "Thick", "Eraser"))
-  marks = json.decode<List<Mark>>(tab.stored(:local, "marks") else panic("nothing is saved"))
+  marks = saved_marks(tab)
   expect marks.size == 2
     and marks.all(mark => mark.stroke.crayon == :red and mark.stroke.tip == :medium)
 }

@@ -3,15 +3,15 @@ import test_tabs { BrowserTab }
 import ./animal/pose { Pose }
 import ./geometry { Point, point }
 import ./marks/mark { Mark }
-import ./marks/paint { Pin }
 import ./marks/shapes { ring }
 import ./marks/stroke { Stroke }
 import ./marks/worn { Worn }
 import ./testing/child {
-  camera_of, canvas, color_of, counts, draw_line, go_to, open_bare, pixel, pour, remark, reopen,
-  seen_at,
+  camera_of, canvas, color_of, counts, draw_in, draw_line, go_to, open_bare, pixel, pour, remark,
+  reopen, seen_at,
 }
 import ./testing/colors { blue, green, yellow }
+import ./testing/places { carried }
 
 with test_tabs
 
@@ -20,12 +20,6 @@ const blanket = [
 ]
 
 const green_stripe = [point(360, 280), point(480, 280)]
-
-fn draw_in(tab: BrowserTab, color: Str, path: [Point]) {
-  tab.click("Medium")
-  tab.click(color)
-  draw_line(tab, path)
-}
 
 test "new stripes show on a blanket that reaches a leg, and can be erased there" {
   set_time_limit(120s)
@@ -49,7 +43,7 @@ test "new stripes show on a blanket that reaches a leg, and can be erased there"
     }
 
     go_to(tab, 540)
-    expect [on_blue, on_green].map(at => seen_at(tab, Pin(:body, at, Pose.on(0)).at(Pose.on(540))))
+    expect [on_blue, on_green].map(at => seen_at(tab, carried(:body, at, Pose.on(540))))
       == [blue, green]
     go_to(tab, 0)
   }

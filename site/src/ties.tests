@@ -3,9 +3,9 @@ import test_tabs { BrowserTab, open_tab, wait }
 import ./animal/pose { Pose }
 import ./animal/routine { Frame }
 import ./geometry { Point, point }
-import ./marks/paint { Pin }
-import ./testing/child { begin_line, draw_line, frame, go_to, open_bare, seen_at }
+import ./testing/child { begin_line, draw_in, draw_line, frame, go_to, open_bare, seen_at }
 import ./testing/colors { red }
+import ./testing/places { carried }
 
 with test_tabs
 
@@ -16,14 +16,13 @@ const in_the_sky = point(250, 60)
 // Whether there's red ink on the bit of the buffalo that was at `drawn` on the first frame.
 fn is_tied(tab: BrowserTab, drawn: Point) -> Bool {
   part = Pose.on(0).part_at(drawn) else panic("that isn't on the buffalo")
-  seen_at(tab, Pin(part, drawn, Pose.on(0)).at(Pose.on(Frame(frame(tab))))) == red
+  seen_at(tab, carried(part, drawn, Pose.on(Frame(frame(tab))))) == red
 }
 
 test "a dangle and a cord stay on the horns when a stroke stops the buffalo in mid-shake" {
   set_time_limit(120s)
   tab = open_bare()
-  tab.click("Thin")
-  draw_line(tab, [right_tip, point(960, 100)])
+  draw_in(tab, "Red", [right_tip, point(960, 100)], tip: "Thin")
   draw_line(tab, [left_tip, point(400, 230)])
   tab.click("Blue")
   for playing in [210ms, 226ms, 242ms, 274ms] {

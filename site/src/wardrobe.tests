@@ -1,11 +1,12 @@
-import json
 import test_tabs { BrowserTab, css, open_blank_tab, open_tab, wait }
 import ./geometry { Point, point }
 import ./marks/mark { Trimming }
 import ./marks/paint { Pin }
 import ./marks/shapes { ring }
 import ./marks/stroke { Crayon, Stroke }
-import ./testing/child { begin_line, counts, draw_line, go_to, open_bare, reopen, seen_at }
+import ./testing/child {
+  begin_line, counts, draw_line, go_to, open_bare, reopen, save_marks, saved_marks, seen_at,
+}
 import ./testing/colors { black, blue, red }
 
 with test_tabs
@@ -39,16 +40,14 @@ test "two tabs dress the same buffalo, and neither can undo the other's work" {
   expect first.is_disabled("Undo")
 }
 
-fn with_dab_in_sky(tab: BrowserTab) -> Text {
-  var marks = json.decode<List<Mark>>(tab.stored(:local, "marks") else panic("nothing is saved"))
-  marks.push(Mark { frame: 0, stroke: Stroke.through(:blue, :thin, [point(300, 100)]) })
-  json.encode(marks)
+fn with_dab_in_sky(tab: BrowserTab) -> List<Mark> {
+  saved_marks(tab) + [Mark { frame: 0, stroke: Stroke.through(:blue, :thin, [point(300, 100)]) }]
 }
 
 // Another tab draws a dab in the sky, while this one is frozen in the background and doesn't hear.
 fn miss_a_save(tab: BrowserTab) {
   tab.hide()
-  tab.store(:local, "marks", with_dab_in_sky(tab), is_heard: false)
+  save_marks(tab, with_dab_in_sky(tab), is_heard: false)
   tab.show()
 }
 
@@ -94,7 +93,7 @@ test "the eraser keeps what another tab drew, even if this one is never told tha
   tab = open_bare()
   draw_line(tab, [point(400, 300)])
   tab.click("Eraser")
-  tab.store(:local, "marks", with_dab_in_sky(tab), is_heard: false)
+  save_marks(tab, with_dab_in_sky(tab), is_heard: false)
   draw_line(tab, [point(400, 300)])
   tab.reload()
   expect counts(tab) == "0 0 0 0 1"
@@ -176,7 +175,7 @@ test "an earlier outfit opens with all its strokes, by today's rules, and isn't 
   ]
 
   tab = open_bare()
-  tab.store(:local, "marks", json.encode(marks))
+  save_marks(tab, marks)
   reopen(tab)
   expect counts(tab) == "1 1 0 0 3"
   expect seen_at(tab, hat[1]) == red and seen_at(tab, point(260, 85)) == black
@@ -186,6 +185,6 @@ test "an earlier outfit opens with all its strokes, by today's rules, and isn't 
 
   // The next stroke has it all saved afresh.
   draw_line(tab, [point(330, 300)])
-  kept = json.decode<List<Mark>>(tab.stored(:local, "marks") else panic("nothing is saved"))
+  kept = saved_marks(tab)
   expect kept.size == 6 and kept[..5] == marks
 }
