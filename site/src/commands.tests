@@ -1,11 +1,11 @@
 import test_tabs { becomes_true, wait }
 import ./geometry { point }
 import ./marks/mark { Mark }
-import ./marks/stroke { Stroke }
 import ./testing/child {
   begin_line, counts, draw_in, draw_line, go_to, move_to, open_bare, save_marks, seen_at,
 }
 import ./testing/colors { red }
+import ./testing/doodles { thin }
 
 with test_tabs
 
@@ -66,8 +66,7 @@ test "the eraser takes the marks along its way and no others, at any speed and e
   moves = each(1, 3, 40)
   on_the_way = [0.1, 0.28, 0.45, 0.6, 0.83, 1.0].map(share => from.mix(to, share))
   beside = on_the_way.map(at => at - point(0, 22))
-  dabs =
-    (on_the_way + beside).map(at => Mark { frame: 0, stroke: Stroke.through(:red, :thin, [at]) })
+  dabs = (on_the_way + beside).map(at => Mark { frame: 0, stroke: thin([at]) })
 
   tab = open_bare()
   save_marks(tab, dabs)

@@ -8,7 +8,6 @@ import ./geometry { point }
 import ./marks/layers { inks }
 import ./marks/mark { Mark }
 import ./marks/outfit { Outfit }
-import ./marks/rope { Air }
 import ./marks/shapes { ring }
 import ./marks/stroke { Crayon, Stroke, Tip }
 import ./marks/worn { Worn }
@@ -17,15 +16,15 @@ import ./testing/child {
   seen_at,
 }
 import ./testing/colors { red, teal }
+import ./testing/doodles { calm, sky_frame, thin }
 
 with test_tabs
 
-const sky = [point(110, 30), point(960, 30), point(960, 560), point(110, 560), point(110, 30)]
 const in_sky = point(150, 300)
 
 fn open_with_sky() -> BrowserTab {
   tab = open_bare()
-  draw_line(tab, sky)
+  draw_line(tab, sky_frame)
   pour(tab, "Teal", in_sky)
   tab.click("Medium")
   tab.click("Red")
@@ -67,9 +66,9 @@ test "paint is taken where it's seen at the top of a near leg, and a bird by its
 // differently.
 fn crowded_outfit(seed: u64) -> Outfit {
   var rng = random.new(seed), outfit = Outfit()
-  _ = outfit.add(0, Stroke.through(:teal, :thin, sky))
+  _ = outfit.add(0, thin(sky_frame, crayon: :teal))
   _ = outfit.pour(:teal, in_sky, Pose.on(0))
-  _ = outfit.add(0, Stroke.through(:blue, :thin, ring(point(480, 180), 26)))
+  _ = outfit.add(0, thin(ring(point(480, 180), 26), crayon: :blue))
   var crayons = Crayon.all.filter(crayon => crayon is not :teal | :blue | :white)
   while crayons.last() is some(crayon) {
     frame: Frame = if rng.below(2) == 0 { 0 } else { 540 }
@@ -111,7 +110,7 @@ test "wherever the canvas shows a mark's crayon, the eraser would take that mark
 
     // The bird has to land.
     wait(2s)
-    for _ in 0..20 { outfit.ride(0.1, pose, Air { wind: 0, drag: 4 }) }
+    for _ in 0..20 { outfit.ride(0.1, pose, calm) }
     for worn in outfit.worn[1..] {
       dots = inks(worn, pose).flat_map(ink => ink.points)
       for _ in 0..25 {

@@ -5,11 +5,9 @@ import ./animal/parts { Part }
 import ./animal/pose { Pose }
 import ./geometry { distance, point }
 import ./marks/layers { inks }
-import ./marks/mark { Mark }
-import ./marks/stroke { Stroke }
-import ./marks/worn { Worn }
 import ./testing/child { counts, draw_line, go_to, open_bare, point_at, save_marks, seen_at }
 import ./testing/colors { red }
+import ./testing/doodles { medium, wear }
 import ./testing/places { carried, is_clear_of_others, is_well_inside }
 
 with test_tabs
@@ -51,8 +49,8 @@ test "lit paint on a far leg shows through the body, but it and its halo stay be
   set_time_limit(120s)
   (shin, flank) = (point(612, 480), point(480, 270))
   path = [shin, point(612, 360), point(640, 300), point(560, 300), flank]
-  var paint = Worn(Mark { frame: 0, stroke: Stroke.through(:red, :medium, path) })
-  paint.trim([Stroke.through(:red, :medium, [shin, point(440, 360)])], Pose.on(0))
+  var paint = wear(medium(path))
+  paint.trim([medium([shin, point(440, 360)])], Pose.on(0))
   tab = open_bare()
   save_marks(tab, [paint.mark])
   tab.click("Eraser")

@@ -6,17 +6,17 @@ import ./geometry { Point, point }
 import ./marks/examples { example }
 import ./marks/mark { Mark }
 import ./marks/shapes { ring }
-import ./marks/stroke { Crayon, Stroke, Tip }
+import ./marks/stroke { Crayon, Tip }
 import ./testing/child {
   begin_line, canvas, counts, draw_in, draw_line, frame, go_to, open_bare, pixel, point_at,
   point_away, pour, press_key, remark, save_marks, saved_marks, seen_at,
 }
 import ./testing/colors { beak_orange, blue, gray, pink, purple, red, yellow }
+import ./testing/doodles { medium, party_hat, sky_frame }
 import ./testing/places { carried }
 
 with test_tabs
 
-const hat = [point(690, 205), point(728, 100), point(766, 205), point(690, 205)]
 const pompom = point(728, 92)
 const stripe = [point(400, 300), point(480, 300)]
 const on_stripe = point(440, 300)
@@ -33,7 +33,7 @@ fn has_halo(tab: BrowserTab, at: Point, way: Point) -> Bool {
 }
 
 fn draw_hat(tab: BrowserTab) {
-  draw_in(tab, "Purple", hat)
+  draw_in(tab, "Purple", party_hat)
   tab.click("Red")
 }
 
@@ -49,8 +49,8 @@ test "a pompom is lit with its whole hat, and a press takes just those" {
   tab.click("Eraser")
   point_at(tab, pompom)
   expect has_halo(tab, pompom, up) and has_halo(tab, brim, down)
-  expect has_halo(tab, hat[0].mix(hat[1], 0.5), left)
-    and has_halo(tab, hat[1].mix(hat[2], 0.5), -left)
+  expect has_halo(tab, party_hat[0].mix(party_hat[1], 0.5), left)
+    and has_halo(tab, party_hat[1].mix(party_hat[2], 0.5), -left)
   expect seen_at(tab, pompom) == red and seen_at(tab, brim) == purple
   expect seen_at(tab, string) == red and not has_halo(tab, string, left)
 
@@ -161,7 +161,7 @@ test "in a poured frame a pompom joins its hat, and the frame is lit with only i
   (sky, star) = (point(150, 300), point(250, 100))
   tab = open_bare()
   draw_hat(tab)
-  draw_line(tab, [point(110, 30), point(960, 30), point(960, 560), point(110, 560), point(110, 30)])
+  draw_line(tab, sky_frame)
   pour(tab, "Blue", sky)
   draw_in(tab, "Red", [pompom])
   expect remark(tab).starts_with("Added to the paint!")
@@ -249,7 +249,7 @@ test "a finger erases and lights nothing, and the mouse's mark is lit again once
   set_time_limit(120s)
   dab = point(330, 260)
   tab = open_with_lit_stripe()
-  dabs = List.filled(2, Mark { frame: 0, stroke: Stroke.through(:red, :medium, [dab]) })
+  dabs = List.filled(2, Mark { frame: 0, stroke: medium([dab]) })
   save_marks(tab, saved_marks(tab) + dabs)
   touched = pixel(tab, dab)
   tab.finger_down(canvas(), touched.x, touched.y)
@@ -318,7 +318,7 @@ test "in a tab that was frozen, what's lit is the mark that another tab has draw
   (top, picks_eraser_later) = (point(440, 260), each(true, false))
   tab = open_with_lit_stripe()
   if picks_eraser_later { press_key(tab, "e") }
-  across = Mark { frame: 0, stroke: Stroke.through(:blue, :medium, [top, point(440, 340)]) }
+  across = Mark { frame: 0, stroke: medium([top, point(440, 340)], crayon: :blue) }
   tab.hide()
   save_marks(tab, saved_marks(tab) + [across], is_heard: false)
   tab.show()

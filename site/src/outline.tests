@@ -9,6 +9,7 @@ import ./marks/mark { Mark, Trimming }
 import ./marks/stroke { Stroke }
 import ./testing/child { counts, draw_line, go_to, open_bare, save_marks, seen_at }
 import ./testing/colors { red }
+import ./testing/doodles { thin }
 
 with test_tabs
 
@@ -37,7 +38,7 @@ fn red_backdrop() -> Mark {
 fn just_outside(pose: Pose) -> List<Point> {
   var around = List<Point>()
   for part in Part.all {
-    edge = Stroke.through(:red, :thin, pose.hide(part).outline()).points()
+    edge = thin(pose.hide(part).outline()).points()
     for i in 1..edge.size by 2 {
       aside = heading(edge[i - 1], edge[i]).perpendicular() * 6.5
       around.extend([edge[i] + aside, edge[i] - aside])

@@ -6,14 +6,13 @@ import ./draw/shades { shades_of }
 import ./geometry { Point, point }
 import ./marks/mark { Mark }
 import ./marks/shapes { ring }
-import ./marks/stroke { Stroke }
-import ./marks/worn { Worn }
 import ./testing/child {
   counts, draw_in, draw_line, go_to, open_bare, pour, remark, reopen, save_marks, seen_at,
 }
 import ./testing/colors {
   beak_orange, black, blue, gray, green, orange, purple, red, white, yellow,
 }
+import ./testing/doodles { medium, party_hat, sky_frame, thin, wear }
 import ./testing/places { carried, is_well_on }
 
 with test_tabs
@@ -44,7 +43,7 @@ test "a frame is poured behind the buffalo, and an open saddle is ignored" {
   set_time_limit(120s)
   (beside, saddle) = (point(150, 300), point(430, 260))
   tab = open_bare()
-  draw_line(tab, [point(110, 30), point(960, 30), point(960, 560), point(110, 560), point(110, 30)])
+  draw_line(tab, sky_frame)
   draw_line(tab, [point(380, 205), point(380, 300), point(480, 300), point(480, 205)])
   pour(tab, "Blue", beside)
   expect seen_at(tab, beside) == blue and seen_at(tab, saddle) == gray
@@ -128,7 +127,7 @@ test "a poured hat takes in the dot that's inside it, and they ride on the head"
   set_time_limit(120s)
   (dot, felt, peak) = (point(728, 160), point(728, 180), point(728, 102))
   tab = open_bare()
-  draw_in(tab, "Purple", [point(690, 205), point(728, 100), point(766, 205), point(690, 205)])
+  draw_in(tab, "Purple", party_hat)
   draw_in(tab, "Black", [dot])
   expect counts(tab) == "1 0 0 0 1"
   pour(tab, "Yellow", felt)
@@ -177,8 +176,8 @@ test "a spot on the body shows on a blanket that lies over a leg too, whichever 
 
 // A mark of paint on one part, with a poured ring joined to it.
 fn poured_ring(on: Point, center: Point, radius: F64) -> Mark {
-  var worn = Worn(Mark { frame: 0, stroke: Stroke.through(:red, :thin, [on]) })
-  worn.trim([Stroke.through(:red, :thin, ring(center, radius))], Pose.on(0))
+  var worn = wear(thin([on]))
+  worn.trim([thin(ring(center, radius))], Pose.on(0))
   worn.pour(1, :yellow)
   worn.mark
 }
@@ -186,10 +185,7 @@ fn poured_ring(on: Point, center: Point, radius: F64) -> Mark {
 test "a spot on a far leg shows inside a color on a near one, but still passes behind that leg" {
   set_time_limit(120s)
   (spot, shin) = (point(612, 465), point(540, 450))
-  marks = [
-    Mark { frame: 0, stroke: Stroke.through(:black, :medium, [spot]) },
-    poured_ring(shin, shin, 150),
-  ]
+  marks = [Mark { frame: 0, stroke: medium([spot], crayon: :black) }, poured_ring(shin, shin, 150)]
   tab = open_bare()
   save_marks(tab, marks)
   var times_hidden = 0, times_shown = 0

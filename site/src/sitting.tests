@@ -6,9 +6,9 @@ import ./animal/pose { Pose }
 import ./animal/routine { Frame, stance_at, time_of }
 import ./geometry { Point, point }
 import ./marks/shapes { ring }
-import ./marks/stroke { Stroke }
 import ./testing/child { counts, draw_line, go_to, is_seen_at, open_bare, remark, reopen, seen_at }
 import ./testing/colors { blue, red }
+import ./testing/doodles { medium }
 import ./testing/places { carried }
 
 with test_tabs
@@ -91,7 +91,7 @@ test "an open line that's drawn up from the back still falls" {
 
 // What the page saved before shapes could sit, for the crown with a blue jewel at (728, 116).
 fn old_save() -> Text {
-  outline = json.encode(Stroke.through(:red, :medium, crown))
+  outline = json.encode(medium(crown))
   jewel = `{"dot":37,"stroke":{"crayon":"blue","tip":"medium","dots":[{"x":96,"y":-109}]}}`
   `[{"frame":0,"stroke":` + outline + `,"trimmings":[` + jewel + `]}]`
 }

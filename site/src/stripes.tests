@@ -2,15 +2,13 @@
 import test_tabs { BrowserTab }
 import ./animal/pose { Pose }
 import ./geometry { Point, point }
-import ./marks/mark { Mark }
 import ./marks/shapes { ring }
-import ./marks/stroke { Stroke }
-import ./marks/worn { Worn }
 import ./testing/child {
   camera_of, canvas, color_of, counts, draw_in, draw_line, go_to, open_bare, pixel, pour, remark,
   reopen, seen_at,
 }
 import ./testing/colors { blue, green, yellow }
+import ./testing/doodles { medium, wear }
 import ./testing/places { carried }
 
 with test_tabs
@@ -98,7 +96,7 @@ test "a pour hides none of the newer paint that was seen before it, in any pose"
   for stripe in stripes { draw_in(tab, "Blue", stripe) }
   expect counts(tab) == "3 0 0 0 0"
   camera = camera_of(tab)
-  worn = stripes.map(path => Worn(Mark { frame: 0, stroke: Stroke.through(:blue, :medium, path) }))
+  worn = stripes.map(path => wear(medium(path, crayon: :blue)))
   var seen = List<(Int, List<Point>)>()
   for frame in [36, 350, 540, 0] {
     go_to(tab, frame)

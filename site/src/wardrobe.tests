@@ -1,13 +1,14 @@
 import test_tabs { BrowserTab, css, open_blank_tab, open_tab, wait }
-import ./geometry { Point, point }
+import ./geometry { point }
 import ./marks/mark { Trimming }
 import ./marks/paint { Pin }
 import ./marks/shapes { ring }
-import ./marks/stroke { Crayon, Stroke }
+import ./marks/stroke { Stroke }
 import ./testing/child {
   begin_line, counts, draw_line, go_to, open_bare, reopen, save_marks, saved_marks, seen_at,
 }
 import ./testing/colors { black, blue, red }
+import ./testing/doodles { medium, thin }
 
 with test_tabs
 
@@ -41,7 +42,7 @@ test "two tabs dress the same buffalo, and neither can undo the other's work" {
 }
 
 fn with_dab_in_sky(tab: BrowserTab) -> List<Mark> {
-  saved_marks(tab) + [Mark { frame: 0, stroke: Stroke.through(:blue, :thin, [point(300, 100)]) }]
+  saved_marks(tab) + [Mark { frame: 0, stroke: thin([point(300, 100)], crayon: :blue) }]
 }
 
 // Another tab draws a dab in the sky, while this one is frozen in the background and doesn't hear.
@@ -150,8 +151,6 @@ test "a line or an example that's still being drawn is kept when the page is rel
   expect counts(tab) == "1 0 0 0 0"
 }
 
-fn line(crayon: Crayon, path: [Point]) -> Stroke { Stroke.through(crayon, :medium, path) }
-
 // A mark with one stroke that's measured from its first dot.
 fn saved_mark(stroke: Stroke, added: Stroke) -> Mark {
   Mark { frame: 0, stroke, trimmings: [Trimming { dot: 0, stroke: added, knows_seats: true }] }
@@ -162,15 +161,18 @@ test "an earlier outfit opens with all its strokes, by today's rules, and isn't 
   hat = [point(700, 177), point(728, 100), point(766, 205), point(690, 205), point(710, 149)]
   marks = [
     // A hat that was a dangle, with a dab on its first dot.
-    saved_mark(line(:red, hat), line(:blue, [point(0, 0)])),
+    saved_mark(medium(hat), medium([point(0, 0)], crayon: :blue)),
     // A face that hid the eye that it had joined, and one that's round an eye that it hadn't.
-    saved_mark(line(:black, [point(260, 85)]), line(:yellow, ring(point(0, 0), 40))),
-    Mark { frame: 0, stroke: line(:black, [point(400, 85)]) },
-    Mark { frame: 0, stroke: line(:yellow, ring(point(400, 85), 40)) },
+    saved_mark(
+      medium([point(260, 85)], crayon: :black),
+      medium(ring(point(0, 0), 40), crayon: :yellow),
+    ),
+    Mark { frame: 0, stroke: medium([point(400, 85)], crayon: :black) },
+    Mark { frame: 0, stroke: medium(ring(point(400, 85), 40), crayon: :yellow) },
     // A string with a line of 500 units on it.
     saved_mark(
-      line(:red, [point(430, 400), point(430, 480)]),
-      line(:green, [point(0, 0), point(0, 500)]),
+      medium([point(430, 400), point(430, 480)]),
+      medium([point(0, 0), point(0, 500)], crayon: :green),
     ),
   ]
 

@@ -1,36 +1,19 @@
-import json
 import math { pi }
 import ../animal/routine { Frame }
 import ../geometry { distance, point }
+import ../testing/doodles { box, breeze, calm, party_hat, reloaded, sky_frame, thin, wearing }
+import ../testing/places { carried }
 import ./attachment { Kind }
 import ./layers { Ink, Layer, inks }
 import ./mark { Mark }
 import ./outfit { Outfit }
-import ./paint { Pin }
-import ./rope { Air }
 import ./shapes { ring }
 import ./stroke { Crayon, Stroke }
 
-const breeze = Air { wind: -200, drag: 1 }
 const in_sky = point(260, 85)
-
-fn thin(path: [Point]) -> Stroke { Stroke.through(:red, :thin, path) }
-
-// Each path is a mark of its own, on the first frame.
-fn wearing(paths: [List<Point>]) -> Outfit {
-  var outfit = Outfit()
-  outfit.change_into(paths.map(path => Mark { frame: 0, stroke: thin(path) }))
-  outfit
-}
 
 fn chosen(paths: [List<Point>], at: Point) -> Int? {
   shape_at(wearing(paths).worn, at, Pose.on(0))?.mark
-}
-
-fn box(corner: Point, width: F64, height: F64) -> List<Point> {
-  [point(0, 0), point(width, 0), point(width, height), point(0, height), point(0, 0)].map(
-    at => corner + at
-  )
 }
 
 test "of the rings round a point, the smallest is chosen, and then the newest" (
@@ -86,7 +69,7 @@ test "a shape that the buffalo hides is passed over, until it's seen again" {
 test "a ball on a string is poured into where it hangs now, and the string is left alone" {
   var outfit = wearing([[point(890, 140), point(970, 140)]])
   _ = outfit.add(0, thin(ring(point(990, 140), 20)))
-  for _ in 0..60 { outfit.ride(0.1, Pose.on(0), Air { wind: 0, drag: 4 }) }
+  for _ in 0..60 { outfit.ride(0.1, Pose.on(0), calm) }
   expect outfit.pour(:blue, point(990, 140), Pose.on(0)) is none
   expect outfit.pour(:blue, point(890, 240), Pose.on(0)) == :shape(:dangle)
   expect inks(outfit.worn[0], Pose.on(0)).map(ink => ink.poured) == [none, some(Crayon.blue)]
@@ -96,10 +79,9 @@ test "a shape keeps its color when a string picks it up, and after a reload" {
   var outfit = wearing([ring(point(990, 140), 20)])
   expect outfit.pour(:blue, point(990, 140), Pose.on(0)) == :shape(:scenery)
   expect outfit.add(0, thin([point(890, 140), point(970, 140)])) == :made(:dangle)
-  var reloaded = Outfit()
-  reloaded.change_into(json.decode<List<Mark>>(json.encode(outfit.marks())))
-  expect reloaded.worn.size == 1
-  expect inks(reloaded.worn[0], Pose.on(0))[1] is Ink { poured: some(:blue), fill: some(_), .. }
+  opened = reloaded(outfit)
+  expect opened.worn.size == 1
+  expect inks(opened.worn[0], Pose.on(0))[1] is Ink { poured: some(:blue), fill: some(_), .. }
 }
 
 // From the body to the face, with a loop on the way.
@@ -242,7 +224,7 @@ test "the eraser takes the paint that shows on a color, and the color anywhere e
   // The leg swings under the dab, on some of these frames.
   pose = Pose.on(each(0, 10, 20, 30, 540))
   (tapped, dots_left) = each((dab, thin(paths[1]).dots.size), (center - point(0, 40), 1))
-  expect outfit.erase(Pin(:body, tapped, Pose.on(0)).at(pose), pose)
+  expect outfit.erase(carried(:body, tapped, pose), pose)
   expect outfit.marks().map(mark => mark.stroke.dots.size) == [dots_left]
 }
 
@@ -274,18 +256,14 @@ test "poured paint is back where it was drawn on its own frame, after a reload t
   expect outfit.pour(:blue, middle, pose) == :shape(:skin)
   outfit.ride(0.1, Pose.on(later), breeze)
 
-  var reloaded = Outfit()
-  reloaded.change_into(json.decode<List<Mark>>(json.encode(outfit.marks())))
-  for worn in [outfit.worn[0], reloaded.worn[0]] {
+  for worn in [outfit.worn[0], reloaded(outfit).worn[0]] {
     expect stroke.fill() is some(fill) and inks(worn, pose)[0].fill?.edge == fill.edge
   }
 }
 
-const frame_round_scene = box(point(110, 30), 850, 530)
-
 // A mark of each kind, and a place in the air that touches it.
 const touched_in_air: List<(Kind, List<Point>, Point)> = [
-  (:skin, [point(690, 205), point(728, 100), point(766, 205), point(690, 205)], point(728, 92)),
+  (:skin, party_hat, point(728, 92)),
   (:dangle, [point(430, 400), point(430, 480)], point(430, 484)),
   (:cord, [point(570, 100), point(886, 100)], point(728, 100)),
   (:bird, ring(point(400, 180), 32), point(400, 144)),
@@ -294,8 +272,7 @@ const touched_in_air: List<(Kind, List<Point>, Point)> = [
 
 test "inside a poured frame, a stroke joins the other mark that it touches, whichever is newer" {
   (kind, path, at) = each(touched_in_air)
-  (paths, host): (List<List<Point>>, Int) =
-    each(([path, frame_round_scene], 0), ([frame_round_scene, path], 1))
+  (paths, host): (List<List<Point>>, Int) = each(([path, sky_frame], 0), ([sky_frame, path], 1))
   var outfit = wearing(paths)
   expect outfit.pour(:blue, point(150, 300), Pose.on(0)) == :shape(:scenery)
   expect outfit.add(0, thin([at])) == :joined(kind)
@@ -319,22 +296,20 @@ table Neighbor    | is_touched: Bool | is_only_color: Bool | is_scenery: Bool {
   color_of_paint  | true             | false               | false
 }
 
-fn poured(path: [Point]) -> Stroke { Stroke { ..thin(path), poured: :blue } }
-
 fn Neighbor.strokes(self) -> List<Stroke> {
   (round, back) = (ring(in_sky, 40), point(300, 260))
   match self {
     :line => [thin([in_sky])]
     :pale => [thin(round)]
     :hollow => [thin(ring(in_sky - point(0, 50), 120))]
-    :color => [poured(round)]
-    :color_and_edge => [poured(ring(in_sky + point(35, 0), 40))]
-    :color_and_dab => [poured(round), thin([in_sky])]
-    :color_and_pale => [poured(round), thin(ring(in_sky, 25))]
-    :joined_color => [thin([in_sky + point(40, 0)]), poured(round)]
-    :color_elsewhere => [poured(ring(in_sky + point(100, 0), 40))]
+    :color => [thin(round, poured: :blue)]
+    :color_and_edge => [thin(ring(in_sky + point(35, 0), 40), poured: :blue)]
+    :color_and_dab => [thin(round, poured: :blue), thin([in_sky])]
+    :color_and_pale => [thin(round, poured: :blue), thin(ring(in_sky, 25))]
+    :joined_color => [thin([in_sky + point(40, 0)]), thin(round, poured: :blue)]
+    :color_elsewhere => [thin(ring(in_sky + point(100, 0), 40), poured: :blue)]
     :paint => [thin([back]), thin([in_sky])]
-    :color_of_paint => [thin([back]), poured(round)]
+    :color_of_paint => [thin([back]), thin(round, poured: :blue)]
   }
 }
 
@@ -359,7 +334,7 @@ test "a stroke joins the newest mark that it touches, but scenery's poured color
 }
 
 test "grass that brushes a bell still joins a poured frame, since it can't join the bell" {
-  var outfit = wearing([[point(430, 400), point(430, 530)], frame_round_scene])
+  var outfit = wearing([[point(430, 400), point(430, 530)], sky_frame])
   expect outfit.pour(:blue, point(150, 300), Pose.on(0)) == :shape(:scenery)
   expect outfit.add(0, thin([point(150, 535), point(900, 535)])) == :joined(:scenery)
 }

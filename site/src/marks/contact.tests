@@ -1,10 +1,11 @@
 import ../animal/routine { Frame }
 import ../geometry { point }
+import ../testing/doodles { medium }
 import ./attachment { Attachment, choose }
 import ./shapes { ring }
 
 fn judge(path: [Point], frame: Frame = 0) -> Attachment {
-  choose(measure(Stroke.through(:red, :medium, path), Pose.on(frame)))
+  choose(measure(medium(path), Pose.on(frame)))
 }
 
 test "spots, stripes and hats are skin" {

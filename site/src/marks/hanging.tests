@@ -1,19 +1,19 @@
 import math
 import ../animal/routine { Frame, frame_count }
 import ../geometry { Bounds, point }
+import ../testing/doodles { calm, thin }
 
-const calm = Air { wind: 0, drag: 4 }
 const left_tip = point(570, 100)
 const right_tip = point(886, 100)
 
 fn from_horn(path: [Point]) -> Hanging {
   pose = Pose.on(0)
   start = Tie { dot: 0, pin: Pin(:right_horn, path[0], pose) }
-  Hanging.dangle(Stroke.through(:red, :thin, path), start, pose)
+  Hanging.dangle(thin(path), start, pose)
 }
 
 fn between_horns() -> Hanging {
-  (pose, line) = (Pose.on(0), Stroke.through(:red, :thin, [left_tip, right_tip]))
+  (pose, line) = (Pose.on(0), thin([left_tip, right_tip]))
   start = Tie { dot: 0, pin: Pin(:left_horn, left_tip, pose) }
   Hanging.cord(line, start, Tie { dot: 79, pin: Pin(:right_horn, right_tip, pose) })
 }
@@ -27,7 +27,7 @@ fn settled(take hanging: Hanging) -> List<Point> {
 test "a dangle starts as it was drawn" {
   path = [right_tip, point(950, 60), point(990, 120), point(930, 130)]
   shown = from_horn(path).points()
-  for i, at in Stroke.through(:red, :thin, path).points() { expect distance(at, shown[i]) < 0.001 }
+  for i, at in thin(path).points() { expect distance(at, shown[i]) < 0.001 }
 }
 
 test "a dangle ends up straight below its pin, whichever way it was drawn" {

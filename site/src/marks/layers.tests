@@ -1,14 +1,9 @@
 import math { pi }
 import ../animal/routine { Frame }
 import ../geometry { nearest_share, point }
+import ../testing/doodles { breeze, inks_in, thin, wear }
 import ./contact { measure }
-import ./mark { Mark }
-import ./rope { Air }
 import ./shapes { ring }
-
-fn wear(path: [Point], frame: Frame = 0) -> Worn {
-  Worn(Mark { frame, stroke: Stroke.through(:red, :thin, path) })
-}
 
 // The order of the inks, the body and the front legs.
 fn order(worn: Worn) -> List<Text> {
@@ -18,32 +13,35 @@ fn order(worn: Worn) -> List<Text> {
 }
 
 test "one line from a far leg, over the body and down a near leg, is drawn in three layers" {
-  worn = wear([point(612, 460), point(612, 360), point(640, 300), point(560, 300), point(555, 420)])
+  worn = wear(thin([
+    point(612, 460), point(612, 360), point(640, 300), point(560, 300), point(555, 420),
+  ]))
   expect order(worn) == ["far front leg", "ink", "body", "ink", "front leg", "ink"]
 }
 
 test "scenery is behind the buffalo, and a dangle from its belly is in front" {
-  expect order(wear([point(300, 60)])) == ["ink", "far front leg", "body", "front leg"]
-  expect order(wear([point(420, 410), point(420, 490)]))
+  expect order(wear(thin([point(300, 60)]))) == ["ink", "far front leg", "body", "front leg"]
+  expect order(wear(thin([point(420, 410), point(420, 490)])))
     == ["far front leg", "body", "front leg", "ink"]
 }
 
 test "a dangle on a far leg, and a cord between both, stay behind the near legs" {
   (far, far_hind) = (point(612, 480), point(250, 480))
   for path in [[far, point(720, 480)], [far, far_hind]] {
-    expect order(wear(path)) == ["far front leg", "ink", "body", "front leg"]
+    expect order(wear(thin(path))) == ["far front leg", "ink", "body", "front leg"]
   }
 }
 
 test "a cord from a far leg to a near one starts behind the near legs, and ends in front" {
   (far, near) = (point(612, 480), point(535, 480))
   for path in [[far, near], [near, far]] {
-    expect order(wear(path)) == ["far front leg", "ink", "body", "front leg", "ink"]
+    expect order(wear(thin(path))) == ["far front leg", "ink", "body", "front leg", "ink"]
   }
 }
 
 test "a bird is in front of the buffalo" {
-  expect order(wear(ring(point(380, 178), 30))) == ["far front leg", "body", "front leg", "ink"]
+  expect order(wear(thin(ring(point(380, 178), 30))))
+    == ["far front leg", "body", "front leg", "ink"]
 }
 
 test "any scribble can be worn, and all of it is drawn" (
@@ -53,13 +51,15 @@ test "any scribble can be worn, and all of it is drawn" (
   turns: List<(u8, u8)>,
 ) {
   corners = [start] + turns[..min(turns.size, 5)]
-  var worn =
-    wear(corners.map(((x, y)) => point(150.0 + F64(x) * 3.0, 60.0 + F64(y) * 2.0)), frame: frame)
+  var worn = wear(
+    thin(corners.map(((x, y)) => point(150.0 + F64(x) * 3.0, 60.0 + F64(y) * 2.0))),
+    frame: frame,
+  )
   for i, at in worn.points(Pose.on(frame)) {
     expect (at - worn.mark.stroke.dots[i].point()).length() < 0.001
   }
 
-  worn.ride(0.1, Pose.on(later), Air { wind: -200, drag: 1 })
+  worn.ride(0.1, Pose.on(later), breeze)
   shown = inks(worn, Pose.on(later)).flat_map(ink => ink.points)
   again = front_inks(worn, Pose.on(later)).sum(ink => ink.points.size)
   expect shown.size == worn.mark.stroke.dots.size + again and shown.all(at => at.is_finite())
@@ -67,12 +67,13 @@ test "any scribble can be worn, and all of it is drawn" (
 
 test "a round bird is filled in, but a nose ring and a painted circle aren't" {
   centers = [point(380, 178), point(728, 400), point(420, 300)]
-  expect centers.map(at => inks(wear(ring(at, 30)), Pose.on(0))[0].fill is not none)
+  expect centers.map(at => inks(wear(thin(ring(at, 30))), Pose.on(0))[0].fill is not none)
     == [true, false, false]
 }
 
 test "a loop whose ends cross is filled in, but not between its ends, and all its ink is kept" {
-  worn = wear([point(230, 150), point(300, 80), point(260, 40), point(220, 80), point(290, 150)])
+  worn =
+    wear(thin([point(230, 150), point(300, 80), point(260, 40), point(220, 80), point(290, 150)]))
   ink = inks(worn, Pose.on(0))[0]
   expect ink.is_filled_at(point(260, 80)) and not ink.is_filled_at(point(260, 142))
   expect ink.points == worn.mark.stroke.points()
@@ -118,20 +119,18 @@ const hosts: List<(List<Point>, Point)> = [
 // The black first stroke has others joined to it, each in a crayon of its own.
 fn crowded(host: Int, doodles: [(Doodle, u8, u8, u8)], pose: Pose) -> Worn {
   (path, middle) = hosts[host]
-  var worn = Worn(Mark { frame: 0, stroke: Stroke.through(:black, :thin, path) })
+  var worn = wear(thin(path, crayon: :black))
   for i, (doodle, x, y, size) in doodles[..min(doodles.size, 8)] {
     at = middle + point(F64(x % 41) - 20.0, F64(y % 41) - 20.0)
-    added = Stroke.through(Crayon.all[i], :thin, doodle.path(at, 6.0 + F64(size % 48)))
+    added = thin(doodle.path(at, 6.0 + F64(size % 48)), crayon: Crayon.all[i])
     worn.trim([added], Pose.on(0))
   }
 
-  worn.ride(0.1, pose, Air { wind: -200, drag: 1 })
+  worn.ride(0.1, pose, breeze)
   worn
 }
 
-fn shown(worn: Worn, pose: Pose) -> List<Ink> {
-  back_to_front([worn], pose).filter_map(piece => if piece is :ink(ink) { some(ink) } else { none })
-}
+fn shown(worn: Worn, pose: Pose) -> List<Ink> { inks_in(back_to_front([worn], pose)) }
 
 fn would_cover(cover: Ink, ink: Ink) -> Bool {
   cover.fill is some(fill) and ink.points.all(at => is_painted_over(fill.edge, at))
@@ -184,8 +183,8 @@ test "an eye comes forward to its face's layer, but the face goes back for an ey
 
   pose = Pose.on(0)
   var worn = crowded(hosts.size - 1, [], pose)
-  worn.trim([Stroke.through(:blue, :thin, [eye])], pose)
-  worn.trim([Stroke.through(:yellow, :thin, ring(face, 60))], pose)
+  worn.trim([thin([eye], crayon: :blue)], pose)
+  worn.trim([thin(ring(face, 60), crayon: :yellow)], pose)
   joined_to = inks(worn, pose).last_items(2).map(ink => ink.layer)
   expect joined_to[0] != joined_to[1] and joined_to[1] == :on(:near_front_leg)
   expect shown(worn, pose).filter(ink => ink.crayon != :black).map(ink => (ink.crayon, ink.layer))
@@ -215,16 +214,16 @@ test "a cord from a far leg is in front from where it first crosses another part
   from = leg.at(10.0 + F64(spots.0 % 10), 0.5)
   to = other.at(other.length() * F64(spots.1 % 10 + 1) / 11.0, 0.5)
   path = [from, from.mix(to, 0.5) + point(F64(spots.2 % 100), 0), to]
-  var worn = wear(each(path[..], path.reversed()), frame: frame)
+  var worn = wear(thin(each(path[..], path.reversed())), frame: frame)
   :cord(cord) = copy worn.hold else return
   (start, end) = (cord.start.pin.part, cord.end?.pin.part else panic("a cord has two ends"))
 
   touches = measure(worn.mark.stroke, pose).touches
   count = touches.size
   bead = Int(spots.2) % count
-  worn.trim([Stroke.through(:blue, :thin, [worn.points(pose)[bead]])], pose)
+  worn.trim([thin([worn.points(pose)[bead]], crayon: :blue)], pose)
   now = Pose.on(later)
-  worn.ride(0.1, now, Air { wind: -200, drag: 1 })
+  worn.ride(0.1, now, breeze)
   (drawn, points) = (shown(worn, now), worn.points(now))
   for i, at in points {
     expected: Layer = match (start.is_far_leg(), end.is_far_leg()) {

@@ -1,18 +1,15 @@
-import json
 import ../animal/head
 import ../animal/parts { Part }
 import ../geometry { distance, point }
+import ../testing/doodles { breeze, calm, draw, reloaded, thin }
 import ./layers { back_to_front, inks }
 import ./shapes { ring }
 import ./stroke { Dot, Tip }
-import ./worn { brought_up_to_date }
-
-fn Outfit.draw(edit self, path: [Point]) -> Outcome { @add(0, Stroke.through(:red, :thin, path)) }
 
 // The middle of each of the first mark's strokes, once everything has come to rest on a frame.
 fn Outfit.settle_on(edit self, frame: Frame) -> List<Point> {
   pose = Pose.on(frame)
-  for _ in 0..60 { @ride(0.1, pose, Air { wind: 0, drag: 4 }) }
+  for _ in 0..60 { @ride(0.1, pose, calm) }
   inks(@worn[0], pose).map(ink => Bounds.around(ink.points).center())
 }
 
@@ -21,40 +18,40 @@ const ball = ring(point(990, 140), 20)
 
 test "a ball hangs from its string, if the string is drawn first" {
   var outfit = Outfit()
-  expect outfit.draw(string) == :made(:dangle)
-  expect outfit.draw(ball) == :joined(:dangle)
+  expect draw(edit outfit, string) == :made(:dangle)
+  expect draw(edit outfit, ball) == :joined(:dangle)
   expect distance(outfit.settle_on(0)[1], point(890, 240)) < 2.0
 }
 
 test "a string picks up a ball that was drawn first, with the dot inside it" {
   var outfit = Outfit()
-  expect outfit.draw(ball) == :made(:scenery)
-  expect outfit.draw([point(990, 140)]) == :joined(:scenery)
-  expect outfit.draw(string) == :made(:dangle)
+  expect draw(edit outfit, ball) == :made(:scenery)
+  expect draw(edit outfit, [point(990, 140)]) == :joined(:scenery)
+  expect draw(edit outfit, string) == :made(:dangle)
   expect outfit.worn.size == 1
   expect distance(outfit.settle_on(0)[2], point(890, 240)) < 2.0
 }
 
 test "a string is joined where it hangs now, and not where it was drawn" {
   var outfit = Outfit()
-  _ = outfit.draw(string)
+  _ = draw(edit outfit, string)
   _ = outfit.settle_on(0)
-  expect outfit.draw(ball) == :made(:scenery)
-  expect outfit.draw(ring(point(890, 240), 20)) == :joined(:dangle)
+  expect draw(edit outfit, ball) == :made(:scenery)
+  expect draw(edit outfit, ring(point(890, 240), 20)) == :joined(:dangle)
 }
 
 test "a string leaves a large picture where it is" {
   var outfit = Outfit()
-  _ = outfit.draw([point(970, 20), point(970, 400)])
-  _ = outfit.draw(string)
+  _ = draw(edit outfit, [point(970, 20), point(970, 400)])
+  _ = draw(edit outfit, string)
   expect outfit.count(:scenery) == 1 and outfit.count(:dangle) == 1
 }
 
 test "a string leaves a large picture where it is, even if that began with a little stroke" {
   var outfit = Outfit()
-  expect outfit.draw([point(975, 140), point(990, 140)]) == :made(:scenery)
-  expect outfit.draw([point(990, 140), point(990, 560), point(700, 560)]) == :joined(:scenery)
-  expect outfit.draw(string) == :made(:dangle)
+  expect draw(edit outfit, [point(975, 140), point(990, 140)]) == :made(:scenery)
+  expect draw(edit outfit, [point(990, 140), point(990, 560), point(700, 560)]) == :joined(:scenery)
+  expect draw(edit outfit, string) == :made(:dangle)
   expect outfit.count(:scenery) == 1
 }
 
@@ -70,7 +67,7 @@ test "a picture is picked up just if all of it is small, however many strokes it
     from = stroke.end()
   }
 
-  expect outfit.worn.size == 1 and outfit.draw(string) == :made(:dangle)
+  expect outfit.worn.size == 1 and draw(edit outfit, string) == :made(:dangle)
   expect (outfit.count(:scenery) == 0) == (Bounds.around(drawn).longer_side() <= 200.0)
 }
 
@@ -81,7 +78,7 @@ test "a body and two legs make one upright bird, in any order" {
     [point(388, 184), point(388, 208)],
   ]
   var outfit = Outfit()
-  for i in each([0, 1, 2], [1, 0, 2], [1, 2, 0]) { _ = outfit.draw(strokes[i]) }
+  for i in each([0, 1, 2], [1, 0, 2], [1, 2, 0]) { _ = draw(edit outfit, strokes[i]) }
   expect outfit.worn.size == 1 and outfit.count(:bird) == 1
 
   // The back slopes steeply while the buffalo kneels.
@@ -97,31 +94,31 @@ test "a leg that's mostly on the hide, or that has a long foot, still joins its 
   leg: List<Point> =
     each([point(380, 204), point(380, 232)], [point(384, 184), point(384, 206), point(430, 202)])
   var outfit = Outfit()
-  expect outfit.draw(ring(point(380, 188), 20)) == :made(:bird)
-  expect outfit.draw(leg) == :joined(:bird)
+  expect draw(edit outfit, ring(point(380, 188), 20)) == :made(:bird)
+  expect draw(edit outfit, leg) == :joined(:bird)
 }
 
 test "birds that stand side by side stay two, and paint below them stays paint" {
   var outfit = Outfit()
-  expect outfit.draw(ring(point(360, 188), 20)) == :made(:bird)
-  expect outfit.draw(ring(point(404, 188), 20)) == :made(:bird)
-  expect outfit.draw([point(360, 214), point(360, 240)]) == :made(:skin)
+  expect draw(edit outfit, ring(point(360, 188), 20)) == :made(:bird)
+  expect draw(edit outfit, ring(point(404, 188), 20)) == :made(:bird)
+  expect draw(edit outfit, [point(360, 214), point(360, 240)]) == :made(:skin)
 }
 
 test "coloring that slips over the edge of the back is paint, even beside a bird" {
   var coloring = List.filled_by(8, i => point(330.0 + F64(i) * 14.0, 220.0 + F64(i % 2) * 70.0))
   coloring[2].y = 204.0
   var outfit = Outfit()
-  expect outfit.draw(ring(point(380, 188), 20)) == :made(:bird)
-  expect outfit.draw(coloring) == :made(:skin)
+  expect draw(edit outfit, ring(point(380, 188), 20)) == :made(:bird)
+  expect draw(edit outfit, coloring) == :made(:skin)
 }
 
 test "paint on a far leg stays behind the near legs, even beside a bird's long tail" {
   var outfit = Outfit()
-  expect outfit.draw(ring(point(290, 184), 20)) == :made(:bird)
-  expect outfit.draw([point(268, 180), point(110, 200), point(110, 470), point(232, 470)])
+  expect draw(edit outfit, ring(point(290, 184), 20)) == :made(:bird)
+  expect draw(edit outfit, [point(268, 180), point(110, 200), point(110, 470), point(232, 470)])
     == :joined(:bird)
-  _ = outfit.draw([point(244, 470), point(270, 470)])
+  _ = draw(edit outfit, [point(244, 470), point(270, 470)])
   pose = Pose.on(0)
   expect outfit.worn.flat_map(worn => inks(worn, pose)).last()?.layer == :on(:far_hind_leg)
 }
@@ -186,13 +183,13 @@ test "a stroke joins a bird by the fill of its body, when its legs were drawn fi
     thin([point(400, 208), point(400, 180)]),
     thin(ring(point(400, 195), 36)),
   ])
-  expect outfit.draw([point(390, 220), point(410, 220)]) == :joined(:bird)
+  expect draw(edit outfit, [point(390, 220), point(410, 220)]) == :joined(:bird)
 }
 
 test "a pompom goes with its hat" {
   var outfit = Outfit()
-  expect outfit.draw([point(712, 198), point(728, 120), point(744, 198)]) == :made(:skin)
-  expect outfit.draw([point(728, 114)]) == :joined(:skin)
+  expect draw(edit outfit, [point(712, 198), point(728, 120), point(744, 198)]) == :made(:skin)
+  expect draw(edit outfit, [point(728, 114)]) == :joined(:skin)
   expect distance(outfit.settle_on(0)[1], point(728, 114)) < 0.2
   expect outfit.settle_on(540)[1].y > 220.0
 }
@@ -200,7 +197,7 @@ test "a pompom goes with its hat" {
 test "the eraser can't reach scenery that the buffalo hides" {
   var outfit = Outfit()
   at = point(400, 250)
-  _ = outfit.add(540, Stroke.through(:red, :thin, [at]))
+  _ = outfit.add(540, thin([at]))
   expect not outfit.erase(at, Pose.on(0))
   expect outfit.erase(at, Pose.on(540))
   expect outfit.worn.is_empty()
@@ -208,7 +205,7 @@ test "the eraser can't reach scenery that the buffalo hides" {
 
 test "the eraser takes the stripe that's tapped, and not a newer one beside it" {
   var outfit = Outfit()
-  for x in [420.0, 434.0] { _ = outfit.draw([point(x, 270), point(x, 330)]) }
+  for x in [420.0, 434.0] { _ = draw(edit outfit, [point(x, 270), point(x, 330)]) }
   expect outfit.erase(point(420, 298), Pose.on(0))
   expect outfit.worn.map(worn => worn.mark.stroke.end().x) == [434.0]
 }
@@ -236,16 +233,16 @@ test "the eraser takes the nearest ink that's in reach, and the top one of any t
 
 test "where a string lies over newer paint, the eraser takes the string" {
   var outfit = Outfit()
-  expect outfit.draw([point(420, 380), point(420, 490)]) == :made(:dangle)
-  expect outfit.draw([point(400, 396), point(440, 396)]) == :made(:skin)
+  expect draw(edit outfit, [point(420, 380), point(420, 490)]) == :made(:dangle)
+  expect draw(edit outfit, [point(400, 396), point(440, 396)]) == :made(:skin)
   expect outfit.erase(point(420, 396), Pose.on(0)) and outfit.count(:dangle) == 0
 }
 
 test "taking back a trimming leaves its string hanging where it was" {
   var outfit = Outfit()
-  _ = outfit.draw(string)
+  _ = draw(edit outfit, string)
   bare = outfit.marks()
-  _ = outfit.draw(ball)
+  _ = draw(edit outfit, ball)
   _ = outfit.settle_on(0)
   outfit.change_into(bare)
   shown = inks(outfit.worn[0], Pose.on(0))
@@ -261,22 +258,18 @@ test "a stroke that joins paint is exactly where it was drawn on its own frame, 
   var outfit = Outfit()
   face = head.axes(Pose.on(hat_frame).stance)
   hat = [point(-16, -70), point(0, -150), point(16, -70)].map(at => face.place(at))
-  expect outfit.add(hat_frame, Stroke.through(:red, :thin, hat)) == :made(:skin)
+  expect outfit.add(hat_frame, thin(hat)) == :made(:skin)
 
   pose = Pose.on(plume_frame)
   peak = outfit.worn[0].points(pose)[20]
-  plume = Stroke.through(:blue, :thin, [peak, peak + point(F64(lean) / 8.0 - 16.0, -90)])
+  plume = thin([peak, peak + point(F64(lean) / 8.0 - 16.0, -90)], crayon: :blue)
   expect outfit.add(plume_frame, plume) == :joined(:skin)
-  outfit.ride(0.1, Pose.on(later), Air { wind: -200, drag: 1 })
+  outfit.ride(0.1, Pose.on(later), breeze)
 
-  var reloaded = Outfit()
-  reloaded.change_into(json.decode<List<Mark>>(json.encode(outfit.marks())).map(brought_up_to_date))
-  for worn in [outfit.worn[0], reloaded.worn[0]] {
+  for worn in [outfit.worn[0], reloaded(outfit).worn[0]] {
     expect inks(worn, pose).last()?.points == plume.points()
   }
 }
-
-fn thin(path: [Point]) -> Stroke { Stroke.through(:red, :thin, path) }
 
 // A hat with no base, and a pompom that touches its peak.
 fn hat_and_pompom(frame: Frame) -> (Stroke, Stroke) {
@@ -316,8 +309,8 @@ test "a pompom turns with the head" (drawn_on: Frame, seen_on: Frame) {
 
 test "a bead that's joined to the middle of a cord sags with it" {
   var outfit = Outfit()
-  expect outfit.draw([point(570, 100), point(886, 100)]) == :made(:cord)
-  expect outfit.draw([point(728, 100)]) == :joined(:cord)
+  expect draw(edit outfit, [point(570, 100), point(886, 100)]) == :made(:cord)
+  expect draw(edit outfit, [point(728, 100)]) == :joined(:cord)
   expect distance(outfit.settle_on(0)[1], point(728, 156)) < 4.0
 }
 
@@ -407,16 +400,16 @@ test "a shape that's filled in takes in just the scenery that's wholly inside it
 
 test "a face that joins one eye by touching it takes in the other, but not a hair that sticks out" {
   var outfit = Outfit()
-  _ = outfit.draw([point(260, 60), point(260, 10)])
-  for x in [212.0, 308.0] { _ = outfit.draw([point(x, 85)]) }
-  expect outfit.draw(ring(point(260, 85), 50)) == :joined(:scenery)
+  _ = draw(edit outfit, [point(260, 60), point(260, 10)])
+  for x in [212.0, 308.0] { _ = draw(edit outfit, [point(x, 85)]) }
+  expect draw(edit outfit, ring(point(260, 85), 50)) == :joined(:scenery)
   expect outfit.marks().map(mark => mark.trimmings.size) == [0, 2]
 }
 
 test "a picture is left where it is if any of its strokes is outside the shape" {
   var outfit = Outfit()
   _ = outfit.add_whole(0, [thin([point(260, 85)]), thin([point(360, 85)])])
-  expect outfit.draw(ring(point(260, 85), 50)) == :made(:scenery) and outfit.worn.size == 2
+  expect draw(edit outfit, ring(point(260, 85), 50)) == :made(:scenery) and outfit.worn.size == 2
 }
 
 test "scenery is left in the notch of a shape, and in a ring that isn't filled in" {
@@ -431,20 +424,20 @@ test "scenery is left in the notch of a shape, and in a ring that isn't filled i
   )
 
   var outfit = Outfit()
-  expect outfit.draw([dab]) == :made(:scenery)
-  expect outfit.draw(shape) == :made(kind) and outfit.worn.size == 2
+  expect draw(edit outfit, [dab]) == :made(:scenery)
+  expect draw(edit outfit, shape) == :made(kind) and outfit.worn.size == 2
 }
 
 test "an eye that a face takes in goes with it, as it swings on a string or hops as a bird" {
   center = each(point(1020, 140), point(400, 160))
   eye = center + point(20, -15)
   var outfit = Outfit()
-  _ = outfit.draw([eye])
-  if center.x > 1000.0 { _ = outfit.draw(string) }
-  _ = outfit.draw(ring(center, 50))
+  _ = draw(edit outfit, [eye])
+  if center.x > 1000.0 { _ = draw(edit outfit, string) }
+  _ = draw(edit outfit, ring(center, 50))
   expect outfit.worn.size == 1
   for frame in 1..400 {
-    outfit.ride(1.0 / 30.0, Pose.on(frame), Air { wind: -200, drag: 1 })
+    outfit.ride(1.0 / 30.0, Pose.on(frame), breeze)
     [face, dab] = inks(outfit.worn[0], Pose.on(frame)).last_items(2) else panic("one is missing")
     expect (distance(Bounds.around(face.points).center(), dab.points[0]) - 25.0).abs() < 1.0
   }
@@ -467,20 +460,21 @@ test "a stroke joins what it touches, unless it's over 400 units wide or high an
   (up, left) = (point(0, -length), point(-length, 0))
   stroke = thin([from] + each([from + up], [from + left]))
   var outfit = Outfit()
-  expect outfit.draw(path) == :made(kind)
+  expect draw(edit outfit, path) == :made(kind)
   expect outfit.add(0, stroke)
     == if length > 400.0 and kind != :scenery { :made(:scenery) } else { :joined(kind) }
 }
 
 test "a stroke that's long, but no more than 400 units wide and high, still joins a dangle" {
   var outfit = Outfit()
-  _ = outfit.draw(string)
-  expect outfit.draw([point(975, 140), point(1370, 140), point(1370, 535)]) == :joined(:dangle)
+  _ = draw(edit outfit, string)
+  expect draw(edit outfit, [point(975, 140), point(1370, 140), point(1370, 535)])
+    == :joined(:dangle)
 }
 
 test "grass that brushes a newer bell still joins the scenery that it touches" {
   var outfit = Outfit()
-  expect outfit.draw([point(120, 535), point(120, 480)]) == :made(:scenery)
-  expect outfit.draw([point(430, 400), point(430, 530)]) == :made(:dangle)
-  expect outfit.draw([point(100, 535), point(960, 535)]) == :joined(:scenery)
+  expect draw(edit outfit, [point(120, 535), point(120, 480)]) == :made(:scenery)
+  expect draw(edit outfit, [point(430, 400), point(430, 530)]) == :made(:dangle)
+  expect draw(edit outfit, [point(100, 535), point(960, 535)]) == :joined(:scenery)
 }

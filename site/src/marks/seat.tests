@@ -1,8 +1,7 @@
 import ../animal/routine { Frame }
 import ../geometry { distance, point }
-import ./mark { Mark }
+import ../testing/doodles { breeze, medium, wear }
 import ./paint { Pin }
-import ./rope { Air }
 import ./shapes { ring }
 import ./stroke { Tip }
 import ./worn { Worn }
@@ -12,8 +11,6 @@ fn ways_round(corners: [Point]) -> List<List<Point>> {
   paths = List.filled_by(corners.size, start => corners[start..] + corners[..start + 1])
   paths + paths.map(path => path.reversed())
 }
-
-fn medium(path: [Point]) -> Stroke { Stroke.through(:red, :medium, path) }
 
 fn seat_for(corners: [Point]) -> Part? { seat_of(medium(each(ways_round(corners))), Pose.on(0)) }
 
@@ -38,9 +35,9 @@ test "any closed shape that stands on any part is paint, and stays as it was dra
 
   paths = ways_round(base + between + [peak])
   stroke = Stroke.through(:red, tip, paths[Int(way) % paths.size])
-  var worn = Worn(Mark { frame, stroke })
+  var worn = wear(stroke, frame: frame)
   expect worn.kind() == :skin
-  worn.ride(1, pose, Air { wind: -200, drag: 1 })
+  worn.ride(1, pose, breeze)
   expect worn.points(pose) == stroke.points()
 }
 
@@ -87,9 +84,7 @@ test "a ring doesn't sit by its side, and an open shape doesn't sit at all" {
   expect seat_of(medium([point(690, 210), point(728, 100), point(766, 210)]), Pose.on(0)) is none
 }
 
-fn wear(corners: [Point]) -> Worn {
-  Worn(Mark { frame: 0, stroke: medium(each(ways_round(corners))) })
-}
+fn wear_any_way(corners: [Point]) -> Worn { wear(medium(each(ways_round(corners)))) }
 
 // Whether the dot that was drawn nearest to `drawn` keeps its place on a part, in a shake and a
 // nap.
@@ -102,25 +97,25 @@ fn Worn.rides_with(self, part: Part, drawn: Point) -> Bool {
 }
 
 test "a hat that only nearly touches rides with the head" {
-  hat = wear([point(728, 100), point(766, 182), point(690, 182)])
+  hat = wear_any_way([point(728, 100), point(766, 182), point(690, 182)])
   expect hat.kind() == :skin and hat.rides_with(:head, point(728, 100))
 }
 
 test "a wing rides with the back, even if it crosses a horn or nearly touches one" {
   for corner in [point(620, 120), point(542, 130)] {
-    wing = wear([point(440, 230), point(450, 60), corner, point(500, 230)])
+    wing = wear_any_way([point(440, 230), point(450, 60), corner, point(500, 230)])
     expect wing.rides_with(:body, point(450, 60)) and wing.rides_with(:body, corner)
   }
 }
 
 test "a blanket that hangs onto a leg is carried by the back, and its hem by the leg" {
-  blanket = wear([point(310, 440), point(280, 170), point(420, 170), point(420, 330)])
+  blanket = wear_any_way([point(310, 440), point(280, 170), point(420, 170), point(420, 330)])
   expect blanket.rides_with(:body, point(350, 170))
   expect blanket.rides_with(:near_hind_leg, point(310, 440))
 }
 
 test "a little shape with one end of its base on the back is a bird, however it's drawn" {
-  expect wear([point(475, 130), point(510, 188), point(440, 188)]).kind() == :bird
+  expect wear_any_way([point(475, 130), point(510, 188), point(440, 188)]).kind() == :bird
 }
 
 test "any little shape with a corner of its base on the back is a bird" (
@@ -133,7 +128,7 @@ test "any little shape with a corner of its base on the back is a bird" (
   foot = Pose.on(frame).hide(:body).at(7.0 + F64(along) / 18.0, 0)
   base = point((40.0 + F64(width) / 12.0) * (if faces_left { -1.0 } else { 1.0 }), 0)
   paths = ways_round([foot, foot + base, foot + base / 2.0 - point(0, 100)])
-  expect Worn(Mark { frame, stroke: medium(paths[Int(way) % paths.size]) }).kind() == :bird
+  expect wear(medium(paths[Int(way) % paths.size]), frame: frame).kind() == :bird
 }
 
 // Goes once round a shape from any place on its edge, and then on for up to 40 units more.
@@ -167,13 +162,13 @@ test "any shape that stands on any part is paint, however far up to 40 units its
   path = overshot(if is_backward { corners.reversed() } else { corners }, start, extra)
   stroke = Stroke.through(:red, tip, path)
   expect seat_of(stroke, pose) is not none
-  expect Worn(Mark { frame, stroke }).kind() == :skin
+  expect wear(stroke, frame: frame).kind() == :skin
 }
 
 test "a party hat rides with the head from each of 64 starting points, with 24 or 40 units too many" {
   corners = [point(728, 100), point(766, 205), point(690, 205)]
   path = overshot(each(corners, corners.reversed()), u8(each(0..64) * 4), each(24, 40))
-  hat = Worn(Mark { frame: 0, stroke: medium(path) })
+  hat = wear(medium(path))
   expect hat.kind() == :skin and hat.rides_with(:head, corners[0])
 }
 
@@ -198,5 +193,5 @@ test "a little ring on the back is a bird, however far up to 40 units its line r
   extra: u8,
 ) {
   stroke = medium(overshot(ring(point(380, 178), 30)[1..], start, extra))
-  expect stroke.is_loop() and Worn(Mark { frame: 0, stroke }).kind() == :bird
+  expect stroke.is_loop() and wear(stroke).kind() == :bird
 }

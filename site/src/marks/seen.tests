@@ -1,8 +1,8 @@
 import ../animal/routine { Frame }
 import ../geometry { point }
+import ../testing/doodles { breeze, thin, wear }
 import ./layers { inks }
 import ./mark { Mark }
-import ./rope { Air }
 import ./shapes { ring }
 import ./stroke { Stroke, Tip }
 
@@ -18,10 +18,7 @@ fn Doodle.worn(self, middle: Point) -> Worn {
   }
 
   stroke = Stroke.through(:red, @tip, path)
-  Worn(Mark {
-    frame: 0,
-    stroke: Stroke { ..stroke, poured: if @is_ring { :yellow } else { none } },
-  })
+  wear(Stroke { ..stroke, poured: if @is_ring { :yellow } else { none } })
 }
 
 // Takes the color out of each shape in turn, and looks at every `stride`th dot of the newer paint.
@@ -80,18 +77,15 @@ test "nor does it in a pile of colors, where the outer ones are cut by the parts
 }
 
 test "a stripe across two colors shows on both, where the leg that they lie on swings under it" {
-  wear: List<(List<Point>, Bool)> = [
+  lines: List<(List<Point>, Bool)> = [
     (ring(point(510, 335), 65), true),
     (ring(point(550, 305), 24), true),
     ([point(535, 240), point(535, 316), point(510, 325), point(510, 362)], false),
   ]
-  marks = wear.map(((path, is_poured)) => Worn(Mark {
-    frame: 0,
-    stroke: Stroke {
-      ..Stroke.through(:red, :thick, path),
-      poured: if is_poured { :yellow } else { none },
-    },
-  }))
+  marks = lines.map(((path, is_poured)) => {
+    stroke = Stroke.through(:red, :thick, path)
+    wear(Stroke { ..stroke, poured: if is_poured { :yellow } else { none } })
+  })
 
   var times_over_leg = 0
   for frame in 0..80 by 2 {
@@ -105,16 +99,12 @@ test "a stripe across two colors shows on both, where the leg that they lie on s
 }
 
 test "a cord is taken between its dots, however far it's stretched" (later: Frame) {
-  var cord = Worn(Mark {
-    frame: 540,
-    stroke: Stroke.through(:red, :thin, [
-      point(728, 480), point(728, 525), point(560, 525), point(560, 490),
-    ]),
-  })
+  var cord =
+    wear(thin([point(728, 480), point(728, 525), point(560, 525), point(560, 490)]), frame: 540)
 
   expect cord.kind() == :cord
   pose = Pose.on(later)
-  cord.ride(0.1, pose, Air { wind: -200, drag: 1 })
+  cord.ride(0.1, pose, breeze)
   dots = cord.points(pose)
   for i in 1..dots.size by 5 {
     expect mark_seen_at([cord], dots[i - 1].mix(dots[i], 0.5), 0, pose) == 0
@@ -122,7 +112,7 @@ test "a cord is taken between its dots, however far it's stretched" (later: Fram
 }
 
 test "where no mark is seen, the eraser still reaches 12 units from a dot, and no farther" {
-  dab = Worn(Mark { frame: 0, stroke: Stroke.through(:red, :thin, [point(400, 300)]) })
+  dab = wear(thin([point(400, 300)]))
   expect [14.9, 15.1].map(gap => mark_seen_at([dab], point(400.0 + gap, 300), 12, Pose.on(0)))
     == [some(0), none]
 }

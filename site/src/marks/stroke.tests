@@ -1,19 +1,19 @@
-fn red(path: [Point]) -> Stroke { Stroke.through(:red, :thin, path) }
+import ../testing/doodles { thin }
 
 test "a quick line and a slow one have the same dots" {
-  quick = red([point(0, 0), point(13, 0)])
+  quick = thin([point(0, 0), point(13, 0)])
   expect quick.points() == [point(0, 0), point(4, 0), point(8, 0), point(12, 0)]
-  expect red(List.filled_by(14, x => point(F64(x), 0))) == quick
+  expect thin(List.filled_by(14, x => point(F64(x), 0))) == quick
 }
 
 test "a loop has to come back to its start, and go somewhere first" {
-  expect red([point(0, 0), point(40, 0), point(20, 30), point(2, 3)]).is_loop()
-  expect not red([point(0, 0), point(40, 0), point(20, 30)]).is_loop()
-  expect not red([point(0, 0), point(9, 0)]).is_loop()
+  expect thin([point(0, 0), point(40, 0), point(20, 30), point(2, 3)]).is_loop()
+  expect not thin([point(0, 0), point(40, 0), point(20, 30)]).is_loop()
+  expect not thin([point(0, 0), point(9, 0)]).is_loop()
 }
 
 test "strokes are drawn one after another" {
-  line = red([point(0, 0), point(12, 0)])
+  line = thin([point(0, 0), point(12, 0)])
   expect partly_drawn([line, line], 0).is_empty()
   expect partly_drawn([line, line], 0.75).map(stroke => stroke.dots.size) == [4, 2]
 }
@@ -35,7 +35,7 @@ fn is_closed_by_model(points: [Point]) -> Bool {
 test "a line is closed just if it meets itself with up to 40 units left off each end" (
   corners: List<(u8, u8)>,
 ) {
-  line = red([point(30, 30)] + corners.map(((x, y)) => point(F64(x % 80), F64(y % 80))))
+  line = thin([point(30, 30)] + corners.map(((x, y)) => point(F64(x % 80), F64(y % 80))))
   expect line.is_loop() == is_closed_by_model(line.points())
 }
 
@@ -43,5 +43,5 @@ test "a balloon that's drawn in one line is closed if its string is 56 units lon
   balloon: List<Point> = [point(0, 0), point(24, -32), point(0, -64), point(-24, -32), point(0, 0)]
   (string, is_closed) = each((56.0, true), (60.0, false))
   path = [point(0, string)] + balloon
-  expect red(each(path, path.reversed())).is_loop() == is_closed
+  expect thin(each(path, path.reversed())).is_loop() == is_closed
 }

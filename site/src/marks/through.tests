@@ -1,9 +1,9 @@
 import ../animal/routine { Frame }
-import ../geometry { Point, distance_to_line, encloses, point }
+import ../geometry { distance_to_line, encloses, point }
+import ../testing/doodles { inks_in, thin, wear }
 import ./layers { Layer, Run, back_to_front }
-import ./mark { Mark }
 import ./shapes { ring }
-import ./stroke { Crayon, Stroke }
+import ./stroke { Crayon }
 import ./worn { Worn }
 
 // Rings round the shoulder, where they can be on the body, both front legs, an ear and the head.
@@ -12,9 +12,8 @@ fn crowded(rings: [(u8, u8, u8)]) -> List<Worn> {
   List.filled_by(min(rings.size, 8), i => {
     (x, y, size) = rings[i]
     center = point(540.0 + F64(x % 110), 290.0 + F64(y % 130))
-    stroke = Stroke.through(Crayon.all[i], :thin, ring(center, 5.0 + F64(size % 120)))
     poured = if size % 2 == 0 { some(Crayon.white) } else { none }
-    Worn(Mark { frame: 0, stroke: Stroke { ..stroke, poured } })
+    wear(thin(ring(center, 5.0 + F64(size % 120)), crayon: Crayon.all[i], poured: poured))
   })
 }
 
@@ -111,8 +110,7 @@ test "rings that are nested or piled across several layers are each drawn only o
   (growth, spread) = each((3.0, 0.0), (-3.0, 0.0), (0.0, 100.0))
   marks = List.filled_by(40, i => {
     center = point(560, 290) + point(F64(i * 7).sin(), F64(i * 3).cos() / 2.0) * spread
-    stroke = Stroke.through(:red, :thin, ring(center, 70.0 + F64(i - 20) * growth))
-    Worn(Mark { frame: 0, stroke: Stroke { ..stroke, poured: :white } })
+    wear(thin(ring(center, 70.0 + F64(i - 20) * growth), poured: :white))
   })
 
   pieces = back_to_front(marks, Pose.on(0))
@@ -134,20 +132,18 @@ test "a color whose line is on a far leg comes before both near legs, whatever e
 
 test "a pale fill still hides another mark's paint, whatever is poured elsewhere" {
   pose = Pose.on(0)
-  dab = Worn(Mark { frame: 0, stroke: Stroke.through(:blue, :thin, [point(430, 300)]) })
-  var pale = Worn(Mark { frame: 0, stroke: Stroke.through(:red, :thin, [point(400, 300)]) })
-  pale.trim([Stroke.through(:red, :thin, ring(point(430, 300), 20))], pose)
-  var poured =
-    Worn(Mark { frame: 0, stroke: Stroke.through(:green, :thin, ring(point(300, 270), 20)) })
+  dab = wear(thin([point(430, 300)], crayon: :blue))
+  var pale = wear(thin([point(400, 300)]))
+  pale.trim([thin(ring(point(430, 300), 20))], pose)
+  var poured = wear(thin(ring(point(300, 270), 20), crayon: :green))
   poured.pour(0, :white)
-  crayons = back_to_front([dab, pale, poured], pose)
-    .filter_map(piece => if piece is :ink(ink) { some(ink.crayon) } else { none })
+  crayons = inks_in(back_to_front([dab, pale, poured], pose)).map(ink => ink.crayon)
   expect crayons == [:blue, :red, :red, :green, :green]
 }
 
 test "paint that's behind the head stays behind it, inside a shape that's poured on the face" {
   pose = Pose.on(0)
-  face = Stroke { ..Stroke.through(:red, :thin, ring(point(728, 290), 45)), poured: :white }
+  face = thin(ring(point(728, 290), 45), poured: :white)
   neck = Ink {
     layer: :on(:body),
     crayon: :blue,
@@ -157,20 +153,15 @@ test "paint that's behind the head stays behind it, inside a shape that's poured
     is_paint: true,
   }
 
-  pieces = back_to_front([Worn(Mark { frame: 0, stroke: face })], pose) + [Piece.ink(neck)]
+  pieces = back_to_front([wear(face)], pose) + [Piece.ink(neck)]
   drawn = as_drawn(pieces.sorted_by(piece => piece.depth()))
   last = drawn.find_last_where(piece => piece == :ink(neck)) else panic("it isn't drawn")
   expect drawn[last..].has(Piece.hide(:head))
 }
 
-fn paint(crayon: Crayon, path: [Point], poured: Crayon? = none) -> Worn {
-  Worn(Mark { frame: 0, stroke: Stroke { ..Stroke.through(crayon, :thin, path), poured } })
-}
-
 // The other crayons that are drawn after the color which has a red line.
 fn seen_in_red(marks: [Worn]) -> List<Crayon> {
-  inks = as_drawn(back_to_front(marks, Pose.on(0)))
-    .filter_map(piece => if piece is :ink(ink) { some(ink) } else { none })
+  inks = inks_in(as_drawn(back_to_front(marks, Pose.on(0))))
   red = inks.find_where(ink => ink.is_poured_paint() and ink.crayon == :red)
     else panic("it isn't there")
   Set.of(inks[red..].map(ink => ink.crayon).filter(crayon => crayon != :red)).into_list()
@@ -179,9 +170,9 @@ fn seen_in_red(marks: [Worn]) -> List<Crayon> {
 test "a stripe that a newer color covers doesn't come back in an older one that's inside that" {
   (spot, stripe) = (ring(point(400, 300), 20), [point(300, 300), point(500, 300)])
   marks = [
-    paint(:red, spot, poured: :white),
-    paint(:blue, stripe),
-    paint(:green, ring(point(400, 300), 50), poured: :pink),
+    wear(thin(spot, poured: :white)),
+    wear(thin(stripe, crayon: :blue)),
+    wear(thin(ring(point(400, 300), 50), crayon: :green, poured: :pink)),
   ]
   expect seen_in_red(marks) == [:green]
 }
@@ -189,15 +180,15 @@ test "a stripe that a newer color covers doesn't come back in an older one that'
 test "a newer shape that's poured over a blanket's edge keeps the older eye that's inside it" {
   (blanket, eye) = (ring(point(510, 335), 65), [point(440, 320), point(456, 320)])
   marks = [
-    paint(:blue, eye),
-    paint(:red, blanket, poured: :white),
-    paint(:green, ring(point(448, 320), 25), poured: :pink),
+    wear(thin(eye, crayon: :blue)),
+    wear(thin(blanket, poured: :white)),
+    wear(thin(ring(point(448, 320), 25), crayon: :green, poured: :pink)),
   ]
   expect seen_in_red(marks) == [:green, :blue] and seen_in_red(marks[..2]) == []
 }
 
 test "a new stroke shows on its own mark's color, even in a save that has no turns" {
-  var blanket = paint(:red, ring(point(510, 335), 65), poured: :white)
-  blanket.trim([Stroke.through(:blue, :thin, [point(420, 320), point(470, 320)])], Pose.on(0))
+  var blanket = wear(thin(ring(point(510, 335), 65), poured: :white))
+  blanket.trim([thin([point(420, 320), point(470, 320)], crayon: :blue)], Pose.on(0))
   expect seen_in_red([blanket]) == [:blue]
 }

@@ -1,6 +1,7 @@
 import json
 import ../animal/routine { Frame, frame_count }
 import ../geometry { point }
+import ../testing/doodles { breeze, medium, thin, wear }
 
 // A first stroke, where a dot was added to it on frame 0, and what the page saved for that dot
 // before shapes could sit. Each row says what kind the mark was then.
@@ -43,7 +44,7 @@ fn open_saved(text: Str) -> Worn { Worn(brought_up_to_date(json.decode<Mark>(tex
 
 test "whatever was joined to a saved mark opens where it was drawn, and does so again" {
   (path, drawn_at, (dot, x, y)) = each(old_saves)
-  first = json.encode(Stroke.through(:red, :medium, path))
+  first = json.encode(medium(path))
   joined = `{"crayon":"blue","tip":"medium","dots":[{"x":` + "{x}" + `,"y":` + "{y}" + `}]}`
   var saved = `{"frame":0,"stroke":`
     + first
@@ -69,16 +70,16 @@ test "a line to or from any part stays on that bit of skin, and in one piece" (
   drawn = Pose.on(drawn_on)
   aim = drawn.hide(part).at(1.0 + (drawn.hide(part).length() - 2.0) * F64(along) / 255.0, 0.5)
   path = if is_drawn_toward { [point(aim.x, -700), aim] } else { [aim, point(aim.x, -700)] }
-  stroke = Stroke.through(:red, :thin, path)
+  stroke = thin(path)
   (root, next) = if is_drawn_toward { (stroke.dots.size - 1, stroke.dots.size - 2) } else { (0, 1) }
-  var worn = Worn(Mark { frame: drawn_on, stroke })
+  var worn = wear(stroke, frame: drawn_on)
   expect worn.kind() == :dangle
 
   at = stroke.dots[root].point()
   skin = Pin(drawn.part_at(at, reach: stroke.reach()) else panic("it missed"), at, drawn)
   for step in 1..=30 {
     pose = Pose.on((drawn_on + step) % frame_count)
-    worn.ride(1.0 / 30.0, pose, Air { wind: -200, drag: 1 })
+    worn.ride(1.0 / 30.0, pose, breeze)
     points = worn.points(pose)
     expect points[root] == skin.at(pose)
     expect distance(points[root], points[next]) < stroke.tip.width * 2.0
@@ -98,10 +99,10 @@ test "a wing on any part keeps all that's in the air, whatever it crosses and ei
   from = root.at(root.length() * (0.3 + F64(along) / 850.0), 0.5)
   to = root.at(root.length() * 0.9, 0.5)
   path: List<Point> = [from, over.at(over.length() / 2.0, 0.5), point(to.x, -1500), to]
-  stroke = Stroke.through(:red, :thin, each(path, path.reversed()))
+  stroke = thin(each(path, path.reversed()))
   touches = measure(stroke, pose).touches
   if stroke.is_loop() or touches.first() != touches.last() { return }
-  :skin(paint) = Worn(Mark { frame, stroke }).hold else panic("it isn't paint")
+  :skin(paint) = wear(stroke, frame: frame).hold else panic("it isn't paint")
   for i, touch in touches {
     expect paint.pins[i].part == if touch is none { touches[0] } else { touch }
   }
@@ -112,9 +113,9 @@ test "a line that's mostly on the hide still leaves a slip with the part that it
     point(300, 300), point(560, 300), point(590, 160), point(560, 130), point(500, 230),
     point(300, 330),
   ]
-  stroke = Stroke.through(:red, :medium, path)
+  stroke = medium(path)
   touches = measure(stroke, Pose.on(0)).touches
-  :skin(paint) = Worn(Mark { frame: 0, stroke }).hold else panic("it isn't paint")
+  :skin(paint) = wear(stroke).hold else panic("it isn't paint")
   past_horn = (touches.find_last_where(touch => touch == :left_horn) else panic("it missed")) + 1
   expect touches[past_horn] is none and paint.pins[past_horn].part == :left_horn
 }

@@ -1,0 +1,55 @@
+// Strokes, marks and outfits that are made without the page, and paths that several tests draw.
+import json
+import ../animal/routine { Frame }
+import ../geometry { Point, point }
+import ../marks/layers { Ink, Piece }
+import ../marks/mark { Mark }
+import ../marks/outfit { Outcome, Outfit }
+import ../marks/rope { Air }
+import ../marks/stroke { Crayon, Stroke }
+import ../marks/worn { Worn, brought_up_to_date }
+
+pub const calm = Air { wind: 0, drag: 4 }
+pub const breeze = Air { wind: -200, drag: 1 }
+
+// A closed hat that sits on the head.
+pub const party_hat = [point(690, 205), point(728, 100), point(766, 205), point(690, 205)]
+
+// A frame round the whole buffalo, which makes a sky when it's poured into.
+pub const sky_frame = box(point(110, 30), 850, 530)
+
+pub fn box(corner: Point, width: F64, height: F64) -> List<Point> {
+  corners = [point(0, 0), point(width, 0), point(width, height), point(0, height), point(0, 0)]
+  corners.map(at => corner + at)
+}
+
+pub fn thin(path: [Point], crayon: Crayon = :red, poured: Crayon? = none) -> Stroke {
+  Stroke { ..Stroke.through(crayon, :thin, path), poured }
+}
+
+pub fn medium(path: [Point], crayon: Crayon = :red) -> Stroke {
+  Stroke.through(crayon, :medium, path)
+}
+
+pub fn wear(stroke: Stroke, frame: Frame = 0) -> Worn { Worn(Mark { frame, stroke }) }
+
+// Each path is a mark of its own, on the first frame.
+pub fn wearing(paths: [List<Point>]) -> Outfit {
+  var outfit = Outfit()
+  outfit.change_into(paths.map(path => Mark { frame: 0, stroke: thin(path) }))
+  outfit
+}
+
+// Draws a thin red line on the first frame.
+pub fn draw(edit outfit: Outfit, path: [Point]) -> Outcome { outfit.add(0, thin(path)) }
+
+// The marks of an outfit, once they've been saved and opened again.
+pub fn reloaded(outfit: Outfit) -> Outfit {
+  var opened = Outfit()
+  opened.change_into(json.decode<List<Mark>>(json.encode(outfit.marks())).map(brought_up_to_date))
+  opened
+}
+
+pub fn inks_in(pieces: [Piece]) -> List<Ink> {
+  pieces.filter_map(piece => if piece is :ink(ink) { some(ink) } else { none })
+}
