@@ -4,7 +4,9 @@ import ./animal/pose { Pose }
 import ./animal/routine { Frame }
 import ./geometry { point }
 import ./marks/shapes { ring }
-import ./testing/child { begin_line, counts, draw_in, frame, go_to, open_bare, remark, seen_at }
+import ./testing/child {
+  begin_line, counts, draw_in, draw_line, frame, go_to, open_bare, remark, seen_at,
+}
 import ./testing/colors { black, blue, green, red }
 import ./testing/places { carried }
 
@@ -54,4 +56,20 @@ test "a line that runs out of a bird is paint" {
   tab = open_with_bird()
   draw_in(tab, "Green", [point(400, 215), point(400, 300)])
   expect counts(tab) == "1 0 0 1 0" and seen_at(tab, point(400, 280)) == green
+}
+
+test "a bird is seen to hop when the buffalo shakes" {
+  tab = open_bare()
+  draw_line(tab, [point(380, 206), point(350, 166), point(410, 166), point(380, 206)])
+  above = point(380, 145)
+  sky = seen_at(tab, above)
+  tab.click("Shake")
+  expect sky != red
+  var seen = List<Text>()
+  for _ in 0..35 {
+    wait(100ms)
+    seen.push(seen_at(tab, above))
+  }
+
+  expect seen.has(red)
 }

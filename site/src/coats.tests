@@ -1,6 +1,6 @@
-// How coats look, in the canvas's pixels.
+// The coats that the bucket gives the buffalo's parts, and how they look.
 import json
-import test_tabs { BrowserTab }
+import test_tabs { BrowserTab, open_tab, wait }
 import ./animal/head
 import ./animal/parts { Part }
 import ./animal/pose { Pose }
@@ -10,9 +10,9 @@ import ./draw/shades { shades_of }
 import ./geometry { Point, point }
 import ./marks/coats { Coats }
 import ./marks/stroke { Crayon }
-import ./testing/child { all_seen_at, draw_in, go_to, open_bare, pour, seen_at }
-import ./testing/colors { gray, hair_gray, pink, red, yellow }
-import ./testing/places { is_clear_of }
+import ./testing/child { all_seen_at, counts, draw_in, go_to, open_bare, pour, reopen, seen_at }
+import ./testing/colors { blue, gray, hair_gray, pink, red, yellow }
+import ./testing/places { cheek, flank, is_clear_of, shin }
 
 with test_tabs
 
@@ -158,4 +158,32 @@ test "a coat on a leg or the body cuts off no paint just above the leg" {
   for x in [505.0, 515.0, 560.0, 615.0] {
     expect [314.0, 320.0, 327.0].all(y => seen_at(tab, point(x, y)) == red)
   }
+}
+
+test "a coat is one step, isn't a mark, and is kept for a reload and a second tab" {
+  set_time_limit(120s)
+  tab = open_bare()
+  pour(tab, "Pink", flank)
+  expect seen_at(tab, flank) == pink and seen_at(tab, point(300, 280)) == pink
+  expect seen_at(tab, cheek) == gray and seen_at(tab, shin) == gray
+  expect counts(tab) == "0 0 0 0 0" and tab.is_enabled("Wash")
+
+  pour(tab, "Pink", flank)
+  pour(tab, "Pink", point(150, 150))
+  tab.click("Undo")
+  wait(200ms)
+  expect seen_at(tab, flank) == gray and tab.is_disabled("Undo")
+
+  tab.click("Redo")
+  reopen(tab)
+  expect seen_at(tab, flank) == pink
+  second = open_tab("/")
+  second.set_frame_rate(10)
+  wait(200ms)
+  expect seen_at(second, flank) == pink
+
+  // A new coat replaces it in both, and neither tab can undo the other's work.
+  pour(tab, "Red", cheek)
+  pour(second, "Blue", flank)
+  expect seen_at(tab, flank) == blue and seen_at(second, flank) == blue and tab.is_disabled("Undo")
 }

@@ -1,4 +1,4 @@
-// The eraser takes the mark that's seen, as a child tries it on the page.
+// What the eraser takes. lit.tests has what it lights first.
 import random
 import test_tabs { BrowserTab, wait }
 import ./animal/pose { Pose }
@@ -12,11 +12,12 @@ import ./marks/shapes { ring }
 import ./marks/stroke { Crayon, Stroke, Tip }
 import ./marks/worn { Worn }
 import ./testing/child {
-  camera_of, color_of, counts, draw_in, draw_line, go_to, open_bare, point_at, pour, save_marks,
-  seen_at,
+  begin_line, camera_of, color_of, counts, draw_in, draw_line, go_to, open_bare, point_at, pour,
+  save_marks, seen_at,
 }
-import ./testing/colors { red, teal }
+import ./testing/colors { blue, gray, pink, red, teal }
 import ./testing/doodles { calm, sky_frame, thin }
+import ./testing/places { cheek, flank }
 
 with test_tabs
 
@@ -128,4 +129,89 @@ test "wherever the canvas shows a mark's crayon, the eraser would take that mark
   }
 
   expect times_seen > 300
+}
+
+test "the eraser takes the top mark at a tap, and each one that it's rubbed over" {
+  tab = open_bare()
+  draw_line(tab, [point(360, 300), point(480, 300)])
+  draw_line(tab, [point(420, 360)])
+  draw_in(tab, "Blue", [point(420, 270), point(420, 320)])
+  tab.click("Eraser")
+  draw_line(tab, [point(420, 300), point(423, 301)])
+  expect counts(tab) == "2 0 0 0 0" and seen_at(tab, point(420, 300)) == red
+  draw_line(tab, [point(420, 260), point(420, 300), point(420, 360)])
+  expect counts(tab) == "0 0 0 0 0"
+
+  // Picking a color puts the eraser down.
+  tab.click("Red")
+  draw_line(tab, [point(420, 300)])
+  expect counts(tab) == "1 0 0 0 0"
+}
+
+test "a quick swipe of the eraser takes a stripe that it crosses" {
+  tab = open_bare()
+  draw_line(tab, [point(420, 270), point(420, 330)])
+  tab.click("Eraser")
+  draw_line(tab, [point(380, 300), point(460, 300)])
+  expect counts(tab) == "0 0 0 0 0"
+}
+
+test "the eraser takes the marks along its way and no others, at any speed and either way" {
+  set_time_limit(120s)
+  (from, to) = each((point(290, 250), point(560, 340)), (point(560, 340), point(290, 250)))
+  moves = each(1, 3, 40)
+  on_the_way = [0.1, 0.28, 0.45, 0.6, 0.83, 1.0].map(share => from.mix(to, share))
+  beside = on_the_way.map(at => at - point(0, 22))
+  dabs = (on_the_way + beside).map(at => Mark { frame: 0, stroke: thin([at]) })
+
+  tab = open_bare()
+  save_marks(tab, dabs)
+  tab.click("Eraser")
+  draw_line(tab, List.filled_by(moves + 1, i => from.mix(to, F64(i) / F64(moves))))
+  expect counts(tab) == "6 0 0 0 0" and beside.all(at => seen_at(tab, at) == red)
+}
+
+test "the eraser finds paint where it is now, and not where it was drawn" {
+  tab = open_bare()
+  draw_line(tab, [point(400, 260), point(480, 260)])
+  go_to(tab, 540)
+  tab.click("Eraser")
+  draw_line(tab, [point(440, 260)])
+  expect counts(tab) == "1 0 0 0 0"
+  draw_line(tab, [point(440, 372)])
+  expect counts(tab) == "0 0 0 0 0"
+}
+
+test "the eraser takes a coat only if it takes no mark, and each is one step" {
+  set_time_limit(120s)
+  (on_line, above) = (point(440, 300), point(440, 250))
+  tab = open_bare()
+  draw_line(tab, [point(400, 300), point(480, 300)])
+  pour(tab, "Blue", on_line)
+  expect seen_at(tab, on_line) == red and seen_at(tab, above) == blue
+
+  tab.click("Eraser")
+  draw_line(tab, each([above, on_line], [on_line, above]))
+  expect counts(tab) == "0 0 0 0 0" and seen_at(tab, on_line) == blue
+  for _ in 0..2 { draw_line(tab, [on_line]) }
+  expect seen_at(tab, on_line) == gray
+  for color in [blue, red] {
+    tab.click("Undo")
+    wait(200ms)
+    expect seen_at(tab, on_line) == color and seen_at(tab, above) == blue
+  }
+}
+
+test "the eraser takes the coat where it was pressed, when it's lifted, and no other" {
+  set_time_limit(120s)
+  tab = open_bare()
+  for at in [flank, cheek] { pour(tab, "Pink", at) }
+  tab.click("Eraser")
+  draw_line(tab, [point(430, 100), flank])
+  begin_line(tab, [cheek, flank])
+  wait(200ms)
+  expect seen_at(tab, cheek) == pink and seen_at(tab, flank) == pink
+  tab.pointer_up()
+  wait(200ms)
+  expect seen_at(tab, cheek) == gray and seen_at(tab, flank) == pink
 }

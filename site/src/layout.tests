@@ -1,7 +1,7 @@
-// What's in the window without scrolling.
+// Where the scene and the controls are, in windows of many sizes.
 import test_tabs { BrowserTab, css, open_blank_tab, wait }
 import ./geometry { point }
-import ./testing/child { canvas, counts, pixel, seen_at }
+import ./testing/child { canvas, counts, draw_line, open_bare, pixel, seen_at }
 import ./testing/colors { red }
 
 with test_tabs
@@ -74,4 +74,45 @@ test "on a phone on its side, no control covers another, and all can be scrolled
   tab.scroll_by(css(".tools"), 0, 2000)
   wait(1s)
   expect tab.bounding_boxes(css("button")).all(box => box.y + box.height <= F64(height) + 1.0)
+}
+
+test "it fits phones and tablets, and a line lands under the pointer on each" {
+  (width, height) = each((360, 740), (844, 390), (820, 1180))
+  tab = open_bare()
+  tab.resize(width, height, pixel_ratio: 2.0)
+  expect not tab.overflows_horizontally(css("html"))
+  draw_line(tab, [point(400, 300), point(480, 300)])
+  expect counts(tab) == "1 0 0 0 0" and seen_at(tab, point(440, 300)) == red
+}
+
+test "the frame's number is clear of the buttons on a small phone that's on its side" {
+  tab = open_bare()
+  tab.resize(667, 375)
+  expect not tab.bounding_box("Lie down").overlaps(tab.bounding_box(css(".frame")))
+}
+
+test "nothing on the timeline overlaps or sticks out, in a window of any width" {
+  set_time_limit(120s)
+  height = each(375, 600, 900)
+  tab = open_bare()
+  for width in 320..=1100 by 30 {
+    tab.resize(width, height)
+    boxes = tab.bounding_boxes(css(".timeline :is(button, input, p)"))
+    for i, box in boxes { expect boxes[..i].all(other => not other.overlaps(box)) }
+    expect boxes.size == 6 and not tab.overflows_horizontally(css(".timeline"))
+  }
+}
+
+test "the bucket is beside the eraser, and in view, on phones and larger screens" {
+  set_time_limit(120s)
+  tab = open_bare()
+  for (width, height) in [
+    (320, 700), (360, 740), (667, 375), (844, 390), (820, 1180), (1280, 640),
+  ] {
+    tab.resize(width, height)
+    (eraser, bucket) = (tab.bounding_box("Eraser"), tab.bounding_box("Bucket"))
+    expect bucket.y == eraser.y and 0.0 < bucket.x - eraser.x - eraser.width < 10.0
+    expect bucket.width >= 44.0 and bucket.y + bucket.height <= F64(height)
+    expect not tab.overflows_horizontally(css("html"))
+  }
 }

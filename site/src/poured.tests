@@ -1,19 +1,15 @@
 // Shapes that the bucket has filled, as a child sees them on the page.
-import test_tabs { BrowserTab, open_tab, wait }
+import test_tabs { open_tab, wait }
 import ./animal/pose { Pose }
 import ./draw/buffalo { outline_color }
-import ./draw/shades { shades_of }
-import ./geometry { Point, point }
-import ./marks/mark { Mark }
+import ./geometry { point }
 import ./marks/shapes { ring }
 import ./testing/child {
-  counts, draw_in, draw_line, go_to, open_bare, pour, remark, reopen, save_marks, seen_at,
+  counts, draw_in, draw_line, go_to, open_bare, pour, remark, reopen, seen_at,
 }
-import ./testing/colors {
-  beak_orange, black, blue, gray, green, orange, purple, red, white, yellow,
-}
-import ./testing/doodles { medium, party_hat, sky_frame, thin, wear }
-import ./testing/places { carried, is_well_on }
+import ./testing/colors { beak_orange, black, blue, gray, green, orange, purple, red, yellow }
+import ./testing/doodles { party_hat, sky_frame }
+import ./testing/places { carried }
 
 with test_tabs
 
@@ -56,35 +52,6 @@ test "a frame is poured behind the buffalo, and an open saddle is ignored" {
   expect seen_at(tab, beside) == blue and seen_at(second, beside) == blue
 }
 
-test "a ring on a far leg is solid on a coat, and all of it passes behind the near leg" {
-  set_time_limit(120s)
-  middle = point(612, 465)
-  tab = open_bare()
-  pour(tab, "Teal", point(612, 470))
-  draw_in(tab, "Red", ring(middle, 14))
-  pour(tab, "Yellow", middle)
-  expect seen_at(tab, middle) == yellow and seen_at(tab, middle - point(0, 14)) == red
-  expect seen_at(tab, middle - point(0, 30)) == shades_of(:teal).far
-
-  var times_hidden = 0
-  for frame in 15..70 {
-    pose = Pose.on(frame)
-    places = [middle, middle - point(0, 14), middle - point(0, 30)].map(
-      at => carried(:far_front_leg, at, pose)
-    )
-    hidden = places.filter(
-      at => is_well_on(pose, :near_front_leg, at)
-        and 12.0 < pose.hide(:near_front_leg).nearest_spot(at).along < 16.5
-    )
-    if hidden.is_empty() { continue }
-    go_to(tab, frame)
-    expect hidden.all(at => seen_at(tab, at) == gray)
-    if hidden.has(places[0]) { times_hidden += 1 }
-  }
-
-  expect times_hidden > 0
-}
-
 test "a ring across the body and a near leg is poured over both, inside a line of its full width" {
   set_time_limit(120s)
   center = point(530, 320)
@@ -101,26 +68,6 @@ test "a ring across the body and a near leg is poured over both, inside a line o
       expect seen_at(tab, carried(:body, center - point(0, radius), pose)) == red
     }
   }
-}
-
-test "a shape that's partly on a far leg is poured on the body, but behind all of a near leg" {
-  set_time_limit(120s)
-  shape = [point(480, 270), point(615, 270), point(615, 450), point(480, 450), point(480, 270)]
-  tab = open_bare()
-  draw_line(tab, shape)
-  expect counts(tab) == "1 0 0 0 0"
-  pour(tab, "Yellow", point(540, 295))
-  expect [point(540, 295), point(600, 430), point(500, 430)].all(at => seen_at(tab, at) == yellow)
-  for frame in [0, 20, 45, 350, 540] {
-    leg = Pose.on(frame).hide(:near_front_leg)
-    go_to(tab, frame)
-    for along in [0.7, 1.5, 3.0, 6.0] { expect seen_at(tab, leg.at(along, 0.5)) == gray }
-  }
-
-  // The leg hides the shape, so a pour there is a coat.
-  go_to(tab, 0)
-  pour(tab, "Blue", point(560, 380))
-  expect seen_at(tab, point(560, 380)) == blue and seen_at(tab, point(540, 295)) == yellow
 }
 
 test "a poured hat takes in the dot that's inside it, and they ride on the head" {
@@ -141,67 +88,4 @@ test "a poured hat takes in the dot that's inside it, and they ride on the head"
   tab.click("Undo")
   wait(200ms)
   expect counts(tab) == "1 0 0 0 1" and seen_at(tab, dot) == black and seen_at(tab, felt) != yellow
-}
-
-fn draw_target(tab: BrowserTab) {
-  draw_in(tab, "White", [point(430, 300)])
-  for radius in [30.0, 70.0] { draw_in(tab, "Black", ring(point(430, 300), radius)) }
-}
-
-test "rings round a dab make a target, whichever is poured first" {
-  set_time_limit(120s)
-  tab = open_bare()
-  draw_target(tab)
-  pours = [("Green", point(430, 315)), ("Red", point(430, 350))]
-  for i in each([0, 1], [1, 0]) { pour(tab, pours[i].0, pours[i].1) }
-  expect [300.0, 315.0, 330.0, 350.0, 370.0].map(y => seen_at(tab, point(430, y)))
-    == [white, green, black, red, black]
-  expect seen_at(tab, point(300, 280)) == gray and counts(tab) == "3 0 0 0 0"
-}
-
-test "a spot on the body shows on a blanket that lies over a leg too, whichever came first" {
-  set_time_limit(120s)
-  spot = point(490, 360)
-  lines: List<(Text, List<Point>)> = [("Black", [spot]), ("Red", ring(point(510, 335), 65))]
-  tab = open_bare()
-  for i in each([0, 1], [1, 0]) { draw_in(tab, lines[i].0, lines[i].1) }
-
-  pour(tab, "Yellow", point(500, 300))
-  expect counts(tab) == "2 0 0 0 0" and seen_at(tab, point(500, 300)) == yellow
-  for frame in [0, 10, 20, 30, 350, 540] {
-    go_to(tab, frame)
-    expect seen_at(tab, carried(:body, spot, Pose.on(frame))) == black
-  }
-}
-
-// A mark of paint on one part, with a poured ring joined to it.
-fn poured_ring(on: Point, center: Point, radius: F64) -> Mark {
-  var worn = wear(thin([on]))
-  worn.trim([thin(ring(center, radius))], Pose.on(0))
-  worn.pour(1, :yellow)
-  worn.mark
-}
-
-test "a spot on a far leg shows inside a color on a near one, but still passes behind that leg" {
-  set_time_limit(120s)
-  (spot, shin) = (point(612, 465), point(540, 450))
-  marks = [Mark { frame: 0, stroke: medium([spot], crayon: :black) }, poured_ring(shin, shin, 150)]
-  tab = open_bare()
-  save_marks(tab, marks)
-  var times_hidden = 0, times_shown = 0
-  for frame in 0..60 by 3 {
-    pose = Pose.on(frame)
-    at = carried(:far_front_leg, spot, pose)
-    go_to(tab, frame)
-    expect seen_at(tab, carried(:near_front_leg, point(552, 400), pose)) == yellow
-    if is_well_on(pose, :near_front_leg, at) {
-      expect seen_at(tab, at) == yellow
-      times_hidden += 1
-    } else if pose.hide(:near_front_leg).distance_to(at) > 6.0 {
-      expect seen_at(tab, at) == black
-      times_shown += 1
-    }
-  }
-
-  expect times_hidden > 0 and times_shown > 0
 }

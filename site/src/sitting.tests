@@ -1,24 +1,15 @@
 // Hats, crowns and wings that stand on the buffalo, as a child sees them on the page.
-import json
 import test_tabs { wait }
 import ./animal/head
 import ./animal/pose { Pose }
 import ./animal/routine { Frame, stance_at, time_of }
 import ./geometry { Point, point }
-import ./marks/shapes { ring }
 import ./testing/child { counts, draw_line, go_to, is_seen_at, open_bare, remark, reopen, seen_at }
-import ./testing/colors { blue, red }
-import ./testing/doodles { medium }
+import ./testing/colors { red }
+import ./testing/doodles { crown, spikes }
 import ./testing/places { carried }
 
 with test_tabs
-
-const spikes = [point(685, 140), point(728, 130), point(771, 140)]
-
-const crown = [
-  point(690, 210), spikes[0], point(708, 170), spikes[1], point(748, 170), spikes[2],
-  point(766, 210), point(690, 210),
-]
 
 // Where something that's fixed to the head on one frame has got to on another.
 fn with_head(at: Point, from: Frame, to: Frame) -> Point {
@@ -68,52 +59,12 @@ test "a hat that's put on the sleeping buffalo gets up with it" {
   expect is_seen_at(tab, red, hat)
 }
 
-test "a nose ring, a round bird and a circle in the sky keep their kinds" {
-  set_time_limit(120s)
-  (center, expected) = each(
-    (point(728, 400), "0 1 0 0 0"),
-    (point(380, 178), "0 0 0 1 0"),
-    (point(250, 80), "0 0 0 0 1"),
-  )
-
-  tab = open_bare()
-  draw_line(tab, ring(center, 30))
-  expect counts(tab) == expected
-}
-
 test "an open line that's drawn up from the back still falls" {
   tab = open_bare()
   draw_line(tab, [point(350, 208), point(340, 100)])
   wait(3s)
   expect counts(tab) == "0 1 0 0 0"
   expect seen_at(tab, point(341, 110)) != red and seen_at(tab, point(350, 300)) == red
-}
-
-// What the page saved before shapes could sit, for the crown with a blue jewel at (728, 116).
-fn old_save() -> Text {
-  outline = json.encode(medium(crown))
-  jewel = `{"dot":37,"stroke":{"crayon":"blue","tip":"medium","dots":[{"x":96,"y":-109}]}}`
-  `[{"frame":0,"stroke":` + outline + `,"trimmings":[` + jewel + `]}]`
-}
-
-test "a crown that was saved as a dangle stands up, with its jewel in place" {
-  set_time_limit(120s)
-  tab = open_bare()
-
-  // The page hears this as a save by another tab.
-  tab.store(:local, "marks", old_save())
-  wait(1s)
-  expect counts(tab) == "1 0 0 0 0" and is_seen_at(tab, red, crown)
-  expect seen_at(tab, point(728, 116)) == blue
-
-  reopen(tab)
-  expect is_seen_at(tab, red, crown) and seen_at(tab, point(728, 116)) == blue
-
-  // A second jewel has it saved afresh.
-  draw_line(tab, [point(771, 127)])
-  reopen(tab)
-  expect counts(tab) == "1 0 0 0 0"
-  expect seen_at(tab, point(728, 116)) == blue and seen_at(tab, point(771, 127)) == red
 }
 
 // The crayon runs on past its start, by about 30 units.

@@ -2,7 +2,6 @@ import math { pi }
 import ../animal/routine { Frame }
 import ../geometry { distance, point }
 import ../testing/doodles { box, breeze, calm, party_hat, reloaded, sky_frame, thin, wearing }
-import ../testing/places { carried }
 import ./attachment { Kind }
 import ./layers { Ink, Layer, inks }
 import ./mark { Mark }
@@ -212,30 +211,6 @@ test "no pour loses or moves a line, or changes a mark that isn't scenery" (
         == worn.place(added, Pose.on(later)).dots
     }
   }
-}
-
-test "the eraser takes the paint that shows on a color, and the color anywhere else" {
-  // A dab on the body is in a ring on the body, or in one that's over a near leg too.
-  (dab, center) = each((point(430, 300), point(430, 300)), (point(490, 360), point(510, 335)))
-  paths: List<List<Point>> = [[dab], ring(center, 65)]
-  var outfit = wearing(each(paths, paths.reversed()))
-  expect outfit.pour(:blue, center - point(0, 40), Pose.on(0)) == :shape(:skin)
-
-  // The leg swings under the dab, on some of these frames.
-  pose = Pose.on(each(0, 10, 20, 30, 540))
-  (tapped, dots_left) = each((dab, thin(paths[1]).dots.size), (center - point(0, 40), 1))
-  expect outfit.erase(carried(:body, tapped, pose), pose)
-  expect outfit.marks().map(mark => mark.stroke.dots.size) == [dots_left]
-}
-
-test "the eraser takes a color, and not the paint that a near leg hides behind it" {
-  var outfit = wearing([[Pose.on(0).hide(:far_front_leg).at(9.6, 0.4)]])
-  _ = outfit.add_whole(0, [thin([point(540, 450)]), thin(ring(point(540, 450), 150))])
-  expect outfit.pour(:blue, point(612, 465), Pose.on(0)) == :shape(:skin)
-
-  (pose, trimmings_left) = each((Pose.on(19), 0), (Pose.on(0), 1))
-  expect outfit.erase(outfit.worn[0].points(pose)[0], pose)
-  expect outfit.marks().map(mark => mark.trimmings.size) == [trimmings_left]
 }
 
 test "of two rings that are alike in one mark, the later is poured into" {

@@ -4,7 +4,7 @@ import ../geometry { distance, point }
 import ../testing/doodles { breeze, calm, draw, reloaded, thin }
 import ./layers { back_to_front, inks }
 import ./shapes { ring }
-import ./stroke { Dot, Tip }
+import ./stroke { Dot }
 
 // The middle of each of the first mark's strokes, once everything has come to rest on a frame.
 fn Outfit.settle_on(edit self, frame: Frame) -> List<Point> {
@@ -192,50 +192,6 @@ test "a pompom goes with its hat" {
   expect draw(edit outfit, [point(728, 114)]) == :joined(:skin)
   expect distance(outfit.settle_on(0)[1], point(728, 114)) < 0.2
   expect outfit.settle_on(540)[1].y > 220.0
-}
-
-test "the eraser can't reach scenery that the buffalo hides" {
-  var outfit = Outfit()
-  at = point(400, 250)
-  _ = outfit.add(540, thin([at]))
-  expect not outfit.erase(at, Pose.on(0))
-  expect outfit.erase(at, Pose.on(540))
-  expect outfit.worn.is_empty()
-}
-
-test "the eraser takes the stripe that's tapped, and not a newer one beside it" {
-  var outfit = Outfit()
-  for x in [420.0, 434.0] { _ = draw(edit outfit, [point(x, 270), point(x, 330)]) }
-  expect outfit.erase(point(420, 298), Pose.on(0))
-  expect outfit.worn.map(worn => worn.mark.stroke.end().x) == [434.0]
-}
-
-test "the eraser takes the nearest ink that's in reach, and the top one of any that it's on" (
-  dabs: List<(Tip, u8, u8)>,
-) {
-  var outfit = Outfit()
-  for (tip, x, y) in dabs {
-    at = point(390.0 + F64(x) / 4.0, 270.0 + F64(y) / 4.0)
-    _ = outfit.add(0, Stroke.through(:red, tip, [at]))
-  }
-
-  tapped = point(410, 290)
-  var left = outfit.marks()
-  gaps =
-    left.map(mark => max(distance(mark.stroke.end(), tapped) - mark.stroke.tip.width / 2.0, 0.0))
-  if gaps.find_last_where(gap => gap <= 12.0 and gap == gaps.min()) is some(i) {
-    _ = left.remove(i)
-  }
-
-  _ = outfit.erase(tapped, Pose.on(0))
-  expect outfit.marks() == left
-}
-
-test "where a string lies over newer paint, the eraser takes the string" {
-  var outfit = Outfit()
-  expect draw(edit outfit, [point(420, 380), point(420, 490)]) == :made(:dangle)
-  expect draw(edit outfit, [point(400, 396), point(440, 396)]) == :made(:skin)
-  expect outfit.erase(point(420, 396), Pose.on(0)) and outfit.count(:dangle) == 0
 }
 
 test "taking back a trimming leaves its string hanging where it was" {

@@ -15,6 +15,14 @@ pub const breeze = Air { wind: -200, drag: 1 }
 // A closed hat that sits on the head.
 pub const party_hat = [point(690, 205), point(728, 100), point(766, 205), point(690, 205)]
 
+// A crown that sits on the head, and its three points.
+pub const spikes = [point(685, 140), point(728, 130), point(771, 140)]
+
+pub const crown = [
+  point(690, 210), spikes[0], point(708, 170), spikes[1], point(748, 170), spikes[2],
+  point(766, 210), point(690, 210),
+]
+
 // A frame round the whole buffalo, which makes a sky when it's poured into.
 pub const sky_frame = box(point(110, 30), 850, 530)
 

@@ -4,6 +4,11 @@ import ../animal/pose { Pose }
 import ../geometry { Point, point }
 import ../marks/paint { Pin }
 
+// Plain hide on the body, the head and the near front leg, on the first frame.
+pub const flank = point(430, 300)
+pub const cheek = point(728, 295)
+pub const shin = point(535, 470)
+
 // Where a bit of skin that's at `at` on the first frame has got to.
 pub fn carried(part: Part, at: Point, pose: Pose) -> Point { Pin(part, at, Pose.on(0)).at(pose) }
 

@@ -1,4 +1,4 @@
-// Paint that's drawn across a poured shape, as a child sees it on the page.
+// The paint that shows on a poured color, and the paint that it covers.
 import test_tabs { BrowserTab }
 import ./animal/pose { Pose }
 import ./geometry { Point, point }
@@ -7,7 +7,7 @@ import ./testing/child {
   camera_of, canvas, color_of, counts, draw_in, draw_line, go_to, open_bare, pixel, pour, remark,
   reopen, seen_at,
 }
-import ./testing/colors { blue, green, yellow }
+import ./testing/colors { black, blue, gray, green, red, white, yellow }
 import ./testing/doodles { medium, wear }
 import ./testing/places { carried }
 
@@ -133,4 +133,35 @@ test "a stroke that joins older paint is as new as when it was drawn, after a re
   reopen(tab)
   expect counts(tab) == "2 0 0 0 0"
   expect seen_at(tab, point(497, 74)) == if is_plume_newer { blue } else { yellow }
+}
+
+fn draw_target(tab: BrowserTab) {
+  draw_in(tab, "White", [point(430, 300)])
+  for radius in [30.0, 70.0] { draw_in(tab, "Black", ring(point(430, 300), radius)) }
+}
+
+test "rings round a dab make a target, whichever is poured first" {
+  set_time_limit(120s)
+  tab = open_bare()
+  draw_target(tab)
+  pours = [("Green", point(430, 315)), ("Red", point(430, 350))]
+  for i in each([0, 1], [1, 0]) { pour(tab, pours[i].0, pours[i].1) }
+  expect [300.0, 315.0, 330.0, 350.0, 370.0].map(y => seen_at(tab, point(430, y)))
+    == [white, green, black, red, black]
+  expect seen_at(tab, point(300, 280)) == gray and counts(tab) == "3 0 0 0 0"
+}
+
+test "a spot on the body shows on a blanket that lies over a leg too, whichever came first" {
+  set_time_limit(120s)
+  spot = point(490, 360)
+  lines: List<(Text, List<Point>)> = [("Black", [spot]), ("Red", ring(point(510, 335), 65))]
+  tab = open_bare()
+  for i in each([0, 1], [1, 0]) { draw_in(tab, lines[i].0, lines[i].1) }
+
+  pour(tab, "Yellow", point(500, 300))
+  expect counts(tab) == "2 0 0 0 0" and seen_at(tab, point(500, 300)) == yellow
+  for frame in [0, 10, 20, 30, 350, 540] {
+    go_to(tab, frame)
+    expect seen_at(tab, carried(:body, spot, Pose.on(frame))) == black
+  }
 }

@@ -1,4 +1,4 @@
-// Large pictures that brush what the buffalo is wearing, as a child sees them on the page.
+// Which mark a stroke joins, as a child sees it on the page.
 import test_tabs { BrowserTab, wait }
 import ./geometry { point }
 import ./marks/shapes { ring }

@@ -1,14 +1,13 @@
+// Keeping the outfit between visits, and sharing it between tabs.
 import test_tabs { BrowserTab, css, open_blank_tab, open_tab, wait }
 import ./geometry { point }
-import ./marks/mark { Trimming }
-import ./marks/paint { Pin }
-import ./marks/shapes { ring }
-import ./marks/stroke { Stroke }
+import ./marks/mark { Mark }
 import ./testing/child {
-  begin_line, counts, draw_line, go_to, open_bare, reopen, save_marks, saved_marks, seen_at,
+  begin_line, counts, draw_line, go_to, open_bare, pour, reopen, save_marks, saved_marks, seen_at,
 }
-import ./testing/colors { black, blue, red }
-import ./testing/doodles { medium, thin }
+import ./testing/colors { blue, gray, pink, red }
+import ./testing/doodles { thin }
+import ./testing/places { cheek, flank }
 
 with test_tabs
 
@@ -151,42 +150,21 @@ test "a line or an example that's still being drawn is kept when the page is rel
   expect counts(tab) == "1 0 0 0 0"
 }
 
-// A mark with one stroke that's measured from its first dot.
-fn saved_mark(stroke: Stroke, added: Stroke) -> Mark {
-  Mark { frame: 0, stroke, trimmings: [Trimming { dot: 0, stroke: added, knows_seats: true }] }
+test "a pour in a tab that was frozen keeps the coat that another tab poured meanwhile" {
+  set_time_limit(120s)
+  tab = open_bare()
+  tab.hide()
+  tab.store(:local, "coats", `[["head","blue"]]`, is_heard: false)
+  tab.show()
+  pour(tab, "Pink", flank)
+  reopen(tab)
+  expect seen_at(tab, flank) == pink and seen_at(tab, cheek) == blue
 }
 
-test "an earlier outfit opens with all its strokes, by today's rules, and isn't joined or parted" {
-  set_time_limit(120s)
-  hat = [point(700, 177), point(728, 100), point(766, 205), point(690, 205), point(710, 149)]
-  marks = [
-    // A hat that was a dangle, with a dab on its first dot.
-    saved_mark(medium(hat), medium([point(0, 0)], crayon: :blue)),
-    // A face that hid the eye that it had joined, and one that's round an eye that it hadn't.
-    saved_mark(
-      medium([point(260, 85)], crayon: :black),
-      medium(ring(point(0, 0), 40), crayon: :yellow),
-    ),
-    Mark { frame: 0, stroke: medium([point(400, 85)], crayon: :black) },
-    Mark { frame: 0, stroke: medium(ring(point(400, 85), 40), crayon: :yellow) },
-    // A string with a line of 500 units on it.
-    saved_mark(
-      medium([point(430, 400), point(430, 480)]),
-      medium([point(0, 0), point(0, 500)], crayon: :green),
-    ),
-  ]
-
+test "damaged coats are set aside, and the marks still open" {
   tab = open_bare()
-  save_marks(tab, marks)
+  draw_line(tab, [flank])
+  tab.store(:local, "coats", `[["wing","blue"]]`)
   reopen(tab)
-  expect counts(tab) == "1 1 0 0 3"
-  expect seen_at(tab, hat[1]) == red and seen_at(tab, point(260, 85)) == black
-
-  // Paint measures what's joined to it from the skin, so the dab has shifted there.
-  expect seen_at(tab, Pin(:head, hat[0], Pose.on(0)).skin(Pose.on(0)).origin) == blue
-
-  // The next stroke has it all saved afresh.
-  draw_line(tab, [point(330, 300)])
-  kept = saved_marks(tab)
-  expect kept.size == 6 and kept[..5] == marks
+  expect counts(tab) == "1 0 0 0 0" and seen_at(tab, point(300, 280)) == gray
 }
