@@ -5,9 +5,10 @@ import ./animal/routine { Frame }
 import ./geometry { point }
 import ./marks/shapes { ring }
 import ./testing/child {
-  begin_line, counts, draw_in, draw_line, frame, go_to, open_bare, remark, seen_at,
+  all_seen_at, begin_line, counts, draw_in, draw_line, frame, go_to, open_bare, pour, press_key,
+  remark, reopen, seen_at,
 }
-import ./testing/colors { black, blue, green, red }
+import ./testing/colors { beak_orange, black, blue, green, red }
 import ./testing/places { carried }
 
 with test_tabs
@@ -72,4 +73,32 @@ test "a bird is seen to hop when the buffalo shakes" {
   }
 
   expect seen.has(red)
+}
+
+test "a wing stays on a bird that's poured into again, after a reload too" {
+  set_time_limit(120s)
+  places = [point(400, 175), point(398, 215)]
+  tab = open_with_bird()
+  pour(tab, "Yellow", point(400, 180))
+  draw_in(tab, "Red", [point(385, 215), point(410, 215)])
+  expect remark(tab).starts_with("Added to the bird!")
+  pour(tab, "Green", places[0])
+  expect counts(tab) == "0 0 0 1 0" and all_seen_at(tab, places) == [green, red]
+  reopen(tab)
+  wait(2s)
+  expect counts(tab) == "0 0 0 1 0" and all_seen_at(tab, places) == [green, red]
+}
+
+test "a lent beak gives way to a dab, and comes back with Undo" {
+  set_time_limit(120s)
+  (beak, tail) = (point(436, 180), point(360, 179))
+  diamond = [point(400, 154), point(428, 180), point(400, 206), point(372, 180), point(400, 154)]
+  tab = open_bare()
+  draw_in(tab, "Blue", diamond)
+  expect seen_at(tab, beak) == beak_orange and seen_at(tab, tail) == blue
+  draw_in(tab, "Red", [point(419, 180)])
+  expect counts(tab) == "0 0 0 1 0"
+  expect seen_at(tab, beak) != beak_orange and seen_at(tab, tail) == blue
+  press_key(tab, "ctrl+z")
+  expect counts(tab) == "0 0 0 1 0" and seen_at(tab, beak) == beak_orange
 }

@@ -4,7 +4,7 @@ import ./animal/pose { Pose }
 import ./animal/routine { Frame }
 import ./geometry { point }
 import ./testing/child { counts, draw_line, go_to, open_bare, seen_at }
-import ./testing/colors { beak_orange, yellow }
+import ./testing/colors { beak_orange, orange, yellow }
 
 with test_tabs
 
@@ -41,4 +41,16 @@ test "an example that's drawn on the sleeping buffalo belongs to that frame" {
     // That's where the yellow spiral begins.
     expect seen_at(tab, Pose.on(Frame(frame)).hide(:body).at(18.2, 0.5)) == yellow
   }
+}
+
+test "an example that comes round again is in the next color" {
+  set_time_limit(120s)
+  tab = open_bare()
+  for color in [orange, orange, yellow] {
+    tab.click(css(".kind-scenery"))
+    wait(2s)
+    expect seen_at(tab, point(300, 38)) == color
+  }
+
+  expect counts(tab) == "0 0 0 0 3"
 }

@@ -4,10 +4,10 @@ import ./animal/pose { Pose }
 import ./geometry { Point, point }
 import ./marks/shapes { ring }
 import ./testing/child {
-  camera_of, canvas, color_of, counts, draw_in, draw_line, go_to, open_bare, pixel, pour, remark,
-  reopen, seen_at,
+  all_seen_at, camera_of, canvas, color_of, counts, draw_in, draw_line, go_to, open_bare, pixel,
+  pour, remark, reopen, seen_at,
 }
-import ./testing/colors { black, blue, gray, green, red, white, yellow }
+import ./testing/colors { black, blue, gray, green, red, teal, white, yellow }
 import ./testing/doodles { medium, wear }
 import ./testing/places { carried }
 
@@ -164,4 +164,19 @@ test "a spot on the body shows on a blanket that lies over a leg too, whichever 
     go_to(tab, frame)
     expect seen_at(tab, carried(:body, spot, Pose.on(frame))) == black
   }
+}
+
+test "a stripe shows on two colors that overlap, and stays when the top one is erased" {
+  set_time_limit(120s)
+  places = [point(480, 300), point(520, 300), point(480, 280), point(520, 280)]
+  tab = open_bare()
+  draw_in(tab, "Red", blanket)
+  pour(tab, "Yellow", point(420, 300))
+  draw_in(tab, "Purple", ring(point(540, 300), 40))
+  pour(tab, "Teal", point(560, 300))
+  draw_in(tab, "Blue", [point(470, 300), point(600, 300)])
+  expect counts(tab) == "3 0 0 0 0" and all_seen_at(tab, places) == [blue, blue, yellow, teal]
+  tab.click("Eraser")
+  draw_line(tab, [point(520, 280)])
+  expect counts(tab) == "2 0 0 0 0" and all_seen_at(tab, places) == [blue, blue, yellow, yellow]
 }

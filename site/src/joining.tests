@@ -2,8 +2,9 @@
 import test_tabs { BrowserTab, wait }
 import ./geometry { point }
 import ./marks/shapes { ring }
-import ./testing/child { counts, draw_in, draw_line, go_to, open_bare, remark, seen_at }
-import ./testing/colors { green }
+import ./testing/child { counts, draw_in, draw_line, go_to, open_bare, pour, remark, seen_at }
+import ./testing/colors { green, red, teal }
+import ./testing/doodles { sky_frame }
 
 with test_tabs
 
@@ -33,4 +34,24 @@ test "a short line in place of the grass joins the bell" {
   tab = open_with_bell()
   draw_line(tab, [point(380, 535), point(480, 535)])
   expect counts(tab) == "0 1 0 0 0" and remark(tab).starts_with("Added to the dangle!")
+}
+
+test "in a poured sky, a ring that's drawn before its string stays with the sky" {
+  set_time_limit(120s)
+  (on_ring, in_sky) = (point(448, 480), point(150, 300))
+  tab = open_bare()
+  draw_in(tab, "Teal", sky_frame)
+  pour(tab, "Teal", in_sky)
+  draw_in(tab, "Red", ring(point(430, 480), 18))
+  draw_line(tab, [point(430, 400), point(430, 462)])
+  expect counts(tab) == "0 1 0 0 1"
+  go_to(tab, 20)
+  expect seen_at(tab, on_ring) == red
+
+  go_to(tab, 0)
+  tab.click("Eraser")
+  draw_line(tab, [on_ring])
+  expect counts(tab) == "0 1 0 0 0"
+    and seen_at(tab, on_ring) != red
+    and seen_at(tab, in_sky) != teal
 }

@@ -5,7 +5,7 @@ import ./draw/buffalo { outline_color }
 import ./geometry { point }
 import ./marks/shapes { ring }
 import ./testing/child {
-  counts, draw_in, draw_line, go_to, open_bare, pour, remark, reopen, seen_at,
+  counts, draw_in, draw_line, go_to, open_bare, pour, press_key, remark, reopen, seen_at,
 }
 import ./testing/colors { beak_orange, black, blue, gray, green, orange, purple, red, yellow }
 import ./testing/doodles { party_hat, sky_frame }
@@ -88,4 +88,21 @@ test "a poured hat takes in the dot that's inside it, and they ride on the head"
   tab.click("Undo")
   wait(200ms)
   expect counts(tab) == "1 0 0 0 1" and seen_at(tab, dot) == black and seen_at(tab, felt) != yellow
+}
+
+test "a pour takes in scenery that the buffalo hides, and Undo hides it again" {
+  set_time_limit(120s)
+  on_ring = point(420, 245)
+  tab = open_bare()
+  go_to(tab, 540)
+  draw_in(tab, "Blue", ring(point(420, 260), 15))
+  go_to(tab, 0)
+  draw_in(tab, "Red", ring(point(420, 270), 45))
+  expect counts(tab) == "1 0 0 0 1" and seen_at(tab, on_ring) == gray
+  pour(tab, "Yellow", point(450, 280))
+  expect counts(tab) == "1 0 0 0 0" and seen_at(tab, on_ring) == blue
+  press_key(tab, "ctrl+z")
+  expect counts(tab) == "1 0 0 0 1" and seen_at(tab, on_ring) == gray
+  press_key(tab, "ctrl+shift+z")
+  expect counts(tab) == "1 0 0 0 0" and seen_at(tab, on_ring) == blue
 }
