@@ -5,7 +5,7 @@ import ./animal/pose { Pose }
 import ./animal/routine { Frame }
 import ./draw/halo { glow }
 import ./geometry { point }
-import ./marks/layers { inks }
+import ./marks/inking { inks }
 import ./marks/mark { Mark }
 import ./marks/outfit { Outfit }
 import ./marks/shapes { ring }

@@ -5,7 +5,7 @@ import ./animal/parts { Part }
 import ./animal/pose { Pose }
 import ./draw/shades { shades_of }
 import ./geometry { Point, distance, point }
-import ./marks/layers { inks }
+import ./marks/inking { inks }
 import ./marks/mark { Mark }
 import ./marks/shapes { ring }
 import ./testing/child {

@@ -3,7 +3,7 @@ import browser
 import ../animal/parts { Part }
 import ../animal/pose { Pose }
 import ../camera { Camera }
-import ../marks/layers { Ink }
+import ../marks/ink { Ink }
 import ../marks/lit { lit_lines, over_near_legs }
 import ../marks/stroke { Crayon }
 import ../marks/worn { Worn }

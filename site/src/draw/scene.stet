@@ -6,7 +6,8 @@ import ../animal/silhouette { near_leg_tops }
 import ../camera { Camera }
 import ../geometry { Point, point, progress }
 import ../marks/coats { Coats }
-import ../marks/layers { Ink, back_to_front }
+import ../marks/ink { Ink }
+import ../marks/layers { back_to_front }
 import ../marks/outfit { Outfit }
 import ../marks/stroke { Stroke }
 import ../marks/through { Batch, steps_for }

@@ -1,7 +1,9 @@
 // Finds the shape that the bucket pours into.
 import ../animal/pose { Pose }
 import ../geometry { Point }
-import ./layers { depth_of_buffalo, fill_layers }
+import ./fills { with_layers_shared }
+import ./inking { color_layer, inks, is_loop_in_front }
+import ./layers { Layer, depth_of_buffalo }
 import ./worn { Worn }
 
 // One of the outfit's marks, and one of that mark's strokes, by their numbers.
@@ -43,4 +45,16 @@ fn shapes_round(marks: [Worn], target: Point, pose: Pose) -> List<Shape> {
   }
 
   found
+}
+
+// The layer on which each of a mark's strokes has its fill, or would if it were poured into.
+fn fill_layers(worn: Worn, pose: Pose) -> List<Layer> {
+  layers = with_layers_shared(inks(worn, pose)).map(ink => ink.layer)
+  first = match worn.hold {
+    :skin(paint) if worn.mark.stroke.poured is none => color_layer(paint)
+    :cord(hanging) if is_loop_in_front(worn.mark.stroke, hanging) => layers[1]
+    else => layers[0]
+  }
+
+  [first][..] + layers.last_items(worn.mark.trimmings.size)
 }

@@ -3,7 +3,8 @@ import ../animal/routine { Frame }
 import ../geometry { distance, point }
 import ../testing/doodles { box, breeze, calm, party_hat, reloaded, sky_frame, thin, wearing }
 import ./attachment { Kind }
-import ./layers { Ink, Layer, inks }
+import ./ink { Ink }
+import ./layers { Layer }
 import ./mark { Mark }
 import ./outfit { Outfit }
 import ./shapes { ring }

@@ -1,9 +1,9 @@
 // Arranges one mark's inks so that a fill never hides one that lies wholly inside it. It goes by
 // where they are now, since the strokes of a mark that bends can move in and out of each other.
-import ./layers { Ink }
-
 // Paint can be on several layers, and an ink that's on a farther one than its fill comes forward.
 // But what's on a far leg has to stay behind the near legs, so there it's the fill that goes back.
+import ./ink { Ink }
+
 pub fn with_layers_shared(take inks: List<Ink>) -> List<Ink> {
   claim result.size == (old inks).size
   claim every i, before in old inks { is_moved_fairly(before, result[i]) }

@@ -1,7 +1,8 @@
 // The lines that come to the front when a mark is lit.
 import ../animal/pose { Pose }
 import ./fills { with_fills_behind }
-import ./layers { Ink, inks }
+import ./ink { Ink }
+import ./inking { inks }
 import ./worn { Worn }
 
 // All of a mark's lines, from back to front. Paint's color only repeats its line, and is left out.

@@ -7,11 +7,12 @@ import ./attachment { Kind, choose }
 import ./bucket { Shape, shape_at }
 import ./coats { Coats }
 import ./contact { is_leg_sized, measure }
-import ./layers { inks, reaches, reaches_without_color }
+import ./inking { inks }
 import ./mark { Mark }
 import ./rope { Air }
 import ./seen { mark_seen_at }
 import ./stroke { Crayon, Stroke }
+import ./touch { reaches, reaches_without_color }
 import ./worn { Worn }
 
 const eraser_reach = 12.0

@@ -2,7 +2,7 @@ import ../animal/head
 import ../animal/parts { Part }
 import ../geometry { distance, point }
 import ../testing/doodles { breeze, calm, draw, reloaded, thin }
-import ./layers { back_to_front, inks }
+import ./layers { back_to_front }
 import ./shapes { ring }
 import ./stroke { Dot }
 

@@ -5,7 +5,8 @@ import ../animal/pose { Pose }
 import ../animal/silhouette { Silhouette, near_leg_tops }
 import ../geometry { Point, distance, distance_to_line, encloses }
 import ./features { lent_features }
-import ./layers { Ink, Piece, back_to_front, depth_of_buffalo }
+import ./ink { Ink }
+import ./layers { Piece, back_to_front, depth_of_buffalo }
 import ./through { Batch, Step, is_on_sheet, shows_through, steps_for }
 import ./worn { Worn }
 

@@ -2,7 +2,7 @@ import ../animal/routine { Frame }
 import ../geometry { point }
 import ../testing/doodles { breeze, draw, thin, wear, wearing }
 import ../testing/places { carried }
-import ./layers { inks }
+import ./inking { inks }
 import ./mark { Mark }
 import ./outfit { Outfit }
 import ./shapes { ring }

@@ -6,7 +6,8 @@ import ../animal/parts { Part }
 import ../animal/pose { Pose }
 import ../animal/silhouette { Silhouette, near_leg_tops }
 import ../geometry { Area, Bounds }
-import ./layers { Ink, Piece }
+import ./ink { Ink }
+import ./layers { Piece }
 
 // Inks that are drawn together, but not on the parts that they're `behind`, and only where they're
 // `within` all of some areas.

@@ -1,7 +1,8 @@
 import ../animal/routine { Frame }
 import ../geometry { distance_to_line, encloses, point }
 import ../testing/doodles { inks_in, thin, wear }
-import ./layers { Layer, Run, back_to_front }
+import ./ink { Run }
+import ./layers { Layer, back_to_front }
 import ./shapes { ring }
 import ./stroke { Crayon }
 import ./worn { Worn }

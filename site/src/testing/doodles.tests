@@ -1,8 +1,10 @@
 // Strokes, marks and outfits that are made without the page, and paths that several tests draw.
 import json
+import ../animal/pose { Pose }
 import ../animal/routine { Frame }
 import ../geometry { Point, point }
-import ../marks/layers { Ink, Piece }
+import ../marks/ink { Ink }
+import ../marks/layers { Piece, back_to_front }
 import ../marks/mark { Mark }
 import ../marks/outfit { Outcome, Outfit }
 import ../marks/rope { Air }
@@ -61,3 +63,6 @@ pub fn reloaded(outfit: Outfit) -> Outfit {
 pub fn inks_in(pieces: [Piece]) -> List<Ink> {
   pieces.filter_map(piece => if piece is :ink(ink) { some(ink) } else { none })
 }
+
+// A mark's inks from back to front, in a picture that has no other marks.
+pub fn shown_alone(worn: Worn, pose: Pose) -> List<Ink> { inks_in(back_to_front([worn], pose)) }

@@ -1,0 +1,61 @@
+// One thing that the canvas draws for a mark, where it is in one pose.
+import ../animal/parts { Part }
+import ../geometry { Area, Bounds, Point, distance }
+import ./layers { Layer }
+import ./stroke { Crayon, Tip }
+
+pub data Ink {
+  layer: Layer,
+  crayon: Crayon,
+  tip: Tip,
+  points: List<Point>,
+  fill: Area? = none,
+  // The fill's color, if it's not just a pale shade of the line's.
+  poured: Crayon? = none,
+  // Paint's color is an ink of its own, since its line is cut into these runs, each with its ink.
+  runs: List<Run> = [],
+  // Its stroke's turn, and that stroke's number in its mark.
+  turn: Int = 0,
+  number: Int = 0,
+  // These tell marks apart, once the inks of several are put together.
+  mark: Int = 0,
+  is_paint: Bool = false,
+} where runs.all(run => 0 <= run.from <= run.to <= points.size)
+
+pub data Run { part: Part, from: Int, to: Int }
+
+pub fn Ink.reaches(self, targets: [Point], reach: F64) -> Bool {
+  (bounds, gap) = (Bounds.around(@points), reach + @tip.width / 2.0)
+  targets.filter(target => bounds.reaches(target, gap)).any(target => {
+    @points.any(at => distance(at, target) <= gap) or @is_filled_at(target)
+  })
+}
+
+pub fn Ink.is_filled_at(self, target: Point) -> Bool { @fill is some(fill) and fill.covers(target) }
+
+// Whether `other` lies wholly inside this ink's fill. A run of its own line doesn't.
+pub fn Ink.surrounds(self, other: Ink) -> Bool {
+  @fill is some(fill)
+    and fill.holds(other.points)
+    and not @runs.any(run => @points[run.from..run.to] == other.points)
+}
+
+pub fn Ink.is_poured_paint(self) -> Bool { @is_paint and @poured is not none }
+
+// Strokes from an older save all have one turn, and go by the order that they're kept in.
+pub fn Ink.is_newer_than(self, other: Ink) -> Bool {
+  (@turn, @mark, @number) > (other.turn, other.mark, other.number)
+}
+
+// Whether this is paint's color, and `other` is a run of its line.
+pub fn Ink.has_line(self, other: Ink) -> Bool {
+  not @runs.is_empty() and other.runs.is_empty() and other.mark == @mark and other.number == 0
+}
+
+// Whether `other` has to be drawn after this ink. A fill gives way to its own mark, and poured
+// paint also does to other paint on its layer. What's on a farther one shows through it instead.
+pub fn Ink.holds(self, other: Ink) -> Bool {
+  (@mark == other.mark
+      or (@is_poured_paint() and other.is_paint and @layer.depth() == other.layer.depth()))
+    and @surrounds(other)
+}
