@@ -161,7 +161,7 @@ test "a shape that's partly on a far leg is poured on the body, but behind all o
 fn poured_ring(on: Point, center: Point, radius: F64) -> Mark {
   var worn = wear(thin([on]))
   worn.trim([thin(ring(center, radius))], Pose.on(0))
-  worn.pour(1, :yellow)
+  worn.pour(:trimming(0), :yellow)
   worn.mark
 }
 

@@ -217,7 +217,7 @@ test "no pour loses or moves a line, or changes a mark that isn't scenery" (
 test "of two rings that are alike in one mark, the later is poured into" {
   var outfit = Outfit()
   for _ in 0..2 { _ = outfit.add(0, thin(ring(in_sky, 30))) }
-  expect shape_at(outfit.worn, in_sky, Pose.on(0)) == Shape { mark: 0, stroke: 1 }
+  expect shape_at(outfit.worn, in_sky, Pose.on(0)) == Shape { mark: 0, stroke: :trimming(0) }
 }
 
 test "poured paint is back where it was drawn on its own frame, after a reload too" (

@@ -2,6 +2,7 @@
 import ../animal/parts { Part }
 import ../geometry { Area, Bounds, Point, distance }
 import ./layers { Layer }
+import ./mark { StrokeId }
 import ./stroke { Crayon, Tip }
 
 pub data Ink {
@@ -14,9 +15,9 @@ pub data Ink {
   poured: Crayon? = none,
   // Paint's color is an ink of its own, since its line is cut into these runs, each with its ink.
   runs: List<Run> = [],
-  // Its stroke's turn, and that stroke's number in its mark.
+  // Its stroke's turn, and which of its mark's strokes that is.
   turn: Int = 0,
-  number: Int = 0,
+  stroke: StrokeId = :first,
   // These tell marks apart, once the inks of several are put together.
   mark: Int = 0,
   is_paint: Bool = false,
@@ -44,12 +45,12 @@ pub fn Ink.is_poured_paint(self) -> Bool { @is_paint and @poured is not none }
 
 // Strokes from an older save all have one turn, and go by the order that they're kept in.
 pub fn Ink.is_newer_than(self, other: Ink) -> Bool {
-  (@turn, @mark, @number) > (other.turn, other.mark, other.number)
+  (@turn, @mark, @stroke.order()) > (other.turn, other.mark, other.stroke.order())
 }
 
 // Whether this is paint's color, and `other` is a run of its line.
 pub fn Ink.has_line(self, other: Ink) -> Bool {
-  not @runs.is_empty() and other.runs.is_empty() and other.mark == @mark and other.number == 0
+  not @runs.is_empty() and other.runs.is_empty() and other.mark == @mark and other.stroke == :first
 }
 
 // Whether `other` has to be drawn after this ink. A fill gives way to its own mark, and poured

@@ -28,13 +28,13 @@ pub fn inks(worn: Worn, pose: Pose) -> List<Ink> {
         + worn.mark.trimmings[..i].map(added => unnumbered(trimming_ink(worn, added, pose))),
     )
 
-    all.push(Ink { ..trimming_ink(worn, trimming, pose), number: i + 1 })
+    all.push(Ink { ..trimming_ink(worn, trimming, pose), stroke: :trimming(i) })
   }
 
   all
 }
 
-spec fn unnumbered(ink: Ink) -> Ink { Ink { ..ink, number: 0 } }
+spec fn unnumbered(ink: Ink) -> Ink { Ink { ..ink, stroke: :first } }
 
 // The color that's been poured into paint's first stroke, if there is any.
 fn color_inks(worn: Worn, pose: Pose) -> List<Ink> {

@@ -11,9 +11,22 @@ pub data Trimming { dot: Int, stroke: Stroke, knows_seats: Bool = false }
 pub data Mark { frame: Frame, stroke: Stroke, trimmings: List<Trimming> = [] }
   where trimmings.all(trimming => 0 <= trimming.dot < stroke.dots.size)
 
-// The strokes of a mark are numbered from 0, which is its first, on through its trimmings.
-pub fn Mark.stroke_at(self, number: Int) -> read Stroke {
-  if number == 0 { @stroke } else { @trimmings[number - 1].stroke }
+// One of a mark's strokes.
+pub type StrokeId = first | trimming(index: Int)
+
+// It's greater for a stroke that became part of the mark later.
+pub fn StrokeId.order(self) -> Int {
+  match self {
+    :first => -1
+    :trimming(index) => index
+  }
+}
+
+pub fn Mark.stroke_at(self, id: StrokeId) -> edit Stroke {
+  match id {
+    :first => @stroke
+    :trimming(index) => @trimmings[index].stroke
+  }
 }
 
 pub Trimming is Json

@@ -137,7 +137,7 @@ test "a pale fill still hides another mark's paint, whatever is poured elsewhere
   var pale = wear(thin([point(400, 300)]))
   pale.trim([thin(ring(point(430, 300), 20))], pose)
   var poured = wear(thin(ring(point(300, 270), 20), crayon: :green))
-  poured.pour(0, :white)
+  poured.pour(:first, :white)
   crayons = inks_in(back_to_front([dab, pale, poured], pose)).map(ink => ink.crayon)
   expect crayons == [:blue, :red, :red, :green, :green]
 }

@@ -7,7 +7,7 @@ import ./attachment { Attachment, Contact, Kind, choose }
 import ./bird { Bird }
 import ./contact { lowest, measure, measure_with_seat }
 import ./hanging { Hanging, Tie, front_of_cord }
-import ./mark { Mark, Trimming }
+import ./mark { Mark, StrokeId, Trimming }
 import ./mount { Mount, is_shifted }
 import ./paint { Paint, Pin, owners, seated_owners }
 import ./rope { Air }
@@ -219,16 +219,15 @@ pub fn Worn.trim(edit self, strokes: [Stroke], pose: Pose) {
 }
 
 // Fixes a picture that's inside one of the mark's strokes. A trimming and its picture move as one.
-pub fn Worn.take_in(edit self, number: Int, picture: [Stroke], pose: Pose) {
+pub fn Worn.take_in(edit self, id: StrokeId, picture: [Stroke], pose: Pose) {
   spec earlier = old @mark.trimmings
   claim identical(@hold, old @hold) and @mark == Mark { ..old @mark, trimmings: @mark.trimmings }
   claim @mark.trimmings.size == earlier.size + picture.size
     and @mark.trimmings[..earlier.size] == earlier
 
-  if number == 0 {
-    @trim(picture, pose)
-  } else {
-    @trim_at(@mark.trimmings[number - 1].dot, picture, pose)
+  match id {
+    :first => @trim(picture, pose)
+    :trimming(index) => @trim_at(@mark.trimmings[index].dot, picture, pose)
   }
 }
 
@@ -283,26 +282,21 @@ pub proof fn lines_stay_put(before: Worn, after: Worn, pose: Pose) {
 }
 
 // Pours a color into one of the mark's strokes.
-pub fn Worn.pour(edit self, number: Int, crayon: Crayon) {
-  claim @mark.stroke_at(number).poured == crayon
+pub fn Worn.pour(edit self, id: StrokeId, crayon: Crayon) {
+  claim @mark.stroke_at(id).poured == crayon
   claim @keeps_lines_of(old self) and @mark.trimmings.size == (old @mark.trimmings).size
 
-  if number == 0 {
-    @mark.stroke.poured = crayon
-  } else {
-    @mark.trimmings[number - 1].stroke.poured = crayon
-  }
+  @mark.stroke_at(id).poured = crayon
 }
 
 // What's now inside the loop of one of the mark's strokes, or none if that's open.
-pub fn Worn.inside(self, number: Int, pose: Pose) -> Area? {
-  points = if number == 0 {
-    @points(pose)
-  } else {
-    @place(@mark.trimmings[number - 1], pose).points()
+pub fn Worn.inside(self, id: StrokeId, pose: Pose) -> Area? {
+  points = match id {
+    :first => @points(pose)
+    :trimming(index) => @place(@mark.trimmings[index], pose).points()
   }
 
-  @mark.stroke_at(number).inside(points)
+  @mark.stroke_at(id).inside(points)
 }
 
 // A trimming's stroke, where it is now.
