@@ -80,7 +80,7 @@ fn fill_and_line(pen: Pen, ink: Ink) {
     if ink.poured is none { patch(pen, fill.edge, "rgb(255 255 255 / 0.45)") }
   }
 
-  if ink.runs.is_empty() { line(pen, ink.points, ink.crayon.color, ink.tip.width) }
+  if ink.has_line() { line(pen, ink.points, ink.crayon.color, ink.tip.width) }
 }
 
 pub fn draw_stroke(pen: Pen, stroke: Stroke) {

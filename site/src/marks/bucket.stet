@@ -2,6 +2,7 @@
 import ../animal/pose { Pose }
 import ../geometry { Point }
 import ./fills { with_layers_shared }
+import ./ink { Ink }
 import ./inking { color_layer, inks, is_loop_in_front }
 import ./layers { Layer, depth_of_buffalo }
 import ./mark { StrokeId }
@@ -50,12 +51,24 @@ fn shapes_round(marks: [Worn], target: Point, pose: Pose) -> List<Shape> {
 
 // The layer on which each of a mark's strokes has its fill, or would if it were poured into.
 fn fill_layers(worn: Worn, pose: Pose) -> List<(StrokeId, Layer)> {
-  layers = with_layers_shared(inks(worn, pose)).map(ink => (ink.stroke, ink.layer))
-  first = match worn.hold {
-    :skin(paint) if worn.mark.stroke.poured is none => (StrokeId.first, color_layer(paint))
-    :cord(hanging) if is_loop_in_front(worn.mark.stroke, hanging) => layers[1]
-    else => layers[0]
+  var layers = with_layers_shared(inks(worn, pose)).filter_map(ink => {
+    if takes_color(worn, ink) { some((ink.stroke, ink.layer)) } else { none }
+  })
+
+  // Paint has no ink for its color until it's poured into.
+  if worn.hold is :skin(paint) and worn.mark.stroke.poured is none {
+    layers.push((:first, color_layer(paint)))
   }
 
-  [first][..] + layers.last_items(worn.mark.trimmings.size)
+  layers
+}
+
+// A first stroke can have several inks, of which this picks the one that shows what's poured.
+fn takes_color(worn: Worn, ink: Ink) -> Bool {
+  if ink.stroke != :first { return true }
+  match worn.hold {
+    :skin(_) => ink.form is :color(_)
+    :cord(hanging) if is_loop_in_front(worn.mark.stroke, hanging) => ink.form is :front
+    else => ink.form is :line
+  }
 }

@@ -179,7 +179,7 @@ test "a later stroke joins a ring by its color, which it didn't while that was h
 
 // Where all the outfit's lines are, leaving out paint's color, which repeats its line.
 fn dots_of(outfit: Outfit, pose: Pose) -> List<(F64, F64)> {
-  lines = outfit.worn.flat_map(worn => inks(worn, pose).filter(ink => ink.runs.is_empty()))
+  lines = outfit.worn.flat_map(worn => inks(worn, pose).filter(ink => ink.has_line()))
   lines.flat_map(ink => ink.points.map(at => (at.x, at.y))).sorted_by(at => at)
 }
 

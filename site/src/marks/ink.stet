@@ -5,7 +5,17 @@ import ./layers { Layer }
 import ./mark { StrokeId }
 import ./stroke { Crayon, Tip }
 
+// Most strokes are just one `line`, with its fill if it has one. There are two exceptions:
+// - A cord from a far leg is a `line` on that leg, and then a stretch of it is drawn again in
+//   `front`.
+// - Paint is a `line` for each run of its dots that's on one part. So what's poured into it is a
+//   `color` of its own, which has the dots of all the runs, and draws only their fill.
+pub type Form = line | front | color(runs: List<Run>)
+
+pub data Run { part: Part, from: Int, to: Int }
+
 pub data Ink {
+  form: Form,
   layer: Layer,
   crayon: Crayon,
   tip: Tip,
@@ -13,17 +23,19 @@ pub data Ink {
   fill: Area? = none,
   // The fill's color, if it's not just a pale shade of the line's.
   poured: Crayon? = none,
-  // Paint's color is an ink of its own, since its line is cut into these runs, each with its ink.
-  runs: List<Run> = [],
   // Its stroke's turn, and which of its mark's strokes that is.
   turn: Int = 0,
   stroke: StrokeId = :first,
   // These tell marks apart, once the inks of several are put together.
   mark: Int = 0,
   is_paint: Bool = false,
-} where runs.all(run => 0 <= run.from <= run.to <= points.size)
+}
+  where match form {
+    :line | :front => true
+    :color(runs) => runs.all(run => 0 <= run.from <= run.to <= points.size)
+  }
 
-pub data Run { part: Part, from: Int, to: Int }
+pub fn Ink.has_line(self) -> Bool { @form is not :color(_) }
 
 pub fn Ink.reaches(self, targets: [Point], reach: F64) -> Bool {
   (bounds, gap) = (Bounds.around(@points), reach + @tip.width / 2.0)
@@ -38,7 +50,7 @@ pub fn Ink.is_filled_at(self, target: Point) -> Bool { @fill is some(fill) and f
 pub fn Ink.surrounds(self, other: Ink) -> Bool {
   @fill is some(fill)
     and fill.holds(other.points)
-    and not @runs.any(run => @points[run.from..run.to] == other.points)
+    and not (@form is :color(runs) and runs.any(run => @points[run.from..run.to] == other.points))
 }
 
 pub fn Ink.is_poured_paint(self) -> Bool { @is_paint and @poured is not none }
@@ -49,8 +61,8 @@ pub fn Ink.is_newer_than(self, other: Ink) -> Bool {
 }
 
 // Whether this is paint's color, and `other` is a run of its line.
-pub fn Ink.has_line(self, other: Ink) -> Bool {
-  not @runs.is_empty() and other.runs.is_empty() and other.mark == @mark and other.stroke == :first
+pub fn Ink.is_color_of(self, other: Ink) -> Bool {
+  @form is :color(_) and other.has_line() and other.mark == @mark and other.stroke == :first
 }
 
 // Whether `other` has to be drawn after this ink. A fill gives way to its own mark, and poured

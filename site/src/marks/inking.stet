@@ -66,7 +66,7 @@ fn color_inks(worn: Worn, pose: Pose) -> List<Ink> {
   :skin(paint) = worn.hold else return []
   if worn.mark.stroke.poured is none { return [] }
   color = fillable_ink(worn.mark.stroke, color_layer(paint), worn.points(pose))
-  [Ink { ..color, runs: runs(paint.pins.map(pin => pin.part)) }]
+  [Ink { ..color, form: :color(runs(paint.pins.map(pin => pin.part))) }]
 }
 
 // It lies on the nearest of the line's parts. But if any is a far leg, it's behind the near legs.
@@ -121,7 +121,7 @@ fn front_inks(worn: Worn, pose: Pose) -> List<Ink> {
   :cord(hanging) = worn.hold else return []
   front = hanging.front else return []
   (stroke, points) = (worn.mark.stroke, worn.points(pose))
-  line = ink_of(stroke, :foreground, points[front.first..front.last + 1])
+  line = Ink { ..ink_of(stroke, :foreground, points[front.first..front.last + 1]), form: :front }
   if stroke.poured is none or not is_loop_in_front(stroke, hanging) { return [line] }
   [Ink { ..line, fill: stroke.cutout(points), poured: stroke.poured }]
 }
@@ -148,7 +148,7 @@ fn fillable_ink(stroke: Stroke, layer: Layer, take points: List<Point>) -> Ink {
 }
 
 fn ink_of(stroke: Stroke, layer: Layer, take points: List<Point>) -> Ink {
-  Ink { layer, crayon: stroke.crayon, tip: stroke.tip, points, turn: stroke.turn }
+  Ink { form: :line, layer, crayon: stroke.crayon, tip: stroke.tip, points, turn: stroke.turn }
 }
 
 // Paint that crosses from one part to another is cut there, and each piece goes with its own part.

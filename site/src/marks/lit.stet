@@ -8,10 +8,10 @@ import ./worn { Worn }
 // All of a mark's lines, from back to front. Paint's color only repeats its line, and is left out.
 pub fn lit_lines(worn: Worn, pose: Pose) -> List<Ink> {
   // Each keeps its place, its crayon, its tip and the layer of the part that it's on.
-  claim is_permutation(result, inks(worn, pose).filter(ink => ink.runs.is_empty()))
+  claim is_permutation(result, inks(worn, pose).filter(ink => ink.has_line()))
 
   with_fills_behind(inks(worn, pose))
-    .filter(ink => ink.runs.is_empty())
+    .filter(ink => ink.has_line())
     .sorted_by(ink => ink.layer.depth())
 }
 

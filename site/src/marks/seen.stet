@@ -40,7 +40,7 @@ fn is_on_part(part: Part, target: Point, pose: Pose) -> Bool {
 }
 
 fn is_on_ink(ink: Ink, target: Point, pose: Pose) -> Bool {
-  is_on_line = ink.runs.is_empty() and distance_to_line(ink.points, target) <= ink.tip.width / 2.0
+  is_on_line = ink.has_line() and distance_to_line(ink.points, target) <= ink.tip.width / 2.0
   (is_on_line or ink.is_filled_at(target))
     and not (ink.layer is :tucked(_) and near_leg_tops(pose).any(top => encloses(top, target)))
 }

@@ -29,7 +29,9 @@ fn carries(ink: Ink, other: Ink) -> Bool {
 
 // A blanket over the body and a leg is one sheet, so the leg doesn't hide a spot that's on it.
 pub fn is_on_sheet(color: Ink, ink: Ink) -> Bool {
-  not ink.layer.stays_behind() and color.runs.any(run => ink.layer == :on(run.part))
+  not ink.layer.stays_behind()
+    and color.form is :color(runs)
+    and runs.any(run => ink.layer == :on(run.part))
 }
 
 // A color, by its place among the picture's pieces, and its depth.
@@ -94,7 +96,7 @@ fn lift_for(edit laid: List<Laid>, next: Laid) -> List<Laid> {
 
     ink = earlier.ink()
     is_newer = ink.is_newer_than(color) and not carries(ink, color)
-    if color.has_line(ink) {
+    if color.is_color_of(ink) {
       piece = Piece.ink(Ink { ..ink, layer: color.layer })
       line.push(Laid { ..earlier, piece, showing: next.showing })
 

@@ -87,7 +87,10 @@ test "far paint is behind the near legs in a color on the body, that's on a blan
     round_shin(:on(:body), 20),
     Ink {
       ..round_shin(:on(:near_front_leg), 40),
-      runs: [Run { part: :body, from: 0, to: 10 }, Run { part: :near_front_leg, from: 10, to: 25 }],
+      form: :color([
+        Run { part: :body, from: 0, to: 10 },
+        Run { part: :near_front_leg, from: 10, to: 25 },
+      ]),
     },
   ]
   pieces = Part.all.map(part => Piece.hide(part)) + inks.map(ink => Piece.ink(ink))
@@ -97,6 +100,7 @@ test "far paint is behind the near legs in a color on the body, that's on a blan
 fn round_shin(layer: Layer, radius: F64) -> Ink {
   points = ring(point(612, 465), radius)
   Ink {
+    form: :line,
     layer,
     crayon: :red,
     tip: :thin,
@@ -127,7 +131,9 @@ test "a color whose line is on a far leg comes before both near legs, whatever e
   pieces = back_to_front(crowded(rings), Pose.on(frame))
   near = pieces.find(Piece.hide(:near_hind_leg)) else panic("there's no leg")
   expect not pieces[near..].any(
-    piece => piece is :ink(ink) and ink.runs.any(run => run.part.is_far_leg())
+    piece => piece is :ink(ink)
+      and ink.form is :color(runs)
+      and runs.any(run => run.part.is_far_leg())
   )
 }
 
@@ -146,6 +152,7 @@ test "paint that's behind the head stays behind it, inside a shape that's poured
   pose = Pose.on(0)
   face = thin(ring(point(728, 290), 45), poured: :white)
   neck = Ink {
+    form: :line,
     layer: :on(:body),
     crayon: :blue,
     tip: :thin,
