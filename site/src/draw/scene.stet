@@ -6,7 +6,7 @@ import ../animal/silhouette { near_leg_tops }
 import ../camera { Camera }
 import ../geometry { Point, point, progress }
 import ../marks/coats { Coats }
-import ../marks/ink { Ink }
+import ../marks/ink { Ink, MarkedInk }
 import ../marks/layers { back_to_front }
 import ../marks/outfit { Outfit }
 import ../marks/stroke { Stroke }
@@ -63,8 +63,8 @@ fn draw_behind_parts(pen: Pen, batch: Batch, pose: Pose) {
   )
 }
 
-fn draw_inks(pen: Pen, inks: [Ink], pose: Pose) {
-  for ink in inks {
+fn draw_inks(pen: Pen, inks: [MarkedInk], pose: Pose) {
+  for MarkedInk { ink, .. } in inks {
     // The tops of the near legs aren't drawn in their turn, so they have to be left out of this.
     if ink.layer is :tucked(_) {
       outside(pen, near_leg_tops(pose), () => fill_and_line(pen, ink))

@@ -2,14 +2,14 @@
 // where they are now, since the strokes of a mark that bends can move in and out of each other.
 // Paint can be on several layers, and an ink that's on a farther one than its fill comes forward.
 // But what's on a far leg has to stay behind the near legs, so there it's the fill that goes back.
-import ./ink { Ink }
+import ./ink { Ink, MarkedInk }
 
 pub fn with_layers_shared(take inks: List<Ink>) -> List<Ink> {
   claim result.size == (old inks).size
   claim every i, before in old inks { is_moved_fairly(before, result[i]) }
   claim every outer in result {
     every inner in result {
-      not outer.holds(inner) or outer.layer.depth() <= inner.layer.depth()
+      not outer.surrounds(inner) or outer.layer.depth() <= inner.layer.depth()
     }
   }
 
@@ -41,7 +41,8 @@ fn find_sunken(inks: [Ink]) -> (Int, Int)? {
   for outer, ink in inks {
     depth = ink.layer.depth()
     if ink.fill is none or depth == farthest { continue }
-    if inks.find_where(other => other.layer.depth() < depth and ink.holds(other)) is some(inner) {
+    if inks.find_where(other => other.layer.depth() < depth and ink.surrounds(other))
+        is some(inner) {
       return (outer, inner)
     }
   }
@@ -49,22 +50,42 @@ fn find_sunken(inks: [Ink]) -> (Int, Int)? {
   none
 }
 
+// The inks of one mark are stacked by one rule, and those of a whole picture by another.
+pub trait Stackable {
+  has_fill(self) -> Bool
+
+  // Whether `other` has to be drawn after this one. That's never so if this has no fill.
+  must_precede(self, other: Self) -> Bool
+}
+
+pub Ink is Stackable {
+  fn has_fill(self) -> Bool { @fill is not none }
+
+  fn must_precede(self, other: Ink) -> Bool { @surrounds(other) }
+}
+
+pub MarkedInk is Stackable {
+  fn has_fill(self) -> Bool { @ink.fill is not none }
+
+  fn must_precede(self, other: MarkedInk) -> Bool { @holds(other) }
+}
+
 // Lays the inks down in turn. Whatever a fill would hide is picked up, and laid again on top of it.
-pub fn with_fills_behind(take inks: List<Ink>) -> List<Ink> {
+pub fn with_fills_behind<T: Stackable + Copy>(take inks: List<T>) -> List<T> {
   claim is_permutation(result, old inks)
   claim hides_nothing(result)
 
-  var laid = List<Ink>()
+  var laid = List<T>()
   inks.reverse()
   while inks.pop() is some(ink) {
     invariant is_permutation(laid + inks, old inks) and hides_nothing(laid)
 
-    if ink.fill is not none {
+    if ink.has_fill() {
       for i in reverse 0..laid.size {
         invariant is_permutation(laid + inks + [ink], old inks) and hides_nothing(laid)
-        invariant i <= laid.size and (every j in i..laid.size { not ink.holds(laid[j]) })
+        invariant i <= laid.size and (every j in i..laid.size { not ink.must_precede(laid[j]) })
 
-        if ink.holds(laid[i]) { inks.push(laid.remove(i)) }
+        if ink.must_precede(laid[i]) { inks.push(laid.remove(i)) }
       }
     }
 
@@ -75,20 +96,20 @@ pub fn with_fills_behind(take inks: List<Ink>) -> List<Ink> {
 }
 
 // Arranges the inks of all the marks. Only poured paint gives way to another mark than its own.
-pub fn with_paint_uncovered(take inks: List<Ink>) -> List<Ink> {
+pub fn with_paint_uncovered(take inks: List<MarkedInk>) -> List<MarkedInk> {
   claim is_permutation(result, old inks)
-  claim if any ink in old inks { ink.is_poured_paint() } {
+  claim if any marked in old inks { marked.is_poured_paint() } {
     hides_nothing(result)
   } else {
     identical(result, old inks)
   }
 
-  if inks.any(ink => ink.is_poured_paint()) { with_fills_behind(inks) } else { inks }
+  if inks.any(marked => marked.is_poured_paint()) { with_fills_behind(inks) } else { inks }
 }
 
 // No ink comes after one that's wholly inside its fill.
-spec fn hides_nothing(inks: [Ink]) -> Bool {
+spec fn hides_nothing<T: Stackable>(inks: [T]) -> Bool {
   every later in 0..inks.size {
-    every earlier in 0..later { not inks[later].holds(inks[earlier]) }
+    every earlier in 0..later { not inks[later].must_precede(inks[earlier]) }
   }
 }

@@ -2,7 +2,7 @@ import math { pi }
 import ../animal/pose { Pose }
 import ../animal/routine { Frame }
 import ../geometry { Point, distance, nearest_share, point }
-import ../testing/doodles { breeze, shown_alone, thin, wear }
+import ../testing/doodles { breeze, inks_in, shown_alone, thin, wear }
 import ./inking { inks }
 import ./layers { Layer, back_to_front }
 import ./shapes { ring }
@@ -84,9 +84,7 @@ test "what's on a far leg stays behind the body, whatever it's inside or round" 
   pieces = back_to_front([worn], pose)
   body = pieces.find_where(piece => piece is :hide(:body)) else panic("there's no body")
   for far in inks(worn, pose).filter(ink => ink.layer == :on(:far_front_leg)) {
-    expect pieces[..body].any(
-      piece => piece is :ink(ink) and ink.crayon == far.crayon and ink.points == far.points
-    )
+    expect inks_in(pieces[..body]).any(ink => ink.crayon == far.crayon and ink.points == far.points)
   }
 }
 

@@ -15,6 +15,9 @@ pub type Form = line | front | color(runs: List<Run>)
 pub data Run { part: Part, from: Int, to: Int }
 
 pub data Ink {
+  // Which of its mark's strokes it's from, and that stroke's turn.
+  stroke: StrokeId,
+  turn: Int,
   form: Form,
   layer: Layer,
   crayon: Crayon,
@@ -23,12 +26,6 @@ pub data Ink {
   fill: Area? = none,
   // The fill's color, if it's not just a pale shade of the line's.
   poured: Crayon? = none,
-  // Its stroke's turn, and which of its mark's strokes that is.
-  turn: Int = 0,
-  stroke: StrokeId = :first,
-  // These tell marks apart, once the inks of several are put together.
-  mark: Int = 0,
-  is_paint: Bool = false,
 }
   where match form {
     :line | :front => true
@@ -53,22 +50,28 @@ pub fn Ink.surrounds(self, other: Ink) -> Bool {
     and not (@form is :color(runs) and runs.any(run => @points[run.from..run.to] == other.points))
 }
 
-pub fn Ink.is_poured_paint(self) -> Bool { @is_paint and @poured is not none }
+// An ink among those of all the marks, with the number of its own.
+pub data MarkedInk { mark: Int, is_paint: Bool, ink: Ink }
+
+pub fn MarkedInk.is_poured_paint(self) -> Bool { @is_paint and @ink.poured is not none }
 
 // Strokes from an older save all have one turn, and go by the order that they're kept in.
-pub fn Ink.is_newer_than(self, other: Ink) -> Bool {
-  (@turn, @mark, @stroke.order()) > (other.turn, other.mark, other.stroke.order())
+pub fn MarkedInk.is_newer_than(self, other: MarkedInk) -> Bool {
+  (@ink.turn, @mark, @ink.stroke.order()) > (other.ink.turn, other.mark, other.ink.stroke.order())
 }
 
 // Whether this is paint's color, and `other` is a run of its line.
-pub fn Ink.is_color_of(self, other: Ink) -> Bool {
-  @form is :color(_) and other.has_line() and other.mark == @mark and other.stroke == :first
+pub fn MarkedInk.is_color_of(self, other: MarkedInk) -> Bool {
+  @ink.form is :color(_)
+    and other.ink.has_line()
+    and other.mark == @mark
+    and other.ink.stroke == :first
 }
 
 // Whether `other` has to be drawn after this ink. A fill gives way to its own mark, and poured
 // paint also does to other paint on its layer. What's on a farther one shows through it instead.
-pub fn Ink.holds(self, other: Ink) -> Bool {
+pub fn MarkedInk.holds(self, other: MarkedInk) -> Bool {
   (@mark == other.mark
-      or (@is_poured_paint() and other.is_paint and @layer.depth() == other.layer.depth()))
-    and @surrounds(other)
+      or (@is_poured_paint() and other.is_paint and @ink.layer.depth() == other.ink.layer.depth()))
+    and @ink.surrounds(other.ink)
 }

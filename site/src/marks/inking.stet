@@ -5,36 +5,24 @@ import ../geometry { Point }
 import ./hanging { Hanging }
 import ./ink { Ink, Run }
 import ./layers { Layer }
-import ./mark { Trimming }
+import ./mark { Mark, StrokeId }
 import ./paint { Paint }
 import ./stroke { Stroke }
 import ./worn { Worn }
 
+// The inks of the first stroke, and then one for each trimming, oldest first.
 pub fn inks(worn: Worn, pose: Pose) -> List<Ink> {
-  claim identical(
-    result.map(unnumbered),
-    (color_inks(worn, pose) + first_inks(worn, pose) + front_inks(worn, pose)).map(unnumbered)
-      + worn.mark.trimmings.map(added => unnumbered(trimming_ink(worn, added, pose))),
-  )
-
-  claim every ink in result { ink.mark == 0 }
-
-  var all = color_inks(worn, pose) + first_inks(worn, pose) + front_inks(worn, pose)
-  spec first = all
-  for i, trimming in worn.mark.trimmings {
-    invariant identical(
-      all.map(unnumbered),
-      first.map(unnumbered)
-        + worn.mark.trimmings[..i].map(added => unnumbered(trimming_ink(worn, added, pose))),
-    )
-
-    all.push(Ink { ..trimming_ink(worn, trimming, pose), stroke: :trimming(i) })
+  spec first = color_inks(worn, pose) + first_inks(worn, pose) + front_inks(worn, pose)
+  claim result.size == first.size + worn.mark.trimmings.size
+    and identical(result[..first.size], first)
+  claim every index in 0..worn.mark.trimmings.size {
+    identical(result[first.size + index], trimming_ink(worn, index, pose))
   }
 
+  var all = color_inks(worn, pose) + first_inks(worn, pose) + front_inks(worn, pose)
+  for index in 0..worn.mark.trimmings.size { all.push(trimming_ink(worn, index, pose)) }
   all
 }
-
-spec fn unnumbered(ink: Ink) -> Ink { Ink { ..ink, stroke: :first } }
 
 // The color that's been poured into paint's first stroke, if there is any.
 fn color_inks(worn: Worn, pose: Pose) -> List<Ink> {
@@ -43,9 +31,7 @@ fn color_inks(worn: Worn, pose: Pose) -> List<Ink> {
 
   // It follows the line, so on the mark's own frame it's back where it was drawn.
   claim every ink in result {
-    identical(ink.points, worn.points(pose))
-      and ink.poured == worn.mark.stroke.poured
-      and ink.mark == 0
+    identical(ink.points, worn.points(pose)) and ink.poured == worn.mark.stroke.poured
   }
 
   claim if worn.hold is :skin(paint) {
@@ -65,7 +51,7 @@ fn color_inks(worn: Worn, pose: Pose) -> List<Ink> {
 
   :skin(paint) = worn.hold else return []
   if worn.mark.stroke.poured is none { return [] }
-  color = fillable_ink(worn.mark.stroke, color_layer(paint), worn.points(pose))
+  color = fillable_ink(worn.mark, :first, color_layer(paint), worn.points(pose))
   [Ink { ..color, form: :color(runs(paint.pins.map(pin => pin.part))) }]
 }
 
@@ -90,7 +76,6 @@ spec fn layers_of(inks: [Ink]) -> [Layer] { inks.flat_map(ink => ink.points.map(
 fn first_inks(worn: Worn, pose: Pose) -> List<Ink> {
   // Each dot is drawn just once, where the mark has it.
   claim identical(places_of(result), worn.points(pose))
-  claim every ink in result { ink.mark == 0 }
 
   // In any pose, a dot of paint is on the layer of the part that it was drawn on.
   claim if worn.kind() == :skin {
@@ -101,27 +86,31 @@ fn first_inks(worn: Worn, pose: Pose) -> List<Ink> {
     }
   }
 
-  (stroke, points) = (worn.mark.stroke, worn.points(pose))
+  (mark, points) = (worn.mark, worn.points(pose))
   match worn.hold {
-    :skin(paint) => split_by_part(stroke, paint, points)
+    :skin(paint) => split_by_part(mark, paint, points)
     // A ring that hangs from the nose or an ear is left open, until it's poured into.
-    :dangle(hanging) | :cord(hanging) if stroke.poured is none => [
-      ink_of(stroke, hanging_layer(hanging), points),
+    :dangle(hanging) | :cord(hanging) if mark.stroke.poured is none => [
+      line_ink(mark, :first, hanging_layer(hanging), points),
     ]
-    :dangle(hanging) | :cord(hanging) => [fillable_ink(stroke, hanging_layer(hanging), points)]
-    :bird(_) | :scenery => [fillable_ink(stroke, layer_at(worn, 0), points)]
+    :dangle(hanging) | :cord(hanging) => [
+      fillable_ink(mark, :first, hanging_layer(hanging), points),
+    ]
+    :bird(_) | :scenery => [fillable_ink(mark, :first, layer_at(worn, 0), points)]
   }
 }
 
 // All of a cord from a far leg is drawn there, so that it's one unbroken line. What doesn't belong
 // behind is then drawn again in front.
 fn front_inks(worn: Worn, pose: Pose) -> List<Ink> {
-  claim every ink in result { ink.mark == 0 }
-
   :cord(hanging) = worn.hold else return []
   front = hanging.front else return []
   (stroke, points) = (worn.mark.stroke, worn.points(pose))
-  line = Ink { ..ink_of(stroke, :foreground, points[front.first..front.last + 1]), form: :front }
+  line = Ink {
+    ..line_ink(worn.mark, :first, :foreground, points[front.first..front.last + 1]),
+    form: :front,
+  }
+
   if stroke.poured is none or not is_loop_in_front(stroke, hanging) { return [line] }
   [Ink { ..line, fill: stroke.cutout(points), poured: stroke.poured }]
 }
@@ -134,29 +123,41 @@ pub fn is_loop_in_front(stroke: Stroke, hanging: Hanging) -> Bool {
     and front.first <= last
 }
 
-fn trimming_ink(worn: Worn, trimming: Trimming, pose: Pose) -> Ink {
-  claim identical(result.points, worn.place(trimming, pose).points()) and result.mark == 0
+fn trimming_ink(worn: Worn, index: Int, pose: Pose) -> Ink {
+  spec joined = worn.mark.trimmings[index]
+  claim identical(result.points, worn.place(joined, pose).points())
 
   // A stroke that's joined to paint is on the layer of the dot that it's joined to.
-  claim if worn.hold is :skin(paint) { result.layer == :on(paint.pins[trimming.dot].part) }
+  claim if worn.hold is :skin(paint) { result.layer == :on(paint.pins[joined.dot].part) }
 
-  fillable_ink(trimming.stroke, layer_at(worn, trimming.dot), worn.place(trimming, pose).points())
+  trimming = worn.mark.trimmings[index]
+  points = worn.place(trimming, pose).points()
+  fillable_ink(worn.mark, :trimming(index), layer_at(worn, trimming.dot), points)
 }
 
-fn fillable_ink(stroke: Stroke, layer: Layer, take points: List<Point>) -> Ink {
-  Ink { ..ink_of(stroke, layer, points), fill: stroke.cutout(points), poured: stroke.poured }
+fn fillable_ink(mark: Mark, id: StrokeId, layer: Layer, take points: List<Point>) -> Ink {
+  stroke = mark.stroke_at(id)
+  Ink { ..line_ink(mark, id, layer, points), fill: stroke.cutout(points), poured: stroke.poured }
 }
 
-fn ink_of(stroke: Stroke, layer: Layer, take points: List<Point>) -> Ink {
-  Ink { form: :line, layer, crayon: stroke.crayon, tip: stroke.tip, points, turn: stroke.turn }
+fn line_ink(mark: Mark, id: StrokeId, layer: Layer, take points: List<Point>) -> Ink {
+  stroke = mark.stroke_at(id)
+  Ink {
+    stroke: id,
+    turn: stroke.turn,
+    form: :line,
+    layer,
+    crayon: stroke.crayon,
+    tip: stroke.tip,
+    points,
+  }
 }
 
 // Paint that crosses from one part to another is cut there, and each piece goes with its own part.
-fn split_by_part(stroke: Stroke, paint: Paint, points: [Point]) -> List<Ink> {
+fn split_by_part(mark: Mark, paint: Paint, points: [Point]) -> List<Ink> {
   require points.size == paint.pins.size
   claim identical(places_of(result), points)
   claim layers_of(result) == paint.pins.map(pin => Layer.on(pin.part))
-  claim every ink in result { ink.mark == 0 }
 
   found = runs(paint.pins.map(pin => pin.part))
   var all = List<Ink>()
@@ -166,7 +167,7 @@ fn split_by_part(stroke: Stroke, paint: Paint, points: [Point]) -> List<Ink> {
     invariant identical(places_of(all), points[..done])
     invariant layers_of(all) == paint.pins[..done].map(pin => Layer.on(pin.part))
 
-    all.push(ink_of(stroke, :on(run.part), points[run.from..run.to]))
+    all.push(line_ink(mark, :first, :on(run.part), points[run.from..run.to]))
     spec done = run.to
   }
 

@@ -5,14 +5,14 @@ import ../animal/pose { Pose }
 import ../geometry { Point }
 import ./attachment { Kind }
 import ./fills { is_moved_fairly, with_fills_behind, with_layers_shared, with_paint_uncovered }
-import ./ink { Ink }
+import ./ink { Ink, MarkedInk }
 import ./inking { inks }
 import ./worn { Worn }
 
 // What's `tucked` is as near to being on that part as it can be, while it's behind the near legs.
 pub type Layer = backdrop | on(Part) | tucked(Part) | foreground
 
-pub type Piece = hide(Part) | ink(Ink)
+pub type Piece = hide(Part) | ink(MarkedInk)
 
 pub fn Layer.is_far_leg(self) -> Bool { self is :on(part) | :tucked(part) and part.is_far_leg() }
 
@@ -30,14 +30,14 @@ pub fn Layer.depth(self) -> Int {
 pub fn Piece.depth(self) -> Int {
   match self {
     :hide(part) => part.depth * 2
-    :ink(ink) => ink.layer.depth()
+    :ink(marked) => marked.ink.layer.depth()
   }
 }
 
 pub fn back_to_front(marks: [Worn], pose: Pose) -> List<Piece> {
   claim every i, early in result {
     every j, late in result {
-      if early is :hide(part) and late is :ink(ink) and ink.layer is :on(painted) {
+      if early is :hide(part) and late is :ink(marked) and marked.ink.layer is :on(painted) {
         // Far paint is never drawn after a near leg, and no part is drawn over its own paint.
         (if part.is_near_leg() and painted.is_far_leg() { j < i })
           and (if part == painted { i < j })
@@ -48,15 +48,15 @@ pub fn back_to_front(marks: [Worn], pose: Pose) -> List<Piece> {
   // The top of a near leg isn't drawn, so there it's the body that has to cover far paint.
   claim every i, early in result {
     every j, late in result {
-      if early is :hide(:body) and late is :ink(ink) and ink.layer.is_far_leg() { j < i }
+      if early is :hide(:body) and late is :ink(marked) and marked.ink.layer.is_far_leg() { j < i }
     }
   }
 
   // A color whose line is partly on a far leg comes before the near legs too.
   claim every i, early in result {
     every j, late in result {
-      if early is :hide(part) and late is :ink(ink) {
-        if part.is_near_leg() and ink.layer.stays_behind() { j < i }
+      if early is :hide(part) and late is :ink(marked) {
+        if part.is_near_leg() and marked.ink.layer.stays_behind() { j < i }
       }
     }
   }
@@ -64,45 +64,38 @@ pub fn back_to_front(marks: [Worn], pose: Pose) -> List<Piece> {
   // The list has every part and every ink, once each, and nothing else.
   claim is_permutation(
     result,
-    Part.all.map(part => Piece.hide(part)) + all_inks(marks, pose).map(ink => Piece.ink(ink)),
+    Part.all.map(part => Piece.hide(part)) + all_inks(marks, pose).map(marked => Piece.ink(marked)),
   )
 
   var pieces = Part.all.map(part => Piece.hide(part))
-  arranged = with_paint_uncovered(all_inks(marks, pose)).map(ink => Piece.ink(ink))
-  prove is_permutation(arranged, all_inks(marks, pose).map(ink => Piece.ink(ink)))
+  arranged = with_paint_uncovered(all_inks(marks, pose)).map(marked => Piece.ink(marked))
+  prove is_permutation(arranged, all_inks(marks, pose).map(marked => Piece.ink(marked)))
   pieces.append(arranged)
   pieces.sort_by(piece => piece.depth())
   pieces
 }
 
 // The inks of each mark in turn.
-fn all_inks(marks: [Worn], pose: Pose) -> List<Ink> {
+fn all_inks(marks: [Worn], pose: Pose) -> List<MarkedInk> {
   claim identical(
-    result.map(unlabeled),
-    marks.flat_map(worn => stacked_inks(worn, pose).map(unlabeled)),
+    result.map(marked => marked.ink),
+    marks.flat_map(worn => stacked_inks(worn, pose)),
   )
 
-  var all = List<Ink>()
-  for i, worn in marks {
-    all.append(labeled(stacked_inks(worn, pose), i, worn.kind()))
+  var all = List<MarkedInk>()
+  for mark, worn in marks {
+    all.append(marked_with(mark, worn.kind(), stacked_inks(worn, pose)))
   }
 
   all
 }
 
-fn labeled(take inks: List<Ink>, mark: Int, kind: Kind) -> List<Ink> {
-  claim identical(result.map(unlabeled), (old inks).map(unlabeled))
-  claim every ink in result { ink.mark == mark and ink.is_paint == (kind == :skin) }
+fn marked_with(mark: Int, kind: Kind, take inks: List<Ink>) -> List<MarkedInk> {
+  claim identical(result.map(marked => marked.ink), old inks)
+  claim every marked in result { marked.mark == mark and marked.is_paint == (kind == :skin) }
 
-  for edit ink in inks {
-    ink.mark = mark
-    ink.is_paint = kind == :skin
-  }
-
-  inks
+  inks.map(ink => MarkedInk { mark, is_paint: kind == :skin, ink })
 }
-
-spec fn unlabeled(ink: Ink) -> Ink { Ink { ..ink, mark: 0, is_paint: false } }
 
 // A mark's inks as they're drawn, which is oldest first unless a fill would hide one.
 fn stacked_inks(worn: Worn, pose: Pose) -> List<Ink> {

@@ -173,8 +173,8 @@ test "a stroke that's wholly inside birds joins the newest, and is seen where it
 }
 
 fn stacked_on_top(worn: Worn, pose: Pose) -> List<Point> {
-  :ink(ink) = back_to_front([worn], pose).last() else panic("the buffalo is in front")
-  ink.points
+  :ink(top) = back_to_front([worn], pose).last() else panic("the buffalo is in front")
+  top.ink.points
 }
 
 test "a stroke joins a bird by the fill of its body, when its legs were drawn first" {

@@ -25,9 +25,10 @@ fn shown_at(steps: [Step], target: Point, pose: Pose) -> Int? {
   for step in reverse steps {
     match step {
       :hide(part) => if is_on_part(part, target, pose) { return none }
-      :inks(batch) => if batch.inks.last_where(ink => is_on_ink(ink, target, pose)) is some(ink)
+      :inks(batch) => if batch.inks.last_where(marked => is_on_ink(marked.ink, target, pose))
+            is some(top)
           and not is_cut_out(batch, target, pose) {
-        return ink.mark
+        return top.mark
       }
     }
   }
@@ -55,15 +56,15 @@ fn is_cut_out(batch: Batch, target: Point, pose: Pose) -> Bool {
 fn nearest_to(pieces: [Piece], target: Point, reach: F64, pose: Pose) -> Int? {
   hidden_below = depth_of_buffalo(target, pose)
   var near = pieces.filter_map(piece => {
-    if piece is :ink(ink) and ink.reaches([target], reach) { some(ink) } else { none }
+    if piece is :ink(marked) and marked.ink.reaches([target], reach) { some(marked) } else { none }
   })
 
-  least_gap =
-    try near.filter(ink => ink.layer.depth() >= hidden_below).map(ink => gap_to(ink, target)).min()
-  near.retain(ink => gap_to(ink, target) == least_gap)
+  in_view = near.filter(marked => marked.ink.layer.depth() >= hidden_below)
+  least_gap = try in_view.map(marked => gap_to(marked.ink, target)).min()
+  near.retain(marked => gap_to(marked.ink, target) == least_gap)
   var top = near.size - 1
   for i in reverse 0..top {
-    is_seen = near[i].layer.depth() >= hidden_below or is_on_sheet(near[top], near[i])
+    is_seen = near[i].ink.layer.depth() >= hidden_below or is_on_sheet(near[top].ink, near[i].ink)
     if is_seen and shows_through(near[top], near[i]) { top = i }
   }
 

@@ -6,25 +6,27 @@ import ../animal/parts { Part }
 import ../animal/pose { Pose }
 import ../animal/silhouette { Silhouette, near_leg_tops }
 import ../geometry { Area, Bounds }
-import ./ink { Ink }
+import ./ink { Ink, MarkedInk }
 import ./layers { Piece }
 
 // Inks that are drawn together, but not on the parts that they're `behind`, and only where they're
 // `within` all of some areas.
-pub data Batch { inks: List<Ink>, bounds: Bounds, behind: List<Part>, within: List<Area> }
+pub data Batch { inks: List<MarkedInk>, bounds: Bounds, behind: List<Part>, within: List<Area> }
 
 pub type Step = hide(Part) | inks(Batch)
 
 // Whether an ink has to be seen on a color that comes after it.
-pub fn shows_through(color: Ink, ink: Ink) -> Bool {
+pub fn shows_through(color: MarkedInk, other: MarkedInk) -> Bool {
   color.is_poured_paint()
-    and ink.is_paint
-    and ((ink.is_newer_than(color) and not carries(ink, color)) or color.surrounds(ink))
+    and other.is_paint
+    and ((other.is_newer_than(color) and not carries(other, color))
+      or color.ink.surrounds(other.ink))
 }
 
-// Whether `ink` is a fill that mustn't hide `other`, whatever their layers.
-fn carries(ink: Ink, other: Ink) -> Bool {
-  (ink.mark == other.mark or (ink.is_poured_paint() and other.is_paint)) and ink.surrounds(other)
+// Whether `fill` mustn't hide `other`, whatever their layers.
+fn carries(fill: MarkedInk, other: MarkedInk) -> Bool {
+  (fill.mark == other.mark or (fill.is_poured_paint() and other.is_paint))
+    and fill.ink.surrounds(other.ink)
 }
 
 // A blanket over the body and a leg is one sheet, so the leg doesn't hide a spot that's on it.
@@ -43,15 +45,15 @@ data Showing { depth: Int, sheets: List<Sheet> = [], within: List<Area> = [] }
 
 data Laid { piece: Piece, place: Int, bounds: Bounds, showing: Showing }
 
-fn Laid.ink(self) -> read Ink {
-  :ink(ink) = @piece else panic("it's a part")
-  ink
+fn Laid.marked(self) -> read MarkedInk {
+  :ink(marked) = @piece else panic("it's a part")
+  marked
 }
 
-fn Laid.is_color(self) -> Bool { @piece is :ink(ink) and ink.is_poured_paint() }
+fn Laid.is_color(self) -> Bool { @piece is :ink(marked) and marked.is_poured_paint() }
 
 fn Laid.is_paint_near(self, bounds: Bounds) -> Bool {
-  @piece is :ink(ink) and ink.is_paint and @bounds.overlaps(bounds)
+  @piece is :ink(marked) and marked.is_paint and @bounds.overlaps(bounds)
 }
 
 // How to draw a picture's pieces, from back to front.
@@ -60,7 +62,7 @@ pub fn steps_for(pieces: [Piece], pose: Pose) -> List<Step> {
   for place, piece in pieces {
     bounds = match piece {
       :hide(part) => Silhouette(part, pose.hide(part)).bounds()
-      :ink(ink) => Bounds.around(ink.points).grown(ink.tip.width / 2.0)
+      :ink(MarkedInk { ink, .. }) => Bounds.around(ink.points).grown(ink.tip.width / 2.0)
     }
 
     next = Laid { piece, place, bounds, showing: Showing { depth: piece.depth() } }
@@ -82,32 +84,32 @@ pub fn steps_for(pieces: [Piece], pose: Pose) -> List<Step> {
 // Takes up what has to be laid again on top of a color. That's the older paint that's inside it,
 // then its own line, which it would half cover, and then the newer paint.
 fn lift_for(edit laid: List<Laid>, next: Laid) -> List<Laid> {
-  color = next.ink()
+  color = next.marked()
 
   // This color has to stay on top of any that it's wholly inside.
-  outer = laid.find_last_where(earlier => earlier.is_color() and earlier.ink().surrounds(color))
+  outer = laid.find_last_where(earlier => earlier.is_color() and carries(earlier.marked(), color))
   var older = List<Laid>(), line = List<Laid>(), newer = List<Laid>()
-  var fills = List<Ink>(), reach = next.bounds
+  var fills = List<MarkedInk>(), reach = next.bounds
   for earlier in laid.split_off(outer.map(i => i + 1) else 0) {
     if not earlier.is_paint_near(reach) {
       laid.push(earlier)
       continue
     }
 
-    ink = earlier.ink()
-    is_newer = ink.is_newer_than(color) and not carries(ink, color)
-    if color.is_color_of(ink) {
-      piece = Piece.ink(Ink { ..ink, layer: color.layer })
+    paint = earlier.marked()
+    is_newer = paint.is_newer_than(color) and not carries(paint, color)
+    if color.is_color_of(paint) {
+      piece = Piece.ink(MarkedInk { ..paint, ink: Ink { ..paint.ink, layer: color.ink.layer } })
       line.push(Laid { ..earlier, piece, showing: next.showing })
 
       // A newer fill mustn't hide the stretch that's inside it, so that's drawn on top too.
-      if fills.any(fill => carries(fill, ink)) { newer.push(earlier) }
-    } else if is_newer or fills.any(fill => carries(fill, ink)) {
+      if fills.any(fill => carries(fill, paint)) { newer.push(earlier) }
+    } else if is_newer or fills.any(fill => carries(fill, paint)) {
       // What's on top of this paint has to come with it, even away from the color.
       reach = reach.union(earlier.bounds)
-      if ink.fill is not none { fills.push(ink) }
+      if paint.ink.fill is not none { fills.push(paint) }
       newer.push(earlier.lifted_on(next))
-    } else if color.surrounds(ink) {
+    } else if carries(color, paint) {
       older.push(earlier.lifted_on(next))
     } else {
       laid.push(earlier)
@@ -118,7 +120,7 @@ fn lift_for(edit laid: List<Laid>, next: Laid) -> List<Laid> {
 }
 
 fn Laid.lifted_on(self, next: Laid) -> Laid {
-  (ink, color) = (@ink(), next.ink())
+  (ink, color) = (@marked().ink, next.marked().ink)
   if not is_on_sheet(color, ink) or not @bounds.overlaps(next.bounds) { return self }
   if color.surrounds(ink) { return Laid { ..self, showing: next.showing } }
   sheet = Sheet { place: next.place, depth: next.showing.depth }
@@ -129,15 +131,18 @@ fn Laid.lifted_on(self, next: Laid) -> Laid {
 // This gives copies of such paint to draw in it, unless an outer color covers that paint anyway.
 // One that's tucked has `holes` for the tops of the near legs.
 fn left_under(next: Laid, laid: [Laid], holes: [Area]) -> List<Laid> {
-  color = next.ink()
+  color = next.marked()
   var copies = List<Laid>(), covered_to = 0, tucked_to = 0
   for earlier in reverse laid {
-    if not earlier.is_paint_near(next.bounds) or not earlier.ink().is_newer_than(color) { continue }
-    (ink, showing) = (earlier.ink(), earlier.showing)
+    if not earlier.is_paint_near(next.bounds) or not earlier.marked().is_newer_than(color) {
+      continue
+    }
+
+    (paint, showing) = (earlier.marked(), earlier.showing)
     depth = showing.sheets.last()?.depth else showing.depth
     if depth <= covered_to { continue }
-    if carries(ink, color) {
-      edit limit = if ink.layer is :tucked(_) { tucked_to } else { covered_to }
+    if carries(paint, color) {
+      edit limit = if paint.ink.layer is :tucked(_) { tucked_to } else { covered_to }
       limit = max(limit, showing.depth)
       continue
     }
@@ -145,7 +150,7 @@ fn left_under(next: Laid, laid: [Laid], holes: [Area]) -> List<Laid> {
     fill = fill_of(next.piece)
     if depth > tucked_to {
       copies.push(earlier.copied_in([fill]))
-    } else if not ink.layer.stays_behind() {
+    } else if not paint.ink.layer.stays_behind() {
       for hole in holes {
         if hole.bounds.overlaps(next.bounds) and hole.bounds.overlaps(earlier.bounds) {
           copies.push(earlier.copied_in([fill, hole]))
@@ -176,7 +181,7 @@ fn in_batches(laid: [Laid], pieces: [Piece]) -> List<Step> {
 
     bounds = Bounds.around(alike.flat_map(one => [one.bounds.low, one.bounds.high]))
     batch = Batch {
-      inks: alike.map(one => one.ink()),
+      inks: alike.map(one => one.marked()),
       bounds,
       behind: parts_over(parts, showing.depth, bounds),
       within: showing.within,
@@ -199,8 +204,8 @@ fn in_batches(laid: [Laid], pieces: [Piece]) -> List<Step> {
 }
 
 fn fill_of(color: Piece) -> Area {
-  :ink(Ink { fill: some(area), .. }) = color else panic("a color has a fill")
-  area
+  :ink(marked) = color else panic("it's a part")
+  marked.ink.fill else panic("a color has a fill")
 }
 
 fn parts_over(parts: [Laid], depth: Int, bounds: Bounds) -> List<Part> {

@@ -25,7 +25,7 @@ fn as_drawn(pieces: [Piece], pose: Pose = Pose.on(0), has_copies: Bool = true) -
     :hide(part) => [Piece.hide(part)]
     :inks(batch) if not has_copies and not batch.within.is_empty() => []
     :inks(batch) =>
-      batch.inks.map(ink => Piece.ink(ink)) + batch.behind.map(part => Piece.hide(part))
+      batch.inks.map(marked => Piece.ink(marked)) + batch.behind.map(part => Piece.hide(part))
   })
 }
 
@@ -37,16 +37,18 @@ test "paint that's wholly inside a poured shape is drawn after it" (
   pose = Pose.on(each(0, frame))
   drawn = as_drawn(back_to_front(marks, pose), pose: pose, has_copies: false)
   for i, piece in drawn {
-    :ink(color) = piece else continue
+    :ink(MarkedInk { ink: color, .. }) = piece else continue
     fill = color.fill else continue
     for earlier in drawn[..i] {
-      :ink(ink) = earlier else continue
+      :ink(marked) = earlier else continue
+      ink = marked.ink
 
       // What lies along the very edge, as the shape's own line does, is neither in nor out.
       is_inside = not color.points.has(ink.points[0]) and fill.holds(ink.points)
       expect not is_inside
         or drawn[i..].any(
-          later => later is :ink(again) and again == Ink { ..ink, layer: again.layer }
+          later => later is :ink(again)
+            and again == MarkedInk { ..marked, ink: Ink { ..ink, layer: again.ink.layer } }
         )
     }
   }
@@ -58,7 +60,7 @@ fn is_far_paint_behind(pieces: [Piece], pose: Pose) -> Bool {
   for step in steps_for(pieces, pose) {
     if step is :hide(part) and part.is_near_leg() { legs.push(part) }
     :inks(batch) = step else continue
-    for ink in batch.inks.filter(ink => ink.layer.stays_behind()) {
+    for ink in batch.inks.map(marked => marked.ink).filter(ink => ink.layer.stays_behind()) {
       for leg in legs.filter(leg => not batch.behind.has(leg)) {
         edge = pose.hide(leg).outline(from: 2)
         if ink.points.any(
@@ -93,13 +95,16 @@ test "far paint is behind the near legs in a color on the body, that's on a blan
       ]),
     },
   ]
-  pieces = Part.all.map(part => Piece.hide(part)) + inks.map(ink => Piece.ink(ink))
+  pieces = Part.all.map(part => Piece.hide(part))
+    + inks.map(ink => Piece.ink(MarkedInk { mark: 0, is_paint: true, ink }))
   expect is_far_paint_behind(pieces.sorted_by(piece => piece.depth()), Pose.on(each(0, 36)))
 }
 
 fn round_shin(layer: Layer, radius: F64) -> Ink {
   points = ring(point(612, 465), radius)
   Ink {
+    stroke: :first,
+    turn: 0,
     form: :line,
     layer,
     crayon: :red,
@@ -107,7 +112,6 @@ fn round_shin(layer: Layer, radius: F64) -> Ink {
     points,
     fill: Area(points),
     poured: :white,
-    is_paint: true,
   }
 }
 
@@ -130,11 +134,8 @@ test "a color whose line is on a far leg comes before both near legs, whatever e
 ) {
   pieces = back_to_front(crowded(rings), Pose.on(frame))
   near = pieces.find(Piece.hide(:near_hind_leg)) else panic("there's no leg")
-  expect not pieces[near..].any(
-    piece => piece is :ink(ink)
-      and ink.form is :color(runs)
-      and runs.any(run => run.part.is_far_leg())
-  )
+  expect not inks_in(pieces[near..])
+    .any(ink => ink.form is :color(runs) and runs.any(run => run.part.is_far_leg()))
 }
 
 test "a pale fill still hides another mark's paint, whatever is poured elsewhere" {
@@ -151,26 +152,27 @@ test "a pale fill still hides another mark's paint, whatever is poured elsewhere
 test "paint that's behind the head stays behind it, inside a shape that's poured on the face" {
   pose = Pose.on(0)
   face = thin(ring(point(728, 290), 45), poured: :white)
-  neck = Ink {
+  dab = Ink {
+    stroke: :first,
+    turn: 0,
     form: :line,
     layer: :on(:body),
     crayon: :blue,
     tip: :thin,
     points: [point(700, 290)],
-    mark: 1,
-    is_paint: true,
   }
 
-  pieces = back_to_front([wear(face)], pose) + [Piece.ink(neck)]
+  neck = Piece.ink(MarkedInk { mark: 1, is_paint: true, ink: dab })
+  pieces = back_to_front([wear(face)], pose) + [neck]
   drawn = as_drawn(pieces.sorted_by(piece => piece.depth()))
-  last = drawn.find_last_where(piece => piece == :ink(neck)) else panic("it isn't drawn")
+  last = drawn.find_last_where(piece => piece == neck) else panic("it isn't drawn")
   expect drawn[last..].has(Piece.hide(:head))
 }
 
 // The other crayons that are drawn after the color which has a red line.
 fn seen_in_red(marks: [Worn]) -> List<Crayon> {
   inks = inks_in(as_drawn(back_to_front(marks, Pose.on(0))))
-  red = inks.find_where(ink => ink.is_poured_paint() and ink.crayon == :red)
+  red = inks.find_where(ink => ink.poured is not none and ink.crayon == :red)
     else panic("it isn't there")
   Set.of(inks[red..].map(ink => ink.crayon).filter(crayon => crayon != :red)).into_list()
 }

@@ -61,7 +61,7 @@ pub fn reloaded(outfit: Outfit) -> Outfit {
 }
 
 pub fn inks_in(pieces: [Piece]) -> List<Ink> {
-  pieces.filter_map(piece => if piece is :ink(ink) { some(ink) } else { none })
+  pieces.filter_map(piece => if piece is :ink(marked) { some(marked.ink) } else { none })
 }
 
 // A mark's inks from back to front, in a picture that has no other marks.
