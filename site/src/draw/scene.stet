@@ -9,8 +9,8 @@ import ../marks/coats { Coats }
 import ../marks/ink { Ink, MarkedInk }
 import ../marks/layers { back_to_front }
 import ../marks/outfit { Outfit }
+import ../marks/steps { Batch, steps_for }
 import ../marks/stroke { Stroke }
-import ../marks/through { Batch, steps_for }
 import ./birds
 import ./buffalo
 import ./face

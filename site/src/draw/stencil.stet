@@ -4,8 +4,8 @@ import browser
 import ../geometry { Bounds, point }
 import ./pen { Pen }
 
-// A spare canvas, which is made when it's first needed.
-var sheet: HTMLCanvasElement? = none
+// It's made when it's first needed.
+var spare_canvas: HTMLCanvasElement? = none
 
 // What's drawn has to be within `bounds`. It goes on the spare canvas, where `cut` rubs some out.
 pub fn draw_cut(pen: Pen, bounds: Bounds, draw: fn(Pen), cut: fn(Pen)) {
@@ -15,8 +15,8 @@ pub fn draw_cut(pen: Pen, bounds: Bounds, draw: fn(Pen), cut: fn(Pen)) {
   high = (origin + bounds.high * aim.a).map(place => place.ceil() + 1.0).min(size)
   if high.x <= low.x or high.y <= low.y { return }
 
-  canvas = @sheet else document.create_element("canvas")
-  @sheet = canvas
+  canvas = @spare_canvas else document.create_element("canvas")
+  @spare_canvas = canvas
 
   // Setting the size also wipes it.
   canvas.width = (high.x - low.x).to_int_clamped(1, 8192)

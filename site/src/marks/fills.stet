@@ -1,9 +1,12 @@
-// Arranges one mark's inks so that a fill never hides one that lies wholly inside it. It goes by
-// where they are now, since the strokes of a mark that bends can move in and out of each other.
-// Paint can be on several layers, and an ink that's on a farther one than its fill comes forward.
-// But what's on a far leg has to stay behind the near legs, so there it's the fill that goes back.
+// Puts inks in order, so that a fill doesn't hide one that lies wholly inside it. It goes by where
+// they are now, since the strokes of a mark that bends can move in and out of each other. These are
+// passes 2 to 4 of those that layers.stet lists.
+import ./covering { gives_way_by_order }
 import ./ink { Ink, MarkedInk }
 
+// Arranges the inks of one mark. Paint can be on several layers, and an ink that's on a farther one
+// than its fill comes forward. But what's on a far leg has to stay behind the near legs, so there
+// it's the fill that goes back.
 pub fn with_layers_shared(take inks: List<Ink>) -> List<Ink> {
   claim result.size == (old inks).size
   claim every i, before in old inks { is_moved_fairly(before, result[i]) }
@@ -50,7 +53,7 @@ fn find_sunken(inks: [Ink]) -> (Int, Int)? {
   none
 }
 
-// The inks of one mark are stacked by one rule, and those of a whole picture by another.
+// What `with_fills_behind` can put in order, which is the inks of one mark, or those of them all.
 pub trait Stackable {
   has_fill(self) -> Bool
 
@@ -67,7 +70,7 @@ pub Ink is Stackable {
 pub MarkedInk is Stackable {
   fn has_fill(self) -> Bool { @ink.fill is not none }
 
-  fn must_precede(self, other: MarkedInk) -> Bool { @holds(other) }
+  fn must_precede(self, other: MarkedInk) -> Bool { gives_way_by_order(self, other) }
 }
 
 // Lays the inks down in turn. Whatever a fill would hide is picked up, and laid again on top of it.
@@ -107,7 +110,7 @@ pub fn with_paint_uncovered(take inks: List<MarkedInk>) -> List<MarkedInk> {
   if inks.any(marked => marked.is_poured_paint()) { with_fills_behind(inks) } else { inks }
 }
 
-// No ink comes after one that's wholly inside its fill.
+// No fill comes after an ink that it has to precede.
 spec fn hides_nothing<T: Stackable>(inks: [T]) -> Bool {
   every later in 0..inks.size {
     every earlier in 0..later { not inks[later].must_precede(inks[earlier]) }

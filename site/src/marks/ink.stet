@@ -67,11 +67,3 @@ pub fn MarkedInk.is_color_of(self, other: MarkedInk) -> Bool {
     and other.mark == @mark
     and other.ink.stroke == :first
 }
-
-// Whether `other` has to be drawn after this ink. A fill gives way to its own mark, and poured
-// paint also does to other paint on its layer. What's on a farther one shows through it instead.
-pub fn MarkedInk.holds(self, other: MarkedInk) -> Bool {
-  (@mark == other.mark
-      or (@is_poured_paint() and other.is_paint and @ink.layer.depth() == other.ink.layer.depth()))
-    and @ink.surrounds(other.ink)
-}

@@ -1,5 +1,24 @@
 // Puts the buffalo and its marks in order from back to front, which keeps the second rule: paint on
 // a far leg always passes behind the near legs.
+//
+// Every picture goes through these passes. `back_to_front` runs the first five.
+//
+// For each mark:
+// 1. `inks`, in inking.stet, turns its strokes into inks, each on a layer.
+// 2. `with_layers_shared`, in fills.stet, moves a fill and what's inside it onto one layer, if that
+//    was farther away.
+// 3. `with_fills_behind`, in fills.stet, puts each fill before what's inside it.
+//
+// Then for all the marks together:
+// 4. `with_paint_uncovered`, in fills.stet, runs `with_fills_behind` again, since poured paint
+//    gives way to other marks too. That compares each fill with the inks of every mark, so it's
+//    skipped if no paint has been poured into, and can't take the place of pass 3.
+// 5. The inks and the buffalo's parts are sorted by depth, which keeps the order within a layer.
+// 6. `steps_for`, in steps.stet, holds back the paint that a color would still hide, until the
+//    color has been drawn.
+//
+// draw/scene.stet draws the steps, and seen.stet reads them for the eraser. covering.stet says what
+// a fill mustn't hide.
 import ../animal/parts { Part }
 import ../animal/pose { Pose }
 import ../geometry { Point }

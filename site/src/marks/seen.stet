@@ -4,10 +4,11 @@ import ../animal/parts { Part }
 import ../animal/pose { Pose }
 import ../animal/silhouette { Silhouette, near_leg_tops }
 import ../geometry { Point, distance, distance_to_line, encloses }
+import ./covering { color_gives_way, shares_part_with }
 import ./features { lent_features }
 import ./ink { Ink }
 import ./layers { Piece, back_to_front, depth_of_buffalo }
-import ./through { Batch, Step, is_on_sheet, shows_through, steps_for }
+import ./steps { Batch, Step, steps_for }
 import ./worn { Worn }
 
 // Which of the marks the picture shows at `target`, or else the nearest that's within `reach`.
@@ -64,8 +65,9 @@ fn nearest_to(pieces: [Piece], target: Point, reach: F64, pose: Pose) -> Int? {
   near.retain(marked => gap_to(marked.ink, target) == least_gap)
   var top = near.size - 1
   for i in reverse 0..top {
-    is_seen = near[i].ink.layer.depth() >= hidden_below or is_on_sheet(near[top].ink, near[i].ink)
-    if is_seen and shows_through(near[top], near[i]) { top = i }
+    is_seen =
+      near[i].ink.layer.depth() >= hidden_below or shares_part_with(near[top].ink, near[i].ink)
+    if is_seen and color_gives_way(near[top], near[i]) { top = i }
   }
 
   near[top].mark

@@ -9,7 +9,7 @@ import ./worn { Worn }
 
 // Rings round the shoulder, where they can be on the body, both front legs, an ear and the head.
 // Each has a crayon of its own, and the even sizes are poured.
-fn crowded(rings: [(u8, u8, u8)]) -> List<Worn> {
+pub fn crowded(rings: [(u8, u8, u8)]) -> List<Worn> {
   List.filled_by(min(rings.size, 8), i => {
     (x, y, size) = rings[i]
     center = point(540.0 + F64(x % 110), 290.0 + F64(y % 130))
@@ -20,38 +20,13 @@ fn crowded(rings: [(u8, u8, u8)]) -> List<Worn> {
 
 // All that's drawn, in order, with the parts that are cut out of some inks just after them. A copy
 // that's drawn only inside a color is left out, unless `has_copies`.
-fn as_drawn(pieces: [Piece], pose: Pose = Pose.on(0), has_copies: Bool = true) -> List<Piece> {
+pub fn as_drawn(pieces: [Piece], pose: Pose = Pose.on(0), has_copies: Bool = true) -> List<Piece> {
   steps_for(pieces, pose).flat_map(step => match step {
     :hide(part) => [Piece.hide(part)]
     :inks(batch) if not has_copies and not batch.within.is_empty() => []
     :inks(batch) =>
       batch.inks.map(marked => Piece.ink(marked)) + batch.behind.map(part => Piece.hide(part))
   })
-}
-
-test "paint that's wholly inside a poured shape is drawn after it" (
-  rings: List<(u8, u8, u8)>,
-  frame: Frame,
-) {
-  marks = crowded(rings).filter(worn => worn.kind() == :skin)
-  pose = Pose.on(each(0, frame))
-  drawn = as_drawn(back_to_front(marks, pose), pose: pose, has_copies: false)
-  for i, piece in drawn {
-    :ink(MarkedInk { ink: color, .. }) = piece else continue
-    fill = color.fill else continue
-    for earlier in drawn[..i] {
-      :ink(marked) = earlier else continue
-      ink = marked.ink
-
-      // What lies along the very edge, as the shape's own line does, is neither in nor out.
-      is_inside = not color.points.has(ink.points[0]) and fill.holds(ink.points)
-      expect not is_inside
-        or drawn[i..].any(
-          later => later is :ink(again)
-            and again == MarkedInk { ..marked, ink: Ink { ..ink, layer: again.ink.layer } }
-        )
-    }
-  }
 }
 
 // Far paint that's drawn after a near leg has that leg cut out of it, unless it's clear of the leg.
@@ -136,69 +111,4 @@ test "a color whose line is on a far leg comes before both near legs, whatever e
   near = pieces.find(Piece.hide(:near_hind_leg)) else panic("there's no leg")
   expect not inks_in(pieces[near..])
     .any(ink => ink.form is :color(runs) and runs.any(run => run.part.is_far_leg()))
-}
-
-test "a pale fill still hides another mark's paint, whatever is poured elsewhere" {
-  pose = Pose.on(0)
-  dab = wear(thin([point(430, 300)], crayon: :blue))
-  var pale = wear(thin([point(400, 300)]))
-  pale.trim([thin(ring(point(430, 300), 20))], pose)
-  var poured = wear(thin(ring(point(300, 270), 20), crayon: :green))
-  poured.pour(:first, :white)
-  crayons = inks_in(back_to_front([dab, pale, poured], pose)).map(ink => ink.crayon)
-  expect crayons == [:blue, :red, :red, :green, :green]
-}
-
-test "paint that's behind the head stays behind it, inside a shape that's poured on the face" {
-  pose = Pose.on(0)
-  face = thin(ring(point(728, 290), 45), poured: :white)
-  dab = Ink {
-    stroke: :first,
-    turn: 0,
-    form: :line,
-    layer: :on(:body),
-    crayon: :blue,
-    tip: :thin,
-    points: [point(700, 290)],
-  }
-
-  neck = Piece.ink(MarkedInk { mark: 1, is_paint: true, ink: dab })
-  pieces = back_to_front([wear(face)], pose) + [neck]
-  drawn = as_drawn(pieces.sorted_by(piece => piece.depth()))
-  last = drawn.find_last_where(piece => piece == neck) else panic("it isn't drawn")
-  expect drawn[last..].has(Piece.hide(:head))
-}
-
-// The other crayons that are drawn after the color which has a red line.
-fn seen_in_red(marks: [Worn]) -> List<Crayon> {
-  inks = inks_in(as_drawn(back_to_front(marks, Pose.on(0))))
-  red = inks.find_where(ink => ink.poured is not none and ink.crayon == :red)
-    else panic("it isn't there")
-  Set.of(inks[red..].map(ink => ink.crayon).filter(crayon => crayon != :red)).into_list()
-}
-
-test "a stripe that a newer color covers doesn't come back in an older one that's inside that" {
-  (spot, stripe) = (ring(point(400, 300), 20), [point(300, 300), point(500, 300)])
-  marks = [
-    wear(thin(spot, poured: :white)),
-    wear(thin(stripe, crayon: :blue)),
-    wear(thin(ring(point(400, 300), 50), crayon: :green, poured: :pink)),
-  ]
-  expect seen_in_red(marks) == [:green]
-}
-
-test "a newer shape that's poured over a blanket's edge keeps the older eye that's inside it" {
-  (blanket, eye) = (ring(point(510, 335), 65), [point(440, 320), point(456, 320)])
-  marks = [
-    wear(thin(eye, crayon: :blue)),
-    wear(thin(blanket, poured: :white)),
-    wear(thin(ring(point(448, 320), 25), crayon: :green, poured: :pink)),
-  ]
-  expect seen_in_red(marks) == [:green, :blue] and seen_in_red(marks[..2]) == []
-}
-
-test "a new stroke shows on its own mark's color, even in a save that has no turns" {
-  var blanket = wear(thin(ring(point(510, 335), 65), poured: :white))
-  blanket.trim([thin([point(420, 320), point(470, 320)], crayon: :blue)], Pose.on(0))
-  expect seen_in_red([blanket]) == [:blue]
 }

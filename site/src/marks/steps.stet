@@ -1,11 +1,13 @@
-// Poured paint hides no paint that's newer than its line, or that's wholly inside it, even on a
-// farther layer. Neither can change layers, or a spot on a far leg would pull the color off a near
-// one as it passed behind. So the paint waits until the color has been drawn, and the parts that it
-// has waited for are cut out of it.
+// The last pass of a picture, which makes the steps that draw it. By now a color can still hide
+// newer paint, or paint that's inside it on a farther layer, and covering.stet says that it
+// mustn't. Neither can change layers, or a spot on a far leg would pull the color off a near one as
+// it passed behind. So the paint waits until the color has been drawn, and the parts that it has
+// waited for are cut out of it.
 import ../animal/parts { Part }
 import ../animal/pose { Pose }
 import ../animal/silhouette { Silhouette, near_leg_tops }
 import ../geometry { Area, Bounds }
+import ./covering { gives_way_to_inner, gives_way_to_newer, shares_part_with }
 import ./ink { Ink, MarkedInk }
 import ./layers { Piece }
 
@@ -15,34 +17,14 @@ pub data Batch { inks: List<MarkedInk>, bounds: Bounds, behind: List<Part>, with
 
 pub type Step = hide(Part) | inks(Batch)
 
-// Whether an ink has to be seen on a color that comes after it.
-pub fn shows_through(color: MarkedInk, other: MarkedInk) -> Bool {
-  color.is_poured_paint()
-    and other.is_paint
-    and ((other.is_newer_than(color) and not carries(other, color))
-      or color.ink.surrounds(other.ink))
-}
+// A color that an ink has been lifted onto, by its place among the picture's pieces, and its depth.
+data Backing { place: Int, depth: Int }
 
-// Whether `fill` mustn't hide `other`, whatever their layers.
-fn carries(fill: MarkedInk, other: MarkedInk) -> Bool {
-  (fill.mark == other.mark or (fill.is_poured_paint() and other.is_paint))
-    and fill.ink.surrounds(other.ink)
-}
+// Parts that are nearer than `depth` hide an ink, except where one of its `backings` lies over
+// them. A copy of an ink is only seen `within` some areas.
+data Showing { depth: Int, backings: List<Backing> = [], within: List<Area> = [] }
 
-// A blanket over the body and a leg is one sheet, so the leg doesn't hide a spot that's on it.
-pub fn is_on_sheet(color: Ink, ink: Ink) -> Bool {
-  not ink.layer.stays_behind()
-    and color.form is :color(runs)
-    and runs.any(run => ink.layer == :on(run.part))
-}
-
-// A color, by its place among the picture's pieces, and its depth.
-data Sheet { place: Int, depth: Int }
-
-// Parts that are nearer than `depth` hide an ink, except on the `sheets` that lie over them. A copy
-// of one is only seen `within` some areas.
-data Showing { depth: Int, sheets: List<Sheet> = [], within: List<Area> = [] }
-
+// A piece that has been put in order, with its place in the list that it came from.
 data Laid { piece: Piece, place: Int, bounds: Bounds, showing: Showing }
 
 fn Laid.marked(self) -> read MarkedInk {
@@ -71,11 +53,11 @@ pub fn steps_for(pieces: [Piece], pose: Pose) -> List<Step> {
     laid.append(lifted)
   }
 
-  holes = near_leg_tops(pose).map(top => Area(top))
+  leg_tops = near_leg_tops(pose).map(top => Area(top))
   var all = List<Laid>()
   for i, next in laid {
     all.push(next)
-    if next.is_color() { all.append(left_under(next, laid[..i], holes)) }
+    if next.is_color() { all.append(left_under(next, laid[..i], leg_tops)) }
   }
 
   in_batches(all, pieces)
@@ -87,8 +69,12 @@ fn lift_for(edit laid: List<Laid>, next: Laid) -> List<Laid> {
   color = next.marked()
 
   // This color has to stay on top of any that it's wholly inside.
-  outer = laid.find_last_where(earlier => earlier.is_color() and carries(earlier.marked(), color))
+  outer = laid.find_last_where(
+    earlier => earlier.is_color() and gives_way_to_inner(earlier.marked(), color)
+  )
   var older = List<Laid>(), line = List<Laid>(), newer = List<Laid>()
+
+  // These are the fills among the newer paint so far, and the bounds of that paint and the color.
   var fills = List<MarkedInk>(), reach = next.bounds
   for earlier in laid.split_off(outer.map(i => i + 1) else 0) {
     if not earlier.is_paint_near(reach) {
@@ -97,19 +83,19 @@ fn lift_for(edit laid: List<Laid>, next: Laid) -> List<Laid> {
     }
 
     paint = earlier.marked()
-    is_newer = paint.is_newer_than(color) and not carries(paint, color)
     if color.is_color_of(paint) {
       piece = Piece.ink(MarkedInk { ..paint, ink: Ink { ..paint.ink, layer: color.ink.layer } })
       line.push(Laid { ..earlier, piece, showing: next.showing })
 
       // A newer fill mustn't hide the stretch that's inside it, so that's drawn on top too.
-      if fills.any(fill => carries(fill, paint)) { newer.push(earlier) }
-    } else if is_newer or fills.any(fill => carries(fill, paint)) {
+      if fills.any(fill => gives_way_to_inner(fill, paint)) { newer.push(earlier) }
+    } else if gives_way_to_newer(color, paint)
+        or fills.any(fill => gives_way_to_inner(fill, paint)) {
       // What's on top of this paint has to come with it, even away from the color.
       reach = reach.union(earlier.bounds)
       if paint.ink.fill is not none { fills.push(paint) }
       newer.push(earlier.lifted_on(next))
-    } else if carries(color, paint) {
+    } else if gives_way_to_inner(color, paint) {
       older.push(earlier.lifted_on(next))
     } else {
       laid.push(earlier)
@@ -119,29 +105,35 @@ fn lift_for(edit laid: List<Laid>, next: Laid) -> List<Laid> {
   older + line + newer
 }
 
+// Paint that shares a part with the color is as near as the color is, wherever it lies on it.
 fn Laid.lifted_on(self, next: Laid) -> Laid {
   (ink, color) = (@marked().ink, next.marked().ink)
-  if not is_on_sheet(color, ink) or not @bounds.overlaps(next.bounds) { return self }
+  if not shares_part_with(color, ink) or not @bounds.overlaps(next.bounds) { return self }
   if color.surrounds(ink) { return Laid { ..self, showing: next.showing } }
-  sheet = Sheet { place: next.place, depth: next.showing.depth }
-  Laid { ..self, showing: Showing { ..@showing, sheets: @showing.sheets + [sheet] } }
+  backing = Backing { place: next.place, depth: next.showing.depth }
+  Laid { ..self, showing: Showing { ..@showing, backings: @showing.backings + [backing] } }
 }
 
 // A color that's wholly inside a newer one is on top of that, and so can be left over newer paint.
 // This gives copies of such paint to draw in it, unless an outer color covers that paint anyway.
-// One that's tucked has `holes` for the tops of the near legs.
-fn left_under(next: Laid, laid: [Laid], holes: [Area]) -> List<Laid> {
+fn left_under(next: Laid, laid: [Laid], leg_tops: [Area]) -> List<Laid> {
   color = next.marked()
-  var copies = List<Laid>(), covered_to = 0, tucked_to = 0
+  var copies = List<Laid>()
+
+  // Going from front to back, these are the greatest depths of the outer colors so far. Paint
+  // that's no nearer than `covered_to` is under one of them, and needs no copy. A tucked color
+  // isn't drawn on the tops of the near legs, so paint that's no nearer than `tucked_to` is copied
+  // only there.
+  var covered_to = 0, tucked_to = 0
   for earlier in reverse laid {
     if not earlier.is_paint_near(next.bounds) or not earlier.marked().is_newer_than(color) {
       continue
     }
 
     (paint, showing) = (earlier.marked(), earlier.showing)
-    depth = showing.sheets.last()?.depth else showing.depth
+    depth = showing.backings.last()?.depth else showing.depth
     if depth <= covered_to { continue }
-    if carries(paint, color) {
+    if gives_way_to_inner(paint, color) {
       edit limit = if paint.ink.layer is :tucked(_) { tucked_to } else { covered_to }
       limit = max(limit, showing.depth)
       continue
@@ -151,9 +143,9 @@ fn left_under(next: Laid, laid: [Laid], holes: [Area]) -> List<Laid> {
     if depth > tucked_to {
       copies.push(earlier.copied_in([fill]))
     } else if not paint.ink.layer.stays_behind() {
-      for hole in holes {
-        if hole.bounds.overlaps(next.bounds) and hole.bounds.overlaps(earlier.bounds) {
-          copies.push(earlier.copied_in([fill, hole]))
+      for top in leg_tops {
+        if top.bounds.overlaps(next.bounds) and top.bounds.overlaps(earlier.bounds) {
+          copies.push(earlier.copied_in([fill, top]))
         }
       }
     }
@@ -188,13 +180,13 @@ fn in_batches(laid: [Laid], pieces: [Piece]) -> List<Step> {
     }
 
     steps.push(:inks(batch))
-    for sheet in showing.sheets {
-      behind = parts_over(parts, sheet.depth, bounds)
+    for backing in showing.backings {
+      behind = parts_over(parts, backing.depth, bounds)
       if behind != batch.behind {
         steps.push(:inks(Batch {
           ..batch,
           behind,
-          within: batch.within + [fill_of(pieces[sheet.place])],
+          within: batch.within + [fill_of(pieces[backing.place])],
         }))
       }
     }
