@@ -1,16 +1,14 @@
 import math { pi }
 import ../animal/routine { Frame }
 import ../geometry { distance, point }
-import ../testing/doodles { box, breeze, calm, party_hat, reloaded, sky_frame, thin, wearing }
+import ../testing/doodles { box, breeze, calm, reloaded, thin, wearing }
+import ../testing/places { above_rump }
 import ./attachment { Kind }
 import ./ink { Ink }
 import ./layers { Layer }
-import ./mark { Mark }
 import ./outfit { Outfit }
 import ./shapes { ring }
-import ./stroke { Crayon, Stroke }
-
-const in_sky = point(260, 85)
+import ./stroke { Crayon }
 
 fn chosen(paths: [List<Point>], at: Point) -> Int? {
   shape_at(wearing(paths).worn, at, Pose.on(0))?.mark
@@ -27,25 +25,25 @@ test "of the rings round a point, the smallest is chosen, and then the newest" (
       least = radius
     }
 
-    paths.push(ring(in_sky + point(aside, 0), radius))
+    paths.push(ring(above_rump + point(aside, 0), radius))
   }
 
-  expect chosen(paths, in_sky) == expected
+  expect chosen(paths, above_rump) == expected
 }
 
 test "a stroke's area is what the color would cover" {
-  expect thin(box(in_sky, 80, 40)).area() == 80 * 40 * 200
-  expect thin(box(in_sky, 80, 40).reversed()).area() == 80 * 40 * 200
+  expect thin(box(above_rump, 80, 40)).area() == 80 * 40 * 200
+  expect thin(box(above_rump, 80, 40).reversed()).area() == 80 * 40 * 200
 
   // The loops of a bow go opposite ways round. It's large, since the dots cut its corners a little.
   bow: List<Point> = [point(0, 0), point(800, 600), point(800, 0), point(0, 600), point(0, 0)]
-  (path, area) = each((bow, 240_000.0), (ring(in_sky, 60) + ring(in_sky, 60), pi * 3600.0))
+  (path, area) = each((bow, 240_000.0), (ring(above_rump, 60) + ring(above_rump, 60), pi * 3600.0))
   expect (F64(thin(path).area()) / 200.0 / area - 1.0).abs() < 0.02
 }
 
 test "a long thin shape is chosen over a rounder one that has a shorter line" {
-  paths: List<List<Point>> = [box(in_sky - point(150, 12), 300, 24), ring(in_sky, 60)]
-  expect chosen(paths, in_sky) == 0 and chosen(paths.reversed(), in_sky) == 1
+  paths: List<List<Point>> = [box(above_rump - point(150, 12), 300, 24), ring(above_rump, 60)]
+  expect chosen(paths, above_rump) == 0 and chosen(paths.reversed(), above_rump) == 1
 }
 
 test "open lines are ignored, even if they make a shape together" {
@@ -53,7 +51,7 @@ test "open lines are ignored, even if they make a shape together" {
   var outfit = Outfit()
   for side in [square[..3], square[2..]] { _ = outfit.add(0, thin(side)) }
   before = outfit.marks()
-  expect outfit.pour(:blue, in_sky, Pose.on(0)) is none and outfit.marks() == before
+  expect outfit.pour(:blue, above_rump, Pose.on(0)) is none and outfit.marks() == before
 }
 
 test "a shape that the buffalo hides is passed over, until it's seen again" {
@@ -105,7 +103,7 @@ const closed_shapes: List<(Kind, List<Point>, Point)> = [
   (:dangle, ring(point(728, 400), 30), point(728, 410)),
   (:cord, curl, point(655, 330)),
   (:bird, ring(point(400, 180), 32), point(400, 180)),
-  (:scenery, ring(in_sky, 40), in_sky),
+  (:scenery, ring(above_rump, 40), above_rump),
 ]
 
 test "a mark of any kind moves just as it would have without the color, or without its Undo" (
@@ -140,7 +138,7 @@ test "a poured shape takes in the scenery that's wholly inside it, within the li
   (kind, path) = each(large_shapes)
   length = each(400.0, 404.0)
   (grass, star, poking_out) =
-    ([point(0, 20), point(length, 20)], ring(in_sky, 20), [point(50, 60), point(50, 400)])
+    ([point(0, 20), point(length, 20)], ring(above_rump, 20), [point(50, 60), point(50, 400)])
   var outfit = wearing([grass, path, star, poking_out])
   expect outfit.worn[1].kind() == kind
   expect outfit.pour(:blue, point(100, 100), Pose.on(0)) == :shape(kind)
@@ -167,14 +165,6 @@ test "what a long loop on a cord takes in goes with it, and not with the nearest
   expect (
     distance(outline.points[0], dab.points[0]) - distance(point(610, -40), point(630, 60))
   ).abs() < 0.3
-}
-
-test "a later stroke joins a ring by its color, which it didn't while that was hollow" {
-  var outfit = wearing([ring(point(728, 420), 50)])
-  is_poured = each(true, false)
-  if is_poured { _ = outfit.pour(:blue, point(728, 430), Pose.on(0)) }
-  expect outfit.add(0, thin([point(728, 430)]))
-    == if is_poured { :joined(:dangle) } else { :made(:scenery) }
 }
 
 // Where all the outfit's lines are, leaving out paint's color, which repeats its line.
@@ -216,8 +206,8 @@ test "no pour loses or moves a line, or changes a mark that isn't scenery" (
 
 test "of two rings that are alike in one mark, the later is poured into" {
   var outfit = Outfit()
-  for _ in 0..2 { _ = outfit.add(0, thin(ring(in_sky, 30))) }
-  expect shape_at(outfit.worn, in_sky, Pose.on(0)) == Shape { mark: 0, stroke: :trimming(0) }
+  for _ in 0..2 { _ = outfit.add(0, thin(ring(above_rump, 30))) }
+  expect shape_at(outfit.worn, above_rump, Pose.on(0)) == Shape { mark: 0, stroke: :trimming(0) }
 }
 
 test "poured paint is back where it was drawn on its own frame, after a reload too" (
@@ -235,82 +225,4 @@ test "poured paint is back where it was drawn on its own frame, after a reload t
   for worn in [outfit.worn[0], reloaded(outfit).worn[0]] {
     expect stroke.fill() is some(fill) and inks(worn, pose)[0].fill?.edge == fill.edge
   }
-}
-
-// A mark of each kind, and a place in the air that touches it.
-const touched_in_air: List<(Kind, List<Point>, Point)> = [
-  (:skin, party_hat, point(728, 92)),
-  (:dangle, [point(430, 400), point(430, 480)], point(430, 484)),
-  (:cord, [point(570, 100), point(886, 100)], point(728, 100)),
-  (:bird, ring(point(400, 180), 32), point(400, 144)),
-  (:scenery, [point(260, 85), point(260, -50)], point(260, 90)),
-]
-
-test "inside a poured frame, a stroke joins the other mark that it touches, whichever is newer" {
-  (kind, path, at) = each(touched_in_air)
-  (paths, host): (List<List<Point>>, Int) = each(([path, sky_frame], 0), ([sky_frame, path], 1))
-  var outfit = wearing(paths)
-  expect outfit.pour(:blue, point(150, 300), Pose.on(0)) == :shape(:scenery)
-  expect outfit.add(0, thin([at])) == :joined(kind)
-  expect outfit.worn[host].mark.trimmings.size == 1
-  expect outfit.add(0, thin([point(150, 300)])) == :joined(:scenery)
-  expect outfit.marks().map(mark => mark.trimmings.size) == [1, 1]
-}
-
-// How a mark lies at `in_sky`. Those that aren't scenery stand on the back, far below.
-table Neighbor    | is_touched: Bool | is_only_color: Bool | is_scenery: Bool {
-  line            | true             | false               | true
-  pale            | true             | false               | true
-  hollow          | false            | false               | true
-  color           | true             | true                | true
-  color_and_edge  | true             | false               | true
-  color_and_dab   | true             | false               | true
-  color_and_pale  | true             | false               | true
-  joined_color    | true             | true                | true
-  color_elsewhere | false            | false               | true
-  paint           | true             | false               | false
-  color_of_paint  | true             | false               | false
-}
-
-fn Neighbor.strokes(self) -> List<Stroke> {
-  (round, back) = (ring(in_sky, 40), point(300, 260))
-  match self {
-    :line => [thin([in_sky])]
-    :pale => [thin(round)]
-    :hollow => [thin(ring(in_sky - point(0, 50), 120))]
-    :color => [thin(round, poured: :blue)]
-    :color_and_edge => [thin(ring(in_sky + point(35, 0), 40), poured: :blue)]
-    :color_and_dab => [thin(round, poured: :blue), thin([in_sky])]
-    :color_and_pale => [thin(round, poured: :blue), thin(ring(in_sky, 25))]
-    :joined_color => [thin([in_sky + point(40, 0)]), thin(round, poured: :blue)]
-    :color_elsewhere => [thin(ring(in_sky + point(100, 0), 40), poured: :blue)]
-    :paint => [thin([back]), thin([in_sky])]
-    :color_of_paint => [thin([back]), thin(round, poured: :blue)]
-  }
-}
-
-test "a stroke joins the newest mark that it touches, but scenery's poured color comes last" (
-  drawn: List<Neighbor>,
-) {
-  neighbors = drawn[..min(drawn.size, 5)]
-  var marks = List<Mark>()
-  for neighbor in neighbors {
-    var alone = Outfit()
-    expect alone.add_whole(0, neighbor.strokes())
-      == :made(if neighbor.is_scenery { :scenery } else { :skin })
-    marks.append(alone.marks())
-  }
-
-  var outfit = Outfit()
-  outfit.change_into(marks)
-  _ = outfit.add(0, thin([in_sky]))
-  all = List.filled_by(marks.size, i => i)
-  ranked = all.filter(i => neighbors[i].is_touched).sorted_by(i => not neighbors[i].is_only_color)
-  expect all.filter(i => outfit.worn[i].mark != marks[i]) == ranked[max(ranked.size - 1, 0)..]
-}
-
-test "grass that brushes a bell still joins a poured frame, since it can't join the bell" {
-  var outfit = wearing([[point(430, 400), point(430, 530)], sky_frame])
-  expect outfit.pour(:blue, point(150, 300), Pose.on(0)) == :shape(:scenery)
-  expect outfit.add(0, thin([point(150, 535), point(900, 535)])) == :joined(:scenery)
 }

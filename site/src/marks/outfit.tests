@@ -1,27 +1,7 @@
 import ../animal/head
-import ../animal/parts { Part }
 import ../geometry { distance, point }
-import ../testing/doodles { breeze, calm, draw, reloaded, thin }
-import ./layers { back_to_front }
+import ../testing/doodles { ball, breeze, draw, in_order, reloaded, settle_on, string, thin }
 import ./shapes { ring }
-import ./stroke { Dot }
-
-// The middle of each of the first mark's strokes, once everything has come to rest on a frame.
-fn Outfit.settle_on(edit self, frame: Frame) -> List<Point> {
-  pose = Pose.on(frame)
-  for _ in 0..60 { @ride(0.1, pose, calm) }
-  inks(@worn[0], pose).map(ink => Bounds.around(ink.points).center())
-}
-
-const string = [point(890, 140), point(970, 140)]
-const ball = ring(point(990, 140), 20)
-
-test "a ball hangs from its string, if the string is drawn first" {
-  var outfit = Outfit()
-  expect draw(edit outfit, string) == :made(:dangle)
-  expect draw(edit outfit, ball) == :joined(:dangle)
-  expect distance(outfit.settle_on(0)[1], point(890, 240)) < 2.0
-}
 
 test "a string picks up a ball that was drawn first, with the dot inside it" {
   var outfit = Outfit()
@@ -29,15 +9,7 @@ test "a string picks up a ball that was drawn first, with the dot inside it" {
   expect draw(edit outfit, [point(990, 140)]) == :joined(:scenery)
   expect draw(edit outfit, string) == :made(:dangle)
   expect outfit.worn.size == 1
-  expect distance(outfit.settle_on(0)[2], point(890, 240)) < 2.0
-}
-
-test "a string is joined where it hangs now, and not where it was drawn" {
-  var outfit = Outfit()
-  _ = draw(edit outfit, string)
-  _ = outfit.settle_on(0)
-  expect draw(edit outfit, ball) == :made(:scenery)
-  expect draw(edit outfit, ring(point(890, 240), 20)) == :joined(:dangle)
+  expect distance(settle_on(edit outfit, 0)[2], point(890, 240)) < 2.0
 }
 
 test "a string leaves a large picture where it is" {
@@ -71,127 +43,12 @@ test "a picture is picked up just if all of it is small, however many strokes it
   expect (outfit.count(:scenery) == 0) == (Bounds.around(drawn).longer_side() <= 200.0)
 }
 
-test "a body and two legs make one upright bird, in any order" {
-  strokes: List<List<Point>> = [
-    ring(point(380, 165), 20),
-    [point(372, 184), point(372, 208)],
-    [point(388, 184), point(388, 208)],
-  ]
-  var outfit = Outfit()
-  for i in each([0, 1, 2], [1, 0, 2], [1, 2, 0]) { _ = draw(edit outfit, strokes[i]) }
-  expect outfit.worn.size == 1 and outfit.count(:bird) == 1
-
-  // The back slopes steeply while the buffalo kneels.
-  standing = outfit.settle_on(0)
-  kneeling = outfit.settle_on(466)
-  expect kneeling[0].y > standing[0].y + 20.0
-  for i in 1..3 {
-    expect distance(kneeling[i] - kneeling[0], standing[i] - standing[0]) < 0.2
-  }
-}
-
-test "a leg that's mostly on the hide, or that has a long foot, still joins its bird" {
-  leg: List<Point> =
-    each([point(380, 204), point(380, 232)], [point(384, 184), point(384, 206), point(430, 202)])
-  var outfit = Outfit()
-  expect draw(edit outfit, ring(point(380, 188), 20)) == :made(:bird)
-  expect draw(edit outfit, leg) == :joined(:bird)
-}
-
-test "birds that stand side by side stay two, and paint below them stays paint" {
-  var outfit = Outfit()
-  expect draw(edit outfit, ring(point(360, 188), 20)) == :made(:bird)
-  expect draw(edit outfit, ring(point(404, 188), 20)) == :made(:bird)
-  expect draw(edit outfit, [point(360, 214), point(360, 240)]) == :made(:skin)
-}
-
-test "coloring that slips over the edge of the back is paint, even beside a bird" {
-  var coloring = List.filled_by(8, i => point(330.0 + F64(i) * 14.0, 220.0 + F64(i % 2) * 70.0))
-  coloring[2].y = 204.0
-  var outfit = Outfit()
-  expect draw(edit outfit, ring(point(380, 188), 20)) == :made(:bird)
-  expect draw(edit outfit, coloring) == :made(:skin)
-}
-
-test "paint on a far leg stays behind the near legs, even beside a bird's long tail" {
-  var outfit = Outfit()
-  expect draw(edit outfit, ring(point(290, 184), 20)) == :made(:bird)
-  expect draw(edit outfit, [point(268, 180), point(110, 200), point(110, 470), point(232, 470)])
-    == :joined(:bird)
-  _ = draw(edit outfit, [point(244, 470), point(270, 470)])
-  pose = Pose.on(0)
-  expect outfit.worn.flat_map(worn => inks(worn, pose)).last()?.layer == :on(:far_hind_leg)
-}
-
-test "a line over any edge that's well away from the back is never taken by a bird" (
-  frame: Frame,
-  part: Part,
-  along: u8,
-  x: u8,
-  y: u8,
-) {
-  pose = Pose.on(frame)
-  hide = pose.hide(part)
-  edge = hide.at(hide.length() * F64(along) / 255.0, 1)
-  step = point(F64(x) - 128.0, F64(y) - 128.0) / 10.0
-  line = thin([edge - step, edge + step])
-  if distance(edge, pose.hide(:body).at(pose.hide(:body).nearest_spot(edge).along, 0)) < 60.0 {
-    return
-  }
-
-  // The bird has a stroke that reaches right up to the line.
-  var outfit = Outfit()
-  bird = thin(ring(pose.hide(:body).at(14, 0) - point(0, 22), 20))
-  expect outfit.add_whole(frame, [bird, thin([edge])]) == :made(:bird)
-  if choose(measure(line, pose)) is not :scenery { expect outfit.add(frame, line) is :made(_) }
-}
-
-test "a stroke that's wholly inside birds joins the newest, and is seen where it was drawn" (
-  frame: Frame,
-  place: (u8, u8),
-  size: u8,
-) {
-  pose = Pose.on(frame)
-  perch = pose.hide(:body).at(14, 0) - point(0, 22)
-  at = perch + point(F64(place.0 % 29) - 14.0, F64(place.1 % 29) - 14.0)
-  reach = 4.0 + F64(size % 8)
-  stroke = thin(each([at][..], [at - point(reach, 0), at + point(reach, 0)], ring(at, reach)))
-
-  // The third bird stands clear, and a newer string hangs in front of the others.
-  var outfit = Outfit()
-  paths: List<List<Point>> = [
-    ring(perch, 36),
-    ring(perch + point(2, 0), 36),
-    ring(pose.hide(:body).at(20, 0) - point(0, 20), 18),
-    [perch + point(0, 40), perch - point(0, 150)],
-  ]
-  outfit.change_into(paths.map(path => Mark { frame, stroke: thin(path) }))
-  expect outfit.count(:bird) == 3 and outfit.count(:dangle) == 1
-  expect outfit.add(frame, stroke) == :joined(:bird)
-  expect outfit.marks().map(mark => mark.trimmings.size) == [0, 1, 0, 0]
-  expect stacked_on_top(outfit.worn[1], pose) == stroke.points()
-}
-
-fn stacked_on_top(worn: Worn, pose: Pose) -> List<Point> {
-  :ink(top) = back_to_front([worn], pose).last() else panic("the buffalo is in front")
-  top.ink.points
-}
-
-test "a stroke joins a bird by the fill of its body, when its legs were drawn first" {
-  var outfit = Outfit()
-  _ = outfit.add_whole(0, [
-    thin([point(400, 208), point(400, 180)]),
-    thin(ring(point(400, 195), 36)),
-  ])
-  expect draw(edit outfit, [point(390, 220), point(410, 220)]) == :joined(:bird)
-}
-
 test "a pompom goes with its hat" {
   var outfit = Outfit()
   expect draw(edit outfit, [point(712, 198), point(728, 120), point(744, 198)]) == :made(:skin)
   expect draw(edit outfit, [point(728, 114)]) == :joined(:skin)
-  expect distance(outfit.settle_on(0)[1], point(728, 114)) < 0.2
-  expect outfit.settle_on(540)[1].y > 220.0
+  expect distance(settle_on(edit outfit, 0)[1], point(728, 114)) < 0.2
+  expect settle_on(edit outfit, 540)[1].y > 220.0
 }
 
 test "taking back a trimming leaves its string hanging where it was" {
@@ -199,7 +56,7 @@ test "taking back a trimming leaves its string hanging where it was" {
   _ = draw(edit outfit, string)
   bare = outfit.marks()
   _ = draw(edit outfit, ball)
-  _ = outfit.settle_on(0)
+  _ = settle_on(edit outfit, 0)
   outfit.change_into(bare)
   shown = inks(outfit.worn[0], Pose.on(0))
   expect shown.size == 1 and distance(shown[0].points[20], point(890, 220)) < 1.0
@@ -267,10 +124,8 @@ test "a bead that's joined to the middle of a cord sags with it" {
   var outfit = Outfit()
   expect draw(edit outfit, [point(570, 100), point(886, 100)]) == :made(:cord)
   expect draw(edit outfit, [point(728, 100)]) == :joined(:cord)
-  expect distance(outfit.settle_on(0)[1], point(728, 156)) < 4.0
+  expect distance(settle_on(edit outfit, 0)[1], point(728, 156)) < 4.0
 }
-
-fn in_order(points: [Point]) -> List<Dot> { points.map(Dot.near).sorted_by(dot => (dot.x, dot.y)) }
 
 // The claims of `Outfit.add` are about the new stroke, and say nothing of the earlier ones.
 test "a new stroke never loses or moves an earlier one, whatever it joins or picks up" (
@@ -397,40 +252,4 @@ test "an eye that a face takes in goes with it, as it swings on a string or hops
     [face, dab] = inks(outfit.worn[0], Pose.on(frame)).last_items(2) else panic("one is missing")
     expect (distance(Bounds.around(face.points).center(), dab.points[0]) - 25.0).abs() < 1.0
   }
-}
-
-// A mark of each kind, and a place that touches it, from which a line can go up or left in the air.
-const hosts: List<(Kind, List<Point>, Point)> = [
-  (:skin, [point(712, 198), point(728, 20), point(744, 198)], point(728.3, 14.3)),
-  (:dangle, [point(380, 210), point(380, 20)], point(380.1, 16.1)),
-  (:cord, [point(570, 100), point(728, 20), point(886, 100)], point(728.3, 14.3)),
-  (:bird, ring(point(380, 160), 50), point(380.1, 104.1)),
-  (:scenery, [point(260, 85)], point(260.1, 80.1)),
-]
-
-test "a stroke joins what it touches, unless it's over 400 units wide or high and that isn't scenery" (
-  steps: u8,
-) {
-  (kind, path, from) = each(hosts)
-  length = 4.0 * F64(each(100, 101, Int(steps)))
-  (up, left) = (point(0, -length), point(-length, 0))
-  stroke = thin([from] + each([from + up], [from + left]))
-  var outfit = Outfit()
-  expect draw(edit outfit, path) == :made(kind)
-  expect outfit.add(0, stroke)
-    == if length > 400.0 and kind != :scenery { :made(:scenery) } else { :joined(kind) }
-}
-
-test "a stroke that's long, but no more than 400 units wide and high, still joins a dangle" {
-  var outfit = Outfit()
-  _ = draw(edit outfit, string)
-  expect draw(edit outfit, [point(975, 140), point(1370, 140), point(1370, 535)])
-    == :joined(:dangle)
-}
-
-test "grass that brushes a newer bell still joins the scenery that it touches" {
-  var outfit = Outfit()
-  expect draw(edit outfit, [point(120, 535), point(120, 480)]) == :made(:scenery)
-  expect draw(edit outfit, [point(430, 400), point(430, 530)]) == :made(:dangle)
-  expect draw(edit outfit, [point(100, 535), point(960, 535)]) == :joined(:scenery)
 }

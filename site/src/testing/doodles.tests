@@ -2,13 +2,15 @@
 import json
 import ../animal/pose { Pose }
 import ../animal/routine { Frame }
-import ../geometry { Point, point }
+import ../geometry { Bounds, Point, point }
 import ../marks/ink { Ink }
+import ../marks/inking { inks }
 import ../marks/layers { Piece, back_to_front }
 import ../marks/mark { Mark }
 import ../marks/outfit { Outcome, Outfit }
 import ../marks/rope { Air }
-import ../marks/stroke { Crayon, Stroke }
+import ../marks/shapes { ring }
+import ../marks/stroke { Crayon, Dot, Stroke }
 import ../marks/worn { Worn, brought_up_to_date }
 
 pub const calm = Air { wind: 0, drag: 4 }
@@ -24,6 +26,10 @@ pub const crown = [
   point(690, 210), spikes[0], point(708, 170), spikes[1], point(748, 170), spikes[2],
   point(766, 210), point(690, 210),
 ]
+
+// A line from the right horn, and a ring at its end.
+pub const string = [point(890, 140), point(970, 140)]
+pub const ball = ring(point(990, 140), 20)
 
 // A frame round the whole buffalo, which makes a sky when it's poured into.
 pub const sky_frame = box(point(110, 30), 850, 530)
@@ -53,6 +59,13 @@ pub fn wearing(paths: [List<Point>]) -> Outfit {
 // Draws a thin red line on the first frame.
 pub fn draw(edit outfit: Outfit, path: [Point]) -> Outcome { outfit.add(0, thin(path)) }
 
+// The middle of each of the first mark's strokes, once everything has come to rest on a frame.
+pub fn settle_on(edit outfit: Outfit, frame: Frame) -> List<Point> {
+  pose = Pose.on(frame)
+  for _ in 0..60 { outfit.ride(0.1, pose, calm) }
+  inks(outfit.worn[0], pose).map(ink => Bounds.around(ink.points).center())
+}
+
 // The marks of an outfit, once they've been saved and opened again.
 pub fn reloaded(outfit: Outfit) -> Outfit {
   var opened = Outfit()
@@ -66,3 +79,8 @@ pub fn inks_in(pieces: [Piece]) -> List<Ink> {
 
 // A mark's inks from back to front, in a picture that has no other marks.
 pub fn shown_alone(worn: Worn, pose: Pose) -> List<Ink> { inks_in(back_to_front([worn], pose)) }
+
+// For comparing the dots of strokes that may be in any order.
+pub fn in_order(points: [Point]) -> List<Dot> {
+  points.map(Dot.near).sorted_by(dot => (dot.x, dot.y))
+}

@@ -9,6 +9,9 @@ pub const flank = point(430, 300)
 pub const cheek = point(728, 295)
 pub const shin = point(535, 470)
 
+// Open air, above the rump.
+pub const above_rump = point(260, 85)
+
 // Where a bit of skin that's at `at` on the first frame has got to.
 pub fn carried(part: Part, at: Point, pose: Pose) -> Point { Pin(part, at, Pose.on(0)).at(pose) }
 
