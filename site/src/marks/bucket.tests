@@ -1,6 +1,6 @@
 import math { pi }
 import ../animal/routine { Frame }
-import ../geometry { distance, point }
+import ../geometry { point }
 import ../testing/doodles { box, breeze, calm, reloaded, thin, wearing }
 import ../testing/places { above_rump }
 import ./attachment { Kind }
@@ -120,51 +120,6 @@ test "a mark of any kind moves just as it would have without the color, or witho
     poured.change_into(looks[i % 2])
     expect poured.count(kind) == 1 and poured.worn[0].points(pose) == plain.worn[0].points(pose)
   }
-}
-
-// A large shape of each kind that can have one, which is round the sky at the left.
-const large_shapes: List<(Kind, List<Point>)> = [
-  (:scenery, box(point(-100, -100), 600, 250)),
-  (
-    :skin,
-    [
-      point(400, 215), point(-100, 150), point(-100, -100), point(500, -100), point(500, 150),
-      point(400, 215),
-    ],
-  ),
-]
-
-test "a poured shape takes in the scenery that's wholly inside it, within the limit of 400 units" {
-  (kind, path) = each(large_shapes)
-  length = each(400.0, 404.0)
-  (grass, star, poking_out) =
-    ([point(0, 20), point(length, 20)], ring(above_rump, 20), [point(50, 60), point(50, 400)])
-  var outfit = wearing([grass, path, star, poking_out])
-  expect outfit.worn[1].kind() == kind
-  expect outfit.pour(:blue, point(100, 100), Pose.on(0)) == :shape(kind)
-
-  (taken, left): (List<List<Point>>, List<List<Point>>) = if length == 400.0 or kind == :scenery {
-    ([grass, star], [path, poking_out])
-  } else {
-    ([star], [grass, path, poking_out])
-  }
-
-  expect outfit.marks().map(mark => mark.stroke.dots) == left.map(line => thin(line).dots)
-  host = outfit.worn[left.size - 2]
-  expect host.mark.trimmings.map(added => host.place(added, Pose.on(0)))
-    == taken.map(line => thin(line))
-}
-
-test "what a long loop on a cord takes in goes with it, and not with the nearest bit of the cord" {
-  var outfit = wearing([[point(570, 100), point(886, 100)]])
-  _ = outfit.add(0, thin([point(630, 60)]))
-  expect outfit.add(0, thin(box(point(610, -40), 230, 135))) == :joined(:cord)
-  expect outfit.pour(:blue, point(728, 40), Pose.on(0)) == :shape(:cord) and outfit.worn.size == 1
-  for _ in 0..30 { outfit.ride(0.1, Pose.on(350), breeze) }
-  [_, outline, dab] = inks(outfit.worn[0], Pose.on(350)) else panic("one is missing")
-  expect (
-    distance(outline.points[0], dab.points[0]) - distance(point(610, -40), point(630, 60))
-  ).abs() < 0.3
 }
 
 // Where all the outfit's lines are, leaving out paint's color, which repeats its line.

@@ -1,7 +1,10 @@
+import ../animal/head
 import ../animal/parts { Part }
 import ../animal/routine { Frame }
 import ../geometry { Point, distance, point }
-import ../testing/doodles { ball, draw, party_hat, settle_on, sky_frame, string, thin, wearing }
+import ../testing/doodles {
+  ball, breeze, draw, party_hat, reloaded, settle_on, sky_frame, string, thin, wearing,
+}
 import ../testing/places { above_rump }
 import ./attachment { Kind, choose }
 import ./layers { back_to_front }
@@ -259,4 +262,77 @@ test "grass that brushes a bell still joins a poured frame, since it can't join 
   var outfit = wearing([[point(430, 400), point(430, 530)], sky_frame])
   expect outfit.pour(:blue, point(150, 300), Pose.on(0)) == :shape(:scenery)
   expect outfit.add(0, thin([point(150, 535), point(900, 535)])) == :joined(:scenery)
+}
+
+test "a pompom goes with its hat" {
+  var outfit = Outfit()
+  expect draw(edit outfit, [point(712, 198), point(728, 120), point(744, 198)]) == :made(:skin)
+  expect draw(edit outfit, [point(728, 114)]) == :joined(:skin)
+  expect distance(settle_on(edit outfit, 0)[1], point(728, 114)) < 0.2
+  expect settle_on(edit outfit, 540)[1].y > 220.0
+}
+
+test "a stroke that joins paint is exactly where it was drawn on its own frame, after a reload too" (
+  hat_frame: Frame,
+  plume_frame: Frame,
+  later: Frame,
+  lean: u8,
+) {
+  var outfit = Outfit()
+  face = head.axes(Pose.on(hat_frame).stance)
+  hat = [point(-16, -70), point(0, -150), point(16, -70)].map(at => face.place(at))
+  expect outfit.add(hat_frame, thin(hat)) == :made(:skin)
+
+  pose = Pose.on(plume_frame)
+  peak = outfit.worn[0].points(pose)[20]
+  plume = thin([peak, peak + point(F64(lean) / 8.0 - 16.0, -90)], crayon: :blue)
+  expect outfit.add(plume_frame, plume) == :joined(:skin)
+  outfit.ride(0.1, Pose.on(later), breeze)
+
+  for worn in [outfit.worn[0], reloaded(outfit).worn[0]] {
+    expect inks(worn, pose).last()?.points == plume.points()
+  }
+}
+
+// A hat with no base, and a pompom that touches its peak.
+fn hat_and_pompom(frame: Frame) -> (Stroke, Stroke) {
+  face = head.axes(Pose.on(frame).stance)
+  (
+    thin([point(-16, -70), point(0, -150), point(16, -70)].map(at => face.place(at))),
+    thin(ring(face.place(point(0, -162)), 12)),
+  )
+}
+
+test "a pompom is just where it was drawn, whether it came first, second or with its hat" (
+  frame: Frame,
+) {
+  (hat, pompom) = hat_and_pompom(frame)
+  var outfit = Outfit()
+  if each(true, false) {
+    _ = outfit.add_whole(frame, [hat, pompom])
+  } else {
+    for stroke in each([hat, pompom], [pompom, hat]) { _ = outfit.add(frame, stroke) }
+  }
+
+  expect outfit.worn.size == 1
+  expect inks(outfit.worn[0], Pose.on(frame)).map(ink => ink.points)
+    == [hat.points(), pompom.points()]
+}
+
+test "a pompom turns with the head" (drawn_on: Frame, seen_on: Frame) {
+  (hat, pompom) = hat_and_pompom(drawn_on)
+  var outfit = Outfit()
+  _ = outfit.add_whole(drawn_on, [hat, pompom])
+  (before, after) = (head.axes(Pose.on(drawn_on).stance), head.axes(Pose.on(seen_on).stance))
+  shown = inks(outfit.worn[0], Pose.on(seen_on))[1].points
+  for i, at in pompom.points() {
+    expect distance(shown[i], after.place(before.measure(at))) < 0.4
+  }
+}
+
+test "a bead that's joined to the middle of a cord sags with it" {
+  var outfit = Outfit()
+  expect draw(edit outfit, [point(570, 100), point(886, 100)]) == :made(:cord)
+  expect draw(edit outfit, [point(728, 100)]) == :joined(:cord)
+  expect distance(settle_on(edit outfit, 0)[1], point(728, 156)) < 4.0
 }

@@ -2,22 +2,20 @@
 import ../animal/parts { Part }
 import ../animal/pose { Pose }
 import ../animal/routine { Frame }
-import ../geometry { Area, Bounds, Point }
+import ../geometry { Bounds, Point }
 import ./attachment { Kind, choose }
 import ./bucket { Shape, shape_at }
 import ./coats { Coats }
 import ./contact { measure }
-import ./inking { inks }
-import ./joining { host_for, is_bird_round, largest_trimming }
+import ./joining { host_for, is_bird_round }
 import ./mark { Mark }
 import ./rope { Air }
+import ./scenery { Intake, is_scenery_in, pick_up, take_in, take_in_round }
 import ./seen { mark_seen_at }
 import ./stroke { Crayon, Stroke }
-import ./touch { reaches }
 import ./worn { Worn }
 
 const eraser_reach = 12.0
-const largest_load = 200.0
 
 pub type Outfit { pub readonly worn: List<Worn>, pub coats: Coats = Map() }
 
@@ -138,51 +136,19 @@ fn Outfit.pour_into(edit self, shape: Shape, crayon: Crayon, pose: Pose) -> Pour
     before.kind() == :scenery or (any worn in @worn { worn.keeps_lines_of(before) })
   }
 
-  var newer = @worn.split_off(shape.mark + 1), host = @worn.remove(shape.mark)
-  (kind, fill) = (host.kind(), host.inside(shape.stroke, pose))
-  pictures =
-    take_pictures_in(edit @worn, fill, kind, pose) + take_pictures_in(edit newer, fill, kind, pose)
-  is_as_before = pictures.is_empty() and host.mark.stroke_at(shape.stroke).poured == crayon
+  kind = @worn[shape.mark].kind()
+  intake = Intake { fill: @worn[shape.mark].inside(shape.stroke, pose), poured_into: kind }
+  (place, pieces) = take_in_round(edit @worn, shape.mark, intake, pose)
+  edit host = @worn[place]
+  is_as_before = pieces.is_empty() and host.mark.stroke_at(shape.stroke).poured == crayon
   host.pour(shape.stroke, crayon)
-  for picture in pictures {
+  for piece in pieces {
     invariant host.keeps_lines_of((old @worn)[shape.mark])
 
-    host.take_in(shape.stroke, picture, pose)
+    host.trim_inside(shape.stroke, piece, pose)
   }
 
-  @worn.push(host)
-  @worn.append(newer)
   if is_as_before { none } else { :shape(kind) }
-}
-
-// Removes the scenery that a poured shape of this kind takes in, and returns each piece's strokes.
-fn take_pictures_in(
-  edit marks: List<Worn>,
-  fill: Area?,
-  kind: Kind,
-  pose: Pose,
-) -> List<List<Stroke>> {
-  claim identical(marks, (old marks).filter(worn => not is_taken_in(fill, kind, worn, pose)))
-
-  inside = marks.filter(worn => is_taken_in(fill, kind, worn, pose))
-  marks.retain(worn => not is_taken_in(fill, kind, worn, pose))
-  inside.map(picture => strokes_of(picture, pose))
-}
-
-// A poured shape can be large enough to hold grass, which only joins scenery.
-fn is_taken_in(fill: Area?, kind: Kind, worn: Worn, pose: Pose) -> Bool {
-  claim if result { worn.kind() == :scenery }
-  claim if result and kind != :scenery {
-    every stroke in strokes_of(worn, pose) {
-      every dot in stroke.dots {
-        every other in stroke.dots { dot.x - other.x <= 4000 and dot.y - other.y <= 4000 }
-      }
-    }
-  }
-
-  is_scenery_in(fill, worn, pose)
-    and (kind == :scenery
-      or not strokes_of(worn, pose).any(stroke => stroke.is_larger_than(largest_trimming)))
 }
 
 // What became of a stroke. It's either a mark of its own, or a trimming on a mark of that kind.
@@ -254,7 +220,7 @@ pub fn Outfit.add(edit self, frame: Frame, stroke: Stroke) -> Outcome {
 
   kind = alone.kind()
   if kind != :scenery {
-    for picture in @take_scenery_at(stroke, pose) { alone.trim(picture, pose) }
+    for piece in pick_up(edit @worn, stroke, pose) { alone.trim(piece, pose) }
   }
 
   @fill_in(edit alone, pose)
@@ -276,24 +242,23 @@ fn Outfit.join(edit self, at: Int, stroke: Stroke, pose: Pose) -> Kind {
   claim 0 <= (old @worn).size - @worn.size <= count_in(stroke, old @worn, pose)
   claim count_in(stroke, @worn, pose) <= 1
 
-  var newer = @worn.split_off(at + 1), host = @worn.remove(at)
-  inside = take_scenery_in(edit @worn, stroke, pose) + take_scenery_in(edit newer, stroke, pose)
-  host.trim([stroke] + inside, pose)
-  prove host.place(host.mark.trimmings[before.mark.trimmings.size], pose) == stroke
-  kind = host.kind()
-  spec place = @worn.size
-  spec after = host
-  @worn.push(host)
-  @worn.append(newer)
-  prove identical(@worn[place], after)
-  kind
+  (place, pieces) = take_in_round(edit @worn, at, Intake { fill: stroke.fill() }, pose)
+  @worn[place].trim([stroke] + pieces.flatten(), pose)
+  @worn[place].kind()
 }
 
 // A new mark's first stroke is only filled in if it's a bird or scenery.
 fn Outfit.fill_in(edit self, edit newcomer: Worn, pose: Pose) {
   if newcomer.kind() is :bird | :scenery {
-    newcomer.trim(take_scenery_in(edit @worn, newcomer.mark.stroke, pose), pose)
+    newcomer.trim(@remove_scenery_in(newcomer.mark.stroke, pose), pose)
   }
+}
+
+// Removes the scenery that a new mark's stroke is filled in over, and returns all its strokes.
+fn Outfit.remove_scenery_in(edit self, stroke: Stroke, pose: Pose) -> List<Stroke> {
+  claim count_in(stroke, @worn, pose) == 0
+
+  take_in(edit @worn, Intake { fill: stroke.fill() }, pose).flatten()
 }
 
 // Adds strokes that are already known to make one mark.
@@ -304,59 +269,14 @@ pub fn Outfit.add_whole(edit self, frame: Frame, strokes: [Stroke]) -> Outcome {
   var worn = Worn(Mark { frame, stroke: strokes[0] })
   pose = Pose.on(frame)
   @fill_in(edit worn, pose)
-  for stroke in strokes[1..] {
-    worn.trim([stroke] + take_scenery_in(edit @worn, stroke, pose), pose)
-  }
+  for stroke in strokes[1..] { worn.trim([stroke] + @remove_scenery_in(stroke, pose), pose) }
 
   kind = worn.kind()
   @worn.push(worn)
   :made(kind)
 }
 
-// A star that's drawn before its string waits in the air, and the string then picks it up. This
-// removes each such picture, and returns its strokes.
-fn Outfit.take_scenery_at(edit self, stroke: Stroke, pose: Pose) -> List<List<Stroke>> {
-  in_air = stroke.points().filter(at => pose.part_at(at) is none)
-  var pictures = List<List<Stroke>>()
-  while @worn.find_where(
-    worn => is_portable(worn, pose) and reaches(worn, in_air, stroke.reach(), pose)
-  ) is some(i) {
-    pictures.push(strokes_of(@worn.remove(i), pose))
-  }
-
-  pictures
-}
-
-fn is_portable(worn: Worn, pose: Pose) -> Bool {
-  worn.kind() == :scenery
-    and Bounds.around(inks(worn, pose).flat_map(ink => ink.points)).longer_side() <= largest_load
-}
-
-// A face that's drawn round its eyes would hide them, so it takes them in. This removes the scenery
-// that's wholly inside a stroke's fill, and returns its strokes.
-fn take_scenery_in(edit marks: List<Worn>, stroke: Stroke, pose: Pose) -> List<Stroke> {
-  claim count_in(stroke, marks, pose) == 0
-  claim marks.size == (old marks).size - count_in(stroke, old marks, pose)
-
-  fill = stroke.fill()
-  inside = marks.filter(worn => is_scenery_in(fill, worn, pose))
-  marks.retain(worn => not is_scenery_in(fill, worn, pose))
-  prove inside.size == count_in(stroke, old marks, pose)
-  prove inside.size + marks.size == (old marks).size
-  inside.flat_map(picture => strokes_of(picture, pose))
-}
-
-fn is_scenery_in(fill: Area?, worn: Worn, pose: Pose) -> Bool {
-  worn.kind() == :scenery
-    and fill is some(area)
-    and strokes_of(worn, pose).all(stroke => area.holds(stroke.points()))
-}
-
+// How many pieces of scenery are wholly inside a stroke's fill.
 spec fn count_in(stroke: Stroke, marks: [Worn], pose: Pose) -> Int {
   marks.count(worn => is_scenery_in(stroke.fill(), worn, pose))
-}
-
-// The strokes of a piece of scenery, where they lie.
-fn strokes_of(picture: Worn, pose: Pose) -> List<Stroke> {
-  [picture.mark.stroke] + picture.mark.trimmings.map(trimming => picture.place(trimming, pose))
 }

@@ -218,16 +218,17 @@ pub fn Worn.trim(edit self, strokes: [Stroke], pose: Pose) {
   @trim_at(dot, strokes, pose)
 }
 
-// Fixes a picture that's inside one of the mark's strokes. A trimming and its picture move as one.
-pub fn Worn.take_in(edit self, id: StrokeId, picture: [Stroke], pose: Pose) {
+// Fixes some strokes that are inside one of the mark's own. A trimming and what's in it move as
+// one.
+pub fn Worn.trim_inside(edit self, id: StrokeId, strokes: [Stroke], pose: Pose) {
   spec earlier = old @mark.trimmings
   claim identical(@hold, old @hold) and @mark == Mark { ..old @mark, trimmings: @mark.trimmings }
-  claim @mark.trimmings.size == earlier.size + picture.size
+  claim @mark.trimmings.size == earlier.size + strokes.size
     and @mark.trimmings[..earlier.size] == earlier
 
   match id {
-    :first => @trim(picture, pose)
-    :trimming(index) => @trim_at(@mark.trimmings[index].dot, picture, pose)
+    :first => @trim(strokes, pose)
+    :trimming(index) => @trim_at(@mark.trimmings[index].dot, strokes, pose)
   }
 }
 
