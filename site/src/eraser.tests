@@ -82,13 +82,13 @@ fn crowded_outfit(seed: u64) -> Outfit {
       [from, from + point(rng.float() - 0.5, rng.float() - 0.5) * 200.0]
     }
 
-    stroke = Stroke.through(crayon, Tip.all[rng.below(3)], path)
-    stroke_in_turn = outfit.in_turn(stroke)
-    mark = Mark {
-      frame,
-      stroke: Stroke { ..stroke_in_turn, poured: if is_ring { some(crayon) } else { none } },
+    stroke = Stroke {
+      ..Stroke.through(crayon, Tip.all[rng.below(3)], path),
+      poured: if is_ring { some(crayon) } else { none },
+      turn: outfit.worn.size + 1,
     }
 
+    mark = Mark { frame, stroke }
     if Worn(mark).kind() == :skin {
       outfit.change_into(outfit.marks() + [mark])
       _ = crayons.pop()

@@ -62,13 +62,12 @@ fn newest_look() -> Look {
 
 pub fn add(stroke: Stroke) {
   before = newest_look()
-  record(before, describe(@outfit.add(playback.frame, @outfit.in_turn(stroke))))
+  record(before, describe(@outfit.add(playback.frame, stroke)))
 }
 
 pub fn add_whole(strokes: [Stroke]) {
   before = newest_look()
-  in_turn = strokes.map(stroke => @outfit.in_turn(stroke))
-  record(before, describe(@outfit.add_whole(playback.frame, in_turn)))
+  record(before, describe(@outfit.add_whole(playback.frame, strokes)))
 }
 
 fn describe(outcome: Outcome) -> Remark {

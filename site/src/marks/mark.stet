@@ -29,5 +29,13 @@ pub fn Mark.stroke_at(self, id: StrokeId) -> edit Stroke {
   }
 }
 
+pub fn Mark.newest_turn(self) -> Int {
+  claim @stroke.turn <= result and (every trimming in @trimmings { trimming.stroke.turn <= result })
+
+  var newest = @stroke.turn
+  for trimming in @trimmings { newest = max(newest, trimming.stroke.turn) }
+  newest
+}
+
 pub Trimming is Json
 pub Mark is Json

@@ -46,17 +46,6 @@ pub fn Outfit.ride(edit self, seconds: F64, pose: Pose, air: Air) {
 
 pub fn Outfit.marks(self) -> List<Mark> { @worn.map(worn => worn.mark) }
 
-// The stroke, as newer than all that are being worn.
-pub fn Outfit.in_turn(self, stroke: Stroke) -> Stroke {
-  var newest = 0
-  for worn in @worn {
-    newest = max(newest, worn.mark.stroke.turn)
-    for trimming in worn.mark.trimmings { newest = max(newest, trimming.stroke.turn) }
-  }
-
-  Stroke { ..stroke, turn: newest + 1 }
-}
-
 // Changes into other marks. Any that are already being worn carry on swinging, undisturbed.
 pub fn Outfit.change_into(edit self, marks: [Mark]) {
   claim @worn.size == marks.size
@@ -151,11 +140,25 @@ fn Outfit.pour_into(edit self, shape: Shape, crayon: Crayon, pose: Pose) -> Pour
   if is_as_before { none } else { :shape(kind) }
 }
 
+// The turn of a stroke that's newer than all that are being worn.
+fn Outfit.next_turn(self) -> Int {
+  claim every worn in @worn {
+    worn.mark.stroke.turn < result
+      and (every trimming in worn.mark.trimmings { trimming.stroke.turn < result })
+  }
+
+  var newest = 0
+  for worn in @worn { newest = max(newest, worn.mark.newest_turn()) }
+  newest + 1
+}
+
 // What became of a stroke. It's either a mark of its own, or a trimming on a mark of that kind.
 pub type Outcome = made(Kind) | joined(Kind)
 
-pub fn Outfit.add(edit self, frame: Frame, stroke: Stroke) -> Outcome {
-  require stroke.poured is none
+// Adds a stroke that the child has drawn, as the newest of all.
+pub fn Outfit.add(edit self, frame: Frame, drawn: Stroke) -> Outcome {
+  require drawn.poured is none
+  spec stroke = Stroke { ..drawn, turn: old @next_turn() }
 
   // The stroke is either a new mark on this frame, or it's joined to one, just where it was drawn.
   claim if result is :made(kind) {
@@ -214,13 +217,13 @@ pub fn Outfit.add(edit self, frame: Frame, stroke: Stroke) -> Outcome {
     }
   }
 
-  pose = Pose.on(frame)
-  var alone = Worn(Mark { frame, stroke })
-  if host_for(@worn, alone, pose) is some(host) { return :joined(@join(host, stroke, pose)) }
+  (pose, newest) = (Pose.on(frame), Stroke { ..drawn, turn: @next_turn() })
+  var alone = Worn(Mark { frame, stroke: newest })
+  if host_for(@worn, alone, pose) is some(host) { return :joined(@join(host, newest, pose)) }
 
   kind = alone.kind()
   if kind != :scenery {
-    for piece in pick_up(edit @worn, stroke, pose) { alone.trim(piece, pose) }
+    for piece in pick_up(edit @worn, newest, pose) { alone.trim(piece, pose) }
   }
 
   @fill_in(edit alone, pose)
@@ -261,11 +264,15 @@ fn Outfit.remove_scenery_in(edit self, stroke: Stroke, pose: Pose) -> List<Strok
   take_in(edit @worn, Intake { fill: stroke.fill() }, pose).flatten()
 }
 
-// Adds strokes that are already known to make one mark.
-pub fn Outfit.add_whole(edit self, frame: Frame, strokes: [Stroke]) -> Outcome {
-  require strokes.size >= 1
-  claim @worn.last() is some(worn) and worn.mark.frame == frame and worn.mark.stroke == strokes[0]
+// Adds strokes that are already known to make one mark. They share the newest turn.
+pub fn Outfit.add_whole(edit self, frame: Frame, drawn: [Stroke]) -> Outcome {
+  require drawn.size >= 1
+  claim @worn.last() is some(worn)
+    and worn.mark.frame == frame
+    and worn.mark.stroke == Stroke { ..drawn[0], turn: old @next_turn() }
 
+  turn = @next_turn()
+  strokes = drawn.map(stroke => Stroke { ..stroke, turn })
   var worn = Worn(Mark { frame, stroke: strokes[0] })
   pose = Pose.on(frame)
   @fill_in(edit worn, pose)

@@ -37,10 +37,13 @@ test "a new stroke never loses or moves an earlier one, whatever it joins or pic
 test "each stroke keeps its turn, whatever it joins or is picked up by" {
   var outfit = Outfit()
   paths: List<List<Point>> = [ball, [point(400, 300)], string, [point(990, 140)]]
-  for path in paths { _ = outfit.add(0, outfit.in_turn(thin(path))) }
+  for path in paths { _ = draw(edit outfit, path) }
 
   expect outfit.marks()
       .map(mark => [mark.stroke.turn] + mark.trimmings.map(added => added.stroke.turn))
     == [[2], [3, 1, 4]]
-  expect outfit.in_turn(thin(string)).turn == 5
+
+  _ = outfit.add_whole(0, [thin([point(260, 85)]), thin([point(360, 85)])])
+  whole = outfit.worn[2].mark
+  expect whole.stroke.turn == 5 and whole.trimmings[0].stroke.turn == 5
 }
