@@ -44,7 +44,7 @@ test "a crown that was saved as a dangle stands up, with its jewel in place" {
 
 // A mark with one stroke that's measured from its first dot.
 fn saved_mark(stroke: Stroke, added: Stroke) -> Mark {
-  Mark { frame: 0, stroke, trimmings: [Trimming { dot: 0, stroke: added, knows_seats: true }] }
+  Mark { frame: 0, stroke, trimmings: [Trimming(0, added)] }
 }
 
 test "an earlier outfit opens with all its strokes, by today's rules, and isn't joined or parted" {

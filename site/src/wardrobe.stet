@@ -8,10 +8,10 @@ import ./marks/attachment { Kind }
 import ./marks/coats { Coats }
 import ./marks/examples { example }
 import ./marks/mark { Mark }
+import ./marks/old_saves { brought_up_to_date }
 import ./marks/outfit { Outcome, Outfit }
 import ./marks/rope { Air }
 import ./marks/stroke { Crayon, Stroke }
-import ./marks/worn { brought_up_to_date }
 import ./playback
 import ./words { Remark, remark_on, remark_on_pour }
 

@@ -9,7 +9,8 @@ import ./stroke { Stroke }
 const largest_bird = 115.0
 const longest_bird_leg = 34.0
 
-pub fn measure(stroke: Stroke, pose: Pose) -> Contact {
+// Without `can_sit`, even a closed shape is measured as if it didn't sit.
+pub fn measure(stroke: Stroke, pose: Pose, can_sit: Bool = true) -> Contact {
   claim result.touches.size == stroke.dots.size
 
   // A dot touches the part that it's drawn on, and no part that's out of its reach.
@@ -25,10 +26,7 @@ pub fn measure(stroke: Stroke, pose: Pose) -> Contact {
     }
   }
 
-  measure_with_seat(stroke, pose, seat_of(stroke, pose))
-}
-
-pub fn measure_with_seat(stroke: Stroke, pose: Pose, seat: Part?) -> Contact {
+  seat = if can_sit { seat_of(stroke, pose) } else { none }
   points = stroke.points()
   feet = lowest(stroke)
   footing: List<Point> = if seat is none { [feet] } else { base_of(stroke) }

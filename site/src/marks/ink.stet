@@ -3,6 +3,7 @@ import ../animal/parts { Part }
 import ../geometry { Area, Bounds, Point, distance }
 import ./layers { Layer }
 import ./mark { StrokeId }
+import ./old_saves { is_newer_without_turns }
 import ./stroke { Crayon, Tip }
 
 // Most strokes are just one `line`, with its fill if it has one. There are two exceptions:
@@ -55,9 +56,12 @@ pub data MarkedInk { mark: Int, is_paint: Bool, ink: Ink }
 
 pub fn MarkedInk.is_poured_paint(self) -> Bool { @is_paint and @ink.poured is not none }
 
-// Strokes from an older save all have one turn, and go by the order that they're kept in.
 pub fn MarkedInk.is_newer_than(self, other: MarkedInk) -> Bool {
-  (@ink.turn, @mark, @ink.stroke.order()) > (other.ink.turn, other.mark, other.ink.stroke.order())
+  if @ink.turn == other.ink.turn {
+    is_newer_without_turns(self, other)
+  } else {
+    @ink.turn > other.ink.turn
+  }
 }
 
 // Whether this is paint's color, and `other` is a run of its line.

@@ -1,5 +1,6 @@
 // Chooses the mark that a new stroke joins, if there is one.
 import ../animal/pose { Pose }
+import ../geometry { Bounds }
 import ./contact { is_leg_sized, measure }
 import ./inking { inks }
 import ./stroke { Stroke }
@@ -14,6 +15,29 @@ pub const largest_trimming = 4000
 // A child draws one thing in several strokes. So a stroke that misses the buffalo joins a mark that
 // it touches. A bird's legs join the bird although they touch the back, and so does what's on it.
 pub fn host_for(marks: [Worn], newcomer: Worn, pose: Pose) -> Int? {
+  spec drawn = newcomer.mark.stroke
+  spec is_on_bird = any worn in marks { is_bird_round(worn, drawn, pose) }
+  claim if result is some(host) { 0 <= host < marks.size }
+  claim if is_on_bird { result is some(host) and marks[host].kind() == :bird }
+
+  // Otherwise, what touches the buffalo joins only a bird, and is either a bird or a short leg.
+  claim if result is some(host) and newcomer.kind() != :scenery and not is_on_bird {
+    marks[host].kind() == :bird
+      and (newcomer.kind() == :bird
+        or (measure(drawn, pose).stands_on_back
+          and Bounds.around(drawn.points()).longer_side() <= 34.0))
+  }
+
+  // What's in the air and as large as grass joins only scenery.
+  claim if result is some(host)
+      and newcomer.kind() == :scenery
+      and marks[host].kind() != :scenery
+      and not is_on_bird {
+    every dot in drawn.dots {
+      every other in drawn.dots { dot.x - other.x <= 4000 and dot.y - other.y <= 4000 }
+    }
+  }
+
   stroke = newcomer.mark.stroke
   if marks.find_last_where(worn => is_bird_round(worn, stroke, pose)) is some(bird) { return bird }
 

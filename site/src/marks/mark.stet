@@ -4,9 +4,13 @@ import ../animal/routine { Frame }
 import ./stroke { Stroke }
 
 // A later stroke that belongs to a mark, such as a bird's wing or a flag on a cord. Its dots are
-// measured from one dot of the mark's first stroke, as that's attached. `knows_seats` is false in
-// saves from before shapes could sit, when the same stroke may have been attached another way.
+// measured from one dot of the mark's first stroke, as that's attached. `knows_seats` is false only
+// in the saves that old_saves.stet mends, so make a trimming with `Trimming.new`.
 pub data Trimming { dot: Int, stroke: Stroke, knows_seats: Bool = false }
+
+pub fn Trimming.new(dot: Int, take stroke: Stroke) -> Trimming {
+  Trimming { dot, stroke, knows_seats: true }
+}
 
 pub data Mark { frame: Frame, stroke: Stroke, trimmings: List<Trimming> = [] }
   where trimmings.all(trimming => 0 <= trimming.dot < stroke.dots.size)

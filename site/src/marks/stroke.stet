@@ -26,7 +26,7 @@ pub type Tenths = Int where -1_000_000 <= it <= 1_000_000
 pub data Dot { x: Tenths, y: Tenths }
 
 // `poured` is the color that the bucket has filled it with. A newer stroke has a greater `turn`,
-// whichever mark it's in. That's 0 in saves from before it was kept.
+// whichever mark it's in. old_saves.stet deals with saves that have no turns.
 pub data Stroke { crayon: Crayon, tip: Tip, dots: List<Dot>, poured: Crayon? = none, turn: Int = 0 }
   where dots.size >= 1
 

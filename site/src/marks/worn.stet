@@ -1,30 +1,17 @@
 // A mark that the buffalo is wearing.
 import ../animal/parts { Part }
 import ../animal/pose { Pose }
-import ../animal/routine { Frame }
-import ../geometry { Area, Axes, Bounds, Point, distance }
+import ../geometry { Area, Bounds, Point, distance }
 import ./attachment { Attachment, Contact, Kind, choose }
-import ./bird { Bird }
-import ./contact { lowest, measure, measure_with_seat }
-import ./hanging { Hanging, Tie, front_of_cord }
+import ./contact { measure }
+import ./hanging { Tie }
+import ./hold { Hold, paint_for }
 import ./mark { Mark, StrokeId, Trimming }
 import ./mount { Mount, is_shifted }
-import ./paint { Paint, Pin, owners, seated_owners }
+import ./paint { Paint, Pin }
 import ./rope { Air }
 import ./seat { seat_of }
 import ./stroke { Crayon, Dot, Stroke }
-
-pub type Hold = skin(Paint) | dangle(Hanging) | cord(Hanging) | bird(Bird) | scenery
-
-fn Hold.kind(self) -> Kind {
-  match self {
-    :skin(_) => :skin
-    :dangle(_) => :dangle
-    :cord(_) => :cord
-    :bird(_) => :bird
-    :scenery => :scenery
-  }
-}
 
 pub type Worn { pub readonly mark: Mark, pub readonly hold: Hold }
   // For as long as it's worn, a mark has the one kind of attachment that its touches chose.
@@ -101,32 +88,6 @@ pub fn Worn.new(mark: Mark) -> Worn {
   Worn { mark, hold: Hold(mark, measure(mark.stroke.line(), Pose.on(mark.frame))) }
 }
 
-fn Hold.new(mark: Mark, contact: Contact) -> Hold {
-  (stroke, pose) = (mark.stroke, Pose.on(mark.frame))
-  touches = contact.touches
-  match choose(contact) {
-    :skin => :skin(paint_for(mark.frame, stroke, contact))
-    :dangle(at) => :dangle(Hanging.dangle(stroke, tie(mark, touches, at), pose))
-    :cord(from, to) => {
-      (start, end) = (tie(mark, touches, from), tie(mark, touches, to))
-      :cord(Hanging.cord(stroke, start, end, front: front_of_cord(touches, from, to)))
-    }
-    :bird => :bird(Bird(lowest(stroke), pose))
-    :scenery => :scenery
-  }
-}
-
-fn paint_for(frame: Frame, stroke: Stroke, contact: Contact) -> Paint {
-  touches = contact.touches
-  parts = if contact.seat is some(seat) { seated_owners(touches, seat) } else { owners(touches) }
-  Paint(frame, stroke.dots, parts)
-}
-
-fn tie(mark: Mark, touches: [Part?], dot: Int) -> Tie {
-  part = touches[dot] else panic("a mark is only tied where it touches")
-  Tie { dot, pin: Pin(part, mark.stroke.dots[dot].point(), Pose.on(mark.frame)) }
-}
-
 pub fn Worn.kind(self) -> Kind { @hold.kind() }
 
 // Whether a mark that hangs has followed the buffalo into this pose. `points` says what that means.
@@ -191,17 +152,6 @@ spec fn is_on_its_skin(points: [Point], dot: Int, mark: Mark, pose: Pose) -> Boo
     and identical(points[dot], pin.at(pose))
 }
 
-// Where one dot is now, and how the mark is turned there.
-fn Hold.axes_at(self, mark: Mark, dot: Int, pose: Pose) -> Axes {
-  drawn = mark.stroke.dots[dot].point()
-  match self {
-    :skin(paint) => paint.pins[dot].skin(pose)
-    :dangle(hanging) | :cord(hanging) => hanging.axes_at(dot)
-    :bird(bird) => Axes { origin: drawn + bird.shift() }
-    :scenery => Axes { origin: drawn }
-  }
-}
-
 // Fixes some strokes, just where they are now, to the dot that's nearest to the middle of them.
 pub fn Worn.trim(edit self, strokes: [Stroke], pose: Pose) {
   spec earlier = old @mark.trimmings
@@ -235,11 +185,7 @@ pub fn Worn.trim_inside(edit self, id: StrokeId, strokes: [Stroke], pose: Pose) 
 fn Worn.trim_at(edit self, dot: Int, strokes: [Stroke], pose: Pose) {
   mount = Mount(@hold.axes_at(@mark, dot, pose))
   for stroke in strokes {
-    @mark.trimmings.push(Trimming {
-      dot,
-      stroke: stroke.moved(at => mount.measure(at)),
-      knows_seats: true,
-    })
+    @mark.trimmings.push(Trimming(dot, stroke.moved(at => mount.measure(at))))
   }
 }
 
@@ -321,28 +267,4 @@ pub proof fn paint_keeps_its_trimmings(first: Worn, later: Worn, trimming: Trimm
   require first.kind() == :skin and 0 <= trimming.dot < first.mark.stroke.dots.size
   require later.mark.frame == first.mark.frame and later.mark.stroke == first.mark.stroke
   claim later.place(trimming, pose) == first.place(trimming, pose)
-}
-
-// A shape that was saved before it could sit has a new hold, and its trimmings were measured from
-// the old one. This measures them again, so that they keep their places on the shape.
-pub fn brought_up_to_date(mark: Mark) -> Mark {
-  claim result.frame == mark.frame and result.stroke == mark.stroke
-  claim if every trimming in mark.trimmings { trimming.knows_seats } { result == mark }
-
-  if mark.trimmings.all(trimming => trimming.knows_seats) { return mark }
-  pose = Pose.on(mark.frame)
-  seat = seat_of(mark.stroke, pose) else return mark
-  before = Hold(mark, measure_with_seat(mark.stroke, pose, none))
-  now = Hold(mark, measure_with_seat(mark.stroke, pose, seat))
-  trimmings = mark.trimmings.map(trimming => {
-    from = before.axes_at(mark, trimming.dot, pose)
-    to = Mount(now.axes_at(mark, trimming.dot, pose))
-    Trimming {
-      ..trimming,
-      stroke: trimming.stroke.moved(at => to.measure(Dot.near(from.place(at.point())))),
-      knows_seats: true,
-    }
-  })
-
-  Mark { ..mark, trimmings }
 }

@@ -7,11 +7,12 @@ import ../marks/ink { Ink }
 import ../marks/inking { inks }
 import ../marks/layers { Piece, back_to_front }
 import ../marks/mark { Mark }
+import ../marks/old_saves { brought_up_to_date }
 import ../marks/outfit { Outcome, Outfit }
 import ../marks/rope { Air }
 import ../marks/shapes { ring }
 import ../marks/stroke { Crayon, Dot, Stroke }
-import ../marks/worn { Worn, brought_up_to_date }
+import ../marks/worn { Worn }
 
 pub const calm = Air { wind: 0, drag: 4 }
 pub const breeze = Air { wind: -200, drag: 1 }
