@@ -1,4 +1,4 @@
-// Points and curves. The scene is about 800 units wide, and y grows downward.
+// Points and curves, in the scene's units, where y grows downward. camera.stet says how much shows.
 import vectors
 
 pub type Point = vectors.Vec2<F64>

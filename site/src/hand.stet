@@ -104,7 +104,8 @@ pub fn advance(seconds: F64) {
   if @gesture is :demonstrating(_, share) and share >= 1.0 { finish() }
 }
 
-// Only one pointer draws at a time, so that a resting palm does no harm.
+// Only one pointer draws at a time. So a palm that lands during a stroke is ignored, but one that
+// lands first shuts the pen out.
 pub fn press(pointer: Int, at: Point) {
   if @gesture is :demonstrating(_, _) { finish() }
   if is_busy() { return }

@@ -50,7 +50,7 @@ pub fn choose(contact: Contact) -> Attachment {
 
   claim if contact.seat is not none { result is :skin | :bird }
 
-  // A picture that's drawn wholly on one part never comes loose.
+  // A mark that's drawn wholly on one part never comes loose.
   claim if touched.size > 0
       and (every touch in touched { touch is not none and touch == touched[0] }) {
     result is :skin

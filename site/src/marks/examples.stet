@@ -15,7 +15,7 @@ pub fn example(kind: Kind, turn: Int, pose: Pose) -> List<Stroke> {
     :dangle => dangles(pose)
     :cord => cords(pose)
     :bird => birds(pose)
-    :scenery => pictures()
+    :scenery => scenery()
   }
 
   round = turn / choices.size
@@ -82,6 +82,6 @@ fn birds(pose: Pose) -> List<List<Stroke>> {
   ])
 }
 
-fn pictures() -> List<List<Stroke>> {
+fn scenery() -> List<List<Stroke>> {
   [[thin(:orange, star(point(300, 70), 34))], [thin(:pink, heart(point(400, 50)))]]
 }

@@ -18,7 +18,8 @@ test "strokes are drawn one after another" {
   expect partly_drawn([line, line], 0.75).map(stroke => stroke.dots.size) == [4, 2]
 }
 
-// The ticket's words: what's left, once up to 40 units are off each end, has to meet itself.
+// The rule in README.md's words: what's left, once up to 40 units are off each end, has to meet
+// itself.
 fn is_closed_by_model(points: [Point]) -> Bool {
   for off_start in 0..=40 by 4 {
     for off_end in 0..=40 by 4 {
