@@ -8,12 +8,10 @@ import ./testing/child {
   begin_line, counts, draw_in, draw_line, frame, go_to, open_bare, point_at, seen_at,
 }
 import ./testing/colors { blue, gray, red }
-import ./testing/places { carried }
+import ./testing/places { carried, left_tip, right_tip }
 
 with test_tabs
 
-const left_tip = point(570, 100)
-const right_tip = point(886, 100)
 const in_the_sky = point(250, 60)
 
 // Whether there's red ink on the bit of the buffalo that was at `drawn` on the first frame.

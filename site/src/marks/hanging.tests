@@ -2,9 +2,7 @@ import math
 import ../animal/routine { Frame, frame_count }
 import ../geometry { Bounds, point }
 import ../testing/doodles { calm, thin }
-
-const left_tip = point(570, 100)
-const right_tip = point(886, 100)
+import ../testing/places { left_tip, right_tip }
 
 fn from_horn(path: [Point]) -> Hanging {
   pose = Pose.on(0)

@@ -9,6 +9,10 @@ pub const flank = point(430, 300)
 pub const cheek = point(728, 295)
 pub const shin = point(535, 470)
 
+// The ends of the horns.
+pub const left_tip = point(570, 100)
+pub const right_tip = point(886, 100)
+
 // Open air, above the rump.
 pub const above_rump = point(260, 85)
 
