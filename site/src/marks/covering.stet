@@ -7,8 +7,11 @@ import ./ink { Ink, MarkedInk }
 // A fill hides nothing of its own mark that's wholly inside it, and a color hides no paint that is.
 // Among the inks of one mark, that comes to just `Ink.surrounds`.
 pub fn gives_way_to_inner(fill: MarkedInk, other: MarkedInk) -> Bool {
-  (fill.mark == other.mark or (fill.is_poured_paint() and other.is_paint))
-    and fill.ink.surrounds(other.ink)
+  may_give_way(fill, other) and fill.ink.surrounds(other.ink)
+}
+
+fn may_give_way(fill: MarkedInk, other: MarkedInk) -> Bool {
+  fill.mark == other.mark or (fill.is_poured_paint() and other.is_paint)
 }
 
 // A color hides no paint that's newer than its line, unless the first rule puts it on top of that.
@@ -27,8 +30,9 @@ pub fn color_gives_way(color: MarkedInk, other: MarkedInk) -> Bool {
 // As much of the first rule as order alone can keep. A mark's inks can change layers to suit each
 // other, but another mark's can't, so that has to be on the same layer already.
 pub fn gives_way_by_order(fill: MarkedInk, other: MarkedInk) -> Bool {
-  (fill.mark == other.mark or fill.ink.layer.depth() == other.ink.layer.depth())
-    and gives_way_to_inner(fill, other)
+  may_give_way(fill, other)
+    and (fill.mark == other.mark or fill.ink.layer.depth() == other.ink.layer.depth())
+    and fill.ink.surrounds(other.ink)
 }
 
 // Whether the color's line lies partly on the same part as the other ink. A blanket over the body

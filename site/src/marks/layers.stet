@@ -87,10 +87,19 @@ pub fn back_to_front(marks: [Worn], pose: Pose) -> List<Piece> {
   )
 
   var pieces = Part.all.map(part => Piece.hide(part))
-  arranged = with_paint_uncovered(all_inks(marks, pose)).map(marked => Piece.ink(marked))
+  arranged = as_pieces(with_paint_uncovered(all_inks(marks, pose)))
   prove is_permutation(arranged, all_inks(marks, pose).map(marked => Piece.ink(marked)))
   pieces.append(arranged)
   pieces.sort_by(piece => piece.depth())
+  pieces
+}
+
+// This and `marked_with` run for every picture, so they move the inks, which `map` would copy.
+fn as_pieces(take inks: List<MarkedInk>) -> List<Piece> {
+  claim identical(result, (old inks).map(marked => Piece.ink(marked)))
+
+  var pieces = List<Piece>()
+  for marked in take inks { pieces.push(:ink(marked)) }
   pieces
 }
 
@@ -113,7 +122,9 @@ fn marked_with(mark: Int, kind: Kind, take inks: List<Ink>) -> List<MarkedInk> {
   claim identical(result.map(marked => marked.ink), old inks)
   claim every marked in result { marked.mark == mark and marked.is_paint == (kind == :skin) }
 
-  inks.map(ink => MarkedInk { mark, is_paint: kind == :skin, ink })
+  var all = List<MarkedInk>()
+  for ink in take inks { all.push(MarkedInk { mark, is_paint: kind == :skin, ink }) }
+  all
 }
 
 // A mark's inks as they're drawn, which is oldest first unless a fill would hide one.
