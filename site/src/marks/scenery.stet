@@ -62,6 +62,18 @@ pub fn take_in_round(
   intake: Intake,
   pose: Pose,
 ) -> (Int, List<Strokes>) {
+  // The host is where it's said to be, and no mark but scenery goes.
+  claim 0 <= result.0 < marks.size and identical(marks[result.0], (old marks)[host])
+  claim every i, before in old marks {
+    i == host
+      or before.kind() == :scenery
+      or (any j in 0..marks.size { j != result.0 and identical(marks[j], before) })
+  }
+
+  // No more go than the fill takes in, and none of those is left but the host.
+  claim 0 <= (old marks).size - marks.size <= (old marks).count(worn => intake.takes(worn, pose))
+  claim every i, worn in marks { i == result.0 or not intake.takes(worn, pose) }
+
   var newer = marks.split_off(host + 1)
   own = marks.remove(host)
   pieces = take_in(edit marks, intake, pose) + take_in(edit newer, intake, pose)
